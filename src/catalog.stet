@@ -1,0 +1,57 @@
+// The library's recorded books, and the ways to look them up.
+
+pub type BookId = Text
+pub type Megabytes = Int where it >= 1
+pub type VolumeNumber = Int where it >= 1
+
+// Something that a patron may like or exclude.
+pub type Topic = author(Text) | subject(Text) | series(Text)
+
+// A place in a series. Two recordings of one book have the same place.
+pub data Volume { series: Text, number: VolumeNumber }
+
+pub data Book {
+  id: BookId,
+  title: Text,
+  megabytes: Megabytes,
+  topics: List<Topic> = [],
+  volume: Volume? = none,
+  is_withdrawn: Bool = false,  // It can't be copied, but it keeps its place in its series.
+}
+
+// The size is repeated here so that a search can pass over what won't fit without a lookup.
+pub data Listing { book: BookId, megabytes: Megabytes }
+
+pub type Catalog {
+  pub readonly books: Map<BookId, Book>,
+  shelves: Map<Topic, List<Listing>>,
+  recordings: Map<Volume, List<BookId>>,
+}
+
+// If an id is repeated, the last book with that id counts.
+pub fn Catalog.new(all: [Book]) -> Catalog {
+  books = Map.of(all, book => (book.id, book))
+  var shelves = Map<Topic, List<Listing>>(), recordings = Map<Volume, List<BookId>>()
+  for id, book in books {
+    if book.is_withdrawn { continue }
+
+    for topic in book.topics {
+      shelves.get_or_insert(topic, []).push(Listing { book: id, megabytes: book.megabytes })
+    }
+
+    if book.volume is some(volume) { recordings.get_or_insert(volume, []).push(id) }
+  }
+
+  Catalog { books, shelves, recordings }
+}
+
+// Returns the books on a topic that can be copied, in the catalog's order.
+pub fn Catalog.shelf(self, topic: Topic) -> [Listing] { @shelves.get(topic) else return [] }
+
+// Returns the recordings of a volume that can be copied.
+pub fn Catalog.recordings_of(self, volume: Volume) -> [BookId] {
+  @recordings.get(volume) else return []
+}
+
+// Returns none for a book that stands alone, or that the catalog doesn't have.
+pub fn Catalog.volume_of(self, id: BookId) -> Volume? { (try @books.get(id)).volume }

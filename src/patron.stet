@@ -1,0 +1,24 @@
+// A reader, as the circulation server describes them.
+import ./catalog { Book, BookId, Megabytes, Topic }
+
+pub type PatronId = Text
+pub type WishId = Text
+
+// A wish may stay on the list after it's met, so only one that says `again` asks for a second copy.
+pub data Wish { id: WishId, book: BookId, again: Bool = false }
+
+pub data Patron {
+  id: PatronId,
+  name: Text,
+  address: List<Text>,
+  limit: Size,       // the most cartridges that may be out or on order
+  space: Megabytes,  // how much one cartridge holds
+  tastes: List<Topic> = [],
+  exclusions: List<Topic> = [],
+  wishes: List<Wish> = [],
+  has_read: List<BookId> = [],  // books that they've read some other way
+}
+
+pub fn Patron.excludes(self, book: Book) -> Bool {
+  book.topics.any(topic => @exclusions.has(topic))
+}
