@@ -1,0 +1,106 @@
+// One patron's cartridges, from the order to the return.
+import bytes { Bytes }
+import ./catalog { BookId }
+import ./patron { Patron, WishId }
+
+// A book on a cartridge. `repeat` is the wish that asked for it again, if one did.
+pub data Item { book: BookId, title: Text, repeat: WishId? = none }
+
+// An open order takes up one of the patron's places. A delivering one has brought its books to the
+// patron, or is still expected to.
+pub table Stage | is_open: Bool | delivers: Bool {
+  ordered       | true          | true
+  ready         | true          | true
+  mailed        | true          | true
+  returned      | false         | true
+  lost          | false         | false
+  failed        | false         | false
+  scrapped      | false         | false
+}
+
+pub data Order {
+  placed: Moment,
+  items: List<Item>,  // in playing order: what was ordered, and later just what was loaded
+  stage: Stage = :ordered,
+  cartridge: Text? = none,  // its barcode, once it's loaded
+  not_loaded: List<BookId> = [],
+  mailing_list: Size? = none,
+}
+
+pub fn Order.books(self) -> List<BookId> { @items.map(item => item.book) }
+
+// Orders are never removed, so each is known by its position. A report that doesn't suit an order's
+// stage, such as one that comes a second time, changes nothing, and its method returns false.
+pub type Account { pub readonly orders: List<Order> = [] }
+  // Only `place`, which looks at the limit, adds to what's out or on order.
+  claim every method except [place] { out_or_on_order(self) <= out_or_on_order(old self) }
+
+pub Account is Bytes
+
+spec fn out_or_on_order(account: Account) -> Int {
+  account.orders.count(order => order.stage is :ordered | :ready | :mailed)
+}
+
+pub fn Account.open_count(self) -> Size { @orders.count(order => order.stage.is_open) }
+
+pub fn Account.has_room(self, patron: Patron) -> Bool { @open_count() < patron.limit }
+
+pub fn Account.place(edit self, patron: Patron, items: [Item], now: Moment) {
+  proved require @has_room(patron)
+  claim out_or_on_order(self) <= patron.limit
+  claim @orders == old @orders + [Order { placed: now, items }]
+
+  @orders.push(Order { placed: now, items })
+}
+
+// Records what the duplicator put on a cartridge. One that's empty, or has anything but the ordered
+// books in their order, is scrapped.
+pub fn Account.record_copy(edit self, at: Size, cartridge: Str, loaded: [BookId]) -> Bool {
+  require at < @orders.size
+  claim result == ((old @orders)[at].stage is :ordered)
+  claim if result and @orders[at].stage is not :scrapped {
+    @orders[at].stage is :ready and @orders[at].items.map(item => item.book) == loaded
+  }
+
+  edit order = @orders[at]
+  if order.stage is not :ordered { return false }
+
+  order.cartridge = cartridge
+  order.not_loaded = order.books().filter(book => not loaded.has(book))
+  order.items.retain(item => loaded.has(item.book))
+  order.stage = if not loaded.is_empty() and order.books() == loaded { :ready } else { :scrapped }
+  true
+}
+
+// Records that the duplicator gave up without making a cartridge.
+pub fn Account.record_failure(edit self, at: Size) -> Bool {
+  if @orders[at].stage is not :ordered { return false }
+  @orders[at].stage = :failed
+  true
+}
+
+pub fn Account.mail(edit self, at: Size, list: Size) -> Bool {
+  if @orders[at].stage is not :ready { return false }
+  @orders[at].stage = :mailed
+  @orders[at].mailing_list = list
+  true
+}
+
+// A cartridge that reaches the returns desk without having been mailed wasn't read, and is no
+// longer on the shelf to be mailed.
+pub fn Account.record_return(edit self, at: Size) -> Bool {
+  @orders[at].stage = match @orders[at].stage {
+    :mailed => :returned
+    :ready => :scrapped
+    :ordered | :returned | :lost | :failed | :scrapped => return false
+  }
+
+  true
+}
+
+// A cartridge can go missing in the mail, or from the shelf before it's mailed.
+pub fn Account.record_loss(edit self, at: Size) -> Bool {
+  if @orders[at].stage is not :ready | :mailed { return false }
+  @orders[at].stage = :lost
+  true
+}

@@ -1,0 +1,48 @@
+import ./samples { ada }
+
+fn with_order(books: [Str]) -> Account {
+  items = books.map(book => Item { book, title: book })
+  Account { orders: [Order { placed: Moment.epoch(), items }] }
+}
+
+test "a cartridge holds its place from the order to the return" {
+  patron = Patron { ..ada(), limit: 1 }
+  var account = with_order(["sea1"])
+  expect not account.has_room(patron)
+  expect account.record_copy(0, "C1", ["sea1"]) and not account.has_room(patron)
+  expect account.mail(0, 1) and not account.has_room(patron)
+  expect account.record_return(0) and account.has_room(patron)
+}
+
+test "only the books that were loaded are recorded" {
+  var account = with_order(["sea1", "sea2", "crime1"])
+  expect account.record_copy(0, "C1", ["sea1", "crime1"])
+  order = account.orders[0]
+  expect order.stage is :ready and order.books() == ["sea1", "crime1"]
+  expect order.not_loaded == ["sea2"]
+}
+
+test "a cartridge that's empty, shuffled or has a stray book is scrapped" {
+  wrong: List<List<Text>> = [[], ["sea2", "sea1"], ["sea1", "crime1"], ["sea1", "sea1"]]
+  for loaded in wrong {
+    var account = with_order(["sea1", "sea2"])
+    expect account.record_copy(0, "C1", loaded) and account.orders[0].stage is :scrapped
+  }
+}
+
+test "a late report changes nothing" {
+  var account = with_order(["sea1"])
+  expect not account.record_return(0) and not account.record_loss(0)
+  expect account.record_copy(0, "C1", ["sea1"]) and account.record_loss(0)
+
+  before = copy account
+  expect not account.record_copy(0, "C2", ["sea1"]) and not account.record_failure(0)
+  expect not account.record_return(0) and not account.record_loss(0) and not account.mail(0, 1)
+  expect account == before
+}
+
+test "a cartridge that comes back unmailed doesn't count as read" {
+  var account = with_order(["sea1"])
+  expect account.record_copy(0, "C1", ["sea1"]) and account.record_return(0)
+  expect account.orders[0].stage is :scrapped
+}
