@@ -1,7 +1,8 @@
 // One patron's cartridges, from the order to the return.
 import bytes { Bytes }
-import ./catalog { BookId }
+import ./catalog { BookId, Catalog }
 import ./patron { Patron, WishId }
+import ./promises { has_no_unasked_copy, may_order }
 
 // A book on a cartridge. `repeat` is the wish that asked for it again, if one did.
 pub data Item { book: BookId, title: Text, repeat: WishId? = none }
@@ -34,8 +35,17 @@ pub fn Order.books(self) -> List<BookId> { @items.map(item => item.book) }
 pub type Account { pub readonly orders: List<Order> = [] }
   // Only `place`, which looks at the limit, adds to what's out or on order.
   claim every method except [place] { out_or_on_order(self) <= out_or_on_order(old self) }
+  claim every method {
+    if has_no_unasked_copy(old self) { has_no_unasked_copy(self) }
+  }
 
 pub Account is Bytes
+
+pub fn Account.new() -> Account {
+  claim has_no_unasked_copy(result)
+
+  Account {}
+}
 
 spec fn out_or_on_order(account: Account) -> Int {
   account.orders.count(order => order.stage is :ordered | :ready | :mailed)
@@ -45,8 +55,8 @@ pub fn Account.open_count(self) -> Size { @orders.count(order => order.stage.is_
 
 pub fn Account.has_room(self, patron: Patron) -> Bool { @open_count() < patron.limit }
 
-pub fn Account.place(edit self, patron: Patron, items: [Item], now: Moment) {
-  proved require @has_room(patron)
+pub fn Account.place(edit self, patron: Patron, catalog: Catalog, items: [Item], now: Moment) {
+  proved require @has_room(patron) and may_order(self, patron, catalog, items)
   claim out_or_on_order(self) <= patron.limit
   claim @orders == old @orders + [Order { placed: now, items }]
 

@@ -1,4 +1,6 @@
 // A small library that the tests share.
+import bytes
+import ./account { Account, Item, Order, Stage }
 import ./catalog { Book, Catalog, Topic, Volume }
 import ./patron { Patron }
 
@@ -36,4 +38,20 @@ pub fn library() -> Catalog { Catalog(books()) }
 // Her cartridges hold three ordinary books.
 pub fn ada() -> Patron {
   Patron { id: "ada", name: "Ada Byron", address: ["1 Quay Street"], limit: 2, space: 300 }
+}
+
+pub fn order_of(stage: Stage, ids: [Str], repeat: Text? = none) -> Order {
+  Order {
+    placed: Moment.epoch(),
+    stage,
+    items: ids.map(book => Item { book, title: book, repeat }),
+  }
+}
+
+data History { orders: List<Order> }
+History is bytes.Bytes
+
+// Makes an account with any history, as if it had been read from a ledger.
+pub fn account_with(orders: [Order]) -> Account {
+  bytes.try_decode<Account>(bytes.encode(History { orders })) else panic("a History is an Account")
 }

@@ -1,0 +1,124 @@
+// What the library promises a patron, in the slowest and plainest terms. Only claims use these, and
+// they call none of the code that they judge.
+import ./account { Account, Item, Order }
+import ./catalog { BookId, Catalog }
+import ./patron { Patron, WishId }
+
+// ## No book twice
+
+// The order has reached the patron or is on its way, and hasn't been lost.
+pub spec fn is_sent(order: Order) -> Bool { order.stage is :ordered | :ready | :mailed | :returned }
+
+pub spec fn has_had(account: Account, patron: Patron, book: BookId) -> Bool {
+  patron.has_read.has(book)
+    or account.orders.any(order => is_sent(order) and order.items.any(item => item.book == book))
+}
+
+spec fn has_repeat(order: Order, book: BookId, wish_id: WishId) -> Bool {
+  order.items.any(item => item.book == book and item.repeat == wish_id)
+}
+
+// The patron has asked for the book again, and that wish hasn't been met. A wish whose copy was
+// lost still stands, even if it has since left their list.
+pub spec fn is_repeat_due(account: Account, patron: Patron, book: BookId, wish_id: WishId) -> Bool {
+  is_wished = patron.wishes.any(wish => wish.again and wish.id == wish_id and wish.book == book)
+  was_lost = account.orders.any(order => order.stage is :lost and has_repeat(order, book, wish_id))
+  is_met = account.orders.any(order => is_sent(order) and has_repeat(order, book, wish_id))
+  (is_wished or was_lost) and not is_met
+}
+
+pub spec fn is_due(account: Account, patron: Patron, item: Item) -> Bool {
+  wish_id = item.repeat else return not has_had(account, patron, item.book)
+  is_repeat_due(account, patron, item.book, wish_id)
+}
+
+pub spec fn are_distinct(items: [Item]) -> Bool {
+  every later in 0..items.size {
+    every earlier in 0..later { items[earlier].book != items[later].book }
+  }
+}
+
+// Over a patron's whole history, each further copy of a book has a wish of its own.
+pub spec fn has_no_unasked_copy(account: Account) -> Bool {
+  every later in 0..account.orders.size {
+    every earlier in 0..later { may_follow(account.orders[earlier], account.orders[later]) }
+  }
+}
+
+pub spec fn may_follow(earlier: Order, later: Order) -> Bool {
+  if is_sent(earlier) and is_sent(later) {
+    every first in earlier.items {
+      every second in later.items {
+        first.book != second.book or (second.repeat is not none and second.repeat != first.repeat)
+      }
+    }
+  } else {
+    true
+  }
+}
+
+// ## Series in order
+
+pub spec fn is_volume(catalog: Catalog, id: BookId, series: Text, number: Int) -> Bool {
+  catalog.books.get(id) is some(book)
+    and book.volume is some(volume)
+    and volume.series == series
+    and volume.number == number
+}
+
+pub spec fn has_volume(catalog: Catalog, items: [Item], series: Text, number: Int) -> Bool {
+  items.any(item => is_volume(catalog, item.book, series, number))
+}
+
+pub spec fn has_read_volume(
+  account: Account,
+  patron: Patron,
+  catalog: Catalog,
+  series: Text,
+  number: Int,
+) -> Bool {
+  patron.has_read.any(id => is_volume(catalog, id, series, number))
+    or account.orders.any(
+      order => order.stage is :returned and has_volume(catalog, order.items, series, number)
+    )
+}
+
+// Every volume before one on the cartridge has been read, or plays before it.
+pub spec fn is_in_order(account: Account, patron: Patron, catalog: Catalog, items: [Item]) -> Bool {
+  every at in 0..items.size {
+    if catalog.books.get(items[at].book) is some(book) and book.volume is some(volume) {
+      every number in 1..volume.number {
+        has_read_volume(account, patron, catalog, volume.series, number)
+          or has_volume(catalog, items[..at], volume.series, number)
+      }
+    }
+  }
+}
+
+// ## Exclusions and space
+
+// The catalog has every one of the books, and the patron has excluded none of them.
+pub spec fn is_welcome(patron: Patron, catalog: Catalog, items: [Item]) -> Bool {
+  every item in items {
+    catalog.books.get(item.book) is some(book)
+      and every topic in patron.exclusions { not book.topics.has(topic) }
+  }
+}
+
+pub spec fn megabytes(catalog: Catalog, items: [Item]) -> Int {
+  items.sum(item => if catalog.books.get(item.book) is some(book) {
+    Int(book.megabytes)
+  } else {
+    0
+  })
+}
+
+// ## All of them together
+
+pub spec fn may_order(account: Account, patron: Patron, catalog: Catalog, items: [Item]) -> Bool {
+  are_distinct(items)
+    and items.all(item => is_due(account, patron, item))
+    and is_in_order(account, patron, catalog, items)
+    and is_welcome(patron, catalog, items)
+    and megabytes(catalog, items) <= patron.space
+}
