@@ -22,7 +22,8 @@ pub type Draft {
   pub readonly items: List<Item> = [],
   pub readonly space_left: Int,
   had: Set<BookId>,
-  volumes: Set<Volume>,  // those that have been read, or are on this cartridge
+  volumes_had: Set<Volume>,  // in any recording, including those on this cartridge
+  volumes: Set<Volume>,      // those that have been read, or are on this cartridge
 }
   claim may_order(@account, @patron, @catalog, @items)
   claim @space_left == @patron.space - megabytes(@catalog, @items)
@@ -33,12 +34,14 @@ pub type Draft {
   }
 
 pub fn Draft.new(account: Account, patron: Patron, catalog: Catalog) -> Draft {
+  had = books_had(account, patron)
   Draft {
     account,
     patron,
     catalog,
     space_left: patron.space,
-    had: books_had(account, patron),
+    volumes_had: Set.of(had.filter_map(book => catalog.volume_of(book))),
+    had,
     volumes: series.volumes_read(account, patron, catalog),
   }
 }
@@ -57,7 +60,7 @@ fn books_had(account: Account, patron: Patron) -> Set<BookId> {
 
 // Says why a book can't be added now. `repeat` is the wish that asks for it again, if one does.
 pub fn Draft.refusal(self, id: BookId, repeat: WishId?) -> Refusal? {
-  is_wanted = if repeat is some(wish) { @may_repeat(id, wish) } else { not @had.has(id) }
+  is_wanted = if repeat is some(wish) { @may_repeat(id, wish) } else { @is_new(id) }
   if not is_wanted or @items.any(item => item.book == id) { return :not_due }
 
   book = @catalog.books.get(id) else return :unavailable
@@ -68,6 +71,10 @@ pub fn Draft.refusal(self, id: BookId, repeat: WishId?) -> Refusal? {
   }
 
   if book.megabytes > @space_left { :too_large } else { none }
+}
+
+fn Draft.is_new(self, book: BookId) -> Bool {
+  not @had.has(book) and not (@catalog.volume_of(book) is some(volume) and @volumes_had.has(volume))
 }
 
 // A repeat waits until any copy that's on its way has come back.
@@ -95,6 +102,10 @@ pub fn Draft.offer(edit self, id: BookId, repeat: WishId? = none) -> Refusal? {
   prove is_due(@account, @patron, item)
   @items.push(item)
   @space_left -= book.megabytes
-  if book.volume is some(volume) { @volumes.add(volume) }
+  if book.volume is some(volume) {
+    @volumes.add(volume)
+    @volumes_had.add(volume)
+  }
+
   none
 }

@@ -1,0 +1,91 @@
+// Which books go on a patron's next cartridge. This only says what's best: the draft decides what's
+// allowed.
+import ./account { Account, Item }
+import ./catalog { BookId, Catalog, Topic }
+import ./draft { Draft }
+import ./patron { Patron, WishId }
+import ./promises { may_order }
+
+// A book that the patron is waiting for by name.
+data Request { book: BookId, repeat: WishId? }
+
+// Replacements come first, then wishes, then the series that they're reading, and then their
+// tastes. The result is empty if there's nothing to send.
+pub fn next_cartridge(account: Account, patron: Patron, catalog: Catalog) -> List<Item> {
+  claim may_order(account, patron, catalog, result)
+
+  var draft = Draft(account, patron, catalog)
+  for request in requests(account, patron) {
+    _ = offer_after_earlier_volumes(edit draft, request.book, request.repeat)
+  }
+
+  take_turns(edit draft, series_begun(account, catalog), first: 0)
+
+  // Each cartridge starts with a different taste, in case there's no room for them all.
+  take_turns(edit draft, patron.tastes, first: account.orders.size)
+  draft.items
+}
+
+// This includes those that have been met since, which the draft refuses.
+fn requests(account: Account, patron: Patron) -> List<Request> {
+  var all = List<Request>()
+  for order in account.orders {
+    if order.stage is not :lost { continue }
+    for item in order.items { all.push(Request { book: item.book, repeat: item.repeat }) }
+  }
+
+  for wish in patron.wishes {
+    all.push(Request { book: wish.book, repeat: if wish.again { wish.id } else { none } })
+  }
+
+  all
+}
+
+// Returns the series of which a volume has come back, the latest first.
+fn series_begun(account: Account, catalog: Catalog) -> List<Topic> {
+  var begun = Set<Topic>()
+  for order in reverse account.orders {
+    if order.stage is not :returned { continue }
+    for item in order.items {
+      if catalog.volume_of(item.book) is some(volume) { begun.add(:series(volume.series)) }
+    }
+  }
+
+  begun.keys()
+}
+
+// The topics take turns to add a book from their shelves, until none has one that fits.
+fn take_turns(edit draft: Draft, topics: [Topic], first: Size) {
+  var positions = List.filled(topics.size, Size(0)), has_added = true
+  while has_added {
+    has_added = false
+    for turn in 0..topics.size {
+      at = (first + turn) % topics.size
+      if add_from_shelf(edit draft, topics[at], edit positions[at]) { has_added = true }
+    }
+  }
+}
+
+// Adds the next book that it can from a topic's shelf, and moves `position` past it.
+fn add_from_shelf(edit draft: Draft, topic: Topic, edit position: Size) -> Bool {
+  shelf = draft.catalog.shelf(topic)
+  while position < shelf.size {
+    listing = shelf[position]
+    position += 1
+    if listing.megabytes > draft.space_left { continue }
+    if offer_after_earlier_volumes(edit draft, listing.book, none) { return true }
+  }
+
+  false
+}
+
+// Adds a book's unread earlier volumes and then the book, as far as it can. Returns whether it
+// added anything.
+fn offer_after_earlier_volumes(edit draft: Draft, book: BookId, repeat: WishId?) -> Bool {
+  size_before = draft.items.size
+  while draft.offer(book, repeat) is :follows(earlier) {
+    if not draft.catalog.recordings_of(earlier).any(id => draft.offer(id) is none) { break }
+  }
+
+  draft.items.size > size_before
+}

@@ -1,0 +1,67 @@
+import ./account { Order }
+import ./catalog { Book }
+import ./patron { Wish }
+import ./samples { account_with, ada, books, library, order_of, volume }
+
+fn chosen(patron: Patron, history: [Order] = [], catalog: Catalog = library()) -> List<Text> {
+  next_cartridge(account_with(history), patron, catalog).map(item => item.book)
+}
+
+fn likes(subjects: [Str]) -> Patron {
+  Patron { ..ada(), tastes: subjects.map(subject => Topic.subject(subject)) }
+}
+
+fn wishes_for(ids: [Str]) -> Patron {
+  Patron { ..ada(), wishes: ids.map(book => Wish { id: "for {book}", book }) }
+}
+
+test "a patron with no tastes or wishes gets nothing" { expect chosen(ada()).is_empty() }
+
+test "tastes take turns, and a different one leads each time" {
+  patron = likes(["crime", "sea"])
+  expect chosen(patron) == ["crime1", "sea1", "crime2"]
+  expect chosen(patron, [order_of(:failed, [])]) == ["sea1", "crime1", "sea2"]
+}
+
+test "a book that's too large is passed over for one that fits" {
+  expect chosen(wishes_for(["epic", "sea2"])) == ["sea2"]
+  expect chosen(Patron { ..wishes_for(["epic", "sea2", "sea1"]), space: 1000 }) == ["epic", "sea2"]
+}
+
+test "a series starts at its first volume, wherever it's entered" {
+  expect chosen(likes(["fantasy"])) == ["saga1", "saga2", "saga3"]
+  expect chosen(wishes_for(["saga2"])) == ["saga1", "saga2"]
+  expect chosen(wishes_for(["saga4"])) == ["saga1", "saga2", "saga3"]
+}
+
+test "a series goes on once a volume has come back" {
+  expect chosen(ada(), [order_of(:mailed, ["saga1"])]).is_empty()
+  expect chosen(ada(), [order_of(:returned, ["saga1", "saga2"])]) == ["saga3", "saga4"]
+}
+
+test "replacements come before wishes, then series, then tastes" {
+  patron = Patron { ..wishes_for(["sea2"]), tastes: [:subject("crime")], space: 400 }
+  history = [order_of(:returned, ["saga1", "saga2", "saga3"]), order_of(:lost, ["sea1"])]
+  expect chosen(patron, history) == ["sea1", "sea2", "saga4", "crime1"]
+}
+
+test "a lost book is replaced once" {
+  expect chosen(ada(), [order_of(:lost, ["sea1"]), order_of(:returned, ["sea1"])]).is_empty()
+  expect chosen(ada(), [order_of(:lost, ["sea1"]), order_of(:lost, ["sea1"])]) == ["sea1"]
+}
+
+test "a wish that stays on the list isn't met again" {
+  expect chosen(wishes_for(["sea1"]), [order_of(:returned, ["sea1"])]).is_empty()
+}
+
+test "an excluded volume stops its series, even for a wish" {
+  catalog = Catalog([volume("saga", 1), volume("saga", 2, "war"), volume("saga", 3)])
+  patron = Patron { ..wishes_for(["saga3", "saga2"]), exclusions: [:subject("war")] }
+  expect chosen(patron, [], catalog) == ["saga1"]
+}
+
+test "two recordings of a volume are the same book" {
+  catalog = Catalog(books() + [Book { ..volume("saga", 1), id: "retold" }])
+  expect chosen(wishes_for(["retold", "saga1", "saga2"]), [], catalog) == ["retold", "saga2"]
+  expect chosen(likes(["fantasy"]), [order_of(:mailed, ["saga1"])], catalog).is_empty()
+}
