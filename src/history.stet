@@ -1,0 +1,33 @@
+// A patron's orders in plain words, for answering their questions.
+import time
+import ./account { Account, Order, Stage }
+import ./ledger { OrderId }
+import ./patron { PatronId }
+
+table describe(stage: Stage) -> Str {
+  :ordered  => "on order"
+  :ready    => "ready to mail"
+  :mailed   => "out"
+  :returned => "returned"
+  :lost     => "lost"
+  :failed   => "failed"
+  :scrapped => "scrapped"
+}
+
+pub fn report(patron: PatronId, account: Account) -> Text {
+  var text = ""
+  for at, order in account.orders {
+    name = OrderId { patron, at }.name()
+    text.add("Order {name}, placed {time.date(order.placed)}: {describe(order.stage)}")
+    if order.cartridge is some(cartridge) { text.add(", cartridge {cartridge}") }
+    if order.mailing_list is some(list) { text.add(", mailing list {list}") }
+    text.add("\n{contents(order)}")
+    for book in order.not_loaded { text.add("  {book} wasn't loaded\n") }
+  }
+
+  text
+}
+
+pub fn contents(order: Order) -> Text {
+  order.items.map(item => "  {item.book} {item.title}\n").join("")
+}

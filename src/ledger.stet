@@ -1,0 +1,54 @@
+// The record of every order, which is one file that's replaced whole.
+import bytes { Bytes }
+import io
+import ./account { Account }
+import ./failure { Failure }
+import ./patron { PatronId }
+
+pub data Ledger { accounts: Map<PatronId, Account> = Map() }
+pub Ledger is Bytes { is_saved = true }
+
+// An order's place in the ledger. People and both servers know it by its name, such as ada-3 for
+// Ada's third.
+pub data OrderId { patron: PatronId, at: Size }
+
+pub fn OrderId.name(self) -> Text { "{@patron}-{@at + 1}" }
+
+// Returns the order with exactly this name.
+pub fn Ledger.find(self, name: Str) -> OrderId? {
+  (patron, digits) = name.cut_last('-')
+  number = try (try digits).to_int()
+  if not (1 <= number <= (try @accounts.get(patron)).orders.size) { return none }
+  id = OrderId { patron, at: number - 1 }
+  if id.name() == name { id } else { none }
+}
+
+// Only this makes a ledger. If any command did, a mistyped folder would start everyone afresh, and
+// send them all their books again.
+pub fn create(folder: Path) {
+  {
+    io.make_private_folders(folder)
+    io.save_new("{folder}/ledger", bytes.encode(Ledger {}))
+  } catch e {
+    if e.reason is :exists { fail Failure.refused("there's a ledger already: {e}") }
+    fail Failure.unfinished("can't make the ledger: {e}")
+  }
+}
+
+pub fn load(folder: Path) -> Ledger {
+  decode(io.read("{folder}/ledger") catch e { fail file_failure(e) })
+}
+
+fn decode(saved: [u8]) -> Ledger {
+  bytes.try_decode<Ledger>(saved)
+    else fail Failure.refused("the ledger is damaged, or is from a newer version")
+}
+
+fn file_failure(e: io.Error) -> Failure {
+  if e.reason is :missing { return no_ledger() }
+  :unfinished("can't use the ledger: {e}")
+}
+
+fn no_ledger() -> Failure {
+  :refused("there's no ledger. Check DISPATCH_DATA, or start one with `dispatch init`")
+}

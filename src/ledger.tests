@@ -1,0 +1,8 @@
+import ./samples { account_with, order_of }
+
+test "an order is found only by its exact name" {
+  account = account_with([order_of(:mailed, ["sea1"]), order_of(:ordered, ["sea2"])])
+  ledger = Ledger { accounts: Map.of_pairs([("p-7", account)]) }
+  expect ledger.find("p-7-2") == OrderId { patron: "p-7", at: 1 }
+  expect ledger.find(each("", "p-7", "p-7-", "p-7-0", "p-7-3", "p-7-02", "p-7-+2", "q-1")) is none
+}
