@@ -1,0 +1,142 @@
+// The circulation server, which has the catalog, the patrons and the returns. We only read it.
+import json { Json, RawJson }
+import printf { replace_control_chars }
+import unicode { name_key }
+import web
+import ./catalog { Book, Catalog, Megabytes, Topic, Volume, VolumeNumber }
+import ./failure { Failure }
+import ./patron { Patron, PatronId, Wish }
+import ./wire { Id }
+
+pub type Circulation { api: web.Client }
+
+pub fn from_settings() -> Circulation {
+  api = web.from_env(url: "CIRCULATION_URL", bearer: "CIRCULATION_TOKEN") catch e {
+    fail Failure.bad_setting("{e}")
+  }
+
+  Circulation { api: wire.with_retries(api) }
+}
+
+// `problems` has a line for each record that couldn't be read. Those are left out, so that one bad
+// record doesn't stop everyone's books.
+pub data Library { catalog: Catalog, patrons: Map<PatronId, Patron>, problems: List<Text> }
+
+pub fn Circulation.library(self) -> Library {
+  var books = List<Book>(), patrons = Map<PatronId, Patron>(), problems = List<Text>()
+  @each_record("books", edit problems, raw => books.push(raw.decode<BookRecord>().book()))
+  @each_record("patrons", edit problems, raw => {
+    patron = raw.decode<PatronRecord>().patron()
+    patrons[patron.id] = patron
+  })
+
+  Library { catalog: Catalog(books), patrons, problems }
+}
+
+// ## Pages
+
+data Page is Json { items: List<RawJson>, next: Text? }
+data Named is Json { id: Id }
+
+fn Circulation.each_record(
+  self,
+  list: Str,
+  edit problems: List<Text>,
+  accept: fn(RawJson) fails json.Error,
+) {
+  var cursor: Text? = none, cursors_seen = Set<Text>()
+  loop {
+    page = @page(list, cursor) catch e {
+      fail Failure.unfinished("can't read the {list}: {e.operator_message()}")
+    }
+
+    for raw in page.items {
+      accept(raw) catch e {
+        name = json.try_decode<Named>(raw.text())?.id else "a record with no id"
+        problems.push("left {name} out of the {list}: {e}")
+      }
+    }
+
+    next = page.next else return
+    if next.is_empty() { return }
+    if not cursors_seen.add(next) {
+      fail Failure.unfinished("the pages of {list} go in a circle")
+    }
+
+    cursor = next
+  }
+}
+
+fn Circulation.page(self, list: Str, cursor: Text?) -> Page {
+  if cursor is some(from) { return @api.get_json<Page>("/{list}?cursor={from}") }
+  @api.get_json<Page>("/{list}")
+}
+
+// ## Records
+// The fields that keep a book from a patron have no defaults. Names are compared without regard to
+// case, or "Violence" would get past an exclusion of "violence".
+
+data SeriesRecord { name: Id, volume: VolumeNumber }
+
+data BookRecord is Json {
+  id: Id,
+  title: Text,
+  megabytes: Megabytes,
+  authors: List<Text>,
+  subjects: List<Text>,
+  series: SeriesRecord?,
+  withdrawn: Bool = false,
+}
+
+fn BookRecord.book(self) -> Book {
+  volume = @series.map(series => Volume { series: name_key(series.name), number: series.volume })
+  var topics = @authors.map(name => Topic.author(name_key(name)))
+  for name in @subjects { topics.push(:subject(name_key(name))) }
+  if volume is some(place) { topics.push(:series(place.series)) }
+  Book {
+    id: @id,
+    title: replace_control_chars(@title),
+    megabytes: @megabytes,
+    topics,
+    volume,
+    is_withdrawn: @withdrawn,
+  }
+}
+
+type TopicRecord = author(Text) | subject(Text) | series(Text)
+
+table topic(record: TopicRecord) -> Topic {
+  :author(name)  => :author(name_key(name))
+  :subject(name) => :subject(name_key(name))
+  :series(name)  => :series(name_key(name))
+}
+
+data WishRecord { id: Id, book: Id, again: Bool = false }
+
+type Address = List<Text> where it.any(line => not line.is_blank()), "can't be blank"
+
+data PatronRecord is Json {
+  id: Id,
+  name: Text,
+  address: Address,
+  limit: Size,
+  cartridge_megabytes: Megabytes,
+  exclusions: List<TopicRecord>,
+  tastes: List<TopicRecord> = [],
+  wishes: List<WishRecord> = [],
+  has_read: List<Text> = [],
+}
+
+fn PatronRecord.patron(self) -> Patron {
+  Patron {
+    id: @id,
+    name: replace_control_chars(@name),
+    address: @address.filter(line => not line.is_blank()).map(line => replace_control_chars(line)),
+    limit: @limit,
+    space: @cartridge_megabytes,
+    tastes: @tastes.map(topic),
+    exclusions: @exclusions.map(topic),
+    wishes: @wishes.map(wish => Wish { id: wish.id, book: wish.book, again: wish.again }),
+    has_read: @has_read,
+  }
+}

@@ -1,0 +1,53 @@
+const dune = `
+  {"id": "b1", "title": "Dune\nII", "megabytes": 90, "authors": ["Frank Herbert"],
+   "subjects": ["Violence "], "series": {"name": "DUNE", "volume": 2}}
+  `
+
+const ada = `
+  {"id": "ada", "name": "Ada", "address": ["1 Quay Street", ""], "limit": 2,
+   "cartridge_megabytes": 300, "exclusions": [{"subject": "violence"}]}
+  `
+
+fn page(items: [Str], next: Str = "") -> Text {
+  json.object().raw_list("items", items.map(item => "{item}")).put("next", next).finish()
+}
+
+fn library_from(pages: [Text]) -> Library {
+  var http = web.FakeHttp { replies: pages.map(body => web.reply(200, body)) }
+  server = Circulation { api: web.Client { site: web.site("https://circulation.example") } }
+  with Http = edit http { server.library() }
+}
+
+test "it reads every page, and compares names without regard to case" {
+  library = library_from([page([], next: "2"), page([dune]), page([ada])])
+  book = library.catalog.books["b1"]
+  expect library.problems.is_empty()
+  expect book.volume == Volume { series: "dune", number: 2 }
+  expect library.patrons["ada"].excludes(book)
+}
+
+test "text can't add a line to a mailing list" {
+  library = library_from([page([dune]), page([ada])])
+  expect not library.catalog.books["b1"].title.contains("\n")
+  expect library.patrons["ada"].address == ["1 Quay Street"]
+}
+
+test "a bad record is reported and left out" {
+  (good, bad) = each(
+    (`"limit": 2`, `"limit": -1`),
+    (`"exclusions"`, `"exclusion"`),
+    (`"subject"`, `"genre"`),
+    (`"1 Quay Street"`, `" "`),
+    (`300`, `0`),
+    (`"ada"`, `"a\nb"`),
+  )
+  library = library_from([page([dune]), page([ada.replace(good, bad), ada.replace("ada", "bo")])])
+  expect library.patrons.keys() == ["bo"] and library.problems.size == 1
+}
+
+test "a list that can't be read whole isn't used at all" {
+  expect library_from([page([dune], next: "2"), `{}`]) fails :unfinished(_)
+  expect library_from([page([dune], next: "2"), page([], next: "2")]) fails :unfinished(
+    "the pages of books go in a circle"
+  )
+}
