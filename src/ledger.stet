@@ -39,6 +39,17 @@ pub fn load(folder: Path) -> Ledger {
   decode(io.read("{folder}/ledger") catch e { fail file_failure(e) })
 }
 
+// Every change is made here, on the latest ledger, while other runs wait. The result is safely on
+// the disk. It's saved even if nothing changed, since what was read may be from a run that was
+// killed before it could sync.
+pub fn change<E>(folder: Path, apply: fn(edit Ledger) fails E) -> Ledger {
+  _lock = io.lock("{folder}/") catch e { fail file_failure(e) }
+  var ledger = load(folder)
+  apply(edit ledger)
+  io.save("{folder}/ledger", bytes.encode(ledger)) catch e { fail file_failure(e) }
+  ledger
+}
+
 fn decode(saved: [u8]) -> Ledger {
   bytes.try_decode<Ledger>(saved)
     else fail Failure.refused("the ledger is damaged, or is from a newer version")

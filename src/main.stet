@@ -1,11 +1,13 @@
 // dispatch: orders audiobook cartridges for a talking book library's patrons. See README.md.
 import cli
-import io
 import settings
-import system
+import ./circulation
+import ./duplication
 import ./failure { Failure, exit_code }
 import ./history
 import ./ledger
+import ./output
+import ./run { run }
 
 // Orders audiobook cartridges for a talking book library's patrons.
 data Options { command: Command }
@@ -13,17 +15,18 @@ Options is cli.Cli { command as "COMMAND" }
 
 type Command =
   | init                // start an empty ledger
+  | run(RunOptions)     // order what's due, and follow the orders until they're copied
   | show(patron: Text)  // list a patron's orders
+
+data RunOptions is cli.Cli {
+  wait: Duration = 10m,  // how long to wait for copies before leaving them to the next run
+}
 
 fn show(folder: Path, patron: Str) {
   saved = ledger.load(folder)
   account =
     saved.accounts.get(patron) else fail Failure.refused("the ledger has no orders for {patron}")
-  print(history.report(patron, account))
-}
-
-fn print(text: Str) {
-  io.write_stdout(text) catch e { fail Failure.unfinished("the output is incomplete: {e}") }
+  output.print(history.report(patron, account))
 }
 
 fn data_folder() -> Path {
@@ -35,6 +38,8 @@ fn carry_out(command: Command) {
   folder = data_folder()
   match command {
     :init => ledger.create(folder)
+    :run(options) =>
+      run(folder, circulation.from_settings(), duplication.from_settings(), options.wait)
     :show(patron) => show(folder, patron)
   }
 }
@@ -42,7 +47,8 @@ fn carry_out(command: Command) {
 fn main() -> u8 {
   options = cli.read<Options>("dispatch") catch e { return cli.report(e) }
   carry_out(options.command) catch failure {
-    return io.report(exit_code(failure), "dispatch: {system.unquoted_line(failure.message())}")
+    output.warn(failure.message())
+    return exit_code(failure)
   }
 
   0

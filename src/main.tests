@@ -1,9 +1,40 @@
-// These tests run the real main on a simulated machine.
-import server/scenarios { CommandResult, read_file, run_command, write_file }
+// These tests run the real main on a simulated machine, against the servers in fakes.tests.
+import server/scenarios {
+  CommandResult, Peers, checkpoint, peer_address, read_file, run_command, set_peer, write_file,
+}
+import ./fakes { FakePatron, Servers, ada }
 
 with scenarios
 
-fn with_tool(scene: fn()) { scenarios.run(main, autostart: false, scene) }
+with Peers = Servers()
+
+fn with_tool(scene: fn()) {
+  variables: [Str] = [
+    "CIRCULATION_URL={peer_address("circulation")}",
+    "CIRCULATION_TOKEN=circulation-token",
+    "DUPLICATION_URL={peer_address("duplication")}",
+    "DUPLICATION_TOKEN=duplication-token",
+  ]
+  scenarios.run(main, autostart: false, settings: variables, scene)
+}
+
+// Starts with an empty ledger, and these patrons.
+fn with_library(patrons: [FakePatron], scene: fn()) {
+  for patron in patrons { Peers.put_patron(patron) }
+  with_tool(() => {
+    expect run_command("init") == CommandResult {}
+    scene()
+  })
+}
+
+// Runs a command that has to succeed, and returns the lines that it prints.
+fn dispatch(arguments: Str) -> List<Text> {
+  result = run_command(arguments)
+  expect result.stderr == "" and result.exit_code == 0
+  result.stdout.lines().map(line => "{line}")
+}
+
+// ## The ledger
 
 test "only init makes a ledger, and it never replaces one" {
   with_tool(() => {
@@ -21,5 +52,90 @@ test "a damaged ledger is refused and left alone" {
     result = run_command("show ada")
     expect result.exit_code == 1 and result.stderr.contains("damaged")
     expect read_file("data/ledger") == "rubbish"
+  })
+}
+
+// ## Ordering
+
+test "a run fills a patron's places, and the next has nothing to do" {
+  with_library([ada(["crime", "sea"])], () => {
+    expect dispatch("run") == [
+      "Order ada-1 is for Ada, with 2 books.",
+      "Order ada-2 is for Ada, with 2 books.",
+      "Order ada-1 is on cartridge C1.",
+      "Order ada-2 is on cartridge C2.",
+      "0 orders are still being copied.",
+    ]
+    expect Peers.books_of("ada-1") == ["crime1", "sea1"]
+    expect Peers.books_of("ada-2") == ["sea2", "crime2"]
+    expect dispatch("run") == ["0 orders are still being copied."]
+  })
+}
+
+test "a copy that outlasts the wait is picked up by the next run" {
+  with_library([ada(["sea"])], () => {
+    Peers.set_copy_time(1h)
+    expect dispatch("run --wait 1m").last() == "1 order is still being copied."
+    expect dispatch("show ada")[0] == "Order ada-1, placed 2027-03-01: on order"
+    expect dispatch("run --wait 2h")[0] == "Order ada-1 is on cartridge C1."
+  })
+}
+
+test "an order that the duplicator forgets is placed again" {
+  with_library([ada(["sea"])], () => {
+    _ = dispatch("run --wait 0s")
+    Peers.forget("ada-1")
+    expect dispatch("run")[0] == "Order ada-1 is on cartridge C2."
+  })
+}
+
+test "only what was loaded is recorded, and the rest goes on the next cartridge" {
+  with_library([ada(["sea"])], () => {
+    Peers.set_broken(["sea1"])
+    expect dispatch("run").has("Order ada-1 couldn't load sea1.")
+    expect dispatch("show ada")[..3] == [
+      "Order ada-1, placed 2027-03-01: ready to mail, cartridge C1",
+      "  sea2 Title of sea2",
+      "  sea1 wasn't loaded",
+    ]
+
+    Peers.set_broken([])
+    _ = dispatch("run")
+    expect Peers.books_of("ada-2") == ["sea1"]
+  })
+}
+
+test "nothing is ordered while the circulation server is down" {
+  with_library([ada(["sea"])], () => {
+    set_peer("circulation", :status(503))
+    expect run_command("run").exit_code == 3 and Peers.orders.is_empty()
+  })
+}
+
+test "a duplicator that's down isn't called for every order, and none is lost" {
+  with_library(List.filled_by(40, n => FakePatron { ..ada(["sea"]), id: "p{n}" }), () => {
+    set_peer("duplication", :status(401))
+    since = checkpoint()
+    result = run_command("run")
+    expect result.exit_code == 3 and result.stderr.contains("40 orders must wait")
+    expect since.outgoing_calls("GET /orders").size == 32
+
+    set_peer("duplication", :ok)
+    expect dispatch("run").count(line => line.contains("is on cartridge")) == 40
+  })
+}
+
+test "one bad record doesn't stop the other patrons' books" {
+  with_library([FakePatron { ..ada(["sea"]), id: "bo", limit: -1 }, ada(["sea"])], () => {
+    result = run_command("run")
+    expect result.exit_code == 3 and result.stderr.contains("left bo out of the patrons")
+    expect Peers.orders.keys() == ["ada-1"]
+  })
+}
+
+test "a missing setting is named" {
+  scenarios.run(main, autostart: false, () => {
+    result = run_command("run")
+    expect result.exit_code == 2 and result.stderr.contains("CIRCULATION_URL")
   })
 }

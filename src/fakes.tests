@@ -1,0 +1,103 @@
+// The circulation and duplication servers, as README.md describes them.
+import json { Json }
+import server/scenarios { FakeResponse, PeerRequest, Peers }
+
+pub type FakeTopic = subject(Text) | series(Text)
+pub data FakeWish { id: Text, book: Text, again: Bool = false }
+
+pub data FakePatron {
+  id: Text,
+  name: Text,
+  address: List<Text> = ["1 Quay Street", "Dover"],
+  limit: Int = 2,
+  cartridge_megabytes: Int = 200,  // two books
+  tastes: List<FakeTopic>,
+  exclusions: List<FakeTopic> = [],
+  wishes: List<FakeWish> = [],
+}
+
+FakePatron is Json
+
+pub fn ada(subjects: [Str]) -> FakePatron {
+  FakePatron { id: "ada", name: "Ada", tastes: subjects.map(name => FakeTopic.subject(name)) }
+}
+
+// A book's subject is its id without the number. The saga is a series.
+pub const book_ids: List<Text> = [
+  "saga3", "saga1", "saga2", "saga4", "crime1", "crime2", "crime3", "sea1", "sea2",
+]
+
+fn book_json(id: Str) -> Text {
+  (subject, number) = (id[..id.size - 1], id[id.size - 1..])
+  series = if subject == "saga" { `{"name": "Saga", "volume": ` + number + "}" } else { "null" }
+  """
+    \{"id": "{id}", "title": "Title of {id}", "megabytes": 100, "authors": ["Anon"],
+     "subjects": ["{subject}"], "series": {series}}
+    """
+}
+
+pub data FakeOrder { books: List<Text>, loaded: List<Text>, cartridge: Text, done_at: Moment }
+data Books is Json { books: List<Text> }
+
+pub shared type Servers {
+  patrons: Map<Text, FakePatron> = Map(),
+  pub orders: Map<Text, FakeOrder> = Map(),
+  cartridges_used: Int = 0,
+  copy_time: Duration = 15s,
+  broken: List<Text> = [],  // books that won't load
+}
+
+pub fn Servers.new() -> Servers { Servers {} }
+pub fn Servers.put_patron(edit self, patron: FakePatron) { @patrons[patron.id] = patron }
+pub fn Servers.set_copy_time(edit self, time: Duration) { @copy_time = time }
+pub fn Servers.set_broken(edit self, books: [Text]) { @broken = books }
+pub fn Servers.forget(edit self, name: Str) { _ = @orders.swap_remove(name) }
+pub fn Servers.books_of(self, name: Str) -> List<Text> { @orders[name].books }
+
+pub Servers is Peers {
+  fn respond(edit self, request: PeerRequest) -> FakeResponse {
+    expect request.header("authorization") == "Bearer {request.peer}-token"
+    match [request.peer] + request.route {
+      ["circulation", "GET", "books"] => page(book_ids.map(id => book_json(id)), request)
+      ["circulation", "GET", "patrons"] =>
+        page(@patrons.values().map(each => json.encode(each)), request)
+      ["duplication", "GET", "orders", name] => @status(name, request.at)
+      ["duplication", "PUT", "orders", name] => {
+        @accept(name, request)
+        @status(name, request.at)
+      }
+      else => panic("no such route")
+    }
+  }
+}
+
+fn page(records: [Text], request: PeerRequest) -> FakeResponse {
+  start = (request.query.get("cursor") else "0").to_int() else panic("a bad cursor")
+  items = records[start..].first_items(6)
+  next = if start + 6 < records.size { "{start + 6}" } else { "" }
+  FakeResponse { body: json.object().raw_list("items", items).put("next", next).finish() }
+}
+
+fn Servers.accept(edit self, name: Str, request: PeerRequest) {
+  Books { books } = json.try_decode<Books>(request.body) else panic("a bad order")
+  if @orders.get(name) is some(order) {
+    expect order.books == books  // A name is never used for two orders.
+    return
+  }
+
+  @cartridges_used += 1
+  @orders[name] = FakeOrder {
+    loaded: books.filter(book => not @broken.has(book)),
+    books,
+    cartridge: "C{@cartridges_used}",
+    done_at: request.at + @copy_time,
+  }
+}
+
+fn Servers.status(self, name: Str, now: Moment) -> FakeResponse {
+  order = @orders.get(name) else return FakeResponse { status: 404 }
+  if now < order.done_at { return FakeResponse { body: `{"state": "working"}` } }
+
+  done = json.object().put("state", "done").put("cartridge", order.cartridge)
+  FakeResponse { body: done.put("loaded", order.loaded).finish() }
+}
