@@ -30,6 +30,8 @@ pub data Order {
 
 pub fn Order.books(self) -> List<BookId> { @items.map(item => item.book) }
 
+pub fn Order.barcode(self) -> Str { @cartridge else panic("only a loaded order has a barcode") }
+
 // Orders are never removed, so each is known by its position. A report that doesn't suit an order's
 // stage, such as one that comes a second time, changes nothing, and its method returns false.
 pub type Account { pub readonly orders: List<Order> = [] }
@@ -87,6 +89,13 @@ pub fn Account.record_failure(edit self, at: Size) -> Bool {
   if @orders[at].stage is not :ordered { return false }
   @orders[at].stage = :failed
   true
+}
+
+// Sets aside a loaded cartridge that mustn't be mailed.
+pub fn Account.scrap(edit self, at: Size) {
+  require at < @orders.size and @orders[at].stage is :ready
+
+  @orders[at].stage = :scrapped
 }
 
 pub fn Account.mail(edit self, at: Size, list: Size) -> Bool {

@@ -3,26 +3,47 @@ import ./account { Account }
 import ./catalog { BookId, Catalog }
 import ./choose
 import ./duplication { Progress }
+import ./inspect
 import ./ledger { Ledger, OrderId }
 import ./patron { Patron }
 
-// Fills each of a patron's free places, as long as there's something to send.
+// Scraps a patron's loaded cartridges that mustn't be mailed, which frees their places and books.
+pub fn scrap_flawed(edit ledger: Ledger, patron: Patron, catalog: Catalog, edit news: Text) {
+  edit account = ledger.accounts.get(patron.id) else return
+  for at in 0..account.orders.size {
+    if account.orders[at].stage is not :ready { continue }
+    if inspect.find_flaw(account, patron, catalog, account.orders[at].items) is some(flaw) {
+      account.scrap(at)
+      news.add(scrap_notice(OrderId { patron: patron.id, at }, account, flaw.describe()))
+    }
+  }
+}
+
+fn scrap_notice(id: OrderId, account: Account, reason: Str) -> Text {
+  "Order {id.name()} is scrapped, as {reason}. Erase cartridge {account.orders[id.at].barcode()}.\n"
+}
+
+// Fills each of a patron's free places, as long as there's something to send. Returns how many
+// orders that took.
 pub fn order_cartridges(
   edit ledger: Ledger,
   patron: Patron,
   catalog: Catalog,
   now: Moment,
   edit news: Text,
-) {
+) -> Int {
   edit account = ledger.accounts.get_or_insert(patron.id, Account())
+  size_before = account.orders.size
   while account.has_room(patron) {
     items = choose.next_cartridge(account, patron, catalog)
-    if items.is_empty() { return }
+    if items.is_empty() { break }
 
     name = OrderId { patron: patron.id, at: account.orders.size }.name()
     account.place(patron, catalog, items, now)
     news.add("Order {name} is for {patron.name}, with {items.size.with_noun("book", "books")}.\n")
   }
+
+  account.orders.size - size_before
 }
 
 // An order that the duplicator hasn't finished, as far as the ledger knows.
@@ -47,19 +68,16 @@ pub fn record_progress(edit ledger: Ledger, id: OrderId, progress: Progress, edi
     :working => {}
     :failed => if account.record_failure(id.at) { news.add("Order {id.name()} failed.\n") }
     :done(made) => {
-      if not account.record_copy(id.at, made.cartridge, made.loaded.map(book => BookId(book))) {
-        return
-      }
+      loaded = made.loaded.map(book => BookId(book))
+      if not account.record_copy(id.at, made.cartridge, loaded) { return }
 
       order = account.orders[id.at]
       for book in order.not_loaded { news.add("Order {id.name()} couldn't load {book}.\n") }
-      news.add(
-        if order.stage is :ready {
-          "Order {id.name()} is on cartridge {made.cartridge}.\n"
-        } else {
-          "Order {id.name()} is scrapped, as it wasn't copied as asked. Erase cartridge {made.cartridge}.\n"
-        }
-      )
+      if order.stage is :ready {
+        news.add("Order {id.name()} is on cartridge {made.cartridge}.\n")
+      } else {
+        news.add(scrap_notice(id, account, "it wasn't copied as asked"))
+      }
     }
   }
 }

@@ -36,7 +36,14 @@ fn book_json(id: Str) -> Text {
     """
 }
 
-pub data FakeOrder { books: List<Text>, loaded: List<Text>, cartridge: Text, done_at: Moment }
+pub data FakeOrder {
+  books: List<Text>,
+  loaded: List<Text>,
+  cartridge: Text,
+  done_at: Moment,
+  is_jammed: Bool,
+}
+
 data Books is Json { books: List<Text> }
 
 pub shared type Servers {
@@ -45,12 +52,14 @@ pub shared type Servers {
   cartridges_used: Int = 0,
   copy_time: Duration = 15s,
   broken: List<Text> = [],  // books that won't load
+  jams: Int = 0,            // how many of the next orders will fail
 }
 
 pub fn Servers.new() -> Servers { Servers {} }
 pub fn Servers.put_patron(edit self, patron: FakePatron) { @patrons[patron.id] = patron }
 pub fn Servers.set_copy_time(edit self, time: Duration) { @copy_time = time }
 pub fn Servers.set_broken(edit self, books: [Text]) { @broken = books }
+pub fn Servers.set_jams(edit self, count: Int) { @jams = count }
 pub fn Servers.forget(edit self, name: Str) { _ = @orders.swap_remove(name) }
 pub fn Servers.books_of(self, name: Str) -> List<Text> { @orders[name].books }
 
@@ -91,12 +100,16 @@ fn Servers.accept(edit self, name: Str, request: PeerRequest) {
     books,
     cartridge: "C{@cartridges_used}",
     done_at: request.at + @copy_time,
+    is_jammed: @jams > 0,
   }
+
+  if @jams > 0 { @jams -= 1 }
 }
 
 fn Servers.status(self, name: Str, now: Moment) -> FakeResponse {
   order = @orders.get(name) else return FakeResponse { status: 404 }
   if now < order.done_at { return FakeResponse { body: `{"state": "working"}` } }
+  if order.is_jammed { return FakeResponse { body: `{"state": "failed"}` } }
 
   done = json.object().put("state", "done").put("cartridge", order.cartridge)
   FakeResponse { body: done.put("loaded", order.loaded).finish() }

@@ -92,15 +92,14 @@ test "an order that the duplicator forgets is placed again" {
 test "only what was loaded is recorded, and the rest goes on the next cartridge" {
   with_library([ada(["sea"])], () => {
     Peers.set_broken(["sea1"])
+    _ = dispatch("run --wait 0s")
+    Peers.set_broken([])
     expect dispatch("run").has("Order ada-1 couldn't load sea1.")
     expect dispatch("show ada")[..3] == [
       "Order ada-1, placed 2027-03-01: ready to mail, cartridge C1",
       "  sea2 Title of sea2",
       "  sea1 wasn't loaded",
     ]
-
-    Peers.set_broken([])
-    _ = dispatch("run")
     expect Peers.books_of("ada-2") == ["sea1"]
   })
 }
@@ -137,5 +136,40 @@ test "a missing setting is named" {
   scenarios.run(main, autostart: false, () => {
     result = run_command("run")
     expect result.exit_code == 2 and result.stderr.contains("CIRCULATION_URL")
+  })
+}
+
+// ## Repairs
+
+test "a failed order is made again in the same run" {
+  with_library([ada(["sea"])], () => {
+    Peers.set_jams(1)
+    expect dispatch("run")[1..4] == [
+      "Order ada-1 failed.",
+      "Order ada-2 is for Ada, with 2 books.",
+      "Order ada-2 is on cartridge C2.",
+    ]
+    expect Peers.books_of("ada-2") == ["sea1", "sea2"]
+  })
+}
+
+test "a machine that always fails gets three tries in a run" {
+  with_library([ada(["sea"])], () => {
+    Peers.set_jams(100)
+    Peers.set_copy_time(each(0s, 15s))
+    _ = dispatch("run")
+    expect Peers.orders.size == 3
+  })
+}
+
+test "a cartridge that dropped an earlier volume is scrapped and made again" {
+  with_library([ada(["saga"])], () => {
+    Peers.set_broken(["saga1"])
+    _ = dispatch("run --wait 0s")
+    Peers.set_broken([])
+    expect dispatch("run").has(
+      "Order ada-1 is scrapped, as saga2 would be ahead of an earlier volume. Erase cartridge C1."
+    )
+    expect Peers.orders.size == 2 and Peers.books_of("ada-2") == ["saga1", "saga2"]
   })
 }

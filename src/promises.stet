@@ -122,3 +122,9 @@ pub spec fn may_order(account: Account, patron: Patron, catalog: Catalog, items:
     and is_welcome(patron, catalog, items)
     and megabytes(catalog, items) <= patron.space
 }
+
+pub spec fn may_mail(account: Account, patron: Patron, catalog: Catalog, items: [Item]) -> Bool {
+  is_in_order(account, patron, catalog, items)
+    and is_welcome(patron, catalog, items)
+    and items.all(item => item.repeat is not none or not patron.has_read.has(item.book))
+}

@@ -1,11 +1,12 @@
 // The command `run`: it orders what's due, and follows the orders until they're copied.
 import tasks
-import ./circulation { Circulation }
+import ./circulation { Circulation, Library }
 import ./desk { Job }
 import ./duplication { Duplicator, Progress }
 import ./failure { Failure }
 import ./ledger { Ledger, OrderId }
 import ./output
+import ./patron { Patron, PatronId }
 
 const poll_interval = 10s
 const calls_at_once = 8
@@ -13,29 +14,33 @@ const calls_at_once = 8
 // If this many calls in a row fail, the server is taken to be down, and the rest aren't tried.
 const batch_size = 32
 
+// A run orders again for a patron at most this often, so a faulty machine can't keep it going.
+const max_repairs = 2
+
 pub fn run(folder: Path, server: Circulation, duplicator: Duplicator, wait: Duration) {
   library = server.library()
   for problem in library.problems { output.warn(problem) }
 
   var jobs = save_and_tell(folder, (edit saved, edit news) => {
-    now = Clock.now()
-    for _, patron in library.patrons {
-      desk.order_cartridges(edit saved, patron, library.catalog, now, edit news)
-    }
+    for _, patron in library.patrons { serve(edit saved, patron, library, edit news) }
   })
 
   // An order whose call fails is left for the next run.
-  var postponed = Set<OrderId>()
+  var postponed = Set<OrderId>(), repairs = Map<PatronId, Int>()
   deadline = Clock.monotonic() + wait
   while not jobs.is_empty() {
     finished = poll(duplicator, jobs, edit postponed)
+    polled = Set.of(jobs.map(job => job.id))
     if not finished.is_empty() {
       jobs = save_and_tell(folder, (edit saved, edit news) => {
-        for (id, progress) in finished { desk.record_progress(edit saved, id, progress, edit news) }
+        record_and_repair(edit saved, finished, library, edit repairs, edit news)
       })
     }
 
+    // A repair is sent at once, even if the wait is over.
     jobs.retain(job => not postponed.has(job.id))
+    if jobs.any(job => not polled.has(job.id)) { continue }
+
     time_left = deadline - Clock.monotonic()
     if jobs.is_empty() or time_left <= 0s { break }
     if tasks.sleep(min(poll_interval, time_left)) is not :woke { break }
@@ -49,6 +54,31 @@ pub fn run(folder: Path, server: Circulation, duplicator: Duplicator, wait: Dura
   }
 
   if not library.problems.is_empty() { fail Failure.unfinished("some records couldn't be read") }
+}
+
+fn serve(edit saved: Ledger, patron: Patron, library: Library, edit news: Text) {
+  desk.scrap_flawed(edit saved, patron, library.catalog, edit news)
+  _ = desk.order_cartridges(edit saved, patron, library.catalog, Clock.now(), edit news)
+}
+
+// `repairs` counts the times that this run has ordered again for each patron.
+fn record_and_repair(
+  edit saved: Ledger,
+  finished: [(OrderId, Progress)],
+  library: Library,
+  edit repairs: Map<PatronId, Int>,
+  edit news: Text,
+) {
+  for (id, progress) in finished { desk.record_progress(edit saved, id, progress, edit news) }
+
+  for id in Set.of(finished.map(((order, _)) => order.patron)) {
+    patron = library.patrons.get(id) else continue
+    desk.scrap_flawed(edit saved, patron, library.catalog, edit news)
+    if repairs.get(id) == max_repairs { continue }
+
+    placed = desk.order_cartridges(edit saved, patron, library.catalog, Clock.now(), edit news)
+    if placed > 0 { repairs.increment(id) }
+  }
 }
 
 // Returns the unfinished orders. They come only from here, so the duplicator never hears of an
