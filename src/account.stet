@@ -4,6 +4,8 @@ import ./catalog { BookId, Catalog }
 import ./patron { Patron, WishId }
 import ./promises { has_no_unasked_copy, may_order }
 
+const week = 24h * 7
+
 // A book on a cartridge. `repeat` is the wish that asked for it again, if one did.
 pub data Item { book: BookId, title: Text, repeat: WishId? = none }
 
@@ -56,6 +58,20 @@ spec fn out_or_on_order(account: Account) -> Int {
 pub fn Account.open_count(self) -> Size { @orders.count(order => order.stage.is_open) }
 
 pub fn Account.has_room(self, patron: Patron) -> Bool { @open_count() < patron.limit }
+
+// Returns the books that have failed to load twice in the past week. Without a rest, one damaged
+// recording could spoil every cartridge that's made for this patron.
+pub fn Account.books_set_aside(self, now: Moment) -> Set<BookId> {
+  var failed_once = Set<BookId>(), failed_twice = Set<BookId>()
+  for order in @orders {
+    if not (now - week < order.placed <= now) { continue }
+    for book in order.not_loaded {
+      if not failed_once.add(book) { failed_twice.add(book) }
+    }
+  }
+
+  failed_twice
+}
 
 pub fn Account.place(edit self, patron: Patron, catalog: Catalog, items: [Item], now: Moment) {
   proved require @has_room(patron) and may_order(self, patron, catalog, items)

@@ -11,10 +11,15 @@ data Request { book: BookId, repeat: WishId? }
 
 // Replacements come first, then wishes, then the series that they're reading, and then their
 // tastes. The result is empty if there's nothing to send.
-pub fn next_cartridge(account: Account, patron: Patron, catalog: Catalog) -> List<Item> {
+pub fn next_cartridge(
+  account: Account,
+  patron: Patron,
+  catalog: Catalog,
+  now: Moment,
+) -> List<Item> {
   claim may_order(account, patron, catalog, result)
 
-  var draft = Draft(account, patron, catalog)
+  var draft = Draft(account, patron, catalog, now)
   for request in requests(account, patron) {
     _ = offer_after_earlier_volumes(edit draft, request.book, request.repeat)
   }

@@ -4,7 +4,7 @@ import ./patron { Wish }
 import ./samples { account_with, ada, books, library, order_of, volume }
 
 fn chosen(patron: Patron, history: [Order] = [], catalog: Catalog = library()) -> List<Text> {
-  next_cartridge(account_with(history), patron, catalog).map(item => item.book)
+  next_cartridge(account_with(history), patron, catalog, Moment.epoch()).map(item => item.book)
 }
 
 fn likes(subjects: [Str]) -> Patron {

@@ -35,7 +35,7 @@ pub fn order_cartridges(
   edit account = ledger.accounts.get_or_insert(patron.id, Account())
   size_before = account.orders.size
   while account.has_room(patron) {
-    items = choose.next_cartridge(account, patron, catalog)
+    items = choose.next_cartridge(account, patron, catalog, now)
     if items.is_empty() { break }
 
     name = OrderId { patron: patron.id, at: account.orders.size }.name()

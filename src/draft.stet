@@ -11,6 +11,7 @@ import ./series
 pub type Refusal =
   | not_due      // they've had it, or it's on its way
   | unavailable  // the catalog doesn't have it, or it's withdrawn
+  | set_aside    // it keeps failing to load
   | excluded
   | too_large        // for the space that's left
   | follows(Volume)  // that one has to come first
@@ -21,6 +22,7 @@ pub type Draft {
   pub readonly catalog: read Catalog,
   pub readonly items: List<Item> = [],
   pub readonly space_left: Int,
+  set_aside: Set<BookId>,
   had: Set<BookId>,
   volumes_had: Set<Volume>,  // in any recording, including those on this cartridge
   volumes: Set<Volume>,      // those that have been read, or are on this cartridge
@@ -33,13 +35,14 @@ pub type Draft {
       or has_volume(@catalog, @items, volume.series, volume.number)
   }
 
-pub fn Draft.new(account: Account, patron: Patron, catalog: Catalog) -> Draft {
+pub fn Draft.new(account: Account, patron: Patron, catalog: Catalog, now: Moment) -> Draft {
   had = books_had(account, patron)
   Draft {
     account,
     patron,
     catalog,
     space_left: patron.space,
+    set_aside: account.books_set_aside(now),
     volumes_had: Set.of(had.filter_map(book => catalog.volume_of(book))),
     had,
     volumes: series.volumes_read(account, patron, catalog),
@@ -66,6 +69,7 @@ pub fn Draft.refusal(self, id: BookId, repeat: WishId?) -> Refusal? {
   book = @catalog.books.get(id) else return :unavailable
   if book.is_withdrawn { return :unavailable }
   if @patron.excludes(book) { return :excluded }
+  if @set_aside.has(id) { return :set_aside }
   if book.volume is some(volume) and series.first_gap(@volumes, volume) is some(earlier) {
     return :follows(earlier)
   }

@@ -4,7 +4,7 @@ import ./patron { Wish }
 import ./samples { account_with, ada, library, novel, order_of, volume }
 
 fn refusal_after(history: [Order], patron: Patron, book: Str, repeat: Text? = none) -> Refusal? {
-  Draft(account_with(history), patron, library()).refusal(book, repeat)
+  Draft(account_with(history), patron, library(), Moment.epoch()).refusal(book, repeat)
 }
 
 fn follows(number: Int) -> Refusal { :follows(Volume { series: "saga", number }) }
@@ -46,7 +46,7 @@ test "every earlier volume counts, and not just the last" {
 
 test "volumes may follow each other on one cartridge, until it's full" {
   (account, patron, catalog) = (Account(), ada(), library())
-  var draft = Draft(account, patron, catalog)
+  var draft = Draft(account, patron, catalog, Moment.epoch())
   for book in ["saga1", "saga2", "saga3"] { expect draft.offer(book) is none }
   expect draft.offer("saga4") == :too_large and draft.offer("saga1") == :not_due
 }
@@ -54,13 +54,14 @@ test "volumes may follow each other on one cartridge, until it's full" {
 test "a series stops where the catalog has a gap, however high the number" {
   catalog = Catalog([volume("saga", 1), volume("saga", Int.max_value())])
   (account, patron) = (Account(), Patron { ..ada(), has_read: ["saga1"] })
-  expect Draft(account, patron, catalog).refusal("saga{Int.max_value()}", none) == follows(2)
+  expect Draft(account, patron, catalog, Moment.epoch()).refusal("saga{Int.max_value()}", none)
+    == follows(2)
 }
 
 test "an excluded, withdrawn or unknown book is refused" {
   catalog = Catalog([novel("a", "crime"), Book { ..novel("b", "sea"), is_withdrawn: true }])
   (account, patron) = (Account(), Patron { ..ada(), exclusions: [:subject("crime")] })
-  draft = Draft(account, patron, catalog)
+  draft = Draft(account, patron, catalog, Moment.epoch())
   expect draft.refusal("a", none) == :excluded
   expect draft.refusal("b", none) == :unavailable and draft.refusal("c", none) == :unavailable
 }

@@ -1,6 +1,7 @@
 // These tests run the real main on a simulated machine, against the servers in fakes.tests.
 import server/scenarios {
-  CommandResult, Peers, checkpoint, peer_address, read_file, run_command, set_peer, write_file,
+  CommandResult, Peers, checkpoint, peer_address, read_file, run_command, set_peer, wait,
+  write_file,
 }
 import ./fakes { FakePatron, Servers, ada }
 
@@ -171,5 +172,22 @@ test "a cartridge that dropped an earlier volume is scrapped and made again" {
       "Order ada-1 is scrapped, as saga2 would be ahead of an earlier volume. Erase cartridge C1."
     )
     expect Peers.orders.size == 2 and Peers.books_of("ada-2") == ["saga1", "saga2"]
+  })
+}
+
+test "a book that fails twice makes way for others, and is tried again after a week" {
+  with_library([FakePatron { ..ada(["saga"]), limit: 1 }], () => {
+    Peers.set_broken(["saga1"])
+    _ = dispatch("run")
+    expect Peers.orders.size == 2
+
+    Peers.put_patron(FakePatron { ..ada(["saga", "sea"]), limit: 2 })
+    wait(24h * 6)
+    _ = dispatch("run")
+    expect Peers.orders.size == 3 and Peers.books_of("ada-3") == ["sea1", "sea2"]
+
+    wait(24h)
+    _ = dispatch("run --wait 0s")
+    expect Peers.books_of("ada-4") == ["saga1", "saga2"]
   })
 }
