@@ -2,7 +2,7 @@
 import bytes { Bytes }
 import ./catalog { BookId, Catalog }
 import ./patron { Patron, WishId }
-import ./promises { has_no_unasked_copy, may_order }
+import ./promises { cartridges_out, has_no_unasked_copy, may_mail, may_order, out_or_on_order }
 
 const week = 24h * 7
 
@@ -37,7 +37,7 @@ pub fn Order.barcode(self) -> Str { @cartridge else panic("only a loaded order h
 // Orders are never removed, so each is known by its position. A report that doesn't suit an order's
 // stage, such as one that comes a second time, changes nothing, and its method returns false.
 pub type Account { pub readonly orders: List<Order> = [] }
-  // Only `place`, which looks at the limit, adds to what's out or on order.
+  // Only `place` and `mail`, which look at the limit, add to what a patron has.
   claim every method except [place] { out_or_on_order(self) <= out_or_on_order(old self) }
   claim every method {
     if has_no_unasked_copy(old self) { has_no_unasked_copy(self) }
@@ -49,10 +49,6 @@ pub fn Account.new() -> Account {
   claim has_no_unasked_copy(result)
 
   Account {}
-}
-
-spec fn out_or_on_order(account: Account) -> Int {
-  account.orders.count(order => order.stage is :ordered | :ready | :mailed)
 }
 
 pub fn Account.open_count(self) -> Size { @orders.count(order => order.stage.is_open) }
@@ -114,11 +110,18 @@ pub fn Account.scrap(edit self, at: Size) {
   @orders[at].stage = :scrapped
 }
 
-pub fn Account.mail(edit self, at: Size, list: Size) -> Bool {
-  if @orders[at].stage is not :ready { return false }
+// This can be false for a loaded cartridge only if the limit was lowered after its order.
+pub fn Account.has_room_in_mail(self, patron: Patron) -> Bool {
+  @orders.count(order => order.stage is :mailed) < patron.limit
+}
+
+pub fn Account.mail(edit self, at: Size, list: Size, patron: Patron, catalog: Catalog) {
+  require at < @orders.size and @orders[at].stage is :ready
+  proved require @has_room_in_mail(patron) and may_mail(self, patron, catalog, @orders[at].items)
+  claim cartridges_out(self) <= patron.limit
+
   @orders[at].stage = :mailed
   @orders[at].mailing_list = list
-  true
 }
 
 // A cartridge that reaches the returns desk without having been mailed wasn't read, and is no

@@ -1,4 +1,4 @@
-import ./samples { ada }
+import ./samples { ada, library }
 
 fn with_order(books: [Str]) -> Account {
   items = books.map(book => Item { book, title: book })
@@ -10,7 +10,8 @@ test "a cartridge holds its place from the order to the return" {
   var account = with_order(["sea1"])
   expect not account.has_room(patron)
   expect account.record_copy(0, "C1", ["sea1"]) and not account.has_room(patron)
-  expect account.mail(0, 1) and not account.has_room(patron)
+  account.mail(0, 1, patron, library())
+  expect not account.has_room(patron)
   expect account.record_return(0) and account.has_room(patron)
 }
 
@@ -37,7 +38,7 @@ test "a late report changes nothing" {
 
   before = copy account
   expect not account.record_copy(0, "C2", ["sea1"]) and not account.record_failure(0)
-  expect not account.record_return(0) and not account.record_loss(0) and not account.mail(0, 1)
+  expect not account.record_return(0) and not account.record_loss(0)
   expect account == before
 }
 

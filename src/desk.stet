@@ -3,7 +3,7 @@ import ./account { Account }
 import ./catalog { BookId, Catalog }
 import ./choose
 import ./duplication { Progress }
-import ./inspect
+import ./inspect { Flaw }
 import ./ledger { Ledger, OrderId }
 import ./patron { Patron }
 
@@ -13,10 +13,14 @@ pub fn scrap_flawed(edit ledger: Ledger, patron: Patron, catalog: Catalog, edit 
   for at in 0..account.orders.size {
     if account.orders[at].stage is not :ready { continue }
     if inspect.find_flaw(account, patron, catalog, account.orders[at].items) is some(flaw) {
-      account.scrap(at)
-      news.add(scrap_notice(OrderId { patron: patron.id, at }, account, flaw.describe()))
+      scrap(edit account, OrderId { patron: patron.id, at }, flaw, edit news)
     }
   }
+}
+
+pub fn scrap(edit account: Account, id: OrderId, flaw: Flaw, edit news: Text) {
+  account.scrap(id.at)
+  news.add(scrap_notice(id, account, flaw.describe()))
 }
 
 fn scrap_notice(id: OrderId, account: Account, reason: Str) -> Text {
@@ -50,16 +54,8 @@ pub fn order_cartridges(
 pub data Job { id: OrderId, books: List<BookId> }
 
 pub fn jobs(ledger: Ledger) -> List<Job> {
-  var all = List<Job>()
-  for patron, account in ledger.accounts {
-    for at, order in account.orders {
-      if order.stage is :ordered {
-        all.push(Job { id: OrderId { patron, at }, books: order.books() })
-      }
-    }
-  }
-
-  all
+  ids = ledger.orders_where(order => order.stage is :ordered)
+  ids.map(id => Job { id, books: ledger.order(id).books() })
 }
 
 pub fn record_progress(edit ledger: Ledger, id: OrderId, progress: Progress, edit news: Text) {

@@ -57,6 +57,7 @@ pub shared type Servers {
 
 pub fn Servers.new() -> Servers { Servers {} }
 pub fn Servers.put_patron(edit self, patron: FakePatron) { @patrons[patron.id] = patron }
+pub fn Servers.remove_patron(edit self, id: Str) { _ = @patrons.swap_remove(id) }
 pub fn Servers.set_copy_time(edit self, time: Duration) { @copy_time = time }
 pub fn Servers.set_broken(edit self, books: [Text]) { @broken = books }
 pub fn Servers.set_jams(edit self, count: Int) { @jams = count }

@@ -1,11 +1,16 @@
 // The record of every order, which is one file that's replaced whole.
 import bytes { Bytes }
 import io
-import ./account { Account }
+import ./account { Account, Order }
 import ./failure { Failure }
 import ./patron { PatronId }
 
-pub data Ledger { accounts: Map<PatronId, Account> = Map() }
+pub data Ledger {
+  accounts: Map<PatronId, Account> = Map(),
+  lists_made: Size = 0,  // Mailing lists are numbered from 1.
+  lists_printed: Size = 0,
+}
+
 pub Ledger is Bytes { is_saved = true }
 
 // An order's place in the ledger. People and both servers know it by its name, such as ada-3 for
@@ -13,6 +18,19 @@ pub Ledger is Bytes { is_saved = true }
 pub data OrderId { patron: PatronId, at: Size }
 
 pub fn OrderId.name(self) -> Text { "{@patron}-{@at + 1}" }
+
+pub fn Ledger.order(self, id: OrderId) -> read Order { @accounts[id.patron].orders[id.at] }
+
+pub fn Ledger.orders_where(self, is_wanted: fn(Order) -> Bool) -> List<OrderId> {
+  var ids = List<OrderId>()
+  for patron, account in @accounts {
+    for at, order in account.orders {
+      if is_wanted(order) { ids.push(OrderId { patron, at }) }
+    }
+  }
+
+  ids
+}
 
 // Returns the order with exactly this name.
 pub fn Ledger.find(self, name: Str) -> OrderId? {
@@ -48,6 +66,12 @@ pub fn change<E>(folder: Path, apply: fn(edit Ledger) fails E) -> Ledger {
   apply(edit ledger)
   io.save("{folder}/ledger", bytes.encode(ledger)) catch e { fail file_failure(e) }
   ledger
+}
+
+// Keeps two people from printing the same list. It isn't the ledger's own lock, so a slow printer
+// doesn't hold up a run.
+pub program_only fn lock_mailing(folder: Path) -> io.Lock {
+  io.lock("{folder}/mail.lock") catch e { fail file_failure(e) }
 }
 
 fn decode(saved: [u8]) -> Ledger {

@@ -6,6 +6,7 @@ import ./duplication
 import ./failure { Failure, exit_code }
 import ./history
 import ./ledger
+import ./mail { mail, reprint }
 import ./output
 import ./run { run }
 
@@ -14,9 +15,11 @@ data Options { command: Command }
 Options is cli.Cli { command as "COMMAND" }
 
 type Command =
-  | init                // start an empty ledger
-  | run(RunOptions)     // order what's due, and follow the orders until they're copied
-  | show(patron: Text)  // list a patron's orders
+  | init                 // start an empty ledger
+  | run(RunOptions)      // order what's due, and follow the orders until they're copied
+  | mail                 // print a mailing list of the loaded cartridges, and count them as out
+  | reprint(list: Size)  // print an earlier mailing list
+  | show(patron: Text)   // list a patron's orders
 
 data RunOptions is cli.Cli {
   wait: Duration = 10m,  // how long to wait for copies before leaving them to the next run
@@ -40,6 +43,8 @@ fn carry_out(command: Command) {
     :init => ledger.create(folder)
     :run(options) =>
       run(folder, circulation.from_settings(), duplication.from_settings(), options.wait)
+    :mail => mail(folder, circulation.from_settings())
+    :reprint(list) => reprint(folder, circulation.from_settings(), list)
     :show(patron) => show(folder, patron)
   }
 }

@@ -1,7 +1,7 @@
 // These tests run the real main on a simulated machine, against the servers in fakes.tests.
 import server/scenarios {
-  CommandResult, Peers, checkpoint, peer_address, read_file, run_command, set_peer, wait,
-  write_file,
+  CommandResult, Peers, checkpoint, peer_address, read_file, run_command, set_peer, start_command,
+  wait, write_file,
 }
 import ./fakes { FakePatron, Servers, ada }
 
@@ -189,5 +189,74 @@ test "a book that fails twice makes way for others, and is tried again after a w
     wait(24h)
     _ = dispatch("run --wait 0s")
     expect Peers.books_of("ada-4") == ["saga1", "saga2"]
+  })
+}
+
+// ## Mailing
+
+test "the mailing list has each loaded cartridge once, with the present address" {
+  with_library([ada(["sea"])], () => {
+    _ = dispatch("run --wait 0s")
+    expect dispatch("mail") == ["There's nothing to mail."]
+
+    _ = dispatch("run")
+    Peers.put_patron(FakePatron { ..ada(["sea"]), address: ["9 New Road", "Leeds"] })
+    expect dispatch("mail") == [
+      "Mailing list 1: 1 cartridge",
+      "",
+      "Cartridge C1, order ada-1",
+      "To:",
+      "  Ada",
+      "  9 New Road",
+      "  Leeds",
+      "Books:",
+      "  sea1 Title of sea1",
+      "  sea2 Title of sea2",
+      "",
+      "End of mailing list 1.",
+    ]
+    expect dispatch("mail") == ["There's nothing to mail."]
+    expect dispatch("reprint 1").has("Cartridge C1, order ada-1")
+    expect run_command(each("reprint 0", "reprint 2")).exit_code == 1
+  })
+}
+
+test "a list that couldn't be printed comes out the next time" {
+  with_library([ada(["sea"])], () => {
+    _ = dispatch("run")
+    process = start_command("mail")
+    process.close_output()
+    expect process.wait_for_exit(1m) == 3
+
+    lines = dispatch("mail")
+    expect lines[1].contains("printed before") and lines.has("Cartridge C1, order ada-1")
+    expect dispatch("mail") == ["There's nothing to mail."]
+  })
+}
+
+test "a cartridge is held while its patron is gone, or their limit has been lowered" {
+  with_library([ada(["sea", "crime"])], () => {
+    _ = dispatch("run")
+    Peers.remove_patron("ada")
+    expect run_command("mail").stdout == "There's nothing to mail.\n"
+
+    Peers.put_patron(FakePatron { ..ada([]), limit: 1 })
+    result = run_command("mail")
+    expect result.stdout.contains("order ada-1") and not result.stdout.contains("order ada-2")
+    expect result.stderr == "dispatch: Order ada-2 is held, as Ada has no room for it.\n"
+
+    Peers.put_patron(ada([]))
+    expect dispatch("mail").has("Cartridge C2, order ada-2")
+  })
+}
+
+test "an exclusion that's newer than the order still stops the cartridge" {
+  with_library([ada(["sea"])], () => {
+    _ = dispatch("run")
+    Peers.put_patron(FakePatron { ..ada([]), exclusions: [:subject("Sea")] })
+    expect run_command("mail") == CommandResult {
+      stdout: "There's nothing to mail.\n",
+      stderr: "dispatch: Order ada-1 is scrapped, as sea1 is excluded. Erase cartridge C1.\n",
+    }
   })
 }

@@ -95,6 +95,16 @@ pub spec fn is_in_order(account: Account, patron: Patron, catalog: Catalog, item
   }
 }
 
+// ## The limit
+
+pub spec fn cartridges_out(account: Account) -> Int {
+  account.orders.count(order => order.stage is :mailed)
+}
+
+pub spec fn out_or_on_order(account: Account) -> Int {
+  account.orders.count(order => order.stage is :ordered | :ready | :mailed)
+}
+
 // ## Exclusions and space
 
 // The catalog has every one of the books, and the patron has excluded none of them.

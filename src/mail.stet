@@ -1,0 +1,92 @@
+// The command `mail`: it puts the loaded cartridges on a numbered list, and prints that.
+import ./circulation { Circulation, Library }
+import ./desk
+import ./failure { Failure }
+import ./history
+import ./inspect
+import ./ledger { Ledger, OrderId }
+import ./output
+import ./patron { Patron }
+
+// A list is saved before it's printed, so nothing leaves without a record. It's marked as printed
+// afterward, so one that was cut short is printed again the next time.
+pub fn mail(folder: Path, server: Circulation) {
+  _lock = ledger.lock_mailing(folder)
+  library = server.library()
+  for problem in library.problems { output.warn(problem) }
+
+  var news = "", new_list: Size? = none
+  saved = ledger.change(folder, (edit latest) => {
+    new_list = make_list(edit latest, library, edit news)
+  })
+
+  for line in news.lines() { output.warn(line) }
+
+  if saved.lists_printed == saved.lists_made { output.print("There's nothing to mail.\n") }
+  for list in saved.lists_printed + 1..=saved.lists_made {
+    output.print(list_text(saved, library, list, is_repeat: list != new_list))
+    _ = ledger.change(folder, (edit latest) => latest.lists_printed = list)
+  }
+
+  if not library.problems.is_empty() { fail Failure.unfinished("some records couldn't be read") }
+}
+
+pub fn reprint(folder: Path, server: Circulation, list: Size) {
+  saved = ledger.load(folder)
+  if not (1 <= list <= saved.lists_made) { fail Failure.refused("there's no mailing list {list}") }
+  output.print(list_text(saved, server.library(), list, is_repeat: true))
+}
+
+// Returns the new list's number, or none if there's nothing to mail.
+fn make_list(edit saved: Ledger, library: Library, edit news: Text) -> Size? {
+  list = saved.lists_made + 1
+  for id in saved.orders_where(order => order.stage is :ready) {
+    patron = library.patrons.get(id.patron) else {
+      news.add(
+        "Order {id.name()} is held, as the circulation server has no record of its patron.\n"
+      )
+      continue
+    }
+
+    edit account = saved.accounts[id.patron]
+    if inspect.find_flaw(account, patron, library.catalog, account.orders[id.at].items)
+        is some(flaw) {
+      desk.scrap(edit account, id, flaw, edit news)
+    } else if account.has_room_in_mail(patron) {
+      account.mail(id.at, list, patron, library.catalog)
+      saved.lists_made = list
+    } else {
+      news.add("Order {id.name()} is held, as {patron.name} has no room for it.\n")
+    }
+  }
+
+  if saved.lists_made == list { list } else { none }
+}
+
+// A list has only the cartridges that are still out, and each patron's present address.
+fn list_text(saved: Ledger, library: Library, list: Size, is_repeat: Bool) -> Text {
+  ids = saved.orders_where(order => order.stage is :mailed and order.mailing_list == list)
+  var text = "Mailing list {list}: {ids.size.with_noun("cartridge", "cartridges")}\n"
+  if is_repeat {
+    text.add("This may have been printed before. Skip any that have been mailed.\n")
+  }
+
+  for id in ids {
+    order = saved.order(id)
+    text.add("\nCartridge {order.barcode()}, order {id.name()}\n")
+    text.add(
+      if library.patrons.get(id.patron) is some(patron) {
+        address_lines(patron)
+      } else {
+        "Don't mail this: the circulation server has no record of its patron.\n"
+      }
+    )
+    text.add("Books:\n{history.contents(order)}")
+  }
+
+  text + "\nEnd of mailing list {list}.\n"
+}
+
+fn address_lines(patron: Patron) -> Text {
+  "To:\n  {patron.name}\n" + patron.address.map(line => "  {line}\n").join("")
+}
