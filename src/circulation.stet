@@ -33,6 +33,29 @@ pub fn Circulation.library(self) -> Library {
   Library { catalog: Catalog(books), patrons, problems }
 }
 
+// A cartridge that has come back. They're reused, so a return names the order and not the barcode.
+pub data Return { id: Size, order: Text }
+data Returns is Json { items: List<Return> }
+
+pub fn Circulation.returns_after(self, last_seen: Size) -> List<Return> {
+  var all = List<Return>(), after = last_seen
+  loop {
+    page = @api.get_json<Returns>("/returns?after={after}") catch e {
+      fail Failure.unfinished("can't read the returns: {e.operator_message()}")
+    }
+
+    if page.items.is_empty() { return all }
+    for item in page.items {
+      if item.id <= after {
+        fail Failure.unfinished("the returns aren't in rising order")
+      }
+
+      after = item.id
+      all.push(item)
+    }
+  }
+}
+
 // ## Pages
 
 data Page is Json { items: List<RawJson>, next: Text? }

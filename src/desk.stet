@@ -1,11 +1,37 @@
-// The changes that a run makes to the ledger. Each adds lines to `news`, to tell the staff.
+// The changes that the commands make to the ledger. Each adds lines to `news`, to tell the staff.
+import printf
 import ./account { Account }
 import ./catalog { BookId, Catalog }
 import ./choose
+import ./circulation { Return }
 import ./duplication { Progress }
+import ./history
 import ./inspect { Flaw }
 import ./ledger { Ledger, OrderId }
 import ./patron { Patron }
+
+// Only a return that's out of the ordinary is news.
+pub fn record_returns(edit ledger: Ledger, returns: [Return], edit news: Text) {
+  for item in returns {
+    if item.id <= ledger.last_return { continue }  // Another run got there first.
+    ledger.last_return = item.id
+
+    id = ledger.find(item.order) else {
+      news.add("A return names {printf.replace_control_chars(item.order)}, which isn't an order.\n")
+      continue
+    }
+
+    edit account = ledger.accounts[id.patron]
+    if not account.record_return(id.at) {
+      stage = account.orders[id.at].stage
+      if stage is not :returned {
+        news.add("Order {id.name()} came back, but stays on record as {history.describe(stage)}.\n")
+      }
+    } else if account.orders[id.at].stage is :scrapped {
+      news.add(scrap_notice(id, account, "it came back without being mailed"))
+    }
+  }
+}
 
 // Scraps a patron's loaded cartridges that mustn't be mailed, which frees their places and books.
 pub fn scrap_flawed(edit ledger: Ledger, patron: Patron, catalog: Catalog, edit news: Text) {

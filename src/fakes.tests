@@ -49,6 +49,7 @@ data Books is Json { books: List<Text> }
 pub shared type Servers {
   patrons: Map<Text, FakePatron> = Map(),
   pub orders: Map<Text, FakeOrder> = Map(),
+  returns: List<Text> = [],
   cartridges_used: Int = 0,
   copy_time: Duration = 15s,
   broken: List<Text> = [],  // books that won't load
@@ -58,6 +59,7 @@ pub shared type Servers {
 pub fn Servers.new() -> Servers { Servers {} }
 pub fn Servers.put_patron(edit self, patron: FakePatron) { @patrons[patron.id] = patron }
 pub fn Servers.remove_patron(edit self, id: Str) { _ = @patrons.swap_remove(id) }
+pub fn Servers.take_back(edit self, order: Str) { @returns.push(order) }
 pub fn Servers.set_copy_time(edit self, time: Duration) { @copy_time = time }
 pub fn Servers.set_broken(edit self, books: [Text]) { @broken = books }
 pub fn Servers.set_jams(edit self, count: Int) { @jams = count }
@@ -71,6 +73,7 @@ pub Servers is Peers {
       ["circulation", "GET", "books"] => page(book_ids.map(id => book_json(id)), request)
       ["circulation", "GET", "patrons"] =>
         page(@patrons.values().map(each => json.encode(each)), request)
+      ["circulation", "GET", "returns"] => @returns_page(request)
       ["duplication", "GET", "orders", name] => @status(name, request.at)
       ["duplication", "PUT", "orders", name] => {
         @accept(name, request)
@@ -86,6 +89,17 @@ fn page(records: [Text], request: PeerRequest) -> FakeResponse {
   items = records[start..].first_items(6)
   next = if start + 6 < records.size { "{start + 6}" } else { "" }
   FakeResponse { body: json.object().raw_list("items", items).put("next", next).finish() }
+}
+
+fn Servers.returns_page(self, request: PeerRequest) -> FakeResponse {
+  after = request.query["after"].to_int() else panic("a bad id")
+  var items = List<Text>()
+  for at, order in @returns {
+    if at < after or items.size == 2 { continue }
+    items.push(json.object().put("id", at + 1).put("order", order).finish())
+  }
+
+  FakeResponse { body: json.object().raw_list("items", items).finish() }
 }
 
 fn Servers.accept(edit self, name: Str, request: PeerRequest) {

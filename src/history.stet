@@ -4,7 +4,7 @@ import ./account { Account, Order, Stage }
 import ./ledger { OrderId }
 import ./patron { PatronId }
 
-table describe(stage: Stage) -> Str {
+pub table describe(stage: Stage) -> Str {
   :ordered  => "on order"
   :ready    => "ready to mail"
   :mailed   => "out"

@@ -7,7 +7,8 @@ import ./patron { PatronId }
 
 pub data Ledger {
   accounts: Map<PatronId, Account> = Map(),
-  lists_made: Size = 0,  // Mailing lists are numbered from 1.
+  last_return: Size = 0,  // the id of the last return that's been recorded
+  lists_made: Size = 0,   // Mailing lists are numbered from 1.
   lists_printed: Size = 0,
 }
 

@@ -12,11 +12,13 @@ import ./patron { Patron }
 // afterward, so one that was cut short is printed again the next time.
 pub fn mail(folder: Path, server: Circulation) {
   _lock = ledger.lock_mailing(folder)
+  returns = server.returns_after(ledger.load(folder).last_return)
   library = server.library()
   for problem in library.problems { output.warn(problem) }
 
   var news = "", new_list: Size? = none
   saved = ledger.change(folder, (edit latest) => {
+    desk.record_returns(edit latest, returns, edit news)
     new_list = make_list(edit latest, library, edit news)
   })
 

@@ -1,9 +1,9 @@
 // These tests run the real main on a simulated machine, against the servers in fakes.tests.
 import server/scenarios {
-  CommandResult, Peers, checkpoint, peer_address, read_file, run_command, set_peer, start_command,
-  wait, write_file,
+  Behavior, CommandResult, Peers, checkpoint, peer_address, read_file, run_command, set_peer,
+  set_peer_behavior, start_command, wait, write_file,
 }
-import ./fakes { FakePatron, Servers, ada }
+import ./fakes { FakePatron, FakeWish, Servers, ada }
 
 with scenarios
 
@@ -258,5 +258,64 @@ test "an exclusion that's newer than the order still stops the cartridge" {
       stdout: "There's nothing to mail.\n",
       stderr: "dispatch: Order ada-1 is scrapped, as sea1 is excluded. Erase cartridge C1.\n",
     }
+  })
+}
+
+// ## Returns
+
+test "a return frees a place, and lets a series go on" {
+  with_library([ada(["saga"])], () => {
+    _ = dispatch("run")
+    _ = dispatch("mail")
+    _ = dispatch("run")
+    expect Peers.orders.size == 1
+
+    Peers.take_back("ada-1")
+    _ = dispatch("run")
+    expect Peers.books_of("ada-2") == ["saga3", "saga4"]
+  })
+}
+
+test "a wish to hear a book again is met once, though it stays on the list" {
+  with_library([ada(["sea"])], () => {
+    for name in ["ada-1", "ada-2"] {
+      _ = dispatch("run")
+      _ = dispatch("mail")
+      Peers.take_back(name)
+      wish = FakeWish { id: "w1", book: "sea2", again: true }
+      Peers.put_patron(FakePatron { ..ada(["sea"]), wishes: [wish] })
+    }
+
+    _ = dispatch("run")
+    expect Peers.orders.size == 2 and Peers.books_of("ada-2") == ["sea2"]
+  })
+}
+
+test "a return that's scanned twice frees one place, and an unknown one is reported once" {
+  with_library([FakePatron { ..ada(["sea", "crime"]), limit: 1 }], () => {
+    _ = dispatch("run")
+    _ = dispatch("mail")
+    for name in ["ada-1", "ada-9", "ada-1"] { Peers.take_back(name) }
+    expect dispatch("run")[0] == "A return names ada-9, which isn't an order."
+    expect dispatch("run").size == 1 and Peers.orders.size == 2
+  })
+}
+
+test "a cartridge that's scanned as a return before it's mailed is made again" {
+  with_library([ada(["sea"])], () => {
+    _ = dispatch("run")
+    Peers.take_back("ada-1")
+    expect run_command("mail").stdout == "There's nothing to mail.\n"
+    _ = dispatch("run")
+    expect Peers.books_of("ada-2") == ["sea1", "sea2"]
+  })
+}
+
+test "returns that never move on are refused" {
+  with_library([ada(["sea"])], () => {
+    same_page = `{"items": [{"id": 1, "order": "ada-1"}]}`
+    set_peer_behavior("circulation", Behavior { path: "/returns", body: same_page })
+    result = run_command("run")
+    expect result.exit_code == 3 and result.stderr.contains("rising order")
   })
 }

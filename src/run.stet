@@ -18,10 +18,12 @@ const batch_size = 32
 const max_repairs = 2
 
 pub fn run(folder: Path, server: Circulation, duplicator: Duplicator, wait: Duration) {
+  returns = server.returns_after(ledger.load(folder).last_return)
   library = server.library()
   for problem in library.problems { output.warn(problem) }
 
   var jobs = save_and_tell(folder, (edit saved, edit news) => {
+    desk.record_returns(edit saved, returns, edit news)
     for _, patron in library.patrons { serve(edit saved, patron, library, edit news) }
   })
 
