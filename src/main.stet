@@ -6,6 +6,7 @@ import ./duplication
 import ./failure { Failure, exit_code }
 import ./history
 import ./ledger
+import ./lost { report_lost }
 import ./mail { mail, reprint }
 import ./output
 import ./run { run }
@@ -19,6 +20,7 @@ type Command =
   | run(RunOptions)      // order what's due, and follow the orders until they're copied
   | mail                 // print a mailing list of the loaded cartridges, and count them as out
   | reprint(list: Size)  // print an earlier mailing list
+  | lost(order: Text)    // write off a cartridge, so that the next run replaces it
   | show(patron: Text)   // list a patron's orders
 
 data RunOptions is cli.Cli {
@@ -45,6 +47,7 @@ fn carry_out(command: Command) {
       run(folder, circulation.from_settings(), duplication.from_settings(), options.wait)
     :mail => mail(folder, circulation.from_settings())
     :reprint(list) => reprint(folder, circulation.from_settings(), list)
+    :lost(order) => report_lost(folder, circulation.from_settings(), order)
     :show(patron) => show(folder, patron)
   }
 }

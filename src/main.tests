@@ -319,3 +319,53 @@ test "returns that never move on are refused" {
     expect result.exit_code == 3 and result.stderr.contains("rising order")
   })
 }
+
+// ## Lost cartridges
+
+test "a lost cartridge is replaced once, ahead of anything new" {
+  with_library([FakePatron { ..ada(["saga"]), limit: 1 }], () => {
+    _ = dispatch("run")
+    _ = dispatch("mail")
+    expect dispatch("lost ada-1") == [
+      "Order ada-1 is lost. The next run puts its books ahead of any others:",
+      "  saga1 Title of saga1",
+      "  saga2 Title of saga2",
+    ]
+
+    Peers.put_patron(FakePatron { ..ada([]), wishes: [FakeWish { id: "w1", book: "sea1" }] })
+    _ = dispatch("run")
+    expect Peers.books_of("ada-2") == ["saga1", "saga2"] and Peers.books_of("ada-3") == ["sea1"]
+
+    Peers.put_patron(FakePatron { ..ada([]), limit: 9 })
+    _ = dispatch("lost ada-1")
+    _ = dispatch("run")
+    expect Peers.orders.size == 3
+  })
+}
+
+test "a lost cartridge that turns up doesn't count as read" {
+  with_library([ada(["saga"])], () => {
+    _ = dispatch("run")
+    _ = dispatch("mail")
+    _ = dispatch("lost ada-1")
+    Peers.take_back("ada-1")
+    expect dispatch("run")[0] == "Order ada-1 came back, but stays on record as lost."
+    expect Peers.orders.size == 2 and Peers.books_of("ada-2") == ["saga1", "saga2"]
+  })
+}
+
+test "a cartridge can't be lost before it's made, or after it has come back" {
+  with_library([ada(["sea"])], () => {
+    expect run_command("lost ada-1").stderr == "dispatch: there's no order ada-1\n"
+    _ = dispatch("run --wait 0s")
+    expect run_command("lost ada-1").exit_code == 1
+
+    _ = dispatch("run")
+    _ = dispatch("mail")
+    Peers.take_back("ada-1")
+    result = run_command("lost ada-1")
+    expect result.exit_code == 1 and result.stderr.contains("returned")
+    _ = dispatch("run")
+    expect Peers.orders.size == 1
+  })
+}
