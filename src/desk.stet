@@ -28,7 +28,8 @@ pub fn record_returns(edit ledger: Ledger, returns: [Return], edit news: Text) {
         news.add("Order {id.name()} came back, but stays on record as {history.describe(stage)}.\n")
       }
     } else if account.orders[id.at].stage is :scrapped {
-      news.add(scrap_notice(id, account, "it came back without being mailed"))
+      // Its cartridge may hold someone else's books by now, so nobody is told to erase it.
+      news.add("Order {id.name()} is scrapped, as it came back without being mailed.\n")
     }
   }
 }

@@ -305,7 +305,11 @@ test "a cartridge that's scanned as a return before it's mailed is made again" {
   with_library([ada(["sea"])], () => {
     _ = dispatch("run")
     Peers.take_back("ada-1")
-    expect run_command("mail").stdout == "There's nothing to mail.\n"
+    expect run_command("mail") == CommandResult {
+      stdout: "There's nothing to mail.\n",
+      stderr: "dispatch: Order ada-1 is scrapped, as it came back without being mailed.\n",
+    }
+
     _ = dispatch("run")
     expect Peers.books_of("ada-2") == ["sea1", "sea2"]
   })
