@@ -7,7 +7,7 @@ import ./patron { Patron, WishId }
 import ./promises { may_order }
 
 // A book that the patron is waiting for by name.
-data Request { book: BookId, repeat: WishId? }
+pub data Request { book: BookId, repeat: WishId? }
 
 // Replacements come first, then wishes, then the series that they're reading, and then their
 // tastes. The result is empty if there's nothing to send.
@@ -32,7 +32,7 @@ pub fn next_cartridge(
 }
 
 // This includes those that have been met since, which the draft refuses.
-fn requests(account: Account, patron: Patron) -> List<Request> {
+pub fn requests(account: Account, patron: Patron) -> List<Request> {
   var all = List<Request>()
   for order in account.orders {
     if order.stage is not :lost { continue }

@@ -105,6 +105,12 @@ test "only what was loaded is recorded, and the rest goes on the next cartridge"
   })
 }
 
+test "the staff hear of a patron who'd otherwise wait in silence" {
+  with_library([ada(["poetry"])], () => {
+    expect dispatch("run")[0] == "Ada (ada) has no cartridges, and there's nothing to send."
+  })
+}
+
 test "nothing is ordered while the circulation server is down" {
   with_library([ada(["sea"])], () => {
     set_peer("circulation", :status(503))

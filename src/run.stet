@@ -7,6 +7,7 @@ import ./failure { Failure }
 import ./ledger { Ledger, OrderId }
 import ./output
 import ./patron { Patron, PatronId }
+import ./stuck
 
 const poll_interval = 10s
 const calls_at_once = 8
@@ -59,8 +60,10 @@ pub fn run(folder: Path, server: Circulation, duplicator: Duplicator, wait: Dura
 }
 
 fn serve(edit saved: Ledger, patron: Patron, library: Library, edit news: Text) {
+  now = Clock.now()
   desk.scrap_flawed(edit saved, patron, library.catalog, edit news)
-  _ = desk.order_cartridges(edit saved, patron, library.catalog, Clock.now(), edit news)
+  _ = desk.order_cartridges(edit saved, patron, library.catalog, now, edit news)
+  news.add(stuck.report(saved.accounts[patron.id], patron, library.catalog, now))
 }
 
 // `repairs` counts the times that this run has ordered again for each patron.

@@ -1,0 +1,45 @@
+// What a patron would wait for in vain, unless the staff step in.
+import ./account { Account }
+import ./catalog { BookId, Catalog, Volume }
+import ./choose
+import ./draft { Draft, Refusal }
+import ./patron { Patron }
+
+// Call this after ordering all that can be. Returns a line for each problem.
+pub fn report(account: Account, patron: Patron, catalog: Catalog, now: Moment) -> Text {
+  who = "{patron.name} ({patron.id})"
+  draft = Draft(account, patron, catalog, now)
+  var text = "", reported = Set<BookId>()
+  for request in choose.requests(account, patron) {
+    refusal = draft.refusal(request.book, request.repeat) else continue
+    reason = obstacle(draft, refusal) else continue
+    if reported.add(request.book) { text.add("{who} can't have {request.book}: {reason}.\n") }
+  }
+
+  if patron.limit > 0 and account.open_count() == 0 {
+    text.add("{who} has no cartridges, and there's nothing to send.\n")
+  }
+
+  text
+}
+
+// Returns none if the book needs no more than time.
+fn obstacle(draft: Draft, refusal: Refusal) -> Text? {
+  match refusal {
+    :not_due => none
+    :unavailable => "it isn't available"
+    :set_aside => "it keeps failing to load"
+    :excluded => "it's excluded"
+    :too_large => "it's larger than a cartridge"
+    :follows(earlier) => if can_come(draft, earlier) {
+      none
+    } else {
+      "volume {earlier.number} comes first, and can't be sent"
+    }
+  }
+}
+
+fn can_come(draft: Draft, volume: Volume) -> Bool {
+  draft.catalog.recordings_of(volume)
+    .any(book => draft.refusal(book, none) is none | some(:not_due))
+}
