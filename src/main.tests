@@ -3,7 +3,8 @@ import server/scenarios {
   Behavior, CommandResult, Peers, checkpoint, peer_address, read_file, run_command, set_peer,
   set_peer_behavior, start_command, wait, write_file,
 }
-import ./fakes { FakePatron, FakeWish, Servers, ada }
+import ./fakes { FakePatron, FakeWish, Servers, ada, book_ids }
+import ./reader { Reader }
 
 with scenarios
 
@@ -377,5 +378,84 @@ test "a cartridge can't be lost before it's made, or after it has come back" {
     expect result.exit_code == 1 and result.stderr.contains("returned")
     _ = dispatch("run")
     expect Peers.orders.size == 1
+  })
+}
+
+// ## A reader's whole story
+
+type Pick = Int where 0 <= it <= 8  // one of book_ids, or of the cartridges at home
+type Limit = Int where 0 <= it <= 3
+
+type Event =
+  | nothing
+  | give_back(Pick)
+  | lose(Pick)
+  | wish(Pick, again: Bool)
+  | damage(Pick)
+  | jam
+  | change_limit(Limit)
+  | exclude_crime(Bool)
+
+// Each day something happens, there's a run that may not wait for the copies, and perhaps mail.
+data Day { event: Event, is_rushed: Bool, has_mail: Bool }
+type Days = List<Day> where it.size <= 12
+
+fn live_through(event: Event, edit patron: FakePatron, edit reader: Reader) {
+  at_home = reader.at_home.keys()
+  match event {
+    :nothing => {}
+    :give_back(pick) => if not at_home.is_empty() {
+      reader.finish(at_home[pick % at_home.size])
+      Peers.take_back(at_home[pick % at_home.size])
+    }
+    :lose(pick) => if not at_home.is_empty() {
+      reader.lose(at_home[pick % at_home.size])
+      _ = dispatch("lost {at_home[pick % at_home.size]}")
+    }
+    :wish(pick, again) => {
+      patron.wishes.push(FakeWish { id: "w{patron.wishes.size}", book: book_ids[pick], again })
+    }
+    :damage(pick) => Peers.set_broken([book_ids[pick]])
+    :jam => Peers.set_jams(1)
+    :change_limit(limit) => patron.limit = limit
+    :exclude_crime(is_on) => patron.exclusions = if is_on { [:subject("crime")] } else { [] }
+  }
+
+  Peers.put_patron(patron)
+}
+
+fn send_mail(patron: FakePatron, edit reader: Reader) {
+  result = run_command("mail")
+  expect result.exit_code == 0
+  reader.hear(result.stderr, patron)
+  reader.get_mail(result.stdout, Peers.orders, patron)
+}
+
+test "whatever happens the promises hold, and in the end every book is read" (days: Days) {
+  set_time_limit(120s)
+  var patron = ada(["saga", "crime", "sea"]), reader = Reader()
+  with_library([patron], () => {
+    for day in days {
+      live_through(day.event, edit patron, edit reader)
+      reader.hear(dispatch(if day.is_rushed { "run --wait 0s" } else { "run" }).join("\n"), patron)
+      if day.has_mail { send_mail(patron, edit reader) }
+    }
+
+    // The troubles end, and she reads until nothing more comes.
+    Peers.set_broken([])
+    wait(24h * 7)
+    patron = FakePatron { ..patron, limit: 3, exclusions: [] }
+    Peers.put_patron(patron)
+    loop {
+      while not reader.at_home.is_empty() { live_through(:give_back(0), edit patron, edit reader) }
+      reader.hear(dispatch("run").join("\n"), patron)
+      send_mail(patron, edit reader)
+      if reader.at_home.is_empty() { break }
+    }
+
+    for book in book_ids {
+      expect reader.finished.has(book)
+      expect reader.copies_of(book) >= patron.wishes.count(wish => wish.again and wish.book == book)
+    }
   })
 }
