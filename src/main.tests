@@ -1,4 +1,5 @@
 // These tests run the real main on a simulated machine, against the servers in fakes.tests.
+import tasks
 import server/scenarios {
   Behavior, CommandResult, Peers, checkpoint, peer_address, read_file, run_command, set_peer,
   set_peer_behavior, start_command, wait, write_file,
@@ -457,5 +458,104 @@ test "whatever happens the promises hold, and in the end every book is read" (da
       expect reader.finished.has(book)
       expect reader.copies_of(book) >= patron.wishes.count(wish => wish.again and wish.book == book)
     }
+  })
+}
+
+// ## Crashes, lost replies and races
+
+// Runs until the orders are done, and expects the duplicator and the ledger to have just these.
+fn expect_orders(expected: [(Str, List<Text>)]) {
+  wait(1m)  // Any late call has arrived by now.
+  _ = dispatch("run")
+  history = dispatch("show ada")
+  expect Peers.orders.size == expected.size
+  expect history.count(line => line.starts_with("Order")) == expected.size
+  expect not history.any(line => line.contains("on order"))
+  for (name, books) in expected { expect Peers.books_of(name) == books }
+}
+
+test "whatever fails in a run, each order is made once" {
+  with_library([ada(["crime", "sea"])], () => {
+    _ = simulate(() => run_command("run"))
+    expect_orders([("ada-1", ["crime1", "sea1"]), ("ada-2", ["sea2", "crime2"])])
+  })
+}
+
+test "an order is remembered through a crash, even if tastes change before the next run" {
+  with_library([FakePatron { ..ada(["sea"]), limit: 1 }], () => {
+    _ = simulate(() => run_command("run --wait 0s"))
+    Peers.put_patron(FakePatron { ..ada(["crime"]), limit: 1 })
+    _ = dispatch("run")
+    expect Peers.orders.size == 1
+    expect dispatch("mail")
+      .has("  {Peers.books_of("ada-1")[0]} Title of {Peers.books_of("ada-1")[0]}")
+  })
+}
+
+test "whatever fails, a failed order is repaired once" {
+  with_library([ada(["sea"])], () => {
+    Peers.set_jams(1)
+    _ = simulate(() => run_command("run"))
+    expect_orders([("ada-1", ["sea1", "sea2"]), ("ada-2", ["sea1", "sea2"])])
+  })
+}
+
+test "whatever fails, a lost cartridge is replaced once" {
+  with_library([ada(["sea"])], () => {
+    _ = dispatch("run")
+    _ = dispatch("mail")
+    simulate(() => {
+      _ = run_command("lost ada-1")
+      _ = run_command("run")
+    })
+
+    _ = dispatch("lost ada-1")
+    expect_orders([("ada-1", ["sea1", "sea2"]), ("ada-2", ["sea1", "sea2"])])
+  })
+}
+
+test "whatever fails, a cartridge is on one list, and a second printing says so" {
+  with_library([ada(["sea"])], () => {
+    _ = dispatch("run")
+    first = simulate(() => run_command("mail")).stdout
+    second = run_command("mail").stdout
+
+    expect first.contains("End of mailing list 1") or second.contains("Cartridge C1")
+    if first.contains("Cartridge C1") and second.contains("Cartridge C1") {
+      expect second.starts_with("Mailing list 1") and second.contains("printed before")
+    }
+
+    expect dispatch("mail") == ["There's nothing to mail."]
+    expect dispatch("show ada")[0].ends_with("out, cartridge C1, mailing list 1")
+  })
+}
+
+test "two runs at once, with a flaky duplicator, make each order once" {
+  with_library([ada(["crime", "sea"])], () => {
+    set_peer("duplication", :flaky(30))
+    _ = simulate(only: [], () => tasks.map_index(2, _ => run_command("run")))
+
+    set_peer("duplication", :ok)
+    expect_orders([("ada-1", ["crime1", "sea1"]), ("ada-2", ["sea2", "crime2"])])
+  })
+}
+
+test "every command at once loses no change, and lists a cartridge once" {
+  with_library([ada(["crime", "sea"])], () => {
+    Peers.put_patron(FakePatron { ..ada(["sea"]), limit: 1 })
+    _ = dispatch("run")
+    _ = dispatch("mail")
+    Peers.put_patron(ada(["saga"]))
+    _ = dispatch("run")
+
+    commands: [Str] = ["mail", "run", "lost ada-1", "mail"]
+    results = simulate(only: [], () => tasks.map(commands, command => run_command(command)))
+    expect results.all(result => result.exit_code == 0)
+    expect results.count(result => result.stdout.contains("Cartridge C2")) == 1
+    expect_orders([
+      ("ada-1", ["sea1", "sea2"]),
+      ("ada-2", ["saga1", "saga2"]),
+      ("ada-3", ["sea1", "sea2"]),
+    ])
   })
 }
