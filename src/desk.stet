@@ -5,6 +5,7 @@ import ./catalog { BookId, Catalog }
 import ./choose
 import ./circulation { Return }
 import ./duplication { Progress }
+import ./failure { Failure }
 import ./history
 import ./inspect { Flaw }
 import ./ledger { Ledger, OrderId }
@@ -86,6 +87,10 @@ pub fn jobs(ledger: Ledger) -> List<Job> {
 }
 
 pub fn record_progress(edit ledger: Ledger, id: OrderId, progress: Progress, edit news: Text) {
+  if ledger.find(id.name()) is none {
+    fail Failure.refused("the ledger was replaced during the run, and lacks order {id.name()}")
+  }
+
   edit account = ledger.accounts[id.patron]
   match progress {
     :working => {}

@@ -1,5 +1,6 @@
 // The record of every order, which is one file that's replaced whole.
 import bytes { Bytes }
+import crc
 import io
 import ./account { Account, Order }
 import ./failure { Failure }
@@ -47,7 +48,7 @@ pub fn Ledger.find(self, name: Str) -> OrderId? {
 pub fn create(folder: Path) {
   {
     io.make_private_folders(folder)
-    io.save_new("{folder}/ledger", bytes.encode(Ledger {}))
+    io.save_new("{folder}/ledger", encode(Ledger {}))
   } catch e {
     if e.reason is :exists { fail Failure.refused("there's a ledger already: {e}") }
     fail Failure.unfinished("can't make the ledger: {e}")
@@ -65,7 +66,7 @@ pub fn change<E>(folder: Path, apply: fn(edit Ledger) fails E) -> Ledger {
   _lock = io.lock("{folder}/") catch e { fail file_failure(e) }
   var ledger = load(folder)
   apply(edit ledger)
-  io.save("{folder}/ledger", bytes.encode(ledger)) catch e { fail file_failure(e) }
+  io.save("{folder}/ledger", encode(ledger)) catch e { fail file_failure(e) }
   ledger
 }
 
@@ -75,9 +76,22 @@ pub program_only fn lock_mailing(folder: Path) -> io.Lock {
   io.lock("{folder}/mail.lock") catch e { fail file_failure(e) }
 }
 
+// The file ends with a checksum, since damage to an id could otherwise go unnoticed, and erase a
+// patron's history.
+fn encode(ledger: Ledger) -> List<u8> {
+  var saved = bytes.encode(ledger)
+  saved.put_be32(crc.crc32(0, saved))
+  saved
+}
+
 fn decode(saved: [u8]) -> Ledger {
-  bytes.try_decode<Ledger>(saved)
-    else fail Failure.refused("the ledger is damaged, or is from a newer version")
+  end = saved.size - 4
+  if end < 0 or saved.be32(end) != crc.crc32(0, saved[..end]) {
+    fail Failure.refused("the ledger is damaged")
+  }
+
+  bytes.try_decode<Ledger>(saved[..end])
+    else fail Failure.refused("the ledger is from another version")
 }
 
 fn file_failure(e: io.Error) -> Failure {

@@ -1,8 +1,8 @@
 // These tests run the real main on a simulated machine, against the servers in fakes.tests.
 import tasks
 import server/scenarios {
-  Behavior, CommandResult, Peers, checkpoint, peer_address, read_file, run_command, set_peer,
-  set_peer_behavior, start_command, wait, write_file,
+  Behavior, CommandResult, Peers, checkpoint, peer_address, read_file, read_file_bytes, run_command,
+  set_peer, set_peer_behavior, start_command, wait, write_file,
 }
 import ./fakes { FakePatron, FakeWish, Servers, ada, book_ids }
 import ./reader { Reader }
@@ -55,6 +55,16 @@ test "a damaged ledger is refused and left alone" {
     result = run_command("show ada")
     expect result.exit_code == 1 and result.stderr.contains("damaged")
     expect read_file("data/ledger") == "rubbish"
+  })
+}
+
+test "a ledger that's replaced during a run stops it" {
+  with_library([ada(["sea"])], () => {
+    empty = read_file_bytes("data/ledger") else panic("init made it")
+    process = start_command("run")
+    wait(5s)
+    write_file("data/ledger", empty)
+    expect process.wait_for_exit(1m) == 1
   })
 }
 

@@ -88,7 +88,7 @@ fn record_and_repair(
 
 // Returns the unfinished orders. They come only from here, so the duplicator never hears of an
 // order that a crash could make the ledger forget.
-fn save_and_tell(folder: Path, change: fn(edit Ledger, edit Text)) -> List<Job> {
+fn save_and_tell(folder: Path, change: fn(edit Ledger, edit Text) fails Failure) -> List<Job> {
   var news = ""
   saved = ledger.change(folder, (edit latest) => change(edit latest, edit news))
   output.print(news)
