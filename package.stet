@@ -4,3 +4,4 @@ stet 55 sha384:26ddffcae810c9e652173bd82c143449b901fbec22662ef3d37be99e9c436ea6b
 limits src/main.stet
   may edit $DISPATCH_DATA, data
   may connect to $CIRCULATION_URL with CIRCULATION_TOKEN, $DUPLICATION_URL with DUPLICATION_TOKEN
+  only src/ledger may use files
