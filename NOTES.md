@@ -20,3 +20,27 @@
 5. My record shows only the books that were really loaded, so one that failed can still come.
 6. If my cartridge is lost, its books are sent again, once.
 7. A crash, a lost reply or two runs at once never doubles my order or leaves it stranded.
+
+## Other rules
+- Only a wish marked `again` asks for a second copy. It waits until the first has come back.
+- Authors, subjects and series are compared without regard to case or spaces at the ends.
+- Two recordings of the same volume of a series count as one book.
+- A withdrawn book isn't ordered, but still counts as a volume of its series.
+- A cartridge that lacks some of its books is still mailed, and those can go on a later one.
+- A loaded cartridge is scrapped if it's empty, shuffled, has a stray book or breaks a series' order.
+  So is one with a book that has since been excluded, read or deleted from the catalog.
+- A run orders again for a patron at most twice. Further repairs wait for the next run.
+- A book that fails to load twice within a week is set aside for that patron, until the first of
+  those orders is a week old. An order that fails outright doesn't count against its books.
+- An order that the duplicator has forgotten is placed again under the same name. One that it never
+  finishes keeps its place, until someone fails it there.
+- An order whose call fails after three tries waits for the next run. After a batch of 32 in which
+  every call fails, so do the rest.
+- A run reads the circulation server once, at its start. `mail` reads it afresh.
+- A book or a patron whose record can't be read is reported and left out, and the exit code is 3.
+- A loaded cartridge is held while its patron is missing from the circulation server.
+- A list that may not have been printed whole is printed again by the next `mail`, and says so. A
+  list that's printed again has only the cartridges that are still out.
+- A cartridge is lost only when the staff say so. It can't be before it's loaded or once it's back.
+- A lost cartridge that turns up stays lost: its books don't count as read, and are still replaced.
+- A cartridge that's scanned as a return before it's mailed is scrapped.
