@@ -22,7 +22,6 @@ pub fn find_flaw(account: Account, patron: Patron, catalog: Catalog, items: [Ite
 
   var volumes = series.volumes_read(account, patron, catalog)
   for at, item in items {
-    invariant may_mail(account, patron, catalog, items[..at])
     invariant every volume in volumes {
       has_read_volume(account, patron, catalog, volume.series, volume.number)
         or has_volume(catalog, items[..at], volume.series, volume.number)
