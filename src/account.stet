@@ -39,6 +39,9 @@ pub fn Order.barcode(self) -> Str { @cartridge else panic("only a loaded order h
 pub type Account { pub readonly orders: List<Order> = [] }
   // Only `place` and `mail`, which look at the limit, add to what a patron has.
   claim every method except [place] { out_or_on_order(self) <= out_or_on_order(old self) }
+  claim every method except [mail] { cartridges_out(self) <= cartridges_out(old self) }
+
+  // Nothing gives a patron a second copy that they haven't asked for.
   claim every method {
     if has_no_unasked_copy(old self) { has_no_unasked_copy(self) }
   }
@@ -119,6 +122,7 @@ pub fn Account.mail(edit self, at: Size, list: Size, patron: Patron, catalog: Ca
   require at < @orders.size and @orders[at].stage is :ready
   proved require @has_room_in_mail(patron) and may_mail(self, patron, catalog, @orders[at].items)
   claim cartridges_out(self) <= patron.limit
+  claim @orders[at].stage is :mailed and @orders[at].items == (old @orders)[at].items
 
   @orders[at].stage = :mailed
   @orders[at].mailing_list = list
