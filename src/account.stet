@@ -2,7 +2,10 @@
 import bytes { Bytes }
 import ./catalog { BookId, Catalog }
 import ./patron { Patron, WishId }
-import ./promises { cartridges_out, has_no_unasked_copy, may_mail, may_order, out_or_on_order }
+import ./promises {
+  changes_only, keeps_history, none_becomes, cartridges_out, has_no_unasked_copy, may_mail,
+  may_order, out_or_on_order,
+}
 
 const week = 24h * 7
 
@@ -37,6 +40,20 @@ pub fn Order.barcode(self) -> Str { @cartridge else panic("only a loaded order h
 // Orders are never removed, so each is known by its position. A report that doesn't suit an order's
 // stage, such as one that comes a second time, changes nothing, and its method returns false.
 pub type Account { pub readonly orders: List<Order> = [] }
+  claim every method { keeps_history(old self, self) }
+
+  // There's one way into each stage that the promises rest on.
+  claim every method except [place] { none_becomes(:ordered, old self, self) }
+  claim every method except [record_copy] { none_becomes(:ready, old self, self) }
+  claim every method except [mail] { none_becomes(:mailed, old self, self) }
+  claim every method except [record_return] { none_becomes(:returned, old self, self) }
+  claim every method except [record_loss] { none_becomes(:lost, old self, self) }
+
+  // Only the duplicator's report takes a book off an order.
+  claim every method except [record_copy] {
+    every at, order in old @orders { at < @orders.size and @orders[at].items == order.items }
+  }
+
   // Only `place` and `mail`, which look at the limit, add to what a patron has.
   claim every method except [place] { out_or_on_order(self) <= out_or_on_order(old self) }
   claim every method except [mail] { cartridges_out(self) <= cartridges_out(old self) }
@@ -85,6 +102,7 @@ pub fn Account.place(edit self, patron: Patron, catalog: Catalog, items: [Item],
 pub fn Account.record_copy(edit self, at: Size, cartridge: Str, loaded: [BookId]) -> Bool {
   require at < @orders.size
   claim result == ((old @orders)[at].stage is :ordered)
+  claim if result { changes_only(at, old self, self) } else { self == old self }
   claim if result and @orders[at].stage is not :scrapped {
     @orders[at].stage is :ready and @orders[at].items.map(item => item.book) == loaded
   }
@@ -101,6 +119,11 @@ pub fn Account.record_copy(edit self, at: Size, cartridge: Str, loaded: [BookId]
 
 // Records that the duplicator gave up without making a cartridge.
 pub fn Account.record_failure(edit self, at: Size) -> Bool {
+  require at < @orders.size
+  claim result == ((old @orders)[at].stage is :ordered)
+  claim if result { @orders[at].stage is :failed } else { self == old self }
+  claim changes_only(at, old self, self)
+
   if @orders[at].stage is not :ordered { return false }
   @orders[at].stage = :failed
   true
@@ -109,6 +132,7 @@ pub fn Account.record_failure(edit self, at: Size) -> Bool {
 // Sets aside a loaded cartridge that mustn't be mailed.
 pub fn Account.scrap(edit self, at: Size) {
   require at < @orders.size and @orders[at].stage is :ready
+  claim @orders[at].stage is :scrapped and changes_only(at, old self, self)
 
   @orders[at].stage = :scrapped
 }
@@ -123,6 +147,7 @@ pub fn Account.mail(edit self, at: Size, list: Size, patron: Patron, catalog: Ca
   proved require @has_room_in_mail(patron) and may_mail(self, patron, catalog, @orders[at].items)
   claim cartridges_out(self) <= patron.limit
   claim @orders[at].stage is :mailed and @orders[at].items == (old @orders)[at].items
+  claim @orders[at].mailing_list == list and changes_only(at, old self, self)
 
   @orders[at].stage = :mailed
   @orders[at].mailing_list = list
@@ -131,6 +156,15 @@ pub fn Account.mail(edit self, at: Size, list: Size, patron: Patron, catalog: Ca
 // A cartridge that reaches the returns desk without having been mailed wasn't read, and is no
 // longer on the shelf to be mailed.
 pub fn Account.record_return(edit self, at: Size) -> Bool {
+  require at < @orders.size
+  claim match (old @orders)[at].stage {
+    :mailed => result and @orders[at].stage is :returned
+    :ready => result and @orders[at].stage is :scrapped
+    else => not result and self == old self
+  }
+
+  claim changes_only(at, old self, self)
+
   @orders[at].stage = match @orders[at].stage {
     :mailed => :returned
     :ready => :scrapped
@@ -142,6 +176,11 @@ pub fn Account.record_return(edit self, at: Size) -> Bool {
 
 // A cartridge can go missing in the mail, or from the shelf before it's mailed.
 pub fn Account.record_loss(edit self, at: Size) -> Bool {
+  require at < @orders.size
+  claim result == ((old @orders)[at].stage is :ready | :mailed)
+  claim if result { @orders[at].stage is :lost } else { self == old self }
+  claim changes_only(at, old self, self)
+
   if @orders[at].stage is not :ready | :mailed { return false }
   @orders[at].stage = :lost
   true

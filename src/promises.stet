@@ -1,8 +1,44 @@
 // What the library promises a patron, in the slowest and plainest terms. Only claims use these, and
 // they call none of the code that they judge.
-import ./account { Account, Item, Order }
+import ./account { Account, Item, Order, Stage }
 import ./catalog { BookId, Catalog }
 import ./patron { Patron, WishId }
+
+// ## History is kept
+// The rules on repeats and series are only as good as the history that they look at.
+
+// An order only moves forward. It never gains a book, it loses none once it's loaded, and nothing
+// about it changes once it's closed.
+pub spec fn is_kept(before: Order, after: Order) -> Bool {
+  is_same_cartridge = after.items == before.items
+    and after.cartridge == before.cartridge
+    and after.not_loaded == before.not_loaded
+  after.placed == before.placed and match before.stage {
+    :ordered => every item in after.items { before.items.has(item) }
+    :ready => is_same_cartridge and after.stage is not :ordered | :failed
+    :mailed => is_same_cartridge
+      and after.stage is :mailed | :returned | :lost
+      and after.mailing_list == before.mailing_list
+    :returned | :lost | :failed | :scrapped => after == before
+  }
+}
+
+pub spec fn keeps_history(before: Account, after: Account) -> Bool {
+  before.orders.size <= after.orders.size
+    and every at in 0..before.orders.size { is_kept(before.orders[at], after.orders[at]) }
+}
+
+// Every order that's at this stage was there already.
+pub spec fn none_becomes(stage: Stage, before: Account, after: Account) -> Bool {
+  every at, order in after.orders {
+    if order.stage == stage { at < before.orders.size and before.orders[at].stage == stage }
+  }
+}
+
+pub spec fn changes_only(at: Int, before: Account, after: Account) -> Bool {
+  after.orders.size == before.orders.size
+    and every other, order in before.orders { other == at or after.orders[other] == order }
+}
 
 // ## No book twice
 
