@@ -3,8 +3,8 @@ import bytes { Bytes }
 import ./catalog { BookId, Catalog }
 import ./patron { Patron, WishId }
 import ./promises {
-  changes_only, keeps_history, none_becomes, cartridges_out, has_no_unasked_copy, may_mail,
-  may_order, out_or_on_order,
+  cartridges_out, changes_only, has_no_unasked_copy, keeps_history, may_mail, may_order,
+  none_becomes, out_or_on_order,
 }
 
 const week = 24h * 7

@@ -10,10 +10,15 @@ import ./history
 import ./inspect { Flaw }
 import ./ledger { Ledger, OrderId }
 import ./patron { Patron }
+import ./promises { keeps_every_history, keeps_history }
 
 // Only a return that's out of the ordinary is news.
 pub fn record_returns(edit ledger: Ledger, returns: [Return], edit news: Text) {
+  claim keeps_every_history(old ledger, ledger)
+
   for item in returns {
+    invariant keeps_every_history(old ledger, ledger)
+
     if item.id <= ledger.last_return { continue }  // Another run got there first.
     ledger.last_return = item.id
 
@@ -37,8 +42,13 @@ pub fn record_returns(edit ledger: Ledger, returns: [Return], edit news: Text) {
 
 // Scraps a patron's loaded cartridges that mustn't be mailed, which frees their places and books.
 pub fn scrap_flawed(edit ledger: Ledger, patron: Patron, catalog: Catalog, edit news: Text) {
+  claim keeps_every_history(old ledger, ledger)
+
   edit account = ledger.accounts.get(patron.id) else return
+  spec before = account
   for at in 0..account.orders.size {
+    invariant keeps_history(before, account)
+
     if account.orders[at].stage is not :ready { continue }
     if inspect.find_flaw(account, patron, catalog, account.orders[at].items) is some(flaw) {
       scrap(edit account, OrderId { patron: patron.id, at }, flaw, edit news)
@@ -64,9 +74,14 @@ pub fn order_cartridges(
   now: Moment,
   edit news: Text,
 ) -> Int {
+  claim keeps_every_history(old ledger, ledger)
+
   edit account = ledger.accounts.get_or_insert(patron.id, Account())
+  spec before = account
   size_before = account.orders.size
   while account.has_room(patron) {
+    invariant keeps_history(before, account)
+
     items = choose.next_cartridge(account, patron, catalog, now)
     if items.is_empty() { break }
 
@@ -87,6 +102,8 @@ pub fn jobs(ledger: Ledger) -> List<Job> {
 }
 
 pub fn record_progress(edit ledger: Ledger, id: OrderId, progress: Progress, edit news: Text) {
+  claim keeps_every_history(old ledger, ledger)
+
   if ledger.find(id.name()) is none {
     fail Failure.refused("the ledger was replaced during the run, and lacks order {id.name()}")
   }

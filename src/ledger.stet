@@ -66,8 +66,12 @@ pub fn change<E>(folder: Path, apply: fn(edit Ledger) fails E) -> Ledger {
   _lock = io.lock("{folder}/") catch e { fail file_failure(e) }
   var ledger = load(folder)
   apply(edit ledger)
-  io.save("{folder}/ledger", encode(ledger)) catch e { fail file_failure(e) }
+  save(folder, ledger)
   ledger
+}
+
+fn save(folder: Path, ledger: Ledger) {
+  io.save("{folder}/ledger", encode(ledger)) catch e { fail file_failure(e) }
 }
 
 // Keeps two people from printing the same list. It isn't the ledger's own lock, so a slow printer

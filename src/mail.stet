@@ -7,6 +7,7 @@ import ./inspect
 import ./ledger { Ledger, OrderId }
 import ./output
 import ./patron { Patron }
+import ./promises { keeps_every_history }
 
 // A list is saved before it's printed, so nothing leaves without a record. It's marked as printed
 // afterward, so one that was cut short is printed again the next time.
@@ -41,8 +42,12 @@ pub fn reprint(folder: Path, server: Circulation, list: Size) {
 
 // Returns the new list's number, or none if there's nothing to mail.
 fn make_list(edit saved: Ledger, library: Library, edit news: Text) -> Size? {
+  claim keeps_every_history(old saved, saved)
+
   list = saved.lists_made + 1
   for id in saved.orders_where(order => order.stage is :ready) {
+    invariant keeps_every_history(old saved, saved)
+
     patron = library.patrons.get(id.patron) else {
       news.add(
         "Order {id.name()} is held, as the circulation server has no record of its patron.\n"

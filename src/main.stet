@@ -1,7 +1,10 @@
 // dispatch: orders audiobook cartridges for a talking book library's patrons. See README.md.
 import cli
+import io
 import settings
+import ./account { Account }
 import ./circulation
+import ./desk
 import ./duplication
 import ./failure { Failure, exit_code }
 import ./history
@@ -9,7 +12,26 @@ import ./ledger
 import ./lost { report_lost }
 import ./mail { mail, reprint }
 import ./output
+import ./promises { keeps_every_history }
 import ./run { run }
+
+// No command drops or rewrites anyone's history, and there's no other way to replace the ledger.
+claim before ledger.save(_, now) {
+  last ledger.load returned was and keeps_every_history(was, now)
+}
+
+claim never uses files except [
+  files.read,
+  io.lock,
+  io.make_private_folders,
+  io.save_new,
+  ledger.save,
+]
+
+// Only a mailing list puts a cartridge out, only a scan brings it back, and only the staff lose it.
+claim never uses Account.mail except [mail]
+claim never uses Account.record_return except [desk.record_returns]
+claim never uses Account.record_loss except [report_lost]
 
 // Orders audiobook cartridges for a talking book library's patrons.
 data Options { command: Command }

@@ -2,6 +2,7 @@
 // they call none of the code that they judge.
 import ./account { Account, Item, Order, Stage }
 import ./catalog { BookId, Catalog }
+import ./ledger { Ledger }
 import ./patron { Patron, WishId }
 
 // ## History is kept
@@ -26,6 +27,12 @@ pub spec fn is_kept(before: Order, after: Order) -> Bool {
 pub spec fn keeps_history(before: Account, after: Account) -> Bool {
   before.orders.size <= after.orders.size
     and every at in 0..before.orders.size { is_kept(before.orders[at], after.orders[at]) }
+}
+
+pub spec fn keeps_every_history(before: Ledger, after: Ledger) -> Bool {
+  every id, account in before.accounts {
+    after.accounts.get(id) is some(later) and keeps_history(account, later)
+  }
 }
 
 // Every order that's at this stage was there already.

@@ -7,6 +7,7 @@ import ./failure { Failure }
 import ./ledger { Ledger, OrderId }
 import ./output
 import ./patron { Patron, PatronId }
+import ./promises { keeps_every_history }
 import ./stuck
 
 const poll_interval = 10s
@@ -25,7 +26,7 @@ pub fn run(folder: Path, server: Circulation, duplicator: Duplicator, wait: Dura
 
   var jobs = save_and_tell(folder, (edit saved, edit news) => {
     desk.record_returns(edit saved, returns, edit news)
-    for _, patron in library.patrons { serve(edit saved, patron, library, edit news) }
+    serve_everyone(edit saved, library, edit news)
   })
 
   // An order whose call fails is left for the next run.
@@ -59,7 +60,19 @@ pub fn run(folder: Path, server: Circulation, duplicator: Duplicator, wait: Dura
   if not library.problems.is_empty() { fail Failure.unfinished("some records couldn't be read") }
 }
 
+fn serve_everyone(edit saved: Ledger, library: Library, edit news: Text) {
+  claim keeps_every_history(old saved, saved)
+
+  for _, patron in library.patrons {
+    invariant keeps_every_history(old saved, saved)
+
+    serve(edit saved, patron, library, edit news)
+  }
+}
+
 fn serve(edit saved: Ledger, patron: Patron, library: Library, edit news: Text) {
+  claim keeps_every_history(old saved, saved)
+
   now = Clock.now()
   desk.scrap_flawed(edit saved, patron, library.catalog, edit news)
   _ = desk.order_cartridges(edit saved, patron, library.catalog, now, edit news)
@@ -74,9 +87,17 @@ fn record_and_repair(
   edit repairs: Map<PatronId, Int>,
   edit news: Text,
 ) {
-  for (id, progress) in finished { desk.record_progress(edit saved, id, progress, edit news) }
+  claim keeps_every_history(old saved, saved)
+
+  for (id, progress) in finished {
+    invariant keeps_every_history(old saved, saved)
+
+    desk.record_progress(edit saved, id, progress, edit news)
+  }
 
   for id in Set.of(finished.map(((order, _)) => order.patron)) {
+    invariant keeps_every_history(old saved, saved)
+
     patron = library.patrons.get(id) else continue
     desk.scrap_flawed(edit saved, patron, library.catalog, edit news)
     if repairs.get(id) == max_repairs { continue }
