@@ -22,7 +22,8 @@
 7. A crash, a lost reply or two runs at once never doubles my order or leaves it stranded.
 
 ## Other rules
-- Only a wish marked `again` asks for a second copy. It waits until the first has come back.
+- Only a wish marked `again` asks for a second copy. It waits until the first has come back,
+  in whichever recording.
 - Authors, subjects and series are compared without regard to case or spaces at the ends.
 - Two recordings of the same volume of a series count as one book.
 - A withdrawn book isn't ordered, but still counts as a volume of its series.

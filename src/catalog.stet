@@ -10,6 +10,9 @@ pub type Topic = author(Text) | subject(Text) | series(Text)
 // A place in a series. Two recordings of one book have the same place.
 pub data Volume { series: Text, number: VolumeNumber }
 
+// What a patron counts as one book, whichever recording they get.
+pub type Work = volume(Volume) | single(BookId)
+
 pub data Book {
   id: BookId,
   title: Text,
@@ -55,3 +58,7 @@ pub fn Catalog.recordings_of(self, volume: Volume) -> [BookId] {
 
 // Returns none for a book that stands alone, or that the catalog doesn't have.
 pub fn Catalog.volume_of(self, id: BookId) -> Volume? { (try @books.get(id)).volume }
+
+pub fn Catalog.work_of(self, id: BookId) -> Work {
+  if @volume_of(id) is some(volume) { :volume(volume) } else { :single(id) }
+}

@@ -65,3 +65,19 @@ test "two recordings of a volume are the same book" {
   expect chosen(wishes_for(["retold", "saga1", "saga2"]), [], catalog) == ["retold", "saga2"]
   expect chosen(likes(["fantasy"]), [order_of(:mailed, ["saga1"])], catalog).is_empty()
 }
+
+test "a repeat waits for any recording of its book, and shares no cartridge with one" {
+  catalog = Catalog(books() + [Book { ..volume("saga", 1), id: "retold" }])
+  again = Wish { id: "w1", book: "retold", again: true }
+  patron = Patron { ..ada(), wishes: [Wish { id: "w0", book: "saga1" }, again] }
+  expect chosen(patron, [], catalog) == ["saga1"]
+  expect chosen(patron, [order_of(each(:ordered, :ready, :mailed), ["saga1"])], catalog).is_empty()
+  expect chosen(patron, [order_of(:returned, ["saga1"])], catalog)[0] == "retold"
+}
+
+test "a repeat that's been met isn't met again when its wish names another recording" {
+  catalog = Catalog([volume("saga", 1), Book { ..volume("saga", 1), id: "retold" }])
+  patron = Patron { ..ada(), wishes: [Wish { id: "w1", book: "retold", again: true }] }
+  history = [order_of(:returned, ["saga1"]), order_of(:returned, ["saga1"], "w1")]
+  expect chosen(patron, history, catalog).is_empty()
+}

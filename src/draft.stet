@@ -1,10 +1,11 @@
 // A cartridge that's being filled. It takes only what the promises allow, so the code that chooses
 // books may offer it anything.
 import ./account { Account, Item, Order }
-import ./catalog { BookId, Catalog, Volume }
+import ./catalog { BookId, Catalog, Volume, Work }
 import ./patron { Patron, WishId }
 import ./promises {
-  has_had, has_read_volume, has_volume, is_due, is_repeat_due, may_order, megabytes,
+  has_book, has_had, has_read_volume, has_volume, is_due, is_repeat_due, may_order, megabytes,
+  is_same_book, is_sent,
 }
 import ./series
 
@@ -23,48 +24,67 @@ pub type Draft {
   pub readonly items: List<Item> = [],
   pub readonly space_left: Int,
   set_aside: Set<BookId>,
-  had: Set<BookId>,
-  volumes_had: Set<Volume>,  // in any recording, including those on this cartridge
-  volumes: Set<Volume>,      // those that have been read, or are on this cartridge
+  had: Set<Work>,        // including those on this cartridge
+  volumes: Set<Volume>,  // those that have been read, or are on this cartridge
 }
   claim may_order(@account, @patron, @catalog, @items)
   claim @space_left == @patron.space - megabytes(@catalog, @items)
-  claim every book: BookId { @had.has(book) == has_had(@account, @patron, book) }
+  claim every book: BookId {
+    @had.has(@catalog.work_of(book))
+      == (has_had(@account, @patron, @catalog, book) or has_book(@catalog, @items, book))
+  }
   claim every volume in @volumes {
     has_read_volume(@account, @patron, @catalog, volume.series, volume.number)
       or has_volume(@catalog, @items, volume.series, volume.number)
   }
 
 pub fn Draft.new(account: Account, patron: Patron, catalog: Catalog, now: Moment) -> Draft {
-  had = books_had(account, patron)
   Draft {
     account,
     patron,
     catalog,
     space_left: patron.space,
     set_aside: account.books_set_aside(now),
-    volumes_had: Set.of(had.filter_map(book => catalog.volume_of(book))),
-    had,
+    had: works_had(account, patron, catalog),
     volumes: series.volumes_read(account, patron, catalog),
   }
 }
 
-fn books_had(account: Account, patron: Patron) -> Set<BookId> {
-  claim every book: BookId { result.has(book) == has_had(account, patron, book) }
-
-  var books = Set.of(patron.has_read)
-  for order in account.orders {
-    if not order.stage.delivers { continue }
-    for item in order.items { books.add(item.book) }
+fn works_had(account: Account, patron: Patron, catalog: Catalog) -> Set<Work> {
+  claim every book: BookId {
+    result.has(catalog.work_of(book)) == has_had(account, patron, catalog, book)
   }
 
-  books
+  var works = Set<Work>()
+  add_works(edit works, patron.has_read, catalog)
+  for at, order in account.orders {
+    invariant every book: BookId {
+      works.has(catalog.work_of(book))
+        == (patron.has_read.any(id => is_same_book(catalog, id, book))
+          or account.orders[..at].any(
+            each => is_sent(each) and has_book(catalog, each.items, book)
+          ))
+    }
+
+    if order.stage.delivers { add_works(edit works, order.books(), catalog) }
+  }
+
+  works
+}
+
+fn add_works(edit works: Set<Work>, ids: [BookId], catalog: Catalog) {
+  claim every book: BookId {
+    works.has(catalog.work_of(book))
+      == ((old works).has(catalog.work_of(book)) or ids.any(id => is_same_book(catalog, id, book)))
+  }
+
+  for id in ids { works.add(catalog.work_of(id)) }
 }
 
 // Says why a book can't be added now. `repeat` is the wish that asks for it again, if one does.
 pub fn Draft.refusal(self, id: BookId, repeat: WishId?) -> Refusal? {
   is_wanted = if repeat is some(wish) { @may_repeat(id, wish) } else { @is_new(id) }
-  if not is_wanted or @items.any(item => item.book == id) { return :not_due }
+  if not is_wanted { return :not_due }
 
   book = @catalog.books.get(id) else return :unavailable
   if book.is_withdrawn { return :unavailable }
@@ -77,20 +97,23 @@ pub fn Draft.refusal(self, id: BookId, repeat: WishId?) -> Refusal? {
   if book.megabytes > @space_left { :too_large } else { none }
 }
 
-fn Draft.is_new(self, book: BookId) -> Bool {
-  not @had.has(book) and not (@catalog.volume_of(book) is some(volume) and @volumes_had.has(volume))
-}
+fn Draft.is_new(self, book: BookId) -> Bool { not @had.has(@catalog.work_of(book)) }
 
 // A repeat waits until any copy that's on its way has come back.
 fn Draft.may_repeat(self, book: BookId, wish_id: WishId) -> Bool {
-  claim if result { is_repeat_due(@account, @patron, book, wish_id) }
+  claim result
+    == (is_repeat_due(@account, @patron, @catalog, book, wish_id)
+      and not has_book(@catalog, @items, book))
+
+  work = @catalog.work_of(book)
+  if @items.any(item => @catalog.work_of(item.book) == work) { return false }
 
   var is_asked = @patron.wishes.any(wish => wish.again and wish.id == wish_id and wish.book == book)
   for order in @account.orders {
-    if order.stage.is_open and order.items.any(item => item.book == book) { return false }
-    if order.items.any(item => item.book == book and item.repeat == wish_id) {
-      if order.stage.delivers { return false }
-      if order.stage is :lost { is_asked = true }
+    for item in order.items {
+      if @catalog.work_of(item.book) != work { continue }
+      if order.stage.is_open or (order.stage.delivers and item.repeat == wish_id) { return false }
+      if order.stage is :lost and item.book == book and item.repeat == wish_id { is_asked = true }
     }
   }
 
@@ -103,13 +126,11 @@ pub fn Draft.offer(edit self, id: BookId, repeat: WishId? = none) -> Refusal? {
 
   book = @catalog.books[id]
   item = Item { book: id, title: book.title, repeat }
-  prove is_due(@account, @patron, item)
+  prove is_due(@account, @patron, @catalog, item)
   @items.push(item)
   @space_left -= book.megabytes
-  if book.volume is some(volume) {
-    @volumes.add(volume)
-    @volumes_had.add(volume)
-  }
+  @had.add(@catalog.work_of(id))
+  if book.volume is some(volume) { @volumes.add(volume) }
 
   none
 }

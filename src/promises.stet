@@ -1,7 +1,7 @@
 // What the library promises a patron, in the slowest and plainest terms. Only claims use these, and
 // they call none of the code that they judge.
 import ./account { Account, Item, Order, Stage }
-import ./catalog { BookId, Catalog }
+import ./catalog { BookId, Catalog, Volume }
 import ./ledger { Ledger }
 import ./patron { Patron, WishId }
 
@@ -52,36 +52,63 @@ pub spec fn changes_only(at: Int, before: Account, after: Account) -> Bool {
 // The order has reached the patron or is on its way, and hasn't been lost.
 pub spec fn is_sent(order: Order) -> Bool { order.stage is :ordered | :ready | :mailed | :returned }
 
-pub spec fn has_had(account: Account, patron: Patron, book: BookId) -> Bool {
-  patron.has_read.has(book)
-    or account.orders.any(order => is_sent(order) and order.items.any(item => item.book == book))
+pub spec fn volume_in(catalog: Catalog, id: BookId) -> Volume? {
+  if catalog.books.get(id) is some(book) { book.volume } else { none }
 }
 
-spec fn has_repeat(order: Order, book: BookId, wish_id: WishId) -> Bool {
-  order.items.any(item => item.book == book and item.repeat == wish_id)
+// Two recordings of one volume of a series are the same book.
+pub spec fn is_same_book(catalog: Catalog, a: BookId, b: BookId) -> Bool {
+  a == b or (volume_in(catalog, a) is not none and volume_in(catalog, a) == volume_in(catalog, b))
 }
 
-// The patron has asked for the book again, and that wish hasn't been met. A wish whose copy was
-// lost still stands, even if it has since left their list.
-pub spec fn is_repeat_due(account: Account, patron: Patron, book: BookId, wish_id: WishId) -> Bool {
+pub spec fn has_book(catalog: Catalog, items: [Item], book: BookId) -> Bool {
+  items.any(item => is_same_book(catalog, item.book, book))
+}
+
+pub spec fn has_had(account: Account, patron: Patron, catalog: Catalog, book: BookId) -> Bool {
+  patron.has_read.any(id => is_same_book(catalog, id, book))
+    or account.orders.any(order => is_sent(order) and has_book(catalog, order.items, book))
+}
+
+spec fn has_repeat(catalog: Catalog, order: Order, book: BookId, wish_id: WishId) -> Bool {
+  order.items.any(item => is_same_book(catalog, item.book, book) and item.repeat == wish_id)
+}
+
+// The patron has asked for the book again, that wish hasn't been met, and no copy is on its way or
+// at home. A wish whose copy was lost still stands, even if it has since left their list.
+pub spec fn is_repeat_due(
+  account: Account,
+  patron: Patron,
+  catalog: Catalog,
+  book: BookId,
+  wish_id: WishId,
+) -> Bool {
   is_wished = patron.wishes.any(wish => wish.again and wish.id == wish_id and wish.book == book)
-  was_lost = account.orders.any(order => order.stage is :lost and has_repeat(order, book, wish_id))
-  is_met = account.orders.any(order => is_sent(order) and has_repeat(order, book, wish_id))
-  (is_wished or was_lost) and not is_met
+  was_lost = account.orders.any(
+    order => order.stage is :lost
+      and order.items.any(item => item.book == book and item.repeat == wish_id)
+  )
+  is_met = account.orders.any(order => is_sent(order) and has_repeat(catalog, order, book, wish_id))
+  is_out = account.orders.any(
+    order => order.stage is :ordered | :ready | :mailed and has_book(catalog, order.items, book)
+  )
+  (is_wished or was_lost) and not is_met and not is_out
 }
 
-pub spec fn is_due(account: Account, patron: Patron, item: Item) -> Bool {
-  wish_id = item.repeat else return not has_had(account, patron, item.book)
-  is_repeat_due(account, patron, item.book, wish_id)
+pub spec fn is_due(account: Account, patron: Patron, catalog: Catalog, item: Item) -> Bool {
+  wish_id = item.repeat else return not has_had(account, patron, catalog, item.book)
+  is_repeat_due(account, patron, catalog, item.book, wish_id)
 }
 
-pub spec fn are_distinct(items: [Item]) -> Bool {
+pub spec fn are_distinct(catalog: Catalog, items: [Item]) -> Bool {
   every later in 0..items.size {
-    every earlier in 0..later { items[earlier].book != items[later].book }
+    every earlier in 0..later {
+      not is_same_book(catalog, items[earlier].book, items[later].book)
+    }
   }
 }
 
-// Over a patron's whole history, each further copy of a book has a wish of its own.
+// Over a patron's whole history, each further copy of a recording has a wish of its own.
 pub spec fn has_no_unasked_copy(account: Account) -> Bool {
   every later in 0..account.orders.size {
     every earlier in 0..later { may_follow(account.orders[earlier], account.orders[later]) }
@@ -169,8 +196,8 @@ pub spec fn megabytes(catalog: Catalog, items: [Item]) -> Int {
 // ## All of them together
 
 pub spec fn may_order(account: Account, patron: Patron, catalog: Catalog, items: [Item]) -> Bool {
-  are_distinct(items)
-    and items.all(item => is_due(account, patron, item))
+  are_distinct(catalog, items)
+    and items.all(item => is_due(account, patron, catalog, item))
     and is_in_order(account, patron, catalog, items)
     and is_welcome(patron, catalog, items)
     and megabytes(catalog, items) <= patron.space
