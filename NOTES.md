@@ -29,7 +29,8 @@
 - A withdrawn book isn't ordered, but still counts as a volume of its series.
 - A cartridge that lacks some of its books is still mailed, and those can go on a later one.
 - A loaded cartridge is scrapped if it's empty, shuffled, has a stray book or breaks a series' order.
-  So is one with a book that has since been excluded, read or deleted from the catalog.
+  So is one with a book that has since been excluded, read or deleted from the catalog, or that the
+  catalog now shows to be a second copy. If two loaded cartridges have it, the first is mailed.
 - A run orders again for a patron at most twice. Further repairs wait for the next run.
 - A book that fails to load twice within a week is set aside for that patron, until the first of
   those orders is a week old. An order that fails outright doesn't count against its books.

@@ -3,8 +3,8 @@ import bytes { Bytes }
 import ./catalog { BookId, Catalog }
 import ./patron { Patron, WishId }
 import ./promises {
-  cartridges_out, changes_only, has_no_unasked_copy, keeps_history, may_mail, may_order,
-  none_becomes, out_or_on_order,
+  cartridges_out, changes_only, has_no_unasked_book, has_no_unasked_copy, keeps_history, may_mail,
+  may_order, none_becomes, out_or_on_order,
 }
 
 const week = 24h * 7
@@ -63,6 +63,13 @@ pub type Account { pub readonly orders: List<Order> = [] }
     if has_no_unasked_copy(old self) { has_no_unasked_copy(self) }
   }
 
+  // Nor does another recording. `mail` claims this for the catalog that it's given.
+  claim every method except [mail] {
+    every catalog: Catalog {
+      if has_no_unasked_book(old self, catalog) { has_no_unasked_book(self, catalog) }
+    }
+  }
+
 pub Account is Bytes
 
 pub fn Account.new() -> Account {
@@ -93,6 +100,10 @@ pub fn Account.place(edit self, patron: Patron, catalog: Catalog, items: [Item],
   proved require @has_room(patron) and may_order(self, patron, catalog, items)
   claim out_or_on_order(self) <= patron.limit
   claim @orders == old @orders + [Order { placed: now, items }]
+
+  // Mailing asks no more than ordering does, or the same cartridge would be made and scrapped
+  // forever.
+  claim may_mail(self, patron, catalog, items)
 
   @orders.push(Order { placed: now, items })
 }
@@ -146,6 +157,7 @@ pub fn Account.mail(edit self, at: Size, list: Size, patron: Patron, catalog: Ca
   require at < @orders.size and @orders[at].stage is :ready
   proved require @has_room_in_mail(patron) and may_mail(self, patron, catalog, @orders[at].items)
   claim cartridges_out(self) <= patron.limit
+  claim if has_no_unasked_book(old self, catalog) { has_no_unasked_book(self, catalog) }
   claim @orders[at].stage is :mailed and @orders[at].items == (old @orders)[at].items
   claim @orders[at].mailing_list == list and changes_only(at, old self, self)
 

@@ -62,3 +62,11 @@ pub fn Catalog.volume_of(self, id: BookId) -> Volume? { (try @books.get(id)).vol
 pub fn Catalog.work_of(self, id: BookId) -> Work {
   if @volume_of(id) is some(volume) { :volume(volume) } else { :single(id) }
 }
+
+// The same as comparing with `work_of`, but it needs no lookup for a book that stands alone.
+pub fn Catalog.is_recording(self, id: BookId, work: Work) -> Bool {
+  match work {
+    :volume(volume) => @volume_of(id) == volume
+    :single(only) => id == only
+  }
+}

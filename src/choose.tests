@@ -1,7 +1,7 @@
 import ./account { Order }
 import ./catalog { Book }
 import ./patron { Wish }
-import ./samples { account_with, ada, books, library, order_of, volume }
+import ./samples { account_with, ada, library, library_with_retold, order_of, volume }
 
 fn chosen(patron: Patron, history: [Order] = [], catalog: Catalog = library()) -> List<Text> {
   next_cartridge(account_with(history), patron, catalog, Moment.epoch()).map(item => item.book)
@@ -61,13 +61,13 @@ test "an excluded volume stops its series, even for a wish" {
 }
 
 test "two recordings of a volume are the same book" {
-  catalog = Catalog(books() + [Book { ..volume("saga", 1), id: "retold" }])
+  catalog = library_with_retold()
   expect chosen(wishes_for(["retold", "saga1", "saga2"]), [], catalog) == ["retold", "saga2"]
   expect chosen(likes(["fantasy"]), [order_of(:mailed, ["saga1"])], catalog).is_empty()
 }
 
 test "a repeat waits for any recording of its book, and shares no cartridge with one" {
-  catalog = Catalog(books() + [Book { ..volume("saga", 1), id: "retold" }])
+  catalog = library_with_retold()
   again = Wish { id: "w1", book: "retold", again: true }
   patron = Patron { ..ada(), wishes: [Wish { id: "w0", book: "saga1" }, again] }
   expect chosen(patron, [], catalog) == ["saga1"]

@@ -106,12 +106,12 @@ fn Draft.may_repeat(self, book: BookId, wish_id: WishId) -> Bool {
       and not has_book(@catalog, @items, book))
 
   work = @catalog.work_of(book)
-  if @items.any(item => @catalog.work_of(item.book) == work) { return false }
+  if @items.any(item => @catalog.is_recording(item.book, work)) { return false }
 
   var is_asked = @patron.wishes.any(wish => wish.again and wish.id == wish_id and wish.book == book)
   for order in @account.orders {
     for item in order.items {
-      if @catalog.work_of(item.book) != work { continue }
+      if not @catalog.is_recording(item.book, work) { continue }
       if order.stage.is_open or (order.stage.delivers and item.repeat == wish_id) { return false }
       if order.stage is :lost and item.book == book and item.repeat == wish_id { is_asked = true }
     }

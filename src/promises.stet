@@ -100,6 +100,28 @@ pub spec fn is_due(account: Account, patron: Patron, catalog: Catalog, item: Ite
   is_repeat_due(account, patron, catalog, item.book, wish_id)
 }
 
+// The catalog and the patron's record can change after an order, so it's judged again when it's
+// mailed, against what has really gone out.
+pub spec fn is_still_due(account: Account, patron: Patron, catalog: Catalog, item: Item) -> Bool {
+  not is_read_elsewhere(patron, catalog, item) and not is_second_copy(account, catalog, item)
+}
+
+pub spec fn is_read_elsewhere(patron: Patron, catalog: Catalog, item: Item) -> Bool {
+  item.repeat is none and patron.has_read.any(id => is_same_book(catalog, id, item.book))
+}
+
+pub spec fn is_second_copy(account: Account, catalog: Catalog, item: Item) -> Bool {
+  account.orders.any(order => match order.stage {
+    :mailed => has_book(catalog, order.items, item.book)
+    :returned => if item.repeat is some(wish_id) {
+      has_repeat(catalog, order, item.book, wish_id)
+    } else {
+      has_book(catalog, order.items, item.book)
+    }
+    else => false
+  })
+}
+
 pub spec fn are_distinct(catalog: Catalog, items: [Item]) -> Bool {
   every later in 0..items.size {
     every earlier in 0..later {
@@ -124,6 +146,24 @@ pub spec fn may_follow(earlier: Order, later: Order) -> Bool {
     }
   } else {
     true
+  }
+}
+
+// The same, as the patron would count: of the copies of a book that have gone out to them, in any
+// recordings, no two have the same excuse. At most one is a first copy, and one is for each wish.
+pub spec fn has_no_unasked_book(account: Account, catalog: Catalog) -> Bool {
+  every a, one in account.orders {
+    every b, other in account.orders {
+      if one.stage is :mailed | :returned and other.stage is :mailed | :returned {
+        every i, first in one.items {
+          every j, second in other.items {
+            (a == b and i == j)
+              or first.repeat != second.repeat
+              or not is_same_book(catalog, first.book, second.book)
+          }
+        }
+      }
+    }
   }
 }
 
@@ -204,7 +244,8 @@ pub spec fn may_order(account: Account, patron: Patron, catalog: Catalog, items:
 }
 
 pub spec fn may_mail(account: Account, patron: Patron, catalog: Catalog, items: [Item]) -> Bool {
-  is_in_order(account, patron, catalog, items)
+  are_distinct(catalog, items)
+    and items.all(item => is_still_due(account, patron, catalog, item))
+    and is_in_order(account, patron, catalog, items)
     and is_welcome(patron, catalog, items)
-    and items.all(item => item.repeat is not none or not patron.has_read.has(item.book))
 }

@@ -35,6 +35,11 @@ pub fn books() -> List<Book> {
 
 pub fn library() -> Catalog { Catalog(books()) }
 
+// "retold" is a second recording of saga1.
+pub fn library_with_retold() -> Catalog {
+  Catalog(books() + [Book { ..volume("saga", 1), id: "retold" }])
+}
+
 // Her cartridges hold three ordinary books.
 pub fn ada() -> Patron {
   Patron { id: "ada", name: "Ada Byron", address: ["1 Quay Street"], limit: 2, space: 300 }

@@ -5,8 +5,8 @@ import ./patron { Patron }
 import ./promises { has_read_volume }
 
 pub fn volumes_read(account: Account, patron: Patron, catalog: Catalog) -> Set<Volume> {
-  claim every volume in result {
-    has_read_volume(account, patron, catalog, volume.series, volume.number)
+  claim every volume: Volume {
+    result.has(volume) == has_read_volume(account, patron, catalog, volume.series, volume.number)
   }
 
   var volumes = Set<Volume>()
