@@ -5,8 +5,11 @@
 - **When is a volume read?** When its cartridge comes back, or when the patron's record lists it.
   One that's only in the mail may still be lost, so the next volume waits for its return, unless
   it follows on the same cartridge.
-- **What if the catalog lacks a volume?** The series stops at the gap. That's the safer reading,
-  but the patron then waits until the library lists the volume.
+- **What if the catalog lacks a volume?** The series stops at the gap, for those who haven't read
+  it. That's the safer reading, but the patron then waits until the library lists the volume.
+- **What is a book that has left the catalog?** The volume that it was when `run` or `mail` last saw
+  it, so it still counts as had and as read. So correct a wrong volume number, and don't just delete
+  the book. An id in `has_read` that was never seen in the catalog can't be matched to a volume.
 - **Does a wish override an exclusion, or a series' order?** No. A wish for a later volume brings
   the unread earlier ones first.
 - **What if a limit is lowered below what a patron already has?** Nothing is recalled or canceled.

@@ -1,4 +1,5 @@
 // The library's recorded books, and the ways to look them up.
+import ./promises { volume_in }
 
 pub type BookId = Text
 pub type Megabytes = Int where it >= 1
@@ -27,6 +28,7 @@ pub data Listing { book: BookId, megabytes: Megabytes }
 
 pub type Catalog {
   pub readonly books: Map<BookId, Book>,
+  pub readonly former_volumes: Map<BookId, Volume> = Map(),  // from earlier catalogs
   shelves: Map<Topic, List<Listing>>,
   recordings: Map<Volume, List<BookId>>,
 }
@@ -48,6 +50,20 @@ pub fn Catalog.new(all: [Book]) -> Catalog {
   Catalog { books, shelves, recordings }
 }
 
+// Learns from the ledger's `known` which volumes the books that have left the catalog were, and
+// brings that up to date. Without this, a patron who has had one would be sent its new recording.
+pub fn Catalog.recall_volumes(edit self, edit known: Map<BookId, Volume>) {
+  claim identical(@books, old @books)
+  claim every id: BookId { @books.has(id) or volume_in(self, id) == (old known).get(id) }
+  claim every id: BookId { known.get(id) == volume_in(self, id) }
+
+  for id, book in @books {
+    if book.volume is some(volume) { known[id] = volume } else { _ = known.swap_remove(id) }
+  }
+
+  @former_volumes = known
+}
+
 // Returns the books on a topic that can be copied, in the catalog's order.
 pub fn Catalog.shelf(self, topic: Topic) -> [Listing] { @shelves.get(topic) else return [] }
 
@@ -56,8 +72,11 @@ pub fn Catalog.recordings_of(self, volume: Volume) -> [BookId] {
   @recordings.get(volume) else return []
 }
 
-// Returns none for a book that stands alone, or that the catalog doesn't have.
-pub fn Catalog.volume_of(self, id: BookId) -> Volume? { (try @books.get(id)).volume }
+// Returns none for a book that stands alone, or that no catalog has had.
+pub fn Catalog.volume_of(self, id: BookId) -> Volume? {
+  book = @books.get(id) else return @former_volumes.get(id)
+  book.volume
+}
 
 pub fn Catalog.work_of(self, id: BookId) -> Work {
   if @volume_of(id) is some(volume) { :volume(volume) } else { :single(id) }

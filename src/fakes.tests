@@ -14,6 +14,7 @@ pub data FakePatron {
   tastes: List<FakeTopic>,
   exclusions: List<FakeTopic> = [],
   wishes: List<FakeWish> = [],
+  has_read: List<Text> = [],
 }
 
 FakePatron is Json
@@ -22,17 +23,41 @@ pub fn ada(subjects: [Str]) -> FakePatron {
   FakePatron { id: "ada", name: "Ada", tastes: subjects.map(name => FakeTopic.subject(name)) }
 }
 
-// A book's subject is its id without the number. The saga is a series.
+// There's one series, the saga. A book that's garbled has a record that can't be read.
+pub data FakeBook {
+  id: Text,
+  subject: Text,
+  volume: Int? = none,
+  is_withdrawn: Bool = false,
+  is_garbled: Bool = false,
+}
+
+// A book's subject is its id without the number.
 pub const book_ids: List<Text> = [
   "saga3", "saga1", "saga2", "saga4", "crime1", "crime2", "crime3", "sea1", "sea2",
 ]
 
-fn book_json(id: Str) -> Text {
+pub fn fake_book(id: Str) -> FakeBook {
   (subject, number) = (id[..id.size - 1], id[id.size - 1..])
-  series = if subject == "saga" { `{"name": "Saga", "volume": ` + number + "}" } else { "null" }
+  FakeBook { id, subject, volume: if subject == "saga" { number.to_int() } else { none } }
+}
+
+// A second recording of a volume of the saga, which the catalog doesn't have at first.
+pub fn retold(volume: Int) -> FakeBook {
+  FakeBook { id: "retold{volume}", subject: "saga", volume }
+}
+
+fn book_json(book: FakeBook) -> Text {
+  series = if book.volume is some(number) {
+    "\{\"name\": \"Saga\", \"volume\": {number}}"
+  } else {
+    "null"
+  }
+
+  megabytes = if book.is_garbled { 0 } else { 100 }
   """
-    \{"id": "{id}", "title": "Title of {id}", "megabytes": 100, "authors": ["Anon"],
-     "subjects": ["{subject}"], "series": {series}}
+    \{"id": "{book.id}", "title": "Title of {book.id}", "megabytes": {megabytes}, "authors": ["Anon"],
+     "subjects": ["{book.subject}"], "series": {series}, "withdrawn": {book.is_withdrawn}}
     """
 }
 
@@ -47,6 +72,7 @@ pub data FakeOrder {
 data Books is Json { books: List<Text> }
 
 pub shared type Servers {
+  books: Map<Text, FakeBook>,
   patrons: Map<Text, FakePatron> = Map(),
   pub orders: Map<Text, FakeOrder> = Map(),
   returns: List<Text> = [],
@@ -56,7 +82,12 @@ pub shared type Servers {
   jams: Int = 0,            // how many of the next orders will fail
 }
 
-pub fn Servers.new() -> Servers { Servers {} }
+pub fn Servers.new() -> Servers {
+  Servers { books: Map.of(book_ids, id => (id, fake_book(id))) }
+}
+
+pub fn Servers.put_book(edit self, book: FakeBook) { @books[book.id] = book }
+pub fn Servers.remove_book(edit self, id: Str) { @books.retain((each, _) => each != id) }
 pub fn Servers.put_patron(edit self, patron: FakePatron) { @patrons[patron.id] = patron }
 pub fn Servers.remove_patron(edit self, id: Str) { _ = @patrons.swap_remove(id) }
 pub fn Servers.take_back(edit self, order: Str) { @returns.push(order) }
@@ -70,7 +101,7 @@ pub Servers is Peers {
   fn respond(edit self, request: PeerRequest) -> FakeResponse {
     expect request.header("authorization") == "Bearer {request.peer}-token"
     match [request.peer] + request.route {
-      ["circulation", "GET", "books"] => page(book_ids.map(id => book_json(id)), request)
+      ["circulation", "GET", "books"] => page(@books.values().map(book_json), request)
       ["circulation", "GET", "patrons"] =>
         page(@patrons.values().map(each => json.encode(each)), request)
       ["circulation", "GET", "returns"] => @returns_page(request)

@@ -3,6 +3,7 @@ import bytes { Bytes }
 import crc
 import io
 import ./account { Account, Order }
+import ./catalog { BookId, Volume }
 import ./failure { Failure }
 import ./patron { PatronId }
 
@@ -11,6 +12,7 @@ pub data Ledger {
   last_return: Size = 0,  // the id of the last return that's been recorded
   lists_made: Size = 0,   // Mailing lists are numbered from 1.
   lists_printed: Size = 0,
+  volumes: Map<BookId, Volume> = Map(),  // each book's place in its series, as it was last listed
 }
 
 pub Ledger is Bytes { is_saved = true }

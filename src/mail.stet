@@ -14,11 +14,12 @@ import ./promises { keeps_every_history }
 pub fn mail(folder: Path, server: Circulation) {
   _lock = ledger.lock_mailing(folder)
   returns = server.returns_after(ledger.load(folder).last_return)
-  library = server.library()
+  var library = server.library()
   for problem in library.problems { output.warn(problem) }
 
   var news = "", new_list: Size? = none
   saved = ledger.change(folder, (edit latest) => {
+    library.catalog.recall_volumes(edit latest.volumes)
     desk.record_returns(edit latest, returns, edit news)
     new_list = make_list(edit latest, library, edit news)
   })

@@ -4,7 +4,7 @@ import server/scenarios {
   Behavior, CommandResult, Peers, checkpoint, peer_address, read_file, read_file_bytes, run_command,
   set_peer, set_peer_behavior, start_command, wait, write_file,
 }
-import ./fakes { FakePatron, FakeWish, Servers, ada, book_ids }
+import ./fakes { FakeBook, FakePatron, FakeWish, Servers, ada, book_ids, fake_book, retold }
 import ./reader { Reader }
 
 with scenarios
@@ -276,6 +276,57 @@ test "an exclusion that's newer than the order still stops the cartridge" {
       stdout: "There's nothing to mail.\n",
       stderr: "dispatch: Order ada-1 is scrapped, as sea1 is excluded. Erase cartridge C1.\n",
     }
+  })
+}
+
+// ## Records that change between commands
+
+test "a cartridge is stopped when has_read gains another recording of one of its books" {
+  Peers.put_book(retold(1))
+  with_library([ada(["saga"])], () => {
+    _ = dispatch("run")
+    Peers.put_patron(FakePatron { ..ada(["saga"]), has_read: ["retold1"] })
+    expect run_command("mail") == CommandResult {
+      stdout: "There's nothing to mail.\n",
+      stderr: "dispatch: Order ada-1 is scrapped, as saga1 has been read. Erase cartridge C1.\n",
+    }
+
+    _ = dispatch("run")
+    expect Peers.books_of("ada-2") == ["saga2", "saga3"]
+  })
+}
+
+test "when two loaded cartridges turn out to have the same book, only the first is mailed" {
+  with_library([ada(["saga", "sea"])], () => {
+    _ = dispatch("run")
+    expect Peers.books_of("ada-1") == ["saga1", "saga2"] and Peers.books_of("ada-2")[0] == "sea1"
+
+    Peers.put_book(FakeBook { ..fake_book("sea1"), volume: 1 })
+    result = run_command("mail")
+    expect result.stdout.starts_with("Mailing list 1: 1 cartridge\n\nCartridge C1, order ada-1")
+    expect result.stderr
+      == "dispatch: Order ada-2 is scrapped, as sea1 would be a second copy. Erase cartridge C2.\n"
+  })
+}
+
+test "a volume stays read when its recording is replaced in the catalog, or can't be read there" {
+  with_library([FakePatron { ..ada(["saga"]), has_read: ["saga1"] }], () => {
+    _ = dispatch("run")
+    _ = dispatch("mail")
+    Peers.take_back("ada-1")
+    expect Peers.books_of("ada-1") == ["saga2", "saga3"]
+
+    number = each(1, 2)
+    Peers.put_book(retold(number))
+    if each(false, true) {
+      Peers.put_book(FakeBook { ..fake_book("saga{number}"), is_garbled: true })
+    } else {
+      Peers.remove_book("saga{number}")
+    }
+
+    _ = run_command("run")
+    expect Peers.orders.size == 2 and Peers.books_of("ada-2") == ["saga4"]
+    expect run_command("mail").stdout.contains("order ada-2")
   })
 }
 

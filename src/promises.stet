@@ -52,8 +52,9 @@ pub spec fn changes_only(at: Int, before: Account, after: Account) -> Bool {
 // The order has reached the patron or is on its way, and hasn't been lost.
 pub spec fn is_sent(order: Order) -> Bool { order.stage is :ordered | :ready | :mailed | :returned }
 
+// A book that has left the catalog is still the volume that it last was.
 pub spec fn volume_in(catalog: Catalog, id: BookId) -> Volume? {
-  if catalog.books.get(id) is some(book) { book.volume } else { none }
+  if catalog.books.get(id) is some(book) { book.volume } else { catalog.former_volumes.get(id) }
 }
 
 // Two recordings of one volume of a series are the same book.
@@ -170,10 +171,7 @@ pub spec fn has_no_unasked_book(account: Account, catalog: Catalog) -> Bool {
 // ## Series in order
 
 pub spec fn is_volume(catalog: Catalog, id: BookId, series: Text, number: Int) -> Bool {
-  catalog.books.get(id) is some(book)
-    and book.volume is some(volume)
-    and volume.series == series
-    and volume.number == number
+  volume_in(catalog, id) is some(volume) and volume.series == series and volume.number == number
 }
 
 pub spec fn has_volume(catalog: Catalog, items: [Item], series: Text, number: Int) -> Bool {
@@ -196,7 +194,7 @@ pub spec fn has_read_volume(
 // Every volume before one on the cartridge has been read, or plays before it.
 pub spec fn is_in_order(account: Account, patron: Patron, catalog: Catalog, items: [Item]) -> Bool {
   every at in 0..items.size {
-    if catalog.books.get(items[at].book) is some(book) and book.volume is some(volume) {
+    if volume_in(catalog, items[at].book) is some(volume) {
       every number in 1..volume.number {
         has_read_volume(account, patron, catalog, volume.series, number)
           or has_volume(catalog, items[..at], volume.series, number)

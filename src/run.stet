@@ -21,10 +21,11 @@ const max_repairs = 2
 
 pub fn run(folder: Path, server: Circulation, duplicator: Duplicator, wait: Duration) {
   returns = server.returns_after(ledger.load(folder).last_return)
-  library = server.library()
+  var library = server.library()
   for problem in library.problems { output.warn(problem) }
 
   var jobs = save_and_tell(folder, (edit saved, edit news) => {
+    library.catalog.recall_volumes(edit saved.volumes)
     desk.record_returns(edit saved, returns, edit news)
     serve_everyone(edit saved, library, edit news)
   })
