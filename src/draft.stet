@@ -97,6 +97,9 @@ pub fn Draft.refusal(self, id: BookId, repeat: WishId?) -> Refusal? {
   if book.megabytes > @space_left { :too_large } else { none }
 }
 
+// The patron has had the volume, or it's on its way.
+pub fn Draft.has_sent(self, volume: Volume) -> Bool { @had.has(:volume(volume)) }
+
 fn Draft.is_new(self, book: BookId) -> Bool { not @had.has(@catalog.work_of(book)) }
 
 // A repeat waits until any copy that's on its way has come back.

@@ -40,6 +40,6 @@ fn obstacle(draft: Draft, refusal: Refusal) -> Text? {
 }
 
 fn can_come(draft: Draft, volume: Volume) -> Bool {
-  draft.catalog.recordings_of(volume)
-    .any(book => draft.refusal(book, none) is none | some(:not_due))
+  draft.has_sent(volume)
+    or draft.catalog.recordings_of(volume).any(book => draft.refusal(book, none) is none)
 }

@@ -1,6 +1,7 @@
 import ./account { Order }
+import ./catalog { Book }
 import ./patron { Wish }
-import ./samples { account_with, ada, library, order_of }
+import ./samples { account_with, ada, library, order_of, volume }
 
 fn report_on(wishes: [Str], history: [Order], exclusions: [Str] = []) -> Text {
   patron = Patron {
@@ -28,4 +29,10 @@ test "a wish or a replacement that can't be met is reported once, with its reaso
     Ada Byron (ada) has no cartridges, and there's nothing to send.
 
     """
+}
+
+test "a wish isn't reported while its earlier volume is out, even if that has been withdrawn" {
+  catalog = Catalog([Book { ..volume("saga", 1), is_withdrawn: true }, volume("saga", 2)])
+  patron = Patron { ..ada(), wishes: [Wish { id: "w1", book: "saga2" }] }
+  expect report(account_with([order_of(:mailed, ["saga1"])]), patron, catalog, Moment.epoch()) == ""
 }
