@@ -48,4 +48,5 @@
   list that's printed again has only the cartridges that are still out.
 - A cartridge is lost only when the staff say so. It can't be before it's loaded or once it's back.
 - A lost cartridge that turns up stays lost: its books don't count as read, and are still replaced.
-- A cartridge that's scanned as a return before it's mailed is scrapped.
+- A cartridge that's scanned as a return before it's mailed is scrapped. If it's still on order, it
+  keeps its place until the duplicator has finished with it.

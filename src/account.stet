@@ -31,6 +31,7 @@ pub data Order {
   cartridge: Text? = none,  // its barcode, once it's loaded
   not_loaded: List<BookId> = [],
   mailing_list: Size? = none,
+  came_back_early: Bool = false,  // It was scanned as a return before its copy was reported.
 }
 
 pub fn Order.books(self) -> List<BookId> { @items.map(item => item.book) }
@@ -108,8 +109,8 @@ pub fn Account.place(edit self, patron: Patron, catalog: Catalog, items: [Item],
   @orders.push(Order { placed: now, items })
 }
 
-// Records what the duplicator put on a cartridge. One that's empty, or has anything but the ordered
-// books in their order, is scrapped.
+// Records what the duplicator put on a cartridge. One that's empty, has anything but the ordered
+// books in their order, or has been to the returns desk already, is scrapped.
 pub fn Account.record_copy(edit self, at: Size, cartridge: Str, loaded: [BookId]) -> Bool {
   require at < @orders.size
   claim result == ((old @orders)[at].stage is :ordered)
@@ -118,13 +119,22 @@ pub fn Account.record_copy(edit self, at: Size, cartridge: Str, loaded: [BookId]
     @orders[at].stage is :ready and @orders[at].items.map(item => item.book) == loaded
   }
 
+  // A sound copy is accepted, even if it lacks some of its books.
+  spec asked = (old @orders)[at]
+  claim if result and not asked.came_back_early and not loaded.is_empty() {
+    if asked.items.filter(item => loaded.has(item.book)).map(item => item.book) == loaded {
+      @orders[at].stage is :ready
+    }
+  }
+
   edit order = @orders[at]
   if order.stage is not :ordered { return false }
 
   order.cartridge = cartridge
   order.not_loaded = order.books().filter(book => not loaded.has(book))
   order.items.retain(item => loaded.has(item.book))
-  order.stage = if not loaded.is_empty() and order.books() == loaded { :ready } else { :scrapped }
+  is_as_asked = not loaded.is_empty() and order.books() == loaded
+  order.stage = if is_as_asked and not order.came_back_early { :ready } else { :scrapped }
   true
 }
 
@@ -166,21 +176,25 @@ pub fn Account.mail(edit self, at: Size, list: Size, patron: Patron, catalog: Ca
 }
 
 // A cartridge that reaches the returns desk without having been mailed wasn't read, and is no
-// longer on the shelf to be mailed.
+// longer on the shelf to be mailed. If its copy hasn't been reported yet, it keeps its place until
+// then, since the scan may be a mistake and the duplicator may still be at work.
 pub fn Account.record_return(edit self, at: Size) -> Bool {
   require at < @orders.size
   claim match (old @orders)[at].stage {
     :mailed => result and @orders[at].stage is :returned
     :ready => result and @orders[at].stage is :scrapped
+    :ordered => result and @orders[at].stage is :ordered and @orders[at].came_back_early
     else => not result and self == old self
   }
 
   claim changes_only(at, old self, self)
 
-  @orders[at].stage = match @orders[at].stage {
-    :mailed => :returned
-    :ready => :scrapped
-    :ordered | :returned | :lost | :failed | :scrapped => return false
+  edit order = @orders[at]
+  match order.stage {
+    :mailed => order.stage = :returned
+    :ready => order.stage = :scrapped
+    :ordered => order.came_back_early = true
+    :returned | :lost | :failed | :scrapped => return false
   }
 
   true

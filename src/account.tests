@@ -33,7 +33,7 @@ test "a cartridge that's empty, shuffled or has a stray book is scrapped" {
 
 test "a late report changes nothing" {
   var account = with_order(["sea1"])
-  expect not account.record_return(0) and not account.record_loss(0)
+  expect not account.record_loss(0)
   expect account.record_copy(0, "C1", ["sea1"]) and account.record_loss(0)
 
   before = copy account
@@ -46,4 +46,10 @@ test "a cartridge that comes back unmailed doesn't count as read" {
   var account = with_order(["sea1"])
   expect account.record_copy(0, "C1", ["sea1"]) and account.record_return(0)
   expect account.orders[0].stage is :scrapped
+}
+
+test "one that comes back before its copy is reported keeps its place until then" {
+  var account = with_order(["sea1"])
+  expect account.record_return(0) and account.open_count() == 1
+  expect account.record_copy(0, "C1", ["sea1"]) and account.orders[0].stage is :scrapped
 }

@@ -34,10 +34,16 @@ pub fn record_returns(edit ledger: Ledger, returns: [Return], edit news: Text) {
         news.add("Order {id.name()} came back, but stays on record as {history.describe(stage)}.\n")
       }
     } else if account.orders[id.at].stage is :scrapped {
-      // Its cartridge may hold someone else's books by now, so nobody is told to erase it.
-      news.add("Order {id.name()} is scrapped, as it came back without being mailed.\n")
+      news.add(unmailed_return_notice(id))
+    } else if account.orders[id.at].stage is :ordered {
+      news.add("Order {id.name()} came back without being mailed, so it will be scrapped.\n")
     }
   }
+}
+
+// Its cartridge may hold someone else's books by now, so nobody is told to erase it.
+fn unmailed_return_notice(id: OrderId) -> Text {
+  "Order {id.name()} is scrapped, as it came back without being mailed.\n"
 }
 
 // Scraps a patron's loaded cartridges that mustn't be mailed, which frees their places and books.
@@ -120,6 +126,8 @@ pub fn record_progress(edit ledger: Ledger, id: OrderId, progress: Progress, edi
       for book in order.not_loaded { news.add("Order {id.name()} couldn't load {book}.\n") }
       if order.stage is :ready {
         news.add("Order {id.name()} is on cartridge {made.cartridge}.\n")
+      } else if order.came_back_early {
+        news.add(unmailed_return_notice(id))
       } else {
         news.add(scrap_notice(id, account, "it wasn't copied as asked"))
       }

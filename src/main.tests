@@ -384,6 +384,20 @@ test "a cartridge that's scanned as a return before it's mailed is made again" {
   })
 }
 
+test "so is one that's scanned before a run has heard that it's loaded" {
+  with_library([FakePatron { ..ada(["sea"]), limit: 1 }], () => {
+    _ = dispatch("run --wait 0s")
+    wait(1m)
+    Peers.take_back("ada-1")
+    expect dispatch("run")[..3] == [
+      "Order ada-1 came back without being mailed, so it will be scrapped.",
+      "Order ada-1 is scrapped, as it came back without being mailed.",
+      "Order ada-2 is for Ada, with 2 books.",
+    ]
+    expect dispatch("mail")[..3] == ["Mailing list 1: 1 cartridge", "", "Cartridge C2, order ada-2"]
+  })
+}
+
 test "returns that never move on are refused" {
   with_library([ada(["sea"])], () => {
     same_page = `{"items": [{"id": 1, "order": "ada-1"}]}`

@@ -15,7 +15,10 @@ pub spec fn is_kept(before: Order, after: Order) -> Bool {
     and after.cartridge == before.cartridge
     and after.not_loaded == before.not_loaded
   after.placed == before.placed and match before.stage {
-    :ordered => every item in after.items { before.items.has(item) }
+    :ordered => after.items.all(item => before.items.has(item))
+      and if before.came_back_early {
+        after.came_back_early and after.stage is :ordered | :failed | :scrapped
+      }
     :ready => is_same_cartridge and after.stage is not :ordered | :failed
     :mailed => is_same_cartridge
       and after.stage is :mailed | :returned | :lost
