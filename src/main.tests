@@ -5,7 +5,7 @@ import server/scenarios {
   set_peer, set_peer_behavior, start_command, wait, write_file,
 }
 import ./fakes { FakeBook, FakePatron, FakeWish, Servers, ada, book_ids, fake_book, retold }
-import ./reader { Reader }
+import ./reader { Place, Reader }
 
 with scenarios
 
@@ -457,83 +457,145 @@ test "a cartridge can't be lost before it's made, or after it has come back" {
   })
 }
 
-// ## A reader's whole story
+// ## Two readers' whole story
 
-type Pick = Int where 0 <= it <= 8  // one of book_ids, or of the cartridges at home
+type Who = ada | bo
+type Pick = Int where 0 <= it <= 8  // one of book_ids, or of a patron's cartridges
 type Limit = Int where 0 <= it <= 3
 
 type Event =
   | nothing
-  | give_back(Pick)
-  | lose(Pick)
-  | wish(Pick, again: Bool)
+  | give_back(Who, Pick)
+  | lose(Who, Pick)
+  | wish(Who, Pick, again: Bool)
   | damage(Pick)
   | jam
-  | change_limit(Limit)
-  | exclude_crime(Bool)
+  | change_limit(Who, Limit)
+  | exclude_crime(Who, Bool)
 
-// Each day something happens, there's a run that may not wait for the copies, and perhaps mail.
-data Day { event: Event, is_rushed: Bool, has_mail: Bool }
-type Days = List<Day> where it.size <= 12
-
-fn live_through(event: Event, edit patron: FakePatron, edit reader: Reader) {
-  at_home = reader.at_home.keys()
-  match event {
-    :nothing => {}
-    :give_back(pick) => if not at_home.is_empty() {
-      reader.finish(at_home[pick % at_home.size])
-      Peers.take_back(at_home[pick % at_home.size])
-    }
-    :lose(pick) => if not at_home.is_empty() {
-      reader.lose(at_home[pick % at_home.size])
-      _ = dispatch("lost {at_home[pick % at_home.size]}")
-    }
-    :wish(pick, again) => {
-      patron.wishes.push(FakeWish { id: "w{patron.wishes.size}", book: book_ids[pick], again })
-    }
-    :damage(pick) => Peers.set_broken([book_ids[pick]])
-    :jam => Peers.set_jams(1)
-    :change_limit(limit) => patron.limit = limit
-    :exclude_crime(is_on) => patron.exclusions = if is_on { [:subject("crime")] } else { [] }
-  }
-
-  Peers.put_patron(patron)
+// Each day there's a run that may not wait for the copies, and perhaps mail. Something happens
+// before each.
+data Day {
+  morning: Event = :nothing,
+  is_rushed: Bool = false,
+  noon: Event = :nothing,
+  has_mail: Bool = true,
 }
 
-fn send_mail(patron: FakePatron, edit reader: Reader) {
-  result = run_command("mail")
-  expect result.exit_code == 0
-  reader.hear(result.stderr, patron)
-  reader.get_mail(result.stdout, Peers.orders, patron)
+type Days = List<Day> where it.size <= 12
+
+type Story { readers: List<Reader> }  // in the order of Who
+
+fn Story.new() -> Story {
+  bo = FakePatron {
+    ..ada(["sea", "saga", "crime"]),
+    id: "bo",
+    name: "Bo",
+    address: ["2 Mill Lane"],
+    cartridge_megabytes: 300,
+  }
+
+  Story { readers: [Reader(ada(["saga", "crime", "sea"])), Reader(bo)] }
+}
+
+fn Story.live_through(edit self, event: Event) {
+  match event {
+    :nothing => {}
+    :give_back(who, pick) => if @choose(who, :at_home, pick) is some(name) {
+      @readers[Int(who)].finish(name)
+      Peers.take_back(name)
+    }
+    :lose(who, pick) => if @choose(who, :at_home, pick) is some(name) {
+      @readers[Int(who)].lose(name)
+      expect @command("lost {name}").exit_code == 0
+    }
+    :wish(who, pick, again) => @readers[Int(who)].wish_for(book_ids[pick], again)
+    :damage(pick) => Peers.set_broken([book_ids[pick]])
+    :jam => Peers.set_jams(1)
+    :change_limit(who, limit) => @readers[Int(who)].patron.limit = limit
+    :exclude_crime(who, is_on) => @readers[Int(who)].patron.exclusions = if is_on {
+      [:subject("crime")]
+    } else {
+      []
+    }
+  }
+}
+
+fn Story.choose(self, who: Who, place: Place, pick: Pick) -> Text? {
+  names = @readers[Int(who)].orders_at(place)
+  if names.is_empty() { none } else { names[pick % names.size] }
+}
+
+// Runs a command on the patrons' present records, and has each of them follow what it prints.
+fn Story.command(edit self, arguments: Str) -> CommandResult {
+  for reader in @readers { Peers.put_patron(reader.patron) }
+  result = run_command(arguments)
+  for edit reader in @readers {
+    reader.hear(result.stderr + result.stdout, Peers.orders)
+    reader.get_mail(result.stdout, Peers.orders)
+  }
+
+  result
+}
+
+fn Story.spend(edit self, day: Day) {
+  @live_through(day.morning)
+  result = @command(if day.is_rushed { "run --wait 0s" } else { "run" })
+  expect result.exit_code == 0 and result.stderr == ""
+
+  @live_through(day.noon)
+  if day.has_mail { expect @command("mail").exit_code == 0 }
+}
+
+fn Story.read_until_nothing_comes(edit self) {
+  loop {
+    for who in Who.all {
+      while @choose(who, :at_home, 0) is not none { @live_through(:give_back(who, 0)) }
+    }
+
+    @spend(Day {})
+    if Who.all.all(who => @choose(who, :at_home, 0) is none) { return }
+  }
+}
+
+// The troubles end, and all that's owed has to come.
+fn Story.end(edit self) {
+  Peers.set_broken([])
+  wait(24h * 7)
+
+  // At first they ask for nothing, so a lost book can come only as a replacement.
+  patrons = @readers.map(reader => FakePatron { ..reader.patron, limit: 3, exclusions: [] })
+  for at, patron in patrons {
+    @readers[at].patron = FakePatron { ..patron, tastes: [], wishes: [] }
+  }
+
+  @read_until_nothing_comes()
+  for reader in @readers {
+    expect reader.lost_books().all(book => reader.has_finished(book))
+  }
+
+  for at, patron in patrons { @readers[at].patron = patron }
+  @read_until_nothing_comes()
+  for reader in @readers {
+    for book in book_ids {
+      expect reader.has_finished(book) and reader.copies_of(book) >= reader.times_asked_again(book)
+    }
+
+    reader.check_history(run_command("show {reader.patron.id}").stdout)
+  }
+}
+
+fn tell(days: [Day]) {
+  with_library([], () => {
+    var story = Story()
+    for day in days { story.spend(day) }
+    story.end()
+  })
 }
 
 test "whatever happens the promises hold, and in the end every book is read" (days: Days) {
   set_time_limit(120s)
-  var patron = ada(["saga", "crime", "sea"]), reader = Reader()
-  with_library([patron], () => {
-    for day in days {
-      live_through(day.event, edit patron, edit reader)
-      reader.hear(dispatch(if day.is_rushed { "run --wait 0s" } else { "run" }).join("\n"), patron)
-      if day.has_mail { send_mail(patron, edit reader) }
-    }
-
-    // The troubles end, and she reads until nothing more comes.
-    Peers.set_broken([])
-    wait(24h * 7)
-    patron = FakePatron { ..patron, limit: 3, exclusions: [] }
-    Peers.put_patron(patron)
-    loop {
-      while not reader.at_home.is_empty() { live_through(:give_back(0), edit patron, edit reader) }
-      reader.hear(dispatch("run").join("\n"), patron)
-      send_mail(patron, edit reader)
-      if reader.at_home.is_empty() { break }
-    }
-
-    for book in book_ids {
-      expect reader.finished.has(book)
-      expect reader.copies_of(book) >= patron.wishes.count(wish => wish.again and wish.book == book)
-    }
-  })
+  tell(days)
 }
 
 // ## Crashes, lost replies and races

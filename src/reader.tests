@@ -1,62 +1,126 @@
 // What a patron sees of the library. It learns only from what's printed and from what's really on
 // the cartridges, and fails the test when a promise is broken.
-import ./fakes { FakeOrder, FakePatron }
+import ./fakes { FakeOrder, FakePatron, FakeWish }
 
-pub type Reader {
-  on_order: Set<Text> = Set(),
-  pub readonly at_home: Map<Text, List<Text>> = Map(),  // each order's books
-  pub readonly finished: Set<Text> = Set(),
-  copies: Map<Text, Int> = Map(),  // of each book, apart from lost ones
+// Where a cartridge is, and what `show` calls that.
+pub table Place | is_open: Bool | words: Str {
+  copying       | true          | "on order"
+  on_shelf      | true          | "ready to mail"
+  at_home       | true          | "out"
+  finished      | false         | "returned"
+  lost          | false         | "lost"
+  failed        | false         | "failed"
+  scrapped      | false         | "scrapped"
 }
 
-pub fn Reader.new() -> Reader { Reader {} }
+data Parcel { place: Place, books: List<Text> = [] }  // Its books are known once it's loaded.
+
+pub type Reader {
+  pub patron: FakePatron,
+  parcels: Map<Text, Parcel> = Map(),  // by the order's name
+  asked_again: List<Text> = [],        // a book for each such wish, even if it has left the list
+}
+
+pub fn Reader.new(patron: FakePatron) -> Reader { Reader { patron } }
+
+pub fn Reader.orders_at(self, place: Place) -> List<Text> {
+  @parcels.keys().filter(name => @parcels[name].place == place)
+}
+
+fn Reader.owns(self, order: Str) -> Bool { order.cut_last('-').0 == @patron.id }
+
+fn Reader.move(edit self, name: Str, from: [Place], to: Place) {
+  expect from.has(@parcels[name].place)
+  @parcels[name].place = to
+}
 
 // Reads the lines about orders, such as "Order ada-1 failed."
-pub fn Reader.hear(edit self, news: Str, patron: FakePatron) {
+pub fn Reader.hear(edit self, news: Str, made: Map<Text, FakeOrder>) {
   for line in news.lines() {
-    match line.words().list() {
-      ["Order", name, "is", "for", ..] => {
-        expect @on_order.add(name)
-        expect @on_order.size + @at_home.size <= patron.limit
+    words = line.trim_prefix("dispatch: ").words().list()
+    ["Order", name, ..] = words else continue
+    if not @owns(name) { continue }
+
+    match words[2..] {
+      ["is", "for", ..] => {
+        expect not @parcels.has(name)
+        @parcels[name] = Parcel { place: :copying }
+        expect @parcels.count((_, parcel) => parcel.place.is_open) <= @patron.limit
       }
-      ["Order", name, "failed."]
-        | ["Order", name, "is", "scrapped,", ..]
-        | ["dispatch:", "Order", name, "is", "scrapped,", ..] => expect @on_order.swap_remove(name)
+      ["is", "on", "cartridge", _] => {
+        @move(name, [:copying], :on_shelf)
+        @parcels[name].books = made[name].loaded
+      }
+      ["failed."] => @move(name, [:copying], :failed)
+      ["is", "scrapped,", ..] => @move(name, [:copying, :on_shelf], :scrapped)
       else => {}
     }
   }
 }
 
-pub fn Reader.get_mail(edit self, list: Str, made: Map<Text, FakeOrder>, patron: FakePatron) {
-  read_before = copy @finished
+pub fn Reader.get_mail(edit self, list: Str, made: Map<Text, FakeOrder>) {
   for entry in list.split_text("\n\n") {
     ["Cartridge", barcode, "order", name, ..] = entry.words().list() else continue
+    expect entry.contains("To:\n  {@patron.name}\n  {@patron.address[0]}\n") == @owns(name)
+    if not @owns(name) { continue }
+
     order = made[name]
     expect barcode == "{order.cartridge}," and not order.is_jammed
-    expect entry.ends_with("Books:" + order.loaded.map(id => "\n  {id} Title of {id}").join(""))
-    expect 1 <= order.loaded.size <= patron.cartridge_megabytes / 100
-    expect @on_order.swap_remove(name) and @at_home.size < patron.limit
-    @at_home[name] = order.loaded
+    expect entry.ends_with("Books:\n" + titles(order.loaded).trim_end())
+    expect 1 <= order.loaded.size <= @patron.cartridge_megabytes / 100
+    expect @orders_at(:at_home).size < @patron.limit
+    @move(name, [:on_shelf], :at_home)
 
     for at, book in order.loaded {
-      @copies.increment(book)
-      expect @copies[book] <= 1 + patron.wishes.count(wish => wish.again and wish.book == book)
-      expect not patron.exclusions.has(:subject(book[..book.size - 1]))
+      expect @copies_of(book) <= 1 + @times_asked_again(book)
+      expect not @patron.exclusions.has(:subject(book[..book.size - 1]))
       for earlier in ["saga1", "saga2", "saga3"] {
         if book.starts_with("saga") and earlier < book {
-          expect read_before.has(earlier) or order.loaded[..at].has(earlier)
+          expect @has_finished(earlier) or order.loaded[..at].has(earlier)
         }
       }
     }
   }
 }
 
-pub fn Reader.finish(edit self, name: Str) {
-  @finished.extend(@at_home.swap_remove(name) else panic("it's at home"))
+fn titles(books: [Text]) -> Text { books.map(id => "  {id} Title of {id}\n").join("") }
+
+pub fn Reader.wish_for(edit self, book: Str, again: Bool) {
+  @patron.wishes.push(FakeWish { id: "w{@patron.wishes.size}", book, again })
+  if again { @asked_again.push(book) }
 }
 
-pub fn Reader.lose(edit self, name: Str) {
-  for book in @at_home.swap_remove(name) else panic("it's at home") { @copies[book] -= 1 }
+pub fn Reader.finish(edit self, name: Str) { @move(name, [:at_home], :finished) }
+
+pub fn Reader.lose(edit self, name: Str) { @move(name, [:at_home], :lost) }
+
+pub fn Reader.has_finished(self, book: Str) -> Bool {
+  @parcels.any((_, parcel) => parcel.place is :finished and parcel.books.has(book))
 }
 
-pub fn Reader.copies_of(self, book: Str) -> Int { @copies.get(book) else 0 }
+// Lost copies don't count.
+pub fn Reader.copies_of(self, book: Str) -> Int {
+  @parcels.values()
+    .filter(parcel => parcel.place is :at_home | :finished)
+    .sum(parcel => parcel.books.count(each => each == book))
+}
+
+pub fn Reader.times_asked_again(self, book: Str) -> Int { @asked_again.count(each => each == book) }
+
+pub fn Reader.lost_books(self) -> List<Text> {
+  @orders_at(:lost).flat_map(name => @parcels[name].books)
+}
+
+// Compares what `show` prints with what has really happened.
+pub fn Reader.check_history(self, shown: Str) {
+  entries = shown.split_text("Order ").list()[1..]
+  expect entries.size == @parcels.size
+  for at, name in @parcels.keys() {
+    parcel = @parcels[name]
+    lines = entries[at].lines()
+    expect lines[0].starts_with("{name},") and lines[0].contains(": {parcel.place.words}")
+    if not parcel.books.is_empty() {
+      expect lines.filter(line => line.contains("Title of")) == titles(parcel.books).lines()
+    }
+  }
+}
