@@ -467,6 +467,9 @@ type Event =
   | nothing
   | give_back(Who, Pick)
   | lose(Who, Pick)
+  | scan(Who, Place, Pick)         // as a return, wherever the cartridge really is
+  | report_lost(Who, Place, Pick)  // likewise
+  | scan_next_order(Who)           // which doesn't exist yet
   | wish(Who, Pick, again: Bool)
   | damage(Pick)
   | jam
@@ -501,14 +504,11 @@ fn Story.new() -> Story {
 fn Story.live_through(edit self, event: Event) {
   match event {
     :nothing => {}
-    :give_back(who, pick) => if @choose(who, :at_home, pick) is some(name) {
-      @readers[Int(who)].finish(name)
-      Peers.take_back(name)
-    }
-    :lose(who, pick) => if @choose(who, :at_home, pick) is some(name) {
-      @readers[Int(who)].lose(name)
-      expect @command("lost {name}").exit_code == 0
-    }
+    :give_back(who, pick) => @scan(who, :at_home, pick)
+    :lose(who, pick) => @report_lost(who, :at_home, pick)
+    :scan(who, place, pick) => @scan(who, place, pick)
+    :report_lost(who, place, pick) => @report_lost(who, place, pick)
+    :scan_next_order(who) => Peers.take_back(@readers[Int(who)].next_order())
     :wish(who, pick, again) => @readers[Int(who)].wish_for(book_ids[pick], again)
     :damage(pick) => Peers.set_broken([book_ids[pick]])
     :jam => Peers.set_jams(1)
@@ -519,6 +519,18 @@ fn Story.live_through(edit self, event: Event) {
       []
     }
   }
+}
+
+fn Story.scan(edit self, who: Who, place: Place, pick: Pick) {
+  name = @choose(who, place, pick) else return
+  @readers[Int(who)].see_scanned(name)
+  Peers.take_back(name)
+}
+
+fn Story.report_lost(edit self, who: Who, place: Place, pick: Pick) {
+  name = @choose(who, place, pick) else return
+  expected = if @readers[Int(who)].may_be_lost(name) { 0 } else { 1 }
+  expect @command("lost {name}").exit_code == expected
 }
 
 fn Story.choose(self, who: Who, place: Place, pick: Pick) -> Text? {
@@ -596,6 +608,31 @@ fn tell(days: [Day]) {
 test "whatever happens the promises hold, and in the end every book is read" (days: Days) {
   set_time_limit(120s)
   tell(days)
+}
+
+// Leaves Ada with a cartridge in every place.
+fn story_with_every_place() -> Story {
+  var story = Story()
+  story.live_through(:change_limit(:ada, 3))
+  story.live_through(:change_limit(:bo, 0))  // so that the jam is hers
+  story.spend(Day { noon: :scan(:ada, :on_shelf, 0) })
+  story.spend(Day { morning: :jam, noon: :give_back(:ada, 0) })
+  story.spend(Day { morning: :wish(:ada, 4, again: true) })
+  story.spend(Day { morning: :lose(:ada, 0), has_mail: false })
+  story.spend(Day { morning: :give_back(:ada, 0), is_rushed: true, has_mail: false })
+  expect Place.all.all(place => story.choose(:ada, place, 0) is not none)
+  story
+}
+
+test "the promises hold when a cartridge is scanned or reported lost, wherever it is" {
+  set_time_limit(120s)
+  with_library([], () => {
+    var story = story_with_every_place()
+    place = each(Place.all)
+    story.live_through(each(Event.scan(:ada, place, 0), Event.report_lost(:ada, place, 0)))
+    if each(false, true) { expect story.command("mail").exit_code == 0 }
+    story.end()
+  })
 }
 
 // ## Crashes, lost replies and races

@@ -13,7 +13,11 @@ pub table Place | is_open: Bool | words: Str {
   scrapped      | false         | "scrapped"
 }
 
-data Parcel { place: Place, books: List<Text> = [] }  // Its books are known once it's loaded.
+data Parcel {
+  place: Place,
+  books: List<Text> = [],     // once it's loaded
+  was_scanned: Bool = false,  // at the returns desk
+}
 
 pub type Reader {
   pub patron: FakePatron,
@@ -51,6 +55,7 @@ pub fn Reader.hear(edit self, news: Str, made: Map<Text, FakeOrder>) {
         @move(name, [:copying], :on_shelf)
         @parcels[name].books = made[name].loaded
       }
+      ["is", "lost.", ..] => @move(name, [:on_shelf, :at_home, :lost], :lost)
       ["failed."] => @move(name, [:copying], :failed)
       ["is", "scrapped,", ..] => @move(name, [:copying, :on_shelf], :scrapped)
       else => {}
@@ -66,6 +71,7 @@ pub fn Reader.get_mail(edit self, list: Str, made: Map<Text, FakeOrder>) {
 
     order = made[name]
     expect barcode == "{order.cartridge}," and not order.is_jammed
+    expect not @parcels[name].was_scanned
     expect entry.ends_with("Books:\n" + titles(order.loaded).trim_end())
     expect 1 <= order.loaded.size <= @patron.cartridge_megabytes / 100
     expect @orders_at(:at_home).size < @patron.limit
@@ -90,9 +96,19 @@ pub fn Reader.wish_for(edit self, book: Str, again: Bool) {
   if again { @asked_again.push(book) }
 }
 
-pub fn Reader.finish(edit self, name: Str) { @move(name, [:at_home], :finished) }
+// Only a cartridge that was at home has been read.
+pub fn Reader.see_scanned(edit self, name: Str) {
+  edit parcel = @parcels[name]
+  parcel.was_scanned = true
+  if parcel.place is :at_home { parcel.place = :finished }
+}
 
-pub fn Reader.lose(edit self, name: Str) { @move(name, [:at_home], :lost) }
+pub fn Reader.may_be_lost(self, name: Str) -> Bool {
+  parcel = @parcels[name]
+  parcel.place is :lost or (parcel.place is :on_shelf | :at_home and not parcel.was_scanned)
+}
+
+pub fn Reader.next_order(self) -> Text { "{@patron.id}-{@parcels.size + 1}" }
 
 pub fn Reader.has_finished(self, book: Str) -> Bool {
   @parcels.any((_, parcel) => parcel.place is :finished and parcel.books.has(book))
