@@ -72,7 +72,7 @@ pub data FakeOrder {
 data Books is Json { books: List<Text> }
 
 pub shared type Servers {
-  books: Map<Text, FakeBook>,
+  pub books: Map<Text, FakeBook>,
   patrons: Map<Text, FakePatron> = Map(),
   pub orders: Map<Text, FakeOrder> = Map(),
   returns: List<Text> = [],

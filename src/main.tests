@@ -5,7 +5,7 @@ import server/scenarios {
   set_peer, set_peer_behavior, start_command, wait, write_file,
 }
 import ./fakes { FakeBook, FakePatron, FakeWish, Servers, ada, book_ids, fake_book, retold }
-import ./reader { Place, Reader }
+import ./reader { Listed, Place, Reader }
 
 with scenarios
 
@@ -460,7 +460,9 @@ test "a cartridge can't be lost before it's made, or after it has come back" {
 // ## Two readers' whole story
 
 type Who = ada | bo
-type Pick = Int where 0 <= it <= 8  // one of book_ids, or of a patron's cartridges
+type Pick = Int where 0 <= it <= 10  // one of story_books(), or of a patron's cartridges
+type Number = Int where 1 <= it <= 4
+type Entry = as_usual | withdrawn | garbled | deleted | as_volume(Number) | standing_alone
 type Limit = Int where 0 <= it <= 3
 
 type Event =
@@ -471,6 +473,8 @@ type Event =
   | report_lost(Who, Place, Pick)  // likewise
   | scan_next_order(Who)           // which doesn't exist yet
   | wish(Who, Pick, again: Bool)
+  | toggle_has_read(Who, Pick)
+  | change_catalog(Pick, Entry)
   | damage(Pick)
   | jam
   | change_limit(Who, Limit)
@@ -487,9 +491,15 @@ data Day {
 
 type Days = List<Day> where it.size <= 12
 
-type Story { readers: List<Reader> }  // in the order of Who
+fn story_books() -> List<FakeBook> { [retold(1), retold(2)] + book_ids.map(id => fake_book(id)) }
+
+type Story {
+  readers: List<Reader>,  // in the order of Who
+  listed: Listed = Listed {},
+}
 
 fn Story.new() -> Story {
+  Peers.put_book(retold(1))
   bo = FakePatron {
     ..ada(["sea", "saga", "crime"]),
     id: "bo",
@@ -509,8 +519,10 @@ fn Story.live_through(edit self, event: Event) {
     :scan(who, place, pick) => @scan(who, place, pick)
     :report_lost(who, place, pick) => @report_lost(who, place, pick)
     :scan_next_order(who) => Peers.take_back(@readers[Int(who)].next_order())
-    :wish(who, pick, again) => @readers[Int(who)].wish_for(book_ids[pick], again)
-    :damage(pick) => Peers.set_broken([book_ids[pick]])
+    :wish(who, pick, again) => @readers[Int(who)].wish_for(story_books()[pick].id, again)
+    :toggle_has_read(who, pick) => @readers[Int(who)].toggle_has_read(story_books()[pick].id)
+    :change_catalog(pick, entry) => change_catalog(story_books()[pick], entry)
+    :damage(pick) => Peers.set_broken([story_books()[pick].id])
     :jam => Peers.set_jams(1)
     :change_limit(who, limit) => @readers[Int(who)].patron.limit = limit
     :exclude_crime(who, is_on) => @readers[Int(who)].patron.exclusions = if is_on {
@@ -518,6 +530,17 @@ fn Story.live_through(edit self, event: Event) {
     } else {
       []
     }
+  }
+}
+
+fn change_catalog(book: FakeBook, entry: Entry) {
+  match entry {
+    :as_usual => Peers.put_book(book)
+    :withdrawn => Peers.put_book(FakeBook { ..book, is_withdrawn: true })
+    :garbled => Peers.put_book(FakeBook { ..book, is_garbled: true })
+    :deleted => Peers.remove_book(book.id)
+    :as_volume(volume) => Peers.put_book(FakeBook { ..book, volume })
+    :standing_alone => Peers.put_book(FakeBook { ..book, volume: none })
   }
 }
 
@@ -544,19 +567,31 @@ fn Story.command(edit self, arguments: Str) -> CommandResult {
   result = run_command(arguments)
   for edit reader in @readers {
     reader.hear(result.stderr + result.stdout, Peers.orders)
-    reader.get_mail(result.stdout, Peers.orders)
+    reader.get_mail(result.stdout, Peers.orders, @listed)
   }
 
   result
 }
 
+// Runs a command that reads the catalog. Only a garbled record may keep it from succeeding.
+fn Story.work(edit self, arguments: Str) {
+  @listed.update(Peers.books.values())
+  result = @command(arguments)
+  has_garbled = Peers.books.any((_, book) => book.is_garbled)
+  expect result.exit_code == if has_garbled { 3 } else { 0 }
+  expect result.stderr.lines().all(line => {
+    (arguments == "mail" and line.starts_with("dispatch: Order "))
+      or (arguments == "mail" and line.ends_with("isn't an order."))
+      or (has_garbled and line.contains("out of the books"))
+      or (has_garbled and line.ends_with("some records couldn't be read"))
+  })
+}
+
 fn Story.spend(edit self, day: Day) {
   @live_through(day.morning)
-  result = @command(if day.is_rushed { "run --wait 0s" } else { "run" })
-  expect result.exit_code == 0 and result.stderr == ""
-
+  @work(if day.is_rushed { "run --wait 0s" } else { "run" })
   @live_through(day.noon)
-  if day.has_mail { expect @command("mail").exit_code == 0 }
+  if day.has_mail { @work("mail") }
 }
 
 fn Story.read_until_nothing_comes(edit self) {
@@ -573,6 +608,7 @@ fn Story.read_until_nothing_comes(edit self) {
 // The troubles end, and all that's owed has to come.
 fn Story.end(edit self) {
   Peers.set_broken([])
+  for book in story_books() { Peers.put_book(book) }
   wait(24h * 7)
 
   // At first they ask for nothing, so a lost book can come only as a replacement.
@@ -583,14 +619,15 @@ fn Story.end(edit self) {
 
   @read_until_nothing_comes()
   for reader in @readers {
-    expect reader.lost_books().all(book => reader.has_finished(book))
+    expect reader.books_at(:lost).all(book => reader.has_read(book, @listed))
   }
 
   for at, patron in patrons { @readers[at].patron = patron }
   @read_until_nothing_comes()
   for reader in @readers {
-    for book in book_ids {
-      expect reader.has_finished(book) and reader.copies_of(book) >= reader.times_asked_again(book)
+    for book in story_books() {
+      expect reader.has_read(book.id, @listed)
+      expect reader.copies_of(book.id) >= reader.times_asked_again(book.id)
     }
 
     reader.check_history(run_command("show {reader.patron.id}").stdout)
@@ -610,6 +647,19 @@ test "whatever happens the promises hold, and in the end every book is read" (da
   tell(days)
 }
 
+// Generated stories seldom pair the right two books, so this tries each change to each book.
+test "the promises hold when a record changes between a run and its mail" {
+  set_time_limit(120s)
+  pick = each(0..story_books().size)
+  event = each(
+    Event.toggle_has_read(:ada, pick),
+    Event.change_catalog(pick, :deleted),
+    Event.change_catalog(pick, :as_volume(1)),
+    Event.change_catalog(pick, :as_volume(3)),
+  )
+  tell([Day { noon: event }, Day { morning: :give_back(:ada, 0) }])
+}
+
 // Leaves Ada with a cartridge in every place.
 fn story_with_every_place() -> Story {
   var story = Story()
@@ -617,7 +667,7 @@ fn story_with_every_place() -> Story {
   story.live_through(:change_limit(:bo, 0))  // so that the jam is hers
   story.spend(Day { noon: :scan(:ada, :on_shelf, 0) })
   story.spend(Day { morning: :jam, noon: :give_back(:ada, 0) })
-  story.spend(Day { morning: :wish(:ada, 4, again: true) })
+  story.spend(Day { morning: :wish(:ada, 6, again: true) })
   story.spend(Day { morning: :lose(:ada, 0), has_mail: false })
   story.spend(Day { morning: :give_back(:ada, 0), is_rushed: true, has_mail: false })
   expect Place.all.all(place => story.choose(:ada, place, 0) is not none)
@@ -630,7 +680,7 @@ test "the promises hold when a cartridge is scanned or reported lost, wherever i
     var story = story_with_every_place()
     place = each(Place.all)
     story.live_through(each(Event.scan(:ada, place, 0), Event.report_lost(:ada, place, 0)))
-    if each(false, true) { expect story.command("mail").exit_code == 0 }
+    if each(false, true) { story.work("mail") }
     story.end()
   })
 }

@@ -1,6 +1,21 @@
 // What a patron sees of the library. It learns only from what's printed and from what's really on
 // the cartridges, and fails the test when a promise is broken.
-import ./fakes { FakeOrder, FakePatron, FakeWish }
+import ./fakes { FakeBook, FakeOrder, FakePatron, FakeWish }
+
+// Each book, as the catalog last described it to a command.
+pub data Listed { books: Map<Text, FakeBook> = Map() }
+
+pub fn Listed.update(edit self, catalog: [FakeBook]) {
+  for book in catalog {
+    if not book.is_garbled { @books[book.id] = book }
+  }
+}
+
+fn Listed.volume(self, id: Str) -> Int? { (try @books.get(id)).volume }
+
+fn Listed.has_copy(self, ids: [Text], book: Str) -> Bool {
+  ids.any(id => id == book or (@volume(id) is not none and @volume(id) == @volume(book)))
+}
 
 // Where a cartridge is, and what `show` calls that.
 pub table Place | is_open: Bool | words: Str {
@@ -16,6 +31,7 @@ pub table Place | is_open: Bool | words: Str {
 data Parcel {
   place: Place,
   books: List<Text> = [],     // once it's loaded
+  repeats: List<Text> = [],   // those that the patron already knew when it came
   was_scanned: Bool = false,  // at the returns desk
 }
 
@@ -63,7 +79,7 @@ pub fn Reader.hear(edit self, news: Str, made: Map<Text, FakeOrder>) {
   }
 }
 
-pub fn Reader.get_mail(edit self, list: Str, made: Map<Text, FakeOrder>) {
+pub fn Reader.get_mail(edit self, list: Str, made: Map<Text, FakeOrder>, listed: Listed) {
   for entry in list.split_text("\n\n") {
     ["Cartridge", barcode, "order", name, ..] = entry.words().list() else continue
     expect entry.contains("To:\n  {@patron.name}\n  {@patron.address[0]}\n") == @owns(name)
@@ -75,18 +91,28 @@ pub fn Reader.get_mail(edit self, list: Str, made: Map<Text, FakeOrder>) {
     expect entry.ends_with("Books:\n" + titles(order.loaded).trim_end())
     expect 1 <= order.loaded.size <= @patron.cartridge_megabytes / 100
     expect @orders_at(:at_home).size < @patron.limit
-    @move(name, [:on_shelf], :at_home)
+    @open(name, listed)
+  }
+}
 
-    for at, book in order.loaded {
-      expect @copies_of(book) <= 1 + @times_asked_again(book)
-      expect not @patron.exclusions.has(:subject(book[..book.size - 1]))
-      for earlier in ["saga1", "saga2", "saga3"] {
-        if book.starts_with("saga") and earlier < book {
-          expect @has_finished(earlier) or order.loaded[..at].has(earlier)
-        }
-      }
+fn Reader.open(edit self, name: Str, listed: Listed) {
+  books = copy @parcels[name].books
+  for at, book in books {
+    expect not @patron.exclusions.has(:subject(listed.books[book].subject))
+    expect not listed.has_copy(@books_at(:at_home) + books[..at], book)
+
+    // Each book that they know already uses up a wish of its own.
+    if @has_read(book, listed) {
+      expect @repeats_of(book) < @times_asked_again(book)
+      @parcels[name].repeats.push(book)
+    }
+
+    for number in 1..(listed.volume(book) else 1) {
+      expect (@books_read() + books[..at]).any(id => listed.volume(id) == number)
     }
   }
+
+  @move(name, [:on_shelf], :at_home)
 }
 
 fn titles(books: [Text]) -> Text { books.map(id => "  {id} Title of {id}\n").join("") }
@@ -94,6 +120,14 @@ fn titles(books: [Text]) -> Text { books.map(id => "  {id} Title of {id}\n").joi
 pub fn Reader.wish_for(edit self, book: Str, again: Bool) {
   @patron.wishes.push(FakeWish { id: "w{@patron.wishes.size}", book, again })
   if again { @asked_again.push(book) }
+}
+
+pub fn Reader.toggle_has_read(edit self, book: Str) {
+  if @patron.has_read.find(book) is some(at) {
+    @patron.has_read.remove(at)
+  } else {
+    @patron.has_read.push(book)
+  }
 }
 
 // Only a cartridge that was at home has been read.
@@ -110,22 +144,24 @@ pub fn Reader.may_be_lost(self, name: Str) -> Bool {
 
 pub fn Reader.next_order(self) -> Text { "{@patron.id}-{@parcels.size + 1}" }
 
-pub fn Reader.has_finished(self, book: Str) -> Bool {
-  @parcels.any((_, parcel) => parcel.place is :finished and parcel.books.has(book))
+pub fn Reader.books_at(self, place: Place) -> List<Text> {
+  @orders_at(place).flat_map(name => @parcels[name].books)
 }
 
-// Lost copies don't count.
-pub fn Reader.copies_of(self, book: Str) -> Int {
-  @parcels.values()
-    .filter(parcel => parcel.place is :at_home | :finished)
-    .sum(parcel => parcel.books.count(each => each == book))
+fn Reader.books_read(self) -> List<Text> { @patron.has_read + @books_at(:finished) }
+
+pub fn Reader.has_read(self, book: Str, listed: Listed) -> Bool {
+  listed.has_copy(@books_read(), book)
+}
+
+pub fn Reader.copies_of(self, book: Str) -> Int { @books_at(:finished).count(each => each == book) }
+
+// A lost repeat doesn't use up its wish.
+fn Reader.repeats_of(self, book: Str) -> Int {
+  @parcels.count((_, parcel) => parcel.place is not :lost and parcel.repeats.has(book))
 }
 
 pub fn Reader.times_asked_again(self, book: Str) -> Int { @asked_again.count(each => each == book) }
-
-pub fn Reader.lost_books(self) -> List<Text> {
-  @orders_at(:lost).flat_map(name => @parcels[name].books)
-}
 
 // Compares what `show` prints with what has really happened.
 pub fn Reader.check_history(self, shown: Str) {
