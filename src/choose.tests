@@ -50,6 +50,10 @@ test "a lost book is replaced once" {
   expect chosen(ada(), [order_of(:lost, ["sea1"]), order_of(:lost, ["sea1"])]) == ["sea1"]
 }
 
+test "a lost repeat is replaced, though its wish has left the list" {
+  expect chosen(ada(), [order_of(:returned, ["sea1"]), order_of(:lost, ["sea1"], "w1")]) == ["sea1"]
+}
+
 test "a wish that stays on the list isn't met again" {
   expect chosen(wishes_for(["sea1"]), [order_of(:returned, ["sea1"])]).is_empty()
 }

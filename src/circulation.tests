@@ -26,6 +26,21 @@ test "it reads every page, and compares names without regard to case" {
   expect library.patrons["ada"].excludes(book)
 }
 
+test "an exclusion of any kind matches, however it's capitalized or padded" {
+  exclusion = each(`"author": " frank HERBERT"`, `"subject": "VIOLENCE"`, `"series": "Dune "`)
+  patron = ada.replace(`"subject": "violence"`, exclusion)
+  library = library_from([page([dune]), page([patron])])
+  expect library.patrons["ada"].excludes(library.catalog.books["b1"])
+}
+
+test "has_read and withdrawn are passed on" {
+  book = dune.replace(`"id"`, `"withdrawn": true, "id"`)
+  patron = ada.replace(`"id"`, `"has_read": ["b7", "b1"], "id"`)
+  library = library_from([page([book]), page([patron])])
+  expect library.catalog.books["b1"].is_withdrawn
+    and library.patrons["ada"].has_read == ["b7", "b1"]
+}
+
 test "text can't add a line to a mailing list" {
   library = library_from([page([dune]), page([ada])])
   expect not library.catalog.books["b1"].title.contains("\n")

@@ -193,6 +193,30 @@ test "a cartridge that dropped an earlier volume is scrapped and made again" {
   })
 }
 
+test "a cartridge that comes out empty is scrapped and made again" {
+  with_library([ada(["sea"])], () => {
+    Peers.set_broken(["sea1", "sea2"])
+    _ = dispatch("run --wait 0s")
+    Peers.set_broken([])
+    expect dispatch("run")
+      .has("Order ada-1 is scrapped, as it wasn't copied as asked. Erase cartridge C1.")
+    expect Peers.books_of("ada-2") == ["sea1", "sea2"]
+  })
+}
+
+test "an order that fails while its patron is gone is made again once they're back" {
+  with_library([ada(["sea"])], () => {
+    Peers.set_jams(1)
+    _ = dispatch("run --wait 0s")
+    Peers.remove_patron("ada")
+    expect dispatch("run") == ["Order ada-1 failed.", "0 orders are still being copied."]
+
+    Peers.put_patron(ada(["sea"]))
+    _ = dispatch("run")
+    expect Peers.books_of("ada-2") == ["sea1", "sea2"]
+  })
+}
+
 test "a book that fails twice makes way for others, and is tried again after a week" {
   with_library([FakePatron { ..ada(["saga"]), limit: 1 }], () => {
     Peers.set_broken(["saga1"])
@@ -252,6 +276,21 @@ test "a list that couldn't be printed comes out the next time" {
   })
 }
 
+test "a list that's printed again leaves out what's lost, and has no address for a patron who's gone" {
+  with_library([ada(["sea", "crime"])], () => {
+    _ = dispatch("run")
+    _ = dispatch("mail")
+    _ = dispatch("lost ada-1")
+    Peers.remove_patron("ada")
+    lines = dispatch("reprint 1")
+    expect lines[0] == "Mailing list 1: 1 cartridge"
+    expect lines[3..5] == [
+      "Cartridge C2, order ada-2",
+      "Don't mail this: the circulation server has no record of its patron.",
+    ]
+  })
+}
+
 test "a cartridge is held while its patron is gone, or their limit has been lowered" {
   with_library([ada(["sea", "crime"])], () => {
     _ = dispatch("run")
@@ -306,6 +345,17 @@ test "when two loaded cartridges turn out to have the same book, only the first 
     expect result.stdout.starts_with("Mailing list 1: 1 cartridge\n\nCartridge C1, order ada-1")
     expect result.stderr
       == "dispatch: Order ada-2 is scrapped, as sea1 would be a second copy. Erase cartridge C2.\n"
+  })
+}
+
+test "a cartridge with a book whose record can't be read is scrapped, and the others are mailed" {
+  with_library([ada(["saga", "sea"])], () => {
+    _ = dispatch("run")
+    Peers.put_book(FakeBook { ..fake_book("sea1"), is_garbled: true })
+    result = run_command("mail")
+    expect result.exit_code == 3 and result.stderr.contains("left sea1 out of the books")
+    expect result.stderr.contains("Order ada-2 is scrapped, as sea1 isn't in the catalog.")
+    expect result.stdout.starts_with("Mailing list 1: 1 cartridge\n\nCartridge C1, order ada-1")
   })
 }
 
@@ -427,6 +477,18 @@ test "a lost cartridge is replaced once, ahead of anything new" {
     _ = dispatch("lost ada-1")
     _ = dispatch("run")
     expect Peers.orders.size == 3
+  })
+}
+
+test "a cartridge that's lost from the shelf is on no list, and is replaced" {
+  with_library([ada(["sea"])], () => {
+    _ = dispatch("run")
+    _ = dispatch("lost ada-1")
+    expect dispatch("mail") == ["There's nothing to mail."]
+
+    Peers.put_patron(ada([]))
+    _ = dispatch("run")
+    expect Peers.orders.size == 2 and Peers.books_of("ada-2") == ["sea1", "sea2"]
   })
 }
 
