@@ -10,14 +10,17 @@ import ./history
 import ./inspect { Flaw }
 import ./ledger { Ledger, OrderId }
 import ./patron { Patron }
-import ./promises { keeps_every_history, keeps_history }
+import ./promises { keeps_every_history, keeps_history, returns_only_scanned }
 
 // Only a return that's out of the ordinary is news.
-pub fn record_returns(edit ledger: Ledger, returns: [Return], edit news: Text) {
+pub fn record_returns(edit ledger: Ledger, scans: [Return], edit news: Text) {
   claim keeps_every_history(old ledger, ledger)
+  claim returns_only_scanned(old ledger, ledger, scans)
 
-  for item in returns {
+  for item in scans {
     invariant keeps_every_history(old ledger, ledger)
+    invariant ledger.last_return >= old ledger.last_return
+    invariant returns_only_scanned(old ledger, ledger, scans)
 
     if item.id <= ledger.last_return { continue }  // Another run got there first.
     ledger.last_return = item.id

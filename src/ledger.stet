@@ -38,6 +38,8 @@ pub fn Ledger.orders_where(self, is_wanted: fn(Order) -> Bool) -> List<OrderId> 
 
 // Returns the order with exactly this name.
 pub fn Ledger.find(self, name: Str) -> OrderId? {
+  claim if result is some(id) { name == "{id.patron}-{id.at + 1}" }
+
   (patron, digits) = name.cut_last('-')
   number = try (try digits).to_int()
   if not (1 <= number <= (try @accounts.get(patron)).orders.size) { return none }

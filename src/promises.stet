@@ -2,6 +2,7 @@
 // they call none of the code that they judge.
 import ./account { Account, Item, Order, Stage }
 import ./catalog { BookId, Catalog, Volume }
+import ./circulation { Return }
 import ./ledger { Ledger }
 import ./patron { Patron, WishId }
 
@@ -35,6 +36,23 @@ pub spec fn keeps_history(before: Account, after: Account) -> Bool {
 pub spec fn keeps_every_history(before: Ledger, after: Ledger) -> Bool {
   every id, account in before.accounts {
     after.accounts.get(id) is some(later) and keeps_history(account, later)
+  }
+}
+
+// An order is newly counted as read only if it was out, and a return that's new to the ledger is
+// for that order.
+pub spec fn returns_only_scanned(before: Ledger, after: Ledger, scans: [Return]) -> Bool {
+  every id, account in after.accounts {
+    every at, order in account.orders {
+      is_scanned = scans.any(scan => scan.id > before.last_return and scan.order == "{id}-{at + 1}")
+      before.accounts.get(id) is some(earlier)
+        and earlier.orders.get(at) is some(was)
+        and match order.stage {
+          :mailed => was.stage is :mailed
+          :returned => was.stage is :returned or (was.stage is :mailed and is_scanned)
+          else => true
+        }
+    }
   }
 }
 
