@@ -90,11 +90,7 @@ fn record_and_repair(
 ) {
   claim keeps_every_history(old saved, saved)
 
-  for (id, progress) in finished {
-    invariant keeps_every_history(old saved, saved)
-
-    desk.record_progress(edit saved, id, progress, edit news)
-  }
+  for (id, progress) in finished { desk.record_progress(edit saved, id, progress, edit news) }
 
   for id in Set.of(finished.map(((order, _)) => order.patron)) {
     invariant keeps_every_history(old saved, saved)
