@@ -1,5 +1,5 @@
 // The library's recorded books, and the ways to look them up.
-import ./promises { volume_in }
+import ./promises { is_same_book, volume_in }
 
 pub type BookId = Text
 pub type Megabytes = Int where it >= 1
@@ -73,13 +73,22 @@ pub fn Catalog.recordings_of(self, volume: Volume) -> [BookId] {
 }
 
 // Returns none for a book that stands alone, or that no catalog has had.
-pub fn Catalog.volume_of(self, id: BookId) -> Volume? {
+pub fn Catalog.volume_of(self, id: BookId) -> read Volume? {
   book = @books.get(id) else return @former_volumes.get(id)
   book.volume
 }
 
 pub fn Catalog.work_of(self, id: BookId) -> Work {
   if @volume_of(id) is some(volume) { :volume(volume) } else { :single(id) }
+}
+
+pub fn Catalog.add_works(self, edit works: Set<Work>, ids: [BookId]) {
+  claim every book: BookId {
+    works.has(@work_of(book))
+      == ((old works).has(@work_of(book)) or ids.any(id => is_same_book(self, id, book)))
+  }
+
+  for id in ids { works.add(@work_of(id)) }
 }
 
 // The same as comparing with `work_of`, but it needs no lookup for a book that stands alone.

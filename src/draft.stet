@@ -56,7 +56,7 @@ fn works_had(account: Account, patron: Patron, catalog: Catalog) -> Set<Work> {
   }
 
   var works = Set<Work>()
-  add_works(edit works, patron.has_read, catalog)
+  catalog.add_works(edit works, patron.has_read)
   for at, order in account.orders {
     invariant every book: BookId {
       works.has(catalog.work_of(book))
@@ -66,19 +66,10 @@ fn works_had(account: Account, patron: Patron, catalog: Catalog) -> Set<Work> {
           ))
     }
 
-    if order.stage.delivers { add_works(edit works, order.books(), catalog) }
+    if order.stage.delivers { catalog.add_works(edit works, order.books()) }
   }
 
   works
-}
-
-fn add_works(edit works: Set<Work>, ids: [BookId], catalog: Catalog) {
-  claim every book: BookId {
-    works.has(catalog.work_of(book))
-      == ((old works).has(catalog.work_of(book)) or ids.any(id => is_same_book(catalog, id, book)))
-  }
-
-  for id in ids { works.add(catalog.work_of(id)) }
 }
 
 // Says why a book can't be added now. `repeat` is the wish that asks for it again, if one does.

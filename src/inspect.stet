@@ -1,7 +1,7 @@
 // The last look at a loaded cartridge. A copy may have dropped an earlier volume, and the catalog
 // or the patron's record may have changed since the order.
 import ./account { Account, Item }
-import ./catalog { BookId, Catalog, Volume }
+import ./catalog { BookId, Catalog, Volume, Work }
 import ./patron { Patron }
 import ./promises {
   are_distinct, has_read_volume, has_volume, is_in_order, is_second_copy, is_still_due, may_mail,
@@ -41,11 +41,11 @@ fn find_repeat(account: Account, patron: Patron, catalog: Catalog, items: [Item]
     == (are_distinct(catalog, items)
       and items.all(item => is_still_due(account, patron, catalog, item)))
 
+  var read_elsewhere = Set<Work>()
+  catalog.add_works(edit read_elsewhere, patron.has_read)
   for at, item in items {
     work = catalog.work_of(item.book)
-    if item.repeat is none and patron.has_read.any(id => catalog.is_recording(id, work)) {
-      return :already_read(item.book)
-    }
+    if item.repeat is none and read_elsewhere.has(work) { return :already_read(item.book) }
 
     is_doubled = items[..at].any(earlier => catalog.is_recording(earlier.book, work))
     if is_doubled or has_gone_out(account, catalog, item) { return :second_copy(item.book) }
