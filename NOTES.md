@@ -10,6 +10,8 @@
 - **What is a book that has left the catalog?** The volume that it was when `run` or `mail` last saw
   it, so it still counts as had and as read. So correct a wrong volume number, and don't just delete
   the book. An id in `has_read` that was never seen in the catalog can't be matched to a volume.
+- **When was a return scanned?** The server doesn't say. So a stray scan that it reports only after
+  the cartridge is mailed can't be told from a real return, and its books count as read.
 - **Does a wish override an exclusion, or a series' order?** No. A wish for a later volume brings
   the unread earlier ones first.
 - **What if a limit is lowered below what a patron already has?** Nothing is recalled or canceled.
@@ -23,12 +25,14 @@
 5. My record shows only the books that were really loaded, so one that failed can still come.
 6. If my cartridge is lost, its books are sent again, once.
 7. A crash, a lost reply or two runs at once never doubles my order or leaves it stranded.
+8. My history is never dropped or rewritten, and only a cartridge that I was mailed counts as read.
 
 ## Other rules
 - Only a wish marked `again` asks for a second copy. It waits until the first has come back,
   in whichever recording.
 - Authors, subjects and series are compared without regard to case or spaces at the ends.
-- Two recordings of the same volume of a series count as one book.
+- Two recordings of the same volume of a series count as one book. But a wish or a replacement is
+  for the recording that it names, and the staff are told if that one can't be copied.
 - A withdrawn book isn't ordered, but still counts as a volume of its series.
 - A cartridge that lacks some of its books is still mailed, and those can go on a later one.
 - A loaded cartridge is scrapped if it's empty, shuffled, has a stray book or breaks a series' order.

@@ -79,25 +79,45 @@ on the cartridge, for the returns desk to scan.
 ## What's proved
 
 These hold of a patron's account in the ledger, given what the servers said when they were read.
-src/promises.stet defines the terms.
+src/promises.stet defines the terms. Two recordings of one volume are one book, as the catalog
+stands at that command. A book that has left the catalog is the volume that the ledger last noted.
 
 - A book is ordered only if the patron hasn't had it (lost copies don't count), or has asked for it
-  again. One such wish never brings two copies, unless one is lost. A book here is a catalog id.
+  again and has no copy out or on order. One such wish never brings two copies, unless one is lost.
+- It's judged again at mailing. A cartridge isn't marked as mailed if it has a book twice, or one
+  that's out already, or one that the patron has read and that wasn't ordered for an unmet wish.
 - A cartridge is neither ordered nor marked as mailed with a volume whose earlier volumes aren't
   all either read or ahead of it on that cartridge. Nor is one with an excluded book.
+- The inspection before mailing refuses a cartridge only for those reasons, or for a book that the
+  catalog lacks. A new order would pass it, if nothing changed.
 - No order is larger than the patron's cartridge.
 - An order never takes the cartridges out and on order past the limit, and nothing else adds to
   them. Mailing never takes those that are out past the limit.
 - When a copy is accepted, its record has exactly the books that the duplicator reported loading.
+- Every command saves all the history that it loaded. No account or order is removed, and no order
+  goes back a stage. A loaded order keeps its books, and one that's returned, lost, failed or
+  scrapped never changes again.
+- An order is marked as mailed only by `mail`, and as lost only by `lost`. It's marked as returned
+  only if it was out, and a new return names it.
+
+The proofs stop at the accounts. They don't cover the records that a command passes in, the bytes in
+the file, the lock between commands, or what's sent to the duplicator and printed.
 
 ## What's only tested
 
 - That books do get sent, which ones are chosen, and that failed and lost ones are sent again.
-- That two recordings of one volume count as one book.
-- Reading the servers, matching returns to orders, saving the ledger and printing the lists.
+- Reading the servers, saving the ledger and printing the lists. That every return is recorded, and
+  that `run` and `mail` note each book's volume before they decide.
+- All the promises from the reader's side, in generated stories of two patrons. The catalog and
+  their records change between commands, returns are stray, doubled or late, and cartridges are
+  lost before and after mailing.
 - That kills, power cuts, lost replies and commands that run at once neither double an order nor
   strand one. These run the whole program against simulated servers.
 - Size. With 100,000 books and 10,000 patrons, a run that ordered 30,000 cartridges took about half
-  a minute and 300 MB. The ledger grows by about 350 bytes an order, and is read and written whole.
+  a minute and 300 MB. The ledger grows by about 350 bytes an order, has about 30 for each book in
+  a series, and is read and written whole.
 
-The ledger's checksum is checked each time that it's read.
+## What's checked as it runs
+
+- The ledger's checksum, each time that it's read.
+- That a cartridge is loaded and on the shelf, when it's mailed or fails its inspection.
