@@ -96,12 +96,24 @@ fn record_and_repair(
     invariant keeps_every_history(old saved, saved)
 
     patron = library.patrons.get(id) else continue
-    desk.scrap_flawed(edit saved, patron, library.catalog, edit news)
-    if repairs.get(id) == max_repairs { continue }
-
-    placed = desk.order_cartridges(edit saved, patron, library.catalog, Clock.now(), edit news)
-    if placed > 0 { repairs.increment(id) }
+    repair(edit saved, patron, library, edit repairs, edit news)
   }
+}
+
+fn repair(
+  edit saved: Ledger,
+  patron: Patron,
+  library: Library,
+  edit repairs: Map<PatronId, Int>,
+  edit news: Text,
+) {
+  claim keeps_every_history(old saved, saved)
+
+  desk.scrap_flawed(edit saved, patron, library.catalog, edit news)
+  if repairs.get(patron.id) == max_repairs { return }
+
+  placed = desk.order_cartridges(edit saved, patron, library.catalog, Clock.now(), edit news)
+  if placed > 0 { repairs.increment(patron.id) }
 }
 
 // Returns the unfinished orders. They come only from here, so the duplicator never hears of an
