@@ -101,7 +101,8 @@ stands at that command. A book that has left the catalog is the volume that the 
   only if it was out, and a new return names it.
 
 The proofs stop at the accounts. They don't cover the records that a command passes in, the bytes in
-the file, the lock between commands, or what's sent to the duplicator and printed.
+the file, the lock between commands, or what's sent to the duplicator and printed. Apart from the
+one on saved history, they cover changes that are made through an account's methods, as all are now.
 
 ## What's only tested
 
