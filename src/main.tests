@@ -380,6 +380,38 @@ test "a volume stays read when its recording is replaced in the catalog, or can'
   })
 }
 
+// ## Records that change during a run
+
+// Does something while a run waits for its first copies. Returns what the run prints.
+fn run_during(meanwhile: fn()) -> CommandResult {
+  process = start_command("run")
+  wait(5s)
+  meanwhile()
+  exit_code = process.wait_for_exit(1h) else panic("a run waits for ten minutes")
+  CommandResult { exit_code, stdout: process.stdout(), stderr: process.stderr() }
+}
+
+test "a repair keeps to a limit that was lowered during the run" {
+  with_library([ada(["sea"])], () => {
+    Peers.set_jams(1)
+    result = run_during(() => Peers.put_patron(FakePatron { ..ada(["sea"]), limit: 0 }))
+    expect result.exit_code == 0 and result.stdout.contains("Order ada-1 failed.")
+    expect Peers.orders.size == 1
+  })
+}
+
+test "a run doesn't scrap a later run's cartridge for a book that's new to the catalog" {
+  with_library([ada(["sea"])], () => {
+    result = run_during(() => {
+      Peers.put_book(fake_book("sea3"))
+      _ = dispatch("run --wait 0s")
+    })
+
+    expect result.exit_code == 0 and Peers.books_of("ada-2") == ["sea3"]
+    expect dispatch("mail").has("Cartridge C2, order ada-2")
+  })
+}
+
 // ## Returns
 
 test "a return frees a place, and lets a series go on" {
