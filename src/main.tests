@@ -412,6 +412,33 @@ test "a run doesn't scrap a later run's cartridge for a book that's new to the c
   })
 }
 
+test "whatever changes during a run, a repair has the books that a new patron's order would" {
+  was = FakePatron { ..ada(["saga"]), limit: 1 }
+  now = each(
+    was,
+    FakePatron { ..was, limit: 0 },
+    FakePatron { ..was, limit: -1 },
+    FakePatron { ..was, cartridge_megabytes: 100 },
+    FakePatron { ..was, tastes: [:subject("sea")] },
+    FakePatron { ..was, exclusions: [:series("saga")] },
+    FakePatron { ..was, wishes: [FakeWish { id: "w1", book: "sea2" }] },
+    FakePatron { ..was, has_read: ["saga1"] },
+  )
+  entry = each(Entry.as_usual, Entry.withdrawn, Entry.deleted, Entry.as_volume(4))
+  with_library([was], () => {
+    Peers.set_jams(1)
+    _ = run_during(() => {
+      Peers.put_patron(now)
+      change_catalog(fake_book("saga2"), entry)
+    })
+
+    repair = Peers.orders.get("ada-2").map(order => order.books)
+    Peers.put_patron(FakePatron { ..now, id: "twin" })
+    _ = run_command("run")
+    expect repair == Peers.orders.get("twin-1").map(order => order.books)
+  })
+}
+
 // ## Returns
 
 test "a return frees a place, and lets a series go on" {

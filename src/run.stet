@@ -1,5 +1,6 @@
 // The command `run`: it orders what's due, and follows the orders until they're copied.
 import tasks
+import ./account { Account }
 import ./circulation { Circulation, Library }
 import ./desk { Job }
 import ./duplication { Duplicator, Progress }
@@ -19,7 +20,15 @@ const batch_size = 32
 // A run orders again for a patron at most this often, so a faulty machine can't keep it going.
 const max_repairs = 2
 
+// Copying takes a long time, so records from before it are too old to order or scrap anything by.
+spec fn has_fresh_records() -> Bool {
+  after poll returned _ { Circulation.library returned _ }
+}
+
 pub fn run(folder: Path, server: Circulation, duplicator: Duplicator, wait: Duration) {
+  claim before Account.place { has_fresh_records() }
+  claim before Account.scrap { has_fresh_records() }
+
   returns = server.returns_after(ledger.load(folder).last_return)
   var library = server.library()
   for problem in library.problems { output.warn(problem) }
