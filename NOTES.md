@@ -45,7 +45,9 @@
   finishes keeps its place, until someone fails it there.
 - An order whose call fails after three tries waits for the next run. After a batch of 32 in which
   every call fails, so do the rest.
-- A run reads the circulation server once, at its start. `mail` reads it afresh.
+- A run reads the circulation server at its start, and reads the catalog and the patrons again
+  before each round of repairs. If it can't, those repairs wait for the next run. A cartridge that's
+  copied whole is next inspected by `mail` or the next run, which read the server afresh.
 - A book or a patron whose record can't be read is reported and left out, and the exit code is 3.
 - A loaded cartridge is held while its patron is missing from the circulation server.
 - A list that may not have been printed whole is printed again by the next `mail`, and says so. A

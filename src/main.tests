@@ -439,6 +439,29 @@ test "whatever changes during a run, a repair has the books that a new patron's 
   })
 }
 
+test "copies are still followed when the records can't be read again, and the repair waits" {
+  with_library([ada(["sea", "crime"])], () => {
+    Peers.set_jams(1)
+    result = run_during(() => set_peer("circulation", :status(503)))
+    expect result.exit_code == 3 and result.stderr.contains("repairs must wait")
+    expect result.stdout.contains("Order ada-2 is on cartridge C2.") and Peers.orders.size == 2
+
+    set_peer("circulation", :ok)
+    expect dispatch("run").has("Order ada-3 is on cartridge C3.")
+  })
+}
+
+test "a run reads the records again only for a repair, and tells of a bad one once" {
+  Peers.put_book(FakeBook { ..fake_book("crime1"), is_garbled: true })
+  with_library([ada(["sea"])], () => {
+    jams = each(0, 1)
+    Peers.set_jams(jams)
+    since = checkpoint()
+    expect run_command("run").stderr.count("left crime1 out") == 1
+    expect since.outgoing_calls("GET /patrons").size == 1 + jams
+  })
+}
+
 // ## Returns
 
 test "a return frees a place, and lets a series go on" {

@@ -29,15 +29,8 @@ pub fn run(folder: Path, server: Circulation, duplicator: Duplicator, wait: Dura
   claim before Account.place { has_fresh_records() }
   claim before Account.scrap { has_fresh_records() }
 
-  returns = server.returns_after(ledger.load(folder).last_return)
-  var library = server.library()
-  for problem in library.problems { output.warn(problem) }
-
-  var jobs = save_and_tell(folder, (edit saved, edit news) => {
-    library.catalog.recall_volumes(edit saved.volumes)
-    desk.record_returns(edit saved, returns, edit news)
-    serve_everyone(edit saved, library, edit news)
-  })
+  var problems = Set<Text>()
+  var jobs = order_what_is_due(folder, server, edit problems)
 
   // An order whose call fails is left for the next run.
   var postponed = Set<OrderId>(), repairs = Map<PatronId, Int>()
@@ -46,9 +39,14 @@ pub fn run(folder: Path, server: Circulation, duplicator: Duplicator, wait: Dura
     finished = poll(duplicator, jobs, edit postponed)
     polled = Set.of(jobs.map(job => job.id))
     if not finished.is_empty() {
+      var let_down = Set<PatronId>()
       jobs = save_and_tell(folder, (edit saved, edit news) => {
-        record_and_repair(edit saved, finished, library, edit repairs, edit news)
+        let_down = record_finished(edit saved, finished, edit news)
       })
+
+      if not let_down.is_empty() {
+        jobs = repair_orders(folder, server, let_down, edit repairs, edit problems) else jobs
+      }
     }
 
     // A repair is sent at once, even if the wait is over.
@@ -67,7 +65,27 @@ pub fn run(folder: Path, server: Circulation, duplicator: Duplicator, wait: Dura
     )
   }
 
-  if not library.problems.is_empty() { fail Failure.unfinished("some records couldn't be read") }
+  if not problems.is_empty() { fail Failure.unfinished("some records couldn't be read") }
+}
+
+// A run may read the records several times, but it tells of each problem once.
+fn warn_of_new(found: [Text], edit problems: Set<Text>) {
+  for problem in found {
+    if problems.add(problem) { output.warn(problem) }
+  }
+}
+
+// Returns the unfinished orders.
+fn order_what_is_due(folder: Path, server: Circulation, edit problems: Set<Text>) -> List<Job> {
+  returns = server.returns_after(ledger.load(folder).last_return)
+  var library = server.library()
+  warn_of_new(library.problems, edit problems)
+
+  save_and_tell(folder, (edit saved, edit news) => {
+    library.catalog.recall_volumes(edit saved.volumes)
+    desk.record_returns(edit saved, returns, edit news)
+    serve_everyone(edit saved, library, edit news)
+  })
 }
 
 fn serve_everyone(edit saved: Ledger, library: Library, edit news: Text) {
@@ -89,24 +107,48 @@ fn serve(edit saved: Ledger, patron: Patron, library: Library, edit news: Text) 
   news.add(stuck.report(saved.accounts[patron.id], patron, library.catalog, now))
 }
 
-// `repairs` counts the times that this run has ordered again for each patron.
-fn record_and_repair(
+// Returns the patrons whose orders didn't come out whole.
+fn record_finished(
   edit saved: Ledger,
   finished: [(OrderId, Progress)],
-  library: Library,
-  edit repairs: Map<PatronId, Int>,
   edit news: Text,
-) {
+) -> Set<PatronId> {
   claim keeps_every_history(old saved, saved)
 
-  for (id, progress) in finished { desk.record_progress(edit saved, id, progress, edit news) }
-
-  for id in Set.of(finished.map(((order, _)) => order.patron)) {
+  var let_down = Set<PatronId>()
+  for (id, progress) in finished {
     invariant keeps_every_history(old saved, saved)
 
-    patron = library.patrons.get(id) else continue
-    repair(edit saved, patron, library, edit repairs, edit news)
+    desk.record_progress(edit saved, id, progress, edit news)
+    order = saved.order(id)
+    if not order.stage.delivers or not order.not_loaded.is_empty() { let_down.add(id.patron) }
   }
+
+  let_down
+}
+
+// Returns the unfinished orders, or none if the records can't be read, which leaves the repairs to
+// the next run. `repairs` counts the times that this run has ordered again for each patron.
+fn repair_orders(
+  folder: Path,
+  server: Circulation,
+  patrons: Set<PatronId>,
+  edit repairs: Map<PatronId, Int>,
+  edit problems: Set<Text>,
+) -> List<Job>? {
+  var library = server.library() catch failure {
+    warn_of_new(["repairs must wait: {failure.message()}"], edit problems)
+    return none
+  }
+
+  warn_of_new(library.problems, edit problems)
+  save_and_tell(folder, (edit saved, edit news) => {
+    library.catalog.recall_volumes(edit saved.volumes)
+    for id in patrons {
+      patron = library.patrons.get(id) else continue
+      repair(edit saved, patron, library, edit repairs, edit news)
+    }
+  })
 }
 
 fn repair(
