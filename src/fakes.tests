@@ -76,6 +76,7 @@ pub shared type Servers {
   patrons: Map<Text, FakePatron> = Map(),
   pub orders: Map<Text, FakeOrder> = Map(),
   returns: List<Text> = [],
+  coming_scan: (Int, Text)? = none,  // how many calls come before it, and the order
   cartridges_used: Int = 0,
   copy_time: Duration = 15s,
   broken: List<Text> = [],  // books that won't load
@@ -97,9 +98,18 @@ pub fn Servers.set_jams(edit self, count: Int) { @jams = count }
 pub fn Servers.forget(edit self, name: Str) { _ = @orders.swap_remove(name) }
 pub fn Servers.books_of(self, name: Str) -> List<Text> { @orders[name].books }
 
+// The order is scanned once the servers have answered this many more calls.
+pub fn Servers.take_back_after(edit self, calls: Int, order: Str) { @coming_scan = (calls, order) }
+
+fn Servers.count_down_to_scan(edit self) {
+  some((calls, order)) = @coming_scan.take() else return
+  if calls == 0 { @take_back(order) } else { @take_back_after(calls - 1, order) }
+}
+
 pub Servers is Peers {
   fn respond(edit self, request: PeerRequest) -> FakeResponse {
     expect request.header("authorization") == "Bearer {request.peer}-token"
+    @count_down_to_scan()
     match [request.peer] + request.route {
       ["circulation", "GET", "books"] => page(@books.values().map(book_json), request)
       ["circulation", "GET", "patrons"] =>

@@ -530,6 +530,16 @@ test "so is one that's scanned before a run has heard that it's loaded" {
   })
 }
 
+test "so is one that's scanned while mail is reading the catalog" {
+  with_library([ada(["saga"])], () => {
+    _ = dispatch("run")
+    Peers.take_back_after(1, "ada-1")
+    mailed = run_command("mail").stdout
+    _ = dispatch("run")
+    expect Peers.books_of("ada-2") == ["saga1", "saga2"] and mailed == "There's nothing to mail.\n"
+  })
+}
+
 test "returns that never move on are refused" {
   with_library([ada(["sea"])], () => {
     same_page = `{"items": [{"id": 1, "order": "ada-1"}]}`
