@@ -1,4 +1,5 @@
 // The command `mail`: it puts the loaded cartridges on a numbered list, and prints that.
+import ./account { Account }
 import ./circulation { Circulation, Library }
 import ./desk
 import ./failure { Failure }
@@ -9,9 +10,17 @@ import ./output
 import ./patron { Patron }
 import ./promises { keeps_every_history }
 
+// Reading the catalog takes a while, and a cartridge may reach the returns desk in that time.
+spec fn has_latest_returns() -> Bool {
+  Circulation.returns_after returned _
+    and after Circulation.library returned _ { Circulation.returns_after returned _ }
+}
+
 // A list is saved before it's printed, so nothing leaves without a record. It's marked as printed
 // afterward, so one that was cut short is printed again the next time.
 pub fn mail(folder: Path, server: Circulation) {
+  claim before Account.mail { has_latest_returns() }
+
   _lock = ledger.lock_mailing(folder)
   returns = server.returns_after(ledger.load(folder).last_return)
   var library = server.library()
