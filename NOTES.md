@@ -11,7 +11,8 @@
   it, so it still counts as had and as read. So correct a wrong volume number, and don't just delete
   the book. An id in `has_read` that was never seen in the catalog can't be matched to a volume.
 - **When was a return scanned?** The server doesn't say. So a stray scan that it reports only after
-  the cartridge is mailed can't be told from a real return, and its books count as read.
+  `mail` has asked for the returns, which is the last thing that it reads, can't be told from a real
+  return. Its books count as read. A time on each return would close this.
 - **Does a wish override an exclusion, or a series' order?** No. A wish for a later volume brings
   the unread earlier ones first.
 - **What if a limit is lowered below what a patron already has?** Nothing is recalled or canceled.

@@ -22,9 +22,10 @@ pub fn mail(folder: Path, server: Circulation) {
   claim before Account.mail { has_latest_returns() }
 
   _lock = ledger.lock_mailing(folder)
-  returns = server.returns_after(ledger.load(folder).last_return)
+  last_return = ledger.load(folder).last_return
   var library = server.library()
   for problem in library.problems { output.warn(problem) }
+  returns = server.returns_after(last_return)
 
   var news = "", new_list: Size? = none
   saved = ledger.change(folder, (edit latest) => {

@@ -77,9 +77,10 @@ fn warn_of_new(found: [Text], edit problems: Set<Text>) {
 
 // Returns the unfinished orders.
 fn order_what_is_due(folder: Path, server: Circulation, edit problems: Set<Text>) -> List<Job> {
-  returns = server.returns_after(ledger.load(folder).last_return)
+  last_return = ledger.load(folder).last_return
   var library = server.library()
   warn_of_new(library.problems, edit problems)
+  returns = server.returns_after(last_return)
 
   save_and_tell(folder, (edit saved, edit news) => {
     library.catalog.recall_volumes(edit saved.volumes)
