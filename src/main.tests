@@ -291,6 +291,26 @@ test "a list that's printed again leaves out what's lost, and has no address for
   })
 }
 
+test "reprint leaves out a cartridge that has come back since the last run" {
+  with_library([ada(["sea", "crime"])], () => {
+    _ = dispatch("run")
+    _ = dispatch("mail")
+    Peers.take_back("ada-1")
+    lines = dispatch("reprint 1")
+    expect lines[0] == "Mailing list 1: 1 cartridge" and lines[3] == "Cartridge C2, order ada-2"
+  })
+}
+
+test "reprint says when a patron's record is there but can't be read" {
+  with_library([ada(["sea"])], () => {
+    _ = dispatch("run")
+    _ = dispatch("mail")
+    Peers.put_patron(FakePatron { ..ada(["sea"]), limit: -1 })
+    result = run_command("reprint 1")
+    expect result.exit_code == 3 and result.stderr.contains("left ada out of the patrons")
+  })
+}
+
 test "a cartridge is held while its patron is gone, or their limit has been lowered" {
   with_library([ada(["sea", "crime"])], () => {
     _ = dispatch("run")
