@@ -20,6 +20,7 @@ spec fn has_latest_returns() -> Bool {
 // afterward, so one that was cut short is printed again the next time.
 pub fn mail(folder: Path, server: Circulation) {
   claim before Account.mail { has_latest_returns() }
+  claim before list_text { has_latest_returns() }
 
   _lock = ledger.lock_mailing(folder)
   last_return = ledger.load(folder).last_return
@@ -46,6 +47,8 @@ pub fn mail(folder: Path, server: Circulation) {
 }
 
 pub fn reprint(folder: Path, server: Circulation, list: Size) {
+  claim before list_text { has_latest_returns() }
+
   saved = ledger.load(folder)
   if not (1 <= list <= saved.lists_made) { fail Failure.refused("there's no mailing list {list}") }
   output.print(list_text(saved, server.library(), list, is_repeat: true))

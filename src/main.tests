@@ -151,6 +151,23 @@ test "one bad record doesn't stop the other patrons' books" {
   })
 }
 
+test "every command that reads the records does its work, and reports the ones that are bad" {
+  with_library([ada(["sea"])], () => {
+    _ = dispatch("run")
+    _ = dispatch("mail")
+    id = each("bo", "crime1")
+    if id == "bo" {
+      Peers.put_patron(FakePatron { ..ada([]), id, limit: -1 })
+    } else {
+      Peers.put_book(FakeBook { ..fake_book(id), is_garbled: true })
+    }
+
+    result = run_command(each("run", "mail", "reprint 1"))
+    expect result.exit_code == 3 and result.stderr.contains("left {id} out")
+    expect not result.stdout.is_empty()
+  })
+}
+
 test "a missing setting is named" {
   scenarios.run(main, autostart: false, () => {
     result = run_command("run")
