@@ -24,8 +24,7 @@ pub fn mail(folder: Path, server: Circulation) {
 
   _lock = ledger.lock_mailing(folder)
   last_return = ledger.load(folder).last_return
-  var library = server.library()
-  for problem in library.problems { output.warn(problem) }
+  var library = read_library(server)
   returns = server.returns_after(last_return)
 
   var news = "", new_list: Size? = none
@@ -43,15 +42,32 @@ pub fn mail(folder: Path, server: Circulation) {
     _ = ledger.change(folder, (edit latest) => latest.lists_printed = list)
   }
 
-  if not library.problems.is_empty() { fail Failure.unfinished("some records couldn't be read") }
+  fail_if_incomplete(library)
 }
 
 pub fn reprint(folder: Path, server: Circulation, list: Size) {
   claim before list_text { has_latest_returns() }
 
-  saved = ledger.load(folder)
+  var saved = ledger.load(folder)
   if not (1 <= list <= saved.lists_made) { fail Failure.refused("there's no mailing list {list}") }
-  output.print(list_text(saved, server.library(), list, is_repeat: true))
+  library = read_library(server)
+
+  // This isn't saved, so the command that does save these returns will tell the news.
+  var news = ""
+  desk.record_returns(edit saved, server.returns_after(saved.last_return), edit news)
+
+  output.print(list_text(saved, library, list, is_repeat: true))
+  fail_if_incomplete(library)
+}
+
+fn read_library(server: Circulation) -> Library {
+  library = server.library()
+  for problem in library.problems { output.warn(problem) }
+  library
+}
+
+fn fail_if_incomplete(library: Library) {
+  if not library.problems.is_empty() { fail Failure.unfinished("some records couldn't be read") }
 }
 
 // Returns the new list's number, or none if there's nothing to mail.
