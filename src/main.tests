@@ -280,15 +280,33 @@ test "the mailing list has each loaded cartridge once, with the present address"
   })
 }
 
+// Returns the exit code.
+fn mail_with_no_printer() -> Int? {
+  process = start_command("mail")
+  process.close_output()
+  process.wait_for_exit(1m)
+}
+
 test "a list that couldn't be printed comes out the next time" {
   with_library([ada(["sea"])], () => {
     _ = dispatch("run")
-    process = start_command("mail")
-    process.close_output()
-    expect process.wait_for_exit(1m) == 3
+    expect mail_with_no_printer() == 3
 
     lines = dispatch("mail")
     expect lines[1].contains("printed before") and lines.has("Cartridge C1, order ada-1")
+    expect dispatch("mail") == ["There's nothing to mail."]
+  })
+}
+
+test "a list that comes out while its patron is gone comes out again once they're back" {
+  with_library([ada(["sea"])], () => {
+    _ = dispatch("run")
+    expect mail_with_no_printer() == 3
+    Peers.remove_patron("ada")
+    expect run_command("mail").stdout.contains("Don't mail this")
+
+    Peers.put_patron(ada(["sea"]))
+    expect dispatch("mail").has("  1 Quay Street")
     expect dispatch("mail") == ["There's nothing to mail."]
   })
 }
