@@ -894,6 +894,43 @@ test "the promises hold when a cartridge is scanned or reported lost, wherever i
   })
 }
 
+// ## Printers that fail, and records that come and go
+
+type Standing = listed | missing | unreadable
+data Mailing { ada: Standing, bo: Standing, has_printer: Bool }
+type Mailings = List<Mailing> where it.size <= 4
+
+fn set_standing(id: Str, standing: Standing) {
+  match standing {
+    :listed => Peers.put_patron(FakePatron { ..ada(["sea"]), id })
+    :missing => Peers.remove_patron(id)
+    :unreadable => Peers.put_patron(FakePatron { ..ada(["sea"]), id, limit: -1 })
+  }
+}
+
+test "in the end every cartridge is listed with an address, and then no more" (mailings: Mailings) {
+  for id in ["ada", "bo"] { set_standing(id, :listed) }
+  with_library([], () => {
+    _ = dispatch("run")
+    var printed = ""
+    for mailing in mailings + [Mailing { ada: :listed, bo: :listed, has_printer: true }] {
+      set_standing("ada", mailing.ada)
+      set_standing("bo", mailing.bo)
+      if mailing.has_printer {
+        printed.add(run_command("mail").stdout)
+      } else {
+        expect mail_with_no_printer() == 3
+      }
+    }
+
+    expect dispatch("mail") == ["There's nothing to mail."]
+    for name in ["ada-1", "bo-1"] {
+      lists = printed.split_text("End of").filter(list => list.contains("order {name}\nTo:"))
+      expect not lists.is_empty() and lists[1..].all(list => list.contains("printed before"))
+    }
+  })
+}
+
 // ## Crashes, lost replies and races
 
 // Runs until the orders are done, and expects the duplicator and the ledger to have just these.
