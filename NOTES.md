@@ -53,6 +53,8 @@
 - A loaded cartridge is held while its patron is missing from the circulation server.
 - A list that may not have been printed whole is printed again by the next `mail`, and says so. A
   list that's printed again has only the cartridges that are still out.
+- If `mail` prints a cartridge without an address, as its patron's record is missing, it prints that
+  list again once the record is back. Until then it reports the cartridge as held, unless it's lost.
 - A cartridge is lost only when the staff say so. It can't be before it's loaded or once it's back.
 - A lost cartridge that turns up stays lost: its books don't count as read, and are still replaced.
 - A cartridge that's scanned as a return before it's mailed is scrapped. If it's still on order, it

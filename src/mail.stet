@@ -34,12 +34,13 @@ pub fn mail(folder: Path, server: Circulation) {
     new_list = make_list(edit latest, library, edit news)
   })
 
+  lists = lists_to_print(saved, library, edit news)
   for line in news.lines() { output.warn(line) }
 
-  if saved.lists_printed == saved.lists_made { output.print("There's nothing to mail.\n") }
-  for list in saved.lists_printed + 1..=saved.lists_made {
+  if lists.is_empty() { output.print("There's nothing to mail.\n") }
+  for list in lists {
     output.print(list_text(saved, library, list, is_repeat: list != new_list))
-    _ = ledger.change(folder, (edit latest) => latest.lists_printed = list)
+    _ = ledger.change(folder, (edit latest) => mark_printed(edit latest, library, list))
   }
 
   fail_if_incomplete(library)
@@ -79,9 +80,7 @@ fn make_list(edit saved: Ledger, library: Library, edit news: Text) -> Size? {
     invariant keeps_every_history(old saved, saved)
 
     patron = library.patrons.get(id.patron) else {
-      news.add(
-        "Order {id.name()} is held, as the circulation server has no record of its patron.\n"
-      )
+      news.add(no_patron_notice(id))
       continue
     }
 
@@ -100,9 +99,44 @@ fn make_list(edit saved: Ledger, library: Library, edit news: Text) -> Size? {
   if saved.lists_made == list { list } else { none }
 }
 
+fn no_patron_notice(id: OrderId) -> Text {
+  "Order {id.name()} is held, as the circulation server has no record of its patron.\n"
+}
+
+// Returns the lists that lacked an address which is now known, and those that aren't printed yet.
+fn lists_to_print(saved: Ledger, library: Library, edit news: Text) -> List<Size> {
+  var lists = List<Size>()
+  for id in saved.unaddressed {
+    order = saved.order(id)
+    if order.stage is not :mailed { continue }
+
+    if library.patrons.has(id.patron) {
+      lists.push_unique(order.mailing_list else panic("an order that's out is on a list"))
+    } else {
+      news.add(no_patron_notice(id))
+    }
+  }
+
+  for list in saved.lists_printed + 1..=saved.lists_made { lists.push(list) }
+  lists
+}
+
+fn mark_printed(edit saved: Ledger, library: Library, list: Size) {
+  claim keeps_every_history(old saved, saved)
+
+  on_other_lists = saved.unaddressed.filter(id => saved.order(id).mailing_list != list)
+  on_this_list = still_out(saved, list).filter(id => not library.patrons.has(id.patron))
+  saved.unaddressed = on_other_lists + on_this_list
+  saved.lists_printed = max(saved.lists_printed, list)
+}
+
+fn still_out(saved: Ledger, list: Size) -> List<OrderId> {
+  saved.orders_where(order => order.stage is :mailed and order.mailing_list == list)
+}
+
 // A list has only the cartridges that are still out, and each patron's present address.
 fn list_text(saved: Ledger, library: Library, list: Size, is_repeat: Bool) -> Text {
-  ids = saved.orders_where(order => order.stage is :mailed and order.mailing_list == list)
+  ids = still_out(saved, list)
   var text = "Mailing list {list}: {ids.size.with_noun("cartridge", "cartridges")}\n"
   if is_repeat {
     text.add("This may have been printed before. Skip any that have been mailed.\n")

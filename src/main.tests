@@ -311,6 +311,22 @@ test "a list that comes out while its patron is gone comes out again once they'r
   })
 }
 
+test "until then the staff are reminded of it, unless they write it off" {
+  with_library([ada(["sea"])], () => {
+    _ = dispatch("run")
+    expect mail_with_no_printer() == 3
+    Peers.remove_patron("ada")
+    _ = run_command("mail")
+    expect run_command("mail") == CommandResult {
+      stdout: "There's nothing to mail.\n",
+      stderr: "dispatch: Order ada-1 is held, as the circulation server has no record of its patron.\n",
+    }
+
+    _ = dispatch("lost ada-1")
+    expect dispatch("mail") == ["There's nothing to mail."]
+  })
+}
+
 test "a list that's printed again leaves out what's lost, and has no address for a patron who's gone" {
   with_library([ada(["sea", "crime"])], () => {
     _ = dispatch("run")
