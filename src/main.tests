@@ -419,14 +419,17 @@ test "when two loaded cartridges turn out to have the same book, only the first 
   })
 }
 
-test "a cartridge with a book whose record can't be read is scrapped, and the others are mailed" {
+test "a cartridge with a book whose record can't be read is held, and the others are mailed" {
   with_library([ada(["saga", "sea"])], () => {
     _ = dispatch("run")
     Peers.put_book(FakeBook { ..fake_book("sea1"), is_garbled: true })
     result = run_command("mail")
     expect result.exit_code == 3 and result.stderr.contains("left sea1 out of the books")
-    expect result.stderr.contains("Order ada-2 is scrapped, as sea1 isn't in the catalog.")
+    expect result.stderr.contains("Order ada-2 is held, as there's no readable record of sea1.")
     expect result.stdout.starts_with("Mailing list 1: 1 cartridge\n\nCartridge C1, order ada-1")
+
+    Peers.put_book(fake_book("sea1"))
+    expect dispatch("mail").has("Cartridge C2, order ada-2")
   })
 }
 
