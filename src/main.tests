@@ -433,6 +433,35 @@ test "a cartridge with a book whose record can't be read is held, and the others
   })
 }
 
+test "whichever record can't be read for a while, and however badly, no cartridge is wasted" {
+  with_library([ada(["saga", "sea"])], () => {
+    _ = dispatch("run")
+    book = fake_book(each("saga1", "saga2", "sea1", "crime1"))
+    garbled = each(FakeBook { ..book, is_garbled: true }, FakeBook { ..book, id: " " })
+    Peers.remove_book(book.id)
+    Peers.put_book(garbled)
+    first = run_command(each("run", "mail"))
+
+    Peers.remove_book(garbled.id)
+    Peers.put_book(book)
+    printed = first.stdout + run_command("mail").stdout
+    expect printed.contains("Cartridge C1,") and printed.contains("Cartridge C2,")
+    expect first.exit_code == 3 and Peers.orders.size == 2
+  })
+}
+
+test "a deleted book still scraps its cartridge while another's record can't be read" {
+  with_library([ada(["sea"])], () => {
+    _ = dispatch("run")
+    Peers.remove_book("sea1")
+    Peers.put_book(FakeBook { ..fake_book("crime1"), is_garbled: true })
+    result = run_command(each("run", "mail"))
+    expect (result.stdout + result.stderr).contains(
+      "Order ada-1 is scrapped, as sea1 isn't in the catalog."
+    )
+  })
+}
+
 test "a volume stays read when its recording is replaced in the catalog, or can't be read there" {
   with_library([FakePatron { ..ada(["saga"]), has_read: ["saga1"] }], () => {
     _ = dispatch("run")
