@@ -3,7 +3,7 @@ import json { Json, RawJson }
 import printf { replace_control_chars }
 import unicode { name_key }
 import web
-import ./catalog { Book, Catalog, Megabytes, Topic, Volume, VolumeNumber }
+import ./catalog { Book, BookId, Catalog, Megabytes, Topic, Volume, VolumeNumber }
 import ./failure { Failure }
 import ./patron { Patron, PatronId, Wish }
 import ./wire { Id }
@@ -20,17 +20,28 @@ pub fn from_settings() -> Circulation {
 
 // `problems` has a line for each record that couldn't be read. Those are left out, so that one bad
 // record doesn't stop everyone's books.
-pub data Library { catalog: Catalog, patrons: Map<PatronId, Patron>, problems: List<Text> }
+pub data Library {
+  catalog: Catalog,
+  patrons: Map<PatronId, Patron>,
+  problems: List<Text>,
+  unreadable_books: Set<BookId?>,  // It has none for a record whose id couldn't be read either.
+}
+
+// If so, the book's absence from the catalog doesn't show that it's been deleted.
+pub fn Library.may_have_left_out(self, book: BookId) -> Bool {
+  @unreadable_books.has(book) or @unreadable_books.has(none)
+}
 
 pub fn Circulation.library(self) -> Library {
   var books = List<Book>(), patrons = Map<PatronId, Patron>(), problems = List<Text>()
-  @each_record("books", edit problems, raw => books.push(raw.decode<BookRecord>().book()))
-  @each_record("patrons", edit problems, raw => {
+  unreadable_books =
+    @each_record("books", edit problems, raw => books.push(raw.decode<BookRecord>().book()))
+  _ = @each_record("patrons", edit problems, raw => {
     patron = raw.decode<PatronRecord>().patron()
     patrons[patron.id] = patron
   })
 
-  Library { catalog: Catalog(books), patrons, problems }
+  Library { catalog: Catalog(books), patrons, problems, unreadable_books }
 }
 
 // A cartridge that has come back. They're reused, so a return names the order and not the barcode.
@@ -61,13 +72,14 @@ pub fn Circulation.returns_after(self, last_seen: Size) -> List<Return> {
 data Page is Json { items: List<RawJson>, next: Text? }
 data Named is Json { id: Id }
 
+// Returns the ids of the records that weren't accepted.
 fn Circulation.each_record(
   self,
   list: Str,
   edit problems: List<Text>,
   accept: fn(RawJson) fails json.Error,
-) {
-  var cursor: Text? = none, cursors_seen = Set<Text>()
+) -> Set<Text?> {
+  var cursor: Text? = none, cursors_seen = Set<Text>(), left_out = Set<Text?>()
   loop {
     page = @page(list, cursor) catch e {
       fail Failure.unfinished("can't read the {list}: {e.operator_message()}")
@@ -75,13 +87,14 @@ fn Circulation.each_record(
 
     for raw in page.items {
       accept(raw) catch e {
-        name = json.try_decode<Named>(raw.text())?.id else "a record with no id"
-        problems.push("left {name} out of the {list}: {e}")
+        id: Text? = json.try_decode<Named>(raw.text())?.id
+        problems.push("left {id else "a record with no id"} out of the {list}: {e}")
+        left_out.add(id)
       }
     }
 
-    next = page.next else return
-    if next.is_empty() { return }
+    next = page.next else return left_out
+    if next.is_empty() { return left_out }
     if not cursors_seen.add(next) {
       fail Failure.unfinished("the pages of {list} go in a circle")
     }

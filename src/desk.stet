@@ -3,7 +3,7 @@ import printf
 import ./account { Account }
 import ./catalog { BookId, Catalog }
 import ./choose
-import ./circulation { Return }
+import ./circulation { Library, Return }
 import ./duplication { Progress }
 import ./failure { Failure }
 import ./history
@@ -50,7 +50,7 @@ fn unmailed_return_notice(id: OrderId) -> Text {
 }
 
 // Scraps a patron's loaded cartridges that mustn't be mailed, which frees their places and books.
-pub fn scrap_flawed(edit ledger: Ledger, patron: Patron, catalog: Catalog, edit news: Text) {
+pub fn scrap_flawed(edit ledger: Ledger, patron: Patron, library: Library, edit news: Text) {
   claim keeps_every_history(old ledger, ledger)
 
   edit account = ledger.accounts.get(patron.id) else return
@@ -59,13 +59,25 @@ pub fn scrap_flawed(edit ledger: Ledger, patron: Patron, catalog: Catalog, edit 
     invariant keeps_history(before, account)
 
     if account.orders[at].stage is not :ready { continue }
-    if inspect.find_flaw(account, patron, catalog, account.orders[at].items) is some(flaw) {
-      scrap(edit account, OrderId { patron: patron.id, at }, flaw, edit news)
+    if inspect.find_flaw(account, patron, library.catalog, account.orders[at].items) is some(flaw) {
+      scrap_or_hold(edit account, OrderId { patron: patron.id, at }, flaw, library, edit news)
     }
   }
 }
 
-pub fn scrap(edit account: Account, id: OrderId, flaw: Flaw, edit news: Text) {
+// Scrapping can't be undone, so a cartridge waits while its book's record may only be unreadable.
+pub fn scrap_or_hold(
+  edit account: Account,
+  id: OrderId,
+  flaw: Flaw,
+  library: Library,
+  edit news: Text,
+) {
+  if flaw is :unknown(book) and library.may_have_left_out(book) {
+    news.add("Order {id.name()} is held, as there's no readable record of {book}.\n")
+    return
+  }
+
   account.scrap(id.at)
   news.add(scrap_notice(id, account, flaw.describe()))
 }

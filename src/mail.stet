@@ -87,7 +87,7 @@ fn make_list(edit saved: Ledger, library: Library, edit news: Text) -> Size? {
     edit account = saved.accounts[id.patron]
     if inspect.find_flaw(account, patron, library.catalog, account.orders[id.at].items)
         is some(flaw) {
-      desk.scrap(edit account, id, flaw, edit news)
+      desk.scrap_or_hold(edit account, id, flaw, library, edit news)
     } else if account.has_room_in_mail(patron) {
       account.mail(id.at, list, patron, library.catalog)
       saved.lists_made = list

@@ -103,7 +103,7 @@ fn serve(edit saved: Ledger, patron: Patron, library: Library, edit news: Text) 
   claim keeps_every_history(old saved, saved)
 
   now = Clock.now()
-  desk.scrap_flawed(edit saved, patron, library.catalog, edit news)
+  desk.scrap_flawed(edit saved, patron, library, edit news)
   _ = desk.order_cartridges(edit saved, patron, library.catalog, now, edit news)
   news.add(stuck.report(saved.accounts[patron.id], patron, library.catalog, now))
 }
@@ -161,7 +161,7 @@ fn repair(
 ) {
   claim keeps_every_history(old saved, saved)
 
-  desk.scrap_flawed(edit saved, patron, library.catalog, edit news)
+  desk.scrap_flawed(edit saved, patron, library, edit news)
   if repairs.get(patron.id) == max_repairs { return }
 
   placed = desk.order_cartridges(edit saved, patron, library.catalog, Clock.now(), edit news)
