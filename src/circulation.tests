@@ -60,6 +60,12 @@ test "a bad record is reported and left out" {
   expect library.patrons.keys() == ["bo"] and library.problems.size == 1
 }
 
+test "a patron is left out even if an earlier page had them" {
+  edited = ada.replace(`"subject"`, `"genre"`)
+  library = library_from([page([dune]), page([ada], next: "2"), page([edited])])
+  expect library.problems[0].starts_with("left ada out") and library.patrons.is_empty()
+}
+
 test "a list that can't be read whole isn't used at all" {
   expect library_from([page([dune], next: "2"), `{}`]) fails :unfinished(_)
   expect library_from([page([dune], next: "2"), page([], next: "2")]) fails :unfinished(
