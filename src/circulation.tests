@@ -66,6 +66,27 @@ test "a patron is left out even if an earlier page had them" {
   expect library.problems[0].starts_with("left ada out") and library.patrons.is_empty()
 }
 
+data Entry { id: Name, is_readable: Bool }
+type Name = a | b | c
+
+fn records(sample: Str, id: Str, entries: [Entry]) -> Text {
+  texts = entries.map(entry => {
+    text = sample.replace("\"{id}\"", "\"{entry.id.name}\"")
+    if entry.is_readable { text } else { text.replace("megabytes", "size") }
+  })
+
+  json.object().raw_list("items", texts).finish()
+}
+
+test "just the ids whose records can all be read are used" (entries: List<Entry>) {
+  library = library_from([records(dune, "b1", entries), records(ada, "ada", entries)])
+  for id in Name.all {
+    own = entries.filter(entry => entry.id == id)
+    is_used = not own.is_empty() and own.all(entry => entry.is_readable)
+    expect library.catalog.books.has(id.name) == is_used and library.patrons.has(id.name) == is_used
+  }
+}
+
 test "a list that can't be read whole isn't used at all" {
   expect library_from([page([dune], next: "2"), `{}`]) fails :unfinished(_)
   expect library_from([page([dune], next: "2"), page([], next: "2")]) fails :unfinished(
