@@ -50,6 +50,7 @@
   before each round of repairs. If it can't, those repairs wait for the next run. A cartridge that's
   copied whole is next inspected by `mail` or the next run, which read the server afresh.
 - A book or a patron whose record can't be read is reported and left out, and the exit code is 3.
+  If an id is listed twice, both records have to be readable, and the last one counts.
 - A loaded cartridge is held while its patron is missing from the circulation server, or one of its
   books' records can't be read. While a record has no readable id, any missing book may be that one.
 - A list that may not have been printed whole is printed again by the next `mail`, and says so. A

@@ -36,10 +36,14 @@ pub fn Circulation.library(self) -> Library {
   var books = List<Book>(), patrons = Map<PatronId, Patron>(), problems = List<Text>()
   unreadable_books =
     @each_record("books", edit problems, raw => books.push(raw.decode<BookRecord>().book()))
-  _ = @each_record("patrons", edit problems, raw => {
+  unreadable_patrons = @each_record("patrons", edit problems, raw => {
     patron = raw.decode<PatronRecord>().patron()
     patrons[patron.id] = patron
   })
+
+  // A record that's edited between pages can come twice, and the bad one may be the newer.
+  books.retain(book => not unreadable_books.has(book.id))
+  patrons.retain((id, _) => not unreadable_patrons.has(id))
 
   Library { catalog: Catalog(books), patrons, problems, unreadable_books }
 }
