@@ -79,8 +79,9 @@ pub shared type Servers {
   coming_scan: (Int, Text)? = none,  // how many calls come before it, and the order
   cartridges_used: Int = 0,
   copy_time: Duration = 15s,
-  broken: List<Text> = [],  // books that won't load
-  jams: Int = 0,            // how many of the next orders will fail
+  broken: List<Text> = [],           // books that won't load
+  refusals: Map<Text, Int> = Map(),  // a status, with no state, for any order that has the book
+  jams: Int = 0,                     // how many of the next orders will fail
 }
 
 pub fn Servers.new() -> Servers {
@@ -95,6 +96,7 @@ pub fn Servers.take_back(edit self, order: Str) { @returns.push(order) }
 pub fn Servers.set_copy_time(edit self, time: Duration) { @copy_time = time }
 pub fn Servers.set_broken(edit self, books: [Text]) { @broken = books }
 pub fn Servers.set_jams(edit self, count: Int) { @jams = count }
+pub fn Servers.refuse(edit self, book: Str, status: Int) { @refusals[book] = status }
 pub fn Servers.forget(edit self, name: Str) { _ = @orders.swap_remove(name) }
 pub fn Servers.books_of(self, name: Str) -> List<Text> { @orders[name].books }
 
@@ -117,7 +119,12 @@ pub Servers is Peers {
       ["circulation", "GET", "returns"] => @returns_page(request)
       ["duplication", "GET", "orders", name] => @status(name, request.at)
       ["duplication", "PUT", "orders", name] => {
-        @accept(name, request)
+        Books { books } = json.try_decode<Books>(request.body) else panic("a bad order")
+        for book in books {
+          if @refusals.get(book) is some(status) { return FakeResponse { status, body: `{}` } }
+        }
+
+        @accept(name, books, request.at)
         @status(name, request.at)
       }
       else => panic("no such route")
@@ -143,8 +150,7 @@ fn Servers.returns_page(self, request: PeerRequest) -> FakeResponse {
   FakeResponse { body: json.object().raw_list("items", items).finish() }
 }
 
-fn Servers.accept(edit self, name: Str, request: PeerRequest) {
-  Books { books } = json.try_decode<Books>(request.body) else panic("a bad order")
+fn Servers.accept(edit self, name: Str, books: [Text], now: Moment) {
   if @orders.get(name) is some(order) {
     expect order.books == books  // A name is never used for two orders.
     return
@@ -155,7 +161,7 @@ fn Servers.accept(edit self, name: Str, request: PeerRequest) {
     loaded: books.filter(book => not @broken.has(book)),
     books,
     cartridge: "C{@cartridges_used}",
-    done_at: request.at + @copy_time,
+    done_at: now + @copy_time,
     is_jammed: @jams > 0,
   }
 

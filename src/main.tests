@@ -143,6 +143,16 @@ test "a duplicator that's down isn't called for every order, and none is lost" {
   })
 }
 
+test "orders that the duplicator refuses don't stop the other patrons' books" {
+  crime_fans = List.filled_by(32, n => FakePatron { ..ada(["crime"]), id: "p{n}", limit: 1 })
+  with_library(crime_fans + [ada(["sea"])], () => {
+    Peers.refuse("crime1", 422)
+    result = run_command("run")
+    expect result.stdout.contains("Order ada-1 is on cartridge C1.")
+    expect result.exit_code == 3 and result.stderr.contains("32 orders must wait")
+  })
+}
+
 test "one bad record doesn't stop the other patrons' books" {
   with_library([FakePatron { ..ada(["sea"]), id: "bo", limit: -1 }, ada(["sea"])], () => {
     result = run_command("run")
