@@ -144,12 +144,15 @@ test "a duplicator that's down isn't called for every order, and none is lost" {
 }
 
 test "orders that the duplicator refuses don't stop the other patrons' books" {
-  crime_fans = List.filled_by(32, n => FakePatron { ..ada(["crime"]), id: "p{n}", limit: 1 })
+  set_time_limit(120s)
+  status = each(422, 400, 404, 409, 413, 500, 200)  // The last has no state in its body.
+  count = each(32, 65)
+  crime_fans = List.filled_by(count, n => FakePatron { ..ada(["crime"]), id: "p{n}", limit: 1 })
   with_library(crime_fans + [ada(["sea"])], () => {
-    Peers.refuse("crime1", 422)
+    Peers.refuse("crime1", status)
     result = run_command("run")
     expect result.stdout.contains("Order ada-1 is on cartridge C1.")
-    expect result.exit_code == 3 and result.stderr.contains("32 orders must wait")
+    expect result.exit_code == 3 and result.stderr.contains("{count} orders must wait")
   })
 }
 
