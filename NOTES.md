@@ -44,8 +44,8 @@
   those orders is a week old. An order that fails outright doesn't count against its books.
 - An order that the duplicator has forgotten is placed again under the same name. One that it never
   finishes keeps its place, until someone fails it there.
-- An order whose call fails after three tries waits for the next run. After a batch of 32 in which
-  every call fails, so do the rest.
+- An order whose call fails after three tries waits for the next run. So do the rest, after a batch
+  of 32 that all find the duplicator down: no answer, or status 401, 403, 408, 429 or 502 to 504.
 - A run reads the circulation server at its start, and reads the catalog and the patrons again
   before each round of repairs. If it can't, those repairs wait for the next run. A cartridge that's
   copied whole is next inspected by `mail` or the next run, which read the server afresh.

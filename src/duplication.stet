@@ -32,3 +32,10 @@ pub fn Duplicator.pursue(self, name: Str, books: [BookId]) -> Progress {
     @api.request("/orders/{name}", call).parse_json<Progress>()
   }
 }
+
+// Says whether the server would have failed the same way for any order. It may answer 500, or
+// something unreadable, because of just one.
+pub fn is_outage(e: error.Error) -> Bool {
+  status = e.code.to_int() else return e.cause is not :invalid
+  status is 401 | 403 | 408 | 429 | 502 | 503 | 504
+}

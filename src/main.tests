@@ -143,6 +143,15 @@ test "a duplicator that's down isn't called for every order, and none is lost" {
   })
 }
 
+test "nor is one that's overloaded, hangs or can't be reached" {
+  with_library(List.filled_by(33, n => FakePatron { ..ada(["sea"]), id: "p{n}" }), () => {
+    set_peer("duplication", each(:status(429), :status(503), :stall, :drop, :down))
+    result = run_command("run")
+    expect result.exit_code == 3 and result.stderr.contains("33 orders must wait")
+    expect result.stderr.count("can't follow order") == 32
+  })
+}
+
 test "orders that the duplicator refuses don't stop the other patrons' books" {
   set_time_limit(120s)
   status = each(422, 400, 404, 409, 413, 500, 200)  // The last has no state in its body.

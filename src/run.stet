@@ -14,7 +14,7 @@ import ./stuck
 const poll_interval = 10s
 const calls_at_once = 8
 
-// If this many calls in a row fail, the server is taken to be down, and the rest aren't tried.
+// If this many calls in a row find the server down, the rest aren't tried.
 const batch_size = 32
 
 // A run orders again for a patron at most this often, so a faulty machine can't keep it going.
@@ -192,12 +192,12 @@ fn poll(
     }
 
     answers = tasks.map(batch, max_tasks: calls_at_once, job => ask(duplicator, job))
-    is_down = answers.all(answer => answer is none)
+    is_down = answers.all(answer => answer is :outage)
     for at, answer in answers {
       match answer {
-        none => _ = postponed.add(batch[at].id)
-        some(:working) => {}
-        some(progress) => finished.push((batch[at].id, progress))
+        :refusal | :outage => _ = postponed.add(batch[at].id)
+        :report(:working) => {}
+        :report(progress) => finished.push((batch[at].id, progress))
       }
     }
   }
@@ -205,9 +205,14 @@ fn poll(
   finished
 }
 
-fn ask(duplicator: Duplicator, job: Job) -> Progress? {
-  duplicator.pursue(job.id.name(), job.books) catch e {
+// A refusal is about one order, so it says nothing of those behind it.
+type Answer = report(Progress) | refusal | outage
+
+fn ask(duplicator: Duplicator, job: Job) -> Answer {
+  progress = duplicator.pursue(job.id.name(), job.books) catch e {
     output.warn("can't follow order {job.id.name()}: {e.operator_message()}")
-    none
+    return if duplication.is_outage(e) { :outage } else { :refusal }
   }
+
+  :report(progress)
 }
