@@ -17,6 +17,25 @@
   the unread earlier ones first.
 - **What if a limit is lowered below what a patron already has?** Nothing is recalled or canceled.
   Nothing more is ordered, and a finished cartridge isn't mailed, until there's room for it.
+- **Should a book be set aside in more cases?** Two ways remain for one bad recording to keep a
+  patron waiting for good: if it makes the whole order fail, or if runs are a week apart and each
+  copy outlasts the wait. Each failure is printed, and withdrawing the book ends it. Counting
+  outright failures would also set good books aside whenever the machine jams.
+- **Has an order failed if the duplicator refuses it?** No, since its API has no refusals. It's
+  reported and tried again by each run, and keeps its place. The staff can't cancel it from here.
+- **Is a cartridge sent once its list is saved?** Yes. If the printing fails, the list that comes out
+  later isn't inspected again, so it misses a newer exclusion. `lost` is the way to stop it.
+- **Is an empty catalog believed?** Yes. If the server answers with no books, or leaves some out,
+  the loaded cartridges that have them are scrapped. They could be held for the staff instead.
+- **Can two loaded orders have the same barcode?** Nothing checks, so if a waiting cartridge is
+  loaded again, both orders are listed. The staff have to go by the order's name on the cartridge.
+- **Can two series have the same name?** Not here. They count as one, whoever wrote them.
+- **Does `has_read` begin a series?** No, only a returned cartridge does. Otherwise the next volume
+  comes only for a wish or a taste.
+- **Is `again` for a lost book a wish for its replacement?** No. The replacement comes, and then one
+  more copy.
+- **Should a return that can't be read be skipped?** It stops every command but `show` and `init`
+  until the server mends it, since skipping it would leave a cartridge out for good.
 
 ## Rules that must always hold
 1. I never get a book twice, unless I ask for it again or it was lost. Asking once gets one copy.
@@ -32,6 +51,7 @@
 - Only a wish marked `again` asks for a second copy. It waits until the first has come back,
   in whichever recording.
 - Authors, subjects and series are compared without regard to case or spaces at the ends.
+- A line break or a tab in a name, an address line or a title is printed as a replacement character.
 - Two recordings of the same volume of a series count as one book. But a wish or a replacement is
   for the recording that it names, and the staff are told if that one can't be copied.
 - A withdrawn book isn't ordered, but still counts as a volume of its series.

@@ -47,6 +47,7 @@ record or the disk kept it from finishing. It's safe to run any command again, o
 ## The servers
 
 Both speak JSON, and take a bearer token. An address has to be https, unless it's on this machine.
+An answer has to come within 10 seconds and be at most 16 MB, so a large catalog needs pages.
 
 | Circulation | Answers |
 |-|-|
@@ -99,10 +100,14 @@ stands at that command. A book that has left the catalog is the volume that the 
   scrapped never changes again.
 - An order is marked as mailed only by `mail`, and as lost only by `lost`. It's marked as returned
   only if it was out, and a new return names it.
+- Once a run has polled the duplicator, it reads the catalog and the patrons again before it orders
+  anything or scraps a cartridge that fails inspection. `mail` and `reprint` ask for the returns
+  after those records, and before they mark or list anything. That they use the answers is tested.
 
-The proofs stop at the accounts. They don't cover the records that a command passes in, the bytes in
-the file, the lock between commands, or what's sent to the duplicator and printed. Apart from the
-one on saved history, they cover changes that are made through an account's methods, as all are now.
+Otherwise the proofs stop at the accounts. They don't cover the records that a command passes in,
+the ledger's count of the returns seen and the lists printed, the bytes in the file, the lock between
+commands, or what's sent to the duplicator and printed. Apart from the one on saved history, they
+cover changes that are made through an account's methods, as all are now.
 
 ## What's only tested
 
@@ -112,6 +117,8 @@ one on saved history, they cover changes that are made through an account's meth
 - All the promises from the reader's side, in generated stories of two patrons. The catalog and
   their records change between commands, returns are stray, doubled or late, and cartridges are
   lost before and after mailing.
+- That a record which is unreadable for a while wastes no cartridge, that every cartridge is listed
+  with an address in the end, and that orders which the duplicator refuses hold up no others.
 - That kills, power cuts, lost replies and commands that run at once neither double an order nor
   strand one. These run the whole program against simulated servers.
 - Size. With 100,000 books and 10,000 patrons, a run that ordered 30,000 cartridges took about half
