@@ -273,6 +273,30 @@ test "a book that fails twice makes way for others, and is tried again after a w
   })
 }
 
+// ## Recordings that can't be copied
+
+// Ada has one place, and wishes for these books. Each is its own subject.
+fn ada_wishing(books: [Text], megabytes: Int = 300) -> FakePatron {
+  for id in books {
+    if not Peers.books.has(id) { Peers.put_book(FakeBook { id, subject: id }) }
+  }
+
+  wishes = books.map(book => FakeWish { id: "for {book}", book })
+  FakePatron { ..ada([]), limit: 1, cartridge_megabytes: megabytes, wishes }
+}
+
+test "failures count when runs are over a week apart" {
+  with_library([ada_wishing(["A", "B"], megabytes: 100)], () => {
+    Peers.set_broken(["A"])
+    for _ in 0..3 {
+      _ = dispatch("run --wait 0s")
+      wait(24h * 8)
+    }
+
+    expect Peers.orders.values().map(order => order.books) == [["A"], ["A"], ["B"]]
+  })
+}
+
 // ## Mailing
 
 test "the mailing list has each loaded cartridge once, with the present address" {
