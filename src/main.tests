@@ -297,6 +297,71 @@ test "failures count when runs are over a week apart" {
   })
 }
 
+// Runs, mails, and takes back all that was mailed. Returns what was printed.
+fn round(run: Str = "run") -> List<Text> {
+  lines = dispatch(run) + dispatch("mail")
+  for line in lines {
+    if line.words().list() is ["Cartridge", _, "order", name] { Peers.take_back(name) }
+  }
+
+  lines
+}
+
+fn books_listed(lines: [Text]) -> List<Text> {
+  lines.filter(line => line.contains(" Title of ")).map(line => "{line.trim().cut(' ').0}")
+}
+
+fn letters(count: Int) -> List<Text> { "ABCDEFGHIJKL".chars.map(c => "{c}").first_items(count) }
+
+data Routine {
+  books: Int where 1 <= it <= 5,
+  bad: Int where 0 <= it <= 4,
+  per_cartridge: Int where 1 <= it <= 4,
+  limit: Int where 1 <= it <= 2,
+  days_apart: Int where 0 <= it <= 30,
+  is_rushed: Bool,
+}
+
+test "whatever the routine, one bad recording keeps no other book away" (routine: Routine) {
+  set_time_limit(120s)
+  books = letters(routine.books)
+  bad = books[routine.bad % books.size]
+  patron = FakePatron { ..ada_wishing(books, routine.per_cartridge * 100), limit: routine.limit }
+  with_library([patron], () => {
+    Peers.set_broken([bad])
+    var lines = List<Text>()
+    for _ in 0..20 {
+      lines += round(if routine.is_rushed { "run --wait 0s" } else { "run" })
+      wait(1m + 24h * routine.days_apart)
+    }
+
+    expect books_listed(lines).sorted() == books.filter(book => book != bad)
+    expect lines.has("Ada (ada) can't have {bad}: it keeps failing to load.")
+  })
+}
+
+test "the week aside starts when the latest failure is recorded" {
+  with_library([ada_wishing(["A"])], () => {
+    Peers.set_broken(["A"])
+    _ = dispatch("run --wait 0s")
+    wait(24h * 30)
+    _ = dispatch("run --wait 0s")
+
+    // That's the second failure and then the third.
+    for orders in 2..=3 {
+      wait(24h * 30)
+      _ = dispatch("run --wait 0s")
+      wait(24h * 7 - 1m)
+      _ = dispatch("run --wait 0s")
+      expect Peers.orders.size == orders
+
+      wait(1m)
+      _ = dispatch("run --wait 0s")
+      expect Peers.orders.size == orders + 1
+    }
+  })
+}
+
 // ## Mailing
 
 test "the mailing list has each loaded cartridge once, with the present address" {
