@@ -60,8 +60,9 @@
   So is one with a book that has since been excluded, read or deleted from the catalog, or that the
   catalog now shows to be a second copy. If two loaded cartridges have it, the first is mailed.
 - A run orders again for a patron at most twice. Further repairs wait for the next run.
-- A book that fails to load twice within a week is set aside for that patron, until the first of
-  those orders is a week old. An order that fails outright doesn't count against its books.
+- A book that fails to load twice, however far apart, is set aside for that patron for a week from
+  when the latest failure is recorded. The run that records it says so, even if nobody wished for
+  the book. An order that fails outright doesn't count against its books.
 - An order that the duplicator has forgotten is placed again under the same name. One that it never
   finishes keeps its place, until someone fails it there.
 - An order whose call fails after three tries waits for the next run. So do the rest, after a batch

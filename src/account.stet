@@ -32,6 +32,7 @@ pub data Order {
   not_loaded: List<BookId> = [],
   mailing_list: Size? = none,
   came_back_early: Bool = false,  // It was scanned as a return before its copy was reported.
+  reported: Moment? = none,       // when its copy or failure was recorded. Older ledgers lack this.
 }
 
 pub fn Order.books(self) -> List<BookId> { @items.map(item => item.book) }
@@ -83,18 +84,18 @@ pub fn Account.open_count(self) -> Size { @orders.count(order => order.stage.is_
 
 pub fn Account.has_room(self, patron: Patron) -> Bool { @open_count() < patron.limit }
 
-// Returns the books that have failed to load twice in the past week. Without a rest, one damaged
-// recording could spoil every cartridge that's made for this patron.
+// Returns the books that have failed to load again in the past week, however long after the first
+// time. Without a rest, one damaged recording could spoil every cartridge for this patron.
 pub fn Account.books_set_aside(self, now: Moment) -> Set<BookId> {
-  var failed_once = Set<BookId>(), failed_twice = Set<BookId>()
+  var failed_once = Set<BookId>(), set_aside = Set<BookId>()
   for order in @orders {
-    if not (now - week < order.placed <= now) { continue }
+    is_recent = now - week < (order.reported else order.placed) <= now
     for book in order.not_loaded {
-      if not failed_once.add(book) { failed_twice.add(book) }
+      if not failed_once.add(book) and is_recent { set_aside.add(book) }
     }
   }
 
-  failed_twice
+  set_aside
 }
 
 pub fn Account.place(edit self, patron: Patron, catalog: Catalog, items: [Item], now: Moment) {
@@ -111,7 +112,13 @@ pub fn Account.place(edit self, patron: Patron, catalog: Catalog, items: [Item],
 
 // Records what the duplicator put on a cartridge. One that's empty, has anything but the ordered
 // books in their order, or has been to the returns desk already, is scrapped.
-pub fn Account.record_copy(edit self, at: Size, cartridge: Str, loaded: [BookId]) -> Bool {
+pub fn Account.record_copy(
+  edit self,
+  at: Size,
+  cartridge: Str,
+  loaded: [BookId],
+  now: Moment,
+) -> Bool {
   require at < @orders.size
   claim result == ((old @orders)[at].stage is :ordered)
   claim if result { changes_only(at, old self, self) } else { self == old self }
@@ -131,6 +138,7 @@ pub fn Account.record_copy(edit self, at: Size, cartridge: Str, loaded: [BookId]
   if order.stage is not :ordered { return false }
 
   order.cartridge = cartridge
+  order.reported = now
   order.not_loaded = order.books().filter(book => not loaded.has(book))
   order.items.retain(item => loaded.has(item.book))
   is_as_asked = not loaded.is_empty() and order.books() == loaded
@@ -139,7 +147,7 @@ pub fn Account.record_copy(edit self, at: Size, cartridge: Str, loaded: [BookId]
 }
 
 // Records that the duplicator gave up without making a cartridge.
-pub fn Account.record_failure(edit self, at: Size) -> Bool {
+pub fn Account.record_failure(edit self, at: Size, now: Moment) -> Bool {
   require at < @orders.size
   claim result == ((old @orders)[at].stage is :ordered)
   claim if result { @orders[at].stage is :failed } else { self == old self }
@@ -147,6 +155,7 @@ pub fn Account.record_failure(edit self, at: Size) -> Bool {
 
   if @orders[at].stage is not :ordered { return false }
   @orders[at].stage = :failed
+  @orders[at].reported = now
   true
 }
 

@@ -122,7 +122,13 @@ pub fn jobs(ledger: Ledger) -> List<Job> {
   ids.map(id => Job { id, books: ledger.order(id).books() })
 }
 
-pub fn record_progress(edit ledger: Ledger, id: OrderId, progress: Progress, edit news: Text) {
+pub fn record_progress(
+  edit ledger: Ledger,
+  id: OrderId,
+  progress: Progress,
+  now: Moment,
+  edit news: Text,
+) {
   claim keeps_every_history(old ledger, ledger)
 
   if ledger.find(id.name()) is none {
@@ -132,10 +138,10 @@ pub fn record_progress(edit ledger: Ledger, id: OrderId, progress: Progress, edi
   edit account = ledger.accounts[id.patron]
   match progress {
     :working => {}
-    :failed => if account.record_failure(id.at) { news.add("Order {id.name()} failed.\n") }
+    :failed => if account.record_failure(id.at, now) { news.add("Order {id.name()} failed.\n") }
     :done(made) => {
       loaded = made.loaded.map(book => BookId(book))
-      if not account.record_copy(id.at, made.cartridge, loaded) { return }
+      if not account.record_copy(id.at, made.cartridge, loaded, now) { return }
 
       order = account.orders[id.at]
       for book in order.not_loaded { news.add("Order {id.name()} couldn't load {book}.\n") }

@@ -15,6 +15,7 @@ pub spec fn is_kept(before: Order, after: Order) -> Bool {
   is_same_cartridge = after.items == before.items
     and after.cartridge == before.cartridge
     and after.not_loaded == before.not_loaded
+    and after.reported == before.reported
   after.placed == before.placed and match before.stage {
     :ordered => after.items.all(item => before.items.has(item))
       and if before.came_back_early {

@@ -1,6 +1,7 @@
 // The command `run`: it orders what's due, and follows the orders until they're copied.
 import tasks
 import ./account { Account }
+import ./catalog { BookId }
 import ./circulation { Circulation, Library }
 import ./desk { Job }
 import ./duplication { Duplicator, Progress }
@@ -39,7 +40,7 @@ pub fn run(folder: Path, server: Circulation, duplicator: Duplicator, wait: Dura
     finished = poll(duplicator, jobs, edit postponed)
     polled = Set.of(jobs.map(job => job.id))
     if not finished.is_empty() {
-      var let_down = Set<PatronId>()
+      var let_down = LetDown()
       jobs = save_and_tell(folder, (edit saved, edit news) => {
         let_down = record_finished(edit saved, finished, edit news)
       })
@@ -108,21 +109,25 @@ fn serve(edit saved: Ledger, patron: Patron, library: Library, edit news: Text) 
   news.add(stuck.report(saved.accounts[patron.id], patron, library.catalog, now))
 }
 
-// Returns the patrons whose orders didn't come out whole.
+// The patrons whose orders didn't come out whole, each with the books that weren't copied.
+type LetDown = Map<PatronId, List<BookId>>
+
 fn record_finished(
   edit saved: Ledger,
   finished: [(OrderId, Progress)],
   edit news: Text,
-) -> Set<PatronId> {
+) -> LetDown {
   claim keeps_every_history(old saved, saved)
 
-  var let_down = Set<PatronId>()
+  var let_down = LetDown()
   for (id, progress) in finished {
     invariant keeps_every_history(old saved, saved)
 
-    desk.record_progress(edit saved, id, progress, edit news)
+    desk.record_progress(edit saved, id, progress, Clock.now(), edit news)
     order = saved.order(id)
-    if not order.stage.delivers or not order.not_loaded.is_empty() { let_down.add(id.patron) }
+    if not order.stage.delivers or not order.not_loaded.is_empty() {
+      let_down.get_or_insert(id.patron, []).extend(order.not_loaded)
+    }
   }
 
   let_down
@@ -133,7 +138,7 @@ fn record_finished(
 fn repair_orders(
   folder: Path,
   server: Circulation,
-  patrons: Set<PatronId>,
+  let_down: LetDown,
   edit repairs: Map<PatronId, Int>,
   edit problems: Set<Text>,
 ) -> List<Job>? {
@@ -145,8 +150,9 @@ fn repair_orders(
   warn_of_new(library.problems, edit problems)
   save_and_tell(folder, (edit saved, edit news) => {
     library.catalog.recall_volumes(edit saved.volumes)
-    for id in patrons {
+    for id, books in let_down {
       patron = library.patrons.get(id) else continue
+      news.add(stuck.report_set_aside(saved.accounts[id], patron, books, Clock.now()))
       repair(edit saved, patron, library, edit repairs, edit news)
     }
   })

@@ -5,22 +5,39 @@ import ./choose
 import ./draft { Draft, Refusal }
 import ./patron { Patron }
 
+const keeps_failing = "it keeps failing to load"
+
 // Call this after ordering all that can be. Returns a line for each problem.
 pub fn report(account: Account, patron: Patron, catalog: Catalog, now: Moment) -> Text {
-  who = "{patron.name} ({patron.id})"
   draft = Draft(account, patron, catalog, now)
   var text = "", reported = Set<BookId>()
   for request in choose.requests(account, patron) {
     refusal = draft.refusal(request.book, request.repeat) else continue
     reason = obstacle(draft, refusal) else continue
-    if reported.add(request.book) { text.add("{who} can't have {request.book}: {reason}.\n") }
+    if reported.add(request.book) { text.add(notice(patron, request.book, reason)) }
   }
 
   if patron.limit > 0 and account.open_count() == 0 {
-    text.add("{who} has no cartridges, and there's nothing to send.\n")
+    text.add("{who(patron)} has no cartridges, and there's nothing to send.\n")
   }
 
   text
+}
+
+// Tells which of these books, that have just failed, are now set aside. The next run may come too
+// late to say so, and it only speaks of books that were asked for.
+pub fn report_set_aside(account: Account, patron: Patron, books: [BookId], now: Moment) -> Text {
+  set_aside = account.books_set_aside(now)
+  books
+    .filter(book => set_aside.has(book))
+    .map(book => notice(patron, book, keeps_failing))
+    .join("")
+}
+
+fn who(patron: Patron) -> Text { "{patron.name} ({patron.id})" }
+
+fn notice(patron: Patron, book: BookId, reason: Str) -> Text {
+  "{who(patron)} can't have {book}: {reason}.\n"
 }
 
 // Returns none if the book needs no more than time.
@@ -28,7 +45,7 @@ fn obstacle(draft: Draft, refusal: Refusal) -> Text? {
   match refusal {
     :not_due => none
     :unavailable => "it isn't available"
-    :set_aside => "it keeps failing to load"
+    :set_aside => keeps_failing
     :excluded => "it's excluded"
     :too_large => "it's larger than a cartridge"
     :follows(earlier) => if can_come(draft, earlier) {
