@@ -80,6 +80,7 @@ pub shared type Servers {
   cartridges_used: Int = 0,
   copy_time: Duration = 15s,
   broken: List<Text> = [],           // books that won't load
+  fatal: List<Text> = [],            // books that fail the whole order
   refusals: Map<Text, Int> = Map(),  // a status, with no state, for any order that has the book
   jams: Int = 0,                     // how many of the next orders will fail
 }
@@ -95,6 +96,7 @@ pub fn Servers.remove_patron(edit self, id: Str) { _ = @patrons.swap_remove(id) 
 pub fn Servers.take_back(edit self, order: Str) { @returns.push(order) }
 pub fn Servers.set_copy_time(edit self, time: Duration) { @copy_time = time }
 pub fn Servers.set_broken(edit self, books: [Text]) { @broken = books }
+pub fn Servers.set_fatal(edit self, books: [Text]) { @fatal = books }
 pub fn Servers.set_jams(edit self, count: Int) { @jams = count }
 pub fn Servers.refuse(edit self, book: Str, status: Int) { @refusals[book] = status }
 pub fn Servers.forget(edit self, name: Str) { _ = @orders.swap_remove(name) }
@@ -162,7 +164,7 @@ fn Servers.accept(edit self, name: Str, books: [Text], now: Moment) {
     books,
     cartridge: "C{@cartridges_used}",
     done_at: now + @copy_time,
-    is_jammed: @jams > 0,
+    is_jammed: @jams > 0 or books.any(book => @fatal.has(book)),
   }
 
   if @jams > 0 { @jams -= 1 }

@@ -313,6 +313,19 @@ fn books_listed(lines: [Text]) -> List<Text> {
 
 fn letters(count: Int) -> List<Text> { "ABCDEFGHIJKL".chars.map(c => "{c}").first_items(count) }
 
+fn rounds(count: Int) -> List<Text> { List.filled_by(count, _ => round()).join([]) }
+
+test "a book that fails whole orders is found and set aside, and the others are mailed" {
+  bad = each("A", "B", "C")
+  with_library([ada_wishing(letters(3))], () => {
+    Peers.set_fatal([bad])
+    lines = rounds(5)
+    expect Peers.books_of("ada-1") == letters(3) and Peers.books_of("ada-2") == letters(3)
+    expect books_listed(lines).sorted() == letters(3).filter(book => book != bad)
+    expect lines.has("Ada (ada) can't have {bad}: it keeps failing to load.")
+  })
+}
+
 data Routine {
   books: Int where 1 <= it <= 5,
   bad: Int where 0 <= it <= 4,
