@@ -4,7 +4,9 @@ import server/scenarios {
   Behavior, CommandResult, Peers, checkpoint, peer_address, read_file, read_file_bytes, run_command,
   set_peer, set_peer_behavior, start_command, wait, write_file,
 }
-import ./fakes { FakeBook, FakePatron, FakeWish, Servers, ada, book_ids, fake_book, retold }
+import ./fakes {
+  FakeBook, FakePatron, FakeTopic, FakeWish, Servers, ada, book_ids, fake_book, retold,
+}
 import ./reader { Listed, Place, Reader }
 
 with scenarios
@@ -326,7 +328,19 @@ test "a book that fails whole orders is found and set aside, and the others are 
   })
 }
 
+// What a bad recording does to an order.
+type Damage = left_off | fatal
+
+fn spoil(book: Text, damage: Damage) {
+  match damage {
+    :left_off => Peers.set_broken([book])
+    :fatal => Peers.set_fatal([book])
+  }
+}
+
 data Routine {
+  damage: Damage,
+  is_by_taste: Bool,
   books: Int where 1 <= it <= 5,
   bad: Int where 0 <= it <= 4,
   per_cartridge: Int where 1 <= it <= 4,
@@ -339,9 +353,18 @@ test "whatever the routine, one bad recording keeps no other book away" (routine
   set_time_limit(120s)
   books = letters(routine.books)
   bad = books[routine.bad % books.size]
-  patron = FakePatron { ..ada_wishing(books, routine.per_cartridge * 100), limit: routine.limit }
+  var patron = FakePatron {
+    ..ada_wishing(books, routine.per_cartridge * 100),
+    limit: routine.limit,
+  }
+
+  if routine.is_by_taste {
+    patron.wishes = []
+    patron.tastes = books.map(book => FakeTopic.subject(book))
+  }
+
   with_library([patron], () => {
-    Peers.set_broken([bad])
+    spoil(bad, routine.damage)
     var lines = List<Text>()
     for _ in 0..20 {
       lines += round(if routine.is_rushed { "run --wait 0s" } else { "run" })
@@ -353,9 +376,43 @@ test "whatever the routine, one bad recording keeps no other book away" (routine
   })
 }
 
+test "a bad volume stops its series there, and nothing else, unless it has another recording" {
+  set_time_limit(120s)
+  number = each(1..=4)
+  is_retold = each(false, true)
+  if is_retold { Peers.put_book(retold(number)) }
+  with_library([FakePatron { ..ada(["saga", "sea"]), limit: 1, cartridge_megabytes: 400 }], () => {
+    spoil("saga{number}", each(Damage.all))
+    mailed = books_listed(rounds(8))
+    volumes = mailed.filter_map(book => Peers.books[book].volume)
+    expect volumes == List.filled_by(if is_retold { 4 } else { number - 1 }, n => n + 1)
+    expect mailed.filter(book => book.starts_with("sea")).sorted() == ["sea1", "sea2"]
+  })
+}
+
+test "a jam that lasts for a run sets no book aside" {
+  with_library([ada_wishing(letters(12), megabytes: 400)], () => {
+    Peers.set_jams(100)
+    _ = dispatch("run")
+    Peers.set_jams(0)
+    expect books_listed(rounds(5)).sorted() == letters(12)
+  })
+}
+
+test "a week after a jam of any length, every book comes, and most cartridges are full" {
+  set_time_limit(120s)
+  with_library([ada_wishing(letters(12), megabytes: 400)], () => {
+    Peers.set_jams(100)
+    for _ in 0..each(2..=10) { _ = dispatch("run") }
+    Peers.set_jams(0)
+    wait(24h * 7)
+    expect books_listed(rounds(4)).sorted() == letters(12)
+  })
+}
+
 test "the week aside starts when the latest failure is recorded" {
   with_library([ada_wishing(["A"])], () => {
-    Peers.set_broken(["A"])
+    spoil("A", each(Damage.all))
     _ = dispatch("run --wait 0s")
     wait(24h * 30)
     _ = dispatch("run --wait 0s")
@@ -857,6 +914,7 @@ type Event =
   | toggle_has_read(Who, Pick)
   | change_catalog(Pick, Entry)
   | damage(Pick)
+  | damage_fatally(Pick)
   | jam
   | change_limit(Who, Limit)
   | exclude_crime(Who, Bool)
@@ -904,6 +962,7 @@ fn Story.live_through(edit self, event: Event) {
     :toggle_has_read(who, pick) => @readers[Int(who)].toggle_has_read(story_books()[pick].id)
     :change_catalog(pick, entry) => change_catalog(story_books()[pick], entry)
     :damage(pick) => Peers.set_broken([story_books()[pick].id])
+    :damage_fatally(pick) => Peers.set_fatal([story_books()[pick].id])
     :jam => Peers.set_jams(1)
     :change_limit(who, limit) => @readers[Int(who)].patron.limit = limit
     :exclude_crime(who, is_on) => @readers[Int(who)].patron.exclusions = if is_on {
@@ -989,6 +1048,7 @@ fn Story.read_until_nothing_comes(edit self) {
 // The troubles end, and all that's owed has to come.
 fn Story.end(edit self) {
   Peers.set_broken([])
+  Peers.set_fatal([])
   for book in story_books() { Peers.put_book(book) }
   wait(24h * 7)
 
