@@ -17,10 +17,6 @@
   the unread earlier ones first.
 - **What if a limit is lowered below what a patron already has?** Nothing is recalled or canceled.
   Nothing more is ordered, and a finished cartridge isn't mailed, until there's room for it.
-- **Should a book be set aside in more cases?** Two ways remain for one bad recording to keep a
-  patron waiting for good: if it makes the whole order fail, or if runs are a week apart and each
-  copy outlasts the wait. Each failure is printed, and withdrawing the book ends it. Counting
-  outright failures would also set good books aside whenever the machine jams.
 - **Has an order failed if the duplicator refuses it?** No, since its API has no refusals. It's
   reported and tried again by each run, and keeps its place. The staff can't cancel it from here.
 - **Is a cartridge sent once its list is saved?** Yes. If the printing fails, the list that comes out
@@ -46,6 +42,8 @@
 6. If my cartridge is lost, its books are sent again, once.
 7. A crash, a lost reply or two runs at once never doubles my order or leaves it stranded.
 8. My history is never dropped or rewritten, and only a cartridge that I was mailed counts as read.
+9. One recording that can't be copied never keeps my other books from me for good, and its repair
+   never sends a volume ahead of an earlier one.
 
 ## Other rules
 - Only a wish marked `again` asks for a second copy. It waits until the first has come back,
@@ -62,7 +60,7 @@
 - A run orders again for a patron at most twice. Further repairs wait for the next run.
 - A book that fails to load twice, however far apart, is set aside for that patron for a week from
   when the latest failure is recorded. The run that records it says so, even if nobody wished for
-  the book. An order that fails outright doesn't count against its books.
+  the book. README.md says how a book that fails whole orders is found.
 - An order that the duplicator has forgotten is placed again under the same name. One that it never
   finishes keeps its place, until someone fails it there.
 - An order whose call fails after three tries waits for the next run. So do the rest, after a batch

@@ -44,6 +44,26 @@ names.
 The exit code is 1 if a command is refused, 2 for a bad option or setting, and 3 if a server, a
 record or the disk kept it from finishing. It's safe to run any command again, or several at once.
 
+## When a copy fails
+
+A book that's left off a cartridge twice is set aside for that patron, and `run` reports that "it
+keeps failing to load". It's tried again a week after its latest failure was recorded. Failures count
+however far apart they are.
+
+When an order fails outright, the duplicator doesn't say which book is at fault, so **the order is
+halved until the book is alone.** The first failure brings the same books again. From a book's second
+failure on, it goes only in an order half the size of its last failed one, rounded down. A book that
+fails twice alone is set aside as above. If a book that failed alone loads after all, the machine was
+at fault, and the patron's orders go back to full size.
+
+The rule has limits:
+- The good books from a failed order come on smaller cartridges, so they take a few more mailings.
+- A jam looks just like a bad recording. It sets aside any good book that it fails twice alone,
+  until a week after that book's last failure.
+- A bad recording is tried again every week, for each patron, until it's mended or withdrawn.
+- Several bad recordings can use up all of a patron's tries, if runs are a week or more apart. That
+  takes three, or two if each copy outlasts the wait. Withdraw the ones that `run` reports.
+
 ## The servers
 
 Both speak JSON, and take a bearer token. An address has to be https, unless it's on this machine.

@@ -37,6 +37,12 @@ pub data Order {
 
 pub fn Order.books(self) -> List<BookId> { @items.map(item => item.book) }
 
+// Returns the books that this order's failure can be put down to. The duplicator doesn't say why an
+// order failed outright, so that counts against a book only if it was alone.
+pub fn Order.books_at_fault(self) -> List<BookId> {
+  if @stage is :failed and @items.size == 1 { @books() } else { @not_loaded }
+}
+
 pub fn Order.barcode(self) -> Str { @cartridge else panic("only a loaded order has a barcode") }
 
 // Orders are never removed, so each is known by its position. A report that doesn't suit an order's
@@ -85,17 +91,40 @@ pub fn Account.open_count(self) -> Size { @orders.count(order => order.stage.is_
 pub fn Account.has_room(self, patron: Patron) -> Bool { @open_count() < patron.limit }
 
 // Returns the books that have failed to load again in the past week, however long after the first
-// time. Without a rest, one damaged recording could spoil every cartridge for this patron.
+// time. Without a rest, one damaged recording could spoil every cartridge for this patron. Outright
+// failures are counted by themselves, since the first of those is always tried again.
 pub fn Account.books_set_aside(self, now: Moment) -> Set<BookId> {
-  var failed_once = Set<BookId>(), set_aside = Set<BookId>()
+  var failed_once = Set<(BookId, Bool)>(), set_aside = Set<BookId>()
   for order in @orders {
     is_recent = now - week < (order.reported else order.placed) <= now
-    for book in order.not_loaded {
-      if not failed_once.add(book) and is_recent { set_aside.add(book) }
+    is_outright = order.stage is :failed
+    for book in order.books_at_fault() {
+      if not failed_once.add((book, is_outright)) and is_recent { set_aside.add(book) }
     }
   }
 
   set_aside
+}
+
+// Returns how many books an order may have, if it has one that's been in two outright failures.
+// Each such failure halves that, so a bad recording ends up alone, and the good ones get through.
+pub fn Account.size_limits(self) -> Map<BookId, Size> {
+  var failed_once = Set<BookId>(), failed_alone = Set<BookId>(), limits = Map<BookId, Size>()
+  for order in @orders {
+    if order.stage is :failed {
+      failed_alone.extend(order.books_at_fault())
+      for item in order.items {
+        if not failed_once.add(item.book) { limits[item.book] = max(order.items.size / 2, 1) }
+      }
+    } else if order.stage is not :ordered and order.items.any(item => failed_alone.has(item.book)) {
+      // It has loaded after all, so the machine was at fault.
+      failed_once = Set()
+      failed_alone = Set()
+      limits = Map()
+    }
+  }
+
+  limits
 }
 
 pub fn Account.place(edit self, patron: Patron, catalog: Catalog, items: [Item], now: Moment) {

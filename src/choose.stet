@@ -74,7 +74,7 @@ fn take_turns(edit draft: Draft, topics: [Topic], first: Size) {
 // Adds the next book that it can from a topic's shelf, and moves `position` past it.
 fn add_from_shelf(edit draft: Draft, topic: Topic, edit position: Size) -> Bool {
   shelf = draft.catalog.shelf(topic)
-  while position < shelf.size {
+  while position < shelf.size and not draft.is_at_size_limit() {
     listing = shelf[position]
     position += 1
     if listing.megabytes > draft.space_left { continue }

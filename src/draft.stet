@@ -15,6 +15,7 @@ pub type Refusal =
   | set_aside    // it keeps failing to load
   | excluded
   | too_large        // for the space that's left
+  | crowded          // it, or a book that's here already, has to go in a smaller order
   | follows(Volume)  // that one has to come first
 
 pub type Draft {
@@ -24,8 +25,10 @@ pub type Draft {
   pub readonly items: List<Item> = [],
   pub readonly space_left: Int,
   set_aside: Set<BookId>,
-  had: Set<Work>,        // including those on this cartridge
-  volumes: Set<Volume>,  // those that have been read, or are on this cartridge
+  size_limits: Map<BookId, Size>,
+  size_limit: Size? = none,  // the least of those for the books on this cartridge
+  had: Set<Work>,            // including those on this cartridge
+  volumes: Set<Volume>,      // those that have been read, or are on this cartridge
 }
   claim may_order(@account, @patron, @catalog, @items)
   claim @space_left == @patron.space - megabytes(@catalog, @items)
@@ -45,6 +48,7 @@ pub fn Draft.new(account: Account, patron: Patron, catalog: Catalog, now: Moment
     catalog,
     space_left: patron.space,
     set_aside: account.books_set_aside(now),
+    size_limits: account.size_limits(),
     had: works_had(account, patron, catalog),
     volumes: series.volumes_read(account, patron, catalog),
   }
@@ -85,8 +89,16 @@ pub fn Draft.refusal(self, id: BookId, repeat: WishId?) -> Refusal? {
     return :follows(earlier)
   }
 
-  if book.megabytes > @space_left { :too_large } else { none }
+  if book.megabytes > @space_left { return :too_large }
+  if @size_limit_with(id) is some(limit) and @items.size >= limit { :crowded } else { none }
 }
+
+fn Draft.size_limit_with(self, id: BookId) -> Size? {
+  limit = @size_limits.get(id) else return @size_limit
+  min(limit, @size_limit else limit)
+}
+
+pub fn Draft.is_at_size_limit(self) -> Bool { @size_limit == @items.size }
 
 // The patron has had the volume, or it's on its way.
 pub fn Draft.has_sent(self, volume: Volume) -> Bool { @had.has(:volume(volume)) }
@@ -123,6 +135,7 @@ pub fn Draft.offer(edit self, id: BookId, repeat: WishId? = none) -> Refusal? {
   prove is_due(@account, @patron, @catalog, item)
   @items.push(item)
   @space_left -= book.megabytes
+  @size_limit = @size_limit_with(id)
   @had.add(@catalog.work_of(id))
   if book.volume is some(volume) { @volumes.add(volume) }
 

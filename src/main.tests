@@ -218,7 +218,10 @@ test "a machine that always fails gets three tries in a run" {
     Peers.set_jams(100)
     Peers.set_copy_time(each(0s, 15s))
     _ = dispatch("run")
-    expect Peers.orders.size == 3
+
+    // The third try is halved, and takes both of her places.
+    expect Peers.orders.values().map(order => order.books)
+      == [["sea1", "sea2"], ["sea1", "sea2"], ["sea1"], ["sea2"]]
   })
 }
 

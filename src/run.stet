@@ -109,7 +109,7 @@ fn serve(edit saved: Ledger, patron: Patron, library: Library, edit news: Text) 
   news.add(stuck.report(saved.accounts[patron.id], patron, library.catalog, now))
 }
 
-// The patrons whose orders didn't come out whole, each with the books that weren't copied.
+// The patrons whose orders didn't come out whole, each with the books that were at fault.
 type LetDown = Map<PatronId, List<BookId>>
 
 fn record_finished(
@@ -126,7 +126,7 @@ fn record_finished(
     desk.record_progress(edit saved, id, progress, Clock.now(), edit news)
     order = saved.order(id)
     if not order.stage.delivers or not order.not_loaded.is_empty() {
-      let_down.get_or_insert(id.patron, []).extend(order.not_loaded)
+      let_down.get_or_insert(id.patron, []).extend(order.books_at_fault())
     }
   }
 

@@ -43,7 +43,7 @@ fn notice(patron: Patron, book: BookId, reason: Str) -> Text {
 // Returns none if the book needs no more than time.
 fn obstacle(draft: Draft, refusal: Refusal) -> Text? {
   match refusal {
-    :not_due => none
+    :not_due | :crowded => none
     :unavailable => "it isn't available"
     :set_aside => keeps_failing
     :excluded => "it's excluded"
