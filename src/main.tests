@@ -213,6 +213,14 @@ test "a failed order is made again in the same run" {
   })
 }
 
+test "it has the same books, though another taste would lead a new order" {
+  with_library([FakePatron { ..ada(["crime", "sea", "saga"]), limit: 1 }], () => {
+    Peers.set_jams(1)
+    _ = dispatch("run")
+    expect Peers.books_of("ada-2") == Peers.books_of("ada-1")
+  })
+}
+
 test "a machine that always fails gets three tries in a run" {
   with_library([ada(["sea"])], () => {
     Peers.set_jams(100)
