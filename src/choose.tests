@@ -1,7 +1,7 @@
 import ./account { Order }
 import ./catalog { Book }
 import ./patron { Wish }
-import ./samples { account_with, ada, library, library_with_retold, order_of, volume }
+import ./samples { account_with, ada, books, library, library_with_retold, order_of, volume }
 
 fn chosen(patron: Patron, history: [Order] = [], catalog: Catalog = library()) -> List<Text> {
   next_cartridge(account_with(history), patron, catalog, Moment.epoch()).map(item => item.book)
@@ -84,4 +84,42 @@ test "a repeat that's been met isn't met again when its wish names another recor
   patron = Patron { ..ada(), wishes: [Wish { id: "w1", book: "retold", again: true }] }
   history = [order_of(:returned, ["saga1"]), order_of(:returned, ["saga1"], "w1")]
   expect chosen(patron, history, catalog).is_empty()
+}
+
+type Interest = crime | sea | fantasy | war
+type Pick = Int where 0 <= it <= 9
+
+data Failures {
+  tastes: List<Interest> where it.size <= 4,
+  wishes: List<Pick> where it.size <= 3,
+  per_cartridge: Int where 1 <= it <= 4,
+  has_failed: List<Bool> where it.size <= 3,  // for each of her places
+}
+
+test "orders that have failed once are made again as they were" (failures: Failures) {
+  // Only its last volume is about war, so that taste brings books which aren't.
+  catalog = Catalog(books() + [volume("saga", 5, "war")])
+  patron = Patron {
+    ..ada(),
+    wishes: failures.wishes.map(pick => Wish { id: "w{pick}", book: books()[pick].id }),
+    tastes: failures.tastes.map(taste => Topic.subject(taste.name)),
+    space: failures.per_cartridge * 100,
+  }
+
+  var history = List<Order>()
+  for _ in failures.has_failed { history.push(next_order(patron, history, catalog)) }
+  for at, has_failed in failures.has_failed {
+    if has_failed { history[at].stage = :failed }
+  }
+
+  for failed in history.filter(order => order.stage is :failed) {
+    repair = next_order(patron, history, catalog)
+    expect repair.items == failed.items
+    history.push(repair)
+  }
+}
+
+fn next_order(patron: Patron, history: [Order], catalog: Catalog) -> Order {
+  now = Moment.epoch()
+  Order { placed: now, items: next_cartridge(account_with(history), patron, catalog, now) }
 }
