@@ -58,6 +58,8 @@
   So is one with a book that has since been excluded, read or deleted from the catalog, or that the
   catalog now shows to be a second copy. If two loaded cartridges have it, the first is mailed.
 - A run orders again for a patron at most twice. Further repairs wait for the next run.
+- A repair goes by the records as they now stand. So it has the failed order's books unless, say,
+  the patron has made a new wish or dropped the wish or taste that brought them.
 - A book that fails to load twice, however far apart, is set aside for that patron for a week from
   when the latest failure is recorded. The run that records it says so, even if nobody wished for
   the book. README.md says how a book that fails whole orders is found.

@@ -33,9 +33,9 @@ Mail a cartridge only when a list has it:
 
     End of mailing list 1.
 
-A cartridge is filled with replacements first, then wishes, then series that the patron has begun,
-and then their tastes in turn. `run` also reports cartridges to erase, wishes that can't be met and
-patrons who have nothing to read.
+A cartridge is filled with replacements first, then wishes, then the books of a failed order, then
+series that the patron has begun, and then their tastes in turn. `run` also reports cartridges to
+erase, wishes that can't be met and patrons who have nothing to read.
 
 The ledger is in the folder that `DISPATCH_DATA` names, or ./data. It's the only record of what has
 been sent, so back it up after each command: an old copy would send books again and reuse order

@@ -9,8 +9,8 @@ import ./promises { may_order }
 // A book that the patron is waiting for by name.
 pub data Request { book: BookId, repeat: WishId? }
 
-// Replacements come first, then wishes, then the series that they're reading, and then their
-// tastes. The result is empty if there's nothing to send.
+// Replacements come first, then wishes, then what was on a failed order, then the series that
+// they're reading, and then their tastes. The result is empty if there's nothing to send.
 pub fn next_cartridge(
   account: Account,
   patron: Patron,
@@ -24,7 +24,9 @@ pub fn next_cartridge(
     _ = offer_after_earlier_volumes(edit draft, request.book, request.repeat)
   }
 
-  take_turns(edit draft, series_begun(account, catalog), first: 0)
+  begun = series_begun(account, catalog)
+  retry_failed(edit draft, begun + patron.tastes)
+  take_turns(edit draft, begun, first: 0)
 
   // Each cartridge starts with a different taste, in case there's no room for them all.
   take_turns(edit draft, patron.tastes, first: account.orders.size)
@@ -57,6 +59,26 @@ fn series_begun(account: Account, catalog: Catalog) -> List<Topic> {
   }
 
   begun.keys()
+}
+
+// Adds the books of orders that failed outright, unless the patron has since lost interest.
+fn retry_failed(edit draft: Draft, interests: [Topic]) {
+  for order in draft.account.orders {
+    if order.stage is not :failed { continue }
+    for item in order.items {
+      if is_of_interest(draft.catalog, item.book, interests) { _ = draft.offer(item.book) }
+    }
+  }
+}
+
+// A volume may have been chosen only to lead up to a later one.
+fn is_of_interest(catalog: Catalog, id: BookId, interests: [Topic]) -> Bool {
+  volume = catalog.volume_of(id) else return has_topic(catalog, id, interests)
+  catalog.shelf(:series(volume.series)).any(listing => has_topic(catalog, listing.book, interests))
+}
+
+fn has_topic(catalog: Catalog, id: BookId, topics: [Topic]) -> Bool {
+  catalog.books.get(id) is some(book) and book.topics.any(topic => topics.has(topic))
 }
 
 // The topics take turns to add a book from their shelves, until none has one that fits.
