@@ -339,6 +339,17 @@ test "a book that fails whole orders is found and set aside, and the others are 
   })
 }
 
+test "so is a book for which the duplicator refuses orders with 422" {
+  bad = each("A", "B", "C")
+  with_library([ada_wishing(letters(3))], () => {
+    Peers.refuse(bad, 422)
+    lines = rounds(5)
+    expect books_listed(lines).sorted() == letters(3).filter(book => book != bad)
+    expect lines.has("Ada (ada) can't have {bad}: it keeps failing to load.")
+    expect not dispatch("show ada").any(line => line.contains("on order"))
+  })
+}
+
 // What a bad recording does to an order.
 type Damage = left_off | fatal
 
