@@ -123,7 +123,9 @@ pub Servers is Peers {
       ["duplication", "PUT", "orders", name] => {
         Books { books } = json.try_decode<Books>(request.body) else panic("a bad order")
         for book in books {
-          if @refusals.get(book) is some(status) { return FakeResponse { status, body: `{}` } }
+          if @refusals.get(book) is some(status) {
+            return FakeResponse { status, body: `{"code": "no_master"}` }
+          }
         }
 
         @accept(name, books, request.at)

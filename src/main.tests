@@ -167,6 +167,22 @@ test "orders that the duplicator refuses don't stop the other patrons' books" {
   })
 }
 
+test "only a 422 to placing an order fails it, and after any other status it waits" {
+  status = each(400, 403, 404, 409, 410, 421, 422, 423, 429, 500, 503)
+  is_for_placing = each(true, false)
+  with_library([ada(["sea"])], () => {
+    if is_for_placing {
+      Peers.refuse("sea1", status)
+    } else {
+      set_peer("duplication", :status(status))
+    }
+
+    has_failed = is_for_placing and status == 422
+    expect run_command("run").exit_code == if has_failed { 0 } else { 3 }
+    expect dispatch("show ada")[0].ends_with(if has_failed { "failed" } else { "on order" })
+  })
+}
+
 test "one bad record doesn't stop the other patrons' books" {
   with_library([FakePatron { ..ada(["sea"]), id: "bo", limit: -1 }, ada(["sea"])], () => {
     result = run_command("run")
@@ -351,12 +367,13 @@ test "so is a book for which the duplicator refuses orders with 422" {
 }
 
 // What a bad recording does to an order.
-type Damage = left_off | fatal
+type Damage = left_off | fatal | refused
 
 fn spoil(book: Text, damage: Damage) {
   match damage {
     :left_off => Peers.set_broken([book])
     :fatal => Peers.set_fatal([book])
+    :refused => Peers.refuse(book, 422)
   }
 }
 
@@ -434,7 +451,7 @@ test "a week after a jam of any length, every book comes, and most cartridges ar
 
 test "the week aside starts when the latest failure is recorded" {
   with_library([ada_wishing(["A"])], () => {
-    spoil("A", each(Damage.all))
+    spoil("A", each(Damage.left_off, Damage.fatal))
     _ = dispatch("run --wait 0s")
     wait(24h * 30)
     _ = dispatch("run --wait 0s")
