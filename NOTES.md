@@ -17,8 +17,6 @@
   the unread earlier ones first.
 - **What if a limit is lowered below what a patron already has?** Nothing is recalled or canceled.
   Nothing more is ordered, and a finished cartridge isn't mailed, until there's room for it.
-- **Has an order failed if the duplicator refuses it?** No, since its API has no refusals. It's
-  reported and tried again by each run, and keeps its place. The staff can't cancel it from here.
 - **Is a cartridge sent once its list is saved?** Yes. If the printing fails, the list that comes out
   later isn't inspected again, so it misses a newer exclusion. `lost` is the way to stop it.
 - **Is an empty catalog believed?** Yes. If the server answers with no books, or leaves some out,
@@ -65,6 +63,8 @@
   the book. README.md says how a book that fails whole orders is found.
 - An order that the duplicator has forgotten is placed again under the same name. One that it never
   finishes keeps its place, until someone fails it there.
+- An order has failed outright if placing it is answered with 422. After any other refusal it's
+  reported and tried again by each run, and keeps its place. The staff can't cancel it from here.
 - An order whose call fails after three tries waits for the next run. So do the rest, after a batch
   of 32 that all find the duplicator down: no answer, or status 401, 403, 408, 429 or 502 to 504.
 - A run reads the circulation server at its start, and reads the catalog and the patrons again

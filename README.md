@@ -89,7 +89,7 @@ names an `author`, a `subject` or a `series`. `has_read` has the ids of books re
 
 | Duplication | Answers |
 |-|-|
-| `PUT /orders/NAME` with `{"books": ["DB101", "DB102"]}` | The order's state. Repeating it makes no second cartridge. |
+| `PUT /orders/NAME` with `{"books": ["DB101", "DB102"]}` | The order's state. Repeating it makes no second cartridge. A 422 counts as `failed`. |
 | `GET /orders/NAME` | The order's state, or 404. |
 
 The state is `{"state": "working"}`, `{"state": "failed"}` if no cartridge was made, or

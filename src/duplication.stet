@@ -29,7 +29,12 @@ pub fn Duplicator.pursue(self, name: Str, books: [BookId]) -> Progress {
   @api.get_json<Progress>("/orders/{name}") catch error.Error { cause: :missing, .. } {
     body = json.encode(NewOrder { books })
     call = web.Request { method: "PUT", body: :json(body) }
-    @api.request("/orders/{name}", call).parse_json<Progress>()
+    answer = @api.request("/orders/{name}", call) catch e {
+      if e.code == "422" { return :failed }  // It will never make this order.
+      fail e
+    }
+
+    answer.parse_json<Progress>()
   }
 }
 

@@ -156,7 +156,7 @@ test "nor is one that's overloaded, hangs or can't be reached" {
 
 test "orders that the duplicator refuses don't stop the other patrons' books" {
   set_time_limit(120s)
-  status = each(422, 400, 404, 409, 413, 500, 200)  // The last has no state in its body.
+  status = each(400, 404, 409, 413, 500, 200)  // The last has no state in its body.
   count = each(32, 65)
   crime_fans = List.filled_by(count, n => FakePatron { ..ada(["crime"]), id: "p{n}", limit: 1 })
   with_library(crime_fans + [ada(["sea"])], () => {
