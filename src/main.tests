@@ -895,6 +895,24 @@ test "a lost cartridge is replaced once, ahead of anything new" {
   })
 }
 
+test "a lost book whose recording is withdrawn comes in another, once" {
+  first = FakeBook { id: "S1", subject: "saga", volume: 1 }
+  for id in book_ids { Peers.remove_book(id) }
+  for book in [first, FakeBook { ..first, id: "S1b" }] { Peers.put_book(book) }
+  with_library([ada_wishing(["S1"])], () => {
+    _ = dispatch("run")
+    _ = dispatch("mail")
+    _ = dispatch("lost ada-1")
+    Peers.put_book(FakeBook { ..first, is_withdrawn: true })
+    lines = round()
+    expect books_listed(lines) == ["S1b"] and not lines.any(line => line.contains("can't have"))
+
+    Peers.put_book(first)
+    _ = dispatch("run")
+    expect Peers.orders.size == 2
+  })
+}
+
 test "a cartridge that's lost from the shelf is on no list, and is replaced" {
   with_library([ada(["sea"])], () => {
     _ = dispatch("run")
