@@ -1,5 +1,5 @@
-import ./account { Order }
-import ./catalog { Book }
+import ./account { Order, Stage }
+import ./catalog { Book, Volume }
 import ./patron { Wish }
 import ./samples { account_with, ada, books, library, library_with_retold, order_of, volume }
 
@@ -52,6 +52,58 @@ test "a lost book is replaced once" {
 
 test "a lost repeat is replaced, though its wish has left the list" {
   expect chosen(ada(), [order_of(:returned, ["sea1"]), order_of(:lost, ["sea1"], "w1")]) == ["sea1"]
+}
+
+type Position = Int where 0 <= it <= 2
+type Recording = sound | withdrawn | deleted | excluded | failing | too_large
+
+test "a lost book comes once, in its own recording or else the first that can be sent" (
+  recordings: [Recording; 3],
+  lost: Position,
+  is_repeat: Bool,
+) {
+  all = List.filled_by(3, at => Book {
+    ..volume("saga", 1, if recordings[at] is :excluded { "war" } else { "fantasy" }),
+    id: "r{at}",
+    megabytes: if recordings[at] is :too_large { 301 } else { 100 },
+    is_withdrawn: recordings[at] is :withdrawn,
+  })
+
+  var known = Map<BookId, Volume>(), earlier = Catalog(all)
+  var catalog = Catalog([0, 1, 2].filter(at => recordings[at] is not :deleted).map(at => all[at]))
+  earlier.recall_volumes(edit known)
+  catalog.recall_volumes(edit known)
+
+  failing = [0, 1, 2].filter(at => recordings[at] is :failing).map(at => "r{at}")
+  failure = Order { ..order_of(:scrapped, []), not_loaded: failing }
+  loss = order_of(:lost, ["r{lost}"], if is_repeat { "w1" } else { none })
+  var history: List<Order> = [loss, failure, failure]
+  if is_repeat { history.insert(0, order_of(:returned, ["r0"])) }
+
+  patron = Patron { ..ada(), exclusions: [:subject("war")] }
+  replacement = next_order(patron, history, catalog)
+  sound = [lost, 0, 1, 2].filter(at => recordings[at] is :sound)
+  expect replacement.books() == sound.first_items(1).map(at => "r{at}")
+  if sound.is_empty() { return }
+
+  for stage in [Stage.ordered, Stage.ready, Stage.mailed, Stage.returned] {
+    expect chosen(ada(), history + [Order { ..replacement, stage }], earlier).is_empty()
+  }
+}
+
+test "a lost recording that only lacks room on this cartridge waits for the next" {
+  catalog = Catalog(books() + [Book { ..volume("saga", 1), id: "abridged", megabytes: 50 }])
+  history = [order_of(:lost, ["sea1"]), order_of(:lost, ["saga1"])]
+  expect chosen(Patron { ..ada(), space: 150 }, history, catalog) == ["sea1"]
+}
+
+test "a wish is only for the recording that it names" {
+  catalog = Catalog([
+    Book { ..volume("saga", 1), is_withdrawn: true },
+    Book { ..volume("saga", 1), id: "retold" },
+  ])
+  wish = Wish { id: "w1", book: "saga1", again: each(false, true) }
+  expect chosen(Patron { ..ada(), wishes: [wish] }, [], catalog).is_empty()
 }
 
 test "a wish that stays on the list isn't met again" {

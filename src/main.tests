@@ -1158,6 +1158,21 @@ test "the promises hold when a record changes between a run and its mail" {
   tell([Day { noon: event }, Day { morning: :give_back(:ada, 0) }])
 }
 
+test "the promises hold when a lost recording can't be sent, even if it was asked for again" {
+  set_time_limit(120s)
+  saga1 = 3  // among story_books()
+  with_library([], () => {
+    var story = Story()
+    is_repeat = each(false, true)
+    if is_repeat { story.live_through(:toggle_has_read(:ada, saga1)) }
+    story.spend(Day { morning: :wish(:ada, saga1, again: is_repeat) })
+    story.live_through(:change_catalog(saga1, each(Entry.withdrawn, Entry.deleted, Entry.garbled)))
+    story.spend(Day { morning: :lose(:ada, 0) })
+    expect story.readers[0].books_at(:at_home).has("retold1")
+    story.end()
+  })
+}
+
 // Leaves Ada with a cartridge in every place.
 fn story_with_every_place() -> Story {
   var story = Story()
