@@ -37,7 +37,7 @@
 3. My cartridges that are out or on order never exceed my limit.
 4. I'm never sent what I've excluded, and no order is more than my cartridge holds.
 5. My record shows only the books that were really loaded, so one that failed can still come.
-6. If my cartridge is lost, its books are sent again, once.
+6. If my cartridge is lost, its books are sent again, once, in whichever recording.
 7. A crash, a lost reply or two runs at once never doubles my order or leaves it stranded.
 8. My history is never dropped or rewritten, and only a cartridge that I was mailed counts as read.
 9. One recording that can't be copied never keeps my other books from me for good, and its repair
@@ -48,8 +48,11 @@
   in whichever recording.
 - Authors, subjects and series are compared without regard to case or spaces at the ends.
 - A line break or a tab in a name, an address line or a title is printed as a replacement character.
-- Two recordings of the same volume of a series count as one book. But a wish or a replacement is
-  for the recording that it names, and the staff are told if that one can't be copied.
+- Two recordings of the same volume of a series count as one book. But a wish is for the recording
+  that it names, and the staff are told if that one can't be copied.
+- A lost recording that's withdrawn, missing, excluded, set aside or larger than a cartridge is
+  replaced by the first other one, in the catalog's order, that's none of those. That goes for a
+  lost copy that was asked for again too. If there's no other, the staff are told.
 - A withdrawn book isn't ordered, but still counts as a volume of its series.
 - A cartridge that lacks some of its books is still mailed, and those can go on a later one.
 - A loaded cartridge is scrapped if it's empty, shuffled, has a stray book or breaks a series' order.

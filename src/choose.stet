@@ -20,7 +20,7 @@ pub fn next_cartridge(
   claim may_order(account, patron, catalog, result)
 
   var draft = Draft(account, patron, catalog, now)
-  for request in requests(account, patron) {
+  for request in requests(draft) {
     _ = offer_after_earlier_volumes(edit draft, request.book, request.repeat)
   }
 
@@ -34,18 +34,27 @@ pub fn next_cartridge(
 }
 
 // This includes those that have been met since, which the draft refuses.
-pub fn requests(account: Account, patron: Patron) -> List<Request> {
+pub fn requests(draft: Draft) -> List<Request> {
   var all = List<Request>()
-  for order in account.orders {
+  for order in draft.account.orders {
     if order.stage is not :lost { continue }
-    for item in order.items { all.push(Request { book: item.book, repeat: item.repeat }) }
+    for item in order.items {
+      all.push(Request { book: replacement(draft, item.book), repeat: item.repeat })
+    }
   }
 
-  for wish in patron.wishes {
+  for wish in draft.patron.wishes {
     all.push(Request { book: wish.book, repeat: if wish.again { wish.id } else { none } })
   }
 
   all
+}
+
+// Returns the lost recording, unless that can't be sent and another of its volume can.
+fn replacement(draft: Draft, lost: BookId) -> BookId {
+  if draft.can_send(lost) { return lost }
+  volume = draft.catalog.volume_of(lost) else return lost
+  draft.catalog.recordings_of(volume).first_where(id => draft.can_send(id)) else lost
 }
 
 // Returns the series of which a volume has come back, the latest first.

@@ -1,7 +1,7 @@
 // A cartridge that's being filled. It takes only what the promises allow, so the code that chooses
 // books may offer it anything.
 import ./account { Account, Item, Order }
-import ./catalog { BookId, Catalog, Volume, Work }
+import ./catalog { Book, BookId, Catalog, Volume, Work }
 import ./patron { Patron, WishId }
 import ./promises {
   has_book, has_had, has_read_volume, has_volume, is_due, is_repeat_due, may_order, megabytes,
@@ -82,15 +82,25 @@ pub fn Draft.refusal(self, id: BookId, repeat: WishId?) -> Refusal? {
   if not is_wanted { return :not_due }
 
   book = @catalog.books.get(id) else return :unavailable
-  if book.is_withdrawn { return :unavailable }
-  if @patron.excludes(book) { return :excluded }
-  if @set_aside.has(id) { return :set_aside }
+  if @objection(id, book) is some(reason) { return reason }
   if book.volume is some(volume) and series.first_gap(@volumes, volume) is some(earlier) {
     return :follows(earlier)
   }
 
   if book.megabytes > @space_left { return :too_large }
   if @size_limit_with(id) is some(limit) and @items.size >= limit { :crowded } else { none }
+}
+
+// Says whether this recording could go on an empty cartridge, when its book is due.
+pub fn Draft.can_send(self, id: BookId) -> Bool {
+  book = @catalog.books.get(id) else return false
+  @objection(id, book) is none and book.megabytes <= @patron.space
+}
+
+fn Draft.objection(self, id: BookId, book: Book) -> Refusal? {
+  if book.is_withdrawn { return :unavailable }
+  if @patron.excludes(book) { return :excluded }
+  if @set_aside.has(id) { :set_aside } else { none }
 }
 
 fn Draft.size_limit_with(self, id: BookId) -> Size? {
@@ -119,7 +129,7 @@ fn Draft.may_repeat(self, book: BookId, wish_id: WishId) -> Bool {
     for item in order.items {
       if not @catalog.is_recording(item.book, work) { continue }
       if order.stage.is_open or (order.stage.delivers and item.repeat == wish_id) { return false }
-      if order.stage is :lost and item.book == book and item.repeat == wish_id { is_asked = true }
+      if order.stage is :lost and item.repeat == wish_id { is_asked = true }
     }
   }
 

@@ -1125,7 +1125,7 @@ fn Story.end(edit self) {
   for reader in @readers {
     for book in story_books() {
       expect reader.has_read(book.id, @listed)
-      expect reader.copies_of(book.id) >= reader.times_asked_again(book.id)
+      expect reader.copies_of(book.id, @listed) >= reader.times_asked_again(book.id)
     }
 
     reader.check_history(run_command("show {reader.patron.id}").stdout)

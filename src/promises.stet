@@ -98,7 +98,8 @@ spec fn has_repeat(catalog: Catalog, order: Order, book: BookId, wish_id: WishId
 }
 
 // The patron has asked for the book again, that wish hasn't been met, and no copy is on its way or
-// at home. A wish whose copy was lost still stands, even if it has since left their list.
+// at home. A wish whose copy was lost still stands, for any recording, even if it has left their
+// list.
 pub spec fn is_repeat_due(
   account: Account,
   patron: Patron,
@@ -107,10 +108,8 @@ pub spec fn is_repeat_due(
   wish_id: WishId,
 ) -> Bool {
   is_wished = patron.wishes.any(wish => wish.again and wish.id == wish_id and wish.book == book)
-  was_lost = account.orders.any(
-    order => order.stage is :lost
-      and order.items.any(item => item.book == book and item.repeat == wish_id)
-  )
+  was_lost =
+    account.orders.any(order => order.stage is :lost and has_repeat(catalog, order, book, wish_id))
   is_met = account.orders.any(order => is_sent(order) and has_repeat(catalog, order, book, wish_id))
   is_out = account.orders.any(
     order => order.stage is :ordered | :ready | :mailed and has_book(catalog, order.items, book)

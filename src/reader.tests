@@ -28,11 +28,14 @@ pub table Place | is_open: Bool | words: Str {
   scrapped      | false         | "scrapped"
 }
 
+// `wished` is another recording if this one replaces a lost copy of that.
+data Repeat { book: Text, wished: Text }
+
 data Parcel {
   place: Place,
-  books: List<Text> = [],     // once it's loaded
-  repeats: List<Text> = [],   // those that the patron already knew when it came
-  was_scanned: Bool = false,  // at the returns desk
+  books: List<Text> = [],      // once it's loaded
+  repeats: List<Repeat> = [],  // those that the patron already knew when it came
+  was_scanned: Bool = false,   // at the returns desk
 }
 
 pub type Reader {
@@ -103,8 +106,11 @@ fn Reader.open(edit self, name: Str, listed: Listed) {
 
     // Each book that they know already uses up a wish of its own.
     if @has_read(book, listed) {
-      expect @repeats_of(book) < @times_asked_again(book)
-      @parcels[name].repeats.push(book)
+      unmet = ([book] + @lost_recordings_of(book, listed)).filter(
+        wished => @repeats_of(wished, listed) < @times_asked_again(wished)
+      )
+      expect not unmet.is_empty()
+      @parcels[name].repeats.push(Repeat { book, wished: unmet[0] })
     }
 
     for number in 1..(listed.volume(book) else 1) {
@@ -154,11 +160,23 @@ pub fn Reader.has_read(self, book: Str, listed: Listed) -> Bool {
   listed.has_copy(@books_read(), book)
 }
 
-pub fn Reader.copies_of(self, book: Str) -> Int { @books_at(:finished).count(each => each == book) }
+fn Reader.lost_recordings_of(self, book: Str, listed: Listed) -> List<Text> {
+  @books_at(:lost).filter(lost => listed.has_copy([lost], book))
+}
+
+// Once a recording has been lost, another may stand in for it.
+pub fn Reader.copies_of(self, book: Str, listed: Listed) -> Int {
+  @books_at(:finished).count(each => each == book or @lost_recordings_of(each, listed).has(book))
+}
 
 // A lost repeat doesn't use up its wish.
-fn Reader.repeats_of(self, book: Str) -> Int {
-  @parcels.count((_, parcel) => parcel.place is not :lost and parcel.repeats.has(book))
+fn Reader.repeats_of(self, book: Str, listed: Listed) -> Int {
+  @parcels.count(
+    (_, parcel) => parcel.place is not :lost
+      and parcel.repeats.any(
+        repeat => repeat.wished == book and listed.has_copy([repeat.book], book)
+      )
+  )
 }
 
 pub fn Reader.times_asked_again(self, book: Str) -> Int { @asked_again.count(each => each == book) }

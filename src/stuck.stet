@@ -11,7 +11,7 @@ const keeps_failing = "it keeps failing to load"
 pub fn report(account: Account, patron: Patron, catalog: Catalog, now: Moment) -> Text {
   draft = Draft(account, patron, catalog, now)
   var text = "", reported = Set<BookId>()
-  for request in choose.requests(account, patron) {
+  for request in choose.requests(draft) {
     refusal = draft.refusal(request.book, request.repeat) else continue
     reason = obstacle(draft, refusal) else continue
     if reported.add(request.book) { text.add(notice(patron, request.book, reason)) }
