@@ -609,6 +609,25 @@ test "an exclusion that's newer than the order still stops the cartridge" {
   })
 }
 
+test "and on a list that's printed again, it takes the place of the address" {
+  patron = ada_wishing(["A", "B"])
+  with_library([patron], () => {
+    _ = dispatch("run")
+    expect mail_with_no_printer() == 3
+    Peers.put_patron(FakePatron { ..patron, exclusions: [:subject("B")] })
+    for command in ["mail", "reprint 1"] {
+      expect dispatch(command)[3..6]
+        == ["Cartridge C1, order ada-1", "Don't mail this: B is excluded.", "Books:"]
+    }
+
+    expect dispatch("mail") == ["There's nothing to mail."]
+    expect dispatch("show ada")[0].contains(": out,")
+    _ = dispatch("lost ada-1")
+    _ = dispatch("run")
+    expect Peers.books_of("ada-2") == ["A"]
+  })
+}
+
 // ## Records that change between commands
 
 test "a cartridge is stopped when has_read gains another recording of one of its books" {
