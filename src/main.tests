@@ -1254,6 +1254,72 @@ test "in the end every cartridge is listed with an address, and then no more" (m
   })
 }
 
+type Sea = sea1 | sea2
+
+// What the server says at one printing. Each of Ada's books is its own subject.
+data Printing {
+  excluded: List<Sea> where it.size <= 2,
+  sea1: Standing,
+  sea2: Standing,
+  ada: Standing,
+  is_reprint: Bool,
+}
+
+type Printings = List<Printing> where it.size <= 4
+
+fn set_book_standing(id: Str, standing: Standing) {
+  Peers.put_book(FakeBook { id, subject: id, is_garbled: standing is :unreadable })
+  if standing is :missing { Peers.remove_book(id) }
+}
+
+test "no printing gives an address for an excluded book, readable or not" (printings: Printings) {
+  patron = ada_wishing(["sea1", "sea2"])
+  with_library([patron], () => {
+    _ = dispatch("run")
+    expect mail_with_no_printer() == 3
+    for printing in printings {
+      set_book_standing("sea1", printing.sea1)
+      set_book_standing("sea2", printing.sea2)
+      exclusions = printing.excluded.map(book => FakeTopic.subject(book.name))
+      Peers.put_patron(FakePatron { ..patron, exclusions })
+      if printing.ada is not :listed { set_standing("ada", printing.ada) }
+
+      list = run_command(if printing.is_reprint { "reprint 1" } else { "mail" }).stdout
+      if not list.contains("order ada-1") { continue }
+
+      is_known = printing.sea1 is :listed and printing.sea2 is :listed
+      if not exclusions.is_empty() or printing.ada is not :listed {
+        expect not list.contains("Quay Street") and list.contains("Don't mail this: ")
+      } else {
+        expect list.contains("Quay Street")
+      }
+
+      if is_known and printing.ada is :listed and not exclusions.is_empty() {
+        first = if printing.excluded.has(:sea1) { "sea1" } else { "sea2" }
+        expect list.contains("Don't mail this: {first} is excluded.\n")
+      }
+    }
+  })
+}
+
+test "a list that can't be checked against her exclusions comes out again when it can" {
+  with_library([FakePatron { ..ada(["sea"]), exclusions: [:subject("crime")] }], () => {
+    _ = dispatch("run")
+    expect mail_with_no_printer() == 3
+    set_book_standing("sea2", each(Standing.missing, Standing.unreadable))
+    expect run_command("mail").stdout
+      .contains("Don't mail this: there's no readable record of sea2.")
+
+    reminder = run_command("mail")
+    expect reminder.stdout == "There's nothing to mail.\n"
+    expect reminder.stderr.contains("Order ada-1 is held, as there's no readable record of sea2.")
+
+    set_book_standing("sea2", :listed)
+    expect dispatch("mail").has("  1 Quay Street")
+    expect dispatch("mail") == ["There's nothing to mail."]
+  })
+}
+
 // ## Crashes, lost replies and races
 
 // Runs until the orders are done, and expects the duplicator and the ledger to have just these.
