@@ -17,8 +17,6 @@
   the unread earlier ones first.
 - **What if a limit is lowered below what a patron already has?** Nothing is recalled or canceled.
   Nothing more is ordered, and a finished cartridge isn't mailed, until there's room for it.
-- **Is a cartridge sent once its list is saved?** Yes. If the printing fails, the list that comes out
-  later isn't inspected again, so it misses a newer exclusion. `lost` is the way to stop it.
 - **Is an empty catalog believed?** Yes. If the server answers with no books, or leaves some out,
   the loaded cartridges that have them are scrapped. They could be held for the staff instead.
 - **Can two loaded orders have the same barcode?** Nothing checks, so if a waiting cartridge is
@@ -42,6 +40,7 @@
 8. My history is never dropped or rewritten, and only a cartridge that I was mailed counts as read.
 9. One recording that can't be copied never keeps my other books from me for good, and its repair
    never sends a volume ahead of an earlier one.
+10. No list gives my address for a book that I've excluded.
 
 ## Other rules
 - Only a wish marked `again` asks for a second copy. It waits until the first has come back,
@@ -79,8 +78,11 @@
   books' records can't be read. While a record has no readable id, any missing book may be that one.
 - A list that may not have been printed whole is printed again by the next `mail`, and says so. A
   list that's printed again has only the cartridges that are still out.
-- If `mail` prints a cartridge without an address, as its patron's record is missing, it prints that
-  list again once the record is back. Until then it reports the cartridge as held, unless it's lost.
+- A cartridge is out once its list is saved. A list that's printed again has no address for one with
+  a book that's now excluded, and names the first. It stays out until it's returned or lost. Nor is
+  there an address if the patron has any exclusions, and one of its books has no readable record.
+- If `mail` prints a cartridge without an address, as a record is missing, it prints that list again
+  once the record is back. Until then it reports the cartridge as held, unless it's lost.
 - A cartridge is lost only when the staff say so. It can't be before it's loaded or once it's back.
 - A lost cartridge that turns up stays lost: its books don't count as read, and are still replaced.
 - A cartridge that's scanned as a return before it's mailed is scrapped. If it's still on order, it

@@ -18,7 +18,7 @@ Build it with `stet release -o out/dispatch`, and put the folder out/ on your PA
     dispatch lost ada-1      # write off a cartridge, so that the next run replaces it
     dispatch show ada        # list a patron's orders
 
-Mail a cartridge only when a list has it:
+Mail a cartridge only when a list has it, with an address:
 
     Mailing list 1: 1 cartridge
 
@@ -32,6 +32,9 @@ Mail a cartridge only when a list has it:
       DB102 Barchester Towers
 
     End of mailing list 1.
+
+A list that's printed again may say "Don't mail this" and why, such as a newer exclusion. If you still
+have a cartridge with an excluded book, write it off with `lost`. A return would count it as read.
 
 A cartridge is filled with replacements first, then wishes, then the books of a failed order, then
 series that the patron has begun, and then their tastes in turn. `run` also reports cartridges to

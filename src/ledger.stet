@@ -13,7 +13,7 @@ pub data Ledger {
   lists_made: Size = 0,   // Mailing lists are numbered from 1.
   lists_printed: Size = 0,
   volumes: Map<BookId, Volume> = Map(),  // each book's place in its series, as it was last listed
-  unaddressed: List<OrderId> = [],  // printed on a list while their patron's record was missing
+  unaddressed: List<OrderId> = [],  // printed on a list while a record that they need was missing
 }
 
 pub Ledger is Bytes { is_saved = true }

@@ -1,5 +1,6 @@
 // The command `mail`: it puts the loaded cartridges on a numbered list, and prints that.
-import ./account { Account }
+import ./account { Account, Order }
+import ./catalog { BookId }
 import ./circulation { Circulation, Library }
 import ./desk
 import ./failure { Failure }
@@ -8,7 +9,7 @@ import ./inspect
 import ./ledger { Ledger, OrderId }
 import ./output
 import ./patron { Patron }
-import ./promises { keeps_every_history }
+import ./promises { has_no_excluded_book, keeps_every_history }
 
 // Reading the catalog takes a while, and a cartridge may reach the returns desk in that time.
 spec fn has_latest_returns() -> Bool {
@@ -21,6 +22,7 @@ spec fn has_latest_returns() -> Bool {
 pub fn mail(folder: Path, server: Circulation) {
   claim before Account.mail { has_latest_returns() }
   claim before list_text { has_latest_returns() }
+  claim never uses address_lines except [destination]
 
   _lock = ledger.lock_mailing(folder)
   last_return = ledger.load(folder).last_return
@@ -48,6 +50,7 @@ pub fn mail(folder: Path, server: Circulation) {
 
 pub fn reprint(folder: Path, server: Circulation, list: Size) {
   claim before list_text { has_latest_returns() }
+  claim never uses address_lines except [destination]
 
   var saved = ledger.load(folder)
   if not (1 <= list <= saved.lists_made) { fail Failure.refused("there's no mailing list {list}") }
@@ -80,7 +83,7 @@ fn make_list(edit saved: Ledger, library: Library, edit news: Text) -> Size? {
     invariant keeps_every_history(old saved, saved)
 
     patron = library.patrons.get(id.patron) else {
-      news.add(no_patron_notice(id))
+      news.add(hold_notice(id, :no_patron))
       continue
     }
 
@@ -99,21 +102,54 @@ fn make_list(edit saved: Ledger, library: Library, edit news: Text) -> Size? {
   if saved.lists_made == list { list } else { none }
 }
 
-fn no_patron_notice(id: OrderId) -> Text {
-  "Order {id.name()} is held, as the circulation server has no record of its patron.\n"
+// Why a list has no address for a cartridge. The records may have changed since the list was made.
+type Hold = no_patron | unknown(BookId) | excluded(BookId)
+
+fn Hold.describe(self) -> Text {
+  match self {
+    :no_patron => "the circulation server has no record of its patron"
+    :unknown(book) => "there's no readable record of {book}"
+    :excluded(book) => "{book} is excluded"
+  }
 }
 
-// Returns the lists that lacked an address which is now known, and those that aren't printed yet.
+fn hold_notice(id: OrderId, hold: Hold) -> Text {
+  "Order {id.name()} is held, as {hold.describe()}.\n"
+}
+
+fn find_hold(library: Library, id: OrderId, order: Order) -> Hold? {
+  patron = library.patrons.get(id.patron) else return :no_patron
+  if patron.exclusions.is_empty() { return none }
+
+  var unknown: Hold? = none
+  for item in order.items {
+    if library.catalog.books.get(item.book) is some(book) {
+      if patron.excludes(book) { return :excluded(item.book) }
+    } else if unknown is none {
+      unknown = :unknown(item.book)
+    }
+  }
+
+  unknown
+}
+
+// Returns the hold if it's only for want of a record, which may come back.
+fn missing_record(saved: Ledger, library: Library, id: OrderId) -> Hold? {
+  hold = try find_hold(library, id, saved.order(id))
+  if hold is :no_patron | :unknown(_) { hold } else { none }
+}
+
+// Returns the lists that lacked a record which is now back, and those that aren't printed yet.
 fn lists_to_print(saved: Ledger, library: Library, edit news: Text) -> List<Size> {
   var lists = List<Size>()
   for id in saved.unaddressed {
     order = saved.order(id)
     if order.stage is not :mailed { continue }
 
-    if library.patrons.has(id.patron) {
-      lists.push_unique(order.mailing_list else panic("an order that's out is on a list"))
+    if missing_record(saved, library, id) is some(hold) {
+      news.add(hold_notice(id, hold))
     } else {
-      news.add(no_patron_notice(id))
+      lists.push_unique(order.mailing_list else panic("an order that's out is on a list"))
     }
   }
 
@@ -125,7 +161,7 @@ fn mark_printed(edit saved: Ledger, library: Library, list: Size) {
   claim keeps_every_history(old saved, saved)
 
   on_other_lists = saved.unaddressed.filter(id => saved.order(id).mailing_list != list)
-  on_this_list = still_out(saved, list).filter(id => not library.patrons.has(id.patron))
+  on_this_list = still_out(saved, list).filter(id => missing_record(saved, library, id) is not none)
   saved.unaddressed = on_other_lists + on_this_list
   saved.lists_printed = max(saved.lists_printed, list)
 }
@@ -145,17 +181,18 @@ fn list_text(saved: Ledger, library: Library, list: Size, is_repeat: Bool) -> Te
   for id in ids {
     order = saved.order(id)
     text.add("\nCartridge {order.barcode()}, order {id.name()}\n")
-    text.add(
-      if library.patrons.get(id.patron) is some(patron) {
-        address_lines(patron)
-      } else {
-        "Don't mail this: the circulation server has no record of its patron.\n"
-      }
-    )
+    text.add(destination(library, id, order))
     text.add("Books:\n{history.contents(order)}")
   }
 
   text + "\nEnd of mailing list {list}.\n"
+}
+
+fn destination(library: Library, id: OrderId, order: Order) -> Text {
+  claim before address_lines(patron) { has_no_excluded_book(patron, library.catalog, order.items) }
+
+  if find_hold(library, id, order) is some(hold) { return "Don't mail this: {hold.describe()}.\n" }
+  address_lines(library.patrons[id.patron])
 }
 
 fn address_lines(patron: Patron) -> Text {

@@ -244,6 +244,11 @@ pub spec fn is_welcome(patron: Patron, catalog: Catalog, items: [Item]) -> Bool 
   }
 }
 
+// A book that the catalog lacks might be on any topic.
+pub spec fn has_no_excluded_book(patron: Patron, catalog: Catalog, items: [Item]) -> Bool {
+  patron.exclusions.is_empty() or is_welcome(patron, catalog, items)
+}
+
 pub spec fn megabytes(catalog: Catalog, items: [Item]) -> Int {
   items.sum(item => if catalog.books.get(item.book) is some(book) {
     Int(book.megabytes)
