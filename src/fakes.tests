@@ -78,6 +78,7 @@ pub shared type Servers {
   returns: List<Text> = [],
   coming_scan: (Int, Text)? = none,  // how many calls come before it, and the order
   cartridges_used: Int = 0,
+  barcodes: List<Text> = [],  // for the next orders, in place of new ones
   copy_time: Duration = 15s,
   broken: List<Text> = [],           // books that won't load
   fatal: List<Text> = [],            // books that fail the whole order
@@ -94,6 +95,7 @@ pub fn Servers.remove_book(edit self, id: Str) { @books.retain((each, _) => each
 pub fn Servers.put_patron(edit self, patron: FakePatron) { @patrons[patron.id] = patron }
 pub fn Servers.remove_patron(edit self, id: Str) { _ = @patrons.swap_remove(id) }
 pub fn Servers.take_back(edit self, order: Str) { @returns.push(order) }
+pub fn Servers.set_barcodes(edit self, barcodes: [Text]) { @barcodes = barcodes }
 pub fn Servers.set_copy_time(edit self, time: Duration) { @copy_time = time }
 pub fn Servers.set_broken(edit self, books: [Text]) { @broken = books }
 pub fn Servers.set_fatal(edit self, books: [Text]) { @fatal = books }
@@ -164,7 +166,7 @@ fn Servers.accept(edit self, name: Str, books: [Text], now: Moment) {
   @orders[name] = FakeOrder {
     loaded: books.filter(book => not @broken.has(book)),
     books,
-    cartridge: "C{@cartridges_used}",
+    cartridge: if @barcodes.is_empty() { "C{@cartridges_used}" } else { @barcodes.remove(0) },
     done_at: now + @copy_time,
     is_jammed: @jams > 0 or books.any(book => @fatal.has(book)),
   }

@@ -628,6 +628,30 @@ test "and on a list that's printed again, it takes the place of the address" {
   })
 }
 
+// ## Barcodes
+
+fn bo_wishing(books: [Text]) -> FakePatron {
+  FakePatron { ..ada_wishing(books), id: "bo", name: "Bo" }
+}
+
+test "two waiting orders with one barcode are scrapped, and made again" {
+  with_library([ada_wishing(["A"]), bo_wishing(["B"])], () => {
+    Peers.set_barcodes(List.filled(100, "C1"))
+    news = dispatch("run")
+    expect dispatch("mail") == ["There's nothing to mail."]
+    for name in ["ada-1", "bo-1"] {
+      expect news.has(
+        "Order {name} is scrapped, as another order has its barcode. Erase cartridge C1."
+      )
+    }
+
+    Peers.set_barcodes([])
+    lines = round()
+    expect lines.filter(line => line is "  Ada" | "  Bo") == ["  Ada", "  Bo"]
+    expect books_listed(lines) == ["A", "B"]
+  })
+}
+
 // ## Records that change between commands
 
 test "a cartridge is stopped when has_read gains another recording of one of its books" {
