@@ -1,4 +1,5 @@
 // These tests run the real main on a simulated machine, against the servers in fakes.tests.
+import codec
 import tasks
 import server/scenarios {
   Behavior, CommandResult, Peers, checkpoint, peer_address, read_file, read_file_bytes, run_command,
@@ -649,6 +650,118 @@ test "two waiting orders with one barcode are scrapped, and made again" {
     lines = round()
     expect lines.filter(line => line is "  Ada" | "  Bo") == ["  Ada", "  Bo"]
     expect books_listed(lines) == ["A", "B"]
+  })
+}
+
+type Barcode = x | y | z
+type Barcodes = List<Barcode> where it.size <= 5
+
+test "just the orders whose barcodes are their own are listed" (barcodes: Barcodes) {
+  patrons = List.filled_by(barcodes.size, n => FakePatron { ..ada(["sea"]), id: "p{n}" })
+  with_library(patrons, () => {
+    Peers.set_barcodes(barcodes.map(barcode => barcode.name))
+    lines = round()
+    for patron in patrons {
+      barcode = Peers.orders["{patron.id}-1"].cartridge
+      is_own = barcodes.count(each => each.name == barcode) == 1
+      listed = lines.filter(line => line.contains(", order {patron.id}-"))
+      expect listed.size == 1 and listed[0].ends_with(if is_own { "-1" } else { "-2" })
+    }
+  })
+}
+
+type Complication = nothing | bad_copy | ada_is_gone | bo_is_scanned
+
+test "a cartridge that's loaded again as it waits isn't listed, whatever becomes of either order" {
+  complication = each(Complication.all)
+  with_library([ada_wishing(["A"])], () => {
+    _ = dispatch("run")
+    Peers.put_patron(bo_wishing(["B"]))
+    Peers.set_barcodes(["C1"])
+    if complication is :bad_copy { Peers.set_broken(["B"]) }
+    if complication is :ada_is_gone { Peers.remove_patron("ada") }
+    _ = dispatch("run --wait 0s")
+    Peers.set_broken([])
+    _ = dispatch("run")
+
+    if complication is :bo_is_scanned { Peers.take_back("bo-1") }
+    Peers.put_patron(ada_wishing(["A"]))
+    lines = round()
+    expect not lines.any(line => line.starts_with("Cartridge C1,"))
+    expect books_listed(lines) == ["A", "B"]
+  })
+}
+
+type Departure = mailed | returned | lost | scanned | excluded
+
+test "a barcode may be used again once its order has left the shelf" {
+  departure = each(Departure.all)
+  with_library([ada_wishing(["A"])], () => {
+    _ = dispatch("run")
+    exclusions: List<FakeTopic> = if departure is :excluded { [:subject("A")] } else { [] }
+    Peers.put_patron(FakePatron { ..ada([]), limit: 1, exclusions })
+    if departure is :mailed | :returned { _ = dispatch("mail") }
+    if departure is :returned | :scanned { Peers.take_back("ada-1") }
+    if departure is :lost { _ = dispatch("lost ada-1") }
+    _ = dispatch("run")
+
+    Peers.put_patron(bo_wishing(["B"]))
+    Peers.set_barcodes(["C1"])
+    expect round().join("\n").contains("Cartridge C1, order bo-1\nTo:\n  Bo")
+  })
+}
+
+test "or once it has been to the returns desk, though its copy is reported with the next one's" {
+  with_library([ada_wishing(["A"]), bo_wishing(["B"])], () => {
+    Peers.set_barcodes(["C1", "C1"])
+    _ = dispatch("run --wait 0s")
+    Peers.take_back("ada-1")
+    expect round().has("Cartridge C1, order bo-1")
+  })
+}
+
+test "a list that's printed again has no address for a cartridge that has been loaded since" {
+  with_library([ada_wishing(["A"])], () => {
+    _ = dispatch("run")
+    expect mail_with_no_printer() == 3
+    Peers.put_patron(bo_wishing(["B"]))
+    Peers.set_barcodes(["C1"])
+    _ = dispatch("run")
+
+    for command in ["reprint 1", "mail", "reprint 1"] {
+      lines = dispatch(command)
+      expect lines[3..5]
+        == ["Cartridge C1, order ada-1", "Don't mail this: another order has its barcode."]
+      expect lines.has("  Bo") == (command == "mail")
+    }
+  })
+}
+
+// Written by the program before it compared barcodes, or noted when a copy was reported. Orders
+// ada-1 with A, and bo-1 with B, are both waiting on C1. Cy's order for A and B has failed three
+// times.
+const old_ledger = """
+  hi8BBwryELV+a7m/ygAAYABmQ2FkYYGypKEH9gl3EmYbFyZ5ZD6VQamhA2wtrEuxcUpUaXRsZSBvZiBBQUHgwPqmYAAe
+  XxPuOYFkBuBCQzFCYm+BsqShB/YJdxJmGxcmeWQ+lUGpoQNsLaxLsXFKVGl0bGUgb2YgQkFC4MD6pmAAHnAT7jmBZAbg
+  QkMxQmN5gbKkowf2CXcSZhsXJnlkPpVBqaIDbC2sS7FxSlRpdGxlIG9mIEFBQeBKVGl0bGUgb2YgQkFC4MAYL2AAHnIT
+  7jmBZAbg4KIDbC2sS7FxSlRpdGxlIG9mIEFBQeBKVGl0bGUgb2YgQkFC4MAYL2AAHjsn7jmBZAbg4KIDbC2sS7FxSlRp
+  dGxlIG9mIEFBQeBKVGl0bGUgb2YgQkFC4MAYL2AAHrAu7jmBZAbg4GDDMda+
+  """
+
+test "an older ledger opens, and its shared barcodes and failures are dealt with" {
+  cy = FakePatron { ..ada_wishing(["A", "B"]), id: "cy" }
+  with_library([ada_wishing(["A"]), bo_wishing(["B"]), cy], () => {
+    write_file(
+      "data/ledger",
+      codec.from_base64(old_ledger.replace("\n", "")) else panic("it's base64"),
+    )
+    Peers.set_barcodes(["X", "Y", "Z"])
+    result = run_command(each("run", "mail"))
+    expect result.exit_code == 0
+      and (result.stdout + result.stderr).count("Erase cartridge C1.") == 2
+
+    lines = round()
+    expect books_listed(lines) == ["A", "B", "A"] and lines.has("Cartridge Z, order cy-4")
   })
 }
 
