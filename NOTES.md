@@ -19,8 +19,6 @@
   Nothing more is ordered, and a finished cartridge isn't mailed, until there's room for it.
 - **Is an empty catalog believed?** Yes. If the server answers with no books, or leaves some out,
   the loaded cartridges that have them are scrapped. They could be held for the staff instead.
-- **Can two loaded orders have the same barcode?** Nothing checks, so if a waiting cartridge is
-  loaded again, both orders are listed. The staff have to go by the order's name on the cartridge.
 - **Can two series have the same name?** Not here. They count as one, whoever wrote them.
 - **Does `has_read` begin a series?** No, only a returned cartridge does. Otherwise the next volume
   comes only for a wish or a taste.
@@ -40,7 +38,8 @@
 8. My history is never dropped or rewritten, and only a cartridge that I was mailed counts as read.
 9. One recording that can't be copied never keeps my other books from me for good, and its repair
    never sends a volume ahead of an earlier one.
-10. No list gives my address for a book that I've excluded.
+10. No list gives my address for a book that I've excluded, or for a cartridge that another waiting
+    order also names.
 
 ## Other rules
 - Only a wish marked `again` asks for a second copy. It waits until the first has come back,
@@ -57,6 +56,10 @@
 - A loaded cartridge is scrapped if it's empty, shuffled, has a stray book or breaks a series' order.
   So is one with a book that has since been excluded, read or deleted from the catalog, or that the
   catalog now shows to be a second copy. If two loaded cartridges have it, the first is mailed.
+- Waiting orders that have one barcode are all scrapped, and the staff are told to erase it. So is a
+  waiting order whose barcode is reported for a bad copy. A barcode is free once its order is mailed,
+  scanned, lost or scrapped. If it's then used for a waiting or listed order, a reprint of the
+  earlier list has no address for it.
 - A run orders again for a patron at most twice. Further repairs wait for the next run.
 - A repair goes by the records as they now stand. So it has the failed order's books unless, say,
   the patron has made a new wish or dropped the wish or taste that brought them.

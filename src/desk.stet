@@ -82,6 +82,37 @@ pub fn scrap_or_hold(
   news.add(scrap_notice(id, account, flaw.describe()))
 }
 
+// Returns the orders that are on the shelf, or on their way there.
+pub fn waiting_orders(ledger: Ledger) -> List<OrderId> {
+  ledger.orders_where(order => order.stage is :ordered | :ready)
+}
+
+// Scraps the loaded cartridges that more than one order names, as nobody knows which books they
+// hold, and returns their orders. `waiting` dates from before any new copies were recorded, since
+// even a copy that was scrapped at once may have overwritten another.
+pub fn scrap_shared(edit ledger: Ledger, waiting: [OrderId], edit news: Text) -> List<OrderId> {
+  claim keeps_every_history(old ledger, ledger)
+
+  var uses_of = Map<Text, Int>()
+  for id in waiting {
+    order = ledger.order(id)
+    if order.cartridge is some(barcode) and not order.came_back_early { uses_of.increment(barcode) }
+  }
+
+  scrapped = waiting.filter(
+    id => ledger.order(id).stage is :ready and uses_of[ledger.order(id).barcode()] > 1
+  )
+  for id in scrapped {
+    invariant keeps_every_history(old ledger, ledger)
+
+    edit account = ledger.accounts[id.patron]
+    account.scrap(id.at)
+    news.add(scrap_notice(id, account, "another order has its barcode"))
+  }
+
+  scrapped
+}
+
 fn scrap_notice(id: OrderId, account: Account, reason: Str) -> Text {
   "Order {id.name()} is scrapped, as {reason}. Erase cartridge {account.orders[id.at].barcode()}.\n"
 }

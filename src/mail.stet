@@ -32,6 +32,7 @@ pub fn mail(folder: Path, server: Circulation) {
   var news = "", new_list: Size? = none
   saved = ledger.change(folder, (edit latest) => {
     library.catalog.recall_volumes(edit latest.volumes)
+    _ = desk.scrap_shared(edit latest, desk.waiting_orders(latest), edit news)
     desk.record_returns(edit latest, returns, edit news)
     new_list = make_list(edit latest, library, edit news)
   })
@@ -170,9 +171,25 @@ fn still_out(saved: Ledger, list: Size) -> List<OrderId> {
   saved.orders_where(order => order.stage is :mailed and order.mailing_list == list)
 }
 
+// Returns the barcodes that more than one order has, among those on this list, on a later one or on
+// the shelf. Such a cartridge may no longer hold what this list says.
+fn barcodes_reloaded(saved: Ledger, list: Size) -> Set<Text> {
+  ids = saved.orders_where(
+    order => order.stage is :ready or (order.mailing_list is some(its) and its >= list)
+  )
+  var seen = Set<Text>(), reloaded = Set<Text>()
+  for id in ids {
+    barcode = saved.order(id).barcode()
+    if not seen.add(barcode) { reloaded.add(barcode) }
+  }
+
+  reloaded
+}
+
 // A list has only the cartridges that are still out, and each patron's present address.
 fn list_text(saved: Ledger, library: Library, list: Size, is_repeat: Bool) -> Text {
   ids = still_out(saved, list)
+  reloaded = barcodes_reloaded(saved, list)
   var text = "Mailing list {list}: {ids.size.with_noun("cartridge", "cartridges")}\n"
   if is_repeat {
     text.add("This may have been printed before. Skip any that have been mailed.\n")
@@ -181,17 +198,18 @@ fn list_text(saved: Ledger, library: Library, list: Size, is_repeat: Bool) -> Te
   for id in ids {
     order = saved.order(id)
     text.add("\nCartridge {order.barcode()}, order {id.name()}\n")
-    text.add(destination(library, id, order))
+    text.add(destination(library, id, order, reloaded))
     text.add("Books:\n{history.contents(order)}")
   }
 
   text + "\nEnd of mailing list {list}.\n"
 }
 
-fn destination(library: Library, id: OrderId, order: Order) -> Text {
+fn destination(library: Library, id: OrderId, order: Order, reloaded: Set<Text>) -> Text {
   claim before address_lines(patron) { has_no_excluded_book(patron, library.catalog, order.items) }
 
   if find_hold(library, id, order) is some(hold) { return "Don't mail this: {hold.describe()}.\n" }
+  if reloaded.has(order.barcode()) { return "Don't mail this: another order has its barcode.\n" }
   address_lines(library.patrons[id.patron])
 }
 

@@ -28,7 +28,8 @@ spec fn has_fresh_records() -> Bool {
 
 pub fn run(folder: Path, server: Circulation, duplicator: Duplicator, wait: Duration) {
   claim before Account.place { has_fresh_records() }
-  claim before Account.scrap { has_fresh_records() }
+  claim before desk.scrap_or_hold { has_fresh_records() }
+  claim never uses Account.scrap except [desk.scrap_or_hold, desk.scrap_shared]
 
   var problems = Set<Text>()
   var jobs = order_what_is_due(folder, server, edit problems)
@@ -85,6 +86,7 @@ fn order_what_is_due(folder: Path, server: Circulation, edit problems: Set<Text>
 
   save_and_tell(folder, (edit saved, edit news) => {
     library.catalog.recall_volumes(edit saved.volumes)
+    _ = desk.scrap_shared(edit saved, desk.waiting_orders(saved), edit news)
     desk.record_returns(edit saved, returns, edit news)
     serve_everyone(edit saved, library, edit news)
   })
@@ -119,6 +121,7 @@ fn record_finished(
 ) -> LetDown {
   claim keeps_every_history(old saved, saved)
 
+  waiting = desk.waiting_orders(saved)
   var let_down = LetDown()
   for (id, progress) in finished {
     invariant keeps_every_history(old saved, saved)
@@ -128,6 +131,10 @@ fn record_finished(
     if not order.stage.delivers or not order.not_loaded.is_empty() {
       let_down.get_or_insert(id.patron, []).extend(order.books_at_fault())
     }
+  }
+
+  for id in desk.scrap_shared(edit saved, waiting, edit news) {
+    _ = let_down.get_or_insert(id.patron, [])
   }
 
   let_down
