@@ -838,6 +838,21 @@ test "a deleted book still scraps its cartridge while another's record can't be 
   })
 }
 
+fn empty_the_catalog() {
+  for id in Peers.books.keys() { Peers.remove_book(id) }
+}
+
+test "an empty catalog isn't believed, and the shelf outlasts it" {
+  with_library([ada(["sea"])], () => {
+    _ = dispatch("run")
+    empty_the_catalog()
+    for command in ["run", "mail"] { expect run_command(command).exit_code == 3 }
+
+    for id in book_ids { Peers.put_book(fake_book(id)) }
+    expect dispatch("mail").has("Cartridge C1, order ada-1")
+  })
+}
+
 test "a volume stays read when its recording is replaced in the catalog, or can't be read there" {
   with_library([FakePatron { ..ada(["saga"]), has_read: ["saga1"] }], () => {
     _ = dispatch("run")
