@@ -93,3 +93,17 @@ test "a list that can't be read whole isn't used at all" {
     "the pages of books go in a circle"
   )
 }
+
+test "a catalog is refused just when none of its pages has a record" (has_record: [Bool; 3]) {
+  books = each(dune, `{}`)
+  pages = List.filled_by(3, at => {
+    items: List<Str> = if has_record[at] { [books] } else { [] }
+    page(items, next: if at < 2 { "{at}" } else { "" })
+  })
+
+  if has_record.has(true) {
+    expect library_from(pages + [page([ada])]).patrons.size == 1
+  } else {
+    expect library_from(pages + [page([ada])]) fails :unfinished(_)
+  }
+}

@@ -853,6 +853,33 @@ test "an empty catalog isn't believed, and the shelf outlasts it" {
   })
 }
 
+test "every command takes an empty catalog as it does one that can't be read" {
+  with_library([FakePatron { ..ada(["sea", "crime"]), limit: 1 }], () => {
+    _ = dispatch("run")
+    expect mail_with_no_printer() == 3
+    Peers.put_patron(ada(["sea", "crime"]))
+    _ = dispatch("run")
+
+    before = read_file_bytes("data/ledger")
+    empty_the_catalog()
+    expect run_command(each("run", "mail", "reprint 1")) == CommandResult {
+      exit_code: 3,
+      stderr: "dispatch: can't read the books: the catalog is empty\n",
+    }
+
+    expect read_file_bytes("data/ledger") == before
+  })
+}
+
+test "so does a repair" {
+  with_library([ada(["sea", "crime"])], () => {
+    Peers.set_jams(1)
+    result = run_during(empty_the_catalog)
+    expect result.exit_code == 3 and result.stderr.contains("repairs must wait")
+    expect not result.stdout.contains("scrapped") and Peers.orders.size == 2
+  })
+}
+
 test "a volume stays read when its recording is replaced in the catalog, or can't be read there" {
   with_library([FakePatron { ..ada(["saga"]), has_read: ["saga1"] }], () => {
     _ = dispatch("run")
