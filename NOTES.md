@@ -17,8 +17,6 @@
   the unread earlier ones first.
 - **What if a limit is lowered below what a patron already has?** Nothing is recalled or canceled.
   Nothing more is ordered, and a finished cartridge isn't mailed, until there's room for it.
-- **Is an empty catalog believed?** Yes. If the server answers with no books, or leaves some out,
-  the loaded cartridges that have them are scrapped. They could be held for the staff instead.
 - **Can two series have the same name?** Not here. They count as one, whoever wrote them.
 - **Does `has_read` begin a series?** No, only a returned cartridge does. Otherwise the next volume
   comes only for a wish or a taste.
@@ -75,6 +73,8 @@
 - A run reads the circulation server at its start, and reads the catalog and the patrons again
   before each round of repairs. If it can't, those repairs wait for the next run. A cartridge that's
   copied whole is next inspected by `mail` or the next run, which read the server afresh.
+- A catalog with no records at all counts as one that can't be read: nothing is ordered, scrapped or
+  listed by it, and the exit code is 3. One that only lacks some books is believed.
 - A book or a patron whose record can't be read is reported and left out, and the exit code is 3.
   If an id is listed twice, both records have to be readable, and the last one counts.
 - A loaded cartridge is held while its patron is missing from the circulation server, or one of its

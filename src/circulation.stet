@@ -36,6 +36,12 @@ pub fn Circulation.library(self) -> Library {
   var books = List<Book>(), patrons = Map<PatronId, Patron>(), problems = List<Text>()
   unreadable_books =
     @each_record("books", edit problems, raw => books.push(raw.decode<BookRecord>().book()))
+
+  // That's far likelier to be the server's fault than the truth, and would scrap the whole shelf.
+  if books.is_empty() and unreadable_books.is_empty() {
+    fail Failure.unfinished("can't read the books: the catalog is empty")
+  }
+
   unreadable_patrons = @each_record("patrons", edit problems, raw => {
     patron = raw.decode<PatronRecord>().patron()
     patrons[patron.id] = patron

@@ -79,7 +79,13 @@ fn records(sample: Str, id: Str, entries: [Entry]) -> Text {
 }
 
 test "just the ids whose records can all be read are used" (entries: List<Entry>) {
-  library = library_from([records(dune, "b1", entries), records(ada, "ada", entries)])
+  pages = [records(dune, "b1", entries), records(ada, "ada", entries)]
+  if entries.is_empty() {
+    expect library_from(pages) fails :unfinished(_)
+    return
+  }
+
+  library = library_from(pages)
   for id in Name.all {
     own = entries.filter(entry => entry.id == id)
     is_used = not own.is_empty() and own.all(entry => entry.is_readable)

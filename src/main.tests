@@ -1268,10 +1268,15 @@ fn Story.command(edit self, arguments: Str) -> CommandResult {
   result
 }
 
-// Runs a command that reads the catalog. Only a garbled record may keep it from succeeding.
+// Runs a command that reads the catalog. Only a garbled record, or none at all, may fail it.
 fn Story.work(edit self, arguments: Str) {
   @listed.update(Peers.books.values())
   result = @command(arguments)
+  if Peers.books.is_empty() {
+    expect result.exit_code == 3 and result.stdout == ""
+    return
+  }
+
   has_garbled = Peers.books.any((_, book) => book.is_garbled)
   expect result.exit_code == if has_garbled { 3 } else { 0 }
   expect result.stderr.lines().all(line => {
