@@ -17,6 +17,12 @@ pub fn record_returns(edit ledger: Ledger, scans: [Return], edit news: Text) {
   claim keeps_every_history(old ledger, ledger)
   claim returns_only_scanned(old ledger, ledger, scans)
 
+  // No return is handled again, and none that's still to come is passed over.
+  claim every scan in scans { scan.id <= ledger.last_return }
+  claim ledger.last_return >= old ledger.last_return
+  claim ledger.last_return == old ledger.last_return
+    or scans.any(scan => scan.id == ledger.last_return)
+
   for item in scans {
     invariant keeps_every_history(old ledger, ledger)
     invariant ledger.last_return >= old ledger.last_return

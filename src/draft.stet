@@ -142,10 +142,10 @@ pub fn Draft.offer(edit self, id: BookId, repeat: WishId? = none) -> Refusal? {
 
   book = @catalog.books[id]
   item = Item { book: id, title: book.title, repeat }
+  @size_limit = @size_limit_with(id)
   prove is_due(@account, @patron, @catalog, item)
   @items.push(item)
   @space_left -= book.megabytes
-  @size_limit = @size_limit_with(id)
   @had.add(@catalog.work_of(id))
   if book.volume is some(volume) { @volumes.add(volume) }
 

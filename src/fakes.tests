@@ -75,7 +75,7 @@ pub shared type Servers {
   pub books: Map<Text, FakeBook>,
   patrons: Map<Text, FakePatron> = Map(),
   pub orders: Map<Text, FakeOrder> = Map(),
-  returns: List<Text> = [],
+  returns: List<Text?> = [],         // by id, from 1
   coming_scan: (Int, Text)? = none,  // how many calls come before it, and the order
   cartridges_used: Int = 0,
   barcodes: List<Text> = [],  // for the next orders, in place of new ones
@@ -95,6 +95,7 @@ pub fn Servers.remove_book(edit self, id: Str) { @books.retain((each, _) => each
 pub fn Servers.put_patron(edit self, patron: FakePatron) { @patrons[patron.id] = patron }
 pub fn Servers.remove_patron(edit self, id: Str) { _ = @patrons.swap_remove(id) }
 pub fn Servers.take_back(edit self, order: Str) { @returns.push(order) }
+pub fn Servers.skip_return_ids(edit self, count: Int) { @returns.grow_by(count, none) }
 pub fn Servers.set_barcodes(edit self, barcodes: [Text]) { @barcodes = barcodes }
 pub fn Servers.set_copy_time(edit self, time: Duration) { @copy_time = time }
 pub fn Servers.set_broken(edit self, books: [Text]) { @broken = books }
@@ -148,7 +149,8 @@ fn page(records: [Text], request: PeerRequest) -> FakeResponse {
 fn Servers.returns_page(self, request: PeerRequest) -> FakeResponse {
   after = request.query["after"].to_int() else panic("a bad id")
   var items = List<Text>()
-  for at, order in @returns {
+  for at, scan in @returns {
+    order = scan else continue
     if at < after or items.size == 2 { continue }
     items.push(json.object().put("id", at + 1).put("order", order).finish())
   }

@@ -161,6 +161,9 @@ fn lists_to_print(saved: Ledger, library: Library, edit news: Text) -> List<Size
 fn mark_printed(edit saved: Ledger, library: Library, list: Size) {
   claim keeps_every_history(old saved, saved)
 
+  // No later list counts as printed along with this one.
+  claim saved.lists_printed <= list or saved.lists_printed == old saved.lists_printed
+
   on_other_lists = saved.unaddressed.filter(id => saved.order(id).mailing_list != list)
   on_this_list = still_out(saved, list).filter(id => missing_record(saved, library, id) is not none)
   saved.unaddressed = on_other_lists + on_this_list

@@ -519,6 +519,28 @@ test "a list that couldn't be printed comes out the next time" {
   })
 }
 
+// Leaves lists 1 and 2 to be printed, with C1 and C2.
+fn make_two_unprinted_lists() {
+  for limit in 1..=2 {
+    Peers.put_patron(FakePatron { ..ada(["sea", "crime"]), limit })
+    _ = dispatch("run")
+    expect mail_with_no_printer() == 3
+  }
+}
+
+test "so does a second list, if the printer stops after the first" {
+  with_library([], () => {
+    make_two_unprinted_lists()
+    process = start_command("mail")
+    while process.stdout().is_empty() and process.exit_code() is none { wait(1ms) }
+    process.close_output()
+    expect process.wait_for_exit(1m) == 3 and process.stdout().ends_with("End of mailing list 1.\n")
+
+    lines = dispatch("mail")
+    expect lines[0] == "Mailing list 2: 1 cartridge" and lines.has("Cartridge C2, order ada-2")
+  })
+}
+
 test "a list that comes out while its patron is gone comes out again once they're back" {
   with_library([ada(["sea"])], () => {
     _ = dispatch("run")
@@ -960,6 +982,18 @@ test "whatever changes during a run, a repair has the books that a new patron's 
   })
 }
 
+test "a repair knows the volumes that have left the catalog" {
+  patron = FakePatron { ..ada([]), tastes: [:series("saga")], limit: 1, cartridge_megabytes: 100 }
+  with_library([patron], () => {
+    expect books_listed(round()) == ["saga1"]
+    Peers.remove_book("saga1")
+    Peers.put_book(retold(1))
+    Peers.set_jams(1)
+    _ = dispatch("run")
+    expect Peers.books_of("ada-2") == ["saga2"] and Peers.books_of("ada-3") == ["saga2"]
+  })
+}
+
 test "copies are still followed when the records can't be read again, and the repair waits" {
   with_library([ada(["sea", "crime"])], () => {
     Peers.set_jams(1)
@@ -1020,6 +1054,15 @@ test "a return that's scanned twice frees one place, and an unknown one is repor
     for name in ["ada-1", "ada-9", "ada-1"] { Peers.take_back(name) }
     expect dispatch("run")[0] == "A return names ada-9, which isn't an order."
     expect dispatch("run").size == 1 and Peers.orders.size == 2
+  })
+}
+
+test "a return is handled once, though the ids skip" {
+  with_library([ada(["sea"])], () => {
+    Peers.skip_return_ids(4)
+    Peers.take_back("nobody-1")
+    notice = "A return names nobody-1, which isn't an order."
+    expect List.filled_by(3, _ => dispatch("run").has(notice)) == [true, false, false]
   })
 }
 
@@ -1570,6 +1613,14 @@ test "whatever fails, a cartridge is on one list, and a second printing says so"
 
     expect dispatch("mail") == ["There's nothing to mail."]
     expect dispatch("show ada")[0].ends_with("out, cartridge C1, mailing list 1")
+  })
+}
+
+test "whatever fails, no list goes unprinted" {
+  with_library([], () => {
+    make_two_unprinted_lists()
+    printed = simulate(() => run_command("mail")).stdout + run_command("mail").stdout
+    for list in 1..=2 { expect printed.contains("End of mailing list {list}.") }
   })
 }
 

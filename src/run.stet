@@ -1,7 +1,7 @@
 // The command `run`: it orders what's due, and follows the orders until they're copied.
 import tasks
 import ./account { Account }
-import ./catalog { BookId }
+import ./catalog { BookId, Catalog }
 import ./circulation { Circulation, Library }
 import ./desk { Job }
 import ./duplication { Duplicator, Progress }
@@ -26,9 +26,16 @@ spec fn has_fresh_records() -> Bool {
   after poll returned _ { Circulation.library returned _ }
 }
 
+// Without those, a new recording of a volume that's been read would pass for a new book.
+spec fn knows_former_volumes() -> Bool {
+  after Circulation.library returned _ { Catalog.recall_volumes returned _ }
+}
+
 pub fn run(folder: Path, server: Circulation, duplicator: Duplicator, wait: Duration) {
   claim before Account.place { has_fresh_records() }
   claim before desk.scrap_or_hold { has_fresh_records() }
+  claim before Account.place { knows_former_volumes() }
+  claim before desk.scrap_or_hold { knows_former_volumes() }
   claim never uses Account.scrap except [desk.scrap_or_hold, desk.scrap_shared]
 
   var problems = Set<Text>()
