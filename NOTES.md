@@ -1,29 +1,16 @@
 # Notes
 
 ## Open questions
-- **What do the two servers' APIs look like?** SPEC.md doesn't say, so README.md defines them.
-- **When is a volume read?** When its cartridge comes back, or when the patron's record lists it.
-  One that's only in the mail may still be lost, so the next volume waits for its return, unless
-  it follows on the same cartridge.
-- **What if the catalog lacks a volume?** The series stops at the gap, for those who haven't read
-  it. That's the safer reading, but the patron then waits until the library lists the volume.
-- **What is a book that has left the catalog?** The volume that it was when `run` or `mail` last saw
-  it, so it still counts as had and as read. So correct a wrong volume number, and don't just delete
-  the book. An id in `has_read` that was never seen in the catalog can't be matched to a volume.
-- **When was a return scanned?** The server doesn't say. So a stray scan that it reports only after
-  `mail` has asked for the returns, which is the last thing that it reads, can't be told from a real
-  return. Its books count as read. A time on each return would close this.
-- **Does a wish override an exclusion, or a series' order?** No. A wish for a later volume brings
-  the unread earlier ones first.
-- **What if a limit is lowered below what a patron already has?** Nothing is recalled or canceled.
-  Nothing more is ordered, and a finished cartridge isn't mailed, until there's room for it.
-- **Can two series have the same name?** Not here. They count as one, whoever wrote them.
-- **Does `has_read` begin a series?** No, only a returned cartridge does. Otherwise the next volume
-  comes only for a wish or a taste.
-- **Is `again` for a lost book a wish for its replacement?** No. The replacement comes, and then one
-  more copy.
-- **Should a return that can't be read be skipped?** It stops every command but `show` and `init`
-  until the server mends it, since skipping it would leave a cartridge out for good.
+- **Should several bad recordings take turns with the good books?** Each is tried again after its
+  week. If runs are a week or more apart, three of them, or two if copies outlast the wait, use up all
+  of a patron's tries until the staff withdraw one. A longer rest would end that, but would also keep
+  a good book away for over a week after a jam.
+- **Is a cartridge read if it's returned after a list said "Don't mail this"?** Yes, since an earlier
+  printing may have sent it. If it never left, the staff have to use `lost`, and not scan it.
+- **What if a book on a reprinted list has no readable record?** If the patron has any exclusions,
+  it might be excluded, so there's no address until the record is back.
+- **Has an order left the shelf if its list was never printed?** Yes, so its barcode may be used
+  again. The later order is then mailed, and the earlier has no address and needs `lost`.
 
 ## Rules that must always hold
 1. I never get a book twice, unless I ask for it again or it was lost. Asking once gets one copy.
@@ -40,6 +27,20 @@
     order also names.
 
 ## Other rules
+- A volume is read when its cartridge comes back, or when the patron's record lists it. So the next
+  volume waits for its return, unless it follows on the same cartridge.
+- If the catalog lacks a volume, the series stops at the gap for those who haven't read it.
+- A book that has left the catalog is the volume that it was when `run` or `mail` last saw it, so it
+  still counts as had and as read. So correct a wrong volume number, and don't just delete the book.
+  An id in `has_read` that was never seen in the catalog can't be matched to a volume.
+- Two series with the same name count as one, whoever wrote them.
+- Only a returned cartridge begins a series. After `has_read`, the next volume comes only for a wish
+  or a taste.
+- A wish overrides neither an exclusion nor a series' order. A wish for a later volume brings the
+  unread earlier ones first.
+- If a limit is lowered below what a patron has, nothing is recalled or canceled. Nothing more is
+  ordered, and a finished cartridge isn't mailed, until there's room for it.
+- `again` for a lost book isn't a wish for its replacement. That comes, and then one more copy.
 - Only a wish marked `again` asks for a second copy. It waits until the first has come back,
   in whichever recording.
 - Authors, subjects and series are compared without regard to case or spaces at the ends.
@@ -82,11 +83,13 @@
 - A list that may not have been printed whole is printed again by the next `mail`, and says so. A
   list that's printed again has only the cartridges that are still out.
 - A cartridge is out once its list is saved. A list that's printed again has no address for one with
-  a book that's now excluded, and names the first. It stays out until it's returned or lost. Nor is
-  there an address if the patron has any exclusions, and one of its books has no readable record.
+  a book that's now excluded, and names the first. It stays out until it's returned or lost.
 - If `mail` prints a cartridge without an address, as a record is missing, it prints that list again
   once the record is back. Until then it reports the cartridge as held, unless it's lost.
 - A cartridge is lost only when the staff say so. It can't be before it's loaded or once it's back.
 - A lost cartridge that turns up stays lost: its books don't count as read, and are still replaced.
 - A cartridge that's scanned as a return before it's mailed is scrapped. If it's still on order, it
   keeps its place until the duplicator has finished with it.
+- A stray scan that the server reports only after `mail` has asked for the returns, which is the last
+  thing that it reads, can't be told from a real return. Its books count as read.
+- A return that can't be read stops every command but `show` and `init`, until the server mends it.

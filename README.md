@@ -107,7 +107,8 @@ src/promises.stet defines the terms. Two recordings of one volume are one book, 
 stands at that command. A book that has left the catalog is the volume that the ledger last noted.
 
 - A book is ordered only if the patron hasn't had it (lost copies don't count), or has asked for it
-  again and has no copy out or on order. One such wish never brings two copies, unless one is lost.
+  again and has no copy out or on order. One such wish never brings two copies, unless one is lost,
+  and then any recording may replace it.
 - It's judged again at mailing. A cartridge isn't marked as mailed if it has a book twice, or one
   that's out already, or one that the patron has read and that wasn't ordered for an unmet wish.
 - A cartridge is neither ordered nor marked as mailed with a volume whose earlier volumes aren't
@@ -126,17 +127,25 @@ stands at that command. A book that has left the catalog is the volume that the 
 - Once a run has polled the duplicator, it reads the catalog and the patrons again before it orders
   anything or scraps a cartridge that fails inspection. `mail` and `reprint` ask for the returns
   after those records, and before they mark or list anything. That they use the answers is tested.
+- Each time that a run reads the catalog, it recalls the volumes that have left it before it orders.
+- A cartridge's entry on a list has an address only if the patron excludes nothing, or the catalog
+  has all of its books and none is excluded.
+- Recording returns moves the ledger's place to the highest id among them, and never back. Marking a
+  list as printed marks no later one.
 
 Otherwise the proofs stop at the accounts. They don't cover the records that a command passes in,
-the ledger's count of the returns seen and the lists printed, the bytes in the file, the lock between
-commands, or what's sent to the duplicator and printed. Apart from the one on saved history, they
-cover changes that are made through an account's methods, as all are now.
+which lists it prints, the bytes in the file, the lock between commands, or the rest of what's sent
+to the duplicator and printed. Apart from the one on saved history, they cover changes that are made
+through an account's methods, as all are now.
 
 ## What's only tested
 
 - That books do get sent, which ones are chosen, and that failed and lost ones are sent again.
+- That one bad recording is found and reported, and keeps no other book away, however far apart the
+  runs are. That the books come after a jam.
+- That orders which share a barcode aren't listed, and that an empty catalog isn't believed.
 - Reading the servers, saving the ledger and printing the lists. That every return is recorded, and
-  that `run` and `mail` note each book's volume before they decide.
+  that `mail` notes each book's volume before it decides.
 - All the promises from the reader's side, in generated stories of two patrons. The catalog and
   their records change between commands, returns are stray, doubled or late, and cartridges are
   lost before and after mailing.
@@ -151,4 +160,4 @@ cover changes that are made through an account's methods, as all are now.
 ## What's checked as it runs
 
 - The ledger's checksum, each time that it's read.
-- That a cartridge is loaded and on the shelf, when it's mailed or fails its inspection.
+- That a cartridge is loaded and on the shelf, when it's mailed or scrapped from there.
