@@ -1233,6 +1233,7 @@ fn story_books() -> List<FakeBook> { [retold(1), retold(2)] + book_ids.map(id =>
 type Story {
   readers: List<Reader>,  // in the order of Who
   listed: Listed = Listed {},
+  has_new_rest: Bool = false,  // A failure has set a book aside since the last week's wait.
 }
 
 fn Story.new() -> Story {
@@ -1303,6 +1304,8 @@ fn Story.choose(self, who: Who, place: Place, pick: Pick) -> Text? {
 fn Story.command(edit self, arguments: Str) -> CommandResult {
   for reader in @readers { Peers.put_patron(reader.patron) }
   result = run_command(arguments)
+  has_failure = result.stdout.contains(" failed.") or result.stdout.contains("couldn't load")
+  if has_failure and result.stdout.contains("keeps failing") { @has_new_rest = true }
   for edit reader in @readers {
     reader.hear(result.stderr + result.stdout, Peers.orders)
     reader.get_mail(result.stdout, Peers.orders, @listed)
@@ -1344,8 +1347,17 @@ fn Story.read_until_nothing_comes(edit self) {
     }
 
     @spend(Day {})
-    if Who.all.all(who => @choose(who, :at_home, 0) is none) { return }
+    if Who.all.any(who => @choose(who, :at_home, 0) is not none) { continue }
+
+    // A jam or a bad copy from before the troubles ended may have been reported only now.
+    if not @has_new_rest { return }
+    @wait_a_week()
   }
+}
+
+fn Story.wait_a_week(edit self) {
+  wait(24h * 7)
+  @has_new_rest = false
 }
 
 // The troubles end, and all that's owed has to come.
@@ -1353,7 +1365,7 @@ fn Story.end(edit self) {
   Peers.set_broken([])
   Peers.set_fatal([])
   for book in story_books() { Peers.put_book(book) }
-  wait(24h * 7)
+  @wait_a_week()
 
   // At first they ask for nothing, so a lost book can come only as a replacement.
   patrons = @readers.map(reader => FakePatron { ..reader.patron, limit: 3, exclusions: [] })
@@ -1389,6 +1401,13 @@ fn tell(days: [Day]) {
 test "whatever happens the promises hold, and in the end every book is read" (days: Days) {
   set_time_limit(120s)
   tell(days)
+}
+
+test "a jam may cost a mended recording another week, and no more" {
+  tell([
+    Day { noon: :damage_fatally(2) },
+    Day { morning: :give_back(:ada, 0), noon: :jam, has_mail: false },
+  ])
 }
 
 // Generated stories seldom pair the right two books, so this tries each change to each book.
