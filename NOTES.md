@@ -1,30 +1,31 @@
 # Notes
 
 ## Open questions
-- **Should several bad recordings take turns with the good books?** Each is tried again after its
-  week. If runs are a week or more apart, three of them, or two if copies outlast the wait, use up all
-  of a patron's tries until the staff withdraw one. A longer rest would end that, but would also keep
-  a good book away for over a week after a jam.
-- **Is a cartridge read if it's returned after a list said "Don't mail this"?** Yes, since an earlier
-  printing may have sent it. If it never left, the staff have to use `lost`, and not scan it.
-- **What if a book on a reprinted list has no readable record?** If the patron has any exclusions,
-  it might be excluded, so there's no address until the record is back.
-- **Has an order left the shelf if its list was never printed?** Yes, so its barcode may be used
-  again. The later order is then mailed, and the earlier has no address and needs `lost`.
+- **Is `"loan_days": null` "any other value"?** Yes, so it makes the record unreadable. A patron with
+  the usual loan has no such field.
+- **Should a cartridge be chased if its list said "Don't mail this", or was never printed?** It is,
+  since it's out, and may have been sent. If it never left, the staff have to use `lost`, or its
+  patron is reminded of it and its write-off counts toward a pause.
 
 ## Rules that must always hold
-1. I never get a book twice, unless I ask for it again or it was lost. Asking once gets one copy.
+1. I never get a book twice, unless I ask for it again or it was lost or written off. Asking once
+   gets one copy.
 2. I'm never sent a later volume ahead of an earlier one that I haven't read.
 3. My cartridges that are out or on order never exceed my limit.
 4. I'm never sent what I've excluded, and no order is more than my cartridge holds.
 5. My record shows only the books that were really loaded, so one that failed can still come.
-6. If my cartridge is lost, its books are sent again, once, in whichever recording.
+6. If my cartridge is lost or written off, its books are sent again, once, in whichever recording.
+   They wait while I'm paused, and aren't owed if a written-off cartridge has brought them back.
 7. A crash, a lost reply or two runs at once never doubles my order or leaves it stranded.
 8. My history is never dropped or rewritten, and only a cartridge that I was mailed counts as read.
 9. One recording that can't be copied never keeps my other books from me for good, and its repair
    never sends a volume ahead of an earlier one.
 10. No list gives my address for a book that I've excluded, or for a cartridge that another waiting
     order also names.
+11. My cartridge is never written off unless a reminder for it was printed at least 28 days before,
+    and it hasn't been renewed since.
+12. Once a written-off cartridge is recorded as back, no new list has its books for me, unless I ask
+    again.
 
 ## Other rules
 - A volume is read when its cartridge comes back, or when the patron's record lists it. So the next
@@ -58,13 +59,16 @@
 - Waiting orders that have one barcode are all scrapped, and the staff are told to erase it. So is a
   waiting order whose barcode is reported for a bad copy. A barcode is free once its order is mailed,
   scanned, lost or scrapped. If it's then used for a waiting or listed order, a reprint of the
-  earlier list has no address for it.
+  earlier list has no address for it. That holds even if the earlier list was never printed: the
+  later order is mailed, and the earlier needs `lost`.
 - A run orders again for a patron at most twice. Further repairs wait for the next run.
 - A repair goes by the records as they now stand. So it has the failed order's books unless, say,
   the patron has made a new wish or dropped the wish or taste that brought them.
 - A book that fails to load twice, however far apart, is set aside for that patron for a week from
   when the latest failure is recorded. The run that records it says so, even if nobody wished for
   the book. README.md says how a book that fails whole orders is found.
+- Bad recordings don't take turns with the good books. Each is tried again after its week, even if
+  several of them then use up a patron's tries.
 - An order that the duplicator has forgotten is placed again under the same name. One that it never
   finishes keeps its place, until someone fails it there.
 - An order has failed outright if placing it is answered with 422. After any other refusal it's
@@ -73,7 +77,8 @@
   of 32 that all find the duplicator down: no answer, or status 401, 403, 408, 429 or 502 to 504.
 - A run reads the circulation server at its start, and reads the catalog and the patrons again
   before each round of repairs. If it can't, those repairs wait for the next run. A cartridge that's
-  copied whole is next inspected by `mail` or the next run, which read the server afresh.
+  copied whole is next inspected by `mail` or the next run, which read the server afresh. But one
+  with a book that has come back late is inspected at once, as for a repair.
 - A catalog with no records at all counts as one that can't be read: nothing is ordered, scrapped or
   listed by it, and the exit code is 3. One that only lacks some books is believed.
 - A book or a patron whose record can't be read is reported and left out, and the exit code is 3.
@@ -83,13 +88,33 @@
 - A list that may not have been printed whole is printed again by the next `mail`, and says so. A
   list that's printed again has only the cartridges that are still out.
 - A cartridge is out once its list is saved. A list that's printed again has no address for one with
-  a book that's now excluded, and names the first. It stays out until it's returned or lost.
+  a book that's now excluded, and names the first. It stays out until it's returned, lost or written
+  off, and counts as read if it's returned, since an earlier printing may have sent it.
+- If a patron has any exclusions, a reprinted list has no address for their cartridge while one of
+  its books has no readable record.
 - If `mail` prints a cartridge without an address, as a record is missing, it prints that list again
-  once the record is back. Until then it reports the cartridge as held, unless it's lost.
-- A cartridge is lost only when the staff say so. It can't be before it's loaded or once it's back.
+  once the record is back. Until then it reports the cartridge as held, while it's still out.
+- A cartridge is lost only when the staff say so. It can't be before it's loaded, or once it's back
+  or written off.
 - A lost cartridge that turns up stays lost: its books don't count as read, and are still replaced.
 - A cartridge that's scanned as a return before it's mailed is scrapped. If it's still on order, it
   keeps its place until the duplicator has finished with it.
 - A stray scan that the server reports only after `mail` has asked for the returns, which is the last
   thing that it reads, can't be told from a real return. Its books count as read.
-- A return that can't be read stops every command but `show` and `init`, until the server mends it.
+- A return that can't be read stops every command but `show`, `init`, `renew` and `resume`, until
+  the server mends it.
+- A loan's length is the patron's `loan_days` when the list is made. A renewal doesn't change it.
+- `remind` doesn't read the catalog. It saves the returns, and tells of them on standard error.
+- A reminder dates from the day that its letter was printed whole. It doesn't count for a cartridge
+  that was renewed while `remind` was running.
+- If the printer fails, only the letter that was cut short is repeated. A kill repeats at most a
+  tenth of the letters, rounded up.
+- A cartridge that's had its reminder is written off even if its patron has no readable record.
+- The rules above for replacing a lost book go for a written-off one too.
+- A replacement for a cartridge that came back late is scrapped by the `run` or `mail` that next
+  inspects it, and not by `remind` or `lost`.
+- `renew` and `resume` go by the ledger, so they don't know of a scan that no command has recorded.
+- Only a cartridge that was out or written off ends a pause. One that's `lost` neither counts toward
+  a pause nor ends it by turning up. A run records returns before it counts its write-offs.
+- A paused patron's orders that were already placed are still copied, and then held. A failed one is
+  repaired after the pause. A run says that they're paused only if it can read their record.
