@@ -1,6 +1,8 @@
 // One patron's cartridges, from the order to the return.
 import bytes { Bytes }
+import time { Date }
 import ./catalog { BookId, Catalog }
+import ./loan { Loan, usual_days }
 import ./patron { Patron, WishId }
 import ./promises {
   cartridges_out, changes_only, has_no_unasked_book, has_no_unasked_copy, keeps_history, may_mail,
@@ -32,7 +34,8 @@ pub data Order {
   not_loaded: List<BookId> = [],
   mailing_list: Size? = none,
   came_back_early: Bool = false,  // It was scanned as a return before its copy was reported.
-  reported: Moment? = none,       // when its copy or failure was recorded. Older ledgers lack this.
+  reported: Moment? = none,  // when its copy or failure was recorded. Older ledgers lack this.
+  loan: Loan? = none,  // once it's mailed. Older ledgers lack this too, so read `present_loan`.
 }
 
 pub fn Order.books(self) -> List<BookId> { @items.map(item => item.book) }
@@ -44,6 +47,9 @@ pub fn Order.books_at_fault(self) -> List<BookId> {
 }
 
 pub fn Order.barcode(self) -> Str { @cartridge else panic("only a loaded order has a barcode") }
+
+// A cartridge that was mailed before loans were recorded has the usual one, from its order.
+pub fn Order.present_loan(self) -> Loan { @loan else Loan(time.date(@placed), usual_days) }
 
 // Orders are never removed, so each is known by its position. A report that doesn't suit an order's
 // stage, such as one that comes a second time, changes nothing, and its method returns false.
@@ -201,16 +207,25 @@ pub fn Account.has_room_in_mail(self, patron: Patron) -> Bool {
   @orders.count(order => order.stage is :mailed) < patron.limit
 }
 
-pub fn Account.mail(edit self, at: Size, list: Size, patron: Patron, catalog: Catalog) {
+pub fn Account.mail(
+  edit self,
+  at: Size,
+  list: Size,
+  patron: Patron,
+  catalog: Catalog,
+  today: Date,
+) {
   require at < @orders.size and @orders[at].stage is :ready
   proved require @has_room_in_mail(patron) and may_mail(self, patron, catalog, @orders[at].items)
   claim cartridges_out(self) <= patron.limit
   claim if has_no_unasked_book(old self, catalog) { has_no_unasked_book(self, catalog) }
   claim @orders[at].stage is :mailed and @orders[at].items == (old @orders)[at].items
   claim @orders[at].mailing_list == list and changes_only(at, old self, self)
+  claim @orders[at].loan is some(made) and time.days_between(today, made.due) == patron.loan_days
 
   @orders[at].stage = :mailed
   @orders[at].mailing_list = list
+  @orders[at].loan = Loan(today, patron.loan_days)
 }
 
 // A cartridge that reaches the returns desk without having been mailed wasn't read, and is no

@@ -12,7 +12,7 @@ test "a cartridge holds its place from the order to the return" {
   var account = with_order(["sea1"])
   expect not account.has_room(patron)
   expect account.record_copy(0, "C1", ["sea1"], now) and not account.has_room(patron)
-  account.mail(0, 1, patron, library())
+  account.mail(0, 1, patron, library(), time.date(now))
   expect not account.has_room(patron)
   expect account.record_return(0) and account.has_room(patron)
 }

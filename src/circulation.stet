@@ -5,6 +5,7 @@ import unicode { name_key }
 import web
 import ./catalog { Book, BookId, Catalog, Megabytes, Topic, Volume, VolumeNumber }
 import ./failure { Failure }
+import ./loan { LoanDays, usual_days }
 import ./patron { Patron, PatronId, Wish }
 import ./wire { Id }
 
@@ -171,6 +172,7 @@ data PatronRecord is Json {
   tastes: List<TopicRecord> = [],
   wishes: List<WishRecord> = [],
   has_read: List<Text> = [],
+  loan_days: LoanDays = usual_days,
 }
 
 fn PatronRecord.patron(self) -> Patron {
@@ -180,6 +182,7 @@ fn PatronRecord.patron(self) -> Patron {
     address: @address.filter(line => not line.is_blank()).map(line => replace_control_chars(line)),
     limit: @limit,
     space: @cartridge_megabytes,
+    loan_days: @loan_days,
     tastes: @tastes.map(topic),
     exclusions: @exclusions.map(topic),
     wishes: @wishes.map(wish => Wish { id: wish.id, book: wish.book, again: wish.again }),

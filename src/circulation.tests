@@ -60,6 +60,19 @@ test "a bad record is reported and left out" {
   expect library.patrons.keys() == ["bo"] and library.problems.size == 1
 }
 
+test "loan_days is a whole number from 1 to 365, and 42 if it's left out" {
+  expect library_from([page([dune]), page([ada])]).patrons["ada"].loan_days == 42
+
+  value = each("1", "365", "0", "366", "-1", "7.5", `"7"`, "null", "true", "[]")
+  patron = ada.replace(`"id"`, "\"loan_days\": {value}, \"id\"")
+  library = library_from([page([dune]), page([patron])])
+  if value is "1" | "365" {
+    expect library.patrons["ada"].loan_days == value.to_int()
+  } else {
+    expect library.patrons.is_empty() and library.problems.size == 1
+  }
+}
+
 test "a patron is left out even if an earlier page had them" {
   edited = ada.replace(`"subject"`, `"genre"`)
   library = library_from([page([dune]), page([ada], next: "2"), page([edited])])

@@ -15,6 +15,7 @@ pub data FakePatron {
   exclusions: List<FakeTopic> = [],
   wishes: List<FakeWish> = [],
   has_read: List<Text> = [],
+  loan_days: Int? = none,
 }
 
 FakePatron is Json

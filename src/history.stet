@@ -21,6 +21,7 @@ pub fn report(patron: PatronId, account: Account) -> Text {
     text.add("Order {name}, placed {time.date(order.placed)}: {describe(order.stage)}")
     if order.cartridge is some(cartridge) { text.add(", cartridge {cartridge}") }
     if order.mailing_list is some(list) { text.add(", mailing list {list}") }
+    if order.stage is :mailed { text.add(", due {order.present_loan().due}") }
     text.add("\n{contents(order)}")
     for book in order.not_loaded { text.add("  {book} wasn't loaded\n") }
   }

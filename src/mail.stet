@@ -1,4 +1,5 @@
 // The command `mail`: it puts the loaded cartridges on a numbered list, and prints that.
+import time { Date }
 import ./account { Account, Order }
 import ./catalog { BookId }
 import ./circulation { Circulation, Library }
@@ -34,7 +35,7 @@ pub fn mail(folder: Path, server: Circulation) {
     library.catalog.recall_volumes(edit latest.volumes)
     _ = desk.scrap_shared(edit latest, desk.waiting_orders(latest), edit news)
     desk.record_returns(edit latest, returns, edit news)
-    new_list = make_list(edit latest, library, edit news)
+    new_list = make_list(edit latest, library, time.date(Clock.now()), edit news)
   })
 
   lists = lists_to_print(saved, library, edit news)
@@ -76,7 +77,7 @@ fn fail_if_incomplete(library: Library) {
 }
 
 // Returns the new list's number, or none if there's nothing to mail.
-fn make_list(edit saved: Ledger, library: Library, edit news: Text) -> Size? {
+fn make_list(edit saved: Ledger, library: Library, today: Date, edit news: Text) -> Size? {
   claim keeps_every_history(old saved, saved)
 
   list = saved.lists_made + 1
@@ -93,7 +94,7 @@ fn make_list(edit saved: Ledger, library: Library, edit news: Text) -> Size? {
         is some(flaw) {
       desk.scrap_or_hold(edit account, id, flaw, library, edit news)
     } else if account.has_room_in_mail(patron) {
-      account.mail(id.at, list, patron, library.catalog)
+      account.mail(id.at, list, patron, library.catalog, today)
       saved.lists_made = list
     } else {
       news.add("Order {id.name()} is held, as {patron.name} has no room for it.\n")

@@ -1,6 +1,7 @@
 // These tests run the real main on a simulated machine, against the servers in fakes.tests.
 import codec
 import tasks
+import time { Date }
 import server/scenarios {
   Behavior, CommandResult, Peers, checkpoint, peer_address, read_file, read_file_bytes, run_command,
   set_peer, set_peer_behavior, start_command, wait, write_file,
@@ -770,13 +771,14 @@ const old_ledger = """
   dGxlIG9mIEFBQeBKVGl0bGUgb2YgQkFC4MAYL2AAHrAu7jmBZAbg4GDDMda+
   """
 
+fn restore_ledger(base64: Str) {
+  write_file("data/ledger", codec.from_base64(base64.replace("\n", "")) else panic("it's base64"))
+}
+
 test "an older ledger opens, and its shared barcodes and failures are dealt with" {
   cy = FakePatron { ..ada_wishing(["A", "B"]), id: "cy" }
   with_library([ada_wishing(["A"]), bo_wishing(["B"]), cy], () => {
-    write_file(
-      "data/ledger",
-      codec.from_base64(old_ledger.replace("\n", "")) else panic("it's base64"),
-    )
+    restore_ledger(old_ledger)
     Peers.set_barcodes(["X", "Y", "Z"])
     result = run_command(each("run", "mail"))
     expect result.exit_code == 0
@@ -1190,6 +1192,78 @@ test "a cartridge can't be lost before it's made, or after it has come back" {
     expect result.exit_code == 1 and result.stderr.contains("returned")
     _ = dispatch("run")
     expect Peers.orders.size == 1
+  })
+}
+
+// ## Due dates
+
+// Sets the clock to a day in 2027, such as "02-18".
+fn go_to(day: Str, hour: Duration = 9h) {
+  date = Date.parse("2027-{day}") else panic("it's a month and a day")
+  scenarios.move_clock(date.start_of_day() + hour - Clock.now())
+}
+
+// Ada's cartridges hold one book each, and her first ones are listed on 01-07.
+fn with_loans(patron: FakePatron, scene: fn()) {
+  with_library([FakePatron { ..patron, cartridge_megabytes: 100 }], () => {
+    Peers.set_copy_time(0s)
+    go_to("01-07")
+    _ = dispatch("run")
+    _ = dispatch("mail")
+    scene()
+  })
+}
+
+// Returns what `show` says of one of Ada's orders, after its date.
+fn standing(order: Str) -> Text {
+  line = dispatch("show ada").first_where(line => line.starts_with("Order {order},"))
+  "{(line else panic("it's her order")).cut_text(": ").1 else ""}"
+}
+
+test "a cartridge is due 42 days after its list is made, by the date in UTC" {
+  with_library([ada_wishing(["A"])], () => {
+    go_to("01-05")
+    _ = dispatch("run")
+    go_to("01-07", each(1m, 24h - 1m))
+    _ = dispatch("mail")
+    expect standing("ada-1") == "out, cartridge C1, mailing list 1, due 2027-02-18"
+
+    Peers.take_back("ada-1")
+    _ = dispatch("run")
+    expect standing("ada-1") == "returned, cartridge C1, mailing list 1"
+  })
+}
+
+test "a patron's loan_days replaces that, and changing it moves no date" {
+  patron = FakePatron { ..ada_wishing(["A"]), loan_days: 7 }
+  with_loans(patron, () => {
+    expect standing("ada-1").ends_with(", due 2027-01-14")
+    Peers.put_patron(FakePatron { ..patron, loan_days: 90 })
+    for command in ["run", "mail", "reprint 1"] { _ = dispatch(command) }
+    expect standing("ada-1").ends_with(", due 2027-01-14")
+
+    Peers.put_patron(FakePatron { ..patron, loan_days: 0 })
+    result = run_command("run")
+    expect result.exit_code == 3 and result.stderr.contains("left ada out of the patrons")
+  })
+}
+
+// Written by the program before it had loans. Order ada-1, with A, was placed on 01-05, and listed
+// on 01-07.
+const ledger_without_loans = """
+  hi8BBwryELV+a7m/ygABaEVzYWdhM4J2a3OdA0RzYWdhRXNhZ2ExgnZrc50BRHNhZ2FFc2FnYTKCdmtznQJEc2FnYUVz
+  YWdhNIJ2a3OdBERzYWdhAWJDYWRhgbKkoQj2CXcSZhsXJnlkWnI+lUGpoQNsLaxLsXFKVGl0bGUgb2YgQUFB4MBlAmAA
+  HpDLwtROZAYevgbD1E5kBgFHQy1hZGEtMWCqKw85
+  """
+
+test "in an older ledger, a cartridge that's out is due 42 days after its order" {
+  with_library([FakePatron { ..ada_wishing(["A"]), loan_days: 7 }], () => {
+    restore_ledger(ledger_without_loans)
+    expect standing("ada-1") == "out, cartridge C-ada-1, mailing list 1, due 2027-02-16"
+
+    go_to("12-01")
+    expect dispatch("run") == ["0 orders are still being copied."]
+    expect standing("ada-1") == "out, cartridge C-ada-1, mailing list 1, due 2027-02-16"
   })
 }
 
@@ -1631,7 +1705,7 @@ test "whatever fails, a cartridge is on one list, and a second printing says so"
     }
 
     expect dispatch("mail") == ["There's nothing to mail."]
-    expect dispatch("show ada")[0].ends_with("out, cartridge C1, mailing list 1")
+    expect dispatch("show ada")[0].ends_with("out, cartridge C1, mailing list 1, due 2027-04-12")
   })
 }
 

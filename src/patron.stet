@@ -1,5 +1,6 @@
 // A reader, as the circulation server describes them.
 import ./catalog { Book, BookId, Megabytes, Topic }
+import ./loan { LoanDays, usual_days }
 
 pub type PatronId = Text
 pub type WishId = Text
@@ -13,6 +14,7 @@ pub data Patron {
   address: List<Text>,
   limit: Size,       // the most cartridges that may be out or on order
   space: Megabytes,  // how much one cartridge holds
+  loan_days: LoanDays = usual_days,
   tastes: List<Topic> = [],
   exclusions: List<Topic> = [],
   wishes: List<Wish> = [],
