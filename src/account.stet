@@ -2,7 +2,7 @@
 import bytes { Bytes }
 import time { Date }
 import ./catalog { BookId, Catalog }
-import ./loan { Loan, usual_days }
+import ./loan { Loan, LoanDays, usual_days }
 import ./patron { Patron, WishId }
 import ./promises {
   cartridges_out, changes_only, has_no_unasked_book, has_no_unasked_copy, keeps_history, may_mail,
@@ -226,6 +226,16 @@ pub fn Account.mail(
   @orders[at].stage = :mailed
   @orders[at].mailing_list = list
   @orders[at].loan = Loan(today, patron.loan_days)
+}
+
+pub fn Account.renew(edit self, at: Size, days: LoanDays?, today: Date) -> Bool {
+  require at < @orders.size
+  claim result == ((old @orders)[at].stage is :mailed)
+  claim if result { changes_only(at, old self, self) } else { self == old self }
+
+  if @orders[at].stage is not :mailed { return false }
+  @orders[at].loan = @orders[at].present_loan().renewed(today, days)
+  true
 }
 
 // A cartridge that reaches the returns desk without having been mailed wasn't read, and is no

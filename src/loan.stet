@@ -16,6 +16,15 @@ pub fn Loan.new(start: Date, days: LoanDays) -> Loan {
   Loan { days, due: days_after(start, days) }
 }
 
+// `days` is the loan's own length, unless it's given. The date never moves closer.
+pub fn Loan.renewed(self, today: Date, days: LoanDays?) -> Loan {
+  claim result.days == @days
+  claim time.days_between(today, result.due) == max(days else @days, time.days_between(today, @due))
+
+  asked = days_after(today, days else @days)
+  Loan { days: @days, due: if @due.is_after(asked) { @due } else { asked } }
+}
+
 fn days_after(start: Date, days: LoanDays) -> Date {
   start.plus_days(days) else panic("a loan ends before the year 10000")
 }

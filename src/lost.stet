@@ -1,4 +1,4 @@
-// The command `lost`: it writes off a cartridge, so that its books go first on the next one.
+// The command `lost`: it records a cartridge as lost, so that its books go first on the next one.
 import ./circulation { Circulation }
 import ./desk
 import ./failure { Failure }

@@ -9,10 +9,12 @@ import ./duplication
 import ./failure { Failure, exit_code }
 import ./history
 import ./ledger
+import ./loan { LoanDays }
 import ./lost { report_lost }
 import ./mail { mail, reprint }
 import ./output
 import ./promises { keeps_every_history }
+import ./renew { renew }
 import ./run { run }
 
 // No command drops or rewrites anyone's history, and there's no other way to replace the ledger.
@@ -38,15 +40,20 @@ data Options { command: Command }
 Options is cli.Cli { command as "COMMAND" }
 
 type Command =
-  | init                 // start an empty ledger
-  | run(RunOptions)      // order what's due, and follow the orders until they're copied
-  | mail                 // print a mailing list of the loaded cartridges, and count them as out
+  | init  // start an empty ledger
+  | run(RunOptions)  // order what's due, and follow the orders until they're copied
+  | mail  // print a mailing list of the loaded cartridges, and count them as out
   | reprint(list: Size)  // print an earlier mailing list
-  | lost(order: Text)    // write off a cartridge, so that the next run replaces it
-  | show(patron: Text)   // list a patron's orders
+  | renew(order: Text, RenewOptions)  // move a cartridge's due date
+  | lost(order: Text)  // record a cartridge as lost, so that the next run replaces it
+  | show(patron: Text)  // list a patron's orders
 
 data RunOptions is cli.Cli {
   wait: Duration = 10m,  // how long to wait for copies before leaving them to the next run
+}
+
+data RenewOptions is cli.Cli {
+  days: LoanDays?,  // how many days from today, in place of the loan's own length
 }
 
 fn show(folder: Path, patron: Str) {
@@ -69,6 +76,7 @@ fn carry_out(command: Command) {
       run(folder, circulation.from_settings(), duplication.from_settings(), options.wait)
     :mail => mail(folder, circulation.from_settings())
     :reprint(list) => reprint(folder, circulation.from_settings(), list)
+    :renew(order, options) => renew(folder, order, options.days)
     :lost(order) => report_lost(folder, circulation.from_settings(), order)
     :show(patron) => show(folder, patron)
   }

@@ -1267,6 +1267,66 @@ test "in an older ledger, a cartridge that's out is due 42 days after its order"
   })
 }
 
+// ## Renewals
+
+test "renew needs a ledger, an order and from 1 to 365 days, and no server" {
+  scenarios.run(main, autostart: false, () => {
+    expect_refusal("renew ada-1", 1, "ledger")
+    _ = dispatch("init")
+    expect_refusal("renew ada-1 --days 365", 1, "ada-1")
+    expect_refusal("renew ada-1 --days 366", 2, "days")
+    expect_refusal("renew ada-1 --days 0", 2, "days")
+  })
+}
+
+fn expect_refusal(arguments: Str, exit_code: Int, reason: Str) {
+  before = read_file_bytes("data/ledger")
+  result = run_command(arguments)
+  expect result.exit_code == exit_code and result.stdout == "" and result.stderr.contains(reason)
+  expect read_file_bytes("data/ledger") == before
+}
+
+test "a renewal is as long as the first loan, unless it says, and never brings the date closer" {
+  patron = FakePatron { ..ada_wishing(["A"]), loan_days: 7 }
+  with_loans(patron, () => {
+    Peers.put_patron(FakePatron { ..patron, loan_days: 90 })
+    go_to("01-10")
+    since = checkpoint()
+    expect dispatch("renew ada-1") == ["Order ada-1 is due 2027-01-17."]
+    expect dispatch("renew ada-1 --days 2") == ["Order ada-1 is due 2027-01-17."]
+    expect dispatch("renew ada-1 --days 30") == ["Order ada-1 is due 2027-02-09."]
+    expect standing("ada-1").ends_with(", due 2027-02-09")
+
+    go_to("03-01")
+    expect dispatch("renew ada-1") == ["Order ada-1 is due 2027-03-08."]
+    expect since.outgoing_calls("GET").is_empty()
+  })
+}
+
+test "a cartridge from an older ledger is renewed for 42 days" {
+  with_library([FakePatron { ..ada_wishing(["A"]), loan_days: 7 }], () => {
+    restore_ledger(ledger_without_loans)
+    go_to("01-06")
+    expect dispatch("renew ada-1 --days 1") == ["Order ada-1 is due 2027-02-16."]
+    expect dispatch("renew ada-1") == ["Order ada-1 is due 2027-02-17."]
+  })
+}
+
+test "only a cartridge that's out can be renewed" {
+  with_library([ada(["sea"])], () => {
+    _ = dispatch("run --wait 0s")
+    expect_refusal("renew ada-1", 1, "ada-1 is on record as on order")
+    _ = dispatch("run")
+    expect_refusal("renew ada-1", 1, "ada-1 is on record as ready to mail")
+
+    _ = dispatch("mail")
+    _ = dispatch("lost ada-1")
+    expect_refusal("renew ada-1", 1, "ada-1 is on record as lost")
+    _ = rounds(2)
+    expect_refusal("renew ada-2", 1, "ada-2 is on record as returned")
+  })
+}
+
 // ## Two readers' whole story
 
 type Who = ada | bo
