@@ -51,6 +51,10 @@ pub fn Order.barcode(self) -> Str { @cartridge else panic("only a loaded order h
 // A cartridge that was mailed before loans were recorded has the usual one, from its order.
 pub fn Order.present_loan(self) -> Loan { @loan else Loan(time.date(@placed), usual_days) }
 
+pub fn Order.needs_reminder(self, today: Date) -> Bool {
+  @stage is :mailed and @present_loan().needs_reminder(today)
+}
+
 // Orders are never removed, so each is known by its position. A report that doesn't suit an order's
 // stage, such as one that comes a second time, changes nothing, and its method returns false.
 pub type Account { pub readonly orders: List<Order> = [] }
@@ -236,6 +240,18 @@ pub fn Account.renew(edit self, at: Size, days: LoanDays?, today: Date) -> Bool 
   if @orders[at].stage is not :mailed { return false }
   @orders[at].loan = @orders[at].present_loan().renewed(today, days)
   true
+}
+
+// Records a letter that gave `due` as the date. Renewing an overdue cartridge always moves its
+// date, so a letter that was written before a renewal doesn't count.
+pub fn Account.record_reminder(edit self, at: Size, due: Date, printed: Date) {
+  require at < @orders.size
+  claim changes_only(at, old self, self)
+
+  edit order = @orders[at]
+  if order.needs_reminder(printed) and order.present_loan().due == due {
+    order.loan = Loan { ..order.present_loan(), reminded: printed }
+  }
 }
 
 // A cartridge that reaches the returns desk without having been mailed wasn't read, and is no

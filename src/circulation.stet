@@ -34,7 +34,7 @@ pub fn Library.may_have_left_out(self, book: BookId) -> Bool {
 }
 
 pub fn Circulation.library(self) -> Library {
-  var books = List<Book>(), patrons = Map<PatronId, Patron>(), problems = List<Text>()
+  var books = List<Book>(), problems = List<Text>()
   unreadable_books =
     @each_record("books", edit problems, raw => books.push(raw.decode<BookRecord>().book()))
 
@@ -43,16 +43,23 @@ pub fn Circulation.library(self) -> Library {
     fail Failure.unfinished("can't read the books: the catalog is empty")
   }
 
-  unreadable_patrons = @each_record("patrons", edit problems, raw => {
+  // A record that's edited between pages can come twice, and the bad one may be the newer.
+  books.retain(book => not unreadable_books.has(book.id))
+
+  patrons = @patrons(edit problems)
+  Library { catalog: Catalog(books), patrons, problems, unreadable_books }
+}
+
+// As with a book, a patron is left out if any of their records can't be read.
+pub fn Circulation.patrons(self, edit problems: List<Text>) -> Map<PatronId, Patron> {
+  var patrons = Map<PatronId, Patron>()
+  unreadable = @each_record("patrons", edit problems, raw => {
     patron = raw.decode<PatronRecord>().patron()
     patrons[patron.id] = patron
   })
 
-  // A record that's edited between pages can come twice, and the bad one may be the newer.
-  books.retain(book => not unreadable_books.has(book.id))
-  patrons.retain((id, _) => not unreadable_patrons.has(id))
-
-  Library { catalog: Catalog(books), patrons, problems, unreadable_books }
+  patrons.retain((id, _) => not unreadable.has(id))
+  patrons
 }
 
 // A cartridge that has come back. They're reused, so a return names the order and not the barcode.

@@ -79,7 +79,8 @@ pub shared type Servers {
   returns: List<Text?> = [],         // by id, from 1
   coming_scan: (Int, Text)? = none,  // how many calls come before it, and the order
   cartridges_used: Int = 0,
-  barcodes: List<Text> = [],  // for the next orders, in place of new ones
+  barcodes: List<Text> = [],     // for the next orders, in place of new ones
+  names_barcodes: Bool = false,  // after their orders, as in C-ada-1
   copy_time: Duration = 15s,
   broken: List<Text> = [],           // books that won't load
   fatal: List<Text> = [],            // books that fail the whole order
@@ -98,6 +99,7 @@ pub fn Servers.remove_patron(edit self, id: Str) { _ = @patrons.swap_remove(id) 
 pub fn Servers.take_back(edit self, order: Str) { @returns.push(order) }
 pub fn Servers.skip_return_ids(edit self, count: Int) { @returns.grow_by(count, none) }
 pub fn Servers.set_barcodes(edit self, barcodes: [Text]) { @barcodes = barcodes }
+pub fn Servers.name_barcodes(edit self) { @names_barcodes = true }
 pub fn Servers.set_copy_time(edit self, time: Duration) { @copy_time = time }
 pub fn Servers.set_broken(edit self, books: [Text]) { @broken = books }
 pub fn Servers.set_fatal(edit self, books: [Text]) { @fatal = books }
@@ -166,10 +168,11 @@ fn Servers.accept(edit self, name: Str, books: [Text], now: Moment) {
   }
 
   @cartridges_used += 1
+  fresh = if @names_barcodes { "C-{name}" } else { "C{@cartridges_used}" }
   @orders[name] = FakeOrder {
     loaded: books.filter(book => not @broken.has(book)),
     books,
-    cartridge: if @barcodes.is_empty() { "C{@cartridges_used}" } else { @barcodes.remove(0) },
+    cartridge: if @barcodes.is_empty() { fresh } else { @barcodes.remove(0) },
     done_at: now + @copy_time,
     is_jammed: @jams > 0 or books.any(book => @fatal.has(book)),
   }

@@ -21,7 +21,12 @@ pub fn report(patron: PatronId, account: Account) -> Text {
     text.add("Order {name}, placed {time.date(order.placed)}: {describe(order.stage)}")
     if order.cartridge is some(cartridge) { text.add(", cartridge {cartridge}") }
     if order.mailing_list is some(list) { text.add(", mailing list {list}") }
-    if order.stage is :mailed { text.add(", due {order.present_loan().due}") }
+    if order.stage is :mailed {
+      loan = order.present_loan()
+      text.add(", due {loan.due}")
+      if loan.reminded is some(day) { text.add(", reminded {day}") }
+    }
+
     text.add("\n{contents(order)}")
     for book in order.not_loaded { text.add("  {book} wasn't loaded\n") }
   }

@@ -85,6 +85,11 @@ pub program_only fn lock_mailing(folder: Path) -> io.Lock {
   io.lock("{folder}/mail.lock") catch e { fail file_failure(e) }
 }
 
+// The same, for reminders.
+pub program_only fn lock_reminding(folder: Path) -> io.Lock {
+  io.lock("{folder}/remind.lock") catch e { fail file_failure(e) }
+}
+
 // The file ends with a checksum, since damage to an id could otherwise go unnoticed, and erase a
 // patron's history.
 fn encode(ledger: Ledger) -> List<u8> {

@@ -8,6 +8,7 @@ pub const usual_days = 42
 pub data Loan {
   days: LoanDays,  // how long it was at first
   due: Date,
+  reminded: Date? = none,  // when a letter was printed for it, unless it has been renewed since
 }
 
 pub fn Loan.new(start: Date, days: LoanDays) -> Loan {
@@ -16,14 +17,17 @@ pub fn Loan.new(start: Date, days: LoanDays) -> Loan {
   Loan { days, due: days_after(start, days) }
 }
 
-// `days` is the loan's own length, unless it's given. The date never moves closer.
+// `days` is the loan's own length, unless it's given. The date never moves closer, and any
+// reminder is canceled.
 pub fn Loan.renewed(self, today: Date, days: LoanDays?) -> Loan {
-  claim result.days == @days
+  claim result.days == @days and result.reminded is none
   claim time.days_between(today, result.due) == max(days else @days, time.days_between(today, @due))
 
   asked = days_after(today, days else @days)
   Loan { days: @days, due: if @due.is_after(asked) { @due } else { asked } }
 }
+
+pub fn Loan.needs_reminder(self, today: Date) -> Bool { today.is_after(@due) and @reminded is none }
 
 fn days_after(start: Date, days: LoanDays) -> Date {
   start.plus_days(days) else panic("a loan ends before the year 10000")

@@ -9,7 +9,7 @@ import ./history
 import ./inspect
 import ./ledger { Ledger, OrderId }
 import ./output
-import ./patron { Patron }
+import ./patron { address_lines }
 import ./promises { has_no_excluded_book, keeps_every_history }
 
 // Reading the catalog takes a while, and a cartridge may reach the returns desk in that time.
@@ -215,8 +215,4 @@ fn destination(library: Library, id: OrderId, order: Order, reloaded: Set<Text>)
   if find_hold(library, id, order) is some(hold) { return "Don't mail this: {hold.describe()}.\n" }
   if reloaded.has(order.barcode()) { return "Don't mail this: another order has its barcode.\n" }
   address_lines(library.patrons[id.patron])
-}
-
-fn address_lines(patron: Patron) -> Text {
-  "To:\n  {patron.name}\n" + patron.address.map(line => "  {line}\n").join("")
 }

@@ -14,6 +14,7 @@ import ./lost { report_lost }
 import ./mail { mail, reprint }
 import ./output
 import ./promises { keeps_every_history }
+import ./remind { remind }
 import ./renew { renew }
 import ./run { run }
 
@@ -44,6 +45,7 @@ type Command =
   | run(RunOptions)  // order what's due, and follow the orders until they're copied
   | mail  // print a mailing list of the loaded cartridges, and count them as out
   | reprint(list: Size)  // print an earlier mailing list
+  | remind  // print a letter to each patron who has an overdue cartridge
   | renew(order: Text, RenewOptions)  // move a cartridge's due date
   | lost(order: Text)  // record a cartridge as lost, so that the next run replaces it
   | show(patron: Text)  // list a patron's orders
@@ -76,6 +78,7 @@ fn carry_out(command: Command) {
       run(folder, circulation.from_settings(), duplication.from_settings(), options.wait)
     :mail => mail(folder, circulation.from_settings())
     :reprint(list) => reprint(folder, circulation.from_settings(), list)
+    :remind => remind(folder, circulation.from_settings())
     :renew(order, options) => renew(folder, order, options.days)
     :lost(order) => report_lost(folder, circulation.from_settings(), order)
     :show(patron) => show(folder, patron)

@@ -503,8 +503,10 @@ test "the mailing list has each loaded cartridge once, with the present address"
 }
 
 // Returns the exit code.
-fn mail_with_no_printer() -> Int? {
-  process = start_command("mail")
+fn mail_with_no_printer() -> Int? { run_with_no_printer("mail") }
+
+fn run_with_no_printer(arguments: Str) -> Int? {
+  process = start_command(arguments)
   process.close_output()
   process.wait_for_exit(1m)
 }
@@ -1207,6 +1209,7 @@ fn go_to(day: Str, hour: Duration = 9h) {
 fn with_loans(patron: FakePatron, scene: fn()) {
   with_library([FakePatron { ..patron, cartridge_megabytes: 100 }], () => {
     Peers.set_copy_time(0s)
+    Peers.name_barcodes()
     go_to("01-07")
     _ = dispatch("run")
     _ = dispatch("mail")
@@ -1324,6 +1327,141 @@ test "only a cartridge that's out can be renewed" {
     expect_refusal("renew ada-1", 1, "ada-1 is on record as lost")
     _ = rounds(2)
     expect_refusal("renew ada-2", 1, "ada-2 is on record as returned")
+  })
+}
+
+// ## Reminders
+
+const nobody: List<Text> = ["There's nobody to remind."]
+
+fn orders_chased(lines: [Text]) -> List<Text> {
+  var names = List<Text>()
+  for line in lines {
+    if line.words().list() is ["Cartridge", _, "order", name, "due", _] {
+      names.push(name.trim_suffix(","))
+    }
+  }
+
+  names
+}
+
+test "a cartridge gets one reminder, from the day after it's due" {
+  with_loans(FakePatron { ..ada_wishing(["A"]), address: ["1 Quay Street"] }, () => {
+    go_to("02-18", 24h - 1m)
+    expect dispatch("remind") == nobody
+
+    go_to("02-19", 1m)
+    expect run_command("remind") == CommandResult {
+      stdout: """
+        Reminder
+        To:
+          Ada
+          1 Quay Street
+        Please send these back, or ask to renew them:
+        Cartridge C-ada-1, order ada-1, due 2027-02-18
+          A Title of A
+        End of reminder.
+
+        """,
+    }
+
+    expect dispatch("remind") == nobody
+    go_to("12-01")
+    expect dispatch("remind") == nobody
+    expect standing("ada-1")
+      == "out, cartridge C-ada-1, mailing list 1, due 2027-02-18, reminded 2027-02-19"
+  })
+}
+
+test "letters are in order of id, with the present address and the oldest order first" {
+  Peers.put_patron(bo_wishing(["B"]))
+  with_loans(FakePatron { ..ada_wishing(letters(3)), limit: 3 }, () => {
+    _ = dispatch("renew ada-1 --days 43")
+    _ = dispatch("renew ada-2 --days 365")
+    Peers.put_patron(FakePatron { ..bo_wishing([]), address: ["9 New Road"] })
+    go_to("03-01")
+    expect dispatch("remind") == [
+      "Reminder",
+      "To:",
+      "  Ada",
+      "  1 Quay Street",
+      "  Dover",
+      "Please send these back, or ask to renew them:",
+      "Cartridge C-ada-1, order ada-1, due 2027-02-19",
+      "  A Title of A",
+      "Cartridge C-ada-3, order ada-3, due 2027-02-18",
+      "  C Title of C",
+      "End of reminder.",
+      "",
+      "Reminder",
+      "To:",
+      "  Bo",
+      "  9 New Road",
+      "Please send these back, or ask to renew them:",
+      "Cartridge C-bo-1, order bo-1, due 2027-02-18",
+      "  B Title of B",
+      "End of reminder.",
+    ]
+  })
+}
+
+test "a renewal cancels a reminder, and another comes when the cartridge is overdue again" {
+  with_loans(ada_wishing(["A"]), () => {
+    go_to("02-19")
+    _ = dispatch("remind")
+    expect dispatch("renew ada-1 --days 1") == ["Order ada-1 is due 2027-02-20."]
+    expect standing("ada-1").ends_with("due 2027-02-20") and dispatch("remind") == nobody
+
+    go_to("02-21")
+    expect dispatch("remind").has("Cartridge C-ada-1, order ada-1, due 2027-02-20")
+  })
+}
+
+test "a patron with no readable record gets a warning, and their letter once it's back" {
+  Peers.put_patron(bo_wishing(["B"]))
+  with_loans(ada_wishing(["A"]), () => {
+    go_to("02-19")
+    record = each(Standing.missing, Standing.unreadable)
+    set_standing("ada", record)
+    result = run_command("remind")
+    expect result.exit_code == if record is :missing { 0 } else { 3 }
+    expect result.stderr.contains("There's no letter for ada, who has no readable record.")
+    expect result.stdout.starts_with("Reminder\nTo:\n  Bo\n") and not result.stdout.contains("ada")
+
+    set_standing("ada", :listed)
+    expect orders_chased(dispatch("remind")) == ["ada-1"]
+  })
+}
+
+test "remind needs a ledger and the returns, but not the catalog" {
+  with_loans(ada_wishing(["A"]), () => {
+    go_to("02-19")
+    set_peer_behavior("circulation", Behavior { path: "/returns", body: "\{}" })
+    expect_refusal("remind", 3, "can't read the returns")
+
+    set_peer_behavior("circulation", Behavior {})
+    empty_the_catalog()
+    expect orders_chased(dispatch("remind")) == ["ada-1"]
+
+    scenarios.remove_file("data/ledger")
+    expect_refusal("remind", 1, "there's no ledger")
+  })
+}
+
+test "a letter that couldn't be printed comes out the next time, unless its cartridge is back" {
+  with_loans(ada_wishing(["A"]), () => {
+    go_to("02-19")
+    expect run_with_no_printer("remind") == 3
+    go_to("03-19")
+    expect dispatch("run") == ["0 orders are still being copied."]
+
+    if each(false, true) {
+      Peers.take_back_after(1, "ada-1")  // as it reads the patrons
+      expect dispatch("remind") == nobody and standing("ada-1").starts_with("returned,")
+    } else {
+      expect orders_chased(dispatch("remind")) == ["ada-1"]
+      expect standing("ada-1").ends_with("reminded 2027-03-19")
+    }
   })
 }
 

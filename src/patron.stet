@@ -24,3 +24,7 @@ pub data Patron {
 pub fn Patron.excludes(self, book: Book) -> Bool {
   book.topics.any(topic => @exclusions.has(topic))
 }
+
+pub fn address_lines(patron: Patron) -> Text {
+  "To:\n  {patron.name}\n" + patron.address.map(line => "  {line}\n").join("")
+}
