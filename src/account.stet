@@ -15,15 +15,16 @@ const week = 24h * 7
 pub data Item { book: BookId, title: Text, repeat: WishId? = none }
 
 // An open order takes up one of the patron's places. A delivering one has brought its books to the
-// patron, or is still expected to.
-pub table Stage | is_open: Bool | delivers: Bool {
-  ordered       | true          | true
-  ready         | true          | true
-  mailed        | true          | true
-  returned      | false         | true
-  lost          | false         | false
-  failed        | false         | false
-  scrapped      | false         | false
+// patron, or is still expected to. A missing one's books are replaced.
+pub table Stage | is_open: Bool | delivers: Bool | is_missing: Bool {
+  ordered       | true          | true           | false
+  ready         | true          | true           | false
+  mailed        | true          | true           | false
+  returned      | false         | true           | false
+  lost          | false         | false          | true
+  failed        | false         | false          | false
+  scrapped      | false         | false          | false
+  written_off   | false         | false          | true
 }
 
 pub data Order {
@@ -254,6 +255,18 @@ pub fn Account.record_reminder(edit self, at: Size, due: Date, printed: Date) {
   }
 }
 
+// Gives up on a cartridge whose reminder has gone unanswered for long enough.
+pub fn Account.write_off(edit self, at: Size, today: Date) -> Bool {
+  require at < @orders.size
+  claim if result { @orders[at].stage is :written_off } else { self == old self }
+  claim changes_only(at, old self, self)
+
+  edit order = @orders[at]
+  if order.stage is not :mailed or not order.present_loan().is_past_grace(today) { return false }
+  order.stage = :written_off
+  true
+}
+
 // A cartridge that reaches the returns desk without having been mailed wasn't read, and is no
 // longer on the shelf to be mailed. If its copy hasn't been reported yet, it keeps its place until
 // then, since the scan may be a mistake and the duplicator may still be at work.
@@ -273,7 +286,7 @@ pub fn Account.record_return(edit self, at: Size) -> Bool {
     :mailed => order.stage = :returned
     :ready => order.stage = :scrapped
     :ordered => order.came_back_early = true
-    :returned | :lost | :failed | :scrapped => return false
+    :returned | :lost | :failed | :scrapped | :written_off => return false
   }
 
   true

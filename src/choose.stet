@@ -37,7 +37,7 @@ pub fn next_cartridge(
 pub fn requests(draft: Draft) -> List<Request> {
   var all = List<Request>()
   for order in draft.account.orders {
-    if order.stage is not :lost { continue }
+    if not order.stage.is_missing { continue }
     for item in order.items {
       all.push(Request { book: replacement(draft, item.book), repeat: item.repeat })
     }

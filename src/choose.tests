@@ -76,7 +76,7 @@ test "a lost book comes once, in its own recording or else the first that can be
 
   failing = [0, 1, 2].filter(at => recordings[at] is :failing).map(at => "r{at}")
   failure = Order { ..order_of(:scrapped, []), not_loaded: failing }
-  loss = order_of(:lost, ["r{lost}"], if is_repeat { "w1" } else { none })
+  loss = order_of(each(:lost, :written_off), ["r{lost}"], if is_repeat { "w1" } else { none })
   var history: List<Order> = [loss, failure, failure]
   if is_repeat { history.insert(0, order_of(:returned, ["r0"])) }
 

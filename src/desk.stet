@@ -1,5 +1,6 @@
 // The changes that the commands make to the ledger. Each adds lines to `news`, to tell the staff.
 import printf
+import time { Date }
 import ./account { Account }
 import ./catalog { BookId, Catalog }
 import ./choose
@@ -53,6 +54,19 @@ pub fn record_returns(edit ledger: Ledger, scans: [Return], edit news: Text) {
 // Its cartridge may hold someone else's books by now, so nobody is told to erase it.
 fn unmailed_return_notice(id: OrderId) -> Text {
   "Order {id.name()} is scrapped, as it came back without being mailed.\n"
+}
+
+// This needs no patron's record, so it goes on for one who has left the circulation server.
+pub fn write_off_overdue(edit ledger: Ledger, today: Date, edit news: Text) {
+  claim keeps_every_history(old ledger, ledger)
+
+  for id in ledger.orders_where(order => order.stage is :mailed) {
+    invariant keeps_every_history(old ledger, ledger)
+
+    if ledger.accounts[id.patron].write_off(id.at, today) {
+      news.add("Order {id.name()} is written off, as it's overdue.\n")
+    }
+  }
 }
 
 // Scraps a patron's loaded cartridges that mustn't be mailed, which frees their places and books.

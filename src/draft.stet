@@ -129,7 +129,7 @@ fn Draft.may_repeat(self, book: BookId, wish_id: WishId) -> Bool {
     for item in order.items {
       if not @catalog.is_recording(item.book, work) { continue }
       if order.stage.is_open or (order.stage.delivers and item.repeat == wish_id) { return false }
-      if order.stage is :lost and item.repeat == wish_id { is_asked = true }
+      if order.stage.is_missing and item.repeat == wish_id { is_asked = true }
     }
   }
 

@@ -11,7 +11,12 @@ fn follows(number: Int) -> Refusal { :follows(Volume { series: "saga", number })
 
 test "a book is sent again only if the first copy never arrived" {
   stage = each(Stage.all)
-  expected: Refusal? = if stage is :lost | :failed | :scrapped { none } else { :not_due }
+  expected: Refusal? = if stage is :lost | :written_off | :failed | :scrapped {
+    none
+  } else {
+    :not_due
+  }
+
   expect refusal_after([order_of(stage, ["sea1"])], ada(), "sea1") == expected
 }
 
@@ -30,7 +35,7 @@ test "asking again gets one copy, once the last has come back" {
 }
 
 test "a lost repeat is still due after its wish has left the list" {
-  history = [order_of(:returned, ["sea1"]), order_of(:lost, ["sea1"], "w1")]
+  history = [order_of(:returned, ["sea1"]), order_of(each(:lost, :written_off), ["sea1"], "w1")]
   expect refusal_after(history, ada(), "sea1", "w1") is none
 }
 

@@ -5,13 +5,14 @@ import ./ledger { OrderId }
 import ./patron { PatronId }
 
 pub table describe(stage: Stage) -> Str {
-  :ordered  => "on order"
-  :ready    => "ready to mail"
-  :mailed   => "out"
-  :returned => "returned"
-  :lost     => "lost"
-  :failed   => "failed"
-  :scrapped => "scrapped"
+  :ordered     => "on order"
+  :ready       => "ready to mail"
+  :mailed      => "out"
+  :returned    => "returned"
+  :lost        => "lost"
+  :failed      => "failed"
+  :scrapped    => "scrapped"
+  :written_off => "written off"
 }
 
 pub fn report(patron: PatronId, account: Account) -> Text {

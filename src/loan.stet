@@ -4,6 +4,7 @@ import time { Date }
 pub type LoanDays = Int where 1 <= it <= 365
 
 pub const usual_days = 42
+const days_of_grace = 28  // from a reminder to a write-off
 
 pub data Loan {
   days: LoanDays,  // how long it was at first
@@ -28,6 +29,10 @@ pub fn Loan.renewed(self, today: Date, days: LoanDays?) -> Loan {
 }
 
 pub fn Loan.needs_reminder(self, today: Date) -> Bool { today.is_after(@due) and @reminded is none }
+
+pub fn Loan.is_past_grace(self, today: Date) -> Bool {
+  @reminded is some(day) and time.days_between(day, today) >= days_of_grace
+}
 
 fn days_after(start: Date, days: LoanDays) -> Date {
   start.plus_days(days) else panic("a loan ends before the year 10000")

@@ -1465,6 +1465,80 @@ test "a letter that couldn't be printed comes out the next time, unless its cart
   })
 }
 
+// ## Writing off
+
+const quiet_run: List<Text> = ["0 orders are still being copied."]
+
+test "a cartridge is written off 28 days after its reminder, and replaced in that run" {
+  with_loans(ada_wishing(["A"]), () => {
+    go_to("02-19", each(1m, 24h - 1m))
+    _ = dispatch("remind")
+    go_to("03-18", 24h - 1m)
+    expect dispatch("run") == quiet_run
+
+    // Only its being owed brings the book now.
+    Peers.put_patron(ada_wishing(["B"], megabytes: 100))
+    go_to("03-19", 1m)
+    expect dispatch("run")[..2]
+      == ["Order ada-1 is written off, as it's overdue.", "Order ada-2 is for Ada, with 1 book."]
+    expect Peers.books_of("ada-2") == ["A"] and dispatch("run") == quiet_run
+    expect standing("ada-1") == "written off, cartridge C-ada-1, mailing list 1"
+    expect_refusal(each("lost ada-1", "renew ada-1"), 1, "ada-1 is on record as written off")
+    expect dispatch("remind") == nobody and dispatch("reprint 1")[0].ends_with("0 cartridges")
+  })
+}
+
+test "after a renewal it takes a new reminder, and 28 more days" {
+  with_loans(ada_wishing(["A"]), () => {
+    go_to("02-19")
+    _ = dispatch("remind")
+    go_to("03-01")
+    expect dispatch("renew ada-1") == ["Order ada-1 is due 2027-04-12."]
+    for day in ["03-19", "06-01"] {
+      go_to(day)
+      expect dispatch("run") == quiet_run
+    }
+
+    expect dispatch("remind").has("Cartridge C-ada-1, order ada-1, due 2027-04-12")
+    go_to("06-28")
+    expect dispatch("run") == quiet_run
+    go_to("06-29")
+    expect dispatch("run")[0] == "Order ada-1 is written off, as it's overdue."
+  })
+}
+
+test "a cartridge that's back or lost by the time of the run isn't written off" {
+  with_loans(ada_wishing(["A"]), () => {
+    go_to("02-19")
+    _ = dispatch("remind")
+    go_to("03-19")
+    is_back = each(false, true)
+    if is_back { Peers.take_back("ada-1") } else { _ = dispatch("lost ada-1") }
+    expect not dispatch("run").any(line => line.contains("written off"))
+    expect standing("ada-1").starts_with(if is_back { "returned," } else { "lost," })
+  })
+}
+
+test "only a run writes off, and it does even if the patron has no record" {
+  with_loans(ada_wishing(["A"]), () => {
+    go_to("02-19")
+    _ = dispatch("remind")
+    go_to("03-19")
+    for command in ["mail", "remind", "reprint 1"] { _ = dispatch(command) }
+    set_standing("ada", each(Standing.missing, Standing.unreadable))
+    expect run_command("run").stdout.starts_with("Order ada-1 is written off, as it's overdue.\n")
+  })
+}
+
+test "a reminder doesn't count as old when the clock is put back" {
+  with_loans(ada_wishing(["A"]), () => {
+    go_to("12-01")
+    _ = dispatch("remind")
+    go_to("03-19")
+    expect dispatch("run") == quiet_run
+  })
+}
+
 // ## Two readers' whole story
 
 type Who = ada | bo

@@ -23,9 +23,9 @@ pub spec fn is_kept(before: Order, after: Order) -> Bool {
       }
     :ready => is_same_cartridge and after.stage is not :ordered | :failed
     :mailed => is_same_cartridge
-      and after.stage is :mailed | :returned | :lost
+      and after.stage is :mailed | :returned | :lost | :written_off
       and after.mailing_list == before.mailing_list
-    :returned | :lost | :failed | :scrapped => after == before
+    :returned | :lost | :failed | :scrapped | :written_off => after == before
   }
 }
 
@@ -71,7 +71,7 @@ pub spec fn changes_only(at: Int, before: Account, after: Account) -> Bool {
 
 // ## No book twice
 
-// The order has reached the patron or is on its way, and hasn't been lost.
+// The order has reached the patron or is on its way, and hasn't been lost or written off.
 pub spec fn is_sent(order: Order) -> Bool { order.stage is :ordered | :ready | :mailed | :returned }
 
 // A book that has left the catalog is still the volume that it last was.
@@ -98,8 +98,8 @@ spec fn has_repeat(catalog: Catalog, order: Order, book: BookId, wish_id: WishId
 }
 
 // The patron has asked for the book again, that wish hasn't been met, and no copy is on its way or
-// at home. A wish whose copy was lost still stands, for any recording, even if it has left their
-// list.
+// at home. A wish whose copy was lost or written off still stands, for any recording, even if it
+// has left their list.
 pub spec fn is_repeat_due(
   account: Account,
   patron: Patron,
@@ -108,8 +108,9 @@ pub spec fn is_repeat_due(
   wish_id: WishId,
 ) -> Bool {
   is_wished = patron.wishes.any(wish => wish.again and wish.id == wish_id and wish.book == book)
-  was_lost =
-    account.orders.any(order => order.stage is :lost and has_repeat(catalog, order, book, wish_id))
+  was_lost = account.orders.any(
+    order => order.stage is :lost | :written_off and has_repeat(catalog, order, book, wish_id)
+  )
   is_met = account.orders.any(order => is_sent(order) and has_repeat(catalog, order, book, wish_id))
   is_out = account.orders.any(
     order => order.stage is :ordered | :ready | :mailed and has_book(catalog, order.items, book)

@@ -1,5 +1,6 @@
 // The command `run`: it orders what's due, and follows the orders until they're copied.
 import tasks
+import time
 import ./account { Account }
 import ./catalog { BookId, Catalog }
 import ./circulation { Circulation, Library }
@@ -95,6 +96,7 @@ fn order_what_is_due(folder: Path, server: Circulation, edit problems: Set<Text>
     library.catalog.recall_volumes(edit saved.volumes)
     _ = desk.scrap_shared(edit saved, desk.waiting_orders(saved), edit news)
     desk.record_returns(edit saved, returns, edit news)
+    desk.write_off_overdue(edit saved, time.date(Clock.now()), edit news)
     serve_everyone(edit saved, library, edit news)
   })
 }
