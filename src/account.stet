@@ -16,15 +16,16 @@ pub data Item { book: BookId, title: Text, repeat: WishId? = none }
 
 // An open order takes up one of the patron's places. A delivering one has brought its books to the
 // patron, or is still expected to. A missing one's books are replaced.
-pub table Stage | is_open: Bool | delivers: Bool | is_missing: Bool {
-  ordered       | true          | true           | false
-  ready         | true          | true           | false
-  mailed        | true          | true           | false
-  returned      | false         | true           | false
-  lost          | false         | false          | true
-  failed        | false         | false          | false
-  scrapped      | false         | false          | false
-  written_off   | false         | false          | true
+pub table Stage | is_open: Bool | delivers: Bool | is_missing: Bool | is_read: Bool {
+  ordered       | true          | true           | false            | false
+  ready         | true          | true           | false            | false
+  mailed        | true          | true           | false            | false
+  returned      | false         | true           | false            | true
+  lost          | false         | false          | true             | false
+  failed        | false         | false          | false            | false
+  scrapped      | false         | false          | false            | false
+  written_off   | false         | false          | true             | false
+  returned_late | false         | true           | false            | true
 }
 
 pub data Order {
@@ -274,6 +275,7 @@ pub fn Account.record_return(edit self, at: Size) -> Bool {
   require at < @orders.size
   claim match (old @orders)[at].stage {
     :mailed => result and @orders[at].stage is :returned
+    :written_off => result and @orders[at].stage is :returned_late
     :ready => result and @orders[at].stage is :scrapped
     :ordered => result and @orders[at].stage is :ordered and @orders[at].came_back_early
     else => not result and self == old self
@@ -284,9 +286,10 @@ pub fn Account.record_return(edit self, at: Size) -> Bool {
   edit order = @orders[at]
   match order.stage {
     :mailed => order.stage = :returned
+    :written_off => order.stage = :returned_late
     :ready => order.stage = :scrapped
     :ordered => order.came_back_early = true
-    :returned | :lost | :failed | :scrapped | :written_off => return false
+    :returned | :returned_late | :lost | :failed | :scrapped => return false
   }
 
   true

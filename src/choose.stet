@@ -61,7 +61,7 @@ fn replacement(draft: Draft, lost: BookId) -> BookId {
 fn series_begun(account: Account, catalog: Catalog) -> List<Topic> {
   var begun = Set<Topic>()
   for order in reverse account.orders {
-    if order.stage is not :returned { continue }
+    if not order.stage.is_read { continue }
     for item in order.items {
       if catalog.volume_of(item.book) is some(volume) { begun.add(:series(volume.series)) }
     }

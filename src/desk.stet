@@ -40,9 +40,11 @@ pub fn record_returns(edit ledger: Ledger, scans: [Return], edit news: Text) {
     edit account = ledger.accounts[id.patron]
     if not account.record_return(id.at) {
       stage = account.orders[id.at].stage
-      if stage is not :returned {
+      if not stage.is_read {
         news.add("Order {id.name()} came back, but stays on record as {history.describe(stage)}.\n")
       }
+    } else if account.orders[id.at].stage is :returned_late {
+      news.add("Order {id.name()} came back late.\n")
     } else if account.orders[id.at].stage is :scrapped {
       news.add(unmailed_return_notice(id))
     } else if account.orders[id.at].stage is :ordered {
@@ -100,6 +102,23 @@ pub fn scrap_or_hold(
 
   account.scrap(id.at)
   news.add(scrap_notice(id, account, flaw.describe()))
+}
+
+// Says whether an order has a book that has come back late, in whichever recording. If so, it may
+// be a replacement that's no longer needed, which an inspection will tell.
+pub fn doubles_late_return(ledger: Ledger, id: OrderId) -> Bool {
+  for earlier in ledger.accounts[id.patron].orders {
+    if earlier.stage is not :returned_late { continue }
+    for late in earlier.items {
+      volume = ledger.volumes.get(late.book)
+      for item in ledger.order(id).items {
+        if item.book == late.book { return true }
+        if volume is not none and ledger.volumes.get(item.book) == volume { return true }
+      }
+    }
+  }
+
+  false
 }
 
 // Returns the orders that are on the shelf, or on their way there.

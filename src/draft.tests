@@ -41,7 +41,7 @@ test "a lost repeat is still due after its wish has left the list" {
 
 test "a volume waits until the one before it has come back" {
   stage = each(Stage.all)
-  expected: Refusal? = if stage is :returned { none } else { follows(1) }
+  expected: Refusal? = if stage is :returned | :returned_late { none } else { follows(1) }
   expect refusal_after([order_of(stage, ["saga1"])], ada(), "saga2") == expected
 }
 

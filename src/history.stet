@@ -5,14 +5,15 @@ import ./ledger { OrderId }
 import ./patron { PatronId }
 
 pub table describe(stage: Stage) -> Str {
-  :ordered     => "on order"
-  :ready       => "ready to mail"
-  :mailed      => "out"
-  :returned    => "returned"
-  :lost        => "lost"
-  :failed      => "failed"
-  :scrapped    => "scrapped"
-  :written_off => "written off"
+  :ordered       => "on order"
+  :ready         => "ready to mail"
+  :mailed        => "out"
+  :returned      => "returned"
+  :lost          => "lost"
+  :failed        => "failed"
+  :scrapped      => "scrapped"
+  :written_off   => "written off"
+  :returned_late => "returned late"
 }
 
 pub fn report(patron: PatronId, account: Account) -> Text {

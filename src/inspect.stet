@@ -60,10 +60,9 @@ fn has_gone_out(account: Account, catalog: Catalog, item: Item) -> Bool {
 
   work = catalog.work_of(item.book)
   for order in account.orders {
-    if order.stage is not :mailed | :returned { continue }
+    if order.stage is not :mailed and not order.stage.is_read { continue }
     for sent in order.items {
-      may_follow =
-        order.stage is :returned and item.repeat is not none and item.repeat != sent.repeat
+      may_follow = order.stage.is_read and item.repeat is not none and item.repeat != sent.repeat
       if not may_follow and catalog.is_recording(sent.book, work) { return true }
     }
   }

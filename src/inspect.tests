@@ -36,7 +36,12 @@ test "a book that was read some other way stops any recording of it" {
 
 test "a book that was mailed in any recording isn't mailed again, unless that was lost" {
   stage = each(Stage.all)
-  expected: Flaw? = if stage is :mailed | :returned { :second_copy("retold") } else { none }
+  expected: Flaw? = if stage is :mailed | :returned | :returned_late {
+    :second_copy("retold")
+  } else {
+    none
+  }
+
   expect flaw_in(["retold"], history: [order_of(stage, ["saga1"])]) == expected
 }
 

@@ -1539,6 +1539,113 @@ test "a reminder doesn't count as old when the clock is put back" {
   })
 }
 
+// ## Late returns
+
+// Leaves a run to write off the cartridges that were listed on 01-07.
+fn let_reminder_lapse() {
+  go_to("02-19")
+  _ = dispatch("remind")
+  go_to("03-19")
+}
+
+fn ada_reading_saga() -> FakePatron {
+  FakePatron { ..ada([]), tastes: [:series("saga")], limit: 1 }
+}
+
+test "a late return is read, and its loaded replacement is scrapped" {
+  with_loans(ada_reading_saga(), () => {
+    let_reminder_lapse()
+    _ = dispatch("run")
+    expect Peers.books_of("ada-2") == ["saga1"]
+
+    Peers.take_back("ada-1")
+    expect run_command("mail") == CommandResult {
+      stdout: "There's nothing to mail.\n",
+      stderr: """
+        dispatch: Order ada-1 came back late.
+        dispatch: Order ada-2 is scrapped, as saga1 would be a second copy. Erase cartridge C-ada-2.
+
+        """,
+    }
+
+    // The series goes on, though she no longer has a taste for it.
+    Peers.put_patron(ada_wishing([], megabytes: 100))
+    _ = dispatch("run")
+    expect Peers.books_of("ada-3") == ["saga2"]
+    expect standing("ada-1") == "returned late, cartridge C-ada-1, mailing list 1"
+  })
+}
+
+test "a replacement that's listed stays out, and isn't replaced in its turn" {
+  with_loans(ada_reading_saga(), () => {
+    let_reminder_lapse()
+    _ = dispatch("run")
+    _ = dispatch("mail")
+    Peers.take_back("ada-1")
+    expect dispatch("run") == ["Order ada-1 came back late."] + quiet_run
+    expect standing("ada-2").starts_with("out,")
+
+    _ = dispatch("lost ada-2")
+    _ = dispatch("run")
+    expect Peers.books_of("ada-3") == ["saga2"]
+  })
+}
+
+test "one that's being copied is scrapped once it's loaded, and its other books come again" {
+  with_loans(ada_wishing(["saga1"]), () => {
+    let_reminder_lapse()
+    Peers.put_patron(ada_wishing(["B"], megabytes: 200))
+    is_retold = each(false, true)
+    if is_retold {
+      Peers.remove_book("saga1")
+      Peers.put_book(retold(1))
+    }
+
+    Peers.set_copy_time(1m)
+    _ = dispatch("run --wait 0s")
+    expect Peers.books_of("ada-2") == [if is_retold { "retold1" } else { "saga1" }, "B"]
+
+    Peers.take_back("ada-1")
+    _ = dispatch("run")
+    expect standing("ada-2").starts_with("scrapped,")
+    expect books_listed(dispatch("mail")) == ["B", "saga2"]
+  })
+}
+
+test "a late return meets a wish to hear the book again" {
+  wish = FakeWish { id: "w1", book: "sea1", again: true }
+  with_loans(FakePatron { ..ada([]), limit: 1, wishes: [wish], has_read: ["sea1"] }, () => {
+    let_reminder_lapse()
+    _ = dispatch("run")
+    expect Peers.books_of("ada-2") == ["sea1"]
+    Peers.take_back("ada-1")
+    expect books_listed(round()).is_empty() and Peers.orders.size == 2
+
+    Peers.put_patron(FakePatron { ..ada([]), wishes: [wish, FakeWish { ..wish, id: "w2" }] })
+    expect books_listed(rounds(2)) == ["sea1"]
+  })
+}
+
+test "a late return is reported once, whichever command finds it and however often it's scanned" {
+  with_loans(ada_wishing(["A"]), () => {
+    let_reminder_lapse()
+    _ = dispatch("run")
+    for _ in 0..2 { Peers.take_back("ada-1") }
+
+    var printed = ""
+    first = each("run", "mail", "remind", "reprint 1", "lost ada-1", "lost ada-2")
+    for command in [first, "run", "mail"] {
+      result = run_command(command)
+      printed.add(result.stdout + result.stderr)
+      Peers.take_back("ada-1")
+    }
+
+    expect printed.count("came back") == 1 and printed.contains("Order ada-1 came back late.\n")
+    expect Peers.orders.size == 2 and not printed.contains("order ada-2")
+    expect_refusal(each("lost ada-1", "renew ada-1"), 1, "ada-1 is on record as returned late")
+  })
+}
+
 // ## Two readers' whole story
 
 type Who = ada | bo

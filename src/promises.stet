@@ -10,7 +10,7 @@ import ./patron { Patron, WishId }
 // The rules on repeats and series are only as good as the history that they look at.
 
 // An order only moves forward. It never gains a book, it loses none once it's loaded, and nothing
-// about it changes once it's closed.
+// about it changes once it's closed, except that a written-off one may come back.
 pub spec fn is_kept(before: Order, after: Order) -> Bool {
   is_same_cartridge = after.items == before.items
     and after.cartridge == before.cartridge
@@ -23,9 +23,10 @@ pub spec fn is_kept(before: Order, after: Order) -> Bool {
       }
     :ready => is_same_cartridge and after.stage is not :ordered | :failed
     :mailed => is_same_cartridge
-      and after.stage is :mailed | :returned | :lost | :written_off
+      and after.stage is not :ordered | :ready | :failed | :scrapped
       and after.mailing_list == before.mailing_list
-    :returned | :lost | :failed | :scrapped | :written_off => after == before
+    :written_off => after == before or after == Order { ..before, stage: :returned_late }
+    :returned | :returned_late | :lost | :failed | :scrapped => after == before
   }
 }
 
@@ -40,8 +41,8 @@ pub spec fn keeps_every_history(before: Ledger, after: Ledger) -> Bool {
   }
 }
 
-// An order is newly counted as read only if it was out, and a return that's new to the ledger is
-// for that order.
+// An order is newly counted as read only if it was out or written off, and a return that's new to
+// the ledger is for that order.
 pub spec fn returns_only_scanned(before: Ledger, after: Ledger, scans: [Return]) -> Bool {
   every id, account in after.accounts {
     every at, order in account.orders {
@@ -51,6 +52,9 @@ pub spec fn returns_only_scanned(before: Ledger, after: Ledger, scans: [Return])
         and match order.stage {
           :mailed => was.stage is :mailed
           :returned => was.stage is :returned or (was.stage is :mailed and is_scanned)
+          :written_off => was.stage is :written_off
+          :returned_late =>
+            was.stage is :returned_late or (was.stage is :written_off and is_scanned)
           else => true
         }
     }
@@ -71,8 +75,10 @@ pub spec fn changes_only(at: Int, before: Account, after: Account) -> Bool {
 
 // ## No book twice
 
-// The order has reached the patron or is on its way, and hasn't been lost or written off.
-pub spec fn is_sent(order: Order) -> Bool { order.stage is :ordered | :ready | :mailed | :returned }
+// The order has reached the patron or is on its way, and isn't lost or written off.
+pub spec fn is_sent(order: Order) -> Bool {
+  order.stage is :ordered | :ready | :mailed | :returned | :returned_late
+}
 
 // A book that has left the catalog is still the volume that it last was.
 pub spec fn volume_in(catalog: Catalog, id: BookId) -> Volume? {
@@ -136,7 +142,7 @@ pub spec fn is_read_elsewhere(patron: Patron, catalog: Catalog, item: Item) -> B
 pub spec fn is_second_copy(account: Account, catalog: Catalog, item: Item) -> Bool {
   account.orders.any(order => match order.stage {
     :mailed => has_book(catalog, order.items, item.book)
-    :returned => if item.repeat is some(wish_id) {
+    :returned | :returned_late => if item.repeat is some(wish_id) {
       has_repeat(catalog, order, item.book, wish_id)
     } else {
       has_book(catalog, order.items, item.book)
@@ -153,7 +159,8 @@ pub spec fn are_distinct(catalog: Catalog, items: [Item]) -> Bool {
   }
 }
 
-// Over a patron's whole history, each further copy of a recording has a wish of its own.
+// Over a patron's whole history, each further copy of a recording has a wish of its own. Only one
+// that was lost or written off may be followed without, and then it may come back after all.
 pub spec fn has_no_unasked_copy(account: Account) -> Bool {
   every later in 0..account.orders.size {
     every earlier in 0..later { may_follow(account.orders[earlier], account.orders[later]) }
@@ -161,7 +168,9 @@ pub spec fn has_no_unasked_copy(account: Account) -> Bool {
 }
 
 pub spec fn may_follow(earlier: Order, later: Order) -> Bool {
-  if is_sent(earlier) and is_sent(later) {
+  if is_sent(earlier)
+      and earlier.stage is not :returned_late
+      and (is_sent(later) or later.stage is :written_off) {
     every first in earlier.items {
       every second in later.items {
         first.book != second.book or (second.repeat is not none and second.repeat != first.repeat)
@@ -174,6 +183,7 @@ pub spec fn may_follow(earlier: Order, later: Order) -> Bool {
 
 // The same, as the patron would count: of the copies of a book that have gone out to them, in any
 // recordings, no two have the same excuse. At most one is a first copy, and one is for each wish.
+// A copy that came back late doesn't count here, as its replacement may have gone out before then.
 pub spec fn has_no_unasked_book(account: Account, catalog: Catalog) -> Bool {
   every a, one in account.orders {
     every b, other in account.orders {
@@ -209,7 +219,8 @@ pub spec fn has_read_volume(
 ) -> Bool {
   patron.has_read.any(id => is_volume(catalog, id, series, number))
     or account.orders.any(
-      order => order.stage is :returned and has_volume(catalog, order.items, series, number)
+      order => order.stage is :returned | :returned_late
+        and has_volume(catalog, order.items, series, number)
     )
 }
 

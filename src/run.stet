@@ -120,7 +120,8 @@ fn serve(edit saved: Ledger, patron: Patron, library: Library, edit news: Text) 
   news.add(stuck.report(saved.accounts[patron.id], patron, library.catalog, now))
 }
 
-// The patrons whose orders didn't come out whole, each with the books that were at fault.
+// The patrons whose orders didn't come out whole or may not be needed any more, each with the books
+// that were at fault.
 type LetDown = Map<PatronId, List<BookId>>
 
 fn record_finished(
@@ -137,7 +138,9 @@ fn record_finished(
 
     desk.record_progress(edit saved, id, progress, Clock.now(), edit news)
     order = saved.order(id)
-    if not order.stage.delivers or not order.not_loaded.is_empty() {
+    if not order.stage.delivers
+        or not order.not_loaded.is_empty()
+        or desk.doubles_late_return(saved, id) {
       let_down.get_or_insert(id.patron, []).extend(order.books_at_fault())
     }
   }

@@ -15,7 +15,7 @@ pub fn volumes_read(account: Account, patron: Patron, catalog: Catalog) -> Set<V
   }
 
   for order in account.orders {
-    if order.stage is not :returned { continue }
+    if not order.stage.is_read { continue }
     for item in order.items {
       if catalog.volume_of(item.book) is some(volume) { volumes.add(volume) }
     }
