@@ -10,6 +10,7 @@ import ./promises {
 }
 
 const week = 24h * 7
+const write_offs_to_pause = 3
 
 // A book on a cartridge. `repeat` is the wish that asked for it again, if one did.
 pub data Item { book: BookId, title: Text, repeat: WishId? = none }
@@ -59,7 +60,10 @@ pub fn Order.needs_reminder(self, today: Date) -> Bool {
 
 // Orders are never removed, so each is known by its position. A report that doesn't suit an order's
 // stage, such as one that comes a second time, changes nothing, and its method returns false.
-pub type Account { pub readonly orders: List<Order> = [] }
+pub type Account {
+  pub readonly orders: List<Order> = [],
+  pub readonly write_offs: Size = 0,  // since the patron's last return, or since they were resumed
+}
   claim every method { keeps_history(old self, self) }
 
   // There's one way into each stage that the promises rest on.
@@ -102,6 +106,9 @@ pub fn Account.open_count(self) -> Size { @orders.count(order => order.stage.is_
 
 pub fn Account.has_room(self, patron: Patron) -> Bool { @open_count() < patron.limit }
 
+// Their cartridges aren't coming back, so they may have moved or died.
+pub fn Account.is_paused(self) -> Bool { @write_offs >= write_offs_to_pause }
+
 // Returns the books that have failed to load again in the past week, however long after the first
 // time. Without a rest, one damaged recording could spoil every cartridge for this patron. Outright
 // failures are counted by themselves, since the first of those is always tried again.
@@ -140,6 +147,7 @@ pub fn Account.size_limits(self) -> Map<BookId, Size> {
 }
 
 pub fn Account.place(edit self, patron: Patron, catalog: Catalog, items: [Item], now: Moment) {
+  proved require not @is_paused()
   proved require @has_room(patron) and may_order(self, patron, catalog, items)
   claim out_or_on_order(self) <= patron.limit
   claim @orders == old @orders + [Order { placed: now, items }]
@@ -222,6 +230,7 @@ pub fn Account.mail(
   today: Date,
 ) {
   require at < @orders.size and @orders[at].stage is :ready
+  proved require not @is_paused()
   proved require @has_room_in_mail(patron) and may_mail(self, patron, catalog, @orders[at].items)
   claim cartridges_out(self) <= patron.limit
   claim if has_no_unasked_book(old self, catalog) { has_no_unasked_book(self, catalog) }
@@ -265,6 +274,13 @@ pub fn Account.write_off(edit self, at: Size, today: Date) -> Bool {
   edit order = @orders[at]
   if order.stage is not :mailed or not order.present_loan().is_past_grace(today) { return false }
   order.stage = :written_off
+  @write_offs += 1
+  true
+}
+
+pub fn Account.resume(edit self) -> Bool {
+  if not @is_paused() { return false }
+  @write_offs = 0
   true
 }
 
@@ -292,6 +308,7 @@ pub fn Account.record_return(edit self, at: Size) -> Bool {
     :returned | :returned_late | :lost | :failed | :scrapped => return false
   }
 
+  if order.stage.is_read { @write_offs = 0 }
   true
 }
 

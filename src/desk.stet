@@ -170,7 +170,7 @@ pub fn order_cartridges(
   edit account = ledger.accounts.get_or_insert(patron.id, Account())
   spec before = account
   size_before = account.orders.size
-  while account.has_room(patron) {
+  while account.has_room(patron) and not account.is_paused() {
     invariant keeps_history(before, account)
 
     items = choose.next_cartridge(account, patron, catalog, now)

@@ -93,6 +93,8 @@ fn make_list(edit saved: Ledger, library: Library, today: Date, edit news: Text)
     if inspect.find_flaw(account, patron, library.catalog, account.orders[id.at].items)
         is some(flaw) {
       desk.scrap_or_hold(edit account, id, flaw, library, edit news)
+    } else if account.is_paused() {
+      news.add("Order {id.name()} is held, as {patron.name} is paused.\n")
     } else if account.has_room_in_mail(patron) {
       account.mail(id.at, list, patron, library.catalog, today)
       saved.lists_made = list

@@ -16,6 +16,7 @@ import ./output
 import ./promises { keeps_every_history }
 import ./remind { remind }
 import ./renew { renew }
+import ./resume { resume }
 import ./run { run }
 
 // No command drops or rewrites anyone's history, and there's no other way to replace the ledger.
@@ -48,6 +49,7 @@ type Command =
   | remind  // print a letter to each patron who has an overdue cartridge
   | renew(order: Text, RenewOptions)  // move a cartridge's due date
   | lost(order: Text)  // record a cartridge as lost, so that the next run replaces it
+  | resume(patron: Text)  // end a patron's pause
   | show(patron: Text)  // list a patron's orders
 
 data RunOptions is cli.Cli {
@@ -81,6 +83,7 @@ fn carry_out(command: Command) {
     :remind => remind(folder, circulation.from_settings())
     :renew(order, options) => renew(folder, order, options.days)
     :lost(order) => report_lost(folder, circulation.from_settings(), order)
+    :resume(patron) => resume(folder, patron)
     :show(patron) => show(folder, patron)
   }
 }

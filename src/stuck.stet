@@ -9,6 +9,10 @@ const keeps_failing = "it keeps failing to load"
 
 // Call this after ordering all that can be. Returns a line for each problem.
 pub fn report(account: Account, patron: Patron, catalog: Catalog, now: Moment) -> Text {
+  if account.is_paused() {
+    return "{who(patron)} is paused, as cartridges aren't coming back.\n"
+  }
+
   draft = Draft(account, patron, catalog, now)
   var text = "", reported = Set<BookId>()
   for request in choose.requests(draft) {
@@ -27,6 +31,8 @@ pub fn report(account: Account, patron: Patron, catalog: Catalog, now: Moment) -
 // Tells which of these books, that have just failed, are now set aside. The next run may come too
 // late to say so, and it only speaks of books that were asked for.
 pub fn report_set_aside(account: Account, patron: Patron, books: [BookId], now: Moment) -> Text {
+  if account.is_paused() { return "" }
+
   set_aside = account.books_set_aside(now)
   books
     .filter(book => set_aside.has(book))
