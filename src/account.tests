@@ -1,4 +1,4 @@
-import ./samples { ada, library }
+import ./samples { ada, library, order_of }
 
 const now = Moment.epoch()
 
@@ -54,4 +54,13 @@ test "one that comes back before its copy is reported keeps its place until then
   var account = with_order(["sea1"])
   expect account.record_return(0) and account.open_count() == 1
   expect account.record_copy(0, "C1", ["sea1"], now) and account.orders[0].stage is :scrapped
+}
+
+test "a letter that was written before a renewal doesn't count, however late it's printed" {
+  var account = Account { orders: [order_of(:mailed, ["sea1"])] }
+  due = account.orders[0].present_loan().due
+  expect account.renew(0, 1, time.date(now + 24h * 43))
+
+  account.record_reminder(0, due, time.date(now + 24h * each(43, 50)))
+  expect not account.write_off(0, time.date(now + 24h * 999))
 }

@@ -3,8 +3,8 @@ import codec
 import tasks
 import time { Date }
 import server/scenarios {
-  Behavior, CommandResult, Peers, checkpoint, peer_address, read_file, read_file_bytes, run_command,
-  set_peer, set_peer_behavior, start_command, wait, write_file,
+  Behavior, CommandResult, HostProcess, Peers, checkpoint, peer_address, read_file, read_file_bytes,
+  run_command, set_peer, set_peer_behavior, start_command, wait, write_file,
 }
 import ./fakes {
   FakeBook, FakePatron, FakeTopic, FakeWish, Servers, ada, book_ids, fake_book, retold,
@@ -2263,5 +2263,114 @@ test "every command at once loses no change, and lists a cartridge once" {
       ("ada-2", ["saga1", "saga2"]),
       ("ada-3", ["sea1", "sea2"]),
     ])
+  })
+}
+
+// Each of these patrons has one overdue cartridge. Their letters come in the order of the numbers.
+fn with_overdue_patrons(count: Int, scene: fn()) {
+  patrons = List.filled_by(count, n => FakePatron { ..ada(["sea"]), id: "p{n.zero_pad(2)}" })
+  with_library(patrons, () => {
+    _ = dispatch("run")
+    _ = dispatch("mail")
+    wait(24h * 43)
+    scene()
+  })
+}
+
+fn remind_until_printed(count: Int) -> HostProcess {
+  process = start_command("remind")
+  while process.stdout().count("End of reminder.") < count and process.exit_code() is none {
+    wait(1ms)
+  }
+
+  process
+}
+
+test "whatever fails, no letter is skipped, and none counts unless it was printed whole" {
+  with_overdue_patrons(2, () => {
+    first = simulate(() => run_command("remind")).stdout
+    counted = ["p00", "p01"].filter(id => dispatch("show {id}")[0].contains("reminded"))
+    repeated = orders_chased(dispatch("remind"))
+    whole = first.split_text("Reminder\n").filter(letter => letter.contains("End of reminder.\n"))
+    for id in ["p00", "p01"] {
+      if counted.has(id) or not repeated.has("{id}-1") {
+        expect whole.any(letter => letter.contains("order {id}-1"))
+      }
+
+      expect counted.has(id) or repeated.has("{id}-1")
+    }
+  })
+}
+
+test "a failed printer repeats no letter that was whole, and a kill at most a tenth of them" {
+  with_overdue_patrons(25, () => {
+    process = remind_until_printed(each(1, 5))
+    is_killed = each(false, true)
+    if is_killed { process.signal(:kill) } else { process.close_output() }
+    exit_code = process.wait_for_exit(1m)
+    expect is_killed or exit_code == 3
+
+    chased = orders_chased(process.stdout().lines().map(line => "{line}") + dispatch("remind"))
+    expect Set.of(chased).size == 25 and chased.size <= if is_killed { 28 } else { 25 }
+  })
+}
+
+test "a letter that's held up dates from when it's printed" {
+  with_overdue_patrons(2, () => {
+    process = remind_until_printed(1)
+    scenarios.move_clock(48h)
+    expect process.wait_for_exit(1m) == 0
+    expect dispatch("show p01")[0].ends_with("reminded 2027-04-15")
+  })
+}
+
+test "a ledger that's replaced while letters are printed stops them" {
+  with_overdue_patrons(3, () => {
+    process = remind_until_printed(1)
+    wait(1ms)
+    restore_ledger(ledger_without_loans)
+    expect process.wait_for_exit(1m) == 1 and process.stderr().contains("was replaced")
+  })
+}
+
+test "two reminds and a renewal at once print one letter, which doesn't count if it's renewed" {
+  with_loans(ada_with_places(2), () => {
+    go_to("02-19")
+    commands: [Str] = ["remind", "renew ada-1 --days 1", "remind"]
+    results = simulate(only: [], () => tasks.map(commands, command => run_command(command)))
+    expect results.all(result => result.exit_code == 0)
+    expect results.count(result => result.stdout.contains("order ada-2")) == 1
+
+    go_to("03-19")
+    expect dispatch("run").filter(line => line.contains("written off"))
+      == ["Order ada-2 is written off, as it's overdue."]
+  })
+}
+
+test "a renewal and two runs at once either renew a cartridge or write it off, once" {
+  with_loans(ada_wishing(["A"]), () => {
+    let_reminder_lapse()
+    commands: [Str] = ["renew ada-1", "run", "run"]
+    results = simulate(only: [], () => tasks.map(commands, command => run_command(command)))
+    write_offs = results.count(result => result.stdout.contains("is written off"))
+    expect write_offs == results[0].exit_code and Peers.orders.size == 1 + write_offs
+  })
+}
+
+test "whatever fails, a write-off is counted and replaced once" {
+  with_loans(ada_with_places(2), () => {
+    let_reminder_lapse()
+    _ = simulate(() => run_command("run"))
+    expect_orders([("ada-1", ["A"]), ("ada-2", ["B"]), ("ada-3", ["A"]), ("ada-4", ["B"])])
+  })
+}
+
+test "whatever fails, the books of a late return aren't listed again" {
+  with_loans(ada_wishing(["A"]), () => {
+    let_reminder_lapse()
+    _ = dispatch("run")
+    Peers.take_back("ada-1")
+    printed = simulate(() => run_command("mail")).stdout + run_command("mail").stdout
+    expect not printed.contains("ada-2") and standing("ada-2").starts_with("scrapped,")
   })
 }
