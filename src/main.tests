@@ -1916,6 +1916,10 @@ fn Story.work(edit self, arguments: Str) {
     return
   }
 
+  if arguments != "mail" {
+    for reader in @readers { reader.check_run(result.stdout) }
+  }
+
   has_garbled = Peers.books.any((_, book) => book.is_garbled)
   expect result.exit_code == if has_garbled { 3 } else { 0 }
   expect result.stderr.lines().all(line => {
@@ -1939,14 +1943,20 @@ fn Story.read_until_nothing_comes(edit self) {
       while @choose(who, :at_home, 0) is not none { @live_through(:give_back(who, 0)) }
     }
 
+    scrapped_before = @scrapped_count()
     @spend(Day {})
     if Who.all.any(who => @choose(who, :at_home, 0) is not none) { continue }
+
+    // What `mail` scraps is ordered again only by the next run.
+    if @scrapped_count() > scrapped_before { continue }
 
     // A jam or a bad copy from before the troubles ended may have been reported only now.
     if not @has_new_rest { return }
     @wait_a_week()
   }
 }
+
+fn Story.scrapped_count(self) -> Int { @readers.sum(reader => reader.orders_at(:scrapped).size) }
 
 fn Story.wait_a_week(edit self) {
   wait(24h * 7)
@@ -1958,6 +1968,7 @@ fn Story.end(edit self) {
   Peers.set_broken([])
   Peers.set_fatal([])
   for book in story_books() { Peers.put_book(book) }
+  for who in Who.all { @chase(:resume(who)) }
   @wait_a_week()
 
   // At first they ask for nothing, so a lost book can come only as a replacement.
@@ -1968,7 +1979,7 @@ fn Story.end(edit self) {
 
   @read_until_nothing_comes()
   for reader in @readers {
-    expect reader.books_at(:lost).all(book => reader.has_read(book, @listed))
+    expect reader.books_missing().all(book => reader.has_read(book, @listed))
   }
 
   for at, patron in patrons { @readers[at].patron = patron }
@@ -2003,6 +2014,19 @@ test "a jam may cost a mended recording another week, and no more" {
   ])
 }
 
+test "a replacement that mail scraps is made again by the next run" {
+  tell([
+    Day {},
+    Day {
+      morning: :change_catalog(0, :standing_alone),
+      noon: :give_back(:ada, 1),
+      has_mail: false,
+    },
+    Day { morning: :lose(:bo, 1), noon: :give_back(:bo, 0), has_mail: false },
+    Day { morning: :lose(:ada, 0), is_rushed: true },
+  ])
+}
+
 // Generated stories seldom pair the right two books, so this tries each change to each book.
 test "the promises hold when a record changes between a run and its mail" {
   set_time_limit(120s)
@@ -2031,11 +2055,125 @@ test "the promises hold when a lost recording can't be sent, even if it was aske
   })
 }
 
+// ## Stories in which cartridges are overdue
+
+// Each is at or beside a limit.
+table Gap      | days: Int {
+  past_loan    | 43
+  grace        | 28
+  loan         | 42
+  within_grace | 27
+  overnight    | 1
+  same_day     | 0
+}
+
+type Chase =
+  | nothing
+  | give_back_late(Who, Pick)
+  | renew(Who, Pick, Gap)  // for the loan's own length, if that's no days
+  | resume(Who)
+  | change_loan(Who, Gap)
+
+// Time passes before the letters and after them, and then there's a day like any other.
+data Season {
+  before: Gap = :past_loan,
+  has_letters: Bool = true,
+  after: Gap = :grace,
+  morning: Chase = :nothing,
+  day: Day = Day {},
+  evening: Chase = :nothing,
+}
+
+type Seasons = List<Season> where it.size <= 8
+
+fn Story.chase(edit self, chase: Chase) {
+  match chase {
+    :nothing => {}
+    :give_back_late(who, pick) => @scan(who, :written_off, pick)
+    :renew(who, pick, gap) => {
+      name = @choose(who, :at_home, pick) else return
+      due = @readers[Int(who)].renew(name, days_of(gap))
+      option = if days_of(gap) is some(days) { " --days {days}" } else { "" }
+      expect dispatch("renew {name}{option}") == ["Order {name} is due {due}."]
+    }
+    :resume(who) => if @readers[Int(who)].is_paused() {
+      _ = dispatch("resume {who.name}")
+      @readers[Int(who)].resume()
+    }
+    :change_loan(who, gap) => @readers[Int(who)].patron.loan_days = days_of(gap)
+  }
+}
+
+fn days_of(gap: Gap) -> Int? {
+  if gap.days == 0 { none } else { gap.days }
+}
+
+fn Story.remind(edit self) {
+  var expected = List<Text>()
+  for edit reader in @readers {
+    Peers.put_patron(reader.patron)
+    if reader.await_letter(Peers.orders) is some(letter) { expected.push(letter) }
+  }
+
+  result = run_command("remind")
+  for edit reader in @readers { reader.hear(result.stderr, Peers.orders) }
+  expect result.exit_code == 0
+  expect result.stdout == if expected.is_empty() { "{nobody[0]}\n" } else { expected.join("\n") }
+}
+
+fn Story.spend_season(edit self, season: Season) {
+  wait(24h * season.before.days)
+  if season.has_letters { @remind() }
+  wait(24h * season.after.days)
+  @chase(season.morning)
+  @spend(season.day)
+  @chase(season.evening)
+}
+
+test "whatever is overdue the promises hold, and in the end every book is read" (seasons: Seasons) {
+  set_time_limit(120s)
+  with_library([], () => {
+    var story = Story()
+    story.spend(Day {})
+    for season in seasons { story.spend_season(season) }
+    story.end()
+  })
+}
+
+// Generated stories seldom get so far, so this tries a late return at each step of a replacement.
+test "the promises hold whenever a written-off cartridge comes back, even with a repeat" {
+  set_time_limit(120s)
+  crime1 = 6  // among story_books()
+  day = each(
+    Day { is_rushed: true },
+    Day { has_mail: false },
+    Day {},
+    Day { noon: :report_lost(:ada, :on_shelf, 0) },
+  )
+  with_library([], () => {
+    var story = Story()
+    if each(false, true) {
+      story.live_through(:toggle_has_read(:ada, crime1))
+      for _ in 0..2 { story.live_through(:wish(:ada, crime1, again: true)) }
+    }
+
+    story.spend(Day {})
+    story.spend_season(Season { day })
+    if each(false, true) { story.spend_season(Season {}) }
+    story.chase(:give_back_late(:ada, 0))
+    story.work("mail")
+    story.end()
+  })
+}
+
 // Leaves Ada with a cartridge in every place.
 fn story_with_every_place() -> Story {
   var story = Story()
   story.live_through(:change_limit(:ada, 3))
   story.live_through(:change_limit(:bo, 0))  // so that the jam is hers
+  story.spend(Day {})
+  story.spend_season(Season { day: Day { is_rushed: true } })
+  story.chase(:give_back_late(:ada, 1))
   story.spend(Day { noon: :scan(:ada, :on_shelf, 0) })
   story.spend(Day { morning: :jam, noon: :give_back(:ada, 0) })
   story.spend(Day { morning: :wish(:ada, 6, again: true) })

@@ -1,5 +1,6 @@
 // What a patron sees of the library. It learns only from what's printed and from what's really on
 // the cartridges, and fails the test when a promise is broken.
+import time { Date }
 import ./fakes { FakeBook, FakeOrder, FakePatron, FakeWish }
 
 // Each book, as the catalog last described it to a command.
@@ -26,6 +27,8 @@ pub table Place | is_open: Bool | words: Str {
   lost          | false         | "lost"
   failed        | false         | "failed"
   scrapped      | false         | "scrapped"
+  written_off   | false         | "written off"
+  back_late     | false         | "returned late"
 }
 
 // `wished` is another recording if this one replaces a lost copy of that.
@@ -36,15 +39,23 @@ data Parcel {
   books: List<Text> = [],      // once it's loaded
   repeats: List<Repeat> = [],  // those that the patron already knew when it came
   was_scanned: Bool = false,   // at the returns desk
+  loan_days: Int = 0,          // once it's mailed
+  due: Int = 0,                // a day's number, as are the other dates here
+  reminded: Int? = none,
 }
 
 pub type Reader {
   pub patron: FakePatron,
   parcels: Map<Text, Parcel> = Map(),  // by the order's name
   asked_again: List<Text> = [],        // a book for each such wish, even if it has left the list
+  write_offs: Int = 0,                 // since a return or a resumption
 }
 
 pub fn Reader.new(patron: FakePatron) -> Reader { Reader { patron } }
+
+fn today() -> Int { time.date(Clock.now()).day_number() }
+
+pub fn Reader.is_paused(self) -> Bool { @write_offs >= 3 }
 
 pub fn Reader.orders_at(self, place: Place) -> List<Text> {
   @parcels.keys().filter(name => @parcels[name].place == place)
@@ -66,7 +77,7 @@ pub fn Reader.hear(edit self, news: Str, made: Map<Text, FakeOrder>) {
 
     match words[2..] {
       ["is", "for", ..] => {
-        expect not @parcels.has(name)
+        expect not @parcels.has(name) and not @is_paused()
         @parcels[name] = Parcel { place: :copying }
         expect @parcels.count((_, parcel) => parcel.place.is_open) <= @patron.limit
       }
@@ -75,6 +86,11 @@ pub fn Reader.hear(edit self, news: Str, made: Map<Text, FakeOrder>) {
         @parcels[name].books = made[name].loaded
       }
       ["is", "lost.", ..] => @move(name, [:on_shelf, :at_home, :lost], :lost)
+      ["is", "written", "off,", ..] => {
+        expect @parcels[name].reminded is some(day) and today() - day >= 28
+        @move(name, [:at_home], :written_off)
+        @write_offs += 1
+      }
       ["failed."] => @move(name, [:copying], :failed)
       ["is", "scrapped,", ..] => @move(name, [:copying, :on_shelf], :scrapped)
       else => {}
@@ -93,8 +109,10 @@ pub fn Reader.get_mail(edit self, list: Str, made: Map<Text, FakeOrder>, listed:
     expect not @parcels[name].was_scanned
     expect entry.ends_with("Books:\n" + titles(order.loaded).trim_end())
     expect 1 <= order.loaded.size <= @patron.cartridge_megabytes / 100
-    expect @orders_at(:at_home).size < @patron.limit
+    expect @orders_at(:at_home).size < @patron.limit and not @is_paused()
     @open(name, listed)
+    @parcels[name].loan_days = @patron.loan_days else 42
+    @parcels[name].due = today() + @parcels[name].loan_days
   }
 }
 
@@ -123,6 +141,45 @@ fn Reader.open(edit self, name: Str, listed: Listed) {
 
 fn titles(books: [Text]) -> Text { books.map(id => "  {id} Title of {id}\n").join("") }
 
+// Checks that a run has left nothing to write off, and has told of a pause just if there is one.
+pub fn Reader.check_run(self, news: Str) {
+  for name in @orders_at(:at_home) {
+    if @parcels[name].reminded is some(day) { expect today() - day < 28 }
+  }
+
+  who = "{@patron.name} ({@patron.id}) "
+  lines = news.lines().filter(line => line.starts_with(who))
+  notice = "{who}is paused, as cartridges aren't coming back."
+  if @is_paused() { expect lines == [notice] } else { expect not lines.has(notice) }
+}
+
+// Returns the letter that `remind` has to print today, if any, and counts it as printed.
+pub fn Reader.await_letter(edit self, made: Map<Text, FakeOrder>) -> Text? {
+  var entries = ""
+  for name in @orders_at(:at_home) {
+    edit parcel = @parcels[name]
+    if today() <= parcel.due or parcel.reminded is not none { continue }
+    parcel.reminded = today()
+    due = Date.from_day_number(parcel.due)
+    entries.add("Cartridge {made[name].cartridge}, order {name}, due {due}\n{titles(parcel.books)}")
+  }
+
+  if entries.is_empty() { return none }
+  address = @patron.address.map(line => "  {line}\n").join("")
+  "Reminder\nTo:\n  {@patron.name}\n{address}Please send these back, or ask to renew them:\n"
+    + "{entries}End of reminder.\n"
+}
+
+// Returns the date that `renew` has to give.
+pub fn Reader.renew(edit self, name: Str, days: Int?) -> Date {
+  edit parcel = @parcels[name]
+  parcel.due = max(parcel.due, today() + (days else parcel.loan_days))
+  parcel.reminded = none
+  Date.from_day_number(parcel.due)
+}
+
+pub fn Reader.resume(edit self) { @write_offs = 0 }
+
 pub fn Reader.wish_for(edit self, book: Str, again: Bool) {
   @patron.wishes.push(FakeWish { id: "w{@patron.wishes.size}", book, again })
   if again { @asked_again.push(book) }
@@ -140,7 +197,19 @@ pub fn Reader.toggle_has_read(edit self, book: Str) {
 pub fn Reader.see_scanned(edit self, name: Str) {
   edit parcel = @parcels[name]
   parcel.was_scanned = true
-  if parcel.place is :at_home { parcel.place = :finished }
+  if parcel.place is not :at_home | :written_off { return }
+
+  @write_offs = 0
+  parcel.place = if parcel.place is :at_home { :finished } else { :back_late }
+  if parcel.place is :back_late { @excuse_replacements(name) }
+}
+
+// A repeat that has been replaced already doesn't use up a second wish by coming back.
+fn Reader.excuse_replacements(edit self, name: Str) {
+  later = @parcels.values()[(@parcels.keys().find(name) else panic("it's hers")) + 1..]
+    .filter(parcel => parcel.place is not :lost | :written_off)
+    .flat_map(parcel => parcel.repeats.map(repeat => repeat.wished))
+  @parcels[name].repeats.retain(repeat => not later.has(repeat.wished))
 }
 
 pub fn Reader.may_be_lost(self, name: Str) -> Bool {
@@ -154,25 +223,29 @@ pub fn Reader.books_at(self, place: Place) -> List<Text> {
   @orders_at(place).flat_map(name => @parcels[name].books)
 }
 
-fn Reader.books_read(self) -> List<Text> { @patron.has_read + @books_at(:finished) }
+pub fn Reader.books_missing(self) -> List<Text> { @books_at(:lost) + @books_at(:written_off) }
+
+fn Reader.books_returned(self) -> List<Text> { @books_at(:finished) + @books_at(:back_late) }
+
+fn Reader.books_read(self) -> List<Text> { @patron.has_read + @books_returned() }
 
 pub fn Reader.has_read(self, book: Str, listed: Listed) -> Bool {
   listed.has_copy(@books_read(), book)
 }
 
 fn Reader.lost_recordings_of(self, book: Str, listed: Listed) -> List<Text> {
-  @books_at(:lost).filter(lost => listed.has_copy([lost], book))
+  (@books_missing() + @books_at(:back_late)).filter(lost => listed.has_copy([lost], book))
 }
 
 // Once a recording has been lost, another may stand in for it.
 pub fn Reader.copies_of(self, book: Str, listed: Listed) -> Int {
-  @books_at(:finished).count(each => each == book or @lost_recordings_of(each, listed).has(book))
+  @books_returned().count(each => each == book or @lost_recordings_of(each, listed).has(book))
 }
 
 // A lost repeat doesn't use up its wish.
 fn Reader.repeats_of(self, book: Str, listed: Listed) -> Int {
   @parcels.count(
-    (_, parcel) => parcel.place is not :lost
+    (_, parcel) => parcel.place is not :lost | :written_off
       and parcel.repeats.any(
         repeat => repeat.wished == book and listed.has_copy([repeat.book], book)
       )
@@ -188,7 +261,7 @@ pub fn Reader.check_history(self, shown: Str) {
   for at, name in @parcels.keys() {
     parcel = @parcels[name]
     lines = entries[at].lines()
-    expect lines[0].starts_with("{name},") and lines[0].contains(": {parcel.place.words}")
+    expect lines[0].starts_with("{name},") and "{lines[0]},".contains(": {parcel.place.words},")
     if not parcel.books.is_empty() {
       expect lines.filter(line => line.contains("Title of")) == titles(parcel.books).lines()
     }
