@@ -6,7 +6,8 @@ import ./loan { Loan, LoanDays, usual_days }
 import ./patron { Patron, WishId }
 import ./promises {
   cartridges_out, changes_only, has_no_unasked_book, has_no_unasked_copy, keeps_history, may_mail,
-  may_order, none_becomes, out_or_on_order,
+  may_order, none_becomes, out_or_on_order, days_until_due, first_loan_days, has_no_new_reminder,
+  is_owed_reminder, may_write_off, must_pause, reminder_of, respects_late_returns,
 }
 
 const week = 24h * 7
@@ -55,6 +56,8 @@ pub fn Order.barcode(self) -> Str { @cartridge else panic("only a loaded order h
 pub fn Order.present_loan(self) -> Loan { @loan else Loan(time.date(@placed), usual_days) }
 
 pub fn Order.needs_reminder(self, today: Date) -> Bool {
+  claim result == is_owed_reminder(self, today)
+
   @stage is :mailed and @present_loan().needs_reminder(today)
 }
 
@@ -72,6 +75,16 @@ pub type Account {
   claim every method except [mail] { none_becomes(:mailed, old self, self) }
   claim every method except [record_return] { none_becomes(:returned, old self, self) }
   claim every method except [record_loss] { none_becomes(:lost, old self, self) }
+  claim every method except [write_off] { none_becomes(:written_off, old self, self) }
+  claim every method except [record_return] { none_becomes(:returned_late, old self, self) }
+
+  // The same goes for what a write-off and a pause rest on.
+  claim every method except [record_reminder] { has_no_new_reminder(old self, self) }
+  claim every method except [mail, renew, record_reminder] {
+    every at, order in old @orders { at < @orders.size and @orders[at].loan == order.loan }
+  }
+
+  claim every method except [write_off, record_return, resume] { @write_offs == old @write_offs }
 
   // Only the duplicator's report takes a book off an order.
   claim every method except [record_copy] {
@@ -147,7 +160,7 @@ pub fn Account.size_limits(self) -> Map<BookId, Size> {
 }
 
 pub fn Account.place(edit self, patron: Patron, catalog: Catalog, items: [Item], now: Moment) {
-  proved require not @is_paused()
+  proved require not must_pause(self)
   proved require @has_room(patron) and may_order(self, patron, catalog, items)
   claim out_or_on_order(self) <= patron.limit
   claim @orders == old @orders + [Order { placed: now, items }]
@@ -230,13 +243,15 @@ pub fn Account.mail(
   today: Date,
 ) {
   require at < @orders.size and @orders[at].stage is :ready
-  proved require not @is_paused()
+  proved require not must_pause(self)
   proved require @has_room_in_mail(patron) and may_mail(self, patron, catalog, @orders[at].items)
   claim cartridges_out(self) <= patron.limit
   claim if has_no_unasked_book(old self, catalog) { has_no_unasked_book(self, catalog) }
   claim @orders[at].stage is :mailed and @orders[at].items == (old @orders)[at].items
   claim @orders[at].mailing_list == list and changes_only(at, old self, self)
-  claim @orders[at].loan is some(made) and time.days_between(today, made.due) == patron.loan_days
+  claim days_until_due(@orders[at], today) == patron.loan_days
+  claim first_loan_days(@orders[at]) == patron.loan_days
+  claim respects_late_returns(self, catalog, @orders[at].items)
 
   @orders[at].stage = :mailed
   @orders[at].mailing_list = list
@@ -247,6 +262,16 @@ pub fn Account.renew(edit self, at: Size, days: LoanDays?, today: Date) -> Bool 
   require at < @orders.size
   claim result == ((old @orders)[at].stage is :mailed)
   claim if result { changes_only(at, old self, self) } else { self == old self }
+
+  spec was = (old @orders)[at]
+  claim first_loan_days(@orders[at]) == first_loan_days(was)
+  claim if result {
+    reminder_of(@orders[at]) is none
+      and days_until_due(@orders[at], today) == max(
+        if days is some(asked) { Int(asked) } else { first_loan_days(was) },
+        days_until_due(was, today),
+      )
+  }
 
   if @orders[at].stage is not :mailed { return false }
   @orders[at].loan = @orders[at].present_loan().renewed(today, days)
@@ -259,6 +284,15 @@ pub fn Account.record_reminder(edit self, at: Size, due: Date, printed: Date) {
   require at < @orders.size
   claim changes_only(at, old self, self)
 
+  spec was = (old @orders)[at]
+  claim days_until_due(@orders[at], due) == days_until_due(was, due)
+  claim first_loan_days(@orders[at]) == first_loan_days(was)
+  claim if is_owed_reminder(was, printed) and days_until_due(was, due) == 0 {
+    reminder_of(@orders[at]) == printed
+  } else {
+    self == old self
+  }
+
   edit order = @orders[at]
   if order.needs_reminder(printed) and order.present_loan().due == due {
     order.loan = Loan { ..order.present_loan(), reminded: printed }
@@ -268,7 +302,13 @@ pub fn Account.record_reminder(edit self, at: Size, due: Date, printed: Date) {
 // Gives up on a cartridge whose reminder has gone unanswered for long enough.
 pub fn Account.write_off(edit self, at: Size, today: Date) -> Bool {
   require at < @orders.size
-  claim if result { @orders[at].stage is :written_off } else { self == old self }
+  claim result == may_write_off((old @orders)[at], today)
+  claim if result {
+    @orders[at].stage is :written_off and @write_offs == old @write_offs + 1
+  } else {
+    self == old self
+  }
+
   claim changes_only(at, old self, self)
 
   edit order = @orders[at]
@@ -279,6 +319,9 @@ pub fn Account.write_off(edit self, at: Size, today: Date) -> Bool {
 }
 
 pub fn Account.resume(edit self) -> Bool {
+  claim result == must_pause(old self)
+  claim if result { @write_offs == 0 } else { self == old self }
+
   if not @is_paused() { return false }
   @write_offs = 0
   true
@@ -297,6 +340,8 @@ pub fn Account.record_return(edit self, at: Size) -> Bool {
     else => not result and self == old self
   }
 
+  claim @write_offs
+    == if (old @orders)[at].stage is :mailed | :written_off { 0 } else { old @write_offs }
   claim changes_only(at, old self, self)
 
   edit order = @orders[at]

@@ -37,6 +37,12 @@ claim never uses Account.mail except [mail]
 claim never uses Account.record_return except [desk.record_returns]
 claim never uses Account.record_loss except [report_lost]
 
+// Only a letter is a reminder, only a run writes off, and only the staff renew or resume.
+claim never uses Account.record_reminder except [remind]
+claim never uses Account.write_off except [run]
+claim never uses Account.renew except [renew]
+claim never uses Account.resume except [resume]
+
 // Orders audiobook cartridges for a talking book library's patrons.
 data Options { command: Command }
 Options is cli.Cli { command as "COMMAND" }

@@ -1,5 +1,6 @@
 // What the library promises a patron, in the slowest and plainest terms. Only claims use these, and
 // they call none of the code that they judge.
+import time { Date, days_between }
 import ./account { Account, Item, Order, Stage }
 import ./catalog { BookId, Catalog, Volume }
 import ./circulation { Return }
@@ -199,6 +200,49 @@ pub spec fn has_no_unasked_book(account: Account, catalog: Catalog) -> Bool {
     }
   }
 }
+
+// Whatever has come back late is on this cartridge only for a wish that it didn't meet.
+pub spec fn respects_late_returns(account: Account, catalog: Catalog, items: [Item]) -> Bool {
+  every order in account.orders {
+    every item in items {
+      if order.stage is :returned_late and has_book(catalog, order.items, item.book) {
+        item.repeat is some(wish_id) and not has_repeat(catalog, order, item.book, wish_id)
+      }
+    }
+  }
+}
+
+// ## Overdue cartridges
+
+// An order from an older ledger has no loan, and has had no reminder.
+pub spec fn reminder_of(order: Order) -> Date? { (try order.loan).reminded }
+
+pub spec fn days_until_due(order: Order, today: Date) -> Int {
+  loan = order.loan else return days_between(today, time.date(order.placed)) + 42
+  days_between(today, loan.due)
+}
+
+pub spec fn first_loan_days(order: Order) -> Int {
+  if order.loan is some(loan) { loan.days } else { 42 }
+}
+
+pub spec fn is_owed_reminder(order: Order, today: Date) -> Bool {
+  order.stage is :mailed and days_until_due(order, today) < 0 and reminder_of(order) is none
+}
+
+pub spec fn may_write_off(order: Order, today: Date) -> Bool {
+  order.stage is :mailed and reminder_of(order) is some(day) and days_between(day, today) >= 28
+}
+
+// Every reminder that's on record was there already, with the same date.
+pub spec fn has_no_new_reminder(before: Account, after: Account) -> Bool {
+  every at, order in after.orders {
+    reminder_of(order) is none
+      or (at < before.orders.size and reminder_of(before.orders[at]) == reminder_of(order))
+  }
+}
+
+pub spec fn must_pause(account: Account) -> Bool { account.write_offs >= 3 }
 
 // ## Series in order
 

@@ -19,6 +19,9 @@ data Reminder { cartridge: Overdue, printed: Date }
 
 // A letter is printed before it's recorded, so an interruption can repeat one but not skip it.
 pub fn remind(folder: Path, server: Circulation) {
+  claim before write_letters { desk.record_returns returned _ }
+  claim before reminders_in(letter) { output.print(letter.text) returned _ }
+
   _lock = ledger.lock_reminding(folder)
   last_return = ledger.load(folder).last_return
   var problems = List<Text>()

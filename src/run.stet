@@ -3,7 +3,7 @@ import tasks
 import time
 import ./account { Account }
 import ./catalog { BookId, Catalog }
-import ./circulation { Circulation, Library }
+import ./circulation { Circulation, Library, Return }
 import ./desk { Job }
 import ./duplication { Duplicator, Progress }
 import ./failure { Failure }
@@ -38,6 +38,8 @@ pub fn run(folder: Path, server: Circulation, duplicator: Duplicator, wait: Dura
   claim before Account.place { knows_former_volumes() }
   claim before desk.scrap_or_hold { knows_former_volumes() }
   claim never uses Account.scrap except [desk.scrap_or_hold, desk.scrap_shared]
+  claim before Account.write_off { desk.record_returns returned _ }
+  claim before Account.place { desk.write_off_overdue returned _ }
 
   var problems = Set<Text>()
   var jobs = order_what_is_due(folder, server, edit problems)
@@ -94,11 +96,18 @@ fn order_what_is_due(folder: Path, server: Circulation, edit problems: Set<Text>
 
   save_and_tell(folder, (edit saved, edit news) => {
     library.catalog.recall_volumes(edit saved.volumes)
-    _ = desk.scrap_shared(edit saved, desk.waiting_orders(saved), edit news)
-    desk.record_returns(edit saved, returns, edit news)
-    desk.write_off_overdue(edit saved, time.date(Clock.now()), edit news)
+    free_places(edit saved, returns, edit news)
     serve_everyone(edit saved, library, edit news)
   })
+}
+
+// Returns come before write-offs, so that a cartridge which is back in time isn't given up on.
+fn free_places(edit saved: Ledger, returns: [Return], edit news: Text) {
+  claim keeps_every_history(old saved, saved)
+
+  _ = desk.scrap_shared(edit saved, desk.waiting_orders(saved), edit news)
+  desk.record_returns(edit saved, returns, edit news)
+  desk.write_off_overdue(edit saved, time.date(Clock.now()), edit news)
 }
 
 fn serve_everyone(edit saved: Ledger, library: Library, edit news: Text) {
