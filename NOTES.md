@@ -1,8 +1,8 @@
 # Notes
 
 ## Open questions
-- **Is `"loan_days": null` "any other value"?** Yes, so it makes the record unreadable. A patron with
-  the usual loan has no such field.
+- **Is `"loan_days": null` "any other value"?** Yes, so it makes the record unreadable. A patron
+  with the usual loan has no such field.
 - **Should a cartridge be chased if its list said "Don't mail this", or was never printed?** It is,
   since it's out, and may have been sent. If it never left, the staff have to use `lost`, or its
   patron is reminded of it and its write-off counts toward a pause.

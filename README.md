@@ -2,7 +2,8 @@
 
 `dispatch` orders personalized audiobook cartridges for a talking book library's patrons. It reads
 the catalog, wish lists and returns from a circulation server, and orders copies from a duplication
-server. It repairs orders that fail, prints mailing lists and replaces lost cartridges.
+server. It repairs orders that fail, prints mailing lists, chases overdue cartridges and replaces
+lost ones.
 
 ## Running it
 
@@ -15,7 +16,10 @@ Build it with `stet release -o out/dispatch`, and put the folder out/ on your PA
     dispatch run --wait 30m  # order what's due, and poll the copies (10 minutes by default)
     dispatch mail            # print a list of the loaded cartridges, which then count as out
     dispatch reprint 1       # print list 1 again
-    dispatch lost ada-1      # write off a cartridge, so that the next run replaces it
+    dispatch remind          # print a letter to each patron who has an overdue cartridge
+    dispatch renew ada-1     # move its due date (--days 30 makes that 30 days from today)
+    dispatch lost ada-1      # record a cartridge as lost, so that the next run replaces it
+    dispatch resume ada      # end a patron's pause
     dispatch show ada        # list a patron's orders
 
 Mail a cartridge only when a list has it, with an address:
@@ -34,7 +38,7 @@ Mail a cartridge only when a list has it, with an address:
     End of mailing list 1.
 
 A list that's printed again may say "Don't mail this" and why, such as a newer exclusion. If you still
-have a cartridge with an excluded book, write it off with `lost`. A return would count it as read.
+have a cartridge with an excluded book, record it with `lost`. A return would count it as read.
 
 A cartridge is filled with replacements first, then wishes, then the books of a failed order, then
 series that the patron has begun, and then their tastes in turn. `run` also reports cartridges to
@@ -46,6 +50,39 @@ names.
 
 The exit code is 1 if a command is refused, 2 for a bad option or setting, and 3 if a server, a
 record or the disk kept it from finishing. It's safe to run any command again, or several at once.
+
+## When a cartridge doesn't come back
+
+A cartridge is due 42 days after its list is made, or the patron's `loan_days`, and is overdue from
+the next day. Days are UTC dates. `show` gives the date, and that of any reminder.
+
+**Run `remind` regularly, since nothing is written off without a reminder.** It prints one letter
+for each patron, with their overdue cartridges that haven't had one:
+
+    Reminder
+    To:
+      Ada Byron
+      1 Quay Street
+      Dover
+    Please send these back, or ask to renew them:
+    Cartridge C-ada-1, order ada-1, due 2027-02-18
+      DB101 The Warden
+      DB102 Barchester Towers
+    End of reminder.
+
+A letter counts once it's printed whole. After an interruption, the next `remind` may repeat some.
+
+- **Renewing.** `renew` makes a cartridge that's out due 1 to 365 days from today, by default its
+  first loan's length, unless it's due later already. It cancels the reminder.
+- **Writing off.** `run` writes off a cartridge that's still out 28 days after its reminder. That
+  frees its place, and its books are replaced as lost ones are.
+- **Late returns.** A written-off cartridge that's scanned is "returned late", and its books count
+  as read. A replacement is scrapped once it's loaded, unless it's on a list already.
+- **Pausing.** After three write-offs since a patron's last return, nothing is ordered or newly
+  listed for them, and each run says so. A return ends the pause, and so does `resume`.
+
+A ledger from before due dates still opens, and its cartridges that are out are due 42 days after
+they were ordered. Once this version has saved it, an older one can't read it.
 
 ## When a copy fails
 
@@ -82,11 +119,12 @@ A book, in which `series` and `withdrawn` are optional:
     {"id": "DB102", "title": "Barchester Towers", "megabytes": 150, "authors": ["Anthony Trollope"],
      "subjects": ["classics"], "series": {"name": "Barsetshire", "volume": 2}, "withdrawn": false}
 
-A patron, in which `tastes`, `wishes`, `again` and `has_read` are optional. A taste or an exclusion
-names an `author`, a `subject` or a `series`. `has_read` has the ids of books read some other way.
+A patron, in which `loan_days`, `tastes`, `wishes`, `again` and `has_read` are optional. `loan_days`
+is from 1 to 365. A taste or an exclusion names an `author`, a `subject` or a `series`. `has_read`
+has the ids of books read some other way.
 
     {"id": "ada", "name": "Ada Byron", "address": ["1 Quay Street", "Dover"],
-     "limit": 2, "cartridge_megabytes": 400,
+     "limit": 2, "cartridge_megabytes": 400, "loan_days": 42,
      "tastes": [{"author": "Anthony Trollope"}], "exclusions": [{"subject": "violence"}],
      "wishes": [{"id": "w1", "book": "DB102", "again": false}], "has_read": []}
 
@@ -106,9 +144,10 @@ These hold of a patron's account in the ledger, given what the servers said when
 src/promises.stet defines the terms. Two recordings of one volume are one book, as the catalog
 stands at that command. A book that has left the catalog is the volume that the ledger last noted.
 
-- A book is ordered only if the patron hasn't had it (lost copies don't count), or has asked for it
-  again and has no copy out or on order. One such wish never brings two copies, unless one is lost,
-  and then any recording may replace it.
+- A book is ordered only if the patron hasn't had it (copies that stand as lost or written off don't
+  count), or has asked for it again and has no copy out or on order. One such wish never brings two
+  copies, unless one is lost or written off, and then any recording may replace it. So a patron can
+  get both a cartridge that comes back late and a replacement that was listed before then.
 - It's judged again at mailing. A cartridge isn't marked as mailed if it has a book twice, or one
   that's out already, or one that the patron has read and that wasn't ordered for an unmet wish.
 - A cartridge is neither ordered nor marked as mailed with a volume whose earlier volumes aren't
@@ -121,9 +160,24 @@ stands at that command. A book that has left the catalog is the volume that the 
 - When a copy is accepted, its record has exactly the books that the duplicator reported loading.
 - Every command saves all the history that it loaded. No account or order is removed, and no order
   goes back a stage. A loaded order keeps its books, and one that's returned, lost, failed or
-  scrapped never changes again.
-- An order is marked as mailed only by `mail`, and as lost only by `lost`. It's marked as returned
-  only if it was out, and a new return names it.
+  scrapped never changes again. A written-off one can only become returned late, which is final.
+- An order is marked as mailed only by `mail`, and as lost only by `lost`. Recording returns marks
+  one as returned only if it was out, and a new return names it. The same goes for a written-off one
+  that's marked as returned late.
+- A cartridge is written off only by `run`, and only while it's out, with a reminder on record from
+  at least 28 days before. A run records returns before it writes anything off, and looks for
+  write-offs before it orders.
+- Only `remind` records a reminder, and only for a cartridge that's out, is overdue and has none. It
+  makes a letter's reminders only after that letter is printed. That it records just those, with the
+  day of printing, and none for a cartridge that was renewed meanwhile, is only tested.
+- A cartridge that's marked as mailed is due in its patron's `loan_days`. Only `renew` moves that
+  date: to the days asked for or else the first loan's length, unless it's later already. It leaves
+  no reminder on record, and refuses just the orders that aren't out.
+- Once a cartridge is recorded as returned late, no other is marked as mailed with one of its books,
+  unless that copy was ordered for an `again` wish that the late one didn't meet.
+- Nothing is ordered or marked as mailed for a patron whose count of write-offs is three or more.
+  Each write-off adds one. The count restarts when a cartridge that was out or written off comes
+  back, or when `resume` finds it at three or more, and nothing else changes it.
 - Once a run has polled the duplicator, it reads the catalog and the patrons again before it orders
   anything or scraps a cartridge that fails inspection. `mail` and `reprint` ask for the returns
   after those records, and before they mark or list anything. That they use the answers is tested.
@@ -133,14 +187,18 @@ stands at that command. A book that has left the catalog is the volume that the 
 - Recording returns moves the ledger's place to the highest id among them, and never back. Marking a
   list as printed marks no later one.
 
-Otherwise the proofs stop at the accounts. They don't cover the records that a command passes in,
-which lists it prints, the bytes in the file, the lock between commands, or the rest of what's sent
-to the duplicator and printed. Apart from the one on saved history, they cover changes that are made
-through an account's methods, as all are now.
+Otherwise the proofs stop at the accounts. They don't cover the records and the date that a command
+passes in, which lists and letters it prints, the bytes in the file, the lock between commands, or
+the rest of what's sent to the duplicator and printed. Apart from the one on saved history, they
+cover changes that are made through an account's methods, as all are now.
 
 ## What's only tested
 
-- That books do get sent, which ones are chosen, and that failed and lost ones are sent again.
+- That books do get sent, which ones are chosen, and that failed, lost and written-off ones are sent
+  again.
+- That every overdue cartridge gets its letter, what that says, and that a kill or a failing printer
+  skips none. That a run writes off all that it should, and scraps a replacement that isn't needed.
+- That ledgers from before due dates open.
 - That one bad recording is found and reported, and keeps no other book away, however far apart the
   runs are. That the books come after a jam.
 - That orders which share a barcode aren't listed, and that an empty catalog isn't believed.
@@ -148,14 +206,15 @@ through an account's methods, as all are now.
   that `mail` notes each book's volume before it decides.
 - All the promises from the reader's side, in generated stories of two patrons. The catalog and
   their records change between commands, returns are stray, doubled or late, and cartridges are
-  lost before and after mailing.
+  lost before and after mailing, or are kept through reminders, renewals, write-offs and pauses.
 - That a record which is unreadable for a while wastes no cartridge, that every cartridge is listed
   with an address in the end, and that orders which the duplicator refuses hold up no others.
 - That kills, power cuts, lost replies and commands that run at once neither double an order nor
   strand one. These run the whole program against simulated servers.
 - Size. With 100,000 books and 10,000 patrons, a run that ordered 30,000 cartridges took about half
-  a minute and 300 MB. The ledger grows by about 350 bytes an order, has about 30 for each book in
-  a series, and is read and written whole.
+  a minute, and 10,000 letters took a few seconds. The ledger grows by about 380 bytes an order, has
+  about 30 for each book in a series, and is read and written whole. Memory grows with it, and
+  peaked at about 725 MB with 150,000 orders.
 
 ## What's checked as it runs
 

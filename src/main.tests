@@ -557,7 +557,7 @@ test "a list that comes out while its patron is gone comes out again once they'r
   })
 }
 
-test "until then the staff are reminded of it, unless they write it off" {
+test "until then the staff are reminded of it, unless they call it lost" {
   with_library([ada(["sea"])], () => {
     _ = dispatch("run")
     expect mail_with_no_printer() == 3
