@@ -1,11 +1,12 @@
 # Notes
 
 ## Open questions
-- **Is `"loan_days": null` "any other value"?** Yes, so it makes the record unreadable. A patron
-  with the usual loan has no such field.
-- **Should a cartridge be chased if its list said "Don't mail this", or was never printed?** It is,
-  since it's out, and may have been sent. If it never left, the staff have to use `lost`, or its
-  patron is reminded of it and its write-off counts toward a pause.
+- **Should `lost --read` take a cartridge that was never mailed?** The ticket says that it works
+  wherever `lost` does, and that includes the shelf. But by rule 8 only a mailed cartridge counts as
+  read, so it's refused for one that's ready to mail, or was lost before it was on a list. Plain
+  `lost` still takes those. If the patron has read the books some other way, use `has_read`.
+- **Is a lost cartridge that has turned up "back", so that `lost --read` should refuse it?** No. It
+  stays on record as lost and `lost` takes it, so the staff can still say that it was read.
 
 ## Rules that must always hold
 1. I never get a book twice, unless I ask for it again or it was lost or written off. Asking once
@@ -15,7 +16,8 @@
 4. I'm never sent what I've excluded, and no order is more than my cartridge holds.
 5. My record shows only the books that were really loaded, so one that failed can still come.
 6. If my cartridge is lost or written off, its books are sent again, once, in whichever recording.
-   They wait while I'm paused, and aren't owed if a written-off cartridge has brought them back.
+   They wait while I'm paused, and aren't owed if a written-off cartridge has brought them back,
+   or if the cartridge is recorded as lost after reading.
 7. A crash, a lost reply or two runs at once never doubles my order or leaves it stranded.
 8. My history is never dropped or rewritten, and only a cartridge that I was mailed counts as read.
 9. One recording that can't be copied never keeps my other books from me for good, and its repair
@@ -26,24 +28,26 @@
     and it hasn't been renewed since.
 12. Once a written-off cartridge is recorded as back, no new list has its books for me, unless I ask
     again.
+13. Once my cartridge is recorded as lost after reading, no new list has its books for me, unless I
+    ask again.
 
 ## Other rules
-- A volume is read when its cartridge comes back, or when the patron's record lists it. So the next
-  volume waits for its return, unless it follows on the same cartridge.
+- A volume is read when its cartridge comes back or is lost after reading, or when the patron's
+  record lists it. So the next volume waits for that, unless it follows on the same cartridge.
 - If the catalog lacks a volume, the series stops at the gap for those who haven't read it.
 - A book that has left the catalog is the volume that it was when `run` or `mail` last saw it, so it
   still counts as had and as read. So correct a wrong volume number, and don't just delete the book.
   An id in `has_read` that was never seen in the catalog can't be matched to a volume.
 - Two series with the same name count as one, whoever wrote them.
-- Only a returned cartridge begins a series. After `has_read`, the next volume comes only for a wish
-  or a taste.
+- Only a cartridge that's returned or lost after reading begins a series. After `has_read`, the next
+  volume comes only for a wish or a taste.
 - A wish overrides neither an exclusion nor a series' order. A wish for a later volume brings the
   unread earlier ones first.
 - If a limit is lowered below what a patron has, nothing is recalled or canceled. Nothing more is
   ordered, and a finished cartridge isn't mailed, until there's room for it.
 - `again` for a lost book isn't a wish for its replacement. That comes, and then one more copy.
-- Only a wish marked `again` asks for a second copy. It waits until the first has come back,
-  in whichever recording.
+- Only a wish marked `again` asks for a second copy. It waits until the first has come back or is
+  lost after reading, in whichever recording.
 - Authors, subjects and series are compared without regard to case or spaces at the ends.
 - A line break or a tab in a name, an address line or a title is printed as a replacement character.
 - Two recordings of the same volume of a series count as one book. But a wish is for the recording
@@ -78,7 +82,8 @@
 - A run reads the circulation server at its start, and reads the catalog and the patrons again
   before each round of repairs. If it can't, those repairs wait for the next run. A cartridge that's
   copied whole is next inspected by `mail` or the next run, which read the server afresh. But one
-  with a book that has come back late is inspected at once, as for a repair.
+  with a book that has come back late or was lost after reading is inspected at once, as for a
+  repair.
 - A catalog with no records at all counts as one that can't be read: nothing is ordered, scrapped or
   listed by it, and the exit code is 3. One that only lacks some books is believed.
 - A book or a patron whose record can't be read is reported and left out, and the exit code is 3.
@@ -94,15 +99,22 @@
   its books has no readable record.
 - If `mail` prints a cartridge without an address, as a record is missing, it prints that list again
   once the record is back. Until then it reports the cartridge as held, while it's still out.
-- A cartridge is lost only when the staff say so. It can't be before it's loaded, or once it's back
-  or written off.
-- A lost cartridge that turns up stays lost: its books don't count as read, and are still replaced.
+- A cartridge is lost only when the staff say so. It can't be before it's loaded, or once it's
+  back. Only `lost --read` takes one that's written off.
+- A lost cartridge that turns up stays lost: its books don't count as read, and are still replaced,
+  unless the staff use `lost --read`.
+- "Lost after reading" is final. If the patron wants its books after all, it takes an `again` wish.
+  Each scan of such a cartridge is reported, and changes nothing.
 - A cartridge that's scanned as a return before it's mailed is scrapped. If it's still on order, it
   keeps its place until the duplicator has finished with it.
 - A stray scan that the server reports only after `mail` has asked for the returns, which is the last
   thing that it reads, can't be told from a real return. Its books count as read.
 - A return that can't be read stops every command but `show`, `init`, `renew` and `resume`, until
   the server mends it.
+- `"loan_days": null` makes a patron's record unreadable. One with the usual loan has no such field.
+- A cartridge is chased even if its list said "Don't mail this", or was never printed, since it's
+  out and may have been sent. If it never left, the staff have to use `lost`, or its patron is
+  reminded of it and its write-off counts toward a pause.
 - A loan's length is the patron's `loan_days` when the list is made. A renewal doesn't change it.
 - `remind` doesn't read the catalog. It saves the returns, and tells of them on standard error.
 - A reminder dates from the day that its letter was printed whole. It doesn't count for a cartridge
@@ -111,10 +123,12 @@
   tenth of the letters, rounded up.
 - A cartridge that's had its reminder is written off even if its patron has no readable record.
 - The rules above for replacing a lost book go for a written-off one too.
-- A replacement for a cartridge that came back late is scrapped by the `run` or `mail` that next
-  inspects it, and not by `remind` or `lost`.
+- A replacement for a cartridge that came back late or was lost after reading is scrapped by the
+  `run` or `mail` that next inspects it, and not by `remind` or `lost`.
 - `renew` and `resume` go by the ledger, so they don't know of a scan that no command has recorded.
 - Only a cartridge that was out or written off ends a pause. One that's `lost` neither counts toward
   a pause nor ends it by turning up. A run records returns before it counts its write-offs.
+- A write-off still counts toward a pause once its cartridge is recorded as lost after reading, and
+  that cartridge no longer ends the pause by turning up.
 - A paused patron's orders that were already placed are still copied, and then held. A failed one is
   repaired after the pause. A run says that they're paused only if it can read their record.
