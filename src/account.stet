@@ -18,16 +18,17 @@ pub data Item { book: BookId, title: Text, repeat: WishId? = none }
 
 // An open order takes up one of the patron's places. A delivering one has brought its books to the
 // patron, or is still expected to. A missing one's books are replaced.
-pub table Stage | is_open: Bool | delivers: Bool | is_missing: Bool | is_read: Bool {
-  ordered       | true          | true           | false            | false
-  ready         | true          | true           | false            | false
-  mailed        | true          | true           | false            | false
-  returned      | false         | true           | false            | true
-  lost          | false         | false          | true             | false
-  failed        | false         | false          | false            | false
-  scrapped      | false         | false          | false            | false
-  written_off   | false         | false          | true             | false
-  returned_late | false         | true           | false            | true
+pub table Stage      | is_open: Bool | delivers: Bool | is_missing: Bool | is_read: Bool {
+  ordered            | true          | true           | false            | false
+  ready              | true          | true           | false            | false
+  mailed             | true          | true           | false            | false
+  returned           | false         | true           | false            | true
+  lost               | false         | false          | true             | false
+  failed             | false         | false          | false            | false
+  scrapped           | false         | false          | false            | false
+  written_off        | false         | false          | true             | false
+  returned_late      | false         | true           | false            | true
+  lost_after_reading | false         | true           | false            | true
 }
 
 pub data Order {
@@ -350,7 +351,7 @@ pub fn Account.record_return(edit self, at: Size) -> Bool {
     :written_off => order.stage = :returned_late
     :ready => order.stage = :scrapped
     :ordered => order.came_back_early = true
-    :returned | :returned_late | :lost | :failed | :scrapped => return false
+    :returned | :returned_late | :lost | :lost_after_reading | :failed | :scrapped => return false
   }
 
   if order.stage.is_read { @write_offs = 0 }
@@ -366,5 +367,18 @@ pub fn Account.record_loss(edit self, at: Size) -> Bool {
 
   if @orders[at].stage is not :ready | :mailed { return false }
   @orders[at].stage = :lost
+  true
+}
+
+// It can also go missing on its way back. One that was never on a list can't have been read.
+pub fn Account.record_loss_after_reading(edit self, at: Size) -> Bool {
+  require at < @orders.size
+
+  edit order = @orders[at]
+  if order.stage is not :mailed | :lost | :written_off or order.mailing_list is none {
+    return false
+  }
+
+  order.stage = :lost_after_reading
   true
 }

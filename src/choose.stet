@@ -57,7 +57,7 @@ fn replacement(draft: Draft, lost: BookId) -> BookId {
   draft.catalog.recordings_of(volume).first_where(id => draft.can_send(id)) else lost
 }
 
-// Returns the series of which a volume has come back, the latest first.
+// Returns the series of which a volume has been read on a cartridge, the latest first.
 fn series_begun(account: Account, catalog: Catalog) -> List<Topic> {
   var begun = Set<Topic>()
   for order in reverse account.orders {

@@ -39,9 +39,14 @@ test "a lost repeat is still due after its wish has left the list" {
   expect refusal_after(history, ada(), "sea1", "w1") is none
 }
 
-test "a volume waits until the one before it has come back" {
+test "a volume waits until the one before it has come back, or is lost after reading" {
   stage = each(Stage.all)
-  expected: Refusal? = if stage is :returned | :returned_late { none } else { follows(1) }
+  expected: Refusal? = if stage is :returned | :returned_late | :lost_after_reading {
+    none
+  } else {
+    follows(1)
+  }
+
   expect refusal_after([order_of(stage, ["saga1"])], ada(), "saga2") == expected
 }
 

@@ -5,15 +5,16 @@ import ./ledger { OrderId }
 import ./patron { PatronId }
 
 pub table describe(stage: Stage) -> Str {
-  :ordered       => "on order"
-  :ready         => "ready to mail"
-  :mailed        => "out"
-  :returned      => "returned"
-  :lost          => "lost"
-  :failed        => "failed"
-  :scrapped      => "scrapped"
-  :written_off   => "written off"
-  :returned_late => "returned late"
+  :ordered            => "on order"
+  :ready              => "ready to mail"
+  :mailed             => "out"
+  :returned           => "returned"
+  :lost               => "lost"
+  :failed             => "failed"
+  :scrapped           => "scrapped"
+  :written_off        => "written off"
+  :returned_late      => "returned late"
+  :lost_after_reading => "lost after reading"
 }
 
 pub fn report(patron: PatronId, account: Account) -> Text {

@@ -54,7 +54,7 @@ fn find_repeat(account: Account, patron: Patron, catalog: Catalog, items: [Item]
   none
 }
 
-// A repeat may follow a copy that has come back, unless that was for the same wish.
+// A repeat may follow a copy that has been read, unless that was for the same wish.
 fn has_gone_out(account: Account, catalog: Catalog, item: Item) -> Bool {
   claim result == is_second_copy(account, catalog, item)
 

@@ -36,7 +36,7 @@ test "a book that was read some other way stops any recording of it" {
 
 test "a book that was mailed in any recording isn't mailed again, unless that was lost" {
   stage = each(Stage.all)
-  expected: Flaw? = if stage is :mailed | :returned | :returned_late {
+  expected: Flaw? = if stage is :mailed | :returned | :returned_late | :lost_after_reading {
     :second_copy("retold")
   } else {
     none

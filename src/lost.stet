@@ -1,12 +1,13 @@
-// The command `lost`: it records a cartridge as lost, so that its books go first on the next one.
+// The command `lost`: it records a cartridge as lost, so that its books go first on the next one,
+// unless the patron had read them.
 import ./circulation { Circulation }
 import ./desk
 import ./failure { Failure }
 import ./history
-import ./ledger
+import ./ledger { Ledger, OrderId }
 import ./output
 
-pub fn report_lost(folder: Path, server: Circulation, name: Str) {
+pub fn report_lost(folder: Path, server: Circulation, name: Str, was_read: Bool) {
   // A cartridge that has just come back isn't lost, and its books mustn't be sent again.
   returns = server.returns_after(ledger.load(folder).last_return)
 
@@ -14,18 +15,36 @@ pub fn report_lost(folder: Path, server: Circulation, name: Str) {
   _ = ledger.change(folder, (edit saved) => {
     desk.record_returns(edit saved, returns, edit news)
     id = saved.find(name) else fail Failure.refused("there's no order {name}")
-    _ = saved.accounts[id.patron].record_loss(id.at)
-
-    order = saved.order(id)
-    if order.stage is not :lost {
-      fail Failure.refused(
-        "order {name} is on record as {history.describe(order.stage)}, so it can't be lost"
-      )
+    if was_read {
+      lose_after_reading(edit saved, id)
+      news.add("Order {name} is lost, and its books count as read:\n")
+    } else {
+      lose(edit saved, id)
+      news.add("Order {name} is lost. The next run puts its books ahead of any others:\n")
     }
 
-    news.add("Order {name} is lost. The next run puts its books ahead of any others:\n")
-    news.add(history.contents(order))
+    news.add(history.contents(saved.order(id)))
   })
 
   output.print(news)
+}
+
+fn lose(edit saved: Ledger, id: OrderId) {
+  _ = saved.accounts[id.patron].record_loss(id.at)
+  if saved.order(id).stage is not :lost { fail cannot_be_lost(saved, id) }
+}
+
+fn lose_after_reading(edit saved: Ledger, id: OrderId) {
+  _ = saved.accounts[id.patron].record_loss_after_reading(id.at)
+  match saved.order(id).stage {
+    :lost_after_reading => {}
+    :ready | :lost =>
+      fail Failure.refused("order {id.name()} was never mailed, so its books can't count as read")
+    else => fail cannot_be_lost(saved, id)
+  }
+}
+
+fn cannot_be_lost(saved: Ledger, id: OrderId) -> Failure {
+  stage = history.describe(saved.order(id).stage)
+  :refused("order {id.name()} is on record as {stage}, so it can't be lost")
 }

@@ -54,7 +54,7 @@ type Command =
   | reprint(list: Size)  // print an earlier mailing list
   | remind  // print a letter to each patron who has an overdue cartridge
   | renew(order: Text, RenewOptions)  // move a cartridge's due date
-  | lost(order: Text)  // record a cartridge as lost, so that the next run replaces it
+  | lost(order: Text, LostOptions)  // record a cartridge as lost, so that the next run replaces it
   | resume(patron: Text)  // end a patron's pause
   | show(patron: Text)  // list a patron's orders
 
@@ -65,6 +65,12 @@ data RunOptions is cli.Cli {
 data RenewOptions is cli.Cli {
   days: LoanDays?,  // how many days from today, in place of the loan's own length
 }
+
+data LostOptions {
+  was_read: Bool,  // count its books as read, and don't replace them
+}
+
+LostOptions is cli.Cli { was_read as "--read" }
 
 fn show(folder: Path, patron: Str) {
   saved = ledger.load(folder)
@@ -88,7 +94,8 @@ fn carry_out(command: Command) {
     :reprint(list) => reprint(folder, circulation.from_settings(), list)
     :remind => remind(folder, circulation.from_settings())
     :renew(order, options) => renew(folder, order, options.days)
-    :lost(order) => report_lost(folder, circulation.from_settings(), order)
+    :lost(order, options) =>
+      report_lost(folder, circulation.from_settings(), order, options.was_read)
     :resume(patron) => resume(folder, patron)
     :show(patron) => show(folder, patron)
   }

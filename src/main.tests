@@ -1786,6 +1786,137 @@ test "a paused patron's order isn't repaired, and no book of theirs is said to b
   })
 }
 
+// ## Lost after reading
+
+const lost_after_reading = "lost after reading, cartridge C-ada-1, mailing list 1"
+
+test "only lost takes --read, and it needs an order and the circulation server" {
+  scenarios.run(main, autostart: false, () => {
+    _ = dispatch("init")
+    expect_refusal("lost ada-1 --read", 2, "CIRCULATION_URL")
+    expect_refusal("lost --read", 2, "ORDER")
+    expect_refusal("renew ada-1 --read", 2, "read")
+  })
+}
+
+test "a cartridge that's lost after reading frees its place, and is neither chased nor replaced" {
+  with_loans(ada_wishing(["A", "B"]), () => {
+    lines: List<Text> = ["Order ada-1 is lost, and its books count as read:", "  A Title of A"]
+    expect dispatch("lost ada-1 --read") == lines
+    saved = read_file_bytes("data/ledger")
+    expect dispatch("lost ada-1 --read") == lines and read_file_bytes("data/ledger") == saved
+    expect standing("ada-1") == lost_after_reading
+    expect_refusal(each("lost ada-1", "renew ada-1"), 1, "ada-1 is on record as lost after reading")
+
+    go_to("02-19")
+    expect dispatch("remind") == nobody and dispatch("reprint 1")[0].ends_with("0 cartridges")
+    _ = dispatch("run")
+    expect Peers.orders.size == 2 and Peers.books_of("ada-2") == ["B"]
+  })
+}
+
+test "nor is it written off, if it's had its reminder" {
+  with_loans(ada_wishing(["A"]), () => {
+    let_reminder_lapse()
+    _ = dispatch("lost ada-1 --read")
+    _ = dispatch("run")
+    expect standing("ada-1") == lost_after_reading and Peers.orders.size == 1
+  })
+}
+
+test "it begins its series" {
+  with_loans(ada_wishing(["saga1"]), () => {
+    _ = dispatch("lost ada-1 --read")
+    _ = dispatch("run")
+    expect Peers.books_of("ada-2") == ["saga2"]
+  })
+}
+
+test "it meets a wish to hear the book again" {
+  wish = FakeWish { id: "w1", book: "sea1", again: true }
+  patron = FakePatron { ..ada([]), limit: 1, wishes: [wish], has_read: ["sea1"] }
+  with_loans(patron, () => {
+    if each(false, true) { _ = dispatch("lost ada-1") }
+    _ = dispatch("lost ada-1 --read")
+    _ = dispatch("run")
+    expect Peers.orders.size == 1
+
+    Peers.put_patron(FakePatron { ..patron, wishes: [wish, FakeWish { ..wish, id: "w2" }] })
+    expect books_listed(rounds(2)) == ["sea1"]
+  })
+}
+
+test "a pause goes on when a written-off cartridge is found to have been read" {
+  with_loans(ada_with_places(3), () => {
+    let_reminder_lapse()
+    _ = dispatch("run")
+    _ = dispatch("lost ada-2 --read")
+    expect dispatch("run") == [paused] + quiet_run
+
+    _ = dispatch("resume ada")
+    expect books_listed(round()) == ["A", "C"]
+  })
+}
+
+test "and it neither adds to the count of write-offs nor restarts it" {
+  with_loans(ada_wishing(letters(3)), () => {
+    _ = lose_touch()
+    _ = dispatch("mail")
+    _ = dispatch("lost ada-2 --read")
+    _ = dispatch("run")
+    expect List.filled_by(2, _ => lose_touch().has(paused)) == [false, true]
+  })
+}
+
+test "a cartridge that's back isn't lost after reading, though no command has recorded that yet" {
+  with_loans(ada_wishing(["A"]), () => {
+    is_late = each(false, true)
+    if is_late {
+      let_reminder_lapse()
+      _ = dispatch("run")
+    }
+
+    stage = if is_late { "returned late," } else { "returned," }
+    Peers.take_back("ada-1")
+    expect_refusal("lost ada-1 --read", 1, "ada-1 is on record as {stage}")
+    _ = dispatch("run")
+    expect standing("ada-1").starts_with(stage)
+  })
+}
+
+test "nor is one that was never mailed, and she still gets its books before the next volume" {
+  with_library([ada_wishing(["saga1"])], () => {
+    expect_refusal("lost ada-1 --read", 1, "there's no order ada-1")
+    _ = dispatch("run --wait 0s")
+    expect_refusal("lost ada-1 --read", 1, "ada-1 is on record as on order")
+    _ = dispatch("run")
+    expect_refusal("lost ada-1 --read", 1, "ada-1 was never mailed")
+    _ = dispatch("lost ada-1")
+    expect_refusal("lost ada-1 --read", 1, "ada-1 was never mailed")
+    expect books_listed(round()) == ["saga1"]
+  })
+}
+
+// Written by the program before it had `--read`. Of the cartridges that were listed, ada-1 (A) is
+// lost, ada-2 (B) is written off and ada-3 (C) is out. ada-4 (A) was lost from the shelf.
+const ledger_without_read = """
+  hi8BBwryELV+a7m/ygABaEVzYWdhM4J2a3OdA0RzYWdhRXNhZ2ExgnZrc50BRHNhZ2FFc2FnYTKCdmtznQJEc2FnYUVz
+  YWdhNIJ2a3OdBERzYWdhAWJDYWRhgmQnsqQBpAn2CXcSZhsXJnlkWnJcjz6VQamhA2wtrEuxcUpUaXRsZSBvZiBBQUHg
+  wA+RYAAejERxEHdkBh6eh3EQd2QGg60KGyQE++AYKhmDUQFHQy1hZGEtMaEDbC2sS7FxSlRpdGxlIG9mIEJBQuDAr1tg
+  AB6MRHEQd2QGHp6HcRB3ZAaDrQobJAT7GYRRGCoZg1EBR0MtYWRhLTKhA2wtrEuxcUpUaXRsZSBvZiBDQUPgwGUCYAAe
+  jERxEHdkBh6eh3EQd2QGg60KGyQE++AYKhnGUgFHQy1hZGEtM6EDbC2sS7FxSlRpdGxlIG9mIEFBQeDAD5FgAB6o3CxX
+  C2oGHtYXLVcLagbg4EdDLWFkYS00YA6VY4I=
+  """
+
+test "in an older ledger, any cartridge that was mailed and isn't back can be lost after reading" {
+  with_library([ada_wishing(letters(4), megabytes: 400)], () => {
+    restore_ledger(ledger_without_read)
+    expect_refusal("lost ada-4 --read", 1, "ada-4 was never mailed")
+    for number in 1..=3 { _ = dispatch("lost ada-{number} --read") }
+    expect books_listed(round()) == ["D"]
+  })
+}
+
 // ## Two readers' whole story
 
 type Who = ada | bo

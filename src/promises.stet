@@ -11,7 +11,8 @@ import ./patron { Patron, WishId }
 // The rules on repeats and series are only as good as the history that they look at.
 
 // An order only moves forward. It never gains a book, it loses none once it's loaded, and nothing
-// about it changes once it's closed, except that a written-off one may come back.
+// about it changes once it's closed, except that a written-off one may come back, and that one
+// which went missing after it was mailed may turn out to have been read.
 pub spec fn is_kept(before: Order, after: Order) -> Bool {
   is_same_cartridge = after.items == before.items
     and after.cartridge == before.cartridge
@@ -26,9 +27,16 @@ pub spec fn is_kept(before: Order, after: Order) -> Bool {
     :mailed => is_same_cartridge
       and after.stage is not :ordered | :ready | :failed | :scrapped
       and after.mailing_list == before.mailing_list
-    :written_off => after == before or after == Order { ..before, stage: :returned_late }
-    :returned | :returned_late | :lost | :failed | :scrapped => after == before
+    :written_off => after == before
+      or after == Order { ..before, stage: :returned_late }
+      or is_read_after_all(before, after)
+    :lost => after == before or is_read_after_all(before, after)
+    :returned | :returned_late | :lost_after_reading | :failed | :scrapped => after == before
   }
+}
+
+spec fn is_read_after_all(before: Order, after: Order) -> Bool {
+  before.mailing_list is not none and after == Order { ..before, stage: :lost_after_reading }
 }
 
 pub spec fn keeps_history(before: Account, after: Account) -> Bool {
