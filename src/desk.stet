@@ -40,7 +40,7 @@ pub fn record_returns(edit ledger: Ledger, scans: [Return], edit news: Text) {
     edit account = ledger.accounts[id.patron]
     if not account.record_return(id.at) {
       stage = account.orders[id.at].stage
-      if not stage.is_read {
+      if stage is not :returned | :returned_late {
         news.add("Order {id.name()} came back, but stays on record as {history.describe(stage)}.\n")
       }
     } else if account.orders[id.at].stage is :returned_late {

@@ -1824,11 +1824,41 @@ test "nor is it written off, if it's had its reminder" {
   })
 }
 
-test "it begins its series" {
+test "it begins its series, and if it's scanned after all, the staff are only told" {
   with_loans(ada_wishing(["saga1"]), () => {
     _ = dispatch("lost ada-1 --read")
     _ = dispatch("run")
     expect Peers.books_of("ada-2") == ["saga2"]
+
+    Peers.take_back("ada-1")
+    expect dispatch("run")
+      == ["Order ada-1 came back, but stays on record as lost after reading."] + quiet_run
+    expect standing("ada-1") == lost_after_reading
+  })
+}
+
+test "it's reported once, whichever command finds the scan" {
+  with_loans(ada_wishing(["A"]), () => {
+    _ = dispatch("lost ada-1 --read")
+    Peers.take_back("ada-1")
+
+    var printed = ""
+    first = each("run", "mail", "remind", "reprint 1", "lost ada-1", "lost ada-1 --read")
+    for command in [first, "run"] {
+      result = run_command(command)
+      printed.add(result.stdout + result.stderr)
+    }
+
+    expect printed.count("ada-1 came back, but stays on record as lost after reading.\n") == 1
+  })
+}
+
+test "a lost cartridge that has turned up can still be recorded as read" {
+  with_loans(ada_wishing(["A"]), () => {
+    _ = dispatch("lost ada-1")
+    Peers.take_back("ada-1")
+    expect dispatch("lost ada-1 --read")[0] == "Order ada-1 came back, but stays on record as lost."
+    expect standing("ada-1") == lost_after_reading
   })
 }
 
@@ -1846,12 +1876,14 @@ test "it meets a wish to hear the book again" {
   })
 }
 
-test "a pause goes on when a written-off cartridge is found to have been read" {
+test "a pause goes on when a written-off cartridge is found to have been read, and turns up" {
   with_loans(ada_with_places(3), () => {
     let_reminder_lapse()
     _ = dispatch("run")
     _ = dispatch("lost ada-2 --read")
     expect dispatch("run") == [paused] + quiet_run
+    Peers.take_back("ada-2")
+    expect dispatch("run")[1..] == [paused] + quiet_run
 
     _ = dispatch("resume ada")
     expect books_listed(round()) == ["A", "C"]
