@@ -104,15 +104,15 @@ pub fn scrap_or_hold(
   news.add(scrap_notice(id, account, flaw.describe()))
 }
 
-// Says whether an order has a book that has come back late, in whichever recording. If so, it may
-// be a replacement that's no longer needed, which an inspection will tell.
-pub fn doubles_late_return(ledger: Ledger, id: OrderId) -> Bool {
+// Says whether an order has a book that has come back late or was lost after reading, in whichever
+// recording. If so, it may be a replacement that's no longer needed, which an inspection will tell.
+pub fn may_be_needless(ledger: Ledger, id: OrderId) -> Bool {
   for earlier in ledger.accounts[id.patron].orders {
-    if earlier.stage is not :returned_late { continue }
-    for late in earlier.items {
-      volume = ledger.volumes.get(late.book)
+    if earlier.stage is not :returned_late | :lost_after_reading { continue }
+    for finished in earlier.items {
+      volume = ledger.volumes.get(finished.book)
       for item in ledger.order(id).items {
-        if item.book == late.book { return true }
+        if item.book == finished.book { return true }
         if volume is not none and ledger.volumes.get(item.book) == volume { return true }
       }
     }

@@ -1862,6 +1862,58 @@ test "a lost cartridge that has turned up can still be recorded as read" {
   })
 }
 
+test "its loaded replacement is scrapped" {
+  with_loans(ada_wishing(["saga1"]), () => {
+    _ = dispatch("lost ada-1")
+    _ = dispatch("run")
+    expect Peers.books_of("ada-2") == ["saga1"]
+
+    _ = dispatch("lost ada-1 --read")
+    expect run_command("mail") == CommandResult {
+      stdout: "There's nothing to mail.\n",
+      stderr: """
+        dispatch: Order ada-2 is scrapped, as saga1 would be a second copy. Erase cartridge C-ada-2.
+
+        """,
+    }
+
+    _ = dispatch("run")
+    expect Peers.books_of("ada-3") == ["saga2"]
+  })
+}
+
+test "its listed replacement stays out, and isn't replaced in its turn" {
+  with_loans(ada_wishing(["saga1"]), () => {
+    for command in ["lost ada-1", "run", "mail", "lost ada-1 --read"] { _ = dispatch(command) }
+    expect dispatch("run") == quiet_run and standing("ada-2").starts_with("out,")
+
+    _ = dispatch("lost ada-2")
+    _ = dispatch("run")
+    expect Peers.books_of("ada-3") == ["saga2"]
+  })
+}
+
+test "a replacement that's still being copied is scrapped and repaired by the run that loads it" {
+  with_loans(ada_wishing(["saga1"]), () => {
+    _ = dispatch("lost ada-1")
+    Peers.put_patron(ada_wishing(["B"], megabytes: 200))
+    is_retold = each(false, true)
+    if is_retold {
+      Peers.remove_book("saga1")
+      Peers.put_book(retold(1))
+    }
+
+    Peers.set_copy_time(1m)
+    _ = dispatch("run --wait 0s")
+    expect Peers.books_of("ada-2") == [if is_retold { "retold1" } else { "saga1" }, "B"]
+
+    _ = dispatch("lost ada-1 --read")
+    _ = dispatch("run")
+    expect standing("ada-2").starts_with("scrapped,")
+    expect books_listed(dispatch("mail")) == ["B", "saga2"]
+  })
+}
+
 test "it meets a wish to hear the book again" {
   wish = FakeWish { id: "w1", book: "sea1", again: true }
   patron = FakePatron { ..ada([]), limit: 1, wishes: [wish], has_read: ["sea1"] }
@@ -2673,5 +2725,32 @@ test "whatever fails, the books of a late return aren't listed again" {
     Peers.take_back("ada-1")
     printed = simulate(() => run_command("mail")).stdout + run_command("mail").stdout
     expect not printed.contains("ada-2") and standing("ada-2").starts_with("scrapped,")
+  })
+}
+
+test "whatever fails, the books of a cartridge that's lost after reading aren't listed again" {
+  with_loans(ada_wishing(["A"]), () => {
+    _ = dispatch("lost ada-1")
+    _ = dispatch("run")
+    first = simulate(() => run_command("lost ada-1 --read"))
+    if first.stdout.contains("count as read") { expect standing("ada-1") == lost_after_reading }
+
+    expect dispatch("lost ada-1 --read")[0] == "Order ada-1 is lost, and its books count as read:"
+    expect run_command("mail").stdout == "There's nothing to mail.\n"
+  })
+}
+
+test "both kinds of loss at once with a run and mail leave a cartridge read, and no copy waiting" {
+  with_loans(ada_wishing(["A"]), () => {
+    if each(false, true) {
+      _ = dispatch("lost ada-1")
+      _ = dispatch("run")
+    }
+
+    commands: [Str] = ["lost ada-1 --read", "run", "mail", "lost ada-1"]
+    results = simulate(only: [], () => tasks.map(commands, command => run_command(command)))
+    expect results[..3].all(result => result.exit_code == 0)
+    expect standing("ada-1") == lost_after_reading
+    expect books_listed(round()).is_empty() and Peers.orders.size <= 2
   })
 }

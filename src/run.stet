@@ -149,7 +149,7 @@ fn record_finished(
     order = saved.order(id)
     if not order.stage.delivers
         or not order.not_loaded.is_empty()
-        or desk.doubles_late_return(saved, id) {
+        or desk.may_be_needless(saved, id) {
       let_down.get_or_insert(id.patron, []).extend(order.books_at_fault())
     }
   }
