@@ -2013,8 +2013,10 @@ type Event =
   | nothing
   | give_back(Who, Pick)
   | lose(Who, Pick)
+  | lose_after_reading(Who, Pick)
   | scan(Who, Place, Pick)         // as a return, wherever the cartridge really is
   | report_lost(Who, Place, Pick)  // likewise
+  | report_read(Who, Place, Pick)  // likewise, with --read
   | scan_next_order(Who)           // which doesn't exist yet
   | wish(Who, Pick, again: Bool)
   | toggle_has_read(Who, Pick)
@@ -2062,8 +2064,10 @@ fn Story.live_through(edit self, event: Event) {
     :nothing => {}
     :give_back(who, pick) => @scan(who, :at_home, pick)
     :lose(who, pick) => @report_lost(who, :at_home, pick)
+    :lose_after_reading(who, pick) => @report_read(who, :at_home, pick)
     :scan(who, place, pick) => @scan(who, place, pick)
     :report_lost(who, place, pick) => @report_lost(who, place, pick)
+    :report_read(who, place, pick) => @report_read(who, place, pick)
     :scan_next_order(who) => Peers.take_back(@readers[Int(who)].next_order())
     :wish(who, pick, again) => @readers[Int(who)].wish_for(story_books()[pick].id, again)
     :toggle_has_read(who, pick) => @readers[Int(who)].toggle_has_read(story_books()[pick].id)
@@ -2101,6 +2105,12 @@ fn Story.report_lost(edit self, who: Who, place: Place, pick: Pick) {
   name = @choose(who, place, pick) else return
   expected = if @readers[Int(who)].may_be_lost(name) { 0 } else { 1 }
   expect @command("lost {name}").exit_code == expected
+}
+
+fn Story.report_read(edit self, who: Who, place: Place, pick: Pick) {
+  name = @choose(who, place, pick) else return
+  expected = if @readers[Int(who)].may_be_lost_after_reading(name) { 0 } else { 1 }
+  expect @command("lost {name} --read").exit_code == expected
 }
 
 fn Story.choose(self, who: Who, place: Place, pick: Pick) -> Text? {
@@ -2285,6 +2295,7 @@ table Gap      | days: Int {
 type Chase =
   | nothing
   | give_back_late(Who, Pick)
+  | report_read_late(Who, Pick)
   | renew(Who, Pick, Gap)  // for the loan's own length, if that's no days
   | resume(Who)
   | change_loan(Who, Gap)
@@ -2305,6 +2316,7 @@ fn Story.chase(edit self, chase: Chase) {
   match chase {
     :nothing => {}
     :give_back_late(who, pick) => @scan(who, :written_off, pick)
+    :report_read_late(who, pick) => @report_read(who, :written_off, pick)
     :renew(who, pick, gap) => {
       name = @choose(who, :at_home, pick) else return
       due = @readers[Int(who)].renew(name, days_of(gap))
@@ -2381,6 +2393,37 @@ test "the promises hold whenever a written-off cartridge comes back, even with a
   })
 }
 
+test "the promises hold whenever a missing cartridge is found to have been read, even a repeat" {
+  set_time_limit(120s)
+  crime1 = 6  // among story_books()
+  day = each(
+    Day { is_rushed: true },
+    Day { has_mail: false },
+    Day {},
+    Day { noon: :report_lost(:ada, :on_shelf, 0) },
+  )
+  with_library([], () => {
+    var story = Story()
+    if each(false, true) {
+      story.live_through(:toggle_has_read(:ada, crime1))
+      for _ in 0..2 { story.live_through(:wish(:ada, crime1, again: true)) }
+    }
+
+    story.spend(Day {})
+    place = each(Place.lost, Place.written_off)
+    if place is :lost {
+      story.spend(Day { ..day, morning: :lose(:ada, 0) })
+    } else {
+      story.spend_season(Season { day })
+    }
+
+    story.live_through(:report_read(:ada, place, 0))
+    expect story.readers[0].orders_at(:read_and_lost) == ["ada-1"]
+    if each(false, true) { story.work("mail") }
+    story.end()
+  })
+}
+
 // Leaves Ada with a cartridge in every place.
 fn story_with_every_place() -> Story {
   var story = Story()
@@ -2389,11 +2432,12 @@ fn story_with_every_place() -> Story {
   story.spend(Day {})
   story.spend_season(Season { day: Day { is_rushed: true } })
   story.chase(:give_back_late(:ada, 1))
+  story.chase(:report_read_late(:ada, 1))
   story.spend(Day { noon: :scan(:ada, :on_shelf, 0) })
   story.spend(Day { morning: :jam, noon: :give_back(:ada, 0) })
   story.spend(Day { morning: :wish(:ada, 6, again: true) })
   story.spend(Day { morning: :lose(:ada, 0), has_mail: false })
-  story.spend(Day { morning: :give_back(:ada, 0), is_rushed: true, has_mail: false })
+  story.spend(Day { morning: :wish(:ada, 7, again: true), is_rushed: true, has_mail: false })
   expect Place.all.all(place => story.choose(:ada, place, 0) is not none)
   story
 }
@@ -2403,7 +2447,13 @@ test "the promises hold when a cartridge is scanned or reported lost, wherever i
   with_library([], () => {
     var story = story_with_every_place()
     place = each(Place.all)
-    story.live_through(each(Event.scan(:ada, place, 0), Event.report_lost(:ada, place, 0)))
+    story.live_through(
+      each(
+        Event.scan(:ada, place, 0),
+        Event.report_lost(:ada, place, 0),
+        Event.report_read(:ada, place, 0),
+      )
+    )
     if each(false, true) { story.work("mail") }
     story.end()
   })

@@ -29,6 +29,7 @@ pub table Place | is_open: Bool | words: Str {
   scrapped      | false         | "scrapped"
   written_off   | false         | "written off"
   back_late     | false         | "returned late"
+  read_and_lost | false         | "lost after reading"
 }
 
 // `wished` is another recording if this one replaces a lost copy of that.
@@ -39,8 +40,9 @@ data Parcel {
   books: List<Text> = [],      // once it's loaded
   repeats: List<Repeat> = [],  // those that the patron already knew when it came
   was_scanned: Bool = false,   // at the returns desk
-  loan_days: Int = 0,          // once it's mailed
-  due: Int = 0,                // a day's number, as are the other dates here
+  was_mailed: Bool = false,
+  loan_days: Int = 0,  // once it's mailed
+  due: Int = 0,        // a day's number, as are the other dates here
   reminded: Int? = none,
 }
 
@@ -86,6 +88,12 @@ pub fn Reader.hear(edit self, news: Str, made: Map<Text, FakeOrder>) {
         @parcels[name].books = made[name].loaded
       }
       ["is", "lost.", ..] => @move(name, [:on_shelf, :at_home, :lost], :lost)
+      ["is", "lost,", "and", ..] => {
+        expect @parcels[name].was_mailed
+        was_missing = @parcels[name].place is :lost | :written_off
+        @move(name, [:at_home, :lost, :written_off, :read_and_lost], :read_and_lost)
+        if was_missing { @excuse_replacements(name) }
+      }
       ["is", "written", "off,", ..] => {
         expect @parcels[name].reminded is some(day) and today() - day >= 28
         @move(name, [:at_home], :written_off)
@@ -111,6 +119,7 @@ pub fn Reader.get_mail(edit self, list: Str, made: Map<Text, FakeOrder>, listed:
     expect 1 <= order.loaded.size <= @patron.cartridge_megabytes / 100
     expect @orders_at(:at_home).size < @patron.limit and not @is_paused()
     @open(name, listed)
+    @parcels[name].was_mailed = true
     @parcels[name].loan_days = @patron.loan_days else 42
     @parcels[name].due = today() + @parcels[name].loan_days
   }
@@ -204,7 +213,7 @@ pub fn Reader.see_scanned(edit self, name: Str) {
   if parcel.place is :back_late { @excuse_replacements(name) }
 }
 
-// A repeat that has been replaced already doesn't use up a second wish by coming back.
+// A repeat that has been replaced already doesn't use up a second wish by turning out to be read.
 fn Reader.excuse_replacements(edit self, name: Str) {
   later = @parcels.values()[(@parcels.keys().find(name) else panic("it's hers")) + 1..]
     .filter(parcel => parcel.place is not :lost | :written_off)
@@ -217,6 +226,10 @@ pub fn Reader.may_be_lost(self, name: Str) -> Bool {
   parcel.place is :lost or (parcel.place is :on_shelf | :at_home and not parcel.was_scanned)
 }
 
+pub fn Reader.may_be_lost_after_reading(self, name: Str) -> Bool {
+  @parcels[name].was_mailed and @parcels[name].place is not :finished | :back_late
+}
+
 pub fn Reader.next_order(self) -> Text { "{@patron.id}-{@parcels.size + 1}" }
 
 pub fn Reader.books_at(self, place: Place) -> List<Text> {
@@ -225,21 +238,24 @@ pub fn Reader.books_at(self, place: Place) -> List<Text> {
 
 pub fn Reader.books_missing(self) -> List<Text> { @books_at(:lost) + @books_at(:written_off) }
 
-fn Reader.books_returned(self) -> List<Text> { @books_at(:finished) + @books_at(:back_late) }
+// Any of these may have been replaced before the library knew that it was read.
+fn Reader.books_read_late(self) -> List<Text> { @books_at(:back_late) + @books_at(:read_and_lost) }
 
-fn Reader.books_read(self) -> List<Text> { @patron.has_read + @books_returned() }
+fn Reader.books_finished(self) -> List<Text> { @books_at(:finished) + @books_read_late() }
+
+fn Reader.books_read(self) -> List<Text> { @patron.has_read + @books_finished() }
 
 pub fn Reader.has_read(self, book: Str, listed: Listed) -> Bool {
   listed.has_copy(@books_read(), book)
 }
 
 fn Reader.lost_recordings_of(self, book: Str, listed: Listed) -> List<Text> {
-  (@books_missing() + @books_at(:back_late)).filter(lost => listed.has_copy([lost], book))
+  (@books_missing() + @books_read_late()).filter(lost => listed.has_copy([lost], book))
 }
 
 // Once a recording has been lost, another may stand in for it.
 pub fn Reader.copies_of(self, book: Str, listed: Listed) -> Int {
-  @books_returned().count(each => each == book or @lost_recordings_of(each, listed).has(book))
+  @books_finished().count(each => each == book or @lost_recordings_of(each, listed).has(book))
 }
 
 // A lost repeat doesn't use up its wish.
