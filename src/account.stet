@@ -7,7 +7,8 @@ import ./patron { Patron, WishId }
 import ./promises {
   cartridges_out, changes_only, has_no_unasked_book, has_no_unasked_copy, keeps_history, may_mail,
   may_order, none_becomes, out_or_on_order, days_until_due, first_loan_days, has_no_new_reminder,
-  is_owed_reminder, may_write_off, must_pause, reminder_of, respects_late_returns,
+  is_owed_reminder, may_write_off, must_pause, reminder_of, respects_late_reading,
+  counts_only_mailed,
 }
 
 const week = 24h * 7
@@ -78,6 +79,21 @@ pub type Account {
   claim every method except [record_loss] { none_becomes(:lost, old self, self) }
   claim every method except [write_off] { none_becomes(:written_off, old self, self) }
   claim every method except [record_return] { none_becomes(:returned_late, old self, self) }
+  claim every method except [record_loss_after_reading] {
+    none_becomes(:lost_after_reading, old self, self)
+  }
+
+  // Only a cartridge that was mailed counts as read, and only `mail` puts one on a list.
+  claim every method {
+    if counts_only_mailed(old self) { counts_only_mailed(self) }
+  }
+
+  claim every method except [mail] {
+    every at, order in @orders {
+      order.mailing_list
+        == if at < (old @orders).size { (old @orders)[at].mailing_list } else { none }
+    }
+  }
 
   // The same goes for what a write-off and a pause rest on.
   claim every method except [record_reminder] { has_no_new_reminder(old self, self) }
@@ -111,7 +127,7 @@ pub type Account {
 pub Account is Bytes
 
 pub fn Account.new() -> Account {
-  claim has_no_unasked_copy(result)
+  claim has_no_unasked_copy(result) and counts_only_mailed(result)
 
   Account {}
 }
@@ -252,7 +268,7 @@ pub fn Account.mail(
   claim @orders[at].mailing_list == list and changes_only(at, old self, self)
   claim days_until_due(@orders[at], today) == patron.loan_days
   claim first_loan_days(@orders[at]) == patron.loan_days
-  claim respects_late_returns(self, catalog, @orders[at].items)
+  claim respects_late_reading(self, catalog, @orders[at].items)
 
   @orders[at].stage = :mailed
   @orders[at].mailing_list = list
@@ -373,6 +389,16 @@ pub fn Account.record_loss(edit self, at: Size) -> Bool {
 // It can also go missing on its way back. One that was never on a list can't have been read.
 pub fn Account.record_loss_after_reading(edit self, at: Size) -> Bool {
   require at < @orders.size
+
+  spec was = (old @orders)[at]
+  claim result == (was.stage is :mailed | :lost | :written_off and was.mailing_list is not none)
+  claim if result {
+    @orders[at] == Order { ..was, stage: :lost_after_reading }
+  } else {
+    self == old self
+  }
+
+  claim changes_only(at, old self, self)
 
   edit order = @orders[at]
   if order.stage is not :mailed | :lost | :written_off or order.mailing_list is none {

@@ -1,5 +1,6 @@
 // The command `lost`: it records a cartridge as lost, so that its books go first on the next one,
 // unless the patron had read them.
+import ./account { Account }
 import ./circulation { Circulation }
 import ./desk
 import ./failure { Failure }
@@ -8,6 +9,9 @@ import ./ledger { Ledger, OrderId }
 import ./output
 
 pub fn report_lost(folder: Path, server: Circulation, name: Str, was_read: Bool) {
+  claim before Account.record_loss { not was_read }
+  claim before Account.record_loss_after_reading { was_read and desk.record_returns returned _ }
+
   // A cartridge that has just come back isn't lost, and its books mustn't be sent again.
   returns = server.returns_after(ledger.load(folder).last_return)
 

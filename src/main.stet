@@ -36,6 +36,7 @@ claim never uses files except [
 claim never uses Account.mail except [mail]
 claim never uses Account.record_return except [desk.record_returns]
 claim never uses Account.record_loss except [report_lost]
+claim never uses Account.record_loss_after_reading except [report_lost]
 
 // Only a letter is a reminder, only a run writes off, and only the staff renew or resume.
 claim never uses Account.record_reminder except [remind]

@@ -64,6 +64,7 @@ pub spec fn returns_only_scanned(before: Ledger, after: Ledger, scans: [Return])
           :written_off => was.stage is :written_off
           :returned_late =>
             was.stage is :returned_late or (was.stage is :written_off and is_scanned)
+          :lost_after_reading => was.stage is :lost_after_reading
           else => true
         }
     }
@@ -82,11 +83,25 @@ pub spec fn changes_only(at: Int, before: Account, after: Account) -> Bool {
     and every other, order in before.orders { other == at or after.orders[other] == order }
 }
 
+// Whatever counts as read was on a mailing list, and so was whatever could come back.
+pub spec fn counts_only_mailed(account: Account) -> Bool {
+  every order in account.orders {
+    if is_finished(order) or order.stage is :mailed | :written_off {
+      order.mailing_list is not none
+    }
+  }
+}
+
 // ## No book twice
 
-// The order has reached the patron or is on its way, and isn't lost or written off.
+// Its books count as read.
+pub spec fn is_finished(order: Order) -> Bool {
+  order.stage is :returned | :returned_late | :lost_after_reading
+}
+
+// The order has been read, is with the patron or is on its way.
 pub spec fn is_sent(order: Order) -> Bool {
-  order.stage is :ordered | :ready | :mailed | :returned | :returned_late
+  order.stage is :ordered | :ready | :mailed or is_finished(order)
 }
 
 // A book that has left the catalog is still the volume that it last was.
@@ -151,7 +166,7 @@ pub spec fn is_read_elsewhere(patron: Patron, catalog: Catalog, item: Item) -> B
 pub spec fn is_second_copy(account: Account, catalog: Catalog, item: Item) -> Bool {
   account.orders.any(order => match order.stage {
     :mailed => has_book(catalog, order.items, item.book)
-    :returned | :returned_late => if item.repeat is some(wish_id) {
+    :returned | :returned_late | :lost_after_reading => if item.repeat is some(wish_id) {
       has_repeat(catalog, order, item.book, wish_id)
     } else {
       has_book(catalog, order.items, item.book)
@@ -169,7 +184,7 @@ pub spec fn are_distinct(catalog: Catalog, items: [Item]) -> Bool {
 }
 
 // Over a patron's whole history, each further copy of a recording has a wish of its own. Only one
-// that was lost or written off may be followed without, and then it may come back after all.
+// that was lost or written off may be followed without, and then it may be read after all.
 pub spec fn has_no_unasked_copy(account: Account) -> Bool {
   every later in 0..account.orders.size {
     every earlier in 0..later { may_follow(account.orders[earlier], account.orders[later]) }
@@ -178,8 +193,8 @@ pub spec fn has_no_unasked_copy(account: Account) -> Bool {
 
 pub spec fn may_follow(earlier: Order, later: Order) -> Bool {
   if is_sent(earlier)
-      and earlier.stage is not :returned_late
-      and (is_sent(later) or later.stage is :written_off) {
+      and earlier.stage is not :returned_late | :lost_after_reading
+      and (is_sent(later) or later.stage is :lost | :written_off) {
     every first in earlier.items {
       every second in later.items {
         first.book != second.book or (second.repeat is not none and second.repeat != first.repeat)
@@ -192,7 +207,8 @@ pub spec fn may_follow(earlier: Order, later: Order) -> Bool {
 
 // The same, as the patron would count: of the copies of a book that have gone out to them, in any
 // recordings, no two have the same excuse. At most one is a first copy, and one is for each wish.
-// A copy that came back late doesn't count here, as its replacement may have gone out before then.
+// A copy that came back late or is lost after reading doesn't count here, as its replacement may
+// have gone out before then.
 pub spec fn has_no_unasked_book(account: Account, catalog: Catalog) -> Bool {
   every a, one in account.orders {
     every b, other in account.orders {
@@ -209,11 +225,13 @@ pub spec fn has_no_unasked_book(account: Account, catalog: Catalog) -> Bool {
   }
 }
 
-// Whatever has come back late is on this cartridge only for a wish that it didn't meet.
-pub spec fn respects_late_returns(account: Account, catalog: Catalog, items: [Item]) -> Bool {
+// Whatever has come back late or is lost after reading is on this cartridge only for a wish that it
+// didn't meet.
+pub spec fn respects_late_reading(account: Account, catalog: Catalog, items: [Item]) -> Bool {
   every order in account.orders {
     every item in items {
-      if order.stage is :returned_late and has_book(catalog, order.items, item.book) {
+      if order.stage is :returned_late | :lost_after_reading
+          and has_book(catalog, order.items, item.book) {
         item.repeat is some(wish_id) and not has_repeat(catalog, order, item.book, wish_id)
       }
     }
@@ -271,8 +289,7 @@ pub spec fn has_read_volume(
 ) -> Bool {
   patron.has_read.any(id => is_volume(catalog, id, series, number))
     or account.orders.any(
-      order => order.stage is :returned | :returned_late
-        and has_volume(catalog, order.items, series, number)
+      order => is_finished(order) and has_volume(catalog, order.items, series, number)
     )
 }
 
