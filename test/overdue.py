@@ -78,9 +78,13 @@ paused = re.findall(r"\((\S+)\) is paused", news)
 assert len(paused) == PATRONS - 1, len(paused)
 timed("resume", paused[0])
 
+# One of them was read, and all of them turn up.
+assert "its books count as read" in timed("lost", names[-1], "--read")
 for name in names:
     library.take_back(name)
-assert timed("run").count("came back late") == len(names)
+news = timed("run")
+assert news.count("came back late") == len(names) - 1
+assert f"Order {names[-1]} came back, but stays on record as lost after reading." in news
 
 listed = orders_in(timed("mail"))
 assert len(listed) == len(names), len(listed)
