@@ -12,15 +12,16 @@ Build it with `stet release -o out/dispatch`, and put the folder out/ on your PA
     export CIRCULATION_URL=https://circulation.example CIRCULATION_TOKEN=circulation-token
     export DUPLICATION_URL=https://duplication.example DUPLICATION_TOKEN=duplication-token
 
-    dispatch init            # once: start an empty ledger
-    dispatch run --wait 30m  # order what's due, and poll the copies (10 minutes by default)
-    dispatch mail            # print a list of the loaded cartridges, which then count as out
-    dispatch reprint 1       # print list 1 again
-    dispatch remind          # print a letter to each patron who has an overdue cartridge
-    dispatch renew ada-1     # move its due date (--days 30 makes that 30 days from today)
-    dispatch lost ada-1      # record a cartridge as lost, so that the next run replaces it
-    dispatch resume ada      # end a patron's pause
-    dispatch show ada        # list a patron's orders
+    dispatch init               # once: start an empty ledger
+    dispatch run --wait 30m     # order what's due, and poll the copies (10 minutes by default)
+    dispatch mail               # print a list of the loaded cartridges, which then count as out
+    dispatch reprint 1          # print list 1 again
+    dispatch remind             # print a letter to each patron who has an overdue cartridge
+    dispatch renew ada-1        # move its due date (--days 30 makes that 30 days from today)
+    dispatch lost ada-1         # record a cartridge as lost, so that the next run replaces it
+    dispatch lost ada-1 --read  # record it as lost after it was read, so that it isn't replaced
+    dispatch resume ada         # end a patron's pause
+    dispatch show ada           # list a patron's orders
 
 Mail a cartridge only when a list has it, with an address:
 
@@ -81,8 +82,16 @@ A letter counts once it's printed whole. After an interruption, the next `remind
 - **Pausing.** After three write-offs since a patron's last return, nothing is ordered or newly
   listed for them, and each run says so. A return ends the pause, and so does `resume`.
 
+**If the patron had finished a cartridge that's gone, use `lost ORDER --read`.** It takes one that's
+out, lost or written off, but not one that was never mailed. `show` then calls it "lost after
+reading", which can't be undone, and a scan doesn't change. Its place is free, and its books count
+as a returned cartridge's do, so their series go on and they aren't replaced. A replacement that's
+ordered already is treated as after a late return. A pause and the count of write-offs stay as they
+are.
+
 A ledger from before due dates still opens, and its cartridges that are out are due 42 days after
-they were ordered. Once this version has saved it, an older one can't read it.
+they were ordered. Once this version has saved it, one from before due dates can't read it. Nor can
+one from before `--read`, once that has been used.
 
 ## When a copy fails
 
@@ -142,12 +151,14 @@ on the cartridge, for the returns desk to scan.
 
 These hold of a patron's account in the ledger, given what the servers said when they were read.
 src/promises.stet defines the terms. Two recordings of one volume are one book, as the catalog
-stands at that command. A book that has left the catalog is the volume that the ledger last noted.
+stands at that command. A book that has left the catalog is the volume that the ledger last noted. A
+cartridge that's lost after reading counts as read here, and not as lost.
 
 - A book is ordered only if the patron hasn't had it (copies that stand as lost or written off don't
   count), or has asked for it again and has no copy out or on order. One such wish never brings two
   copies, unless one is lost or written off, and then any recording may replace it. So a patron can
-  get both a cartridge that comes back late and a replacement that was listed before then.
+  get both a cartridge that comes back late or is lost after reading, and a replacement that was
+  listed before that was recorded.
 - It's judged again at mailing. A cartridge isn't marked as mailed if it has a book twice, or one
   that's out already, or one that the patron has read and that wasn't ordered for an unmet wish.
 - A cartridge is neither ordered nor marked as mailed with a volume whose earlier volumes aren't
@@ -159,11 +170,15 @@ stands at that command. A book that has left the catalog is the volume that the 
   them. Mailing never takes those that are out past the limit.
 - When a copy is accepted, its record has exactly the books that the duplicator reported loading.
 - Every command saves all the history that it loaded. No account or order is removed, and no order
-  goes back a stage. A loaded order keeps its books, and one that's returned, lost, failed or
-  scrapped never changes again. A written-off one can only become returned late, which is final.
-- An order is marked as mailed only by `mail`, and as lost only by `lost`. Recording returns marks
-  one as returned only if it was out, and a new return names it. The same goes for a written-off one
-  that's marked as returned late.
+  goes back a stage. A loaded order keeps its books, and one that's returned, returned late, lost
+  after reading, failed or scrapped never changes again. A lost one can only become lost after
+  reading, and a written-off one only that or returned late.
+- An order is marked as mailed only by `mail`, and as lost only by plain `lost`. Recording returns
+  marks one as returned only if it was out, and a new return names it. The same goes for a
+  written-off one that's marked as returned late.
+- An order is marked as lost after reading only by `lost --read`, which records returns first. It
+  takes just the orders that have been on a list, and are out, lost or written off. No order comes
+  to count as read without having been on a list.
 - A cartridge is written off only by `run`, and only while it's out, with a reminder on record from
   at least 28 days before. A run records returns before it writes anything off, and looks for
   write-offs before it orders.
@@ -173,8 +188,9 @@ stands at that command. A book that has left the catalog is the volume that the 
 - A cartridge that's marked as mailed is due in its patron's `loan_days`. Only `renew` moves that
   date: to the days asked for or else the first loan's length, unless it's later already. It leaves
   no reminder on record, and refuses just the orders that aren't out.
-- Once a cartridge is recorded as returned late, no other is marked as mailed with one of its books,
-  unless that copy was ordered for an `again` wish that the late one didn't meet.
+- Once a cartridge is recorded as returned late or as lost after reading, no other is marked as
+  mailed with one of its books, unless that copy was ordered for an `again` wish that the first
+  didn't meet.
 - Nothing is ordered or marked as mailed for a patron whose count of write-offs is three or more.
   Each write-off adds one. The count restarts when a cartridge that was out or written off comes
   back, or when `resume` finds it at three or more, and nothing else changes it.
@@ -198,7 +214,8 @@ cover changes that are made through an account's methods, as all are now.
   again.
 - That every overdue cartridge gets its letter, what that says, and that a kill or a failing printer
   skips none. That a run writes off all that it should, and scraps a replacement that isn't needed.
-- That ledgers from before due dates open.
+- That a cartridge which is lost after reading begins its series, and what `lost` prints of it.
+- That ledgers from before due dates or `--read` open.
 - That one bad recording is found and reported, and keeps no other book away, however far apart the
   runs are. That the books come after a jam.
 - That orders which share a barcode aren't listed, and that an empty catalog isn't believed.
@@ -206,7 +223,8 @@ cover changes that are made through an account's methods, as all are now.
   that `mail` notes each book's volume before it decides.
 - All the promises from the reader's side, in generated stories of two patrons. The catalog and
   their records change between commands, returns are stray, doubled or late, and cartridges are
-  lost before and after mailing, or are kept through reminders, renewals, write-offs and pauses.
+  lost before mailing, after it and after reading, or are kept through reminders, renewals,
+  write-offs and pauses.
 - That a record which is unreadable for a while wastes no cartridge, that every cartridge is listed
   with an address in the end, and that orders which the duplicator refuses hold up no others.
 - That kills, power cuts, lost replies and commands that run at once neither double an order nor
