@@ -149,64 +149,77 @@ on the cartridge, for the returns desk to scan.
 
 ## What's proved
 
-These hold of a patron's account in the ledger, given what the servers said when they were read.
-src/promises.stet defines the terms. Two recordings of one volume are one book, as the catalog
-stands at that command. A book that has left the catalog is the volume that the ledger last noted. A
-cartridge that's lost after reading counts as read here, and not as lost.
+These rules are proved of a patron's account in the ledger. src/promises.stet defines the terms:
+- A cartridge is **mailed** once it's on a saved list, even if that was never printed or said "Don't
+  mail this".
+- A book is **read** if it's in `has_read`, or its cartridge is returned, returned late or lost
+  after reading. **Lost** means plainly lost.
+- Two recordings of one volume are **one book**, as the catalog stands at that command. A book that
+  has left the catalog is the volume that the ledger last noted. Outside a series, each recording
+  counts as a different book.
 
-- A book is ordered only if the patron hasn't had it (copies that stand as lost or written off don't
-  count), or has asked for it again and has no copy out or on order. One such wish never brings two
-  copies, unless one is lost or written off, and then any recording may replace it. So a patron can
-  get both a cartridge that comes back late or is lost after reading, and a replacement that was
-  listed before that was recorded.
-- It's judged again at mailing. A cartridge isn't marked as mailed if it has a book twice, or one
-  that's out already, or one that the patron has read and that wasn't ordered for an unmet wish.
-- A cartridge is neither ordered nor marked as mailed with a volume whose earlier volumes aren't
-  all either read or ahead of it on that cartridge. Nor is one with an excluded book.
-- The inspection before mailing refuses a cartridge only for those reasons, or for a book that the
-  catalog lacks. A new order would pass it, if nothing changed.
+**What's sent**
+- A book is ordered only if the patron hasn't had it and it isn't on its way, or if they've asked for
+  it again and have no copy out or on order. Lost and written-off copies don't count as had.
+- A copy that's ordered for an `again` wish is the only one sent for it, unless it's lost or written
+  off. But a first copy that's ordered for another reason doesn't meet the wish, so asking once can
+  bring two (bug 2 in REVIEWS.md).
+- A cartridge isn't mailed if it has a book twice, or one that's out already, or one that the patron
+  has read, unless that was ordered for an `again` wish that's still unmet. A replacement can still
+  go out before the first cartridge is recorded as returned late or lost after reading.
+- A volume is neither ordered nor mailed unless each earlier one is read, or ahead of it on that
+  cartridge.
+- An excluded book is neither ordered nor mailed. If a patron has exclusions, a list gives their
+  address only when the catalog has all of the order's books, and none is excluded.
 - No order is larger than the patron's cartridge.
 - An order never takes the cartridges out and on order past the limit, and nothing else adds to
   them. Mailing never takes those that are out past the limit.
-- When a copy is accepted, its record has exactly the books that the duplicator reported loading.
-- Every command saves all the history that it loaded. No account or order is removed, and no order
-  goes back a stage. A loaded order keeps its books, and one that's returned, returned late, lost
-  after reading, failed or scrapped never changes again. A lost one can only become lost after
-  reading, and a written-off one only that or returned late.
-- An order is marked as mailed only by `mail`, and as lost only by plain `lost`. Recording returns
-  marks one as returned only if it was out, and a new return names it. The same goes for a
-  written-off one that's marked as returned late.
-- An order is marked as lost after reading only by `lost --read`, which records returns first. It
-  takes just the orders that have been on a list, and are out, lost or written off. No order comes
-  to count as read without having been on a list.
-- A cartridge is written off only by `run`, and only while it's out, with a reminder on record from
-  at least 28 days before. A run records returns before it writes anything off, and looks for
-  write-offs before it orders.
-- Only `remind` records a reminder, and only for a cartridge that's out, is overdue and has none. It
-  makes a letter's reminders only after that letter is printed. That it records just those, with the
-  day of printing, and none for a cartridge that was renewed meanwhile, is only tested.
-- A cartridge that's marked as mailed is due in its patron's `loan_days`. Only `renew` moves that
-  date: to the days asked for or else the first loan's length, unless it's later already. It leaves
-  no reminder on record, and refuses just the orders that aren't out.
-- Once a cartridge is recorded as returned late or as lost after reading, no other is marked as
-  mailed with one of its books, unless that copy was ordered for an `again` wish that the first
-  didn't meet.
-- Nothing is ordered or marked as mailed for a patron whose count of write-offs is three or more.
-  Each write-off adds one. The count restarts when a cartridge that was out or written off comes
-  back, or when `resume` finds it at three or more, and nothing else changes it.
-- Once a run has polled the duplicator, it reads the catalog and the patrons again before it orders
-  anything or scraps a cartridge that fails inspection. `mail` and `reprint` ask for the returns
-  after those records, and before they mark or list anything. That they use the answers is tested.
-- Each time that a run reads the catalog, it recalls the volumes that have left it before it orders.
-- A cartridge's entry on a list has an address only if the patron excludes nothing, or the catalog
-  has all of its books and none is excluded.
-- Recording returns moves the ledger's place to the highest id among them, and never back. Marking a
-  list as printed marks no later one.
+- The inspection before mailing refuses a cartridge only for a second copy, a volume out of order,
+  an excluded book or one that the catalog lacks. A new order would pass it, if nothing changed.
 
-Otherwise the proofs stop at the accounts. They don't cover the records and the date that a command
-passes in, which lists and letters it prints, the bytes in the file, the lock between commands, or
-the rest of what's sent to the duplicator and printed. Apart from the one on saved history, they
-cover changes that are made through an account's methods, as all are now.
+**What's recorded**
+- When a copy is accepted, its record has exactly the books that the duplicator reported loading.
+- No command removes an account or an order, or moves an order back a stage. A loaded order keeps
+  its books. One that's returned, returned late, lost after reading, failed or scrapped never
+  changes again. A lost one can only become lost after reading, and a written-off one only that or
+  returned late.
+- Only `mail` marks an order as mailed, and only plain `lost` marks it as lost. No order counts as
+  read unless it was mailed.
+- Only `lost --read` marks an order as lost after reading. It takes just those that were mailed, and
+  are out, lost or written off.
+- An order is marked as returned only if it was out and a new return names it. The same goes for a
+  written-off one that's marked as returned late. The ledger keeps the highest id among the returns
+  that it has recorded, and only a higher one is new.
+- Marking a list as printed marks no later one.
+
+**Overdue cartridges**
+- A mailed cartridge is due in its patron's `loan_days`. Only `renew` moves that date: to the days
+  asked for or else the first loan's length, unless it's later already. It cancels any reminder, and
+  refuses just the orders that aren't out.
+- Only `remind` records a reminder, and only for a cartridge that's out, is overdue and has none.
+- Only `run` writes off a cartridge, and only while it's out, with a reminder on record from at
+  least 28 days before. That a reminder on record was really printed that day, and wasn't overtaken
+  by a renewal during the printing, is only tested.
+- Nothing is ordered or mailed for a patron whose count of write-offs is three or more. Each
+  write-off adds one. The count restarts when a cartridge that was out or written off comes back, or
+  when `resume` finds it at three or more, and nothing else changes it.
+
+**The order of each command's steps**
+- `run` records returns before it writes anything off, and looks for write-offs before it orders.
+  `lost --read` records returns first too.
+- Once a run has polled the duplicator, it reads the catalog and the patrons again before it orders
+  anything or scraps a cartridge that fails inspection. Between each reading and any order, it looks
+  up in the ledger which volumes the books that have left the catalog were.
+- `mail` and `reprint` ask for the returns after the catalog and the patrons, and before they mail
+  or list anything.
+
+**Where the proofs stop.** They take as given the catalog, patron, returns, order and date that a
+command hands to each rule. That it hands over the right ones, from the servers' latest answers, is
+only tested. So are the matching of names, as in exclusions, which lists and letters are printed,
+the bytes in the file, the lock between commands, and the rest of what's sent to the duplicator and
+printed. The rules speak of the books on an order's record, which an overwritten cartridge no longer
+holds (bug 3 in REVIEWS.md). Apart from the one on keeping history, they cover changes that are made
+through an account's methods, as all are now.
 
 ## What's only tested
 
@@ -217,7 +230,8 @@ cover changes that are made through an account's methods, as all are now.
 - That a cartridge which is lost after reading begins its series, and what `lost` prints of it.
 - That ledgers from before due dates or `--read` open.
 - That one bad recording is found and reported, and keeps no other book away, however far apart the
-  runs are. That the books come after a jam.
+  runs are. That the books come after a jam. The tests miss one case: a bad recording can keep away
+  a good one of the same volume, and so a replacement or the rest of a series (bug 1 in REVIEWS.md).
 - That orders which share a barcode aren't listed, and that an empty catalog isn't believed.
 - Reading the servers, saving the ledger and printing the lists. That every return is recorded, and
   that `mail` notes each book's volume before it decides.
