@@ -90,3 +90,106 @@ hurt a patron.
   limits, the series' order and single copies held over 1,840 orders.
 - 100,000 books and 10,000 patrons (`run` took 13 to 16 s), a series of 500 volumes, a limit of 999,
   and a taste whose 100,000 books are all excluded.
+
+## 2027-01-08, again, at 094b029
+
+The code is the same, so I looked where the review above didn't, and go on with its numbers. I also
+ran the built program against stand-in servers, and moved a scratch ledger's dates to pass time.
+Unless it says otherwise, books and cartridges are 100 MB, limits are 1 and copies finish at once.
+
+### Bugs, worst first
+
+**6. Renaming or renumbering a series sends a book twice, or out of order, if a recording that the
+patron read has left the catalog.**
+- Input: the series "Barset" has S1a, S2 and S3. Ada wishes for S1a, is mailed it and returns it.
+  The catalog drops S1a for S1b, and she's rightly mailed S2, which she returns. Then the series is
+  renamed "Barsetshire" on all three of its records. Do `run` and `mail`.
+- Right: she gets S3, as she does with no renaming, or with S1a kept as withdrawn. By rule 1 she
+  never gets a book twice, and NOTES.md says that one which has left "still counts as had and as
+  read".
+- Seen: list 3 sends her volume 1 again, as S1b, with no warning. If there's no S1b, her series
+  stops instead: the run says only that "there's nothing to send".
+- Or once she has returned S1a, keep the name, add a prequel as volume 1, and make S1b and S2
+  volumes 2 and 3. She's mailed S1b, which she has read, and not the prequel, against rules 1 and 2.
+
+**7. If a backup is put back while `mail` is printing, later lists are never printed.**
+- Input: ada-1 is loaded. Copy the ledger, and start `mail` with its output on a full pipe, as with
+  a stalled printer. Put the copy back, and then drain the pipe. Bob wishes for A. Do `run` and
+  `mail`.
+- Right: the list has bob-1, as it does if the copy is put back just after the first `mail` ends.
+  Or that `mail` refuses the replaced ledger. NOTES.md says that a list which may not have been
+  printed is printed by the next `mail`.
+- Seen: this `mail` and the next say "There's nothing to mail", and all exit with 0. But `show bob`
+  has bob-1 as out and due in 42 days, on a list that never printed it. With a copy that was three
+  lists behind, the next three lists were all lost so.
+
+**8. In a busy library, `run` goes on long after `--wait` is over.**
+- Input: 100,000 books of 200 MB, and 1,000 patrons with a limit of 3 and 2,000 MB cartridges, who
+  each like an author of 100 books. The duplicator answers in 50 ms and finishes two orders a
+  second, in turn. One recording in 50 fails its order outright. Do `run --wait 1m`.
+- Right: it stops soon after a minute, and leaves the rest to the next run, as the option's help
+  says. With no bad recordings it took 68 s.
+- Seen: it was still going when I killed it at 9 minutes. By then it had asked the duplicator about
+  an order 78,807 times, and read the whole catalog 30 times. With one in 100, it took 406 s.
+
+**9. Of two commands at once, the slower scraps a good cartridge that the other has just loaded.**
+- Input: start `mail`, and let the server be slow to answer its `GET /patrons`. Meanwhile book N is
+  added to the catalog, Ada wishes for it, and a `run` loads it on ada-1.
+- Right: ada-1 is listed, or left for the next `mail`. N has been in the catalog ever since before
+  its order, and README.md says that it's safe to run several commands at once.
+- Seen: "Order ada-1 is scrapped, as N isn't in the catalog. Erase cartridge C-ada-1." A slow `run`
+  does the same.
+
+**10. `run` panics if a backup is put back just before a repair.**
+- Input: copy the ledger before Ada's first run. In that run ada-1 fails. Put the copy back while
+  the run is reading the catalog again.
+- Right: it says that the ledger was replaced, with one of README.md's exit codes.
+- Seen: "stopped: MissingKey at src/run.stet:183", a stack trace, and exit code 101.
+
+**11. A book can be set aside with no report.**
+- Input: Ada's cartridge is 200 MB, and her taste suits A, G and H. A is left off ada-1, which is
+  mailed and returned. It's left off ada-2 too, and the catalog then answers 503 until that run ends.
+- Right: the staff are told that A "keeps failing to load". NOTES.md says that the run which records
+  it "says so, even if nobody wished for the book".
+- Seen: that run says only that ada-2 couldn't load A, and that repairs must wait. The next run says
+  nothing of A.
+
+### For the owner to decide
+
+I saw each of these. They look deliberate, or the servers are partly at fault, but each could hurt
+a patron.
+- An exclusion silently misses a name that differs only by a doubled or no-break space inside it, a
+  curly apostrophe (O'Brian and O’Brian), an invisible direction mark, or Turkish case (IŞIK and
+  Işık). The book was ordered each time.
+- A list gave Ada's address for a cartridge that bob-1 had overwritten with a book that she
+  excludes, in two more ways than bug 3. In one, bob-1 had a stray scan while it was on order, and
+  was then reported on her barcode. In the other, it finished after the run had stopped waiting.
+- A list that was saved but never printed isn't checked for series order again. With a mistaken
+  volume 1 taken out of `has_read`, its first printing still sent volume 2.
+- A recording that the duplicator always loads out of turn is never set aside. Ten runs scrapped 30
+  cartridges, and the patron's two good wishes weren't mailed, despite rule 9.
+- If the first 32 orders are always answered with 403, say for one restricted book, the duplicator
+  never hears of any order behind them.
+- A cartridge that was held for want of its patron's record, and first got an address 50 days later,
+  was overdue that same day, and `remind` printed its letter.
+- Direction marks, as in Hebrew or Arabic text, are printed as "�" in a name or an address. One in a
+  series' name leaves the book out, and so does a volume numbered 0 or 1.5.
+- One title with a byte that isn't UTF-8 stops `run` for everyone.
+- An empty list of patrons is believed, unlike an empty catalog. `run` exits with 0 and no warning.
+- After `lost` for a cartridge with an excluded book, as README.md advises, runs still said 400 days
+  later that the patron "can't have" it. Such lines could bury those that need the staff.
+
+### Tried, with no bug found
+
+- 600 random stories with one bad recording that's left off, fails its order or does either. They had
+  jams, both kinds of loss, an `again` wish, copies that outlast the wait, and runs 2 to 15 days
+  apart. Each volume had one recording. Every book that could come did, once and in order.
+- Ledgers that builds of db76c01 and 822bb12 wrote, through `lost --read`, a reminder and a
+  write-off. Those builds then refused them.
+- A duplicator that limits its rate, fails every first call, asks for an hour's wait, speaks
+  HTTP/1.0, or adds fields or states. Redirects, and a login page in place of the catalog.
+- Patrons named ada, ADA, ada-1 and -5 together, exclusions with two keys, German and Greek case, and
+  one barcode that's reused after each return.
+- SIGINT, SIGTERM and SIGHUP during a wait and a stalled printing, and a data folder that's a link.
+- Patrons with 5,000 books read and 1,000 wishes, or some 500 orders each, a 1 TB cartridge, and a
+  volume numbered 2^62. The runs that I timed took at most about a second.
