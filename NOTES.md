@@ -1,12 +1,7 @@
 # Notes
 
 ## Open questions
-- **Should `lost --read` take a cartridge that was never mailed?** The ticket says that it works
-  wherever `lost` does, and that includes the shelf. But by rule 8 only a mailed cartridge counts as
-  read, so it's refused for one that's ready to mail, or was lost before it was on a list. Plain
-  `lost` still takes those. If the patron has read the books some other way, use `has_read`.
-- **Is a lost cartridge that has turned up "back", so that `lost --read` should refuse it?** No. It
-  stays on record as lost and `lost` takes it, so the staff can still say that it was read.
+None.
 
 ## Rules that must always hold
 1. I never get a book twice, unless I ask for it again or it was lost or written off. Asking once
@@ -101,8 +96,10 @@
   once the record is back. Until then it reports the cartridge as held, while it's still out.
 - A cartridge is lost only when the staff say so. It can't be before it's loaded, or once it's
   back. Only `lost --read` takes one that's written off.
+- `lost --read` refuses a cartridge that's ready to mail, or was lost before it was on a list. Plain
+  `lost` takes those. If the patron has read the books some other way, use `has_read`.
 - A lost cartridge that turns up stays lost: its books don't count as read, and are still replaced,
-  unless the staff use `lost --read`.
+  unless the staff use `lost --read`, which takes it even then.
 - "Lost after reading" is final. If the patron wants its books after all, it takes an `again` wish.
   Each scan of such a cartridge is reported, and changes nothing.
 - A cartridge that's scanned as a return before it's mailed is scrapped. If it's still on order, it
