@@ -2,7 +2,7 @@
 import json { Json }
 import server/scenarios { FakeResponse, PeerRequest, Peers }
 
-pub type FakeTopic = subject(Text) | series(Text)
+pub type FakeTopic = author(Text) | subject(Text) | series(Text)
 pub data FakeWish { id: Text, book: Text, again: Bool = false }
 
 pub data FakePatron {
@@ -24,10 +24,12 @@ pub fn ada(subjects: [Str]) -> FakePatron {
   FakePatron { id: "ada", name: "Ada", tastes: subjects.map(name => FakeTopic.subject(name)) }
 }
 
-// There's one series, the saga. A book that's garbled has a record that can't be read.
+// A book that's garbled has a record that can't be read.
 pub data FakeBook {
   id: Text,
   subject: Text,
+  author: Text = "Anon",
+  series: Text = "Saga",  // if it has a volume
   volume: Int? = none,
   is_withdrawn: Bool = false,
   is_garbled: Bool = false,
@@ -50,15 +52,16 @@ pub fn retold(volume: Int) -> FakeBook {
 
 fn book_json(book: FakeBook) -> Text {
   series = if book.volume is some(number) {
-    "\{\"name\": \"Saga\", \"volume\": {number}}"
+    "\{\"name\": \"{book.series}\", \"volume\": {number}}"
   } else {
     "null"
   }
 
   megabytes = if book.is_garbled { 0 } else { 100 }
   """
-    \{"id": "{book.id}", "title": "Title of {book.id}", "megabytes": {megabytes}, "authors": ["Anon"],
-     "subjects": ["{book.subject}"], "series": {series}, "withdrawn": {book.is_withdrawn}}
+    \{"id": "{book.id}", "title": "Title of {book.id}", "megabytes": {megabytes},
+     "authors": ["{book.author}"], "subjects": ["{book.subject}"], "series": {series},
+     "withdrawn": {book.is_withdrawn}}
     """
 }
 

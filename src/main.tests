@@ -212,8 +212,8 @@ test "every command that reads the records does its work, and reports the ones t
 
 test "a missing setting is named" {
   scenarios.run(main, autostart: false, () => {
-    result = run_command("run")
-    expect result.exit_code == 2 and result.stderr.contains("CIRCULATION_URL")
+    if each(false, true) { _ = dispatch("init") }
+    expect_refusal(each("run", "mail", "reprint 1", "lost ada-2"), 2, "CIRCULATION_URL")
   })
 }
 
@@ -651,6 +651,50 @@ test "and on a list that's printed again, it takes the place of the address" {
     _ = dispatch("lost ada-1")
     _ = dispatch("run")
     expect Peers.books_of("ada-2") == ["A"]
+  })
+}
+
+// ## Names
+
+test "an author is the same with either apostrophe, odd spaces or a direction mark" {
+  plain = "Patrick O'Brian"
+  odd = each(
+    "Patrick O’Brian",
+    "Patrick  O'Brian",
+    "Patrick\u{a0}O'Brian",
+    "Patrick O'Brian\u{200e}",
+  )
+  (hers, its) = each((plain, odd), (odd, plain))
+  Peers.put_book(FakeBook { id: "A", subject: "A", author: its })
+  wary = FakePatron { ..ada_wishing(["A", "B"], megabytes: 100), exclusions: [:author(hers)] }
+  keen = FakePatron { ..bo_wishing([]), tastes: [:author(hers)] }
+  vague = FakePatron { ..wary, id: "cy", exclusions: [:author("Patrick OBrian")] }
+  with_library([wary, keen, vague], () => {
+    lines = dispatch("run")
+    expect Peers.books_of("ada-1") == ["B"] and lines.has("Ada (ada) can't have A: it's excluded.")
+    expect Peers.books_of("bo-1") == ["A"] and Peers.books_of("cy-1") == ["A"]
+  })
+}
+
+fn put_volumes(series: Str, volumes: [(Str, Int)]) {
+  for (id, volume) in volumes { Peers.put_book(FakeBook { id, subject: id, series, volume }) }
+}
+
+// Written by the program before it took ’ for '. Order ada-1 is out with S1a, which was volume 1 of
+// Smiley’s People. The catalog has since dropped it for S1b, and also has S2.
+const ledger_with_curly_series = """
+  hi8BBwryELV+a7m/ygABZkNTMWGCdmtznQFRc21pbGV54oCZcyBwZW9wbGVCUzKCdmtznQJRc21pbGV54oCZcyBwZW9w
+  bGVDUzFignZrc50BUXNtaWxleeKAmXMgcGVvcGxlAWJDYWRhgmQnsqQAoQn2CXcSZhsXJnlkWnJcjz6VQamhA2wtrEux
+  cUxUaXRsZSBvZiBTMWFDUzFh4MBlAmAAHh8kihyEZAYeRSmKHIRkBoOtChskBPvgGCoZhFEBR0MtYWRhLTFgXV7tmA==
+  """
+
+test "a series goes on from an older ledger, which noted its name with a curly apostrophe" {
+  put_volumes(each("Smiley’s People", "Smiley's People"), [("S1b", 1), ("S2", 2)])
+  with_library([ada_wishing([], megabytes: 100)], () => {
+    restore_ledger(ledger_with_curly_series)
+    Peers.take_back("ada-1")
+    expect not dispatch("run").any(line => line.starts_with("Check"))
+    expect Peers.orders.get("ada-2")?.books == ["S2"]
   })
 }
 
