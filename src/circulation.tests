@@ -33,6 +33,71 @@ test "an exclusion of any kind matches, however it's capitalized or padded" {
   expect library.patrons["ada"].excludes(library.catalog.books["b1"])
 }
 
+// What a name is made of. Each part has three spellings that count as the same.
+table Part   | first: Str | second: Str | third: Str {
+  apostrophe | "'"        | "’"         | "‘"
+  space      | " "        | "\u{a0}"    | " \u{a0} "
+  letter     | "e"        | "E"         | "e"
+  accented   | "é"        | "É"         | "e\u{301}"
+  backtick   | "`"        | "`"         | "`"
+  em_space   | "\u{2003}" | "\u{2003}"  | "\u{2003}"
+  joiner     | "\u{200d}" | "\u{200d}"  | "\u{200d}"
+}
+
+table Mark      | text: Str {
+  unmarked      | ""
+  left_to_right | "\u{200e}"
+  right_to_left | "\u{200f}"
+}
+
+type Parts = List<Part> where it.size <= 4
+type Way = Int where 0 <= it <= 2
+data Spelling { ways: [Way; 4], mark: Mark, is_padded: Bool }
+
+fn spell(parts: Parts, spelling: Spelling) -> Text {
+  var name = "x"
+  for at, part in parts {
+    name.add([part.first, part.second, part.third][spelling.ways[at]])
+  }
+
+  name = if spelling.is_padded { " {name}x\u{a0}" } else { "{name}x" }
+  name.chars.map(c => "{c}{spelling.mark.text}").join("")
+}
+
+// Each run of spaces counts as one.
+fn what_counts(parts: [Part]) -> List<Part> {
+  var kept = List<Part>()
+  for part in parts {
+    if part is not :space or kept.last() != part { kept.push(part) }
+  }
+
+  kept
+}
+
+test "names match however they're spelled, and only if they have the same parts" (
+  parts: Parts,
+  other_parts: Parts,
+  in_book: Spelling,
+  in_patron: Spelling,
+) {
+  (kind, name) = each(("author", "Frank Herbert"), ("subject", "Violence "), ("series", "DUNE"))
+  her_parts = each(parts, other_parts)
+  topics = "[\{\"{kind}\": \"{spell(her_parts, in_patron)}\"}]"
+  library = library_from([
+    page([dune.replace(name, spell(parts, in_book))]),
+    page([ada.replace(`[{"subject": "violence"}]`, "{topics}, \"tastes\": {topics}")]),
+  ])
+
+  is_readable = kind != "series" or in_book.mark is :unmarked
+  expect library.catalog.books.has("b1") == is_readable
+  if not is_readable { return }
+
+  is_same = what_counts(parts) == what_counts(her_parts)
+  patron = library.patrons["ada"]
+  expect patron.excludes(library.catalog.books["b1"]) == is_same
+  expect library.catalog.shelf(patron.tastes[0]).is_empty() != is_same
+}
+
 test "has_read and withdrawn are passed on" {
   book = dune.replace(`"id"`, `"withdrawn": true, "id"`)
   patron = ada.replace(`"id"`, `"has_read": ["b7", "b1"], "id"`)
