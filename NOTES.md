@@ -43,7 +43,6 @@ None.
 - `again` for a lost book isn't a wish for its replacement. That comes, and then one more copy.
 - Only a wish marked `again` asks for a second copy. It waits until the first has come back or is
   lost after reading, in whichever recording.
-- Authors, subjects and series are compared without regard to case or spaces at the ends.
 - A line break or a tab in a name, an address line or a title is printed as a replacement character.
 - Two recordings of the same volume of a series count as one book. But a wish is for the recording
   that it names, and the staff are told if that one can't be copied.

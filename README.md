@@ -52,6 +52,17 @@ names.
 The exit code is 1 if a command is refused, 2 for a bad option or setting, and 3 if a server, a
 record or the disk kept it from finishing. It's safe to run any command again, or several at once.
 
+## How names are matched
+
+Authors, subjects and series are compared without regard to case, spaces at the ends, or whether an
+accented letter is one character or two. ‘ and ’ count as ', the direction marks U+200E and U+200F
+are ignored, and any run of plain or no-break spaces (U+00A0) counts as one space.
+
+**Any other difference makes a different name, which an exclusion misses.** Excluding `Patrick
+OBrian` doesn't keep away `Patrick O'Brian`. The same goes for accents, dashes, other spaces such as
+the narrow U+202F, and Turkish case (IŞIK and Işık), so exclude each such spelling. A book's record
+can't be read if its series' name has a direction mark.
+
 ## When a cartridge doesn't come back
 
 A cartridge is due 42 days after its list is made, or the patron's `loan_days`, and is overdue from

@@ -1,11 +1,11 @@
 // The circulation server, which has the catalog, the patrons and the returns. We only read it.
 import json { Json, RawJson }
 import printf { replace_control_chars }
-import unicode { name_key }
 import web
 import ./catalog { Book, BookId, Catalog, Megabytes, Topic, Volume, VolumeNumber }
 import ./failure { Failure }
 import ./loan { LoanDays, usual_days }
+import ./names { name_key }
 import ./patron { Patron, PatronId, Wish }
 import ./wire { Id }
 
@@ -127,8 +127,7 @@ fn Circulation.page(self, list: Str, cursor: Text?) -> Page {
 }
 
 // ## Records
-// The fields that keep a book from a patron have no defaults. Names are compared without regard to
-// case, or "Violence" would get past an exclusion of "violence".
+// The fields that keep a book from a patron have no defaults.
 
 data SeriesRecord { name: Id, volume: VolumeNumber }
 

@@ -5,6 +5,7 @@ import io
 import ./account { Account, Order }
 import ./catalog { BookId, Volume }
 import ./failure { Failure }
+import ./names { name_key }
 import ./patron { PatronId }
 
 pub data Ledger {
@@ -104,8 +105,13 @@ fn decode(saved: [u8]) -> Ledger {
     fail Failure.refused("the ledger is damaged")
   }
 
-  bytes.try_decode<Ledger>(saved[..end])
+  var ledger = bytes.try_decode<Ledger>(saved[..end])
     else fail Failure.refused("the ledger is from another version")
+
+  // Older versions kept a name's curly apostrophes and odd spaces.
+  for _, edit volume in ledger.volumes { volume.series = name_key(volume.series) }
+
+  ledger
 }
 
 fn file_failure(e: io.Error) -> Failure {
