@@ -971,6 +971,89 @@ test "a volume stays read when its recording is replaced in the catalog, or can'
   })
 }
 
+// ## Series that are renamed or renumbered
+
+const check_s1a = "Check S1a: it has left the catalog, and its series has changed."
+
+fn checks_in(result: CommandResult) -> List<Text> {
+  printed = result.stdout + result.stderr
+  lines = printed.lines().map(line => "{line.trim_prefix("dispatch: ")}")
+  lines.filter(line => line.starts_with("Check "))
+}
+
+// Runs a command that has to succeed, and returns what it asks the staff to check.
+fn checks_from(arguments: Str) -> List<Text> {
+  result = run_command(arguments)
+  expect result.exit_code == 0
+  checks_in(result)
+}
+
+// Ada has read S1a, which has since left the catalog, and then S2. S3 is next.
+fn with_barset(has_s1b: Bool, scene: fn()) {
+  put_volumes("Barset", [("S1a", 1), ("S2", 2), ("S3", 3)])
+  with_library([ada_wishing(["S1a"], megabytes: 100)], () => {
+    expect books_listed(round()) == ["S1a"]
+    Peers.remove_book("S1a")
+    if has_s1b { put_volumes("Barset", [("S1b", 1)]) }
+    expect books_listed(round()) == ["S2"]
+    scene()
+  })
+}
+
+fn rename_series(from: Str, to: Str) {
+  for book in Peers.books.values() {
+    if book.series == from { Peers.put_book(FakeBook { ..book, series: to }) }
+  }
+}
+
+test "a recording that has left the catalog follows its renamed series, and that's said once" {
+  with_barset(each(true, false), () => {
+    rename_series("Barset", "Barsetshire")
+    commands = each(["run", "mail", "run"], ["mail", "run", "mail"])
+    checks = commands.map(command => checks_from(command))
+    expect Peers.orders.get("ada-3")?.books == ["S3"]
+    expect checks == [[check_s1a], [], []]
+  })
+}
+
+test "it stays as noted if only a part of its series is renamed" {
+  with_barset(true, () => {
+    put_volumes("Barsetshire", [("S3", 3)])
+    expect checks_from("run") == [check_s1a] and Peers.orders.size == 2
+  })
+}
+
+test "it follows a renumbering, so a prequel isn't skipped" {
+  put_volumes("Barset", [("S1a", 1), ("S2", 2)])
+  with_library([ada_wishing(["S1a"], megabytes: 100)], () => {
+    _ = round()
+    Peers.remove_book("S1a")
+    put_volumes("Barset", [("P", 1), ("S1b", 2), ("S2", 3)])
+    lines = round()
+    expect books_listed(lines) == ["P"] and lines.has(check_s1a)
+    expect books_listed(round()) == ["S2"]
+  })
+}
+
+test "a repair notes a renaming too" {
+  with_barset(true, () => {
+    Peers.set_jams(1)
+    result = run_during(() => rename_series("Barset", "Barsetshire"))
+    expect Peers.books_of("ada-4") == ["S3"]
+    expect checks_in(result) == [check_s1a] and checks_from("mail").is_empty()
+  })
+}
+
+test "of several commands at once, just one tells of a renaming" {
+  with_barset(true, () => {
+    rename_series("Barset", "Barsetshire")
+    commands: [Str] = ["run", "mail", "run"]
+    checks = simulate(only: [], () => tasks.map(commands, command => checks_from(command)))
+    expect Peers.orders.size == 3 and Peers.books_of("ada-3") == ["S3"]
+    expect checks.join([]) == [check_s1a]
+  })
+}
+
 // ## Records that change during a run
 
 // Does something while a run waits for its first copies. Returns what the run prints.
