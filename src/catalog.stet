@@ -1,5 +1,5 @@
 // The library's recorded books, and the ways to look them up.
-import ./promises { is_same_book, volume_in }
+import ./promises { has_moved_whole, is_same_book, is_volume, volume_in }
 
 pub type BookId = Text
 pub type Megabytes = Int where it >= 1
@@ -56,6 +56,16 @@ pub fn Catalog.recall_volumes(edit self, edit known: Map<BookId, Volume>) {
   claim identical(@books, old @books)
   claim every id: BookId { @books.has(id) or volume_in(self, id) == (old known).get(id) }
   claim every id: BookId { known.get(id) == volume_in(self, id) }
+
+  // A series that's renamed or renumbered whole leaves none of its recordings behind.
+  claim every id, was in old known {
+    every to: Text, shift: Int {
+      if has_moved_whole(old known, @books, was.series, to, shift)
+          and 1 <= was.number + shift <= Int.max_value() {
+        is_volume(self, id, to, was.number + shift)
+      }
+    }
+  }
 
   for id, book in @books {
     if book.volume is some(volume) { known[id] = volume } else { _ = known.swap_remove(id) }

@@ -2,7 +2,7 @@
 // they call none of the code that they judge.
 import time { Date, days_between }
 import ./account { Account, Item, Order, Stage }
-import ./catalog { BookId, Catalog, Volume }
+import ./catalog { Book, BookId, Catalog, Volume }
 import ./circulation { Return }
 import ./ledger { Ledger }
 import ./patron { Patron, WishId }
@@ -301,6 +301,24 @@ pub spec fn is_in_order(account: Account, patron: Patron, catalog: Catalog, item
         has_read_volume(account, patron, catalog, volume.series, number)
           or has_volume(catalog, items[..at], volume.series, number)
       }
+    }
+  }
+}
+
+// ## Series that are renamed or renumbered
+
+// Some of the recordings that were noted in the series `from` are still in the catalog. All of
+// those are now in the series `to`, and their numbers have moved by `shift`.
+pub spec fn has_moved_whole(
+  noted: Map<BookId, Volume>,
+  books: Map<BookId, Book>,
+  from: Text,
+  to: Text,
+  shift: Int,
+) -> Bool {
+  (any id, was in noted { was.series == from and books.has(id) }) and every id, was in noted {
+    if was.series == from and books.get(id) is some(book) {
+      book.volume is some(now) and now.series == to and now.number == was.number + shift
     }
   }
 }
