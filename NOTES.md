@@ -25,14 +25,18 @@ None.
     again.
 13. Once my cartridge is recorded as lost after reading, no new list has its books for me, unless I
     ask again.
+14. Giving a whole series an unused name, while one of its recordings stays in the catalog, never
+    changes which volumes I've read.
 
 ## Other rules
 - A volume is read when its cartridge comes back or is lost after reading, or when the patron's
   record lists it. So the next volume waits for that, unless it follows on the same cartridge.
 - If the catalog lacks a volume, the series stops at the gap for those who haven't read it.
-- A book that has left the catalog is the volume that it was when `run` or `mail` last saw it, so it
-  still counts as had and as read. So correct a wrong volume number, and don't just delete the book.
-  An id in `has_read` that was never seen in the catalog can't be matched to a volume.
+- A book that has left the catalog is the volume that `run` or `mail` last noted, so it still counts
+  as had and as read. So correct a wrong volume number, and don't just delete the book. An id in
+  `has_read` that was never seen in the catalog can't be matched to a volume.
+- When a series changes, a recording whose record can't be read counts as having left the catalog,
+  and a withdrawn one as still there. One that's now in no series keeps the others from following.
 - Two series with the same name count as one, whoever wrote them.
 - Only a cartridge that's returned or lost after reading begins a series. After `has_read`, the next
   volume comes only for a wish or a taste.

@@ -63,6 +63,21 @@ OBrian` doesn't keep away `Patrick O'Brian`. The same goes for accents, dashes, 
 the narrow U+202F, and Turkish case (IŞIK and Işık), so exclude each such spelling. A book's record
 can't be read if its series' name has a direction mark.
 
+## When a series is renamed or renumbered
+
+The ledger notes each recording's volume, so one that leaves the catalog still counts as read. It
+follows the recordings that were last noted in its series and are still in the catalog, if they all
+have one series name and their numbers have all moved by one amount. If any of them has changed, the
+`run` or `mail` that notes this says so, once (`mail` on standard error):
+
+    Check S1a: it has left the catalog, and its series has changed.
+
+**Otherwise it stays as noted, and a book could be sent twice or skipped.** That happens if a series
+is split, if a volume is put into its middle, or if the new number would be below 1. It happens with
+no `Check` line if none of the series' recordings has stayed. The remedy is to list the recording
+again as `withdrawn`, with its right series and volume. Do that before the next `mail`, or better,
+along with the change, since the command that prints the line goes on as usual.
+
 ## When a cartridge doesn't come back
 
 A cartridge is due 42 days after its list is made, or the patron's `loan_days`, and is overdue from

@@ -71,8 +71,8 @@ test "a lost book comes once, in its own recording or else the first that can be
 
   var known = Map<BookId, Volume>(), earlier = Catalog(all)
   var catalog = Catalog([0, 1, 2].filter(at => recordings[at] is not :deleted).map(at => all[at]))
-  earlier.recall_volumes(edit known)
-  catalog.recall_volumes(edit known)
+  _ = earlier.recall_volumes(edit known)
+  _ = catalog.recall_volumes(edit known)
 
   failing = [0, 1, 2].filter(at => recordings[at] is :failing).map(at => "r{at}")
   failure = Order { ..order_of(:scrapped, []), not_loaded: failing }

@@ -13,6 +13,12 @@ import ./ledger { Ledger, OrderId }
 import ./patron { Patron }
 import ./promises { keeps_every_history, keeps_history, returns_only_scanned }
 
+pub fn note_volumes(edit ledger: Ledger, edit catalog: Catalog, edit news: Text) {
+  for book in catalog.recall_volumes(edit ledger.volumes) {
+    news.add("Check {book}: it has left the catalog, and its series has changed.\n")
+  }
+}
+
 // Only a return that's out of the ordinary is news.
 pub fn record_returns(edit ledger: Ledger, scans: [Return], edit news: Text) {
   claim keeps_every_history(old ledger, ledger)

@@ -32,7 +32,7 @@ pub fn mail(folder: Path, server: Circulation) {
 
   var news = "", new_list: Size? = none
   saved = ledger.change(folder, (edit latest) => {
-    library.catalog.recall_volumes(edit latest.volumes)
+    desk.note_volumes(edit latest, edit library.catalog, edit news)
     _ = desk.scrap_shared(edit latest, desk.waiting_orders(latest), edit news)
     desk.record_returns(edit latest, returns, edit news)
     new_list = make_list(edit latest, library, time.date(Clock.now()), edit news)

@@ -1035,6 +1035,15 @@ test "it follows a renumbering, so a prequel isn't skipped" {
   })
 }
 
+test "listing it again as withdrawn puts it right" {
+  with_barset(true, () => {
+    put_volumes("Barsetshire", [("S1b", 1), ("S2", 2), ("N", 3), ("S3", 4)])
+    expect checks_from("mail") == [check_s1a]
+    Peers.put_book(FakeBook { ..Peers.books["S1b"], id: "S1a", is_withdrawn: true })
+    expect books_listed(round()) == ["N"]
+  })
+}
+
 test "a repair notes a renaming too" {
   with_barset(true, () => {
     Peers.set_jams(1)
@@ -2261,8 +2270,9 @@ fn Story.command(edit self, arguments: Str) -> CommandResult {
 
 // Runs a command that reads the catalog. Only a garbled record, or none at all, may fail it.
 fn Story.work(edit self, arguments: Str) {
-  @listed.update(Peers.books.values())
+  to_check = @listed.update(Peers.books.values())
   result = @command(arguments)
+  expect checks_in(result).sorted() == to_check.map(id => check_s1a.replace("S1a", id)).sorted()
   if Peers.books.is_empty() {
     expect result.exit_code == 3 and result.stdout == ""
     return
@@ -2276,6 +2286,7 @@ fn Story.work(edit self, arguments: Str) {
   expect result.exit_code == if has_garbled { 3 } else { 0 }
   expect result.stderr.lines().all(line => {
     (arguments == "mail" and line.starts_with("dispatch: Order "))
+      or (arguments == "mail" and line.starts_with("dispatch: Check "))
       or (arguments == "mail" and line.ends_with("isn't an order."))
       or (has_garbled and line.contains("out of the books"))
       or (has_garbled and line.ends_with("some records couldn't be read"))

@@ -323,6 +323,17 @@ pub spec fn has_moved_whole(
   }
 }
 
+// A recording that was noted in this series is still in the catalog, but not as that volume.
+pub spec fn has_changed(
+  noted: Map<BookId, Volume>,
+  books: Map<BookId, Book>,
+  series: Text,
+) -> Bool {
+  any id, was in noted {
+    was.series == series and books.get(id) is some(book) and book.volume != was
+  }
+}
+
 // ## The limit
 
 pub spec fn cartridges_out(account: Account) -> Int {

@@ -3,13 +3,31 @@
 import time { Date }
 import ./fakes { FakeBook, FakeOrder, FakePatron, FakeWish }
 
-// Each book, as the catalog last described it to a command.
+// Each book, as the catalog last described it to a command, unless it has followed its series
+// since.
 pub data Listed { books: Map<Text, FakeBook> = Map() }
 
-pub fn Listed.update(edit self, catalog: [FakeBook]) {
-  for book in catalog {
-    if not book.is_garbled { @books[book.id] = book }
+// Returns the books that the staff have to be told to check. The stories have only one series.
+pub fn Listed.update(edit self, catalog: [FakeBook]) -> List<Text> {
+  present = Map.of(catalog.filter(book => not book.is_garbled), book => (book.id, book))
+  var left = List<Text>(), shifts = Set<Int?>()
+  for id, noted in @books {
+    was = noted.volume else continue
+    if present.get(id) is some(book) {
+      shifts.add(book.volume.map(now => now - was))
+    } else {
+      left.push(id)
+    }
   }
+
+  if shifts.keys() is [some(shift)] {
+    for id in left {
+      if @volume(id) is some(was) and was + shift >= 1 { @books[id].volume = was + shift }
+    }
+  }
+
+  for id, book in present { @books[id] = book }
+  if shifts.any(shift => shift != 0) { left } else { [] }
 }
 
 fn Listed.volume(self, id: Str) -> Int? { (try @books.get(id)).volume }

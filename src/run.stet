@@ -95,7 +95,7 @@ fn order_what_is_due(folder: Path, server: Circulation, edit problems: Set<Text>
   returns = server.returns_after(last_return)
 
   save_and_tell(folder, (edit saved, edit news) => {
-    library.catalog.recall_volumes(edit saved.volumes)
+    desk.note_volumes(edit saved, edit library.catalog, edit news)
     free_places(edit saved, returns, edit news)
     serve_everyone(edit saved, library, edit news)
   })
@@ -177,7 +177,7 @@ fn repair_orders(
 
   warn_of_new(library.problems, edit problems)
   save_and_tell(folder, (edit saved, edit news) => {
-    library.catalog.recall_volumes(edit saved.volumes)
+    desk.note_volumes(edit saved, edit library.catalog, edit news)
     for id, books in let_down {
       patron = library.patrons.get(id) else continue
       news.add(stuck.report_set_aside(saved.accounts[id], patron, books, Clock.now()))
