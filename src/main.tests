@@ -806,6 +806,91 @@ test "a list that's printed again has no address for a cartridge that has been l
   })
 }
 
+const overwritten = "Don't mail this: another order has its barcode."
+
+// Ada's A is on the shelf, on C-ada-1. The next run orders V for Bo, and loads it there too.
+fn with_reused_barcode(scene: fn()) {
+  with_library([ada_wishing(["A"])], () => {
+    Peers.name_barcodes()
+    _ = dispatch("run")
+    Peers.put_patron(bo_wishing(["V"]))
+    Peers.set_barcodes(["C-ada-1"])
+    scene()
+  })
+}
+
+test "nor once the order that overwrote it is scrapped, even if the clock was put back" {
+  with_reused_barcode(() => {
+    expect mail_with_no_printer() == 3
+    scenarios.move_clock(each(0s, -48h))
+    _ = dispatch("run")
+    Peers.put_patron(FakePatron { ..bo_wishing(["V"]), has_read: ["V"] })
+    result = run_command("mail")
+    expect result.stderr.contains("Order bo-1 is scrapped, as V has been read.")
+    expect result.stdout.lines()[4] == overwritten and dispatch("reprint 1")[4] == overwritten
+  })
+}
+
+test "a cartridge on the shelf is replaced if an order with a stray scan overwrites it" {
+  with_reused_barcode(() => {
+    _ = dispatch("run --wait 0s")
+    Peers.take_back("bo-1")
+    expect dispatch("run")
+      .has("Order ada-1 is scrapped, as another order has its barcode. Erase cartridge C-ada-1.")
+    expect Peers.books_of("ada-2") == ["A"]
+  })
+}
+
+test "a slow reprint knows of a copy that was recorded while it read the server" {
+  with_reused_barcode(() => {
+    _ = dispatch("mail")
+    _run = start_command("run")
+    wait(19s)
+    set_peer_behavior("circulation", Behavior { path: "/returns", delay: 5s })
+    expect dispatch("reprint 1")[4] == overwritten
+  })
+}
+
+test "and a list knows of one that was recorded while an earlier list was being printed" {
+  with_library([], () => {
+    make_two_unprinted_lists()
+    earlier = read_file_bytes("data/ledger") else panic("init made it")
+    Peers.put_patron(bo_wishing(["V"]))
+    Peers.set_barcodes(["C2"])
+    _ = dispatch("run")
+    later = read_file_bytes("data/ledger") else panic("init made it")
+
+    // The printer here can't stall, so that run's ledger is put in place between the two lists.
+    write_file("data/ledger", earlier)
+    process = start_command("mail")
+    while process.stdout().is_empty() { wait(1ms) }
+    write_file("data/ledger", later)
+    expect process.wait_for_exit(1m) == 0
+    expect process.stdout().contains("Cartridge C2, order ada-2\n{overwritten}\n")
+  })
+}
+
+// Written by the program before it numbered the duplicator's reports. ada-1 is on list 1, and cy-1
+// is on the shelf, each with A. Then bo-1 and bo-2 had stray scans, and were reported on those two.
+const ledger_with_overwriting = """
+  hi8BBwryELV+a7m/ygIBYAFmQ2FkYYJkJ7KkAKEJ9gl3EmYbFyZ5ZFpyXI8+lUGpoQNsLaxLsXFKVGl0bGUgb2YgQUFB
+  4MBlAmAAHtJNihyEZAYe2VCKHIRkBoOtChskBPvgGCoZhFEBR0MtYWRhLTFCY3mCZCeypAChCfYJdxJmGxcmeWRaclyP
+  PpVBqaEDbC2sS7FxSlRpdGxlIG9mIEFBQeDA+qZgAB7aZIochGQGHkloihyEZAbg4EZDLWN5LTFCYm+CZCeypACiCfYJ
+  dxJmGxcmeWRaclyPPpVBqaEDbC2sS7FxSlRpdGxlIG9mIEFBQeDA0BRgAR5VcoochGQGHoqEihyEZAbg4EdDLWFkYS0x
+  oQNsLaxLsXFKVGl0bGUgb2YgVkFW4MDQFGABHlVyihyEZAYej4SKHIRkBuDgRkMtY3ktMWB1nzAS
+  """
+
+test "an older ledger shows which cartridges were overwritten" {
+  with_library([ada_wishing(["A"]), FakePatron { ..ada_wishing(["A"]), id: "cy" }], () => {
+    restore_ledger(ledger_with_overwriting)
+    expect dispatch("reprint 1")[4] == overwritten
+    expect run_command("mail") == CommandResult {
+      stdout: "There's nothing to mail.\n",
+      stderr: "dispatch: Order cy-1 is scrapped, as another order has its barcode. Erase cartridge C-cy-1.\n",
+    }
+  })
+}
+
 // Written by the program before it compared barcodes, or noted when a copy was reported. Orders
 // ada-1 with A, and bo-1 with B, are both waiting on C1. Cy's order for A and B has failed three
 // times.
