@@ -870,6 +870,67 @@ test "and a list knows of one that was recorded while an earlier list was being 
   })
 }
 
+type Mishap = nothing | scanned | lost | read_elsewhere
+type Printer = unused | broken | working
+
+// A run reports the last turn's copies, and orders for a new patron on each of these barcodes. Then
+// something befalls one of the latest orders, and there may be mail.
+data Turn {
+  barcodes: List<Barcode> where it.size <= 2,
+  is_bad_copy: Bool,
+  mishap: Mishap,
+  orders_ago: Int where 0 <= it <= 3,
+  printer: Printer,
+}
+
+fn befall(name: Str, mishap: Mishap) {
+  match mishap {
+    :nothing => {}
+    :scanned => Peers.take_back(name)
+    :lost => _ = run_command("lost {name}")
+    :read_elsewhere =>
+      Peers.put_patron(FakePatron { ..ada([]), id: name.cut('-').0, has_read: ["A"] })
+  }
+}
+
+test "a cartridge has an address just while no later copy is recorded on it" (turns: [Turn; 5]) {
+  set_time_limit(120s)
+  with_library([], () => {
+    var holders = Map<Text, List<Text>>()  // the orders in the latest report on each barcode
+    var reported = 0, lists = 0
+    for number, turn in turns {
+      names = copy Peers.orders.keys()[reported..]
+      reported += names.size
+      for name in names {
+        barcode = Peers.orders[name].cartridge
+        holders[barcode] = names.filter(other => Peers.orders[other].cartridge == barcode)
+      }
+
+      for at in 0..turn.barcodes.size {
+        Peers.put_patron(FakePatron { ..ada_wishing(["A"]), id: "p{number}{at}" })
+      }
+
+      Peers.set_barcodes(turn.barcodes.map(barcode => barcode.name))
+      Peers.set_broken(if turn.is_bad_copy { ["A"] } else { [] })
+      _ = dispatch("run --wait 0s")
+      wait(1m)
+      if Peers.orders.keys().reversed().get(turn.orders_ago) is some(name) {
+        befall(name, turn.mishap)
+      }
+
+      if turn.printer is :broken { _ = mail_with_no_printer() }
+      var printed = if turn.printer is :working { run_command("mail").stdout } else { "" }
+      if turn.printer is not :unused { lists += 1 }
+      for list in 1..=lists { printed.add(run_command("reprint {list}").stdout) }
+      for entry in printed.split_text("\n\n") {
+        ["Cartridge", barcode, "order", name, ..] = entry.words().list() else continue
+        is_intact = holders[barcode.trim_suffix(",")].has(name)
+        expect entry.lines()[1] == if is_intact { "To:" } else { overwritten }
+      }
+    }
+  })
+}
+
 // Written by the program before it numbered the duplicator's reports. ada-1 is on list 1, and cy-1
 // is on the shelf, each with A. Then bo-1 and bo-2 had stray scans, and were reported on those two.
 const ledger_with_overwriting = """
