@@ -27,6 +27,7 @@ None.
     ask again.
 14. Giving a whole series an unused name, while one of its recordings stays in the catalog, never
     changes which volumes I've read.
+15. No list gives my address for a cartridge that's on record as overwritten.
 
 ## Other rules
 - A volume is read when its cartridge comes back or is lost after reading, or when the patron's
@@ -60,9 +61,10 @@ None.
   catalog now shows to be a second copy. If two loaded cartridges have it, the first is mailed.
 - Waiting orders that have one barcode are all scrapped, and the staff are told to erase it. So is a
   waiting order whose barcode is reported for a bad copy. A barcode is free once its order is mailed,
-  scanned, lost or scrapped. If it's then used for a waiting or listed order, a reprint of the
-  earlier list has no address for it. That holds even if the earlier list was never printed: the
-  later order is mailed, and the earlier needs `lost`.
+  scanned, lost or scrapped. That holds even if the earlier list was never printed: the later order
+  is mailed, and the earlier needs `lost`.
+- Copies that a run finds in one round of polling are reported together, and neither is the later.
+  If one of them had a stray scan while it was on order, the other keeps the barcode.
 - A run orders again for a patron at most twice. Further repairs wait for the next run.
 - A repair goes by the records as they now stand. So it has the failed order's books unless, say,
   the patron has made a new wish or dropped the wish or taste that brought them.

@@ -41,6 +41,11 @@ Mail a cartridge only when a list has it, with an address:
 A list that's printed again may say "Don't mail this" and why, such as a newer exclusion. If you still
 have a cartridge with an excluded book, record it with `lost`. A return would count it as read.
 
+If the duplicator reports an order on a barcode that's on record as loaded, the earlier copy has been
+overwritten, whatever becomes of the new order. If it's on the shelf it's scrapped and replaced, and
+if it's listed, no later printing has its address. **`mail` can't know of a copy that no run has
+recorded,** so if a run ends with orders still being copied, run again before you mail.
+
 A cartridge is filled with replacements first, then wishes, then the books of a failed order, then
 series that the patron has begun, and then their tastes in turn. `run` also reports cartridges to
 erase, wishes that can't be met and patrons who have nothing to read.
@@ -116,8 +121,7 @@ ordered already is treated as after a late return. A pause and the count of writ
 are.
 
 A ledger from before due dates still opens, and its cartridges that are out are due 42 days after
-they were ordered. Once this version has saved it, one from before due dates can't read it. Nor can
-one from before `--read`, once that has been used.
+they were ordered. Once this version has saved a ledger, earlier versions can't read it.
 
 ## When a copy fails
 
@@ -197,6 +201,8 @@ These rules are proved of a patron's account in the ledger. src/promises.stet de
   cartridge.
 - An excluded book is neither ordered nor mailed. If a patron has exclusions, a list gives their
   address only when the catalog has all of the order's books, and none is excluded.
+- A list gives no address for a cartridge if the ledger that it's printed from has a later copy on
+  that barcode. That copies are numbered in the order of their reports is only tested.
 - No order is larger than the patron's cartridge.
 - An order never takes the cartridges out and on order past the limit, and nothing else adds to
   them. Mailing never takes those that are out past the limit.
@@ -244,8 +250,8 @@ command hands to each rule. That it hands over the right ones, from the servers'
 only tested. So are the matching of names, as in exclusions, which lists and letters are printed,
 the bytes in the file, the lock between commands, and the rest of what's sent to the duplicator and
 printed. The rules speak of the books on an order's record, which an overwritten cartridge no longer
-holds (bug 3 in REVIEWS.md). Apart from the one on keeping history, they cover changes that are made
-through an account's methods, as all are now.
+holds. Apart from the one on keeping history, they cover changes that are made through an account's
+methods, as all are now.
 
 ## What's only tested
 
@@ -258,7 +264,8 @@ through an account's methods, as all are now.
 - That one bad recording is found and reported, and keeps no other book away, however far apart the
   runs are. That the books come after a jam. The tests miss one case: a bad recording can keep away
   a good one of the same volume, and so a replacement or the rest of a series (bug 1 in REVIEWS.md).
-- That orders which share a barcode aren't listed, and that an empty catalog isn't believed.
+- That orders on the shelf which share a barcode or are overwritten are scrapped and replaced, and
+  that an empty catalog isn't believed.
 - Reading the servers, saving the ledger and printing the lists. That every return is recorded, and
   that `mail` notes each book's volume before it decides.
 - All the promises from the reader's side, in generated stories of two patrons. The catalog and

@@ -42,6 +42,7 @@ pub data Order {
   came_back_early: Bool = false,  // It was scanned as a return before its copy was reported.
   reported: Moment? = none,  // when its copy or failure was recorded. Older ledgers lack this.
   loan: Loan? = none,  // once it's mailed. Older ledgers lack this too, so read `present_loan`.
+  batch: Size = 0,  // the number of the batch of reports that had its copy, or 0 in older ledgers
 }
 
 pub fn Order.books(self) -> List<BookId> { @items.map(item => item.book) }
@@ -196,6 +197,7 @@ pub fn Account.record_copy(
   at: Size,
   cartridge: Str,
   loaded: [BookId],
+  batch: Size,
   now: Moment,
 ) -> Bool {
   require at < @orders.size
@@ -203,6 +205,11 @@ pub fn Account.record_copy(
   claim if result { changes_only(at, old self, self) } else { self == old self }
   claim if result and @orders[at].stage is not :scrapped {
     @orders[at].stage is :ready and @orders[at].items.map(item => item.book) == loaded
+  }
+
+  // Even a copy that's scrapped at once may have overwritten another.
+  claim if result {
+    @orders[at].cartridge == cartridge and @orders[at].batch == batch
   }
 
   // A sound copy is accepted, even if it lacks some of its books.
@@ -217,6 +224,7 @@ pub fn Account.record_copy(
   if order.stage is not :ordered { return false }
 
   order.cartridge = cartridge
+  order.batch = batch
   order.reported = now
   order.not_loaded = order.books().filter(book => not loaded.has(book))
   order.items.retain(item => loaded.has(item.book))

@@ -2,6 +2,7 @@
 import printf
 import time { Date }
 import ./account { Account }
+import ./barcodes { LatestCopies }
 import ./catalog { BookId, Catalog }
 import ./choose
 import ./circulation { Library, Return }
@@ -132,9 +133,10 @@ pub fn waiting_orders(ledger: Ledger) -> List<OrderId> {
   ledger.orders_where(order => order.stage is :ordered | :ready)
 }
 
-// Scraps the loaded cartridges that more than one order names, as nobody knows which books they
-// hold, and returns their orders. `waiting` dates from before any new copies were recorded, since
-// even a copy that was scrapped at once may have overwritten another.
+// Scraps the loaded cartridges that have been overwritten, or that more than one waiting order
+// names, as nobody knows which books those hold. Returns their orders. `waiting` dates from before
+// any new copies were recorded, since even a copy that was scrapped at once may have overwritten
+// another in its batch.
 pub fn scrap_shared(edit ledger: Ledger, waiting: [OrderId], edit news: Text) -> List<OrderId> {
   claim keeps_every_history(old ledger, ledger)
 
@@ -144,9 +146,12 @@ pub fn scrap_shared(edit ledger: Ledger, waiting: [OrderId], edit news: Text) ->
     if order.cartridge is some(barcode) and not order.came_back_early { uses_of.increment(barcode) }
   }
 
-  scrapped = waiting.filter(
-    id => ledger.order(id).stage is :ready and uses_of[ledger.order(id).barcode()] > 1
-  )
+  latest = LatestCopies(ledger)
+  scrapped = waiting.filter(id => {
+    order = ledger.order(id)
+    order.stage is :ready and (uses_of[order.barcode()] > 1 or latest.have_overwritten(order))
+  })
+
   for id in scrapped {
     invariant keeps_every_history(old ledger, ledger)
 
@@ -198,6 +203,7 @@ pub fn jobs(ledger: Ledger) -> List<Job> {
   ids.map(id => Job { id, books: ledger.order(id).books() })
 }
 
+// The report joins the ledger's latest batch.
 pub fn record_progress(
   edit ledger: Ledger,
   id: OrderId,
@@ -217,7 +223,7 @@ pub fn record_progress(
     :failed => if account.record_failure(id.at, now) { news.add("Order {id.name()} failed.\n") }
     :done(made) => {
       loaded = made.loaded.map(book => BookId(book))
-      if not account.record_copy(id.at, made.cartridge, loaded, now) { return }
+      if not account.record_copy(id.at, made.cartridge, loaded, ledger.batches, now) { return }
 
       order = account.orders[id.at]
       for book in order.not_loaded { news.add("Order {id.name()} couldn't load {book}.\n") }

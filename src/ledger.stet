@@ -15,6 +15,7 @@ pub data Ledger {
   lists_printed: Size = 0,
   volumes: Map<BookId, Volume> = Map(),  // each book's place in its series, as it was last listed
   unaddressed: List<OrderId> = [],  // printed on a list while a record that they need was missing
+  batches: Size = 0,  // Reports that are recorded together are a batch. They're numbered from 1.
 }
 
 pub Ledger is Bytes { is_saved = true }

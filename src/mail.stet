@@ -1,6 +1,7 @@
 // The command `mail`: it puts the loaded cartridges on a numbered list, and prints that.
 import time { Date }
 import ./account { Account, Order }
+import ./barcodes { LatestCopies }
 import ./catalog { BookId }
 import ./circulation { Circulation, Library }
 import ./desk
@@ -10,7 +11,7 @@ import ./inspect
 import ./ledger { Ledger, OrderId }
 import ./output
 import ./patron { address_lines }
-import ./promises { has_no_excluded_book, keeps_every_history }
+import ./promises { has_no_excluded_book, is_overwritten, keeps_every_history }
 
 // Reading the catalog takes a while, and a cartridge may reach the returns desk in that time.
 spec fn has_latest_returns() -> Bool {
@@ -31,7 +32,7 @@ pub fn mail(folder: Path, server: Circulation) {
   returns = server.returns_after(last_return)
 
   var news = "", new_list: Size? = none
-  saved = ledger.change(folder, (edit latest) => {
+  var saved = ledger.change(folder, (edit latest) => {
     desk.note_volumes(edit latest, edit library.catalog, edit news)
     _ = desk.scrap_shared(edit latest, desk.waiting_orders(latest), edit news)
     desk.record_returns(edit latest, returns, edit news)
@@ -44,7 +45,9 @@ pub fn mail(folder: Path, server: Circulation) {
   if lists.is_empty() { output.print("There's nothing to mail.\n") }
   for list in lists {
     output.print(list_text(saved, library, list, is_repeat: list != new_list))
-    _ = ledger.change(folder, (edit latest) => mark_printed(edit latest, library, list))
+
+    // While that was printing, a run may have overwritten a cartridge that's on the next list.
+    saved = ledger.change(folder, (edit latest) => mark_printed(edit latest, library, list))
   }
 
   fail_if_incomplete(library)
@@ -57,10 +60,12 @@ pub fn reprint(folder: Path, server: Circulation, list: Size) {
   var saved = ledger.load(folder)
   if not (1 <= list <= saved.lists_made) { fail Failure.refused("there's no mailing list {list}") }
   library = read_library(server)
+  returns = server.returns_after(saved.last_return)
+  saved = ledger.load(folder)  // A run may have overwritten one of the cartridges in that time.
 
   // This isn't saved, so the command that does save these returns will tell the news.
   var news = ""
-  desk.record_returns(edit saved, server.returns_after(saved.last_return), edit news)
+  desk.record_returns(edit saved, returns, edit news)
 
   output.print(list_text(saved, library, list, is_repeat: true))
   fail_if_incomplete(library)
@@ -178,24 +183,29 @@ fn still_out(saved: Ledger, list: Size) -> List<OrderId> {
 }
 
 // Returns the barcodes that more than one order has, among those on this list, on a later one or on
-// the shelf. Such a cartridge may no longer hold what this list says.
-fn barcodes_reloaded(saved: Ledger, list: Size) -> Set<Text> {
+// the shelf. The oldest ledgers don't say which of those was loaded last.
+fn barcodes_shared(saved: Ledger, list: Size) -> Set<Text> {
   ids = saved.orders_where(
     order => order.stage is :ready or (order.mailing_list is some(its) and its >= list)
   )
-  var seen = Set<Text>(), reloaded = Set<Text>()
+  var seen = Set<Text>(), shared = Set<Text>()
   for id in ids {
     barcode = saved.order(id).barcode()
-    if not seen.add(barcode) { reloaded.add(barcode) }
+    if not seen.add(barcode) { shared.add(barcode) }
   }
 
-  reloaded
+  shared
 }
 
 // A list has only the cartridges that are still out, and each patron's present address.
 fn list_text(saved: Ledger, library: Library, list: Size, is_repeat: Bool) -> Text {
+  claim before destination(_, _, order, is_reloaded) {
+    is_reloaded or not is_overwritten(saved, order)
+  }
+
   ids = still_out(saved, list)
-  reloaded = barcodes_reloaded(saved, list)
+  latest = LatestCopies(saved)
+  shared = barcodes_shared(saved, list)
   var text = "Mailing list {list}: {ids.size.with_noun("cartridge", "cartridges")}\n"
   if is_repeat {
     text.add("This may have been printed before. Skip any that have been mailed.\n")
@@ -204,17 +214,19 @@ fn list_text(saved: Ledger, library: Library, list: Size, is_repeat: Bool) -> Te
   for id in ids {
     order = saved.order(id)
     text.add("\nCartridge {order.barcode()}, order {id.name()}\n")
-    text.add(destination(library, id, order, reloaded))
+    is_reloaded = latest.have_overwritten(order) or shared.has(order.barcode())
+    text.add(destination(library, id, order, is_reloaded))
     text.add("Books:\n{history.contents(order)}")
   }
 
   text + "\nEnd of mailing list {list}.\n"
 }
 
-fn destination(library: Library, id: OrderId, order: Order, reloaded: Set<Text>) -> Text {
+fn destination(library: Library, id: OrderId, order: Order, is_reloaded: Bool) -> Text {
+  claim before address_lines { not is_reloaded }
   claim before address_lines(patron) { has_no_excluded_book(patron, library.catalog, order.items) }
 
   if find_hold(library, id, order) is some(hold) { return "Don't mail this: {hold.describe()}.\n" }
-  if reloaded.has(order.barcode()) { return "Don't mail this: another order has its barcode.\n" }
+  if is_reloaded { return "Don't mail this: another order has its barcode.\n" }
   address_lines(library.patrons[id.patron])
 }

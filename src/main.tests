@@ -784,8 +784,9 @@ test "or once it has been to the returns desk, though its copy is reported with 
   with_library([ada_wishing(["A"]), bo_wishing(["B"])], () => {
     Peers.set_barcodes(["C1", "C1"])
     _ = dispatch("run --wait 0s")
-    Peers.take_back("ada-1")
-    expect round().has("Cartridge C1, order bo-1")
+    (scanned, other) = each(("ada-1", "bo-1"), ("bo-1", "ada-1"))
+    Peers.take_back(scanned)
+    expect round().join("\n").contains("Cartridge C1, order {other}\nTo:\n")
   })
 }
 

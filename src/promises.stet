@@ -18,6 +18,7 @@ pub spec fn is_kept(before: Order, after: Order) -> Bool {
     and after.cartridge == before.cartridge
     and after.not_loaded == before.not_loaded
     and after.reported == before.reported
+    and after.batch == before.batch
   after.placed == before.placed and match before.stage {
     :ordered => after.items.all(item => before.items.has(item))
       and if before.came_back_early {
@@ -332,6 +333,23 @@ pub spec fn has_changed(
   any id, was in noted {
     was.series == series and books.get(id) is some(book) and book.volume != was
   }
+}
+
+// ## Overwritten cartridges
+
+// Another copy was recorded on its barcode later, whatever has become of that order.
+pub spec fn is_overwritten(ledger: Ledger, order: Order) -> Bool {
+  any _, account in ledger.accounts { account.orders.any(other => overwrites(other, order)) }
+}
+
+pub spec fn overwrites(later: Order, earlier: Order) -> Bool {
+  later.cartridge is not none
+    and later.cartridge == earlier.cartridge
+    and if later.batch == earlier.batch {
+      (later.reported else later.placed) > (earlier.reported else earlier.placed)
+    } else {
+      later.batch > earlier.batch
+    }
 }
 
 // ## The limit

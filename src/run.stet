@@ -141,11 +141,13 @@ fn record_finished(
   claim keeps_every_history(old saved, saved)
 
   waiting = desk.waiting_orders(saved)
+  now = Clock.now()
+  saved.batches += 1
   var let_down = LetDown()
   for (id, progress) in finished {
     invariant keeps_every_history(old saved, saved)
 
-    desk.record_progress(edit saved, id, progress, Clock.now(), edit news)
+    desk.record_progress(edit saved, id, progress, now, edit news)
     order = saved.order(id)
     if not order.stage.delivers
         or not order.not_loaded.is_empty()
