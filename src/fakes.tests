@@ -28,6 +28,7 @@ pub fn ada(subjects: [Str]) -> FakePatron {
 pub data FakeBook {
   id: Text,
   subject: Text,
+  megabytes: Int = 100,
   author: Text = "Anon",
   series: Text = "Saga",  // if it has a volume
   volume: Int? = none,
@@ -57,7 +58,7 @@ fn book_json(book: FakeBook) -> Text {
     "null"
   }
 
-  megabytes = if book.is_garbled { 0 } else { 100 }
+  megabytes = if book.is_garbled { 0 } else { book.megabytes }
   """
     \{"id": "{book.id}", "title": "Title of {book.id}", "megabytes": {megabytes},
      "authors": ["{book.author}"], "subjects": ["{book.subject}"], "series": {series},

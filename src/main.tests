@@ -331,11 +331,14 @@ test "failures count when runs are over a week apart" {
 // Runs, mails, and takes back all that was mailed. Returns what was printed.
 fn round(run: Str = "run") -> List<Text> {
   lines = dispatch(run) + dispatch("mail")
+  take_back_listed(lines)
+  lines
+}
+
+fn take_back_listed(lines: [Text]) {
   for line in lines {
     if line.words().list() is ["Cartridge", _, "order", name] { Peers.take_back(name) }
   }
-
-  lines
 }
 
 fn books_listed(lines: [Text]) -> List<Text> {
@@ -470,6 +473,72 @@ test "the week aside starts when the latest failure is recorded" {
       _ = dispatch("run --wait 0s")
       expect Peers.orders.size == orders + 1
     }
+  })
+}
+
+// Adds two recordings of volume 1 of Barset, S1a and S1b, and 40 tales, T0 to T39.
+fn put_barset_and_tales(megabytes: Int) {
+  for id in ["S1a", "S1b"] {
+    Peers.put_book(FakeBook { id, subject: id, megabytes, series: "Barset", volume: 1 })
+  }
+
+  for n in 0..40 { Peers.put_book(FakeBook { id: "T{n}", subject: "tales" }) }
+}
+
+// Runs and mails daily, for one patron who keeps each cartridge for 14 days. Returns their books.
+fn fortnights(count: Int) -> List<List<Text>> {
+  List.filled_by(count, _ => {
+    var lines = List<Text>()
+    for _ in 0..14 {
+      lines += dispatch("run") + dispatch("mail")
+      wait(24h)
+    }
+
+    take_back_listed(lines)
+    books_listed(lines)
+  })
+}
+
+// Ada's cartridge holds one volume and one tale. S1a is always left off.
+fn with_bad_first_volume(wishes: [Text], scene: fn()) {
+  put_barset_and_tales(200)
+  Peers.put_book(FakeBook { ..Peers.books["S1a"], id: "S2", volume: 2 })
+  Peers.set_broken(["S1a"])
+  with_library([FakePatron { ..ada_wishing(wishes), tastes: [:subject("tales")] }], scene)
+}
+
+test "a slow reader gets the good recording of an earlier volume" {
+  wishes: List<Text> = if each(false, true) { ["S1a", "S2"] } else { ["S2"] }
+  with_bad_first_volume(wishes, () => {
+    expect fortnights(4) == [["T0"], ["T1"], ["S1b", "T2"], ["S2", "T3"]]
+  })
+}
+
+test "but a wish for the bad one alone is tried each time" {
+  with_bad_first_volume(["S1a"], () => {
+    _ = fortnights(5)
+    expect Peers.orders.values().map(order => order.books.join(" "))
+      == List.filled_by(5, n => "S1a T{n}")
+  })
+}
+
+test "unless it would again take the room of a book that she's waiting for" {
+  Peers.put_book(FakeBook { id: "B", subject: "B", megabytes: 200 })
+  with_bad_first_volume(["S1a", "B"], () => {
+    expect fortnights(4) == [["T0"], ["T1"], ["B", "T2"], ["T3"]]
+    expect Peers.books_of("ada-4") == ["S1a", "T3"]
+  })
+}
+
+test "a slow reader gets the good recording of a lost book" {
+  put_barset_and_tales(100)
+  patron = FakePatron { ..ada([]), limit: 1, tastes: [:series("Barset"), :subject("tales")] }
+  with_library([patron], () => {
+    _ = dispatch("run")
+    expect books_listed(dispatch("mail")) == ["S1a", "T0"]
+    _ = dispatch("lost ada-1")
+    Peers.set_broken(["S1a"])
+    expect fortnights(3) == [["T0"], ["T1"], ["S1b", "T2"]]
   })
 }
 
