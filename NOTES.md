@@ -1,7 +1,12 @@
 # Notes
 
 ## Open questions
-None.
+- **Should a weekly try give way to a book that it crowds out?** The ticket keeps the try where no
+  other recording would be chosen. But one that's left off a cartridge with other books on it can
+  take the room of a larger book every time, against rules 9 and 16. So when the patron's latest
+  cartridge went short that way, and the tries would keep out the book that would otherwise be
+  first, they wait for a later order. They don't wait for one that's in no series and only suits a
+  taste.
 
 ## Rules that must always hold
 1. I never get a book twice, unless I ask for it again or it was lost or written off. Asking once
@@ -28,6 +33,8 @@ None.
 14. Giving a whole series an unused name, while one of its recordings stays in the catalog, never
     changes which volumes I've read.
 15. No list gives my address for a cartridge that's on record as overwritten.
+16. However long I keep cartridges, a bad recording never keeps away a replacement or a later volume
+    for good, if a good recording could be sent.
 
 ## Other rules
 - A volume is read when its cartridge comes back or is lost after reading, or when the patron's
@@ -71,8 +78,10 @@ None.
 - A book that fails to load twice, however far apart, is set aside for that patron for a week from
   when the latest failure is recorded. The run that records it says so, even if nobody wished for
   the book. README.md says how a book that fails whole orders is found.
-- Bad recordings don't take turns with the good books. Each is tried again after its week, even if
-  several of them then use up a patron's tries.
+- After its week, a recording gives way to another of its volume only if that would then go on one
+  of the orders that are being placed for the patron. It does so even if it has since loaded.
+- Otherwise, and but for the open question above, bad recordings don't take turns with the good
+  books. Each is tried again after its week, even if several of them then use up a patron's tries.
 - An order that the duplicator has forgotten is placed again under the same name. One that it never
   finishes keeps its place, until someone fails it there.
 - An order has failed outright if placing it is answered with 422. After any other refusal it's

@@ -129,6 +129,11 @@ A book that's left off a cartridge twice is set aside for that patron, and `run`
 keeps failing to load". It's tried again a week after its latest failure was recorded. Failures count
 however far apart they are.
 
+Wherever another recording of that volume would be chosen during the week, it's chosen after it too:
+as a replacement, for a series or a taste, or ahead of a later volume. If all that could be sent have
+been set aside, the one whose latest failure is oldest is tried once its week is over, and ties go by
+the catalog's order. A wish for just the bad recording brings no other.
+
 When an order fails outright, the duplicator doesn't say which book is at fault, so **the order is
 halved until the book is alone.** The first failure brings the same books again. From a book's second
 failure on, it goes only in an order half the size of its last failed one, rounded down. A book that
@@ -139,7 +144,8 @@ The rule has limits:
 - The good books from a failed order come on smaller cartridges, so they take a few more mailings.
 - A jam looks just like a bad recording. It sets aside any good book that it fails twice alone,
   until a week after that book's last failure.
-- A bad recording is tried again every week, for each patron, until it's mended or withdrawn.
+- Where no other would be chosen, a bad recording is tried again every week, for each patron, until
+  it's mended or withdrawn. It sits out an order if it would keep crowding out an awaited book.
 - Several bad recordings can use up all of a patron's tries, if runs are a week or more apart. That
   takes three, or two if each copy outlasts the wait. Withdraw the ones that `run` reports.
 
@@ -262,8 +268,8 @@ methods, as all are now.
 - That a cartridge which is lost after reading begins its series, and what `lost` prints of it.
 - That ledgers from before due dates or `--read` open.
 - That one bad recording is found and reported, and keeps no other book away, however far apart the
-  runs are. That the books come after a jam. The tests miss one case: a bad recording can keep away
-  a good one of the same volume, and so a replacement or the rest of a series (bug 1 in REVIEWS.md).
+  runs are. That the books come after a jam. That a good recording of the same volume comes in its
+  place, and then the rest of the series, however long cartridges are kept.
 - That orders on the shelf which share a barcode or are overwritten are scrapped and replaced, and
   that an empty catalog isn't believed.
 - Reading the servers, saving the ledger and printing the lists. That every return is recorded, and

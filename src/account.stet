@@ -53,6 +53,8 @@ pub fn Order.books_at_fault(self) -> List<BookId> {
   if @stage is :failed and @items.size == 1 { @books() } else { @not_loaded }
 }
 
+pub fn Order.report_time(self) -> Moment { @reported else @placed }
+
 pub fn Order.barcode(self) -> Str { @cartridge else panic("only a loaded order has a barcode") }
 
 // A cartridge that was mailed before loans were recorded has the usual one, from its order.
@@ -146,7 +148,7 @@ pub fn Account.is_paused(self) -> Bool { @write_offs >= write_offs_to_pause }
 pub fn Account.books_set_aside(self, now: Moment) -> Set<BookId> {
   var failed_once = Set<(BookId, Bool)>(), set_aside = Set<BookId>()
   for order in @orders {
-    is_recent = now - week < (order.reported else order.placed) <= now
+    is_recent = now - week < order.report_time() <= now
     is_outright = order.stage is :failed
     for book in order.books_at_fault() {
       if not failed_once.add((book, is_outright)) and is_recent { set_aside.add(book) }
@@ -154,6 +156,21 @@ pub fn Account.books_set_aside(self, now: Moment) -> Set<BookId> {
   }
 
   set_aside
+}
+
+// Returns each book that has ever been set aside, with the time of its latest failure.
+pub fn Account.latest_failures(self) -> Map<BookId, Moment> {
+  var failed_once = Set<(BookId, Bool)>(), latest = Map<BookId, Moment>()
+  for order in @orders {
+    is_outright = order.stage is :failed
+    for book in order.books_at_fault() {
+      if not failed_once.add((book, is_outright)) or latest.has(book) {
+        latest[book] = order.report_time()
+      }
+    }
+  }
+
+  latest
 }
 
 // Returns how many books an order may have, if it has one that's been in two outright failures.

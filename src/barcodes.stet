@@ -8,7 +8,7 @@ import ./promises { is_overwritten, overwrites }
 // decides in older ledgers, where every batch is 0.
 type Stamp = (Size, Moment)
 
-fn stamp_of(order: Order) -> Stamp { (order.batch, order.reported else order.placed) }
+fn stamp_of(order: Order) -> Stamp { (order.batch, order.report_time()) }
 
 pub type LatestCopies { by_barcode: Map<Text, Stamp> }
 

@@ -16,10 +16,11 @@ pub fn next_cartridge(
   patron: Patron,
   catalog: Catalog,
   now: Moment,
+  passed_over: Set<BookId> = Set(),
 ) -> List<Item> {
   claim may_order(account, patron, catalog, result)
 
-  var draft = Draft(account, patron, catalog, now)
+  var draft = Draft(account, patron, catalog, now, passed_over)
   for request in requests(draft) {
     _ = offer_after_earlier_volumes(edit draft, request.book, request.repeat)
   }

@@ -13,6 +13,7 @@ import ./inspect { Flaw }
 import ./ledger { Ledger, OrderId }
 import ./patron { Patron }
 import ./promises { keeps_every_history, keeps_history, returns_only_scanned }
+import ./retry
 
 pub fn note_volumes(edit ledger: Ledger, edit catalog: Catalog, edit news: Text) {
   for book in catalog.recall_volumes(edit ledger.volumes) {
@@ -181,10 +182,11 @@ pub fn order_cartridges(
   edit account = ledger.accounts.get_or_insert(patron.id, Account())
   spec before = account
   size_before = account.orders.size
+  passed_over = retry.passed_over(account, patron, catalog, now)
   while account.has_room(patron) and not account.is_paused() {
     invariant keeps_history(before, account)
 
-    items = choose.next_cartridge(account, patron, catalog, now)
+    items = choose.next_cartridge(account, patron, catalog, now, passed_over)
     if items.is_empty() { break }
 
     name = OrderId { patron: patron.id, at: account.orders.size }.name()

@@ -73,7 +73,7 @@ test "it's a recording that was never set aside, or else the one that has rested
       }
     }
 
-    first_choice = if reason is :lost(at) { at } else { 0 }
+    first_choice = if reason is :lost(at) | :wishes_for_both(at) { at } else { 0 }
     best = [first_choice, 0, 1, 2].first_where(at => records[at] is :sound)
       else records.find(:long_rested)
       else records.find(:rested)

@@ -41,13 +41,20 @@ pub type Draft {
       or has_volume(@catalog, @items, volume.series, volume.number)
   }
 
-pub fn Draft.new(account: Account, patron: Patron, catalog: Catalog, now: Moment) -> Draft {
+// The recordings in `passed_over` stay set aside, even if their week is over.
+pub fn Draft.new(
+  account: Account,
+  patron: Patron,
+  catalog: Catalog,
+  now: Moment,
+  passed_over: Set<BookId> = Set(),
+) -> Draft {
   Draft {
     account,
     patron,
     catalog,
     space_left: patron.space,
-    set_aside: account.books_set_aside(now),
+    set_aside: account.books_set_aside(now).union(passed_over),
     size_limits: account.size_limits(),
     had: works_had(account, patron, catalog),
     volumes: series.volumes_read(account, patron, catalog),
