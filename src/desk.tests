@@ -161,3 +161,16 @@ test "however long she keeps cartridges, the good recording and the next volume 
   set_time_limit(120s)
   expect_series_to_come(plight)
 }
+
+test "a weekly try that spoils an order doesn't take the same taste's turn every time" {
+  expect_series_to_come(Plight {
+    reason: :taste,
+    good: 0,
+    damage: each(Damage.all),
+    sizes: [3, 1, 1, 3],
+    wishes_for_odd: true,
+    other_tastes: 1,
+    limit: 1,
+    days_kept: 7,
+  })
+}
