@@ -30,7 +30,7 @@ pub fn next_cartridge(
   take_turns(edit draft, begun, first: 0)
 
   // Each cartridge starts with a different taste, in case there's no room for them all.
-  take_turns(edit draft, patron.tastes, first: account.orders.size)
+  take_turns(edit draft, patron.tastes, first: turns_taken(account))
   draft.items
 }
 
@@ -89,6 +89,20 @@ fn is_of_interest(catalog: Catalog, id: BookId, interests: [Topic]) -> Bool {
 
 fn has_topic(catalog: Catalog, id: BookId, topics: [Topic]) -> Bool {
   catalog.books.get(id) is some(book) and book.topics.any(topic => topics.has(topic))
+}
+
+// An order that's spoiled by a book's third or later failure doesn't count. Such a weekly try may
+// come before every cartridge, and could then use up the same taste's turn each time.
+fn turns_taken(account: Account) -> Size {
+  var failures = Map<BookId, Int>(), turns: Size = 0
+  for order in account.orders {
+    at_fault = order.books_at_fault()
+    for book in at_fault { failures.increment(book) }
+    is_spoiled = order.stage is :failed | :scrapped and at_fault.any(book => failures[book] > 2)
+    if not is_spoiled { turns += 1 }
+  }
+
+  turns
 }
 
 // The topics take turns to add a book from their shelves, until none has one that fits.
