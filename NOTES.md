@@ -3,10 +3,10 @@
 ## Open questions
 - **Should a weekly try give way to a book that it crowds out?** The ticket keeps the try where no
   other recording would be chosen. But one that's left off a cartridge with other books on it can
-  take the room of a larger book every time, against rules 9 and 16. So when the patron's latest
-  cartridge went short that way, and the tries would keep out the book that would otherwise be
-  first, they wait for a later order. They don't wait for one that's in no series and only suits a
-  taste.
+  take the room of a larger book every time, against rules 9 and 16. So once a cartridge has gone
+  short that way, and until a later one has an awaited book, the tries wait if they'd keep out an
+  awaited book that would otherwise be first. A book is awaited if it's wished for, is a replacement
+  or is in a series.
 
 ## Rules that must always hold
 1. I never get a book twice, unless I ask for it again or it was lost or written off. Asking once

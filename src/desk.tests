@@ -174,3 +174,16 @@ test "a weekly try that spoils an order doesn't take the same taste's turn every
     days_kept: 7,
   })
 }
+
+test "nor does one that's left off take the room for that taste's series every time" {
+  expect_series_to_come(Plight {
+    reason: :taste,
+    good: 1,
+    damage: :left_off,
+    sizes: [3, 3, 1, 1],
+    wishes_for_odd: true,
+    other_tastes: 3,
+    limit: 2,
+    days_kept: 4,
+  })
+}

@@ -33,8 +33,8 @@ pub fn passed_over(account: Account, patron: Patron, catalog: Catalog, now: Mome
 
   // A try that's left off a cartridge with other books on it brings no repair, so the same thing
   // could keep a larger book away every time.
-  if was_sent_short(account, failures) and planned.any(book => not failures.has(book)) {
-    all = Set.of(failures.keys())
+  all = Set.of(failures.keys())
+  if planned.any(book => not all.has(book)) and have_had_turn(account, patron, catalog, all) {
     first = plan(account, patron, catalog, now, all).first() else return passed
     if not planned.has(first) and is_awaited(account, patron, catalog, first) { return all }
   }
@@ -68,10 +68,16 @@ fn best_first(recordings: [BookId], failures: Map<BookId, Moment>) -> List<BookI
     + recordings.filter(id => failures.has(id)).sorted_by(id => failures[id])
 }
 
-// The patron's latest cartridge was kept, though one of these recordings was left off it.
-fn was_sent_short(account: Account, failures: Map<BookId, Moment>) -> Bool {
-  latest = account.orders.last() else return false
-  latest.stage.delivers and latest.not_loaded.any(book => failures.has(book))
+// One of these recordings was left off a cartridge that was kept, and no later one has had an
+// awaited book.
+fn have_had_turn(account: Account, patron: Patron, catalog: Catalog, tried: Set<BookId>) -> Bool {
+  for order in reverse account.orders {
+    if not order.stage.delivers { continue }
+    if order.not_loaded.any(book => tried.has(book)) { return true }
+    if order.items.any(item => is_awaited(account, patron, catalog, item.book)) { return false }
+  }
+
+  false
 }
 
 // Any other book only suits a taste, so another will do as well.
