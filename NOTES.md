@@ -82,8 +82,8 @@
   of the orders that are being placed for the patron. It does so even if it has since loaded.
 - Otherwise, and but for the open question above, bad recordings don't take turns with the good
   books. Each is tried again after its week, even if several of them then use up a patron's tries.
-- A different taste leads each order. One that's spoiled by a book's third or later failure doesn't
-  use up a taste's turn.
+- A different taste leads each order. One that's spoiled by a book's third or later failure hands
+  its turn on to the next that's placed.
 - An order that the duplicator has forgotten is placed again under the same name. One that it never
   finishes keeps its place, until someone fails it there.
 - An order has failed outright if placing it is answered with 422. After any other refusal it's

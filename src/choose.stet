@@ -30,7 +30,7 @@ pub fn next_cartridge(
   take_turns(edit draft, begun, first: 0)
 
   // Each cartridge starts with a different taste, in case there's no room for them all.
-  take_turns(edit draft, patron.tastes, first: turns_taken(account))
+  take_turns(edit draft, patron.tastes, first: next_turn(account, now))
   draft.items
 }
 
@@ -91,18 +91,31 @@ fn has_topic(catalog: Catalog, id: BookId, topics: [Topic]) -> Bool {
   catalog.books.get(id) is some(book) and book.topics.any(topic => topics.has(topic))
 }
 
-// An order that's spoiled by a book's third or later failure doesn't count. Such a weekly try may
-// come before every cartridge, and could then use up the same taste's turn each time.
-fn turns_taken(account: Account) -> Size {
-  var failures = Map<BookId, Int>(), turns: Size = 0
+// Each order takes the next turn, but one that's spoiled by a book's third or later failure hands
+// that on to its repair. Otherwise a weekly try could use up the same taste's turn every time.
+fn next_turn(account: Account, now: Moment) -> Size {
+  var turns = Turns {}, failures = Map<BookId, Int>()
   for order in account.orders {
+    turn = turns.use_one(order.placed)
     at_fault = order.books_at_fault()
     for book in at_fault { failures.increment(book) }
-    is_spoiled = order.stage is :failed | :scrapped and at_fault.any(book => failures[book] > 2)
-    if not is_spoiled { turns += 1 }
+    if order.stage is :failed | :scrapped and at_fault.any(book => failures[book] > 2) {
+      turns.handed_on.push((turn, order.report_time()))
+    }
   }
 
-  turns
+  turns.use_one(now)
+}
+
+type Turns { used: Size = 0, handed_on: List<(Size, Moment)> = [] }
+
+fn Turns.use_one(edit self, now: Moment) -> Size {
+  if @handed_on.find_where(((_, since)) => since <= now) is some(at) {
+    return @handed_on.remove(at).0
+  }
+
+  @used += 1
+  @used - 1
 }
 
 // The topics take turns to add a book from their shelves, until none has one that fits.

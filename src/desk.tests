@@ -100,10 +100,11 @@ data Plight {
 }
 
 // Orders and repairs as frequent runs would, and then mails the cartridges and takes them back.
-fn lend(edit ledger: Ledger, library: Library, bad: [BookId], damage: Damage, now: Moment) {
+fn lend(edit ledger: Ledger, library: Library, bad: [BookId], damage: Damage, start: Moment) {
   patron = library.patrons["ada"]
-  var news = ""
+  var news = "", now = start
   while order_cartridges(edit ledger, patron, library.catalog, now, edit news) > 0 {
+    now += 1m
     for job in jobs(ledger) {
       loaded = job.books.filter(book => not bad.has(book))
       edit account = ledger.accounts["ada"]
@@ -134,7 +135,7 @@ fn expect_series_to_come(plight: Plight) {
   if plight.wishes_for_odd { patron.wishes = wishing(["odd"]) + patron.wishes }
   for taste in 0..plight.other_tastes {
     patron.tastes.insert(0, :subject("{taste}"))
-    for n in 0..150 { books.push(novel("{taste}-{n}", "{taste}")) }
+    for n in 0..300 / plight.other_tastes { books.push(novel("{taste}-{n}", "{taste}")) }
   }
 
   library = Library {
@@ -145,8 +146,16 @@ fn expect_series_to_come(plight: Plight) {
   }
 
   var ledger = ledger_with(plight.reason, [])
-  for turn in 0..16 {
-    lend(edit ledger, library, bad, plight.damage, Moment.epoch() + 24h * (turn * plight.days_kept))
+
+  // The series may lead only one order in four, and two recordings may each have to fail twice.
+  for turn in 0..30 {
+    lend(
+      edit ledger,
+      library,
+      bad,
+      plight.damage,
+      Moment.epoch() + (24h * plight.days_kept + 1h) * turn,
+    )
   }
 
   finished = ledger.accounts["ada"].orders
@@ -165,12 +174,12 @@ test "however long she keeps cartridges, the good recording and the next volume 
 test "a weekly try that spoils an order doesn't take the same taste's turn every time" {
   expect_series_to_come(Plight {
     reason: :taste,
-    good: 0,
+    good: each(0, 1),
     damage: each(Damage.all),
-    sizes: [3, 1, 1, 3],
+    sizes: each([3, 1, 1, 3], [1, 3, 3, 1]),
     wishes_for_odd: true,
-    other_tastes: 1,
-    limit: 1,
+    other_tastes: each(1..=3),
+    limit: each(1..=3),
     days_kept: 7,
   })
 }
