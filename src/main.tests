@@ -2333,6 +2333,33 @@ test "nor is one that was never mailed, and she still gets its books before the 
   })
 }
 
+const to_be_replaced = "Order ada-2 is lost. The next run puts its books ahead of any others:"
+
+test "plain lost doesn't promise a book that has been read" {
+  with_library([ada_wishing(["A"], megabytes: 200)], () => {
+    for command in ["run", "mail", "lost ada-1"] { _ = dispatch(command) }
+    has_b = each(false, true)
+    if has_b { Peers.put_patron(ada_wishing(["A", "B"], megabytes: 200)) }
+    for command in ["run", "mail", "lost ada-1 --read"] { _ = dispatch(command) }
+    if has_b {
+      expect dispatch("lost ada-2") == [to_be_replaced, "  B Title of B"]
+    } else {
+      expect dispatch("lost ada-2")
+        == ["Order ada-2 is lost. Its books have been read, so they won't be sent again."]
+    }
+  })
+}
+
+test "unless she had asked for it again" {
+  with_library([ada_wishing(["A"], megabytes: 200)], () => {
+    _ = round()
+    wish = FakeWish { id: "w2", book: "A", again: true }
+    Peers.put_patron(FakePatron { ..ada_wishing([], megabytes: 200), wishes: [wish] })
+    for command in ["run", "mail"] { _ = dispatch(command) }
+    expect dispatch("lost ada-2") == [to_be_replaced, "  A Title of A"]
+  })
+}
+
 // Written by the program before it had `--read`. Of the cartridges that were listed, ada-1 (A) is
 // lost, ada-2 (B) is written off and ada-3 (C) is out. ada-4 (A) was lost from the shelf.
 const ledger_without_read = """
