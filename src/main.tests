@@ -2360,6 +2360,42 @@ test "unless she had asked for it again" {
   })
 }
 
+type Fate = lost | written_off | returned | returned_late | lost_after_reading
+
+test "lost promises just the books that the next run replaces, whatever came before" {
+  set_time_limit(120s)
+  fate = each(Fate.all)
+  (is_retold, has_b) = (each(false, true), each(false, true))
+  first = FakeWish { id: "w1", book: "S1a", again: each(false, true) }
+  put_volumes("Barset", [("S1a", 1), ("S1b", 1)])
+  with_loans(FakePatron { ..ada_wishing([]), wishes: [first] }, () => {
+    var patron = ada_wishing(if has_b { ["B"] } else { [] })
+    if is_retold { Peers.remove_book("S1a") }
+    match fate {
+      :lost | :lost_after_reading => _ = dispatch("lost ada-1")
+      :written_off | :returned_late => let_reminder_lapse()
+      :returned => {
+        Peers.take_back("ada-1")
+        patron.wishes.push(FakeWish {
+          id: "w2",
+          book: if is_retold { "S1b" } else { "S1a" },
+          again: true,
+        })
+      }
+    }
+
+    Peers.put_patron(patron)
+    for command in ["run", "mail"] { _ = dispatch(command) }
+    if fate is :returned_late { Peers.take_back("ada-1") }
+    if fate is :lost_after_reading { _ = dispatch("lost ada-1 --read") }
+
+    lines = dispatch("lost ada-2")
+    Peers.put_patron(ada_wishing([]))
+    replaced = books_listed(round())
+    expect books_listed(lines) == replaced and lines.has(to_be_replaced) != replaced.is_empty()
+  })
+}
+
 // Written by the program before it had `--read`. Of the cartridges that were listed, ada-1 (A) is
 // lost, ada-2 (B) is written off and ada-3 (C) is out. ada-4 (A) was lost from the shelf.
 const ledger_without_read = """
