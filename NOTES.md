@@ -114,6 +114,8 @@
   back. Only `lost --read` takes one that's written off.
 - `lost --read` refuses a cartridge that's ready to mail, or was lost before it was on a list. Plain
   `lost` takes those. If the patron has read the books some other way, use `has_read`.
+- Plain `lost` goes by the ledger, so it still lists a book that's only in `has_read`. It counts an
+  `again` wish as met once a copy that was sent for it has been read.
 - A lost cartridge that turns up stays lost: its books don't count as read, and are still replaced,
   unless the staff use `lost --read`, which takes it even then.
 - "Lost after reading" is final. If the patron wants its books after all, it takes an `again` wish.

@@ -113,6 +113,10 @@ A letter counts once it's printed whole. After an interruption, the next `remind
 - **Pausing.** After three write-offs since a patron's last return, nothing is ordered or newly
   listed for them, and each run says so. A return ends the pause, and so does `resume`.
 
+`lost ORDER` lists the books that will be replaced. It leaves out any that the ledger shows as read,
+in whichever recording, unless this copy was for an `again` wish that's still unmet. If none is left,
+it says that they won't be sent again.
+
 **If the patron had finished a cartridge that's gone, use `lost ORDER --read`.** It takes one that's
 out, lost or written off, but not one that was never mailed. `show` then calls it "lost after
 reading", which can't be undone, and a scan doesn't change. Its place is free, and its books count
@@ -229,6 +233,9 @@ These rules are proved of a patron's account in the ledger. src/promises.stet de
   written-off one that's marked as returned late. The ledger keeps the highest id among the returns
   that it has recorded, and only a higher one is new.
 - Marking a list as printed marks no later one.
+- When a catalog is noted, a recording that has left it follows its series just if the rest have
+  moved as one and its new number is one that a volume can have. It's picked out for the staff to
+  check just if any of the rest has changed. That the line is then printed, once, is only tested.
 
 **Overdue cartridges**
 - A mailed cartridge is due in its patron's `loan_days`. Only `renew` moves that date: to the days
@@ -265,8 +272,9 @@ methods, as all are now.
   again.
 - That every overdue cartridge gets its letter, what that says, and that a kill or a failing printer
   skips none. That a run writes off all that it should, and scraps a replacement that isn't needed.
-- That a cartridge which is lost after reading begins its series, and what `lost` prints of it.
-- That ledgers from before due dates or `--read` open.
+- That a cartridge which is lost after reading begins its series, and what either kind of `lost`
+  prints.
+- That older ledgers open, keep their series, and show which cartridges were overwritten.
 - That one bad recording is found and reported, and keeps no other book away, however far apart the
   runs are. That the books come after a jam. That a good recording of the same volume comes in its
   place, and then the rest of the series, however long cartridges are kept.

@@ -118,10 +118,8 @@ pub fn may_be_needless(ledger: Ledger, id: OrderId) -> Bool {
   for earlier in ledger.accounts[id.patron].orders {
     if earlier.stage is not :returned_late | :lost_after_reading { continue }
     for finished in earlier.items {
-      volume = ledger.volumes.get(finished.book)
       for item in ledger.order(id).items {
-        if item.book == finished.book { return true }
-        if volume is not none and ledger.volumes.get(item.book) == volume { return true }
+        if ledger.is_same_book(finished.book, item.book) { return true }
       }
     }
   }

@@ -1,6 +1,6 @@
 // A patron's orders in plain words, for answering their questions.
 import time
-import ./account { Account, Order, Stage }
+import ./account { Account, Item, Stage }
 import ./ledger { OrderId }
 import ./patron { PatronId }
 
@@ -30,13 +30,13 @@ pub fn report(patron: PatronId, account: Account) -> Text {
       if loan.reminded is some(day) { text.add(", reminded {day}") }
     }
 
-    text.add("\n{contents(order)}")
+    text.add("\n{contents(order.items)}")
     for book in order.not_loaded { text.add("  {book} wasn't loaded\n") }
   }
 
   text
 }
 
-pub fn contents(order: Order) -> Text {
-  order.items.map(item => "  {item.book} {item.title}\n").join("")
+pub fn contents(items: [Item]) -> Text {
+  items.map(item => "  {item.book} {item.title}\n").join("")
 }

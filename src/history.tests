@@ -1,3 +1,4 @@
+import ./account { Order }
 import ./samples { account_with, order_of }
 
 test "each order says where it is and what's on it" {

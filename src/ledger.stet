@@ -13,7 +13,7 @@ pub data Ledger {
   last_return: Size = 0,  // the id of the last return that's been recorded
   lists_made: Size = 0,   // Mailing lists are numbered from 1.
   lists_printed: Size = 0,
-  volumes: Map<BookId, Volume> = Map(),  // each book's place in its series, as it was last listed
+  volumes: Map<BookId, Volume> = Map(),  // each book's place in its series, as it was last noted
   unaddressed: List<OrderId> = [],  // printed on a list while a record that they need was missing
   batches: Size = 0,  // Reports that are recorded together are a batch. They're numbered from 1.
 }
@@ -37,6 +37,11 @@ pub fn Ledger.orders_where(self, is_wanted: fn(Order) -> Bool) -> List<OrderId> 
   }
 
   ids
+}
+
+// Two recordings are one book if they were last noted as the same volume.
+pub fn Ledger.is_same_book(self, a: BookId, b: BookId) -> Bool {
+  a == b or (@volumes.get(a) is some(volume) and @volumes.get(b) == volume)
 }
 
 // Returns the order with exactly this name.

@@ -1,6 +1,6 @@
 // The command `lost`: it records a cartridge as lost, so that its books go first on the next one,
 // unless the patron had read them.
-import ./account { Account }
+import ./account { Account, Item }
 import ./circulation { Circulation }
 import ./desk
 import ./failure { Failure }
@@ -22,12 +22,11 @@ pub fn report_lost(folder: Path, server: Circulation, name: Str, was_read: Bool)
     if was_read {
       lose_after_reading(edit saved, id)
       news.add("Order {name} is lost, and its books count as read:\n")
+      news.add(history.contents(saved.order(id).items))
     } else {
       lose(edit saved, id)
-      news.add("Order {name} is lost. The next run puts its books ahead of any others:\n")
+      news.add(loss_notice(saved, id))
     }
-
-    news.add(history.contents(saved.order(id)))
   })
 
   output.print(news)
@@ -36,6 +35,29 @@ pub fn report_lost(folder: Path, server: Circulation, name: Str, was_read: Bool)
 fn lose(edit saved: Ledger, id: OrderId) {
   _ = saved.accounts[id.patron].record_loss(id.at)
   if saved.order(id).stage is not :lost { fail cannot_be_lost(saved, id) }
+}
+
+fn loss_notice(saved: Ledger, id: OrderId) -> Text {
+  owed = saved.order(id).items.filter(item => is_owed(saved, saved.accounts[id.patron], item))
+  if owed.is_empty() {
+    return "Order {id.name()} is lost. Its books have been read, so they won't be sent again.\n"
+  }
+
+  "Order {id.name()} is lost. The next run puts its books ahead of any others:\n"
+    + history.contents(owed)
+}
+
+// A book that has been read is owed only for an `again` wish that no such copy was sent for.
+fn is_owed(saved: Ledger, account: Account, lost: Item) -> Bool {
+  for order in account.orders {
+    if not order.stage.is_read { continue }
+    for finished in order.items {
+      would_meet_it = lost.repeat is none or lost.repeat == finished.repeat
+      if would_meet_it and saved.is_same_book(lost.book, finished.book) { return false }
+    }
+  }
+
+  true
 }
 
 fn lose_after_reading(edit saved: Ledger, id: OrderId) {

@@ -216,7 +216,7 @@ fn list_text(saved: Ledger, library: Library, list: Size, is_repeat: Bool) -> Te
     text.add("\nCartridge {order.barcode()}, order {id.name()}\n")
     is_reloaded = latest.have_overwritten(order) or shared.has(order.barcode())
     text.add(destination(library, id, order, is_reloaded))
-    text.add("Books:\n{history.contents(order)}")
+    text.add("Books:\n{history.contents(order.items)}")
   }
 
   text + "\nEnd of mailing list {list}.\n"

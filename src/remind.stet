@@ -74,7 +74,7 @@ fn letter_text(saved: Ledger, patron: Patron, cartridges: [Overdue]) -> Text {
   for cartridge in cartridges {
     order = saved.order(cartridge.id)
     text.add("Cartridge {order.barcode()}, order {cartridge.id.name()}, due {cartridge.due}\n")
-    text.add(history.contents(order))
+    text.add(history.contents(order.items))
   }
 
   text + "End of reminder.\n"
