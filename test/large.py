@@ -64,3 +64,17 @@ for _ in range(ROUNDS):
                 earlier = range(number - number % 10, number) if books[number]["series"] else []
                 assert all(f"DB{e}" in finished[n] or f"DB{e}" in loaded[:at] for e in earlier)
         finished[n].update(sent)
+
+# Every series is renamed as its first volume is recorded anew. Nobody gets that volume again.
+firsts = {book["id"] for book in books if book["series"] and book["series"]["volume"] == 1}
+for book in books:
+    if book["series"]:
+        book["series"]["name"] += ", revised"
+    if book["id"] in firsts:
+        book["id"] += "b"
+
+earlier = set(library.orders)
+assert sorted(re.findall(r"^Check (\S+):", timed("run"), re.MULTILINE)) == sorted(firsts)
+for name in set(library.orders) - earlier:
+    assert not finished[int(name[1:].split("-")[0])] & {id.rstrip("b") for id in library.orders[name]["loaded"]}
+timed("mail")
