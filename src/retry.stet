@@ -3,6 +3,7 @@
 import ./account { Account }
 import ./catalog { BookId, Catalog }
 import ./choose
+import ./draft { Draft }
 import ./patron { Patron }
 
 // Returns the recordings to keep off the orders for the patron's free places.
@@ -10,25 +11,20 @@ pub fn passed_over(account: Account, patron: Patron, catalog: Catalog, now: Mome
   failures = account.latest_failures()
   if failures.is_empty() { return Set() }
 
-  var passed = Set<BookId>(), planned = plan(account, patron, catalog, now, passed), at = 0
-  while at < planned.size {
-    book = copy planned[at]
-    at += 1
-    volume = catalog.volume_of(book) else continue
-    if not failures.has(book) { continue }
+  // A try makes way if a better recording of its volume would then be chosen.
+  draft = Draft(account, patron, catalog, now)
+  var passed = Set<BookId>(), planned = plan(account, patron, catalog, now, passed)
+  loop {
+    doubtful = planned.flat_map(book => outranked(draft, failures, book))
+    if doubtful.is_empty() { break }
 
-    recordings = best_first(catalog.recordings_of(volume), failures)
-    rank = recordings.find(book) else panic("a planned book can be copied")
-    if rank == 0 { continue }
+    others = plan(account, patron, catalog, now, Set.of(doubtful).union(passed))
+    works = Set.of(others.map(book => catalog.work_of(book)))
+    replaced = doubtful.filter(book => works.has(catalog.work_of(book)))
+    if replaced.is_empty() { break }
 
-    // It makes way if a better recording would then be chosen.
-    wider = passed.union(Set.of(recordings[rank..]))
-    other_plan = plan(account, patron, catalog, now, wider)
-    if other_plan.any(id => recordings.has(id)) {
-      passed = wider
-      planned = other_plan
-      at = 0
-    }
+    passed.extend(replaced)
+    planned = plan(account, patron, catalog, now, passed)
   }
 
   // A try that's left off a cartridge with other books on it brings no repair, so the same thing
@@ -44,28 +40,34 @@ pub fn passed_over(account: Account, patron: Patron, catalog: Catalog, now: Mome
 
 // Returns the books that would fill the patron's free places.
 fn plan(
-  take account: Account,
+  account: Account,
   patron: Patron,
   catalog: Catalog,
   now: Moment,
   passed: Set<BookId>,
 ) -> List<BookId> {
-  var books = List<BookId>()
-  while account.has_room(patron) and not account.is_paused() {
-    items = choose.next_cartridge(account, patron, catalog, now, passed)
+  var trial = copy account, books = List<BookId>()
+  while trial.has_room(patron) and not trial.is_paused() {
+    items = choose.next_cartridge(trial, patron, catalog, now, passed)
     if items.is_empty() { break }
 
-    account.place(patron, catalog, items, now)
+    trial.place(patron, catalog, items, now)
     for item in items { books.push(item.book) }
   }
 
   books
 }
 
-// Those that were never set aside come first, and then the oldest failure. Ties keep their order.
-fn best_first(recordings: [BookId], failures: Map<BookId, Moment>) -> List<BookId> {
-  recordings.filter(id => not failures.has(id))
-    + recordings.filter(id => failures.has(id)).sorted_by(id => failures[id])
+// If a better recording of this one's volume could be sent, returns this one and any that are
+// worse. The best were never set aside. The rest go by the oldest failure, and then the catalog's
+// order.
+fn outranked(draft: Draft, failures: Map<BookId, Moment>, book: BookId) -> List<BookId> {
+  volume = draft.catalog.volume_of(book) else return []
+  sendable = draft.catalog.recordings_of(volume).filter(id => draft.can_send(id))
+  failed = sendable.filter(id => failures.has(id)).sorted_by(id => failures[id])
+  rank = failed.find(book) else return []
+  is_best = rank == 0 and failed.size == sendable.size
+  if is_best { [] } else { copy failed[rank..] }
 }
 
 // One of these recordings was left off a cartridge that was kept, and no later one has had an
