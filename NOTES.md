@@ -68,8 +68,8 @@
   catalog now shows to be a second copy. If two loaded cartridges have it, the first is mailed.
 - Waiting orders that have one barcode are all scrapped, and the staff are told to erase it. So is a
   waiting order whose barcode is reported for a bad copy. A barcode is free once its order is mailed,
-  scanned, lost or scrapped. That holds even if the earlier list was never printed: the later order
-  is mailed, and the earlier needs `lost`.
+  scanned, lost or scrapped. That holds even if its list was never printed: a later order on that
+  barcode is mailed, and the earlier needs `lost`.
 - Copies that a run finds in one round of polling are reported together, and neither is the later.
   If one of them had a stray scan while it was on order, the other keeps the barcode.
 - A run orders again for a patron at most twice. Further repairs wait for the next run.

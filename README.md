@@ -55,7 +55,8 @@ been sent, so back it up after each command: an old copy would send books again 
 names.
 
 The exit code is 1 if a command is refused, 2 for a bad option or setting, and 3 if a server, a
-record or the disk kept it from finishing. It's safe to run any command again, or several at once.
+record or the disk kept it from finishing. It's safe to run any command again, or several at once,
+though a slow one may needlessly scrap a cartridge with a newly added book (bug 9 in REVIEWS.md).
 
 ## How names are matched
 

@@ -1,5 +1,8 @@
 # Reviews
 
+Bugs 1, 3, 5 and 6 have since been mended. So have the exclusions that missed a curly apostrophe, an
+odd space or a direction mark, and the cartridge that was overwritten after a stray scan.
+
 ## 2027-01-08, at fc6781d
 
 I ran the built program against stand-in servers. To pass time, I moved the dates in a scratch
