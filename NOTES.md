@@ -1,12 +1,7 @@
 # Notes
 
 ## Open questions
-- **Should a weekly try give way to a book that it crowds out?** The ticket keeps the try where no
-  other recording would be chosen. But one that's left off a cartridge with other books on it can
-  take the room of a larger book every time, against rules 9 and 16. So once a cartridge has gone
-  short that way, and until a later one has an awaited book, the tries wait if they'd keep out an
-  awaited book that would otherwise be first. A book is awaited if it's wished for, is a replacement
-  or is in a series.
+None.
 
 ## Rules that must always hold
 1. I never get a book twice, unless I ask for it again or it was lost or written off. Asking once
@@ -80,8 +75,11 @@
   the book. README.md says how a book that fails whole orders is found.
 - After its week, a recording gives way to another of its volume only if that would then go on one
   of the orders that are being placed for the patron. It does so even if it has since loaded.
-- Otherwise, and but for the open question above, bad recordings don't take turns with the good
-  books. Each is tried again after its week, even if several of them then use up a patron's tries.
+- A weekly try gives way to an awaited book: one that's wished for, is a replacement or is in a
+  series. Once a try has been left off a cartridge with other books on it, and until a later one has
+  an awaited book, the tries wait if they'd keep out an awaited book that would otherwise be first.
+- Otherwise bad recordings don't take turns with the good books. Each is tried again after its week,
+  even if several of them then use up a patron's tries.
 - A different taste leads each order. One that's spoiled by a book's third or later failure hands
   its turn on to the next that's placed.
 - An order that the duplicator has forgotten is placed again under the same name. One that it never
