@@ -74,6 +74,9 @@ pub data FakeOrder {
   is_jammed: Bool,
 }
 
+// What goes wrong with one order.
+pub type BadCopy = without(Text) | failed
+
 data Books is Json { books: List<Text> }
 
 pub shared type Servers {
@@ -90,6 +93,7 @@ pub shared type Servers {
   fatal: List<Text> = [],            // books that fail the whole order
   refusals: Map<Text, Int> = Map(),  // a status, with no state, for any order that has the book
   jams: Int = 0,                     // how many of the next orders will fail
+  next_copies: List<BadCopy> = [],
 }
 
 pub fn Servers.new() -> Servers {
@@ -108,6 +112,7 @@ pub fn Servers.set_copy_time(edit self, time: Duration) { @copy_time = time }
 pub fn Servers.set_broken(edit self, books: [Text]) { @broken = books }
 pub fn Servers.set_fatal(edit self, books: [Text]) { @fatal = books }
 pub fn Servers.set_jams(edit self, count: Int) { @jams = count }
+pub fn Servers.set_next_copies(edit self, copies: [BadCopy]) { @next_copies = copies }
 pub fn Servers.refuse(edit self, book: Str, status: Int) { @refusals[book] = status }
 pub fn Servers.forget(edit self, name: Str) { _ = @orders.swap_remove(name) }
 pub fn Servers.books_of(self, name: Str) -> List<Text> { @orders[name].books }
@@ -182,6 +187,12 @@ fn Servers.accept(edit self, name: Str, books: [Text], now: Moment) {
   }
 
   if @jams > 0 { @jams -= 1 }
+  if @next_copies.is_empty() { return }
+
+  match @next_copies.remove(0) {
+    :without(book) => @orders[name].loaded.retain(each => each != book)
+    :failed => @orders[name].is_jammed = true
+  }
 }
 
 fn Servers.status(self, name: Str, now: Moment) -> FakeResponse {

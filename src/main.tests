@@ -62,6 +62,18 @@ test "a damaged ledger is refused and left alone" {
   })
 }
 
+test "init doesn't replace a damaged ledger" {
+  with_tool(() => {
+    write_file("data/ledger", "rubbish\n")
+    expect_refusal("show ada", 1, "damaged")
+    expect_refusal("init", 1, "already")
+  })
+}
+
+test "run refuses a wait that isn't a length of time" {
+  with_tool(() => expect_refusal("run --wait soon", 2, "wait"))
+}
+
 test "a ledger that's replaced during a run stops it" {
   with_library([ada(["sea"])], () => {
     empty = read_file_bytes("data/ledger") else panic("init made it")
@@ -474,6 +486,41 @@ test "the week aside starts when the latest failure is recorded" {
       expect Peers.orders.size == orders + 1
     }
   })
+}
+
+test "being left off and failing outright are counted apart" {
+  with_library([ada_wishing(["A"], megabytes: 100)], () => {
+    Peers.set_copy_time(0s)
+    Peers.set_next_copies([:without("A"), :failed])
+    expect dispatch("run") == [
+      "Order ada-1 is for Ada, with 1 book.",
+      "Order ada-1 couldn't load A.",
+      "Order ada-1 is scrapped, as it wasn't copied as asked. Erase cartridge C1.",
+      "Order ada-2 is for Ada, with 1 book.",
+      "Order ada-2 failed.",
+      "Order ada-3 is for Ada, with 1 book.",
+      "Order ada-3 is on cartridge C3.",
+      "0 orders are still being copied.",
+    ]
+  })
+}
+
+test "once a recording has been set aside, a failure of either kind is its latest" {
+  put_volumes("Barset", [("S1a", 1), ("S1b", 1)])
+  with_library(
+    [FakePatron { ..ada_wishing([], megabytes: 100), tastes: [:series("Barset")] }],
+    () => {
+      Peers.set_copy_time(0s)
+      Peers.set_broken(["S1a", "S1b"])
+      for _ in 0..2 { _ = dispatch("run") }
+
+      wait(24h * 8)
+      Peers.set_jams(1)
+      _ = dispatch("run")
+      expect Peers.orders.values().first_items(6).map(order => order.books.join(" "))
+        == ["S1a", "S1a", "S1b", "S1b", "S1a", "S1b"]
+    },
+  )
 }
 
 // Adds two recordings of volume 1 of Barset, S1a and S1b, and 40 tales, T0 to T39.
@@ -1048,6 +1095,22 @@ test "an older ledger opens, and its shared barcodes and failures are dealt with
 
     lines = round()
     expect books_listed(lines) == ["A", "B", "A"] and lines.has("Cartridge Z, order cy-4")
+  })
+}
+
+// Written by the program before it compared barcodes. Orders ada-1 with A, and bob-1 with B, are
+// both on C1, and both on list 1.
+const ledger_with_barcode_listed_twice = """
+  hC8BBwq1fmu5AAEBZENhZGGBsqShBvYJdxJmG3lkPpVBqaEDbC2sS7FxSlRpdGxlIG9mIEFBQeDAZQJgHr28aTaFZAYB
+  QkMxQ2JvYoGypKEG9gl3EmYbeWQ+lUGpoQNsLaxLsXFKVGl0bGUgb2YgQkFC4MBlAmAeyrxpNoVkBgFCQzGtOjsF
+  """
+
+test "an older ledger's list has no address for either order on a barcode that it has twice" {
+  with_library([ada_wishing(["A"]), FakePatron { ..bo_wishing(["B"]), id: "bob" }], () => {
+    restore_ledger(ledger_with_barcode_listed_twice)
+    lines = dispatch("reprint 1")
+    expect lines[3..5] == ["Cartridge C1, order ada-1", overwritten]
+    expect lines[8..10] == ["Cartridge C1, order bob-1", overwritten]
   })
 }
 
@@ -3141,6 +3204,24 @@ test "a letter that's held up dates from when it's printed" {
     scenarios.move_clock(48h)
     expect process.wait_for_exit(1m) == 0
     expect dispatch("show p01")[0].ends_with("reminded 2027-04-15")
+  })
+}
+
+test "a letter that's written before a renewal doesn't count, though it's printed whole later" {
+  Peers.put_patron(FakePatron { ..ada_wishing(["B"]), id: "abe" })  // His letter comes before hers.
+  with_loans(ada_wishing(["A"]), () => {
+    go_to("02-19")
+    process = remind_until_printed(1)
+    process.signal(:stop)
+    expect dispatch("renew ada-1 --days 1") == ["Order ada-1 is due 2027-02-20."]
+    expect not process.stdout().contains("ada-1")
+
+    go_to("02-21")
+    process.signal(:cont)
+    expect process.wait_for_exit(1m) == 0
+    expect process.stdout().ends_with("ada-1, due 2027-02-18\n  A Title of A\nEnd of reminder.\n")
+    expect standing("ada-1") == "out, cartridge C-ada-1, mailing list 1, due 2027-02-20"
+    expect dispatch("remind").has("Cartridge C-ada-1, order ada-1, due 2027-02-20")
   })
 }
 
