@@ -11,7 +11,6 @@ import ./promises {
   counts_only_mailed,
 }
 
-const week = 24h * 7
 const write_offs_to_pause = 3
 
 // A book on a cartridge. `repeat` is the wish that asked for it again, if one did.
@@ -141,58 +140,6 @@ pub fn Account.has_room(self, patron: Patron) -> Bool { @open_count() < patron.l
 
 // Their cartridges aren't coming back, so they may have moved or died.
 pub fn Account.is_paused(self) -> Bool { @write_offs >= write_offs_to_pause }
-
-// Returns the books that have failed to load again in the past week, however long after the first
-// time. Without a rest, one damaged recording could spoil every cartridge for this patron. Outright
-// failures are counted by themselves, since the first of those is always tried again.
-pub fn Account.books_set_aside(self, now: Moment) -> Set<BookId> {
-  var failed_once = Set<(BookId, Bool)>(), set_aside = Set<BookId>()
-  for order in @orders {
-    is_recent = now - week < order.report_time() <= now
-    is_outright = order.stage is :failed
-    for book in order.books_at_fault() {
-      if not failed_once.add((book, is_outright)) and is_recent { set_aside.add(book) }
-    }
-  }
-
-  set_aside
-}
-
-// Returns each book that has ever been set aside, with the time of its latest failure.
-pub fn Account.latest_failures(self) -> Map<BookId, Moment> {
-  var failed_once = Set<(BookId, Bool)>(), latest = Map<BookId, Moment>()
-  for order in @orders {
-    is_outright = order.stage is :failed
-    for book in order.books_at_fault() {
-      if not failed_once.add((book, is_outright)) or latest.has(book) {
-        latest[book] = order.report_time()
-      }
-    }
-  }
-
-  latest
-}
-
-// Returns how many books an order may have, if it has one that's been in two outright failures.
-// Each such failure halves that, so a bad recording ends up alone, and the good ones get through.
-pub fn Account.size_limits(self) -> Map<BookId, Size> {
-  var failed_once = Set<BookId>(), failed_alone = Set<BookId>(), limits = Map<BookId, Size>()
-  for order in @orders {
-    if order.stage is :failed {
-      failed_alone.extend(order.books_at_fault())
-      for item in order.items {
-        if not failed_once.add(item.book) { limits[item.book] = max(order.items.size / 2, 1) }
-      }
-    } else if order.stage is not :ordered and order.items.any(item => failed_alone.has(item.book)) {
-      // It has loaded after all, so the machine was at fault.
-      failed_once = Set()
-      failed_alone = Set()
-      limits = Map()
-    }
-  }
-
-  limits
-}
 
 pub fn Account.place(edit self, patron: Patron, catalog: Catalog, items: [Item], now: Moment) {
   proved require not must_pause(self)

@@ -30,7 +30,7 @@ pub fn next_cartridge(
   take_turns(edit draft, begun, first: 0)
 
   // Each cartridge starts with a different taste, in case there's no room for them all.
-  take_turns(edit draft, patron.tastes, first: next_turn(account, now))
+  take_turns(edit draft, patron.tastes, first: next_turn(draft, now))
   draft.items
 }
 
@@ -93,15 +93,11 @@ fn has_topic(catalog: Catalog, id: BookId, topics: [Topic]) -> Bool {
 
 // Each order takes the next turn, but one that's spoiled by a book's third or later failure hands
 // that on to its repair. Otherwise a weekly try could use up the same taste's turn every time.
-fn next_turn(account: Account, now: Moment) -> Size {
-  var turns = Turns {}, failures = Map<BookId, Int>()
-  for order in account.orders {
+fn next_turn(draft: Draft, now: Moment) -> Size {
+  var turns = Turns {}
+  for at, order in draft.account.orders {
     turn = turns.use_one(order.placed)
-    at_fault = order.books_at_fault()
-    for book in at_fault { failures.increment(book) }
-    if order.stage is :failed | :scrapped and at_fault.any(book => failures[book] > 2) {
-      turns.handed_on.push((turn, order.report_time()))
-    }
+    if draft.faults.spoiled_tries.has(at) { turns.handed_on.push((turn, order.report_time())) }
   }
 
   turns.use_one(now)

@@ -2,6 +2,7 @@
 // books may offer it anything.
 import ./account { Account, Item, Order }
 import ./catalog { Book, BookId, Catalog, Volume, Work }
+import ./faults { Faults }
 import ./patron { Patron, WishId }
 import ./promises {
   has_book, has_had, has_read_volume, has_volume, is_due, is_repeat_due, may_order, megabytes,
@@ -24,9 +25,9 @@ pub type Draft {
   pub readonly catalog: read Catalog,
   pub readonly items: List<Item> = [],
   pub readonly space_left: Int,
-  set_aside: Set<BookId>,
-  size_limits: Map<BookId, Size>,
-  size_limit: Size? = none,  // the least of those for the books on this cartridge
+  pub readonly faults: Faults,
+  passed_over: Set<BookId>,
+  size_limit: Size? = none,  // the least that the faults give for a book on this cartridge
   had: Set<Work>,            // including those on this cartridge
   volumes: Set<Volume>,      // those that have been read, or are on this cartridge
 }
@@ -54,8 +55,8 @@ pub fn Draft.new(
     patron,
     catalog,
     space_left: patron.space,
-    set_aside: account.books_set_aside(now).union(passed_over),
-    size_limits: account.size_limits(),
+    faults: Faults(account, now),
+    passed_over,
     had: works_had(account, patron, catalog),
     volumes: series.volumes_read(account, patron, catalog),
   }
@@ -107,11 +108,11 @@ pub fn Draft.can_send(self, id: BookId) -> Bool {
 fn Draft.objection(self, id: BookId, book: Book) -> Refusal? {
   if book.is_withdrawn { return :unavailable }
   if @patron.excludes(book) { return :excluded }
-  if @set_aside.has(id) { :set_aside } else { none }
+  if @faults.set_aside.has(id) or @passed_over.has(id) { :set_aside } else { none }
 }
 
 fn Draft.size_limit_with(self, id: BookId) -> Size? {
-  limit = @size_limits.get(id) else return @size_limit
+  limit = @faults.size_limit(id) else return @size_limit
   min(limit, @size_limit else limit)
 }
 

@@ -4,11 +4,12 @@ import ./account { Account }
 import ./catalog { BookId, Catalog }
 import ./choose
 import ./draft { Draft }
+import ./faults { Faults }
 import ./patron { Patron }
 
 // Returns the recordings to keep off the orders for the patron's free places.
 pub fn passed_over(account: Account, patron: Patron, catalog: Catalog, now: Moment) -> Set<BookId> {
-  failures = account.latest_failures()
+  failures = Faults(account, now).suspects
   if failures.is_empty() { return Set() }
 
   // A try makes way if a better recording of its volume would then be chosen.

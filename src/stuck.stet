@@ -3,6 +3,7 @@ import ./account { Account }
 import ./catalog { BookId, Catalog, Volume }
 import ./choose
 import ./draft { Draft, Refusal }
+import ./faults { Faults }
 import ./patron { Patron }
 
 const keeps_failing = "it keeps failing to load"
@@ -33,9 +34,9 @@ pub fn report(account: Account, patron: Patron, catalog: Catalog, now: Moment) -
 pub fn report_set_aside(account: Account, patron: Patron, books: [BookId], now: Moment) -> Text {
   if account.is_paused() { return "" }
 
-  set_aside = account.books_set_aside(now)
+  faults = Faults(account, now)
   books
-    .filter(book => set_aside.has(book))
+    .filter(book => faults.set_aside.has(book))
     .map(book => notice(patron, book, keeps_failing))
     .join("")
 }
