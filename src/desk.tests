@@ -1,5 +1,6 @@
 import ./account { Order }
 import ./catalog { Book, Topic }
+import ./fakes { Damage }
 import ./patron { Wish }
 import ./samples { account_with, ada, novel, order_of, volume }
 
@@ -84,14 +85,15 @@ test "it's a recording that was never set aside, or else the one that has rested
   }
 }
 
-type Damage = left_off | fatal
+// The ledger records an order that's refused just as it does one that fails.
+type CopyDamage = Damage where it is not :refused
 type Few = Int where 1 <= it <= 3
 
 // Only one of the three recordings can be copied. Nor can "odd", which is in no series.
 data Plight {
   reason: Reason,
   good: Position,
-  damage: Damage,
+  damage: CopyDamage,
   sizes: [Few; 4],  // of those four, in hundreds of megabytes
   wishes_for_odd: Bool,
   other_tastes: Few,  // each with more books than she'll get through
@@ -175,7 +177,7 @@ test "a weekly try that spoils an order doesn't take the same taste's turn every
   expect_series_to_come(Plight {
     reason: :taste,
     good: each(0, 1),
-    damage: each(Damage.all),
+    damage: each(Damage.left_off, Damage.fatal),
     sizes: each([3, 1, 1, 3], [1, 3, 3, 1]),
     wishes_for_odd: true,
     other_tastes: each(1..=3),

@@ -74,7 +74,10 @@ pub data FakeOrder {
   is_jammed: Bool,
 }
 
-// What goes wrong with one order.
+// What a bad recording does to every order that has it.
+pub type Damage = left_off | fatal | refused
+
+// What goes wrong with just one order.
 pub type BadCopy = without(Text) | failed
 
 data Books is Json { books: List<Text> }
@@ -116,6 +119,14 @@ pub fn Servers.set_next_copies(edit self, copies: [BadCopy]) { @next_copies = co
 pub fn Servers.refuse(edit self, book: Str, status: Int) { @refusals[book] = status }
 pub fn Servers.forget(edit self, name: Str) { _ = @orders.swap_remove(name) }
 pub fn Servers.books_of(self, name: Str) -> List<Text> { @orders[name].books }
+
+pub fn Servers.spoil(edit self, book: Text, damage: Damage) {
+  match damage {
+    :left_off => @set_broken([book])
+    :fatal => @set_fatal([book])
+    :refused => @refuse(book, 422)
+  }
+}
 
 // The order is scanned once the servers have answered this many more calls.
 pub fn Servers.take_back_after(edit self, calls: Int, order: Str) { @coming_scan = (calls, order) }

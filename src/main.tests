@@ -1,45 +1,26 @@
 // These tests run the real main on a simulated machine, against the servers in fakes.tests.
 import codec
 import tasks
-import time { Date }
 import server/scenarios {
-  Behavior, CommandResult, HostProcess, Peers, checkpoint, peer_address, read_file, read_file_bytes,
-  run_command, set_peer, set_peer_behavior, start_command, wait, write_file,
+  Behavior, CommandResult, HostProcess, Peers, checkpoint, read_file, read_file_bytes, run_command,
+  set_peer, set_peer_behavior, start_command, wait, write_file,
 }
 import ./fakes {
-  FakeBook, FakePatron, FakeTopic, FakeWish, Servers, ada, book_ids, fake_book, retold,
+  Damage, FakeBook, FakePatron, FakeTopic, FakeWish, Servers, ada, book_ids, fake_book, retold,
 }
 import ./reader { Listed, Place, Reader }
+import ./scenes/helpers {
+  Entry, Standing, ada_wishing, ada_with_places, bo_wishing, books_listed, change_catalog,
+  check_s1a, checks_in, dispatch, empty_the_catalog, expect_refusal, go_to, let_reminder_lapse,
+  lettered_books, lost_after_reading, mail_with_no_printer, make_two_unprinted_lists, nobody,
+  orders_chased, overwritten, put_volumes, quiet_run, round, rounds, run_during,
+  run_with_no_printer, set_standing, standing, take_back_listed, with_library, with_loans,
+  with_tool, without_servers,
+}
 
 with scenarios
 
 with Peers = Servers()
-
-fn with_tool(scene: fn()) {
-  variables: [Str] = [
-    "CIRCULATION_URL={peer_address("circulation")}",
-    "CIRCULATION_TOKEN=circulation-token",
-    "DUPLICATION_URL={peer_address("duplication")}",
-    "DUPLICATION_TOKEN=duplication-token",
-  ]
-  scenarios.run(main, autostart: false, settings: variables, scene)
-}
-
-// Starts with an empty ledger, and these patrons.
-fn with_library(patrons: [FakePatron], scene: fn()) {
-  for patron in patrons { Peers.put_patron(patron) }
-  with_tool(() => {
-    expect run_command("init") == CommandResult {}
-    scene()
-  })
-}
-
-// Runs a command that has to succeed, and returns the lines that it prints.
-fn dispatch(arguments: Str) -> List<Text> {
-  result = run_command(arguments)
-  expect result.stderr == "" and result.exit_code == 0
-  result.stdout.lines().map(line => "{line}")
-}
 
 // ## The ledger
 
@@ -223,7 +204,7 @@ test "every command that reads the records does its work, and reports the ones t
 }
 
 test "a missing setting is named" {
-  scenarios.run(main, autostart: false, () => {
+  without_servers(() => {
     if each(false, true) { _ = dispatch("init") }
     expect_refusal(each("run", "mail", "reprint 1", "lost ada-2"), 2, "CIRCULATION_URL")
   })
@@ -318,16 +299,6 @@ test "a book that fails twice makes way for others, and is tried again after a w
 
 // ## Recordings that can't be copied
 
-// Ada has one place, and wishes for these books. Each is its own subject.
-fn ada_wishing(books: [Text], megabytes: Int = 300) -> FakePatron {
-  for id in books {
-    if not Peers.books.has(id) { Peers.put_book(FakeBook { id, subject: id }) }
-  }
-
-  wishes = books.map(book => FakeWish { id: "for {book}", book })
-  FakePatron { ..ada([]), limit: 1, cartridge_megabytes: megabytes, wishes }
-}
-
 test "failures count when runs are over a week apart" {
   with_library([ada_wishing(["A", "B"], megabytes: 100)], () => {
     Peers.set_broken(["A"])
@@ -340,58 +311,27 @@ test "failures count when runs are over a week apart" {
   })
 }
 
-// Runs, mails, and takes back all that was mailed. Returns what was printed.
-fn round(run: Str = "run") -> List<Text> {
-  lines = dispatch(run) + dispatch("mail")
-  take_back_listed(lines)
-  lines
-}
-
-fn take_back_listed(lines: [Text]) {
-  for line in lines {
-    if line.words().list() is ["Cartridge", _, "order", name] { Peers.take_back(name) }
-  }
-}
-
-fn books_listed(lines: [Text]) -> List<Text> {
-  lines.filter(line => line.contains(" Title of ")).map(line => "{line.trim().cut(' ').0}")
-}
-
-fn letters(count: Int) -> List<Text> { "ABCDEFGHIJKL".chars.map(c => "{c}").first_items(count) }
-
-fn rounds(count: Int) -> List<Text> { List.filled_by(count, _ => round()).join([]) }
-
 test "a book that fails whole orders is found and set aside, and the others are mailed" {
   bad = each("A", "B", "C")
-  with_library([ada_wishing(letters(3))], () => {
+  with_library([ada_wishing(lettered_books(3))], () => {
     Peers.set_fatal([bad])
     lines = rounds(5)
-    expect Peers.books_of("ada-1") == letters(3) and Peers.books_of("ada-2") == letters(3)
-    expect books_listed(lines).sorted() == letters(3).filter(book => book != bad)
+    expect Peers.books_of("ada-1") == lettered_books(3)
+      and Peers.books_of("ada-2") == lettered_books(3)
+    expect books_listed(lines).sorted() == lettered_books(3).filter(book => book != bad)
     expect lines.has("Ada (ada) can't have {bad}: it keeps failing to load.")
   })
 }
 
 test "so is a book for which the duplicator refuses orders with 422" {
   bad = each("A", "B", "C")
-  with_library([ada_wishing(letters(3))], () => {
+  with_library([ada_wishing(lettered_books(3))], () => {
     Peers.refuse(bad, 422)
     lines = rounds(5)
-    expect books_listed(lines).sorted() == letters(3).filter(book => book != bad)
+    expect books_listed(lines).sorted() == lettered_books(3).filter(book => book != bad)
     expect lines.has("Ada (ada) can't have {bad}: it keeps failing to load.")
     expect not dispatch("show ada").any(line => line.contains("on order"))
   })
-}
-
-// What a bad recording does to an order.
-type Damage = left_off | fatal | refused
-
-fn spoil(book: Text, damage: Damage) {
-  match damage {
-    :left_off => Peers.set_broken([book])
-    :fatal => Peers.set_fatal([book])
-    :refused => Peers.refuse(book, 422)
-  }
 }
 
 data Routine {
@@ -407,7 +347,7 @@ data Routine {
 
 test "whatever the routine, one bad recording keeps no other book away" (routine: Routine) {
   set_time_limit(120s)
-  books = letters(routine.books)
+  books = lettered_books(routine.books)
   bad = books[routine.bad % books.size]
   var patron = FakePatron {
     ..ada_wishing(books, routine.per_cartridge * 100),
@@ -420,7 +360,7 @@ test "whatever the routine, one bad recording keeps no other book away" (routine
   }
 
   with_library([patron], () => {
-    spoil(bad, routine.damage)
+    Peers.spoil(bad, routine.damage)
     var lines = List<Text>()
     for _ in 0..20 {
       lines += round(if routine.is_rushed { "run --wait 0s" } else { "run" })
@@ -438,7 +378,7 @@ test "a bad volume stops its series there, and nothing else, unless it has anoth
   is_retold = each(false, true)
   if is_retold { Peers.put_book(retold(number)) }
   with_library([FakePatron { ..ada(["saga", "sea"]), limit: 1, cartridge_megabytes: 400 }], () => {
-    spoil("saga{number}", each(Damage.all))
+    Peers.spoil("saga{number}", each(Damage.all))
     mailed = books_listed(rounds(8))
     volumes = mailed.filter_map(book => Peers.books[book].volume)
     expect volumes == List.filled_by(if is_retold { 4 } else { number - 1 }, n => n + 1)
@@ -447,28 +387,28 @@ test "a bad volume stops its series there, and nothing else, unless it has anoth
 }
 
 test "a jam that lasts for a run sets no book aside" {
-  with_library([ada_wishing(letters(12), megabytes: 400)], () => {
+  with_library([ada_wishing(lettered_books(12), megabytes: 400)], () => {
     Peers.set_jams(100)
     _ = dispatch("run")
     Peers.set_jams(0)
-    expect books_listed(rounds(5)).sorted() == letters(12)
+    expect books_listed(rounds(5)).sorted() == lettered_books(12)
   })
 }
 
 test "a week after a jam of any length, every book comes, and most cartridges are full" {
   set_time_limit(120s)
-  with_library([ada_wishing(letters(12), megabytes: 400)], () => {
+  with_library([ada_wishing(lettered_books(12), megabytes: 400)], () => {
     Peers.set_jams(100)
     for _ in 0..each(2..=10) { _ = dispatch("run") }
     Peers.set_jams(0)
     wait(24h * 7)
-    expect books_listed(rounds(4)).sorted() == letters(12)
+    expect books_listed(rounds(4)).sorted() == lettered_books(12)
   })
 }
 
 test "the week aside starts when the latest failure is recorded" {
   with_library([ada_wishing(["A"])], () => {
-    spoil("A", each(Damage.left_off, Damage.fatal))
+    Peers.spoil("A", each(Damage.left_off, Damage.fatal))
     _ = dispatch("run --wait 0s")
     wait(24h * 30)
     _ = dispatch("run --wait 0s")
@@ -618,15 +558,6 @@ test "the mailing list has each loaded cartridge once, with the present address"
   })
 }
 
-// Returns the exit code.
-fn mail_with_no_printer() -> Int? { run_with_no_printer("mail") }
-
-fn run_with_no_printer(arguments: Str) -> Int? {
-  process = start_command(arguments)
-  process.close_output()
-  process.wait_for_exit(1m)
-}
-
 test "a list that couldn't be printed comes out the next time" {
   with_library([ada(["sea"])], () => {
     _ = dispatch("run")
@@ -636,15 +567,6 @@ test "a list that couldn't be printed comes out the next time" {
     expect lines[1].contains("printed before") and lines.has("Cartridge C1, order ada-1")
     expect dispatch("mail") == ["There's nothing to mail."]
   })
-}
-
-// Leaves lists 1 and 2 to be printed, with C1 and C2.
-fn make_two_unprinted_lists() {
-  for limit in 1..=2 {
-    Peers.put_patron(FakePatron { ..ada(["sea", "crime"]), limit })
-    _ = dispatch("run")
-    expect mail_with_no_printer() == 3
-  }
 }
 
 test "so does a second list, if the printer stops after the first" {
@@ -792,10 +714,6 @@ test "an author is the same with either apostrophe, odd spaces or a direction ma
   })
 }
 
-fn put_volumes(series: Str, volumes: [(Str, Int)]) {
-  for (id, volume) in volumes { Peers.put_book(FakeBook { id, subject: id, series, volume }) }
-}
-
 // Written by the program before it took ’ for '. Order ada-1 is out with S1a, which was volume 1 of
 // Smiley’s People. The catalog has since dropped it for S1b, and also has S2.
 const ledger_with_curly_series = """
@@ -815,10 +733,6 @@ test "a series goes on from an older ledger, which noted its name with a curly a
 }
 
 // ## Barcodes
-
-fn bo_wishing(books: [Text]) -> FakePatron {
-  FakePatron { ..ada_wishing(books), id: "bo", name: "Bo" }
-}
 
 test "two waiting orders with one barcode are scrapped, and made again" {
   with_library([ada_wishing(["A"]), bo_wishing(["B"])], () => {
@@ -922,8 +836,6 @@ test "a list that's printed again has no address for a cartridge that has been l
     }
   })
 }
-
-const overwritten = "Don't mail this: another order has its barcode."
 
 // Ada's A is on the shelf, on C-ada-1. The next run orders V for Bo, and loads it there too.
 fn with_reused_barcode(scene: fn()) {
@@ -1187,10 +1099,6 @@ test "a deleted book still scraps its cartridge while another's record can't be 
   })
 }
 
-fn empty_the_catalog() {
-  for id in Peers.books.keys() { Peers.remove_book(id) }
-}
-
 test "an empty catalog isn't believed, and the shelf outlasts it" {
   with_library([ada(["sea"])], () => {
     _ = dispatch("run")
@@ -1251,14 +1159,6 @@ test "a volume stays read when its recording is replaced in the catalog, or can'
 }
 
 // ## Series that are renamed or renumbered
-
-const check_s1a = "Check S1a: it has left the catalog, and its series has changed."
-
-fn checks_in(result: CommandResult) -> List<Text> {
-  printed = result.stdout + result.stderr
-  lines = printed.lines().map(line => "{line.trim_prefix("dispatch: ")}")
-  lines.filter(line => line.starts_with("Check "))
-}
 
 // Runs a command that has to succeed, and returns what it asks the staff to check.
 fn checks_from(arguments: Str) -> List<Text> {
@@ -1343,15 +1243,6 @@ test "of several commands at once, just one tells of a renaming" {
 }
 
 // ## Records that change during a run
-
-// Does something while a run waits for its first copies. Returns what the run prints.
-fn run_during(meanwhile: fn()) -> CommandResult {
-  process = start_command("run")
-  wait(5s)
-  meanwhile()
-  exit_code = process.wait_for_exit(1h) else panic("a run waits for ten minutes")
-  CommandResult { exit_code, stdout: process.stdout(), stderr: process.stderr() }
-}
 
 test "a repair keeps to a limit that was lowered during the run" {
   with_library([ada(["sea"])], () => {
@@ -1614,30 +1505,6 @@ test "a cartridge can't be lost before it's made, or after it has come back" {
 
 // ## Due dates
 
-// Sets the clock to a day in 2027, such as "02-18".
-fn go_to(day: Str, hour: Duration = 9h) {
-  date = Date.parse("2027-{day}") else panic("it's a month and a day")
-  scenarios.move_clock(date.start_of_day() + hour - Clock.now())
-}
-
-// Ada's cartridges hold one book each, and her first ones are listed on 01-07.
-fn with_loans(patron: FakePatron, scene: fn()) {
-  with_library([FakePatron { ..patron, cartridge_megabytes: 100 }], () => {
-    Peers.set_copy_time(0s)
-    Peers.name_barcodes()
-    go_to("01-07")
-    _ = dispatch("run")
-    _ = dispatch("mail")
-    scene()
-  })
-}
-
-// Returns what `show` says of one of Ada's orders, after its date.
-fn standing(order: Str) -> Text {
-  line = dispatch("show ada").first_where(line => line.starts_with("Order {order},"))
-  "{(line else panic("it's her order")).cut_text(": ").1 else ""}"
-}
-
 test "a cartridge is due 42 days after its list is made, by the date in UTC" {
   with_library([ada_wishing(["A"])], () => {
     go_to("01-05")
@@ -1688,20 +1555,13 @@ test "in an older ledger, a cartridge that's out is due 42 days after its order"
 // ## Renewals
 
 test "renew needs a ledger, an order and from 1 to 365 days, and no server" {
-  scenarios.run(main, autostart: false, () => {
+  without_servers(() => {
     expect_refusal("renew ada-1", 1, "ledger")
     _ = dispatch("init")
     expect_refusal("renew ada-1 --days 365", 1, "ada-1")
     expect_refusal("renew ada-1 --days 366", 2, "days")
     expect_refusal("renew ada-1 --days 0", 2, "days")
   })
-}
-
-fn expect_refusal(arguments: Str, exit_code: Int, reason: Str) {
-  before = read_file_bytes("data/ledger")
-  result = run_command(arguments)
-  expect result.exit_code == exit_code and result.stdout == "" and result.stderr.contains(reason)
-  expect read_file_bytes("data/ledger") == before
 }
 
 test "a renewal is as long as the first loan, unless it says, and never brings the date closer" {
@@ -1747,19 +1607,6 @@ test "only a cartridge that's out can be renewed" {
 
 // ## Reminders
 
-const nobody: List<Text> = ["There's nobody to remind."]
-
-fn orders_chased(lines: [Text]) -> List<Text> {
-  var names = List<Text>()
-  for line in lines {
-    if line.words().list() is ["Cartridge", _, "order", name, "due", _] {
-      names.push(name.trim_suffix(","))
-    }
-  }
-
-  names
-}
-
 test "a cartridge gets one reminder, from the day after it's due" {
   with_loans(FakePatron { ..ada_wishing(["A"]), address: ["1 Quay Street"] }, () => {
     go_to("02-18", 24h - 1m)
@@ -1790,7 +1637,7 @@ test "a cartridge gets one reminder, from the day after it's due" {
 
 test "letters are in order of id, with the present address and the oldest order first" {
   Peers.put_patron(bo_wishing(["B"]))
-  with_loans(FakePatron { ..ada_wishing(letters(3)), limit: 3 }, () => {
+  with_loans(FakePatron { ..ada_wishing(lettered_books(3)), limit: 3 }, () => {
     _ = dispatch("renew ada-1 --days 43")
     _ = dispatch("renew ada-2 --days 365")
     Peers.put_patron(FakePatron { ..bo_wishing([]), address: ["9 New Road"] })
@@ -1882,8 +1729,6 @@ test "a letter that couldn't be printed comes out the next time, unless its cart
 
 // ## Writing off
 
-const quiet_run: List<Text> = ["0 orders are still being copied."]
-
 test "a cartridge is written off 28 days after its reminder, and replaced in that run" {
   with_loans(ada_wishing(["A"]), () => {
     go_to("02-19", each(1m, 24h - 1m))
@@ -1955,13 +1800,6 @@ test "a reminder doesn't count as old when the clock is put back" {
 }
 
 // ## Late returns
-
-// Leaves a run to write off the cartridges that were listed on 01-07.
-fn let_reminder_lapse() {
-  go_to("02-19")
-  _ = dispatch("remind")
-  go_to("03-19")
-}
 
 fn ada_reading_saga() -> FakePatron {
   FakePatron { ..ada([]), tastes: [:series("saga")], limit: 1 }
@@ -2065,10 +1903,6 @@ test "a late return is reported once, whichever command finds it and however oft
 
 const paused = "Ada (ada) is paused, as cartridges aren't coming back."
 
-fn ada_with_places(count: Int) -> FakePatron {
-  FakePatron { ..ada_wishing(letters(count), megabytes: 100), limit: count }
-}
-
 test "three write-offs pause a patron, until they're resumed or a cartridge comes back" {
   with_loans(ada_with_places(3), () => {
     go_to("02-19")
@@ -2099,7 +1933,7 @@ test "three write-offs pause a patron, until they're resumed or a cartridge come
 }
 
 test "resume needs a ledger and a paused patron, and no server" {
-  scenarios.run(main, autostart: false, () => {
+  without_servers(() => {
     expect_refusal("resume ada", 1, "ledger")
     _ = dispatch("init")
     expect_refusal("resume ada", 1, "ada")
@@ -2116,7 +1950,7 @@ fn lose_touch() -> List<Text> {
 }
 
 test "write-offs add up however far apart they are, and the count restarts with the service" {
-  with_loans(ada_wishing(letters(2)), () => {
+  with_loans(ada_wishing(lettered_books(2)), () => {
     for _ in 0..2 { expect not lose_touch().has(paused) }
     expect_refusal("resume ada", 1, "ada isn't paused")
     match each("resume", "return", "late return") {
@@ -2203,10 +2037,8 @@ test "a paused patron's order isn't repaired, and no book of theirs is said to b
 
 // ## Lost after reading
 
-const lost_after_reading = "lost after reading, cartridge C-ada-1, mailing list 1"
-
 test "only lost takes --read, and it needs an order and the circulation server" {
-  scenarios.run(main, autostart: false, () => {
+  without_servers(() => {
     _ = dispatch("init")
     expect_refusal("lost ada-1 --read", 2, "CIRCULATION_URL")
     expect_refusal("lost --read", 2, "ORDER")
@@ -2358,7 +2190,7 @@ test "a pause goes on when a written-off cartridge is found to have been read, a
 }
 
 test "and it neither adds to the count of write-offs nor restarts it" {
-  with_loans(ada_wishing(letters(3)), () => {
+  with_loans(ada_wishing(lettered_books(3)), () => {
     _ = lose_touch()
     _ = dispatch("mail")
     _ = dispatch("lost ada-2 --read")
@@ -2471,7 +2303,7 @@ const ledger_without_read = """
   """
 
 test "in an older ledger, any cartridge that was mailed and isn't back can be lost after reading" {
-  with_library([ada_wishing(letters(4), megabytes: 400)], () => {
+  with_library([ada_wishing(lettered_books(4), megabytes: 400)], () => {
     restore_ledger(ledger_without_read)
     expect_refusal("lost ada-4 --read", 1, "ada-4 was never mailed")
     for number in 1..=3 { _ = dispatch("lost ada-{number} --read") }
@@ -2483,8 +2315,6 @@ test "in an older ledger, any cartridge that was mailed and isn't back can be lo
 
 type Who = ada | bo
 type Pick = Int where 0 <= it <= 10  // one of story_books(), or of a patron's cartridges
-type Number = Int where 1 <= it <= 4
-type Entry = as_usual | withdrawn | garbled | deleted | as_volume(Number) | standing_alone
 type Limit = Int where 0 <= it <= 3
 
 type Event =
@@ -2559,17 +2389,6 @@ fn Story.live_through(edit self, event: Event) {
     } else {
       []
     }
-  }
-}
-
-fn change_catalog(book: FakeBook, entry: Entry) {
-  match entry {
-    :as_usual => Peers.put_book(book)
-    :withdrawn => Peers.put_book(FakeBook { ..book, is_withdrawn: true })
-    :garbled => Peers.put_book(FakeBook { ..book, is_garbled: true })
-    :deleted => Peers.remove_book(book.id)
-    :as_volume(volume) => Peers.put_book(FakeBook { ..book, volume })
-    :standing_alone => Peers.put_book(FakeBook { ..book, volume: none })
   }
 }
 
@@ -2941,17 +2760,8 @@ test "the promises hold when a cartridge is scanned or reported lost, wherever i
 
 // ## Printers that fail, and records that come and go
 
-type Standing = listed | missing | unreadable
 data Mailing { ada: Standing, bo: Standing, has_printer: Bool }
 type Mailings = List<Mailing> where it.size <= 4
-
-fn set_standing(id: Str, standing: Standing) {
-  match standing {
-    :listed => Peers.put_patron(FakePatron { ..ada(["sea"]), id })
-    :missing => Peers.remove_patron(id)
-    :unreadable => Peers.put_patron(FakePatron { ..ada(["sea"]), id, limit: -1 })
-  }
-}
 
 test "in the end every cartridge is listed with an address, and then no more" (mailings: Mailings) {
   for id in ["ada", "bo"] { set_standing(id, :listed) }
