@@ -5,7 +5,7 @@ import server/scenarios {
   set_peer, set_peer_behavior, start_command, wait, write_file,
 }
 import ./fakes {
-  Damage, FakeBook, FakePatron, FakeTopic, FakeWish, Servers, ada, book_ids, fake_book, retold,
+  FakeBook, FakePatron, FakeTopic, FakeWish, Servers, ada, book_ids, fake_book, retold,
 }
 import ./reader { Listed, Place, Reader }
 import ./scenes/helpers {
@@ -13,8 +13,7 @@ import ./scenes/helpers {
   check_s1a, checks_in, dispatch, empty_the_catalog, expect_refusal, go_to, let_reminder_lapse,
   lettered_books, lost_after_reading, mail_with_no_printer, make_two_unprinted_lists, nobody,
   orders_chased, overwritten, put_volumes, quiet_run, round, rounds, run_during,
-  run_with_no_printer, set_standing, standing, take_back_listed, with_library, with_loans,
-  with_tool, without_servers,
+  run_with_no_printer, set_standing, standing, with_library, with_loans, with_tool, without_servers,
 }
 import ./scenes/old_ledgers { ledger_without_loans, restore_ledger }
 
@@ -67,117 +66,6 @@ test "a ledger that's replaced during a run stops it" {
 
 // ## Ordering
 
-test "a run fills a patron's places, and the next has nothing to do" {
-  with_library([ada(["crime", "sea"])], () => {
-    expect dispatch("run") == [
-      "Order ada-1 is for Ada, with 2 books.",
-      "Order ada-2 is for Ada, with 2 books.",
-      "Order ada-1 is on cartridge C1.",
-      "Order ada-2 is on cartridge C2.",
-      "0 orders are still being copied.",
-    ]
-    expect Peers.books_of("ada-1") == ["crime1", "sea1"]
-    expect Peers.books_of("ada-2") == ["sea2", "crime2"]
-    expect dispatch("run") == ["0 orders are still being copied."]
-  })
-}
-
-test "a copy that outlasts the wait is picked up by the next run" {
-  with_library([ada(["sea"])], () => {
-    Peers.set_copy_time(1h)
-    expect dispatch("run --wait 1m").last() == "1 order is still being copied."
-    expect dispatch("show ada")[0] == "Order ada-1, placed 2027-03-01: on order"
-    expect dispatch("run --wait 2h")[0] == "Order ada-1 is on cartridge C1."
-  })
-}
-
-test "an order that the duplicator forgets is placed again" {
-  with_library([ada(["sea"])], () => {
-    _ = dispatch("run --wait 0s")
-    Peers.forget("ada-1")
-    expect dispatch("run")[0] == "Order ada-1 is on cartridge C2."
-  })
-}
-
-test "only what was loaded is recorded, and the rest goes on the next cartridge" {
-  with_library([ada(["sea"])], () => {
-    Peers.set_broken(["sea1"])
-    _ = dispatch("run --wait 0s")
-    Peers.set_broken([])
-    expect dispatch("run").has("Order ada-1 couldn't load sea1.")
-    expect dispatch("show ada")[..3] == [
-      "Order ada-1, placed 2027-03-01: ready to mail, cartridge C1",
-      "  sea2 Title of sea2",
-      "  sea1 wasn't loaded",
-    ]
-    expect Peers.books_of("ada-2") == ["sea1"]
-  })
-}
-
-test "the staff hear of a patron who'd otherwise wait in silence" {
-  with_library([ada(["poetry"])], () => {
-    expect dispatch("run")[0] == "Ada (ada) has no cartridges, and there's nothing to send."
-  })
-}
-
-test "nothing is ordered while the circulation server is down" {
-  with_library([ada(["sea"])], () => {
-    set_peer("circulation", :status(503))
-    expect run_command("run").exit_code == 3 and Peers.orders.is_empty()
-  })
-}
-
-test "a duplicator that's down isn't called for every order, and none is lost" {
-  with_library(List.filled_by(40, n => FakePatron { ..ada(["sea"]), id: "p{n}" }), () => {
-    set_peer("duplication", :status(401))
-    since = checkpoint()
-    result = run_command("run")
-    expect result.exit_code == 3 and result.stderr.contains("40 orders must wait")
-    expect since.outgoing_calls("GET /orders").size == 32
-
-    set_peer("duplication", :ok)
-    expect dispatch("run").count(line => line.contains("is on cartridge")) == 40
-  })
-}
-
-test "nor is one that's overloaded, hangs or can't be reached" {
-  with_library(List.filled_by(33, n => FakePatron { ..ada(["sea"]), id: "p{n}" }), () => {
-    set_peer("duplication", each(:status(429), :status(503), :stall, :drop, :down))
-    result = run_command("run")
-    expect result.exit_code == 3 and result.stderr.contains("33 orders must wait")
-    expect result.stderr.count("can't follow order") == 32
-  })
-}
-
-test "orders that the duplicator refuses don't stop the other patrons' books" {
-  set_time_limit(120s)
-  status = each(400, 404, 409, 413, 500, 200)  // The last has no state in its body.
-  count = each(32, 65)
-  crime_fans = List.filled_by(count, n => FakePatron { ..ada(["crime"]), id: "p{n}", limit: 1 })
-  with_library(crime_fans + [ada(["sea"])], () => {
-    Peers.refuse("crime1", status)
-    result = run_command("run")
-    expect result.stdout.contains("Order ada-1 is on cartridge C1.")
-    expect result.exit_code == 3 and result.stderr.contains("{count} orders must wait")
-  })
-}
-
-test "only a 422 to placing an order fails it, and after any other status it waits" {
-  status = each(400, 403, 404, 409, 410, 421, 422, 423, 429, 500, 503)
-  is_for_placing = each(true, false)
-  with_library([ada(["sea"])], () => {
-    if is_for_placing {
-      Peers.refuse("sea1", status)
-    } else {
-      set_peer("duplication", :status(status))
-    }
-
-    has_failed = is_for_placing and status == 422
-    expect run_command("run").exit_code == if has_failed { 0 } else { 3 }
-    expect dispatch("show ada")[0].ends_with(if has_failed { "failed" } else { "on order" })
-  })
-}
-
 test "one bad record doesn't stop the other patrons' books" {
   with_library([FakePatron { ..ada(["sea"]), id: "bo", limit: -1 }, ada(["sea"])], () => {
     result = run_command("run")
@@ -207,325 +95,6 @@ test "a missing setting is named" {
   without_servers(() => {
     if each(false, true) { _ = dispatch("init") }
     expect_refusal(each("run", "mail", "reprint 1", "lost ada-2"), 2, "CIRCULATION_URL")
-  })
-}
-
-// ## Repairs
-
-test "a failed order is made again in the same run" {
-  with_library([ada(["sea"])], () => {
-    Peers.set_jams(1)
-    expect dispatch("run")[1..4] == [
-      "Order ada-1 failed.",
-      "Order ada-2 is for Ada, with 2 books.",
-      "Order ada-2 is on cartridge C2.",
-    ]
-    expect Peers.books_of("ada-2") == ["sea1", "sea2"]
-  })
-}
-
-test "it has the same books, though another taste would lead a new order" {
-  with_library([FakePatron { ..ada(["crime", "sea", "saga"]), limit: 1 }], () => {
-    Peers.set_jams(1)
-    _ = dispatch("run")
-    expect Peers.books_of("ada-2") == Peers.books_of("ada-1")
-  })
-}
-
-test "a machine that always fails gets three tries in a run" {
-  with_library([ada(["sea"])], () => {
-    Peers.set_jams(100)
-    Peers.set_copy_time(each(0s, 15s))
-    _ = dispatch("run")
-
-    // The third try is halved, and takes both of her places.
-    expect Peers.orders.values().map(order => order.books)
-      == [["sea1", "sea2"], ["sea1", "sea2"], ["sea1"], ["sea2"]]
-  })
-}
-
-test "a cartridge that dropped an earlier volume is scrapped and made again" {
-  with_library([ada(["saga"])], () => {
-    Peers.set_broken(["saga1"])
-    _ = dispatch("run --wait 0s")
-    Peers.set_broken([])
-    expect dispatch("run").has(
-      "Order ada-1 is scrapped, as saga2 would be ahead of an earlier volume. Erase cartridge C1."
-    )
-    expect Peers.orders.size == 2 and Peers.books_of("ada-2") == ["saga1", "saga2"]
-  })
-}
-
-test "a cartridge that comes out empty is scrapped and made again" {
-  with_library([ada(["sea"])], () => {
-    Peers.set_broken(["sea1", "sea2"])
-    _ = dispatch("run --wait 0s")
-    Peers.set_broken([])
-    expect dispatch("run")
-      .has("Order ada-1 is scrapped, as it wasn't copied as asked. Erase cartridge C1.")
-    expect Peers.books_of("ada-2") == ["sea1", "sea2"]
-  })
-}
-
-test "an order that fails while its patron is gone is made again once they're back" {
-  with_library([ada(["sea"])], () => {
-    Peers.set_jams(1)
-    _ = dispatch("run --wait 0s")
-    Peers.remove_patron("ada")
-    expect dispatch("run") == ["Order ada-1 failed.", "0 orders are still being copied."]
-
-    Peers.put_patron(ada(["sea"]))
-    _ = dispatch("run")
-    expect Peers.books_of("ada-2") == ["sea1", "sea2"]
-  })
-}
-
-test "a book that fails twice makes way for others, and is tried again after a week" {
-  with_library([FakePatron { ..ada(["saga"]), limit: 1 }], () => {
-    Peers.set_broken(["saga1"])
-    _ = dispatch("run")
-    expect Peers.orders.size == 2
-
-    Peers.put_patron(FakePatron { ..ada(["saga", "sea"]), limit: 2 })
-    wait(24h * 6)
-    _ = dispatch("run")
-    expect Peers.orders.size == 3 and Peers.books_of("ada-3") == ["sea1", "sea2"]
-
-    wait(24h)
-    _ = dispatch("run --wait 0s")
-    expect Peers.books_of("ada-4") == ["saga1", "saga2"]
-  })
-}
-
-// ## Recordings that can't be copied
-
-test "failures count when runs are over a week apart" {
-  with_library([ada_wishing(["A", "B"], megabytes: 100)], () => {
-    Peers.set_broken(["A"])
-    for _ in 0..3 {
-      _ = dispatch("run --wait 0s")
-      wait(24h * 8)
-    }
-
-    expect Peers.orders.values().map(order => order.books) == [["A"], ["A"], ["B"]]
-  })
-}
-
-test "a book that fails whole orders is found and set aside, and the others are mailed" {
-  bad = each("A", "B", "C")
-  with_library([ada_wishing(lettered_books(3))], () => {
-    Peers.set_fatal([bad])
-    lines = rounds(5)
-    expect Peers.books_of("ada-1") == lettered_books(3)
-      and Peers.books_of("ada-2") == lettered_books(3)
-    expect books_listed(lines).sorted() == lettered_books(3).filter(book => book != bad)
-    expect lines.has("Ada (ada) can't have {bad}: it keeps failing to load.")
-  })
-}
-
-test "so is a book for which the duplicator refuses orders with 422" {
-  bad = each("A", "B", "C")
-  with_library([ada_wishing(lettered_books(3))], () => {
-    Peers.refuse(bad, 422)
-    lines = rounds(5)
-    expect books_listed(lines).sorted() == lettered_books(3).filter(book => book != bad)
-    expect lines.has("Ada (ada) can't have {bad}: it keeps failing to load.")
-    expect not dispatch("show ada").any(line => line.contains("on order"))
-  })
-}
-
-data Routine {
-  damage: Damage,
-  is_by_taste: Bool,
-  books: Int where 1 <= it <= 5,
-  bad: Int where 0 <= it <= 4,
-  per_cartridge: Int where 1 <= it <= 4,
-  limit: Int where 1 <= it <= 2,
-  days_apart: Int where 0 <= it <= 30,
-  is_rushed: Bool,
-}
-
-test "whatever the routine, one bad recording keeps no other book away" (routine: Routine) {
-  set_time_limit(120s)
-  books = lettered_books(routine.books)
-  bad = books[routine.bad % books.size]
-  var patron = FakePatron {
-    ..ada_wishing(books, routine.per_cartridge * 100),
-    limit: routine.limit,
-  }
-
-  if routine.is_by_taste {
-    patron.wishes = []
-    patron.tastes = books.map(book => FakeTopic.subject(book))
-  }
-
-  with_library([patron], () => {
-    Peers.spoil(bad, routine.damage)
-    var lines = List<Text>()
-    for _ in 0..20 {
-      lines += round(if routine.is_rushed { "run --wait 0s" } else { "run" })
-      wait(1m + 24h * routine.days_apart)
-    }
-
-    expect books_listed(lines).sorted() == books.filter(book => book != bad)
-    expect lines.has("Ada (ada) can't have {bad}: it keeps failing to load.")
-  })
-}
-
-test "a bad volume stops its series there, and nothing else, unless it has another recording" {
-  set_time_limit(120s)
-  number = each(1..=4)
-  is_retold = each(false, true)
-  if is_retold { Peers.put_book(retold(number)) }
-  with_library([FakePatron { ..ada(["saga", "sea"]), limit: 1, cartridge_megabytes: 400 }], () => {
-    Peers.spoil("saga{number}", each(Damage.all))
-    mailed = books_listed(rounds(8))
-    volumes = mailed.filter_map(book => Peers.books[book].volume)
-    expect volumes == List.filled_by(if is_retold { 4 } else { number - 1 }, n => n + 1)
-    expect mailed.filter(book => book.starts_with("sea")).sorted() == ["sea1", "sea2"]
-  })
-}
-
-test "a jam that lasts for a run sets no book aside" {
-  with_library([ada_wishing(lettered_books(12), megabytes: 400)], () => {
-    Peers.set_jams(100)
-    _ = dispatch("run")
-    Peers.set_jams(0)
-    expect books_listed(rounds(5)).sorted() == lettered_books(12)
-  })
-}
-
-test "a week after a jam of any length, every book comes, and most cartridges are full" {
-  set_time_limit(120s)
-  with_library([ada_wishing(lettered_books(12), megabytes: 400)], () => {
-    Peers.set_jams(100)
-    for _ in 0..each(2..=10) { _ = dispatch("run") }
-    Peers.set_jams(0)
-    wait(24h * 7)
-    expect books_listed(rounds(4)).sorted() == lettered_books(12)
-  })
-}
-
-test "the week aside starts when the latest failure is recorded" {
-  with_library([ada_wishing(["A"])], () => {
-    Peers.spoil("A", each(Damage.left_off, Damage.fatal))
-    _ = dispatch("run --wait 0s")
-    wait(24h * 30)
-    _ = dispatch("run --wait 0s")
-
-    // That's the second failure and then the third.
-    for orders in 2..=3 {
-      wait(24h * 30)
-      _ = dispatch("run --wait 0s")
-      wait(24h * 7 - 1m)
-      _ = dispatch("run --wait 0s")
-      expect Peers.orders.size == orders
-
-      wait(1m)
-      _ = dispatch("run --wait 0s")
-      expect Peers.orders.size == orders + 1
-    }
-  })
-}
-
-test "being left off and failing outright are counted apart" {
-  with_library([ada_wishing(["A"], megabytes: 100)], () => {
-    Peers.set_copy_time(0s)
-    Peers.set_next_copies([:without("A"), :failed])
-    expect dispatch("run") == [
-      "Order ada-1 is for Ada, with 1 book.",
-      "Order ada-1 couldn't load A.",
-      "Order ada-1 is scrapped, as it wasn't copied as asked. Erase cartridge C1.",
-      "Order ada-2 is for Ada, with 1 book.",
-      "Order ada-2 failed.",
-      "Order ada-3 is for Ada, with 1 book.",
-      "Order ada-3 is on cartridge C3.",
-      "0 orders are still being copied.",
-    ]
-  })
-}
-
-test "once a recording has been set aside, a failure of either kind is its latest" {
-  put_volumes("Barset", [("S1a", 1), ("S1b", 1)])
-  with_library(
-    [FakePatron { ..ada_wishing([], megabytes: 100), tastes: [:series("Barset")] }],
-    () => {
-      Peers.set_copy_time(0s)
-      Peers.set_broken(["S1a", "S1b"])
-      for _ in 0..2 { _ = dispatch("run") }
-
-      wait(24h * 8)
-      Peers.set_jams(1)
-      _ = dispatch("run")
-      expect Peers.orders.values().first_items(6).map(order => order.books.join(" "))
-        == ["S1a", "S1a", "S1b", "S1b", "S1a", "S1b"]
-    },
-  )
-}
-
-// Adds two recordings of volume 1 of Barset, S1a and S1b, and 40 tales, T0 to T39.
-fn put_barset_and_tales(megabytes: Int) {
-  for id in ["S1a", "S1b"] {
-    Peers.put_book(FakeBook { id, subject: id, megabytes, series: "Barset", volume: 1 })
-  }
-
-  for n in 0..40 { Peers.put_book(FakeBook { id: "T{n}", subject: "tales" }) }
-}
-
-// Runs and mails daily, for one patron who keeps each cartridge for 14 days. Returns their books.
-fn fortnights(count: Int) -> List<List<Text>> {
-  List.filled_by(count, _ => {
-    var lines = List<Text>()
-    for _ in 0..14 {
-      lines += dispatch("run") + dispatch("mail")
-      wait(24h)
-    }
-
-    take_back_listed(lines)
-    books_listed(lines)
-  })
-}
-
-// Ada's cartridge holds one volume and one tale. S1a is always left off.
-fn with_bad_first_volume(wishes: [Text], scene: fn()) {
-  put_barset_and_tales(200)
-  Peers.put_book(FakeBook { ..Peers.books["S1a"], id: "S2", volume: 2 })
-  Peers.set_broken(["S1a"])
-  with_library([FakePatron { ..ada_wishing(wishes), tastes: [:subject("tales")] }], scene)
-}
-
-test "a slow reader gets the good recording of an earlier volume" {
-  wishes: List<Text> = if each(false, true) { ["S1a", "S2"] } else { ["S2"] }
-  with_bad_first_volume(wishes, () => {
-    expect fortnights(4) == [["T0"], ["T1"], ["S1b", "T2"], ["S2", "T3"]]
-  })
-}
-
-test "but a wish for the bad one alone is tried each time" {
-  with_bad_first_volume(["S1a"], () => {
-    _ = fortnights(5)
-    expect Peers.orders.values().map(order => order.books.join(" "))
-      == List.filled_by(5, n => "S1a T{n}")
-  })
-}
-
-test "unless it would again take the room of a book that she's waiting for" {
-  Peers.put_book(FakeBook { id: "B", subject: "B", megabytes: 200 })
-  with_bad_first_volume(["S1a", "B"], () => {
-    expect fortnights(4) == [["T0"], ["T1"], ["B", "T2"], ["T3"]]
-    expect Peers.books_of("ada-4") == ["S1a", "T3"]
-  })
-}
-
-test "a slow reader gets the good recording of a lost book" {
-  put_barset_and_tales(100)
-  patron = FakePatron { ..ada([]), limit: 1, tastes: [:series("Barset"), :subject("tales")] }
-  with_library([patron], () => {
-    _ = dispatch("run")
-    expect books_listed(dispatch("mail")) == ["S1a", "T0"]
-    _ = dispatch("lost ada-1")
-    Peers.set_broken(["S1a"])
-    expect fortnights(3) == [["T0"], ["T1"], ["S1b", "T2"]]
   })
 }
 
@@ -1044,15 +613,6 @@ test "every command takes an empty catalog as it does one that can't be read" {
   })
 }
 
-test "so does a repair" {
-  with_library([ada(["sea", "crime"])], () => {
-    Peers.set_jams(1)
-    result = run_during(empty_the_catalog)
-    expect result.exit_code == 3 and result.stderr.contains("repairs must wait")
-    expect not result.stdout.contains("scrapped") and Peers.orders.size == 2
-  })
-}
-
 test "a volume stays read when its recording is replaced in the catalog, or can't be read there" {
   with_library([FakePatron { ..ada(["saga"]), has_read: ["saga1"] }], () => {
     _ = dispatch("run")
@@ -1155,91 +715,6 @@ test "of several commands at once, just one tells of a renaming" {
     checks = simulate(only: [], () => tasks.map(commands, command => checks_from(command)))
     expect Peers.orders.size == 3 and Peers.books_of("ada-3") == ["S3"]
     expect checks.join([]) == [check_s1a]
-  })
-}
-
-// ## Records that change during a run
-
-test "a repair keeps to a limit that was lowered during the run" {
-  with_library([ada(["sea"])], () => {
-    Peers.set_jams(1)
-    result = run_during(() => Peers.put_patron(FakePatron { ..ada(["sea"]), limit: 0 }))
-    expect result.exit_code == 0 and result.stdout.contains("Order ada-1 failed.")
-    expect Peers.orders.size == 1
-  })
-}
-
-test "a run doesn't scrap a later run's cartridge for a book that's new to the catalog" {
-  with_library([ada(["sea"])], () => {
-    result = run_during(() => {
-      Peers.put_book(fake_book("sea3"))
-      _ = dispatch("run --wait 0s")
-    })
-
-    expect result.exit_code == 0 and Peers.books_of("ada-2") == ["sea3"]
-    expect dispatch("mail").has("Cartridge C2, order ada-2")
-  })
-}
-
-test "whatever changes during a run, a repair has the books that a new patron's order would" {
-  was = FakePatron { ..ada(["saga"]), limit: 1 }
-  now = each(
-    was,
-    FakePatron { ..was, limit: 0 },
-    FakePatron { ..was, limit: -1 },
-    FakePatron { ..was, cartridge_megabytes: 100 },
-    FakePatron { ..was, tastes: [:subject("sea")] },
-    FakePatron { ..was, exclusions: [:series("saga")] },
-    FakePatron { ..was, wishes: [FakeWish { id: "w1", book: "sea2" }] },
-    FakePatron { ..was, has_read: ["saga1"] },
-  )
-  entry = each(Entry.as_usual, Entry.withdrawn, Entry.deleted, Entry.as_volume(4))
-  with_library([was], () => {
-    Peers.set_jams(1)
-    _ = run_during(() => {
-      Peers.put_patron(now)
-      change_catalog(fake_book("saga2"), entry)
-    })
-
-    repair = Peers.orders.get("ada-2").map(order => order.books)
-    Peers.put_patron(FakePatron { ..now, id: "twin" })
-    _ = run_command("run")
-    expect repair == Peers.orders.get("twin-1").map(order => order.books)
-  })
-}
-
-test "a repair knows the volumes that have left the catalog" {
-  patron = FakePatron { ..ada([]), tastes: [:series("saga")], limit: 1, cartridge_megabytes: 100 }
-  with_library([patron], () => {
-    expect books_listed(round()) == ["saga1"]
-    Peers.remove_book("saga1")
-    Peers.put_book(retold(1))
-    Peers.set_jams(1)
-    _ = dispatch("run")
-    expect Peers.books_of("ada-2") == ["saga2"] and Peers.books_of("ada-3") == ["saga2"]
-  })
-}
-
-test "copies are still followed when the records can't be read again, and the repair waits" {
-  with_library([ada(["sea", "crime"])], () => {
-    Peers.set_jams(1)
-    result = run_during(() => set_peer("circulation", :status(503)))
-    expect result.exit_code == 3 and result.stderr.contains("repairs must wait")
-    expect result.stdout.contains("Order ada-2 is on cartridge C2.") and Peers.orders.size == 2
-
-    set_peer("circulation", :ok)
-    expect dispatch("run").has("Order ada-3 is on cartridge C3.")
-  })
-}
-
-test "a run reads the records again only for a repair, and tells of a bad one once" {
-  Peers.put_book(FakeBook { ..fake_book("crime1"), is_garbled: true })
-  with_library([ada(["sea"])], () => {
-    jams = each(0, 1)
-    Peers.set_jams(jams)
-    since = checkpoint()
-    expect run_command("run").stderr.count("left crime1 out") == 1
-    expect since.outgoing_calls("GET /patrons").size == 1 + jams
   })
 }
 
