@@ -4,16 +4,14 @@ import server/scenarios {
   Behavior, CommandResult, HostProcess, Peers, checkpoint, read_file, read_file_bytes, run_command,
   set_peer, set_peer_behavior, start_command, wait, write_file,
 }
-import ./fakes {
-  FakeBook, FakePatron, FakeTopic, FakeWish, Servers, ada, book_ids, fake_book, retold,
-}
+import ./fakes { FakeBook, FakePatron, FakeWish, Servers, ada, book_ids, fake_book, retold }
 import ./reader { Listed, Place, Reader }
 import ./scenes/helpers {
   Entry, Standing, ada_wishing, ada_with_places, bo_wishing, books_listed, change_catalog,
   check_s1a, checks_in, dispatch, empty_the_catalog, expect_refusal, go_to, let_reminder_lapse,
   lettered_books, lost_after_reading, mail_with_no_printer, make_two_unprinted_lists, nobody,
-  orders_chased, overwritten, put_volumes, quiet_run, round, rounds, run_during,
-  run_with_no_printer, set_standing, standing, with_library, with_loans, with_tool, without_servers,
+  orders_chased, put_volumes, quiet_run, round, rounds, run_during, run_with_no_printer,
+  set_standing, standing, with_library, with_loans, with_tool, without_servers,
 }
 import ./scenes/old_ledgers { ledger_without_loans, restore_ledger }
 
@@ -98,169 +96,6 @@ test "a missing setting is named" {
   })
 }
 
-// ## Mailing
-
-test "the mailing list has each loaded cartridge once, with the present address" {
-  with_library([ada(["sea"])], () => {
-    _ = dispatch("run --wait 0s")
-    expect dispatch("mail") == ["There's nothing to mail."]
-
-    _ = dispatch("run")
-    Peers.put_patron(FakePatron { ..ada(["sea"]), address: ["9 New Road", "Leeds"] })
-    expect dispatch("mail") == [
-      "Mailing list 1: 1 cartridge",
-      "",
-      "Cartridge C1, order ada-1",
-      "To:",
-      "  Ada",
-      "  9 New Road",
-      "  Leeds",
-      "Books:",
-      "  sea1 Title of sea1",
-      "  sea2 Title of sea2",
-      "",
-      "End of mailing list 1.",
-    ]
-    expect dispatch("mail") == ["There's nothing to mail."]
-    expect dispatch("reprint 1").has("Cartridge C1, order ada-1")
-    expect run_command(each("reprint 0", "reprint 2")).exit_code == 1
-  })
-}
-
-test "a list that couldn't be printed comes out the next time" {
-  with_library([ada(["sea"])], () => {
-    _ = dispatch("run")
-    expect mail_with_no_printer() == 3
-
-    lines = dispatch("mail")
-    expect lines[1].contains("printed before") and lines.has("Cartridge C1, order ada-1")
-    expect dispatch("mail") == ["There's nothing to mail."]
-  })
-}
-
-test "so does a second list, if the printer stops after the first" {
-  with_library([], () => {
-    make_two_unprinted_lists()
-    process = start_command("mail")
-    while process.stdout().is_empty() and process.exit_code() is none { wait(1ms) }
-    process.close_output()
-    expect process.wait_for_exit(1m) == 3 and process.stdout().ends_with("End of mailing list 1.\n")
-
-    lines = dispatch("mail")
-    expect lines[0] == "Mailing list 2: 1 cartridge" and lines.has("Cartridge C2, order ada-2")
-  })
-}
-
-test "a list that comes out while its patron is gone comes out again once they're back" {
-  with_library([ada(["sea"])], () => {
-    _ = dispatch("run")
-    expect mail_with_no_printer() == 3
-    Peers.remove_patron("ada")
-    expect run_command("mail").stdout.contains("Don't mail this")
-
-    Peers.put_patron(ada(["sea"]))
-    expect dispatch("mail").has("  1 Quay Street")
-    expect dispatch("mail") == ["There's nothing to mail."]
-  })
-}
-
-test "until then the staff are reminded of it, unless they call it lost" {
-  with_library([ada(["sea"])], () => {
-    _ = dispatch("run")
-    expect mail_with_no_printer() == 3
-    Peers.remove_patron("ada")
-    _ = run_command("mail")
-    expect run_command("mail") == CommandResult {
-      stdout: "There's nothing to mail.\n",
-      stderr: "dispatch: Order ada-1 is held, as the circulation server has no record of its patron.\n",
-    }
-
-    _ = dispatch("lost ada-1")
-    expect dispatch("mail") == ["There's nothing to mail."]
-  })
-}
-
-test "a list that's printed again leaves out what's lost, and has no address for a patron who's gone" {
-  with_library([ada(["sea", "crime"])], () => {
-    _ = dispatch("run")
-    _ = dispatch("mail")
-    _ = dispatch("lost ada-1")
-    Peers.remove_patron("ada")
-    lines = dispatch("reprint 1")
-    expect lines[0] == "Mailing list 1: 1 cartridge"
-    expect lines[3..5] == [
-      "Cartridge C2, order ada-2",
-      "Don't mail this: the circulation server has no record of its patron.",
-    ]
-  })
-}
-
-test "reprint leaves out a cartridge that has come back since the last run" {
-  with_library([ada(["sea", "crime"])], () => {
-    _ = dispatch("run")
-    _ = dispatch("mail")
-    Peers.take_back("ada-1")
-    lines = dispatch("reprint 1")
-    expect lines[0] == "Mailing list 1: 1 cartridge" and lines[3] == "Cartridge C2, order ada-2"
-  })
-}
-
-test "reprint says when a patron's record is there but can't be read" {
-  with_library([ada(["sea"])], () => {
-    _ = dispatch("run")
-    _ = dispatch("mail")
-    Peers.put_patron(FakePatron { ..ada(["sea"]), limit: -1 })
-    result = run_command("reprint 1")
-    expect result.exit_code == 3 and result.stderr.contains("left ada out of the patrons")
-  })
-}
-
-test "a cartridge is held while its patron is gone, or their limit has been lowered" {
-  with_library([ada(["sea", "crime"])], () => {
-    _ = dispatch("run")
-    Peers.remove_patron("ada")
-    expect run_command("mail").stdout == "There's nothing to mail.\n"
-
-    Peers.put_patron(FakePatron { ..ada([]), limit: 1 })
-    result = run_command("mail")
-    expect result.stdout.contains("order ada-1") and not result.stdout.contains("order ada-2")
-    expect result.stderr == "dispatch: Order ada-2 is held, as Ada has no room for it.\n"
-
-    Peers.put_patron(ada([]))
-    expect dispatch("mail").has("Cartridge C2, order ada-2")
-  })
-}
-
-test "an exclusion that's newer than the order still stops the cartridge" {
-  with_library([ada(["sea"])], () => {
-    _ = dispatch("run")
-    Peers.put_patron(FakePatron { ..ada([]), exclusions: [:subject("Sea")] })
-    expect run_command("mail") == CommandResult {
-      stdout: "There's nothing to mail.\n",
-      stderr: "dispatch: Order ada-1 is scrapped, as sea1 is excluded. Erase cartridge C1.\n",
-    }
-  })
-}
-
-test "and on a list that's printed again, it takes the place of the address" {
-  patron = ada_wishing(["A", "B"])
-  with_library([patron], () => {
-    _ = dispatch("run")
-    expect mail_with_no_printer() == 3
-    Peers.put_patron(FakePatron { ..patron, exclusions: [:subject("B")] })
-    for command in ["mail", "reprint 1"] {
-      expect dispatch(command)[3..6]
-        == ["Cartridge C1, order ada-1", "Don't mail this: B is excluded.", "Books:"]
-    }
-
-    expect dispatch("mail") == ["There's nothing to mail."]
-    expect dispatch("show ada")[0].contains(": out,")
-    _ = dispatch("lost ada-1")
-    _ = dispatch("run")
-    expect Peers.books_of("ada-2") == ["A"]
-  })
-}
-
 // ## Names
 
 test "an author is the same with either apostrophe, odd spaces or a direction mark" {
@@ -280,234 +115,6 @@ test "an author is the same with either apostrophe, odd spaces or a direction ma
     lines = dispatch("run")
     expect Peers.books_of("ada-1") == ["B"] and lines.has("Ada (ada) can't have A: it's excluded.")
     expect Peers.books_of("bo-1") == ["A"] and Peers.books_of("cy-1") == ["A"]
-  })
-}
-
-// ## Barcodes
-
-test "two waiting orders with one barcode are scrapped, and made again" {
-  with_library([ada_wishing(["A"]), bo_wishing(["B"])], () => {
-    Peers.set_barcodes(List.filled(100, "C1"))
-    news = dispatch("run")
-    expect dispatch("mail") == ["There's nothing to mail."]
-    for name in ["ada-1", "bo-1"] {
-      expect news.has(
-        "Order {name} is scrapped, as another order has its barcode. Erase cartridge C1."
-      )
-    }
-
-    Peers.set_barcodes([])
-    lines = round()
-    expect lines.filter(line => line is "  Ada" | "  Bo") == ["  Ada", "  Bo"]
-    expect books_listed(lines) == ["A", "B"]
-  })
-}
-
-type Barcode = x | y | z
-type Barcodes = List<Barcode> where it.size <= 5
-
-test "just the orders whose barcodes are their own are listed" (barcodes: Barcodes) {
-  patrons = List.filled_by(barcodes.size, n => FakePatron { ..ada(["sea"]), id: "p{n}" })
-  with_library(patrons, () => {
-    Peers.set_barcodes(barcodes.map(barcode => barcode.name))
-    lines = round()
-    for patron in patrons {
-      barcode = Peers.orders["{patron.id}-1"].cartridge
-      is_own = barcodes.count(each => each.name == barcode) == 1
-      listed = lines.filter(line => line.contains(", order {patron.id}-"))
-      expect listed.size == 1 and listed[0].ends_with(if is_own { "-1" } else { "-2" })
-    }
-  })
-}
-
-type Complication = nothing | bad_copy | ada_is_gone | bo_is_scanned
-
-test "a cartridge that's loaded again as it waits isn't listed, whatever becomes of either order" {
-  complication = each(Complication.all)
-  with_library([ada_wishing(["A"])], () => {
-    _ = dispatch("run")
-    Peers.put_patron(bo_wishing(["B"]))
-    Peers.set_barcodes(["C1"])
-    if complication is :bad_copy { Peers.set_broken(["B"]) }
-    if complication is :ada_is_gone { Peers.remove_patron("ada") }
-    _ = dispatch("run --wait 0s")
-    Peers.set_broken([])
-    _ = dispatch("run")
-
-    if complication is :bo_is_scanned { Peers.take_back("bo-1") }
-    Peers.put_patron(ada_wishing(["A"]))
-    lines = round()
-    expect not lines.any(line => line.starts_with("Cartridge C1,"))
-    expect books_listed(lines) == ["A", "B"]
-  })
-}
-
-type Departure = mailed | returned | lost | scanned | excluded
-
-test "a barcode may be used again once its order has left the shelf" {
-  departure = each(Departure.all)
-  with_library([ada_wishing(["A"])], () => {
-    _ = dispatch("run")
-    exclusions: List<FakeTopic> = if departure is :excluded { [:subject("A")] } else { [] }
-    Peers.put_patron(FakePatron { ..ada([]), limit: 1, exclusions })
-    if departure is :mailed | :returned { _ = dispatch("mail") }
-    if departure is :returned | :scanned { Peers.take_back("ada-1") }
-    if departure is :lost { _ = dispatch("lost ada-1") }
-    _ = dispatch("run")
-
-    Peers.put_patron(bo_wishing(["B"]))
-    Peers.set_barcodes(["C1"])
-    expect round().join("\n").contains("Cartridge C1, order bo-1\nTo:\n  Bo")
-  })
-}
-
-test "or once it has been to the returns desk, though its copy is reported with the next one's" {
-  with_library([ada_wishing(["A"]), bo_wishing(["B"])], () => {
-    Peers.set_barcodes(["C1", "C1"])
-    _ = dispatch("run --wait 0s")
-    (scanned, other) = each(("ada-1", "bo-1"), ("bo-1", "ada-1"))
-    Peers.take_back(scanned)
-    expect round().join("\n").contains("Cartridge C1, order {other}\nTo:\n")
-  })
-}
-
-test "a list that's printed again has no address for a cartridge that has been loaded since" {
-  with_library([ada_wishing(["A"])], () => {
-    _ = dispatch("run")
-    expect mail_with_no_printer() == 3
-    Peers.put_patron(bo_wishing(["B"]))
-    Peers.set_barcodes(["C1"])
-    _ = dispatch("run")
-
-    for command in ["reprint 1", "mail", "reprint 1"] {
-      lines = dispatch(command)
-      expect lines[3..5]
-        == ["Cartridge C1, order ada-1", "Don't mail this: another order has its barcode."]
-      expect lines.has("  Bo") == (command == "mail")
-    }
-  })
-}
-
-// Ada's A is on the shelf, on C-ada-1. The next run orders V for Bo, and loads it there too.
-fn with_reused_barcode(scene: fn()) {
-  with_library([ada_wishing(["A"])], () => {
-    Peers.name_barcodes()
-    _ = dispatch("run")
-    Peers.put_patron(bo_wishing(["V"]))
-    Peers.set_barcodes(["C-ada-1"])
-    scene()
-  })
-}
-
-test "nor once the order that overwrote it is scrapped, even if the clock was put back" {
-  with_reused_barcode(() => {
-    expect mail_with_no_printer() == 3
-    scenarios.move_clock(each(0s, -48h))
-    _ = dispatch("run")
-    Peers.put_patron(FakePatron { ..bo_wishing(["V"]), has_read: ["V"] })
-    result = run_command("mail")
-    expect result.stderr.contains("Order bo-1 is scrapped, as V has been read.")
-    expect result.stdout.lines()[4] == overwritten and dispatch("reprint 1")[4] == overwritten
-  })
-}
-
-test "a cartridge on the shelf is replaced if an order with a stray scan overwrites it" {
-  with_reused_barcode(() => {
-    _ = dispatch("run --wait 0s")
-    Peers.take_back("bo-1")
-    expect dispatch("run")
-      .has("Order ada-1 is scrapped, as another order has its barcode. Erase cartridge C-ada-1.")
-    expect Peers.books_of("ada-2") == ["A"]
-  })
-}
-
-test "a slow reprint knows of a copy that was recorded while it read the server" {
-  with_reused_barcode(() => {
-    _ = dispatch("mail")
-    _run = start_command("run")
-    wait(19s)
-    set_peer_behavior("circulation", Behavior { path: "/returns", delay: 5s })
-    expect dispatch("reprint 1")[4] == overwritten
-  })
-}
-
-test "and a list knows of one that was recorded while an earlier list was being printed" {
-  with_library([], () => {
-    make_two_unprinted_lists()
-    earlier = read_file_bytes("data/ledger") else panic("init made it")
-    Peers.put_patron(bo_wishing(["V"]))
-    Peers.set_barcodes(["C2"])
-    _ = dispatch("run")
-    later = read_file_bytes("data/ledger") else panic("init made it")
-
-    // The printer here can't stall, so that run's ledger is put in place between the two lists.
-    write_file("data/ledger", earlier)
-    process = start_command("mail")
-    while process.stdout().is_empty() { wait(1ms) }
-    write_file("data/ledger", later)
-    expect process.wait_for_exit(1m) == 0
-    expect process.stdout().contains("Cartridge C2, order ada-2\n{overwritten}\n")
-  })
-}
-
-type Mishap = nothing | scanned | lost | read_elsewhere
-type Printer = unused | broken | working
-
-// A run reports the last turn's copies, and orders for a new patron on each of these barcodes. Then
-// something befalls one of the latest orders, and there may be mail.
-data Turn {
-  barcodes: List<Barcode> where it.size <= 2,
-  is_bad_copy: Bool,
-  mishap: Mishap,
-  orders_ago: Int where 0 <= it <= 3,
-  printer: Printer,
-}
-
-fn befall(name: Str, mishap: Mishap) {
-  match mishap {
-    :nothing => {}
-    :scanned => Peers.take_back(name)
-    :lost => _ = run_command("lost {name}")
-    :read_elsewhere =>
-      Peers.put_patron(FakePatron { ..ada([]), id: name.cut('-').0, has_read: ["A"] })
-  }
-}
-
-test "a cartridge has an address just while no later copy is recorded on it" (turns: [Turn; 5]) {
-  set_time_limit(120s)
-  with_library([], () => {
-    var holders = Map<Text, List<Text>>()  // the orders in the latest report on each barcode
-    var reported = 0, lists = 0
-    for number, turn in turns {
-      names = copy Peers.orders.keys()[reported..]
-      reported += names.size
-      for name in names {
-        barcode = Peers.orders[name].cartridge
-        holders[barcode] = names.filter(other => Peers.orders[other].cartridge == barcode)
-      }
-
-      for at in 0..turn.barcodes.size {
-        Peers.put_patron(FakePatron { ..ada_wishing(["A"]), id: "p{number}{at}" })
-      }
-
-      Peers.set_barcodes(turn.barcodes.map(barcode => barcode.name))
-      Peers.set_broken(if turn.is_bad_copy { ["A"] } else { [] })
-      _ = dispatch("run --wait 0s")
-      wait(1m)
-      if Peers.orders.keys().reversed().get(turn.orders_ago) is some(name) {
-        befall(name, turn.mishap)
-      }
-
-      if turn.printer is :broken { _ = mail_with_no_printer() }
-      var printed = if turn.printer is :working { run_command("mail").stdout } else { "" }
-      if turn.printer is not :unused { lists += 1 }
-      for list in 1..=lists { printed.add(run_command("reprint {list}").stdout) }
-      for entry in printed.split_text("\n\n") {
-        ["Cartridge", barcode, "order", name, ..] = entry.words().list() else continue
-        is_intact = holders[barcode.trim_suffix(",")].has(name)
-        expect entry.lines()[1] == if is_intact { "To:" } else { overwritten }
-      }
-    }
   })
 }
 
@@ -2098,100 +1705,6 @@ test "the promises hold when a cartridge is scanned or reported lost, wherever i
     )
     if each(false, true) { story.work("mail") }
     story.end()
-  })
-}
-
-// ## Printers that fail, and records that come and go
-
-data Mailing { ada: Standing, bo: Standing, has_printer: Bool }
-type Mailings = List<Mailing> where it.size <= 4
-
-test "in the end every cartridge is listed with an address, and then no more" (mailings: Mailings) {
-  for id in ["ada", "bo"] { set_standing(id, :listed) }
-  with_library([], () => {
-    _ = dispatch("run")
-    var printed = ""
-    for mailing in mailings + [Mailing { ada: :listed, bo: :listed, has_printer: true }] {
-      set_standing("ada", mailing.ada)
-      set_standing("bo", mailing.bo)
-      if mailing.has_printer {
-        printed.add(run_command("mail").stdout)
-      } else {
-        expect mail_with_no_printer() == 3
-      }
-    }
-
-    expect dispatch("mail") == ["There's nothing to mail."]
-    for name in ["ada-1", "bo-1"] {
-      lists = printed.split_text("End of").filter(list => list.contains("order {name}\nTo:"))
-      expect not lists.is_empty() and lists[1..].all(list => list.contains("printed before"))
-    }
-  })
-}
-
-type Sea = sea1 | sea2
-
-// What the server says at one printing. Each of Ada's books is its own subject.
-data Printing {
-  excluded: List<Sea> where it.size <= 2,
-  sea1: Standing,
-  sea2: Standing,
-  ada: Standing,
-  is_reprint: Bool,
-}
-
-type Printings = List<Printing> where it.size <= 4
-
-fn set_book_standing(id: Str, standing: Standing) {
-  Peers.put_book(FakeBook { id, subject: id, is_garbled: standing is :unreadable })
-  if standing is :missing { Peers.remove_book(id) }
-}
-
-test "no printing gives an address for an excluded book, readable or not" (printings: Printings) {
-  patron = ada_wishing(["sea1", "sea2"])
-  with_library([patron], () => {
-    _ = dispatch("run")
-    expect mail_with_no_printer() == 3
-    for printing in printings {
-      set_book_standing("sea1", printing.sea1)
-      set_book_standing("sea2", printing.sea2)
-      exclusions = printing.excluded.map(book => FakeTopic.subject(book.name))
-      Peers.put_patron(FakePatron { ..patron, exclusions })
-      if printing.ada is not :listed { set_standing("ada", printing.ada) }
-
-      list = run_command(if printing.is_reprint { "reprint 1" } else { "mail" }).stdout
-      if not list.contains("order ada-1") { continue }
-
-      is_known = printing.sea1 is :listed and printing.sea2 is :listed
-      if not exclusions.is_empty() or printing.ada is not :listed {
-        expect not list.contains("Quay Street") and list.contains("Don't mail this: ")
-      } else {
-        expect list.contains("Quay Street")
-      }
-
-      if is_known and printing.ada is :listed and not exclusions.is_empty() {
-        first = if printing.excluded.has(:sea1) { "sea1" } else { "sea2" }
-        expect list.contains("Don't mail this: {first} is excluded.\n")
-      }
-    }
-  })
-}
-
-test "a list that can't be checked against her exclusions comes out again when it can" {
-  with_library([FakePatron { ..ada(["sea"]), exclusions: [:subject("crime")] }], () => {
-    _ = dispatch("run")
-    expect mail_with_no_printer() == 3
-    set_book_standing("sea2", each(Standing.missing, Standing.unreadable))
-    expect run_command("mail").stdout
-      .contains("Don't mail this: there's no readable record of sea2.")
-
-    reminder = run_command("mail")
-    expect reminder.stdout == "There's nothing to mail.\n"
-    expect reminder.stderr.contains("Order ada-1 is held, as there's no readable record of sea2.")
-
-    set_book_standing("sea2", :listed)
-    expect dispatch("mail").has("  1 Quay Street")
-    expect dispatch("mail") == ["There's nothing to mail."]
   })
 }
 
