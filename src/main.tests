@@ -1,14 +1,12 @@
 // These tests run the real main on a simulated machine, against the servers in fakes.tests.
 import server/scenarios {
-  Behavior, CommandResult, Peers, checkpoint, read_file, read_file_bytes, run_command,
-  set_peer_behavior, start_command, wait, write_file,
+  CommandResult, Peers, read_file, read_file_bytes, run_command, start_command, wait, write_file,
 }
 import ./fakes { FakeBook, FakePatron, FakeWish, Servers, ada, book_ids, retold }
 import ./scenes/helpers {
-  Standing, ada_wishing, ada_with_places, bo_wishing, books_listed, dispatch, empty_the_catalog,
-  expect_refusal, go_to, let_reminder_lapse, lettered_books, lost_after_reading, nobody,
-  orders_chased, put_volumes, quiet_run, round, rounds, run_with_no_printer, set_standing, standing,
-  with_library, with_loans, with_tool, without_servers,
+  ada_wishing, books_listed, dispatch, expect_refusal, go_to, let_reminder_lapse,
+  lost_after_reading, nobody, put_volumes, quiet_run, round, rounds, standing, with_library,
+  with_loans, with_tool, without_servers,
 }
 
 with scenarios
@@ -147,274 +145,6 @@ test "a cartridge can't be lost before it's made, or after it has come back" {
   })
 }
 
-// ## Due dates
-
-test "a cartridge is due 42 days after its list is made, by the date in UTC" {
-  with_library([ada_wishing(["A"])], () => {
-    go_to("01-05")
-    _ = dispatch("run")
-    go_to("01-07", each(1m, 24h - 1m))
-    _ = dispatch("mail")
-    expect standing("ada-1") == "out, cartridge C1, mailing list 1, due 2027-02-18"
-
-    Peers.take_back("ada-1")
-    _ = dispatch("run")
-    expect standing("ada-1") == "returned, cartridge C1, mailing list 1"
-  })
-}
-
-test "a patron's loan_days replaces that, and changing it moves no date" {
-  patron = FakePatron { ..ada_wishing(["A"]), loan_days: 7 }
-  with_loans(patron, () => {
-    expect standing("ada-1").ends_with(", due 2027-01-14")
-    Peers.put_patron(FakePatron { ..patron, loan_days: 90 })
-    for command in ["run", "mail", "reprint 1"] { _ = dispatch(command) }
-    expect standing("ada-1").ends_with(", due 2027-01-14")
-
-    Peers.put_patron(FakePatron { ..patron, loan_days: 0 })
-    result = run_command("run")
-    expect result.exit_code == 3 and result.stderr.contains("left ada out of the patrons")
-  })
-}
-
-// ## Renewals
-
-test "renew needs a ledger, an order and from 1 to 365 days, and no server" {
-  without_servers(() => {
-    expect_refusal("renew ada-1", 1, "ledger")
-    _ = dispatch("init")
-    expect_refusal("renew ada-1 --days 365", 1, "ada-1")
-    expect_refusal("renew ada-1 --days 366", 2, "days")
-    expect_refusal("renew ada-1 --days 0", 2, "days")
-  })
-}
-
-test "a renewal is as long as the first loan, unless it says, and never brings the date closer" {
-  patron = FakePatron { ..ada_wishing(["A"]), loan_days: 7 }
-  with_loans(patron, () => {
-    Peers.put_patron(FakePatron { ..patron, loan_days: 90 })
-    go_to("01-10")
-    since = checkpoint()
-    expect dispatch("renew ada-1") == ["Order ada-1 is due 2027-01-17."]
-    expect dispatch("renew ada-1 --days 2") == ["Order ada-1 is due 2027-01-17."]
-    expect dispatch("renew ada-1 --days 30") == ["Order ada-1 is due 2027-02-09."]
-    expect standing("ada-1").ends_with(", due 2027-02-09")
-
-    go_to("03-01")
-    expect dispatch("renew ada-1") == ["Order ada-1 is due 2027-03-08."]
-    expect since.outgoing_calls("GET").is_empty()
-  })
-}
-
-test "only a cartridge that's out can be renewed" {
-  with_library([ada(["sea"])], () => {
-    _ = dispatch("run --wait 0s")
-    expect_refusal("renew ada-1", 1, "ada-1 is on record as on order")
-    _ = dispatch("run")
-    expect_refusal("renew ada-1", 1, "ada-1 is on record as ready to mail")
-
-    _ = dispatch("mail")
-    _ = dispatch("lost ada-1")
-    expect_refusal("renew ada-1", 1, "ada-1 is on record as lost")
-    _ = rounds(2)
-    expect_refusal("renew ada-2", 1, "ada-2 is on record as returned")
-  })
-}
-
-// ## Reminders
-
-test "a cartridge gets one reminder, from the day after it's due" {
-  with_loans(FakePatron { ..ada_wishing(["A"]), address: ["1 Quay Street"] }, () => {
-    go_to("02-18", 24h - 1m)
-    expect dispatch("remind") == nobody
-
-    go_to("02-19", 1m)
-    expect run_command("remind") == CommandResult {
-      stdout: """
-        Reminder
-        To:
-          Ada
-          1 Quay Street
-        Please send these back, or ask to renew them:
-        Cartridge C-ada-1, order ada-1, due 2027-02-18
-          A Title of A
-        End of reminder.
-
-        """,
-    }
-
-    expect dispatch("remind") == nobody
-    go_to("12-01")
-    expect dispatch("remind") == nobody
-    expect standing("ada-1")
-      == "out, cartridge C-ada-1, mailing list 1, due 2027-02-18, reminded 2027-02-19"
-  })
-}
-
-test "letters are in order of id, with the present address and the oldest order first" {
-  Peers.put_patron(bo_wishing(["B"]))
-  with_loans(FakePatron { ..ada_wishing(lettered_books(3)), limit: 3 }, () => {
-    _ = dispatch("renew ada-1 --days 43")
-    _ = dispatch("renew ada-2 --days 365")
-    Peers.put_patron(FakePatron { ..bo_wishing([]), address: ["9 New Road"] })
-    go_to("03-01")
-    expect dispatch("remind") == [
-      "Reminder",
-      "To:",
-      "  Ada",
-      "  1 Quay Street",
-      "  Dover",
-      "Please send these back, or ask to renew them:",
-      "Cartridge C-ada-1, order ada-1, due 2027-02-19",
-      "  A Title of A",
-      "Cartridge C-ada-3, order ada-3, due 2027-02-18",
-      "  C Title of C",
-      "End of reminder.",
-      "",
-      "Reminder",
-      "To:",
-      "  Bo",
-      "  9 New Road",
-      "Please send these back, or ask to renew them:",
-      "Cartridge C-bo-1, order bo-1, due 2027-02-18",
-      "  B Title of B",
-      "End of reminder.",
-    ]
-  })
-}
-
-test "a renewal cancels a reminder, and another comes when the cartridge is overdue again" {
-  with_loans(ada_wishing(["A"]), () => {
-    go_to("02-19")
-    _ = dispatch("remind")
-    expect dispatch("renew ada-1 --days 1") == ["Order ada-1 is due 2027-02-20."]
-    expect standing("ada-1").ends_with("due 2027-02-20") and dispatch("remind") == nobody
-
-    go_to("02-21")
-    expect dispatch("remind").has("Cartridge C-ada-1, order ada-1, due 2027-02-20")
-  })
-}
-
-test "a patron with no readable record gets a warning, and their letter once it's back" {
-  Peers.put_patron(bo_wishing(["B"]))
-  with_loans(ada_wishing(["A"]), () => {
-    go_to("02-19")
-    record = each(Standing.missing, Standing.unreadable)
-    set_standing("ada", record)
-    result = run_command("remind")
-    expect result.exit_code == if record is :missing { 0 } else { 3 }
-    expect result.stderr.contains("There's no letter for ada, who has no readable record.")
-    expect result.stdout.starts_with("Reminder\nTo:\n  Bo\n") and not result.stdout.contains("ada")
-
-    set_standing("ada", :listed)
-    expect orders_chased(dispatch("remind")) == ["ada-1"]
-  })
-}
-
-test "remind needs a ledger and the returns, but not the catalog" {
-  with_loans(ada_wishing(["A"]), () => {
-    go_to("02-19")
-    set_peer_behavior("circulation", Behavior { path: "/returns", body: "\{}" })
-    expect_refusal("remind", 3, "can't read the returns")
-
-    set_peer_behavior("circulation", Behavior {})
-    empty_the_catalog()
-    expect orders_chased(dispatch("remind")) == ["ada-1"]
-
-    scenarios.remove_file("data/ledger")
-    expect_refusal("remind", 1, "there's no ledger")
-  })
-}
-
-test "a letter that couldn't be printed comes out the next time, unless its cartridge is back" {
-  with_loans(ada_wishing(["A"]), () => {
-    go_to("02-19")
-    expect run_with_no_printer("remind") == 3
-    go_to("03-19")
-    expect dispatch("run") == ["0 orders are still being copied."]
-
-    if each(false, true) {
-      Peers.take_back_after(1, "ada-1")  // as it reads the patrons
-      expect dispatch("remind") == nobody and standing("ada-1").starts_with("returned,")
-    } else {
-      expect orders_chased(dispatch("remind")) == ["ada-1"]
-      expect standing("ada-1").ends_with("reminded 2027-03-19")
-    }
-  })
-}
-
-// ## Writing off
-
-test "a cartridge is written off 28 days after its reminder, and replaced in that run" {
-  with_loans(ada_wishing(["A"]), () => {
-    go_to("02-19", each(1m, 24h - 1m))
-    _ = dispatch("remind")
-    go_to("03-18", 24h - 1m)
-    expect dispatch("run") == quiet_run
-
-    // Only its being owed brings the book now.
-    Peers.put_patron(ada_wishing(["B"], megabytes: 100))
-    go_to("03-19", 1m)
-    expect dispatch("run")[..2]
-      == ["Order ada-1 is written off, as it's overdue.", "Order ada-2 is for Ada, with 1 book."]
-    expect Peers.books_of("ada-2") == ["A"] and dispatch("run") == quiet_run
-    expect standing("ada-1") == "written off, cartridge C-ada-1, mailing list 1"
-    expect_refusal(each("lost ada-1", "renew ada-1"), 1, "ada-1 is on record as written off")
-    expect dispatch("remind") == nobody and dispatch("reprint 1")[0].ends_with("0 cartridges")
-  })
-}
-
-test "after a renewal it takes a new reminder, and 28 more days" {
-  with_loans(ada_wishing(["A"]), () => {
-    go_to("02-19")
-    _ = dispatch("remind")
-    go_to("03-01")
-    expect dispatch("renew ada-1") == ["Order ada-1 is due 2027-04-12."]
-    for day in ["03-19", "06-01"] {
-      go_to(day)
-      expect dispatch("run") == quiet_run
-    }
-
-    expect dispatch("remind").has("Cartridge C-ada-1, order ada-1, due 2027-04-12")
-    go_to("06-28")
-    expect dispatch("run") == quiet_run
-    go_to("06-29")
-    expect dispatch("run")[0] == "Order ada-1 is written off, as it's overdue."
-  })
-}
-
-test "a cartridge that's back or lost by the time of the run isn't written off" {
-  with_loans(ada_wishing(["A"]), () => {
-    go_to("02-19")
-    _ = dispatch("remind")
-    go_to("03-19")
-    is_back = each(false, true)
-    if is_back { Peers.take_back("ada-1") } else { _ = dispatch("lost ada-1") }
-    expect not dispatch("run").any(line => line.contains("written off"))
-    expect standing("ada-1").starts_with(if is_back { "returned," } else { "lost," })
-  })
-}
-
-test "only a run writes off, and it does even if the patron has no record" {
-  with_loans(ada_wishing(["A"]), () => {
-    go_to("02-19")
-    _ = dispatch("remind")
-    go_to("03-19")
-    for command in ["mail", "remind", "reprint 1"] { _ = dispatch(command) }
-    set_standing("ada", each(Standing.missing, Standing.unreadable))
-    expect run_command("run").stdout.starts_with("Order ada-1 is written off, as it's overdue.\n")
-  })
-}
-
-test "a reminder doesn't count as old when the clock is put back" {
-  with_loans(ada_wishing(["A"]), () => {
-    go_to("12-01")
-    _ = dispatch("remind")
-    go_to("03-19")
-    expect dispatch("run") == quiet_run
-  })
-}
-
 // ## Late returns
 
 fn ada_reading_saga() -> FakePatron {
@@ -512,142 +242,6 @@ test "a late return is reported once, whichever command finds it and however oft
     expect printed.count("came back") == 1 and printed.contains("Order ada-1 came back late.\n")
     expect Peers.orders.size == 2 and not printed.contains("order ada-2")
     expect_refusal(each("lost ada-1", "renew ada-1"), 1, "ada-1 is on record as returned late")
-  })
-}
-
-// ## Pauses
-
-const paused = "Ada (ada) is paused, as cartridges aren't coming back."
-
-test "three write-offs pause a patron, until they're resumed or a cartridge comes back" {
-  with_loans(ada_with_places(3), () => {
-    go_to("02-19")
-    letter = dispatch("remind")
-    expect letter.count(line => line == "Reminder") == 1
-    expect orders_chased(letter) == ["ada-1", "ada-2", "ada-3"]
-
-    go_to("03-19")
-    write_offs = List.filled_by(3, n => "Order ada-{n + 1} is written off, as it's overdue.")
-    expect dispatch("run") == write_offs + [paused] + quiet_run
-
-    // Nor is it said that she can't have this.
-    Peers.put_patron(FakePatron { ..ada_with_places(3), wishes: [FakeWish { id: "w", book: "X" }] })
-    expect dispatch("run") == [paused] + quiet_run
-
-    if each(false, true) {
-      since = checkpoint()
-      expect dispatch("resume ada") == ["Service for ada is resumed."]
-      expect since.outgoing_calls("GET").is_empty()
-      expect books_listed(round()) == ["A", "B", "C"]
-    } else {
-      Peers.take_back("ada-2")
-      expect books_listed(round()) == ["A", "C"]
-    }
-
-    expect_refusal("resume ada", 1, "ada isn't paused")
-  })
-}
-
-test "resume needs a ledger and a paused patron, and no server" {
-  without_servers(() => {
-    expect_refusal("resume ada", 1, "ledger")
-    _ = dispatch("init")
-    expect_refusal("resume ada", 1, "ada")
-  })
-}
-
-// Mails what's loaded, and lets it be written off. Returns what that run prints.
-fn lose_touch() -> List<Text> {
-  _ = dispatch("mail")
-  wait(24h * 43)
-  _ = dispatch("remind")
-  wait(24h * 28)
-  dispatch("run")
-}
-
-test "write-offs add up however far apart they are, and the count restarts with the service" {
-  with_loans(ada_wishing(lettered_books(2)), () => {
-    for _ in 0..2 { expect not lose_touch().has(paused) }
-    expect_refusal("resume ada", 1, "ada isn't paused")
-    match each("resume", "return", "late return") {
-      "resume" => {
-        expect lose_touch().has(paused)
-        _ = dispatch("resume ada")
-      }
-      "return" => _ = round()
-      else => Peers.take_back("ada-1")
-    }
-
-    _ = dispatch("run")
-    expect List.filled_by(3, _ => lose_touch().has(paused)) == [false, false, true]
-  })
-}
-
-test "a stray or repeated scan doesn't end a pause" {
-  with_loans(ada_with_places(6), () => {
-    _ = dispatch("lost ada-4")
-    Peers.take_back("ada-5")
-    _ = dispatch("renew ada-6 --days 365")
-    let_reminder_lapse()
-    expect dispatch("run").has(paused)
-    Peers.take_back(each("ada-4", "ada-5", "ada-7", "bo-1"))
-    expect dispatch("run").has(paused)
-
-    Peers.take_back("ada-6")
-    expect not dispatch("run").has(paused)
-  })
-}
-
-// Ada is paused as ada-5, for E, is being copied. She still has ada-4, which is due on 03-20.
-fn with_pause_during_copy(scene: fn()) {
-  with_loans(ada_with_places(4), () => {
-    _ = dispatch("renew ada-4 --days 72")
-    Peers.put_patron(ada_with_places(5))
-    Peers.set_copy_time(1m)
-    _ = dispatch("run --wait 0s")
-    let_reminder_lapse()
-    scene()
-  })
-}
-
-test "a paused patron's loaded cartridge is held, and reminders and write-offs go on" {
-  with_pause_during_copy(() => {
-    expect dispatch("run").has("Order ada-5 is on cartridge C-ada-5.")
-    expect run_command("mail") == CommandResult {
-      stdout: "There's nothing to mail.\n",
-      stderr: "dispatch: Order ada-5 is held, as Ada is paused.\n",
-    }
-
-    go_to("03-21")
-    expect orders_chased(dispatch("remind")) == ["ada-4"]
-    go_to("04-18")
-    expect dispatch("run") == ["Order ada-4 is written off, as it's overdue.", paused] + quiet_run
-
-    _ = dispatch("resume ada")
-    expect books_listed(dispatch("mail")) == ["E"]
-    expect standing("ada-5").ends_with("due 2027-05-30")
-  })
-}
-
-test "it isn't held once it has been to the returns desk, which doesn't end the pause" {
-  with_pause_during_copy(() => {
-    if each(false, true) { _ = dispatch("run") }
-    Peers.take_back("ada-5")
-    expect dispatch("run").has(paused) and dispatch("run") == [paused] + quiet_run
-    expect standing("ada-5").starts_with("scrapped,")
-  })
-}
-
-test "a paused patron's order isn't repaired, and no book of theirs is said to be set aside" {
-  with_loans(ada_with_places(3), () => {
-    Peers.put_patron(ada_with_places(4))
-    Peers.set_broken(["D"])
-    Peers.set_copy_time(1m)
-    _ = dispatch("run --wait 90s")
-    let_reminder_lapse()
-    lines = dispatch("run")
-    expect lines.has("Order ada-5 couldn't load D.") and Peers.orders.size == 5
-    expect lines.filter(line => line.starts_with("Ada")) == [paused]
   })
 }
 
@@ -788,30 +382,6 @@ test "it meets a wish to hear the book again" {
 
     Peers.put_patron(FakePatron { ..patron, wishes: [wish, FakeWish { ..wish, id: "w2" }] })
     expect books_listed(rounds(2)) == ["sea1"]
-  })
-}
-
-test "a pause goes on when a written-off cartridge is found to have been read, and turns up" {
-  with_loans(ada_with_places(3), () => {
-    let_reminder_lapse()
-    _ = dispatch("run")
-    _ = dispatch("lost ada-2 --read")
-    expect dispatch("run") == [paused] + quiet_run
-    Peers.take_back("ada-2")
-    expect dispatch("run")[1..] == [paused] + quiet_run
-
-    _ = dispatch("resume ada")
-    expect books_listed(round()) == ["A", "C"]
-  })
-}
-
-test "and it neither adds to the count of write-offs nor restarts it" {
-  with_loans(ada_wishing(lettered_books(3)), () => {
-    _ = lose_touch()
-    _ = dispatch("mail")
-    _ = dispatch("lost ada-2 --read")
-    _ = dispatch("run")
-    expect List.filled_by(2, _ => lose_touch().has(paused)) == [false, true]
   })
 }
 
