@@ -11,41 +11,62 @@ with scenarios
 
 with Peers = Servers()
 
-fn ada_reading_saga() -> FakePatron {
-  FakePatron { ..ada([]), tastes: [:series("saga")], limit: 1 }
+table Way            | words: Str {
+  returned_late      | "returned late"
+  lost_after_reading | "lost after reading"
 }
 
-test "a late return is read, and its loaded replacement is scrapped" {
+// The next run replaces ada-1.
+fn go_missing(way: Way) {
+  if way is :returned_late { let_reminder_lapse() } else { _ = dispatch("lost ada-1") }
+}
+
+// Returns what the next command has to say of that.
+fn turn_out_read(way: Way) -> List<Text> {
+  if way is :returned_late {
+    Peers.take_back("ada-1")
+    return ["Order ada-1 came back late."]
+  }
+
+  _ = dispatch("lost ada-1 --read")
+  []
+}
+
+// Ada gets saga1 first, for her taste or for a wish.
+fn ada_reading_saga() -> FakePatron {
+  each(FakePatron { ..ada([]), tastes: [:series("saga")], limit: 1 }, ada_wishing(["saga1"]))
+}
+
+test "once a missing cartridge is read after all, its loaded replacement is scrapped" {
+  way = each(Way.all)
   with_loans(ada_reading_saga(), () => {
-    let_reminder_lapse()
+    go_missing(way)
     _ = dispatch("run")
     expect Peers.books_of("ada-2") == ["saga1"]
 
-    Peers.take_back("ada-1")
+    news = turn_out_read(way)
+      + ["Order ada-2 is scrapped, as saga1 would be a second copy. Erase cartridge C-ada-2."]
     expect run_command("mail") == CommandResult {
       stdout: "There's nothing to mail.\n",
-      stderr: """
-        dispatch: Order ada-1 came back late.
-        dispatch: Order ada-2 is scrapped, as saga1 would be a second copy. Erase cartridge C-ada-2.
-
-        """,
+      stderr: news.map(line => "dispatch: {line}\n").join(""),
     }
 
-    // The series goes on, though she no longer has a taste for it.
-    Peers.put_patron(ada_wishing([], megabytes: 100))
+    // The series goes on, even if she no longer has a taste for it.
+    if each(false, true) { Peers.put_patron(ada_wishing([], megabytes: 100)) }
     _ = dispatch("run")
     expect Peers.books_of("ada-3") == ["saga2"]
-    expect standing("ada-1") == "returned late, cartridge C-ada-1, mailing list 1"
+    expect standing("ada-1") == "{way.words}, cartridge C-ada-1, mailing list 1"
   })
 }
 
-test "a replacement that's listed stays out, and isn't replaced in its turn" {
+test "a needless replacement that's listed stays out, and isn't replaced in its turn" {
+  way = each(Way.all)
   with_loans(ada_reading_saga(), () => {
-    let_reminder_lapse()
+    go_missing(way)
     _ = dispatch("run")
     _ = dispatch("mail")
-    Peers.take_back("ada-1")
-    expect dispatch("run") == ["Order ada-1 came back late."] + quiet_run
+    news = turn_out_read(way)
+    expect dispatch("run") == news + quiet_run
     expect standing("ada-2").starts_with("out,")
 
     _ = dispatch("lost ada-2")
@@ -54,9 +75,10 @@ test "a replacement that's listed stays out, and isn't replaced in its turn" {
   })
 }
 
-test "one that's being copied is scrapped once it's loaded, and its other books come again" {
+test "a needless replacement that's being copied is scrapped and repaired by the run that loads it" {
+  way = each(Way.all)
   with_loans(ada_wishing(["saga1"]), () => {
-    let_reminder_lapse()
+    go_missing(way)
     Peers.put_patron(ada_wishing(["B"], megabytes: 200))
     is_retold = each(false, true)
     if is_retold {
@@ -68,23 +90,30 @@ test "one that's being copied is scrapped once it's loaded, and its other books 
     _ = dispatch("run --wait 0s")
     expect Peers.books_of("ada-2") == [if is_retold { "retold1" } else { "saga1" }, "B"]
 
-    Peers.take_back("ada-1")
+    _ = turn_out_read(way)
     _ = dispatch("run")
     expect standing("ada-2").starts_with("scrapped,")
     expect books_listed(dispatch("mail")) == ["B", "saga2"]
   })
 }
 
-test "a late return meets a wish to hear the book again" {
+test "a cartridge that's read after all meets a wish to hear its book again" {
+  way = each(Way.all)
+  (is_missing, is_replaced) = each((false, false), (true, false), (true, true))
   wish = FakeWish { id: "w1", book: "sea1", again: true }
-  with_loans(FakePatron { ..ada([]), limit: 1, wishes: [wish], has_read: ["sea1"] }, () => {
-    let_reminder_lapse()
-    _ = dispatch("run")
-    expect Peers.books_of("ada-2") == ["sea1"]
-    Peers.take_back("ada-1")
-    expect books_listed(round()).is_empty() and Peers.orders.size == 2
+  patron = FakePatron { ..ada([]), limit: 1, wishes: [wish], has_read: ["sea1"] }
+  with_loans(patron, () => {
+    if is_missing { go_missing(way) }
+    if is_replaced {
+      _ = dispatch("run")
+      expect Peers.books_of("ada-2") == ["sea1"]
+    }
 
-    Peers.put_patron(FakePatron { ..ada([]), wishes: [wish, FakeWish { ..wish, id: "w2" }] })
+    _ = turn_out_read(way)
+    expect books_listed(round()).is_empty() and Peers.orders.size == if is_replaced { 2 } else { 1 }
+
+    wishes: List<FakeWish> = [wish, FakeWish { ..wish, id: "w2" }]
+    Peers.put_patron(FakePatron { ..each(patron, ada([])), wishes })
     expect books_listed(rounds(2)) == ["sea1"]
   })
 }
@@ -109,7 +138,7 @@ test "a late return is reported once, whichever command finds it and however oft
   })
 }
 
-test "it's reported once, whichever command finds the scan" {
+test "a scan of a cartridge that's lost after reading is reported once, by whichever command" {
   with_loans(ada_wishing(["A"]), () => {
     _ = dispatch("lost ada-1 --read")
     Peers.take_back("ada-1")
@@ -122,71 +151,5 @@ test "it's reported once, whichever command finds the scan" {
     }
 
     expect printed.count("ada-1 came back, but stays on record as lost after reading.\n") == 1
-  })
-}
-
-test "its loaded replacement is scrapped" {
-  with_loans(ada_wishing(["saga1"]), () => {
-    _ = dispatch("lost ada-1")
-    _ = dispatch("run")
-    expect Peers.books_of("ada-2") == ["saga1"]
-
-    _ = dispatch("lost ada-1 --read")
-    expect run_command("mail") == CommandResult {
-      stdout: "There's nothing to mail.\n",
-      stderr: """
-        dispatch: Order ada-2 is scrapped, as saga1 would be a second copy. Erase cartridge C-ada-2.
-
-        """,
-    }
-
-    _ = dispatch("run")
-    expect Peers.books_of("ada-3") == ["saga2"]
-  })
-}
-
-test "its listed replacement stays out, and isn't replaced in its turn" {
-  with_loans(ada_wishing(["saga1"]), () => {
-    for command in ["lost ada-1", "run", "mail", "lost ada-1 --read"] { _ = dispatch(command) }
-    expect dispatch("run") == quiet_run and standing("ada-2").starts_with("out,")
-
-    _ = dispatch("lost ada-2")
-    _ = dispatch("run")
-    expect Peers.books_of("ada-3") == ["saga2"]
-  })
-}
-
-test "a replacement that's still being copied is scrapped and repaired by the run that loads it" {
-  with_loans(ada_wishing(["saga1"]), () => {
-    _ = dispatch("lost ada-1")
-    Peers.put_patron(ada_wishing(["B"], megabytes: 200))
-    is_retold = each(false, true)
-    if is_retold {
-      Peers.remove_book("saga1")
-      Peers.put_book(retold(1))
-    }
-
-    Peers.set_copy_time(1m)
-    _ = dispatch("run --wait 0s")
-    expect Peers.books_of("ada-2") == [if is_retold { "retold1" } else { "saga1" }, "B"]
-
-    _ = dispatch("lost ada-1 --read")
-    _ = dispatch("run")
-    expect standing("ada-2").starts_with("scrapped,")
-    expect books_listed(dispatch("mail")) == ["B", "saga2"]
-  })
-}
-
-test "it meets a wish to hear the book again" {
-  wish = FakeWish { id: "w1", book: "sea1", again: true }
-  patron = FakePatron { ..ada([]), limit: 1, wishes: [wish], has_read: ["sea1"] }
-  with_loans(patron, () => {
-    if each(false, true) { _ = dispatch("lost ada-1") }
-    _ = dispatch("lost ada-1 --read")
-    _ = dispatch("run")
-    expect Peers.orders.size == 1
-
-    Peers.put_patron(FakePatron { ..patron, wishes: [wish, FakeWish { ..wish, id: "w2" }] })
-    expect books_listed(rounds(2)) == ["sea1"]
   })
 }
