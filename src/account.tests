@@ -50,7 +50,7 @@ test "a cartridge that comes back unmailed doesn't count as read" {
   expect account.orders[0].stage is :scrapped
 }
 
-test "one that comes back before its copy is reported keeps its place until then" {
+test "a cartridge that comes back before its copy is reported keeps its place until then" {
   var account = with_order(["sea1"])
   expect account.record_return(0) and account.open_count() == 1
   expect account.record_copy(0, "C1", ["sea1"], 1, now) and account.orders[0].stage is :scrapped

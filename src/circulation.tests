@@ -18,7 +18,7 @@ fn library_from(pages: [Text]) -> Library {
   with Http = edit http { server.library() }
 }
 
-test "it reads every page, and compares names without regard to case" {
+test "every page is read, and names are compared without regard to case" {
   library = library_from([page([], next: "2"), page([dune]), page([ada])])
   book = library.catalog.books["b1"]
   expect library.problems.is_empty()

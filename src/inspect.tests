@@ -19,7 +19,7 @@ test "a cartridge may lack any book but an unread earlier volume" {
   expect flaw_in(["saga2", "saga1"]) == :out_of_order("saga2")
 }
 
-test "what has changed since the order counts" {
+test "an inspection goes by what has changed since the order" {
   expect flaw_in(["sea1"], Patron { ..ada(), exclusions: [:subject("sea")] }) == :excluded("sea1")
   expect flaw_in(["sea1"], Patron { ..ada(), has_read: ["sea1"] }) == :already_read("sea1")
   expect flaw_in(["deleted"]) == :unknown("deleted")

@@ -94,7 +94,7 @@ test "a book that fails whole orders is found and set aside, and the others are 
   })
 }
 
-test "so is a book for which the duplicator refuses orders with 422" {
+test "a book whose orders are refused with 422 is found and set aside, and the others are mailed" {
   bad = each("A", "B", "C")
   with_library([ada_wishing(lettered_books(3))], () => {
     Peers.refuse(bad, 422)
@@ -237,7 +237,7 @@ test "a slow reader gets the good recording of an earlier volume" {
   })
 }
 
-test "but a wish for the bad one alone is tried each time" {
+test "a slow reader's wish for just the bad recording is tried each time" {
   with_bad_first_volume(["S1a"], () => {
     _ = fortnights(5)
     expect Peers.orders.values().map(order => order.books.join(" "))
@@ -245,7 +245,7 @@ test "but a wish for the bad one alone is tried each time" {
   })
 }
 
-test "unless it would again take the room of a book that she's waiting for" {
+test "a weekly try waits if it would again take the room of an awaited book" {
   Peers.put_book(FakeBook { id: "B", subject: "B", megabytes: 200 })
   with_bad_first_volume(["S1a", "B"], () => {
     expect fortnights(4) == [["T0"], ["T1"], ["B", "T2"], ["T3"]]

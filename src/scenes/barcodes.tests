@@ -112,7 +112,7 @@ test "a barcode may be used again once its order has left the shelf" {
   })
 }
 
-test "or once it has been to the returns desk, though its copy is reported with the next one's" {
+test "an order with a stray scan leaves its barcode to another that's reported with it" {
   with_library([ada_wishing(["A"]), bo_wishing(["B"])], () => {
     Peers.set_barcodes(["C1", "C1"])
     _ = dispatch("run --wait 0s")
@@ -141,7 +141,7 @@ test "a list that's printed again has no address for a cartridge that has been l
   })
 }
 
-test "nor once the order that overwrote it is scrapped, even if the clock was put back" {
+test "an overwritten cartridge has no address once the later order is scrapped, whatever the clock" {
   with_reused_barcode(() => {
     expect mail_with_no_printer() == 3
     scenarios.move_clock(each(0s, -48h))
@@ -163,7 +163,7 @@ test "a slow reprint knows of a copy that was recorded while it read the server"
   })
 }
 
-test "and a list knows of one that was recorded while an earlier list was being printed" {
+test "a list knows of a copy that was recorded while an earlier list was being printed" {
   with_library([], () => {
     make_two_unprinted_lists()
     earlier = read_file_bytes("data/ledger") else panic("init made it")

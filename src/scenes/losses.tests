@@ -110,7 +110,7 @@ test "plain lost doesn't promise a book that has been read" {
   })
 }
 
-test "unless she had asked for it again" {
+test "plain lost promises a book that has been read, if she had asked for it again" {
   with_library([ada_wishing(["A"], megabytes: 200)], () => {
     _ = round()
     wish = FakeWish { id: "w2", book: "A", again: true }
@@ -183,7 +183,7 @@ test "a cartridge that's lost after reading frees its place, and is neither chas
   })
 }
 
-test "nor is it written off, if it's had its reminder" {
+test "a cartridge that's lost after reading isn't written off, though it's had its reminder" {
   with_loans(ada_wishing(["A"]), () => {
     let_reminder_lapse()
     _ = dispatch("lost ada-1 --read")
@@ -192,7 +192,7 @@ test "nor is it written off, if it's had its reminder" {
   })
 }
 
-test "it begins its series, and if it's scanned after all, the staff are only told" {
+test "a cartridge that's lost after reading begins its series, and a scan of it is only reported" {
   with_loans(ada_wishing(["saga1"]), () => {
     _ = dispatch("lost ada-1 --read")
     _ = dispatch("run")
@@ -230,7 +230,7 @@ test "a cartridge that's back isn't lost after reading, though no command has re
   })
 }
 
-test "nor is one that was never mailed, and she still gets its books before the next volume" {
+test "a cartridge that was never mailed isn't lost after reading, so its books still come" {
   with_library([ada_wishing(["saga1"])], () => {
     expect_refusal("lost ada-1 --read", 1, "there's no order ada-1")
     _ = dispatch("run --wait 0s")

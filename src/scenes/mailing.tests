@@ -77,7 +77,7 @@ test "a list that couldn't be printed comes out the next time" {
   })
 }
 
-test "so does a second list, if the printer stops after the first" {
+test "if the printer stops after one list, the second comes out the next time" {
   with_library([], () => {
     make_two_unprinted_lists()
     process = start_command("mail")
@@ -140,7 +140,7 @@ test "a list that comes out while its patron is gone comes out again once they'r
   })
 }
 
-test "until then the staff are reminded of it, unless they call it lost" {
+test "the staff are reminded of a listed cartridge whose patron is gone, until they call it lost" {
   with_library([ada(["sea"])], () => {
     _ = dispatch("run")
     expect mail_with_no_printer() == 3
@@ -184,7 +184,7 @@ test "in the end every cartridge is listed with an address, and then no more" (m
 
 // ## Exclusions that are newer than a list
 
-test "and on a list that's printed again, it takes the place of the address" {
+test "on a list that's printed again, a newer exclusion takes the place of the address" {
   patron = ada_wishing(["A", "B"])
   with_library([patron], () => {
     _ = dispatch("run")

@@ -82,7 +82,7 @@ test "a duplicator that's down isn't called for every order, and none is lost" {
   })
 }
 
-test "nor is one that's overloaded, hangs or can't be reached" {
+test "a duplicator that's overloaded, hangs or can't be reached isn't called for every order" {
   with_library(List.filled_by(33, n => FakePatron { ..ada(["sea"]), id: "p{n}" }), () => {
     set_peer("duplication", each(:status(429), :status(503), :stall, :drop, :down))
     result = run_command("run")

@@ -29,7 +29,7 @@ test "a cartridge is due 42 days after its list is made, by the date in UTC" {
   })
 }
 
-test "a patron's loan_days replaces that, and changing it moves no date" {
+test "a patron's loan_days sets the due date, and changing it later moves no date" {
   patron = FakePatron { ..ada_wishing(["A"]), loan_days: 7 }
   with_loans(patron, () => {
     expect standing("ada-1").ends_with(", due 2027-01-14")
@@ -230,7 +230,7 @@ test "a cartridge is written off 28 days after its reminder, and replaced in tha
   })
 }
 
-test "after a renewal it takes a new reminder, and 28 more days" {
+test "after a renewal, a write-off takes a new reminder and 28 more days" {
   with_loans(ada_wishing(["A"]), () => {
     go_to("02-19")
     _ = dispatch("remind")

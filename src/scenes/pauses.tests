@@ -122,7 +122,7 @@ test "a paused patron's loaded cartridge is held, and reminders and write-offs g
   })
 }
 
-test "it isn't held once it has been to the returns desk, which doesn't end the pause" {
+test "a stray scan scraps a paused patron's unmailed cartridge, and doesn't end the pause" {
   with_pause_during_copy(() => {
     if each(false, true) { _ = dispatch("run") }
     Peers.take_back("ada-5")
@@ -158,7 +158,7 @@ test "a pause goes on when a written-off cartridge is found to have been read, a
   })
 }
 
-test "and it neither adds to the count of write-offs nor restarts it" {
+test "a loss after reading neither adds to the count of write-offs nor restarts it" {
   with_loans(ada_wishing(lettered_books(3)), () => {
     _ = lose_touch()
     _ = dispatch("mail")

@@ -220,14 +220,14 @@ test "a recording that has left the catalog follows its renamed series, and that
   })
 }
 
-test "it stays as noted if only a part of its series is renamed" {
+test "a recording that has left the catalog stays as noted if only a part of its series is renamed" {
   with_barset(true, () => {
     put_volumes("Barsetshire", [("S3", 3)])
     expect checks_from("run") == [check_s1a] and Peers.orders.size == 2
   })
 }
 
-test "it follows a renumbering, so a prequel isn't skipped" {
+test "a recording that has left the catalog follows a renumbering, so a prequel isn't skipped" {
   put_volumes("Barset", [("S1a", 1), ("S2", 2)])
   with_library([ada_wishing(["S1a"], megabytes: 100)], () => {
     _ = round()
@@ -239,7 +239,7 @@ test "it follows a renumbering, so a prequel isn't skipped" {
   })
 }
 
-test "listing it again as withdrawn puts it right" {
+test "listing a recording again as withdrawn puts its volume right" {
   with_barset(true, () => {
     put_volumes("Barsetshire", [("S1b", 1), ("S2", 2), ("N", 3), ("S3", 4)])
     expect checks_from("mail") == [check_s1a]
@@ -248,7 +248,7 @@ test "listing it again as withdrawn puts it right" {
   })
 }
 
-test "a repair notes a renaming too" {
+test "a repair notes that a series has been renamed" {
   with_barset(true, () => {
     Peers.set_jams(1)
     result = run_during(() => rename_series("Barset", "Barsetshire"))

@@ -21,7 +21,7 @@ test "a failed order is made again in the same run" {
   })
 }
 
-test "it has the same books, though another taste would lead a new order" {
+test "a repair has the same books, though another taste would lead a new order" {
   with_library([FakePatron { ..ada(["crime", "sea", "saga"]), limit: 1 }], () => {
     Peers.set_jams(1)
     _ = dispatch("run")
@@ -162,7 +162,7 @@ test "a run reads the records again only for a repair, and tells of a bad one on
   })
 }
 
-test "so does a repair" {
+test "a repair takes an empty catalog as it does one that can't be read" {
   with_library([ada(["sea", "crime"])], () => {
     Peers.set_jams(1)
     result = run_during(empty_the_catalog)

@@ -68,7 +68,7 @@ test "a cartridge that's scanned as a return before it's mailed is made again" {
   })
 }
 
-test "so is one that's scanned before a run has heard that it's loaded" {
+test "a cartridge that's scanned before a run has heard that it's loaded is made again" {
   with_library([FakePatron { ..ada(["sea"]), limit: 1 }], () => {
     _ = dispatch("run --wait 0s")
     wait(1m)
@@ -82,7 +82,7 @@ test "so is one that's scanned before a run has heard that it's loaded" {
   })
 }
 
-test "so is one that's scanned while mail is reading the catalog" {
+test "a cartridge that's scanned while mail is reading the catalog is made again" {
   with_library([ada(["saga"])], () => {
     _ = dispatch("run")
     Peers.take_back_after(1, "ada-1")
