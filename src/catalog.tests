@@ -40,7 +40,7 @@ fn noted_after(first: [Book], second: [Book]) -> (Map<BookId, Volume>, List<Book
   (known, to_check)
 }
 
-test "it doesn't follow its series to a number that a volume can't have" {
+test "a book that has left doesn't follow its series to a number that a volume can't have" {
   (left, moved_to) = each((1, 1), (Int.max_value(), 3))
   (known, to_check) = noted_after(
     [volume("saga", left), volume("saga", 2)],

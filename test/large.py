@@ -4,9 +4,8 @@
 import os
 import random
 import re
-import time
 
-from servers import Library, serve
+from servers import Library, serve, timing
 
 BOOKS, PATRONS, ROUNDS = 100_000, int(os.environ.get("PATRONS", 2000)), int(os.environ.get("ROUNDS", 3))
 rng = random.Random(1)
@@ -32,14 +31,7 @@ patrons = [
 library = Library(rng.sample(books, BOOKS), patrons)
 library.broken = {book["id"] for book in rng.sample(books, BOOKS // 100)}
 dispatch = serve(library)
-
-
-def timed(command):
-    start = time.monotonic()
-    output = dispatch(command)
-    print(f"{command}: {time.monotonic() - start:.1f} s", flush=True)
-    return output
-
+timed = timing(dispatch)
 
 dispatch("init")
 finished = [set(patron["has_read"]) for patron in patrons]

@@ -3,10 +3,9 @@
 # To try a larger one by hand, set PATRONS.
 import os
 import re
-import time
 import zlib
 
-from servers import Library, serve
+from servers import Library, serve, timing
 
 BOOKS, PATRONS = 100_000, int(os.environ.get("PATRONS", 2000))
 
@@ -23,13 +22,7 @@ patrons = [
 ]
 library = Library(books, patrons)
 dispatch = serve(library)
-
-
-def timed(command, *arguments):
-    start = time.monotonic()
-    output = dispatch(command, *arguments)
-    print(f"{command}: {time.monotonic() - start:.1f} s", flush=True)
-    return output
+timed = timing(dispatch)
 
 
 def age_loans(days):

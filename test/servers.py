@@ -4,6 +4,7 @@ import json
 import os
 import subprocess
 import threading
+import time
 import urllib.parse
 
 PAGE = 1000
@@ -79,3 +80,15 @@ def serve(library):
         return result.stdout
 
     return dispatch
+
+
+def timing(dispatch):
+    """Returns a function like `dispatch` that also prints how long each command took."""
+
+    def timed(command, *arguments):
+        start = time.monotonic()
+        output = dispatch(command, *arguments)
+        print(f"{command}: {time.monotonic() - start:.1f} s", flush=True)
+        return output
+
+    return timed
