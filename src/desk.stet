@@ -2,7 +2,7 @@
 import printf
 import time { Date }
 import ./account { Account }
-import ./barcodes { LatestCopies }
+import ./barcodes
 import ./catalog { BookId, Catalog }
 import ./choose
 import ./circulation { Library, Return }
@@ -127,36 +127,17 @@ pub fn may_be_needless(ledger: Ledger, id: OrderId) -> Bool {
   false
 }
 
-// Returns the orders that are on the shelf, or on their way there.
-pub fn waiting_orders(ledger: Ledger) -> List<OrderId> {
-  ledger.orders_where(order => order.stage is :ordered | :ready)
-}
-
-// Scraps the loaded cartridges that have been overwritten, or that more than one waiting order
-// names, as nobody knows which books those hold. Returns their orders. `waiting` dates from before
-// any new copies were recorded, since even a copy that was scrapped at once may have overwritten
-// another in its batch.
-pub fn scrap_shared(edit ledger: Ledger, waiting: [OrderId], edit news: Text) -> List<OrderId> {
+// Scraps the loaded cartridges whose barcodes have been used again, and returns their orders.
+pub fn scrap_doubtful(edit ledger: Ledger, edit news: Text) -> List<OrderId> {
   claim keeps_every_history(old ledger, ledger)
 
-  var uses_of = Map<Text, Int>()
-  for id in waiting {
-    order = ledger.order(id)
-    if order.cartridge is some(barcode) and not order.came_back_early { uses_of.increment(barcode) }
-  }
-
-  latest = LatestCopies(ledger)
-  scrapped = waiting.filter(id => {
-    order = ledger.order(id)
-    order.stage is :ready and (uses_of[order.barcode()] > 1 or latest.have_overwritten(order))
-  })
-
+  scrapped = barcodes.doubtful_on_shelf(ledger)
   for id in scrapped {
     invariant keeps_every_history(old ledger, ledger)
 
     edit account = ledger.accounts[id.patron]
     account.scrap(id.at)
-    news.add(scrap_notice(id, account, "another order has its barcode"))
+    news.add(scrap_notice(id, account, barcodes.reason))
   }
 
   scrapped
@@ -203,11 +184,29 @@ pub fn jobs(ledger: Ledger) -> List<Job> {
   ids.map(id => Job { id, books: ledger.order(id).books() })
 }
 
-// The report joins the ledger's latest batch.
-pub fn record_progress(
+// Records what one round of polling found, as a new batch.
+pub fn record_reports(
+  edit ledger: Ledger,
+  reports: [(OrderId, Progress)],
+  now: Moment,
+  edit news: Text,
+) {
+  claim keeps_every_history(old ledger, ledger)
+
+  batch = ledger.batches + 1
+  ledger.batches = batch
+  for (id, progress) in reports {
+    invariant keeps_every_history(old ledger, ledger)
+
+    record_report(edit ledger, id, progress, batch, now, edit news)
+  }
+}
+
+fn record_report(
   edit ledger: Ledger,
   id: OrderId,
   progress: Progress,
+  batch: Size,
   now: Moment,
   edit news: Text,
 ) {
@@ -223,7 +222,7 @@ pub fn record_progress(
     :failed => if account.record_failure(id.at, now) { news.add("Order {id.name()} failed.\n") }
     :done(made) => {
       loaded = made.loaded.map(book => BookId(book))
-      if not account.record_copy(id.at, made.cartridge, loaded, ledger.batches, now) { return }
+      if not account.record_copy(id.at, made.cartridge, loaded, batch, now) { return }
 
       order = account.orders[id.at]
       for book in order.not_loaded { news.add("Order {id.name()} couldn't load {book}.\n") }

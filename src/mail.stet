@@ -1,7 +1,7 @@
 // The command `mail`: it puts the loaded cartridges on a numbered list, and prints that.
 import time { Date }
 import ./account { Account, Order }
-import ./barcodes { LatestCopies }
+import ./barcodes
 import ./catalog { BookId }
 import ./circulation { Circulation, Library }
 import ./desk
@@ -34,7 +34,7 @@ pub fn mail(folder: Path, server: Circulation) {
   var news = "", new_list: Size? = none
   var saved = ledger.change(folder, (edit latest) => {
     desk.note_volumes(edit latest, edit library.catalog, edit news)
-    _ = desk.scrap_shared(edit latest, desk.waiting_orders(latest), edit news)
+    _ = desk.scrap_doubtful(edit latest, edit news)  // Only an older ledger has any.
     desk.record_returns(edit latest, returns, edit news)
     new_list = make_list(edit latest, library, time.date(Clock.now()), edit news)
   })
@@ -182,21 +182,6 @@ fn still_out(saved: Ledger, list: Size) -> List<OrderId> {
   saved.orders_where(order => order.stage is :mailed and order.mailing_list == list)
 }
 
-// Returns the barcodes that more than one order has, among those on this list, on a later one or on
-// the shelf. The oldest ledgers don't say which of those was loaded last.
-fn barcodes_shared(saved: Ledger, list: Size) -> Set<Text> {
-  ids = saved.orders_where(
-    order => order.stage is :ready or (order.mailing_list is some(its) and its >= list)
-  )
-  var seen = Set<Text>(), shared = Set<Text>()
-  for id in ids {
-    barcode = saved.order(id).barcode()
-    if not seen.add(barcode) { shared.add(barcode) }
-  }
-
-  shared
-}
-
 // A list has only the cartridges that are still out, and each patron's present address.
 fn list_text(saved: Ledger, library: Library, list: Size, is_repeat: Bool) -> Text {
   claim before destination(_, _, order, is_reloaded) {
@@ -204,8 +189,7 @@ fn list_text(saved: Ledger, library: Library, list: Size, is_repeat: Bool) -> Te
   }
 
   ids = still_out(saved, list)
-  latest = LatestCopies(saved)
-  shared = barcodes_shared(saved, list)
+  check = barcodes.ListCheck(saved, list)
   var text = "Mailing list {list}: {ids.size.with_noun("cartridge", "cartridges")}\n"
   if is_repeat {
     text.add("This may have been printed before. Skip any that have been mailed.\n")
@@ -214,8 +198,7 @@ fn list_text(saved: Ledger, library: Library, list: Size, is_repeat: Bool) -> Te
   for id in ids {
     order = saved.order(id)
     text.add("\nCartridge {order.barcode()}, order {id.name()}\n")
-    is_reloaded = latest.have_overwritten(order) or shared.has(order.barcode())
-    text.add(destination(library, id, order, is_reloaded))
+    text.add(destination(library, id, order, is_reloaded: check.is_doubtful(order)))
     text.add("Books:\n{history.contents(order.items)}")
   }
 
@@ -227,6 +210,6 @@ fn destination(library: Library, id: OrderId, order: Order, is_reloaded: Bool) -
   claim before address_lines(patron) { has_no_excluded_book(patron, library.catalog, order.items) }
 
   if find_hold(library, id, order) is some(hold) { return "Don't mail this: {hold.describe()}.\n" }
-  if is_reloaded { return "Don't mail this: another order has its barcode.\n" }
+  if is_reloaded { return "Don't mail this: {barcodes.reason}.\n" }
   address_lines(library.patrons[id.patron])
 }

@@ -37,7 +37,7 @@ pub fn run(folder: Path, server: Circulation, duplicator: Duplicator, wait: Dura
   claim before desk.scrap_or_hold { has_fresh_records() }
   claim before Account.place { knows_former_volumes() }
   claim before desk.scrap_or_hold { knows_former_volumes() }
-  claim never uses Account.scrap except [desk.scrap_or_hold, desk.scrap_shared]
+  claim never uses Account.scrap except [desk.scrap_or_hold, desk.scrap_doubtful]
   claim before Account.write_off { desk.record_returns returned _ }
   claim before Account.place { desk.write_off_overdue returned _ }
 
@@ -105,7 +105,7 @@ fn order_what_is_due(folder: Path, server: Circulation, edit problems: Set<Text>
 fn free_places(edit saved: Ledger, returns: [Return], edit news: Text) {
   claim keeps_every_history(old saved, saved)
 
-  _ = desk.scrap_shared(edit saved, desk.waiting_orders(saved), edit news)
+  _ = desk.scrap_doubtful(edit saved, edit news)  // Only an older ledger has any.
   desk.record_returns(edit saved, returns, edit news)
   desk.write_off_overdue(edit saved, time.date(Clock.now()), edit news)
 }
@@ -140,14 +140,9 @@ fn record_finished(
 ) -> LetDown {
   claim keeps_every_history(old saved, saved)
 
-  waiting = desk.waiting_orders(saved)
-  now = Clock.now()
-  saved.batches += 1
+  desk.record_reports(edit saved, finished, Clock.now(), edit news)
   var let_down = LetDown()
-  for (id, progress) in finished {
-    invariant keeps_every_history(old saved, saved)
-
-    desk.record_progress(edit saved, id, progress, now, edit news)
+  for (id, _) in finished {
     order = saved.order(id)
     if not order.stage.delivers
         or not order.not_loaded.is_empty()
@@ -156,9 +151,7 @@ fn record_finished(
     }
   }
 
-  for id in desk.scrap_shared(edit saved, waiting, edit news) {
-    _ = let_down.get_or_insert(id.patron, [])
-  }
+  for id in desk.scrap_doubtful(edit saved, edit news) { _ = let_down.get_or_insert(id.patron, []) }
 
   let_down
 }
