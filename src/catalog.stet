@@ -186,14 +186,31 @@ pub fn Catalog.recordings_of(self, volume: Volume) -> [BookId] {
   @recordings.get(volume) else return []
 }
 
-// Returns none for a book that stands alone, or that no catalog has had.
-pub fn Catalog.volume_of(self, id: BookId) -> read Volume? {
-  book = @books.get(id) else return @former_volumes.get(id)
-  book.volume
+// ## Which recordings are one book
+
+// What knows each recording's volume: the catalog, or the ledger, as it last noted that.
+pub trait Volumes {
+  // Returns none for a book that stands alone, or that no catalog has had.
+  volume_of(self, id: BookId) -> read Volume?
 }
 
-pub fn Catalog.work_of(self, id: BookId) -> Work {
+pub fn Volumes.work_of(self, id: BookId) -> Work {
   if @volume_of(id) is some(volume) { :volume(volume) } else { :single(id) }
+}
+
+// The same as comparing with `work_of`, but it needs no lookup for a book that stands alone.
+pub fn Volumes.is_recording(self, id: BookId, work: Work) -> Bool {
+  match work {
+    :volume(volume) => @volume_of(id) == volume
+    :single(only) => id == only
+  }
+}
+
+pub Catalog is Volumes {
+  fn volume_of(self, id: BookId) -> read Volume? {
+    book = @books.get(id) else return @former_volumes.get(id)
+    book.volume
+  }
 }
 
 pub fn Catalog.add_works(self, edit works: Set<Work>, ids: [BookId]) {
@@ -203,12 +220,4 @@ pub fn Catalog.add_works(self, edit works: Set<Work>, ids: [BookId]) {
   }
 
   for id in ids { works.add(@work_of(id)) }
-}
-
-// The same as comparing with `work_of`, but it needs no lookup for a book that stands alone.
-pub fn Catalog.is_recording(self, id: BookId, work: Work) -> Bool {
-  match work {
-    :volume(volume) => @volume_of(id) == volume
-    :single(only) => id == only
-  }
 }

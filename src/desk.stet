@@ -3,7 +3,7 @@ import printf
 import time { Date }
 import ./account { Account }
 import ./barcodes
-import ./catalog { BookId, Catalog }
+import ./catalog { BookId, Catalog, Volumes }
 import ./choose
 import ./circulation { Library, Return }
 import ./duplication { Progress }
@@ -118,9 +118,8 @@ pub fn may_be_needless(ledger: Ledger, id: OrderId) -> Bool {
   for earlier in ledger.accounts[id.patron].orders {
     if earlier.stage is not :returned_late | :lost_after_reading { continue }
     for finished in earlier.items {
-      for item in ledger.order(id).items {
-        if ledger.is_same_book(finished.book, item.book) { return true }
-      }
+      work = ledger.work_of(finished.book)
+      if ledger.order(id).items.any(item => ledger.is_recording(item.book, work)) { return true }
     }
   }
 

@@ -1,7 +1,8 @@
 // A cartridge that's being filled. It takes only what the promises allow, so the code that chooses
 // books may offer it anything.
 import ./account { Account, Item, Order }
-import ./catalog { Book, BookId, Catalog, Volume, Work }
+import ./catalog { Book, BookId, Catalog, Volume, Volumes, Work }
+import ./copies
 import ./faults { Faults }
 import ./patron { Patron, WishId }
 import ./promises {
@@ -132,16 +133,11 @@ fn Draft.may_repeat(self, book: BookId, wish_id: WishId) -> Bool {
   work = @catalog.work_of(book)
   if @items.any(item => @catalog.is_recording(item.book, work)) { return false }
 
-  var is_asked = @patron.wishes.any(wish => wish.again and wish.id == wish_id and wish.book == book)
-  for order in @account.orders {
-    for item in order.items {
-      if not @catalog.is_recording(item.book, work) { continue }
-      if order.stage.is_open or (order.stage.delivers and item.repeat == wish_id) { return false }
-      if order.stage.is_missing and item.repeat == wish_id { is_asked = true }
-    }
-  }
-
+  is_asked = @patron.wishes.any(wish => wish.again and wish.id == wish_id and wish.book == book)
+    or copies.is_missing(@account, @catalog, work, wish_id)
   is_asked
+    and not copies.is_met(@account, @catalog, work, wish_id)
+    and not copies.is_out_or_on_order(@account, @catalog, work)
 }
 
 // Adds the book, or else says why not.

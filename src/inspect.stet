@@ -1,7 +1,8 @@
 // The last look at a loaded cartridge. A copy may have dropped an earlier volume, and the catalog
 // or the patron's record may have changed since the order.
 import ./account { Account, Item }
-import ./catalog { BookId, Catalog, Volume, Work }
+import ./catalog { BookId, Catalog, Volume, Volumes, Work }
+import ./copies
 import ./patron { Patron }
 import ./promises {
   are_distinct, has_read_volume, has_volume, is_in_order, is_second_copy, is_still_due, may_mail,
@@ -54,20 +55,11 @@ fn find_repeat(account: Account, patron: Patron, catalog: Catalog, items: [Item]
   none
 }
 
-// A repeat may follow a copy that has been read, unless that was for the same wish.
 fn has_gone_out(account: Account, catalog: Catalog, item: Item) -> Bool {
   claim result == is_second_copy(account, catalog, item)
 
   work = catalog.work_of(item.book)
-  for order in account.orders {
-    if order.stage is not :mailed and not order.stage.is_read { continue }
-    for sent in order.items {
-      may_follow = order.stage.is_read and item.repeat is not none and item.repeat != sent.repeat
-      if not may_follow and catalog.is_recording(sent.book, work) { return true }
-    }
-  }
-
-  false
+  copies.is_out(account, catalog, work) or copies.is_met(account, catalog, work, item.repeat)
 }
 
 fn find_gap(account: Account, patron: Patron, catalog: Catalog, items: [Item]) -> Flaw? {

@@ -3,7 +3,7 @@ import bytes { Bytes }
 import crc
 import io
 import ./account { Account, Order }
-import ./catalog { BookId, Volume }
+import ./catalog { BookId, Volume, Volumes }
 import ./failure { Failure }
 import ./names { name_key }
 import ./patron { PatronId }
@@ -19,6 +19,10 @@ pub data Ledger {
 }
 
 pub Ledger is Bytes { is_saved = true }
+
+pub Ledger is Volumes {
+  fn volume_of(self, id: BookId) -> read Volume? { @volumes.get(id) }
+}
 
 // An order's place in the ledger. People and both servers know it by its name, such as ada-3 for
 // Ada's third.
@@ -37,11 +41,6 @@ pub fn Ledger.orders_where(self, is_wanted: fn(Order) -> Bool) -> List<OrderId> 
   }
 
   ids
-}
-
-// Two recordings are one book if they were last noted as the same volume.
-pub fn Ledger.is_same_book(self, a: BookId, b: BookId) -> Bool {
-  a == b or (@volumes.get(a) is some(volume) and @volumes.get(b) == volume)
 }
 
 // Returns the order with exactly this name.

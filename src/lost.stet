@@ -1,12 +1,14 @@
 // The command `lost`: it records a cartridge as lost, so that its books go first on the next one,
 // unless the patron had read them.
-import ./account { Account, Item }
+import ./account { Account }
 import ./circulation { Circulation }
+import ./copies
 import ./desk
 import ./failure { Failure }
 import ./history
 import ./ledger { Ledger, OrderId }
 import ./output
+import ./catalog { Volumes }
 
 pub fn report_lost(folder: Path, server: Circulation, name: Str, was_read: Bool) {
   claim before Account.record_loss { not was_read }
@@ -38,26 +40,15 @@ fn lose(edit saved: Ledger, id: OrderId) {
 }
 
 fn loss_notice(saved: Ledger, id: OrderId) -> Text {
-  owed = saved.order(id).items.filter(item => is_owed(saved, saved.accounts[id.patron], item))
+  account = saved.accounts[id.patron]
+  owed = saved.order(id).items
+    .filter(item => not copies.is_met(account, saved, saved.work_of(item.book), item.repeat))
   if owed.is_empty() {
     return "Order {id.name()} is lost. Its books have been read, so they won't be sent again.\n"
   }
 
   "Order {id.name()} is lost. The next run puts its books ahead of any others:\n"
     + history.contents(owed)
-}
-
-// A book that has been read is owed only for an `again` wish that no such copy was sent for.
-fn is_owed(saved: Ledger, account: Account, lost: Item) -> Bool {
-  for order in account.orders {
-    if not order.stage.is_read { continue }
-    for finished in order.items {
-      would_meet_it = lost.repeat is none or lost.repeat == finished.repeat
-      if would_meet_it and saved.is_same_book(lost.book, finished.book) { return false }
-    }
-  }
-
-  true
 }
 
 fn lose_after_reading(edit saved: Ledger, id: OrderId) {

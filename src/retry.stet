@@ -1,7 +1,7 @@
 // Whether a recording that has been set aside is tried again, once its week is over. That's decided
 // by planning the patron's next orders with it and without it.
 import ./account { Account }
-import ./catalog { BookId, Catalog }
+import ./catalog { BookId, Catalog, Volumes }
 import ./choose
 import ./draft { Draft }
 import ./faults { Faults }
