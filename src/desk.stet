@@ -175,14 +175,6 @@ pub fn order_cartridges(
   account.orders.size - size_before
 }
 
-// An order that the duplicator hasn't finished, as far as the ledger knows.
-pub data Job { id: OrderId, books: List<BookId> }
-
-pub fn jobs(ledger: Ledger) -> List<Job> {
-  ids = ledger.orders_where(order => order.stage is :ordered)
-  ids.map(id => Job { id, books: ledger.order(id).books() })
-}
-
 // Records what one round of polling found, as a new batch.
 pub fn record_reports(
   edit ledger: Ledger,

@@ -3,10 +3,11 @@ import time
 import ./account { Order }
 import ./catalog { Book }
 import ./circulation { Library }
-import ./desk { jobs, order_cartridges, scrap_flawed }
+import ./desk { order_cartridges, scrap_flawed }
 import ./fakes { Damage }
 import ./ledger { Ledger }
 import ./patron { Wish }
+import ./polling { jobs_in }
 import ./samples { account_with, ada, novel, order_of, volume }
 
 type Position = Int where 0 <= it <= 2
@@ -73,7 +74,7 @@ test "the recording that's chosen was never set aside, or else has rested longes
 
     var ledger = ledger_with(reason, history), news = ""
     _ = order_cartridges(edit ledger, patron, Catalog(books), now, edit news)
-    expect jobs(ledger).first().map(job => job.books[0]) == best.map(at => "r{at}")
+    expect jobs_in(ledger).first().map(job => job.books[0]) == best.map(at => "r{at}")
   }
 }
 
@@ -99,7 +100,7 @@ fn lend(edit ledger: Ledger, library: Library, bad: [BookId], damage: Damage, st
   var news = "", now = start
   while order_cartridges(edit ledger, patron, library.catalog, now, edit news) > 0 {
     now += 1m
-    for job in jobs(ledger) {
+    for job in jobs_in(ledger) {
       loaded = job.books.filter(book => not bad.has(book))
       edit account = ledger.accounts["ada"]
       if damage is :fatal and loaded != job.books {

@@ -1,30 +1,24 @@
 // The command `run`: it orders what's due, and follows the orders until they're copied.
-import tasks
 import time
 import ./account { Account }
 import ./catalog { BookId, Catalog }
 import ./circulation { Circulation, Library, Return }
-import ./desk { Job }
+import ./desk
 import ./duplication { Duplicator, Progress }
 import ./failure { Failure }
 import ./ledger { Ledger, OrderId }
 import ./output
 import ./patron { Patron, PatronId }
+import ./polling { Job, Poller, jobs_in }
 import ./promises { keeps_every_history }
 import ./stuck
-
-const poll_interval = 10s
-const calls_at_once = 8
-
-// If this many calls in a row find the server down, the rest aren't tried.
-const batch_size = 32
 
 // A run orders again for a patron at most this often, so a faulty machine can't keep it going.
 const max_repairs = 2
 
 // Copying takes a long time, so records from before it are too old to order or scrap anything by.
 spec fn has_fresh_records() -> Bool {
-  after poll returned _ { Circulation.library returned _ }
+  after Poller.poll returned _ { Circulation.library returned _ }
 }
 
 // Without those, a new recording of a volume that's been read would pass for a new book.
@@ -41,40 +35,21 @@ pub fn run(folder: Path, server: Circulation, duplicator: Duplicator, wait: Dura
   claim before Account.write_off { desk.record_returns returned _ }
   claim before Account.place { desk.write_off_overdue returned _ }
 
-  var problems = Set<Text>()
-  var jobs = order_what_is_due(folder, server, edit problems)
-
-  // An order whose call fails is left for the next run.
-  var postponed = Set<OrderId>(), repairs = Map<PatronId, Int>()
-  deadline = Clock.monotonic() + wait
-  while not jobs.is_empty() {
-    finished = poll(duplicator, jobs, edit postponed)
-    polled = Set.of(jobs.map(job => job.id))
+  var problems = Set<Text>(), repairs = Map<PatronId, Int>()
+  var poller = Poller(order_what_is_due(folder, server, edit problems), wait)
+  loop {
+    finished = poller.poll(duplicator)
     if not finished.is_empty() {
-      var let_down = LetDown()
-      jobs = save_and_tell(folder, (edit saved, edit news) => {
-        let_down = record_finished(edit saved, finished, edit news)
-      })
-
-      if not let_down.is_empty() {
-        jobs = repair_orders(folder, server, let_down, edit repairs, edit problems) else jobs
-      }
+      poller.follow(record_and_repair(folder, server, finished, edit repairs, edit problems))
     }
 
-    // A repair is sent at once, even if the wait is over.
-    jobs.retain(job => not postponed.has(job.id))
-    if jobs.any(job => not polled.has(job.id)) { continue }
-
-    time_left = deadline - Clock.monotonic()
-    if jobs.is_empty() or time_left <= 0s { break }
-    if tasks.sleep(min(poll_interval, time_left)) is not :woke { break }
+    if not poller.wait_for_next_round() { break }
   }
 
-  output.print("{jobs.size.with_noun("order is", "orders are")} still being copied.\n")
-  if not postponed.is_empty() {
-    fail Failure.unfinished(
-      "{postponed.size.with_noun("order", "orders")} must wait for the next run"
-    )
+  output.print("{poller.jobs.size.with_noun("order is", "orders are")} still being copied.\n")
+  if not poller.postponed.is_empty() {
+    waiting = poller.postponed.size.with_noun("order", "orders")
+    fail Failure.unfinished("{waiting} must wait for the next run")
   }
 
   if not problems.is_empty() { fail Failure.unfinished("some records couldn't be read") }
@@ -127,6 +102,23 @@ fn serve(edit saved: Ledger, patron: Patron, library: Library, edit news: Text) 
   desk.scrap_flawed(edit saved, patron, library, edit news)
   _ = desk.order_cartridges(edit saved, patron, library.catalog, now, edit news)
   news.add(stuck.report(saved.accounts[patron.id], patron, library.catalog, now))
+}
+
+// Returns the unfinished orders.
+fn record_and_repair(
+  folder: Path,
+  server: Circulation,
+  finished: [(OrderId, Progress)],
+  edit repairs: Map<PatronId, Int>,
+  edit problems: Set<Text>,
+) -> List<Job> {
+  var let_down = LetDown()
+  jobs = save_and_tell(folder, (edit saved, edit news) => {
+    let_down = record_finished(edit saved, finished, edit news)
+  })
+
+  if let_down.is_empty() { return jobs }
+  repair_orders(folder, server, let_down, edit repairs, edit problems) else jobs
 }
 
 // The patrons whose orders didn't come out whole or may not be needed any more, each with the books
@@ -203,45 +195,5 @@ fn save_and_tell(folder: Path, change: fn(edit Ledger, edit Text) fails Failure)
   var news = ""
   saved = ledger.change(folder, (edit latest) => change(edit latest, edit news))
   output.print(news)
-  desk.jobs(saved)
-}
-
-// Returns the orders that have finished, and adds those that it can't find out about to
-// `postponed`.
-fn poll(
-  duplicator: Duplicator,
-  jobs: [Job],
-  edit postponed: Set<OrderId>,
-) -> List<(OrderId, Progress)> {
-  var finished = List<(OrderId, Progress)>(), is_down = false
-  for batch in jobs.chunks(batch_size) {
-    if is_down {
-      for job in batch { postponed.add(job.id) }
-      continue
-    }
-
-    answers = tasks.map(batch, max_tasks: calls_at_once, job => ask(duplicator, job))
-    is_down = answers.all(answer => answer is :outage)
-    for at, answer in answers {
-      match answer {
-        :refusal | :outage => _ = postponed.add(batch[at].id)
-        :report(:working) => {}
-        :report(progress) => finished.push((batch[at].id, progress))
-      }
-    }
-  }
-
-  finished
-}
-
-// A refusal is about one order, so it says nothing of those behind it.
-type Answer = report(Progress) | refusal | outage
-
-fn ask(duplicator: Duplicator, job: Job) -> Answer {
-  progress = duplicator.pursue(job.id.name(), job.books) catch e {
-    output.warn("can't follow order {job.id.name()}: {e.operator_message()}")
-    return if duplication.is_outage(e) { :outage } else { :refusal }
-  }
-
-  :report(progress)
+  jobs_in(saved)
 }
