@@ -112,20 +112,6 @@ pub fn scrap_or_hold(
   news.add(scrap_notice(id, account, flaw.describe()))
 }
 
-// Says whether an order has a book that has come back late or was lost after reading, in whichever
-// recording. If so, it may be a replacement that's no longer needed, which an inspection will tell.
-pub fn may_be_needless(ledger: Ledger, id: OrderId) -> Bool {
-  for earlier in ledger.accounts[id.patron].orders {
-    if earlier.stage is not :returned_late | :lost_after_reading { continue }
-    for finished in earlier.items {
-      work = ledger.work_of(finished.book)
-      if ledger.order(id).items.any(item => ledger.is_recording(item.book, work)) { return true }
-    }
-  }
-
-  false
-}
-
 // Scraps the loaded cartridges whose barcodes have been used again, and returns their orders.
 pub fn scrap_doubtful(edit ledger: Ledger, edit news: Text) -> List<OrderId> {
   claim keeps_every_history(old ledger, ledger)

@@ -11,10 +11,8 @@ import ./output
 import ./patron { Patron, PatronId }
 import ./polling { Job, Poller, jobs_in }
 import ./promises { keeps_every_history }
+import ./repair { Repairs, Review }
 import ./stuck
-
-// A run orders again for a patron at most this often, so a faulty machine can't keep it going.
-const max_repairs = 2
 
 // Copying takes a long time, so records from before it are too old to order or scrap anything by.
 spec fn has_fresh_records() -> Bool {
@@ -35,7 +33,7 @@ pub fn run(folder: Path, server: Circulation, duplicator: Duplicator, wait: Dura
   claim before Account.write_off { desk.record_returns returned _ }
   claim before Account.place { desk.write_off_overdue returned _ }
 
-  var problems = Set<Text>(), repairs = Map<PatronId, Int>()
+  var problems = Set<Text>(), repairs = Repairs()
   var poller = Poller(order_what_is_due(folder, server, edit problems), wait)
   loop {
     finished = poller.poll(duplicator)
@@ -104,89 +102,43 @@ fn serve(edit saved: Ledger, patron: Patron, library: Library, edit news: Text) 
   news.add(stuck.report(saved.accounts[patron.id], patron, library.catalog, now))
 }
 
-// Returns the unfinished orders.
+// Returns the unfinished orders. If the records can't be read again, any repairs are left to the
+// next run.
 fn record_and_repair(
   folder: Path,
   server: Circulation,
   finished: [(OrderId, Progress)],
-  edit repairs: Map<PatronId, Int>,
+  edit repairs: Repairs,
   edit problems: Set<Text>,
 ) -> List<Job> {
-  var let_down = LetDown()
+  var review = Review()
   jobs = save_and_tell(folder, (edit saved, edit news) => {
-    let_down = record_finished(edit saved, finished, edit news)
+    review = record_finished(edit saved, finished, edit news)
   })
 
-  if let_down.is_empty() { return jobs }
-  repair_orders(folder, server, let_down, edit repairs, edit problems) else jobs
-}
+  if review.patrons.is_empty() { return jobs }
 
-// The patrons whose orders didn't come out whole or may not be needed any more, each with the books
-// that were at fault.
-type LetDown = Map<PatronId, List<BookId>>
-
-fn record_finished(
-  edit saved: Ledger,
-  finished: [(OrderId, Progress)],
-  edit news: Text,
-) -> LetDown {
-  claim keeps_every_history(old saved, saved)
-
-  desk.record_reports(edit saved, finished, Clock.now(), edit news)
-  var let_down = LetDown()
-  for (id, _) in finished {
-    order = saved.order(id)
-    if not order.stage.delivers
-        or not order.not_loaded.is_empty()
-        or desk.may_be_needless(saved, id) {
-      let_down.get_or_insert(id.patron, []).extend(order.books_at_fault())
-    }
-  }
-
-  for id in desk.scrap_doubtful(edit saved, edit news) { _ = let_down.get_or_insert(id.patron, []) }
-
-  let_down
-}
-
-// Returns the unfinished orders, or none if the records can't be read, which leaves the repairs to
-// the next run. `repairs` counts the times that this run has ordered again for each patron.
-fn repair_orders(
-  folder: Path,
-  server: Circulation,
-  let_down: LetDown,
-  edit repairs: Map<PatronId, Int>,
-  edit problems: Set<Text>,
-) -> List<Job>? {
   var library = server.library() catch failure {
     warn_of_new(["repairs must wait: {failure.message()}"], edit problems)
-    return none
+    return jobs
   }
 
   warn_of_new(library.problems, edit problems)
   save_and_tell(folder, (edit saved, edit news) => {
     desk.note_volumes(edit saved, edit library.catalog, edit news)
-    for id, books in let_down {
-      patron = library.patrons.get(id) else continue
-      news.add(stuck.report_set_aside(saved.accounts[id], patron, books, Clock.now()))
-      repair(edit saved, patron, library, edit repairs, edit news)
-    }
+    repairs.make(edit saved, review, library, edit news)
   })
 }
 
-fn repair(
-  edit saved: Ledger,
-  patron: Patron,
-  library: Library,
-  edit repairs: Map<PatronId, Int>,
-  edit news: Text,
-) {
+fn record_finished(edit saved: Ledger, finished: [(OrderId, Progress)], edit news: Text) -> Review {
   claim keeps_every_history(old saved, saved)
 
-  desk.scrap_flawed(edit saved, patron, library, edit news)
-  if repairs.get(patron.id) == max_repairs { return }
+  var review = Review()
+  desk.record_reports(edit saved, finished, Clock.now(), edit news)
+  for (id, _) in finished { review.consider(saved, id) }
+  for id in desk.scrap_doubtful(edit saved, edit news) { review.add(id.patron) }
 
-  placed = desk.order_cartridges(edit saved, patron, library.catalog, Clock.now(), edit news)
-  if placed > 0 { repairs.increment(patron.id) }
+  review
 }
 
 // Returns the unfinished orders. They come only from here, so the duplicator never hears of an
