@@ -33,6 +33,16 @@ pub fn Library.may_have_left_out(self, book: BookId) -> Bool {
   @unreadable_books.has(book) or @unreadable_books.has(none)
 }
 
+// A record that an order needs, and that the server lacks or has garbled.
+pub type MissingRecord = patron | book(BookId)
+
+pub fn MissingRecord.describe(self) -> Text {
+  match self {
+    :patron => "the circulation server has no record of its patron"
+    :book(book) => "there's no readable record of {book}"
+  }
+}
+
 pub fn Circulation.library(self) -> Library {
   var books = List<Book>(), problems = List<Text>()
   unreadable_books =

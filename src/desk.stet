@@ -5,7 +5,7 @@ import ./account { Account }
 import ./barcodes
 import ./catalog { BookId, Catalog, Volumes }
 import ./choose
-import ./circulation { Library, Return }
+import ./circulation { Library, MissingRecord, Return }
 import ./duplication { Progress }
 import ./failure { Failure }
 import ./history
@@ -104,7 +104,7 @@ pub fn scrap_or_hold(
   edit news: Text,
 ) {
   if flaw is :unknown(book) and library.may_have_left_out(book) {
-    news.add("Order {id.name()} is held, as there's no readable record of {book}.\n")
+    news.add(hold_notice(id, MissingRecord.book(book).describe()))
     return
   }
 
@@ -127,6 +127,8 @@ pub fn scrap_doubtful(edit ledger: Ledger, edit news: Text) -> List<OrderId> {
 
   scrapped
 }
+
+pub fn hold_notice(id: OrderId, reason: Str) -> Text { "Order {id.name()} is held, as {reason}.\n" }
 
 fn scrap_notice(id: OrderId, account: Account, reason: Str) -> Text {
   "Order {id.name()} is scrapped, as {reason}. Erase cartridge {account.orders[id.at].barcode()}.\n"

@@ -43,6 +43,10 @@ pub fn Ledger.orders_where(self, is_wanted: fn(Order) -> Bool) -> List<OrderId> 
   ids
 }
 
+pub fn Ledger.still_out(self, list: Size) -> List<OrderId> {
+  @orders_where(order => order.stage is :mailed and order.mailing_list == list)
+}
+
 // Returns the order with exactly this name.
 pub fn Ledger.find(self, name: Str) -> OrderId? {
   claim if result is some(id) { name == "{id.patron}-{id.at + 1}" }

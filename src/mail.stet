@@ -1,17 +1,17 @@
-// The command `mail`: it puts the loaded cartridges on a numbered list, and prints that.
+// The command `mail` puts the loaded cartridges on a numbered list and prints that, and `reprint`
+// prints one again. Their words are in printout.stet.
 import time { Date }
-import ./account { Account, Order }
-import ./barcodes
-import ./catalog { BookId }
-import ./circulation { Circulation, Library }
-import ./desk
+import ./account { Account }
+import ./circulation { Circulation, Library, MissingRecord }
+import ./desk { hold_notice }
 import ./failure { Failure }
-import ./history
 import ./inspect
 import ./ledger { Ledger, OrderId }
 import ./output
 import ./patron { address_lines }
-import ./promises { has_no_excluded_book, is_overwritten, keeps_every_history }
+import ./printout { destination, list_text }
+import ./promises { keeps_every_history }
+import ./recheck
 
 // Reading the catalog takes a while, and a cartridge may reach the returns desk in that time.
 spec fn has_latest_returns() -> Bool {
@@ -90,7 +90,7 @@ fn make_list(edit saved: Ledger, library: Library, today: Date, edit news: Text)
     invariant keeps_every_history(old saved, saved)
 
     patron = library.patrons.get(id.patron) else {
-      news.add(hold_notice(id, :no_patron))
+      news.add(hold_notice(id, MissingRecord.patron.describe()))
       continue
     }
 
@@ -99,53 +99,22 @@ fn make_list(edit saved: Ledger, library: Library, today: Date, edit news: Text)
         is some(flaw) {
       desk.scrap_or_hold(edit account, id, flaw, library, edit news)
     } else if account.is_paused() {
-      news.add("Order {id.name()} is held, as {patron.name} is paused.\n")
+      news.add(hold_notice(id, "{patron.name} is paused"))
     } else if account.has_room_in_mail(patron) {
       account.mail(id.at, list, patron, library.catalog, today)
       saved.lists_made = list
     } else {
-      news.add("Order {id.name()} is held, as {patron.name} has no room for it.\n")
+      news.add(hold_notice(id, "{patron.name} has no room for it"))
     }
   }
 
   if saved.lists_made == list { list } else { none }
 }
 
-// Why a list has no address for a cartridge. The records may have changed since the list was made.
-type Hold = no_patron | unknown(BookId) | excluded(BookId)
-
-fn Hold.describe(self) -> Text {
-  match self {
-    :no_patron => "the circulation server has no record of its patron"
-    :unknown(book) => "there's no readable record of {book}"
-    :excluded(book) => "{book} is excluded"
-  }
-}
-
-fn hold_notice(id: OrderId, hold: Hold) -> Text {
-  "Order {id.name()} is held, as {hold.describe()}.\n"
-}
-
-fn find_hold(library: Library, id: OrderId, order: Order) -> Hold? {
-  patron = library.patrons.get(id.patron) else return :no_patron
-  if patron.exclusions.is_empty() { return none }
-
-  var unknown: Hold? = none
-  for item in order.items {
-    if library.catalog.books.get(item.book) is some(book) {
-      if patron.excludes(book) { return :excluded(item.book) }
-    } else if unknown is none {
-      unknown = :unknown(item.book)
-    }
-  }
-
-  unknown
-}
-
-// Returns the hold if it's only for want of a record, which may come back.
-fn missing_record(saved: Ledger, library: Library, id: OrderId) -> Hold? {
-  hold = try find_hold(library, id, saved.order(id))
-  if hold is :no_patron | :unknown(_) { hold } else { none }
+// Returns the record for want of which a listed cartridge has no address.
+fn missing_record(saved: Ledger, library: Library, id: OrderId) -> MissingRecord? {
+  some(:missing(record)) = recheck.objection(library, id, saved.order(id)) else return none
+  record
 }
 
 // Returns the lists that lacked a record which is now back, and those that aren't printed yet.
@@ -155,8 +124,8 @@ fn lists_to_print(saved: Ledger, library: Library, edit news: Text) -> List<Size
     order = saved.order(id)
     if order.stage is not :mailed { continue }
 
-    if missing_record(saved, library, id) is some(hold) {
-      news.add(hold_notice(id, hold))
+    if missing_record(saved, library, id) is some(record) {
+      news.add(hold_notice(id, record.describe()))
     } else {
       lists.push_unique(order.mailing_list else panic("an order that's out is on a list"))
     }
@@ -173,43 +142,7 @@ fn mark_printed(edit saved: Ledger, library: Library, list: Size) {
   claim saved.lists_printed <= list or saved.lists_printed == old saved.lists_printed
 
   on_other_lists = saved.unaddressed.filter(id => saved.order(id).mailing_list != list)
-  on_this_list = still_out(saved, list).filter(id => missing_record(saved, library, id) is not none)
+  on_this_list = saved.still_out(list).filter(id => missing_record(saved, library, id) is not none)
   saved.unaddressed = on_other_lists + on_this_list
   saved.lists_printed = max(saved.lists_printed, list)
-}
-
-fn still_out(saved: Ledger, list: Size) -> List<OrderId> {
-  saved.orders_where(order => order.stage is :mailed and order.mailing_list == list)
-}
-
-// A list has only the cartridges that are still out, and each patron's present address.
-fn list_text(saved: Ledger, library: Library, list: Size, is_repeat: Bool) -> Text {
-  claim before destination(_, _, order, is_reloaded) {
-    is_reloaded or not is_overwritten(saved, order)
-  }
-
-  ids = still_out(saved, list)
-  check = barcodes.ListCheck(saved, list)
-  var text = "Mailing list {list}: {ids.size.with_noun("cartridge", "cartridges")}\n"
-  if is_repeat {
-    text.add("This may have been printed before. Skip any that have been mailed.\n")
-  }
-
-  for id in ids {
-    order = saved.order(id)
-    text.add("\nCartridge {order.barcode()}, order {id.name()}\n")
-    text.add(destination(library, id, order, is_reloaded: check.is_doubtful(order)))
-    text.add("Books:\n{history.contents(order.items)}")
-  }
-
-  text + "\nEnd of mailing list {list}.\n"
-}
-
-fn destination(library: Library, id: OrderId, order: Order, is_reloaded: Bool) -> Text {
-  claim before address_lines { not is_reloaded }
-  claim before address_lines(patron) { has_no_excluded_book(patron, library.catalog, order.items) }
-
-  if find_hold(library, id, order) is some(hold) { return "Don't mail this: {hold.describe()}.\n" }
-  if is_reloaded { return "Don't mail this: {barcodes.reason}.\n" }
-  address_lines(library.patrons[id.patron])
 }
