@@ -33,6 +33,11 @@ pub fn Library.may_have_left_out(self, book: BookId) -> Bool {
   @unreadable_books.has(book) or @unreadable_books.has(none)
 }
 
+// A command does what it can with the other records, and ends with this.
+pub fn fail_if_any(problems: [Text]) {
+  if not problems.is_empty() { fail Failure.unfinished("some records couldn't be read") }
+}
+
 // A record that an order needs, and that the server lacks or has garbled.
 pub type MissingRecord = patron | book(BookId)
 

@@ -7,7 +7,6 @@ import ./catalog { BookId, Catalog, Volumes }
 import ./choose
 import ./circulation { Library, MissingRecord, Return }
 import ./duplication { Progress }
-import ./failure { Failure }
 import ./history
 import ./inspect { Flaw }
 import ./ledger { Ledger, OrderId }
@@ -191,10 +190,7 @@ fn record_report(
 ) {
   claim keeps_every_history(old ledger, ledger)
 
-  if ledger.find(id.name()) is none {
-    fail Failure.refused("the ledger was replaced during the run, and lacks order {id.name()}")
-  }
-
+  ledger.fail_if_replaced(id, "during the run")
   edit account = ledger.accounts[id.patron]
   match progress {
     :working => {}

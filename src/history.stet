@@ -1,6 +1,7 @@
 // A patron's orders in plain words, for answering their questions.
 import time
 import ./account { Account, Item, Stage }
+import ./failure { Failure }
 import ./ledger { OrderId }
 import ./patron { PatronId }
 
@@ -15,6 +16,11 @@ pub table describe(stage: Stage) -> Str {
   :written_off        => "written off"
   :returned_late      => "returned late"
   :lost_after_reading => "lost after reading"
+}
+
+// The refusal of an order that's at the wrong stage to be lost or renewed.
+pub fn cannot_be(done: Str, id: OrderId, stage: Stage) -> Failure {
+  :refused("order {id.name()} is on record as {describe(stage)}, so it can't be {done}")
 }
 
 pub fn report(patron: PatronId, account: Account) -> Text {

@@ -58,6 +58,18 @@ pub fn Ledger.find(self, name: Str) -> OrderId? {
   if id.name() == name { id } else { none }
 }
 
+// The same, for a name that the staff have given.
+pub fn Ledger.find_or_refuse(self, name: Str) -> OrderId {
+  @find(name) else fail Failure.refused("there's no order {name}")
+}
+
+// Orders are never removed, so if one that a command has seen is gone, so is the ledger that had
+// it.
+pub fn Ledger.fail_if_replaced(self, seen: OrderId, period: Str) {
+  if @accounts.get(seen.patron) is some(account) and seen.at < account.orders.size { return }
+  fail Failure.refused("the ledger was replaced {period}, and lacks order {seen.name()}")
+}
+
 // Only this makes a ledger. If any command did, a mistyped folder would start everyone afresh, and
 // send them all their books again.
 pub fn create(folder: Path) {

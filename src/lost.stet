@@ -20,7 +20,7 @@ pub fn report_lost(folder: Path, server: Circulation, name: Str, was_read: Bool)
   var news = ""
   _ = ledger.change(folder, (edit saved) => {
     desk.record_returns(edit saved, returns, edit news)
-    id = saved.find(name) else fail Failure.refused("there's no order {name}")
+    id = saved.find_or_refuse(name)
     if was_read {
       lose_after_reading(edit saved, id)
       news.add("Order {name} is lost, and its books count as read:\n")
@@ -36,7 +36,8 @@ pub fn report_lost(folder: Path, server: Circulation, name: Str, was_read: Bool)
 
 fn lose(edit saved: Ledger, id: OrderId) {
   _ = saved.accounts[id.patron].record_loss(id.at)
-  if saved.order(id).stage is not :lost { fail cannot_be_lost(saved, id) }
+  stage = saved.order(id).stage
+  if stage is not :lost { fail history.cannot_be("lost", id, stage) }
 }
 
 fn loss_notice(saved: Ledger, id: OrderId) -> Text {
@@ -53,15 +54,11 @@ fn loss_notice(saved: Ledger, id: OrderId) -> Text {
 
 fn lose_after_reading(edit saved: Ledger, id: OrderId) {
   _ = saved.accounts[id.patron].record_loss_after_reading(id.at)
-  match saved.order(id).stage {
+  stage = saved.order(id).stage
+  match stage {
     :lost_after_reading => {}
     :ready | :lost =>
       fail Failure.refused("order {id.name()} was never mailed, so its books can't count as read")
-    else => fail cannot_be_lost(saved, id)
+    else => fail history.cannot_be("lost", id, stage)
   }
-}
-
-fn cannot_be_lost(saved: Ledger, id: OrderId) -> Failure {
-  stage = history.describe(saved.order(id).stage)
-  :refused("order {id.name()} is on record as {stage}, so it can't be lost")
 }

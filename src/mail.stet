@@ -40,7 +40,7 @@ pub fn mail(folder: Path, server: Circulation) {
   })
 
   lists = lists_to_print(saved, library, edit news)
-  for line in news.lines() { output.warn(line) }
+  output.warn_of_news(news)
 
   if lists.is_empty() { output.print("There's nothing to mail.\n") }
   for list in lists {
@@ -50,7 +50,7 @@ pub fn mail(folder: Path, server: Circulation) {
     saved = ledger.change(folder, (edit latest) => mark_printed(edit latest, library, list))
   }
 
-  fail_if_incomplete(library)
+  circulation.fail_if_any(library.problems)
 }
 
 pub fn reprint(folder: Path, server: Circulation, list: Size) {
@@ -68,17 +68,13 @@ pub fn reprint(folder: Path, server: Circulation, list: Size) {
   desk.record_returns(edit saved, returns, edit news)
 
   output.print(list_text(saved, library, list, is_repeat: true))
-  fail_if_incomplete(library)
+  circulation.fail_if_any(library.problems)
 }
 
 fn read_library(server: Circulation) -> Library {
   library = server.library()
   for problem in library.problems { output.warn(problem) }
   library
-}
-
-fn fail_if_incomplete(library: Library) {
-  if not library.problems.is_empty() { fail Failure.unfinished("some records couldn't be read") }
 }
 
 // Returns the new list's number, or none if there's nothing to mail.

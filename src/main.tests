@@ -43,6 +43,8 @@ test "a ledger that's replaced during a run stops it" {
     wait(5s)
     write_file("data/ledger", empty)
     expect process.wait_for_exit(1m) == 1
+    expect process.stderr()
+      == "dispatch: the ledger was replaced during the run, and lacks order ada-1\n"
   })
 }
 

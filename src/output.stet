@@ -8,3 +8,8 @@ pub fn print(text: Str) {
 }
 
 pub fn warn(message: Str) { Log.line("dispatch: {system.unquoted_line(message)}") }
+
+// For a command whose standard output goes to a printer.
+pub fn warn_of_news(news: Str) {
+  for line in news.lines() { warn(line) }
+}

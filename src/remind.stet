@@ -33,7 +33,7 @@ pub fn remind(folder: Path, server: Circulation) {
   saved =
     ledger.change(folder, (edit latest) => desk.record_returns(edit latest, returns, edit news))
   letters = write_letters(saved, patrons, time.date(Clock.now()), edit news)
-  for line in news.lines() { output.warn(line) }
+  output.warn_of_news(news)
 
   if letters.is_empty() {
     output.print("There's nobody to remind.\n")
@@ -41,7 +41,7 @@ pub fn remind(folder: Path, server: Circulation) {
     for batch in letters.chunks(letters.size.ceil_div(max_batches)) { send(folder, batch) }
   }
 
-  if not problems.is_empty() { fail Failure.unfinished("some records couldn't be read") }
+  circulation.fail_if_any(problems)
 }
 
 fn write_letters(
@@ -109,10 +109,7 @@ fn record_reminders(edit saved: Ledger, reminders: [Reminder]) {
     invariant keeps_every_history(old saved, saved)
 
     Overdue { id, due } = reminder.cartridge
-    if saved.find(id.name()) is none {
-      fail Failure.refused("the ledger was replaced meanwhile, and lacks order {id.name()}")
-    }
-
+    saved.fail_if_replaced(id, "meanwhile")
     saved.accounts[id.patron].record_reminder(id.at, due, reminder.printed)
   }
 }

@@ -1,6 +1,5 @@
 // The command `renew`: it lets a patron keep a cartridge for longer.
 import time
-import ./failure { Failure }
 import ./history
 import ./ledger
 import ./loan { LoanDays }
@@ -9,10 +8,9 @@ import ./output
 pub fn renew(folder: Path, name: Str, days: LoanDays?) {
   var news = ""
   _ = ledger.change(folder, (edit saved) => {
-    id = saved.find(name) else fail Failure.refused("there's no order {name}")
+    id = saved.find_or_refuse(name)
     if not saved.accounts[id.patron].renew(id.at, days, time.date(Clock.now())) {
-      stage = history.describe(saved.order(id).stage)
-      fail Failure.refused("order {name} is on record as {stage}, so it can't be renewed")
+      fail history.cannot_be("renewed", id, saved.order(id).stage)
     }
 
     news = "Order {name} is due {saved.order(id).present_loan().due}.\n"

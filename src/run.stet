@@ -50,7 +50,7 @@ pub fn run(folder: Path, server: Circulation, duplicator: Duplicator, wait: Dura
     fail Failure.unfinished("{waiting} must wait for the next run")
   }
 
-  if not problems.is_empty() { fail Failure.unfinished("some records couldn't be read") }
+  circulation.fail_if_any(problems.keys())
 }
 
 // A run may read the records several times, but it tells of each problem once.
