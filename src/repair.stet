@@ -53,7 +53,11 @@ pub fn Repairs.make(
   library: Library,
   edit news: Text,
 ) {
+  claim keeps_every_history(old saved, saved)
+
   for id, failed in review.patrons {
+    invariant keeps_every_history(old saved, saved)
+
     patron = library.patrons.get(id) else continue
     news.add(stuck.report_set_aside(saved.accounts[id], patron, failed, Clock.now()))
     @make_for(edit saved, patron, library, edit news)
