@@ -22,7 +22,7 @@ pub fn jobs_in(ledger: Ledger) -> List<Job> {
 pub type Poller {
   pub readonly jobs: List<Job>,
   pub readonly postponed: Set<OrderId> = Set(),  // Their calls failed, so the next run has them.
-  has_new_job: Bool = false,                     // since the last round
+  polled: Set<OrderId> = Set(),                  // in the last round
   deadline: MonotonicTime,
 }
 
@@ -30,9 +30,12 @@ pub fn Poller.new(take jobs: List<Job>, wait: Duration) -> Poller {
   Poller { jobs, deadline: Clock.monotonic() + wait }
 }
 
-// Asks about every job, and returns the reports of those that have finished.
+// Asks about every job, and keeps those that are still being copied. Returns the reports of those
+// that have finished.
 pub fn Poller.poll(edit self, duplicator: Duplicator) -> List<(OrderId, Progress)> {
+  @polled = Set.of(@jobs.map(job => job.id))
   var finished = List<(OrderId, Progress)>(), is_down = false
+  var working = Set<OrderId>()
   for group in @jobs.chunks(calls_to_give_up) {
     if is_down {
       for job in group { @postponed.add(job.id) }
@@ -44,29 +47,26 @@ pub fn Poller.poll(edit self, duplicator: Duplicator) -> List<(OrderId, Progress
     for at, answer in answers {
       match answer {
         :refusal | :outage => _ = @postponed.add(group[at].id)
-        :report(:working) => {}
+        :report(:working) => _ = working.add(group[at].id)
         :report(progress) => finished.push((group[at].id, progress))
       }
     }
   }
 
-  @jobs.retain(job => not @postponed.has(job.id))
-  @has_new_job = false
+  @jobs.retain(job => working.has(job.id))
   finished
 }
 
 // Replaces the jobs with those that the ledger has now.
 pub fn Poller.follow(edit self, take jobs: List<Job>) {
-  polled = Set.of(@jobs.map(job => job.id))
-  jobs.retain(job => not @postponed.has(job.id))
-  @has_new_job = jobs.any(job => not polled.has(job.id))
   @jobs = jobs
+  @jobs.retain(job => not @postponed.has(job.id))
 }
 
 // Returns false if there's to be no other round. A new job, such as a repair, is sent at once, even
 // if the wait is over.
 pub fn Poller.wait_for_next_round(self) -> Bool {
-  if @has_new_job { return true }
+  if @jobs.any(job => not @polled.has(job.id)) { return true }
 
   time_left = @deadline - Clock.monotonic()
   if @jobs.is_empty() or time_left <= 0s { return false }
