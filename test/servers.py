@@ -35,8 +35,8 @@ class Library:
         return self.orders.setdefault(name, {"state": "done", "cartridge": f"C-{name}", "loaded": loaded})
 
 
-def serve(library):
-    """Serves until the script ends. Returns a function that runs a command, and gives its output."""
+def listen(library, port):
+    """Serves on this machine until the script ends."""
 
     class Handler(http.server.BaseHTTPRequestHandler):
         protocol_version = "HTTP/1.1"
@@ -66,12 +66,18 @@ def serve(library):
     class Server(http.server.ThreadingHTTPServer):
         request_queue_size = 64
 
-    server = Server(("127.0.0.1", int(os.environ["PORT"])), Handler)
+    server = Server(("127.0.0.1", port), Handler)
     threading.Thread(target=server.serve_forever, daemon=True).start()
+
+
+def serve(library):
+    """Serves until the script ends. Returns a function that runs a command, and gives its output."""
+    port = int(os.environ["PORT"])
+    listen(library, port)
 
     settings = dict(os.environ)
     for service in ["circulation", "duplication"]:
-        settings[f"{service.upper()}_URL"] = f"http://127.0.0.1:{server.server_port}/{service}"
+        settings[f"{service.upper()}_URL"] = f"http://127.0.0.1:{port}/{service}"
         settings[f"{service.upper()}_TOKEN"] = f"{service}-token"
 
     def dispatch(*arguments):
