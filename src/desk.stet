@@ -3,7 +3,7 @@ import printf
 import time { Date }
 import ./account { Account }
 import ./barcodes
-import ./catalog { BookId, Catalog, Volumes }
+import ./catalog { BookId, Catalog }
 import ./choose
 import ./circulation { Library, MissingRecord, Return }
 import ./duplication { Progress }

@@ -1,6 +1,7 @@
 // The command `lost`: it records a cartridge as lost, so that its books go first on the next one,
 // unless the patron had read them.
 import ./account { Account }
+import ./catalog { Volumes }
 import ./circulation { Circulation }
 import ./copies
 import ./desk
@@ -8,7 +9,6 @@ import ./failure { Failure }
 import ./history
 import ./ledger { Ledger, OrderId }
 import ./output
-import ./catalog { Volumes }
 
 pub fn report_lost(folder: Path, server: Circulation, name: Str, was_read: Bool) {
   claim before Account.record_loss { not was_read }

@@ -1,14 +1,14 @@
 // The command `run`: it orders what's due, and follows the orders until they're copied.
 import time
 import ./account { Account }
-import ./catalog { BookId, Catalog }
+import ./catalog { Catalog }
 import ./circulation { Circulation, Library, Return }
 import ./desk
 import ./duplication { Duplicator, Progress }
 import ./failure { Failure }
 import ./ledger { Ledger, OrderId }
 import ./output
-import ./patron { Patron, PatronId }
+import ./patron { Patron }
 import ./polling { Job, Poller, jobs_in }
 import ./promises { keeps_every_history }
 import ./repair { Repairs, Review }
