@@ -1,6 +1,6 @@
 // A cartridge that's being filled. It takes only what the promises allow, so the code that chooses
 // books may offer it anything.
-import ./account { Account, Item, Order }
+import ./account { Account, Item }
 import ./catalog { Book, BookId, Catalog, Volume, Volumes, Work }
 import ./copies
 import ./faults { Faults }

@@ -1,4 +1,4 @@
-import ./account { Stage }
+import ./account { Order, Stage }
 import ./catalog { Book }
 import ./patron { Wish }
 import ./samples { account_with, ada, library, novel, order_of, volume }
