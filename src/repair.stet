@@ -59,8 +59,10 @@ pub fn Repairs.make(
     invariant keeps_every_history(old saved, saved)
 
     patron = library.patrons.get(id) else continue
+    spec before = saved
     news.add(stuck.report_set_aside(saved.accounts[id], patron, failed, Clock.now()))
     @make_for(edit saved, patron, library, edit news)
+    proof history_stays_kept(old saved, before, saved)
   }
 }
 
@@ -78,4 +80,10 @@ fn Repairs.make_for(
 
   placed = desk.order_cartridges(edit saved, patron, library.catalog, Clock.now(), edit news)
   if placed > 0 { @counts.increment(patron.id) }
+}
+
+// Without this step, the claim on `Repairs.make` takes a long search.
+proof fn history_stays_kept(first: Ledger, second: Ledger, third: Ledger) {
+  require keeps_every_history(first, second) and keeps_every_history(second, third)
+  claim keeps_every_history(first, third)
 }
