@@ -56,6 +56,7 @@ pub fn Repairs.make(
   claim keeps_every_history(old saved, saved)
 
   for id, failed in review.patrons {
+    // The lemma below carries this from one patron to the next.
     invariant keeps_every_history(old saved, saved)
 
     patron = library.patrons.get(id) else continue
